@@ -1,0 +1,109 @@
+// Decides which rule fits a word, of which only a part may be known.
+
+import ./sounds { Reading, Sound }
+
+pub type Condition =
+  // The sound that's this many sounds in from the edge is in the class.
+  | at(distance: Size, class: List<Sound>)
+  // The nearest sound that's among the first class is in the second, as in vowel harmony.
+  | nearest(among: List<Sound>, class: List<Sound>)
+
+// A rule fits if all of its conditions hold.
+pub data Guard { conditions: List<Condition> }
+
+type Answer = yes | no | unknown
+
+pub type Verdict = fits(Size) | none_fits | cannot_tell
+
+// What a condition means, for a word that's fully known.
+spec fn holds(condition: Condition, word: [Sound]) -> Bool {
+  match condition {
+    :at(distance, class) => distance < word.size and class.has(word[word.size - 1 - distance])
+    :nearest(among, class) => any i in 0..word.size {
+      among.has(word[i])
+        and class.has(word[i])
+        and every j in i + 1..word.size { not among.has(word[j]) }
+    }
+  }
+}
+
+spec fn fits(guard: Guard, word: [Sound]) -> Bool {
+  every condition in guard.conditions { holds(condition, word) }
+}
+
+// The word has the reading's sounds, and anything at all in its gap.
+spec fn could_be(reading: Reading, word: [Sound]) -> Bool {
+  hidden = word.size - reading.sounds.size
+  hidden >= 0 and (hidden == 0 or reading.gap is not none) and word[hidden..] == reading.sounds
+}
+
+fn ask(condition: Condition, reading: Reading) -> Answer {
+  claim if reading.gap is none { result != :unknown }
+  claim every word: [Sound] {
+    if could_be(reading, word) and result != :unknown { holds(condition, word) == (result == :yes) }
+  }
+
+  sounds = reading.sounds
+  match condition {
+    :at(distance, class) => if distance < sounds.size {
+      return if class.has(sounds[sounds.size - 1 - distance]) { :yes } else { :no }
+    }
+    :nearest(among, class) => if sounds.find_last_where(sound => among.has(sound)) is some(i) {
+      return if class.has(sounds[i]) { :yes } else { :no }
+    }
+  }
+
+  if reading.gap is none { :no } else { :unknown }
+}
+
+fn ask_all(guard: Guard, reading: Reading) -> Answer {
+  claim if reading.gap is none { result != :unknown }
+  claim every word: [Sound] {
+    if could_be(reading, word) and result != :unknown { fits(guard, word) == (result == :yes) }
+  }
+
+  var answer = Answer.yes
+  for condition in guard.conditions {
+    match ask(condition, reading) {
+      :no => return :no
+      :unknown => answer = :unknown
+      :yes => {}
+    }
+  }
+
+  answer
+}
+
+// Finds the first rule that fits. A rule that might fit stops the search, since to pass over it
+// would be to guess that it doesn't.
+pub fn first_fit(guards: [Guard], reading: Reading) -> Verdict {
+  // A word that's fully known always gets an answer.
+  claim if reading.gap is none { result != :cannot_tell }
+
+  // Whatever the unknown sounds really are, the answer is right.
+  claim if result is :fits(chosen) {
+    chosen < guards.size and every word: [Sound] {
+      if could_be(reading, word) {
+        fits(guards[chosen], word) and every i in 0..chosen { not fits(guards[i], word) }
+      }
+    }
+  }
+
+  claim if result is :none_fits {
+    every word: [Sound] {
+      if could_be(reading, word) {
+        every guard in guards { not fits(guard, word) }
+      }
+    }
+  }
+
+  for i, guard in guards {
+    match ask_all(guard, reading) {
+      :yes => return :fits(i)
+      :unknown => return :cannot_tell
+      :no => {}
+    }
+  }
+
+  :none_fits
+}
