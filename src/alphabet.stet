@@ -1,0 +1,96 @@
+// Turns letters into a language's sounds. All text here is in NFD, so that it doesn't matter how an
+// accent was typed, and a Korean syllable comes apart into its letters.
+
+import unicode
+
+import ./sounds { Reading, Side, Sound }
+
+pub type Alphabet {
+  sounds: Set<Sound> = Set(),
+  // The size of the longest sound, in bytes.
+  longest: Size = 0,
+  // Capitals whose small letter isn't Unicode's usual one, such as Turkish I.
+  capitals: Map<Text, Text> = Map(),
+}
+
+pub fn Alphabet.new() -> Alphabet { Alphabet {} }
+
+pub fn Alphabet.add_sound(edit self, sound: Str) {
+  @sounds.add(sound)
+  @longest = max(@longest, sound.size)
+}
+
+pub fn Alphabet.add_capital(edit self, capital: Str, small: Str) { @capitals[capital] = small }
+
+pub fn Alphabet.has(self, sound: Str) -> Bool { @sounds.has(sound) }
+
+fn is_mark(c: Char) -> Bool {
+  unicode.category(c) is :nonspacing_mark | :spacing_mark | :enclosing_mark
+}
+
+pub fn is_in_word(c: Char) -> Bool { unicode.is_letter(c) or is_mark(c) }
+
+// Returns the first character with its accents, and then the rest.
+fn split_letter(text: Str) -> (Str, Str) {
+  var after_base = text
+  _ = after_base.next_char()
+  (_, rest) = unicode.split_prefix_where(after_base, is_mark)
+  (text.first_bytes(text.size - rest.size), rest)
+}
+
+pub fn letters(word: Str) -> List<Str> {
+  var found = List<Str>(), rest = word
+  while not rest.is_empty() {
+    (letter, after) = split_letter(rest)
+    found.push(letter)
+    rest = after
+  }
+
+  found
+}
+
+pub fn Alphabet.lower(self, text: Str) -> Text {
+  var small = ""
+  for letter in letters(text) {
+    if @capitals.get(letter) is some(own) {
+      small.add(own)
+    } else {
+      small.add(unicode.lower_simple(letter))
+    }
+  }
+
+  small
+}
+
+// Returns the longest sound that the text begins with, and then the rest. An accent makes a
+// different letter, so no sound ends just before one, unless that accent is a sound of its own.
+fn Alphabet.split_sound(self, text: Str) -> (Str, Str)? {
+  for size in reverse 1..min(@longest, text.size) + 1 {
+    sound = text.slice(0, size) else continue
+    rest = text.last_bytes(text.size - size)
+    next = rest.first_chars(1)
+    if @has(sound) and (@has(next) or not next.char_list().any(is_mark)) { return (sound, rest) }
+  }
+
+  none
+}
+
+// Reads a word in small letters, from one side up to the first letter that has no sound.
+pub fn Alphabet.sound_out(self, word: Str, side: Side) -> Reading {
+  var reading = Reading {}, rest = word
+  while not rest.is_empty() {
+    if @split_sound(rest) is some((sound, after)) {
+      reading.sounds.push(sound)
+      rest = after
+    } else {
+      (letter, after) = split_letter(rest)
+      reading.gap = :unknown_sound(unicode.nfc(letter))
+      if side is :start { break }
+      reading.sounds.clear()
+      rest = after
+    }
+  }
+
+  if side is :start { reading.sounds.reverse() }
+  reading
+}
