@@ -94,3 +94,9 @@ pub fn Alphabet.sound_out(self, word: Str, side: Side) -> Reading {
   if side is :start { reading.sounds.reverse() }
   reading
 }
+
+// Reads only the letters of a text, in any case and any normal form.
+pub fn Alphabet.sound_out_letters(self, text: Str, side: Side) -> Reading {
+  word = unicode.split_where(unicode.nfd(text), c => not is_in_word(c)).join("")
+  @sound_out(@lower(word), side)
+}

@@ -7,13 +7,23 @@ pub type Sound = Text
 pub type Side = start | end
 
 // Why a choice couldn't be made.
-pub type Doubt = no_sound | unknown_sound(Text)
+pub type Doubt =
+  | no_sound
+  | unknown_sound(Text)
+  | no_rule_fits
+  | rule_is_unsure(line: Int)
+  | readings_disagree(forms: List<Text>)
+  | next_to_neutral_form
 
 Doubt is Shown {
   fn text(self) -> Text {
     match self {
       :no_sound => "there's nothing to pronounce"
       :unknown_sound(written) => "the rules don't say how \"{written}\" sounds"
+      :no_rule_fits => "no rule fits the sound"
+      :rule_is_unsure(line) => "the rule on line {line} says that the sound doesn't settle it"
+      :readings_disagree(forms) => "it may be said in ways that take \"{forms.join("\" or \"")}\""
+      :next_to_neutral_form => "it depends on another choice that's in doubt"
     }
   }
 }
@@ -24,4 +34,14 @@ pub data Reading {
   sounds: List<Sound> = [],
   // This is none if `sounds` is the whole word. Otherwise it says why what lies beyond is unknown.
   gap: Doubt? = none,
+}
+
+// Adds to the word, on the side that it's heard from.
+pub fn Reading.grow(edit self, take addition: Reading) {
+  if addition.gap is not none {
+    @sounds.clear()
+    @gap = addition.gap
+  }
+
+  @sounds.extend(addition.sounds)
 }

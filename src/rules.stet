@@ -8,8 +8,18 @@ pub type Condition =
   // The nearest sound that's among the first class is in the second, as in vowel harmony.
   | nearest(among: List<Sound>, class: List<Sound>)
 
-// A rule fits if all of its conditions hold.
-pub data Guard { conditions: List<Condition> }
+// An echo names another choice, whose form goes in its place.
+pub type Piece = letters(Text) | echo(Text)
+
+// Says which rule is meant, by its line in the rule file, the choice it's under and its own words.
+pub data Citation { line: Int, choice: Text, wording: Text }
+
+Citation is Shown {
+  fn text(self) -> Text { "{@choice}, line {@line}: {@wording}" }
+}
+
+// A rule fits if all of its conditions hold. It has no form if it says that nobody can tell.
+pub data Rule { conditions: List<Condition>, form: List<Piece>?, citation: Citation }
 
 type Answer = yes | no | unknown
 
@@ -27,8 +37,8 @@ spec fn holds(condition: Condition, word: [Sound]) -> Bool {
   }
 }
 
-spec fn fits(guard: Guard, word: [Sound]) -> Bool {
-  every condition in guard.conditions { holds(condition, word) }
+spec fn fits(rule: Rule, word: [Sound]) -> Bool {
+  every condition in rule.conditions { holds(condition, word) }
 }
 
 // The word has the reading's sounds, and anything at all in its gap.
@@ -56,14 +66,14 @@ fn ask(condition: Condition, reading: Reading) -> Answer {
   if reading.gap is none { :no } else { :unknown }
 }
 
-fn ask_all(guard: Guard, reading: Reading) -> Answer {
+fn ask_all(rule: Rule, reading: Reading) -> Answer {
   claim if reading.gap is none { result != :unknown }
   claim every word: [Sound] {
-    if could_be(reading, word) and result != :unknown { fits(guard, word) == (result == :yes) }
+    if could_be(reading, word) and result != :unknown { fits(rule, word) == (result == :yes) }
   }
 
   var answer = Answer.yes
-  for condition in guard.conditions {
+  for condition in rule.conditions {
     match ask(condition, reading) {
       :no => return :no
       :unknown => answer = :unknown
@@ -76,15 +86,15 @@ fn ask_all(guard: Guard, reading: Reading) -> Answer {
 
 // Finds the first rule that fits. A rule that might fit stops the search, since to pass over it
 // would be to guess that it doesn't.
-pub fn first_fit(guards: [Guard], reading: Reading) -> Verdict {
+pub fn first_fit(rules: [Rule], reading: Reading) -> Verdict {
   // A word that's fully known always gets an answer.
   claim if reading.gap is none { result != :cannot_tell }
 
   // Whatever the unknown sounds really are, the answer is right.
   claim if result is :fits(chosen) {
-    chosen < guards.size and every word: [Sound] {
+    chosen < rules.size and every word: [Sound] {
       if could_be(reading, word) {
-        fits(guards[chosen], word) and every i in 0..chosen { not fits(guards[i], word) }
+        fits(rules[chosen], word) and every i in 0..chosen { not fits(rules[i], word) }
       }
     }
   }
@@ -92,13 +102,13 @@ pub fn first_fit(guards: [Guard], reading: Reading) -> Verdict {
   claim if result is :none_fits {
     every word: [Sound] {
       if could_be(reading, word) {
-        every guard in guards { not fits(guard, word) }
+        every rule in rules { not fits(rule, word) }
       }
     }
   }
 
-  for i, guard in guards {
-    match ask_all(guard, reading) {
+  for i, rule in rules {
+    match ask_all(rule, reading) {
       :yes => return :fits(i)
       :unknown => return :cannot_tell
       :no => {}

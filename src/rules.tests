@@ -2,14 +2,14 @@ fn whole(word: Str) -> Reading { Reading { sounds: word.char_list().map(c => "{c
 
 fn partial(word: Str) -> Reading { Reading { ..whole(word), gap: :unknown_sound("?") } }
 
-fn harmony() -> List<Guard> {
+fn rule(conditions: [Condition]) -> Rule {
+  Rule { conditions, form: none, citation: Citation { line: 1, choice: "", wording: "" } }
+}
+
+fn harmony() -> List<Rule> {
   back = Condition.nearest(["a", "e"], ["a"])
   front = Condition.nearest(["a", "e"], ["e"])
-  [
-    Guard { conditions: [back, :at(0, ["a", "e"])] },
-    Guard { conditions: [back] },
-    Guard { conditions: [front] },
-  ]
+  [rule([back, :at(0, ["a", "e"])]), rule([back]), rule([front])]
 }
 
 test "the first rule whose conditions all hold is chosen" {
@@ -25,7 +25,7 @@ test "a gap matters only if a rule reaches it" {
 }
 
 test "a catch-all doesn't win over a rule that might fit" {
-  guards = [Guard { conditions: [:at(1, ["s"])] }, Guard { conditions: [] }]
-  expect first_fit(guards, whole("t")) == :fits(1)
-  expect first_fit(guards, partial("t")) == :cannot_tell
+  rules = [rule([:at(1, ["s"])]), rule([])]
+  expect first_fit(rules, whole("t")) == :fits(1)
+  expect first_fit(rules, partial("t")) == :cannot_tell
 }
