@@ -1,0 +1,176 @@
+// Reads a language's rules. README.md describes the format.
+
+import unicode
+
+import ./alphabet { Alphabet }
+import ./grammar { Choice, Grammar }
+import ./rules { Citation, Condition, Piece, Rule }
+import ./sounds { Side, Sound }
+import ./template
+
+pub type RulesProblem =
+  // The line isn't in this shape.
+  | expected(Text)
+  | defined_twice(Text)
+  | not_small_letters(Text)
+  | unknown_class(Text)
+  | cannot_echo(Text)
+  | rule_outside_choice
+  | rule_after_else
+
+pub data RulesError { line: Int, problem: RulesProblem }
+
+RulesError is Shown {
+  fn text(self) -> Text {
+    reason = match @problem {
+      :expected(shape) => "expected {shape}"
+      :defined_twice(name) => "\"{name}\" is already defined"
+      :not_small_letters(sound) => "a sound is written in small letters, and \"{sound}\" isn't"
+      :unknown_class(name) => "no class or sound above is called \"{name}\""
+      :cannot_echo(name) => "\"{name}\" isn't a choice above, on this side, with no echo of its own"
+      :rule_outside_choice => "a rule goes under a `before` or an `after` line"
+      :rule_after_else => "no rule is tried after `else`"
+    }
+
+    "line {@line} of the rules: {reason}"
+  }
+}
+
+type Reader {
+  alphabet: Alphabet = Alphabet.new(),
+  grammar: Grammar = Grammar {},
+  classes: Map<Text, List<Sound>> = Map(),
+  // The choice that the next rule belongs to.
+  open_choice: Text? = none,
+}
+
+pub fn parse(source: Str) -> (Alphabet, Grammar) fails RulesError {
+  var reader = Reader {}
+  for index, line in source.trim_prefix("\u{feff}").lines() {
+    reader.read_line(unicode.trim(line), index + 1) catch problem {
+      fail RulesError { line: index + 1, problem }
+    }
+  }
+
+  (reader.alphabet, reader.grammar)
+}
+
+fn Reader.read_line(edit self, line: Str, line_number: Int) fails RulesProblem {
+  if line.is_empty() or line.starts_with("#") { return }
+  if line.cut_text("->") is (test, some(form)) { return @add_rule(test, form, line, line_number) }
+
+  @open_choice = none
+  decomposed = unicode.nfd(line)
+  words = decomposed.words().list()
+  match words {
+    ["class", name, "=", _, ..] => @add_class(name, words[3..])
+    ["class", ..] => fail :expected("class NAME = SOUND SOUND ...")
+    ["capital", capital, "=", small] if alphabet.letters(capital).size == 1 => {
+      @alphabet.add_capital(capital, small)
+    }
+    ["capital", ..] => fail :expected("capital LETTER = LETTER")
+    ["before", name] => @open(name, :start)
+    ["after", name] => @open(name, :end)
+    ["before" | "after", ..] => fail :expected("one name after `before` or `after`")
+    else => fail :expected("a definition, or a rule with ->")
+  }
+}
+
+fn Reader.add_class(edit self, name: Str, members: [Str]) fails RulesProblem {
+  if @classes.has(name) { fail :defined_twice(unicode.nfc(name)) }
+  for sound in members {
+    if not sound.char_list().all(alphabet.is_in_word) or unicode.lower_simple(sound) != sound {
+      fail :not_small_letters(unicode.nfc(sound))
+    }
+
+    @alphabet.add_sound(sound)
+  }
+
+  @classes[name] = members.map(sound => "{sound}")
+}
+
+fn Reader.open(edit self, decomposed_name: Str, side: Side) fails RulesProblem {
+  name = unicode.nfc(decomposed_name)
+  if @grammar.choices.has(name) { fail :defined_twice(name) }
+  @grammar.choices[name] = Choice { side, rules: [] }
+  @open_choice = name
+}
+
+fn Reader.add_rule(edit self, test: Str, form: Str, wording: Str, line: Int) fails RulesProblem {
+  name = @open_choice else fail :rule_outside_choice
+  choice = @grammar.choices.get(name) else panic("an open choice is in the grammar")
+  if choice.rules.last() is some(last) and last.conditions.is_empty() { fail :rule_after_else }
+  rule = Rule {
+    conditions: @conditions(unicode.nfd(test), choice.side),
+    form: @form(unicode.trim(form), name, choice.side),
+    citation: Citation { line, choice: name, wording },
+  }
+
+  edit open = @grammar.choices.get(name) else panic("an open choice is in the grammar")
+  open.rules.push(rule)
+}
+
+// A sound stands for the class that holds only itself.
+fn Reader.class(self, name: Str) -> List<Sound> fails RulesProblem {
+  if @classes.get(name) is some(class) { return class }
+  if @alphabet.has(name) { [name] } else { fail :unknown_class(unicode.nfc(name)) }
+}
+
+fn Reader.conditions(self, test: Str, side: Side) -> List<Condition> fails RulesProblem {
+  var conditions = List<Condition>()
+  words = test.words().list()
+  if words is ["else"] { return conditions }
+  for clause in words.split_where(word => word == "and") {
+    match (side, clause) {
+      (:start, ["starts", "with", _, ..]) | (:end, ["ends", "with", _, ..]) => {
+        var names = copy clause[2..]
+        if side is :end { names.reverse() }
+        for distance, name in names { conditions.push(:at(distance, @class(name))) }
+      }
+      (:start, ["first", among, "is", name]) | (:end, ["last", among, "is", name]) => {
+        conditions.push(:nearest(@class(among), @class(name)))
+      }
+      (:start, _) => fail :expected("`starts with CLASS ...`, `first CLASS is CLASS` or `else`")
+      (:end, _) => fail :expected("`ends with CLASS ...`, `last CLASS is CLASS` or `else`")
+    }
+  }
+
+  conditions
+}
+
+fn Reader.form(self, written: Str, owner: Str, side: Side) -> List<Piece>? fails RulesProblem {
+  if written == "?" { return none }
+  shape = RulesProblem.expected(`a form such as ler, l{A}r, "le " or ""`)
+  form = if written.strip_prefix("\"") is some(opened) {
+    opened.strip_suffix("\"") else fail shape
+  } else {
+    // A form with a space needs quotes, so that a stray comment isn't put into somebody's text.
+    if written.words().count() != 1 { fail shape }
+    written
+  }
+
+  var pieces = List<Piece>()
+  for placed in (template.parse(form) catch _ { fail shape }) {
+    match placed.part {
+      :words(letters) => pieces.push(:letters(letters))
+      :value(name) => {
+        echoed = unicode.nfc(name)
+        if echoed == owner or not @can_echo(echoed, side) { fail :cannot_echo(echoed) }
+        pieces.push(:echo(echoed))
+      }
+      :choice(_, _) => fail shape
+    }
+  }
+
+  pieces
+}
+
+// Echoes don't nest, or a few lines of rules could ask for a form of any length.
+fn Reader.can_echo(self, name: Str, side: Side) -> Bool {
+  choice = @grammar.choices.get(name) else return false
+  choice.side == side and not choice.rules.any(has_echo)
+}
+
+fn has_echo(rule: Rule) -> Bool {
+  rule.form is some(pieces) and pieces.any(piece => piece is :echo(_))
+}

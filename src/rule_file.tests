@@ -1,0 +1,54 @@
+const classes = "class vowel = a e\r\n# A comment -> here\r\nclass other = s t\r\n"
+
+fn only_rule(choice: Str) -> Rule {
+  (_, grammar) = parse("{classes}after A\nelse -> a\n{choice}")
+  (grammar.choices.get("x") else panic("x is defined")).rules[0]
+}
+
+test "a rule keeps its line and its own words" {
+  expect only_rule("after x\n  ends with s vowel and last vowel is a -> t\{A}") == Rule {
+    conditions: [:at(0, ["a", "e"]), :at(1, ["s"]), :nearest(["a", "e"], ["a"])],
+    form: [:letters("t"), :echo("A")],
+    citation: Citation {
+      line: 7,
+      choice: "x",
+      wording: `ends with s vowel and last vowel is a -> t{A}`,
+    },
+  }
+}
+
+expect only_rule("before x\nstarts with s t -> lo").conditions == [:at(0, ["s"]), :at(1, ["t"])]
+expect only_rule("before x\nelse -> \"le \"").form == [:letters("le ")]
+expect only_rule("before x\nelse -> \"\"").form is some([])
+expect only_rule("before x\nelse -> ?").form is none
+
+fn refusal(lines: Str) -> RulesProblem {
+  _ = parse(classes + lines) catch e {
+    expect e.line == 3 + lines.lines().size
+    return e.problem
+  }
+
+  panic("the rules were accepted")
+}
+
+test "a mistake is refused at its line" {
+  expect refusal("class vowel = o") == :defined_twice("vowel")
+  expect refusal("after x\nbefore x") == :defined_twice("x")
+  expect refusal("class big = É") == :not_small_letters("É")
+  expect refusal("class list = a, b") == :not_small_letters("a,")
+  expect refusal("after x\nends with vowle -> a") == :unknown_class("vowle")
+  expect refusal("after x\nclass more = o\nelse -> a") == :rule_outside_choice
+  expect refusal("after x\nelse -> a\nends with s -> e") == :rule_after_else
+}
+
+test "a line in the wrong shape is refused" {
+  expect refusal(each("class x =", "capital AB = a", "after", "hello")) is :expected(_)
+  rule = each("starts with s -> a", "-> a", "ends with s and -> a", "else ->", "else -> a # b")
+  expect refusal("after x\n{rule}") is :expected(_)
+}
+
+test "an echo names a plain choice above it, on the same side" {
+  above = each("", "before A\n", "after B\nelse -> a\nafter A\nelse -> \{B}\n")
+  expect refusal("{above}after x\nelse -> \{A}") == :cannot_echo("A")
+  expect refusal("after A\nelse -> \{A}") == :cannot_echo("A")
+}
