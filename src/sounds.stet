@@ -28,12 +28,16 @@ Doubt is Shown {
   }
 }
 
+// Where a reading came from.
+pub type Source = pronunciation | spelling
+
 // One way to say a word. The sound that's nearest to the choice comes last, on either side, so a
 // word grows by pushing.
 pub data Reading {
   sounds: List<Sound> = [],
   // This is none if `sounds` is the whole word. Otherwise it says why what lies beyond is unknown.
   gap: Doubt? = none,
+  source: Source = :spelling,
 }
 
 // Adds to the word, on the side that it's heard from.

@@ -1,0 +1,43 @@
+// Works out the ways in which the word at one side of a value may be said.
+
+import unicode
+
+import ./alphabet { Alphabet, is_in_word }
+import ./sounds { Doubt, Reading, Side, Source }
+import ./tokens
+
+// Something to insert. `pronunciation` is respelled in the language's own sounds.
+pub data Value { name: Text, text: Text, pronunciation: Text? = none }
+
+pub data Speech { alphabet: Alphabet = Alphabet.new() }
+
+fn unknown(take doubt: Doubt) -> List<Reading> { [Reading { gap: doubt }] }
+
+pub fn Speech.hear_value(self, value: Value, side: Side) -> List<Reading> {
+  match value.pronunciation {
+    some(respelling) => [@hear_respelling(respelling, side, :pronunciation)]
+    none => @hear(value.text, side)
+  }
+}
+
+// A respelling is taken at its word, so no exception or guess applies to it.
+fn Speech.hear_respelling(self, respelling: Str, side: Side, source: Source) -> Reading {
+  tidied = tokens.tidy(respelling).replace("-", "")
+  (_, audible) = tokens.split_run(tidied, side, c => tokens.is_silent(c, side))
+  (word, _) = tokens.split_token(audible, side)
+  if word.is_empty() { return Reading { gap: :no_sound, source } }
+  Reading { ..@alphabet.sound_out(@alphabet.lower(word), side), source }
+}
+
+pub fn Speech.hear(self, text: Str, side: Side) -> List<Reading> {
+  tidied = tokens.tidy(text)
+  var rest: Str = tidied
+  while tokens.edge_char(rest, side) is some(edge) {
+    (token, after) = tokens.split_token(rest, side)
+    if is_in_word(edge) { return [@alphabet.sound_out(@alphabet.lower(token), side)] }
+    if not tokens.is_silent(edge, side) { return unknown(:unknown_sound(unicode.nfc(token))) }
+    rest = after
+  }
+
+  unknown(:no_sound)
+}

@@ -1,0 +1,68 @@
+// Finds the word or the mark at one side of a text.
+
+import unicode
+
+import ./alphabet { is_in_word }
+import ./sounds { Side }
+
+// Splits off this many bytes at one side. Returns them, and then the rest.
+pub fn split_at(text: Str, side: Side, size: Int) -> (Str, Str) {
+  match side {
+    :start => (text.first_bytes(size), text.last_bytes(text.size - size))
+    :end => (text.last_bytes(size), text.first_bytes(text.size - size))
+  }
+}
+
+// Splits off the run of characters at one side that pass the test. Returns it, and then the rest.
+pub fn split_run(text: Str, side: Side, passes: fn(Char) -> Bool) -> (Str, Str) {
+  run = match side {
+    :start => unicode.split_prefix_where(text, passes).0
+    :end => unicode.split_suffix_where(text, passes).1
+  }
+
+  split_at(text, side, run.size)
+}
+
+pub fn edge_char(text: Str, side: Side) -> Char? {
+  var rest = text
+  if side is :start { rest.next_char() } else { rest.next_back() }
+}
+
+// Splits off a word, or else one character. Returns it, and then the rest.
+pub fn split_token(text: Str, side: Side) -> (Str, Str) {
+  edge = edge_char(text, side) else return (text, text)
+  if is_in_word(edge) { return split_run(text, side, is_in_word) }
+  split_at(text, side, edge.utf8_size())
+}
+
+// Brackets count too, since Unicode files „ and 「 under them.
+pub fn is_quote(c: Char) -> Bool {
+  c is '"' | '\'' | '`' | '\u{ff02}' | '＇' | '❛'..='\u{275e}'
+    or unicode.category(c) is :initial_punctuation | :final_punctuation | :open_punctuation
+      | :close_punctuation
+}
+
+// A full stop is silent after a word, but it's spoken before one, as in ".NET".
+pub fn is_silent(c: Char, side: Side) -> Bool {
+  if c is '.' | '。' { return side is :end }
+  c.is_space() or is_quote(c) or c is ',' | '!' | '?' | '¡' | '¿' | '…' | '！' | '？'
+}
+
+// Puts a text in NFD, and drops what mustn't split a word: invisible characters, and an apostrophe
+// between letters.
+pub fn tidy(text: Str) -> Text {
+  chars = unicode.nfd(text).char_list().filter(c => not unicode.is_default_ignorable(c))
+  var kept = ""
+  for at, c in chars {
+    if not is_inner_apostrophe(chars, at) { kept.push_char(c) }
+  }
+
+  kept
+}
+
+fn is_inner_apostrophe(chars: [Char], at: Size) -> Bool {
+  chars[at] is '\'' | '’'
+    and 0 < at < chars.size - 1
+    and is_in_word(chars[at - 1])
+    and is_in_word(chars[at + 1])
+}
