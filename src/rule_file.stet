@@ -2,10 +2,11 @@
 
 import unicode
 
-import ./alphabet { Alphabet }
+import ./alphabet
 import ./grammar { Choice, Grammar }
 import ./rules { Citation, Condition, Piece, Rule }
 import ./sounds { Side, Sound }
+import ./speech { Speech }
 import ./template
 
 pub type RulesProblem =
@@ -37,14 +38,14 @@ RulesError is Shown {
 }
 
 type Reader {
-  alphabet: Alphabet = Alphabet.new(),
+  speech: Speech = Speech {},
   grammar: Grammar = Grammar {},
   classes: Map<Text, List<Sound>> = Map(),
   // The choice that the next rule belongs to.
   open_choice: Text? = none,
 }
 
-pub fn parse(source: Str) -> (Alphabet, Grammar) fails RulesError {
+pub fn parse(source: Str) -> (Speech, Grammar) fails RulesError {
   var reader = Reader {}
   for index, line in source.trim_prefix("\u{feff}").lines() {
     reader.read_line(unicode.trim(line), index + 1) catch problem {
@@ -52,7 +53,7 @@ pub fn parse(source: Str) -> (Alphabet, Grammar) fails RulesError {
     }
   }
 
-  (reader.alphabet, reader.grammar)
+  (reader.speech, reader.grammar)
 }
 
 fn Reader.read_line(edit self, line: Str, line_number: Int) fails RulesProblem {
@@ -66,7 +67,7 @@ fn Reader.read_line(edit self, line: Str, line_number: Int) fails RulesProblem {
     ["class", name, "=", _, ..] => @add_class(name, words[3..])
     ["class", ..] => fail :expected("class NAME = SOUND SOUND ...")
     ["capital", capital, "=", small] if alphabet.letters(capital).size == 1 => {
-      @alphabet.add_capital(capital, small)
+      @speech.alphabet.add_capital(capital, small)
     }
     ["capital", ..] => fail :expected("capital LETTER = LETTER")
     ["before", name] => @open(name, :start)
@@ -83,7 +84,7 @@ fn Reader.add_class(edit self, name: Str, members: [Str]) fails RulesProblem {
       fail :not_small_letters(unicode.nfc(sound))
     }
 
-    @alphabet.add_sound(sound)
+    @speech.alphabet.add_sound(sound)
   }
 
   @classes[name] = members.map(sound => "{sound}")
@@ -113,7 +114,7 @@ fn Reader.add_rule(edit self, test: Str, form: Str, wording: Str, line: Int) fai
 // A sound stands for the class that holds only itself.
 fn Reader.class(self, name: Str) -> List<Sound> fails RulesProblem {
   if @classes.get(name) is some(class) { return class }
-  if @alphabet.has(name) { [name] } else { fail :unknown_class(unicode.nfc(name)) }
+  if @speech.alphabet.has(name) { [name] } else { fail :unknown_class(unicode.nfc(name)) }
 }
 
 fn Reader.conditions(self, test: Str, side: Side) -> List<Condition> fails RulesProblem {

@@ -1,5 +1,7 @@
 // What's known of how a word sounds, as heard from one of its ends.
 
+import unicode
+
 // One of a language's sounds, as its classes spell it.
 pub type Sound = Text
 
@@ -38,6 +40,14 @@ pub data Reading {
   // This is none if `sounds` is the whole word. Otherwise it says why what lies beyond is unknown.
   gap: Doubt? = none,
   source: Source = :spelling,
+}
+
+// Spells the known sounds in the order that they're said, with … for a gap.
+pub fn Reading.spelled(self, side: Side) -> Text {
+  var sounds = copy @sounds
+  if @gap is not none { sounds.insert(0, "…") }
+  if side is :start { sounds.reverse() }
+  unicode.nfc(sounds.join(""))
 }
 
 // Adds to the word, on the side that it's heard from.

@@ -1,13 +1,5 @@
-// Each reading's sounds in written order, with a ? for its gap.
 fn shown(readings: [Reading], side: Side) -> Text {
-  readings
-    .map(reading => {
-      var sounds = copy reading.sounds
-      if reading.gap is not none { sounds.insert(0, "?") }
-      if side is :start { sounds.reverse() }
-      unicode.nfc(sounds.join(""))
-    })
-    .join(" / ")
+  readings.map(reading => reading.spelled(side)).join(" / ")
 }
 
 fn speech() -> Speech {
@@ -27,9 +19,9 @@ expect edges("Old Town") == ("old", "town")
 expect edges("half-hour") == ("half", "hour")
 expect edges("O’Brien's") == ("obriens", "obriens")
 expect edges("\u{2068}ap\u{ad}ple\u{2069}") == ("apple", "apple")
-expect edges("naïve") == ("na?", "?ve")
-expect edges("@home+") == ("?", "?")
-expect edges(".net.") == ("?", "net")
+expect edges("naïve") == ("na…", "…ve")
+expect edges("@home+") == ("…", "…")
+expect edges(".net.") == ("…", "net")
 expect speech().hear(each("", " ", "“”"), each(Side.all)) == [Reading { gap: :no_sound }]
 
 test "quotation marks are looked past" {
@@ -42,5 +34,5 @@ test "a pronunciation replaces the spelling, even if it can't be read" {
   expect shown(speech().hear_value(value, :start), :start) == "ower"
   expect shown(speech().hear_value(value, :end), :end) == "glass"
   unreadable = Value { ..value, pronunciation: each("", "ö", "5") }
-  expect shown(speech().hear_value(unreadable, :start), :start) == "?"
+  expect shown(speech().hear_value(unreadable, :start), :start) == "…"
 }

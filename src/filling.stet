@@ -1,0 +1,130 @@
+// Makes each choice in a template, and joins the text.
+
+import ./grammar { Grammar, Reason }
+import ./sounds { Reading, Side, Source }
+import ./speech { Speech, Value }
+import ./template { Placed, TemplateError }
+
+// One way in which a word was taken to be said. A … in `sounds` stands for what's unknown.
+pub data Heard { sounds: Text, source: Source }
+
+// What happened at one of a template's choices.
+pub data Chosen {
+  name: Text,
+  // Where the choice is in the template, in bytes.
+  at: Int,
+  form: Text,
+  reason: Reason,
+  // The name of the value that it's attached to, or none if that's the template's own words.
+  value: Text?,
+  heard: List<Heard>,
+}
+
+Chosen is Shown {
+  fn text(self) -> Text {
+    heard = @heard.map(each_way => "{each_way.sounds} ({each_way.source})").join(" or ")
+    why = match @reason {
+      :rules(citations) => "by {citations.map(citation => "{citation}").join("; ")}"
+      :doubt(doubt) => "in doubt, as {doubt}"
+    }
+
+    "{@name}: \"{@form}\" for {heard}, {why}"
+  }
+}
+
+// `choices` are in the template's order.
+pub data Filled { text: Text, choices: List<Chosen> }
+
+// Returns the choices that got their neutral form.
+pub fn Filled.doubts(self) -> List<Chosen> { @choices.filter(chosen => chosen.reason is :doubt(_)) }
+
+// The word that the next choice will hear.
+data Context { word: List<Reading> = [Reading { gap: :no_sound }], value: Text? = none }
+
+fn value_named(values: [Value], name: Str) -> read Value {
+  values.first_where(value => value.name == name) else panic("the names were checked")
+}
+
+fn check_names(grammar: Grammar, parts: [Placed], values: [Value]) fails TemplateError {
+  for Placed { part, at } in parts {
+    match part {
+      :words(_) => {}
+      :value(name) => match values.count(value => value.name == name) {
+        0 => fail TemplateError { at, problem: :missing_value(name) }
+        1 => {}
+        else => fail TemplateError { at, problem: :repeated_value(name) }
+      }
+      :choice(name, _) => if not grammar.choices.has(name) {
+        fail TemplateError { at, problem: :unknown_choice(name) }
+      }
+    }
+  }
+}
+
+// Makes the choices on one side of their words, keyed by their place in `parts`. Suffixes are made
+// from left to right and articles from right to left, so each hears the word as built so far.
+fn choose_side(
+  speech: Speech,
+  grammar: Grammar,
+  parts: [Placed],
+  values: [Value],
+  side: Side,
+  edit made: Map<Int, Chosen>,
+) {
+  var context = Context {}
+  for step in 0..parts.size {
+    index = if side is :end { step } else { parts.size - 1 - step }
+    Placed { part, at } = parts[index]
+    match part {
+      :words(words) => if not words.is_blank() {
+        context = Context { word: speech.hear(words, side) }
+      }
+      :value(name) => {
+        context = Context { word: speech.hear_value(value_named(values, name), side), value: name }
+      }
+      :choice(name, neutral) => {
+        choice = grammar.choices.get(name) else panic("the names were checked")
+        if choice.side != side {
+          context = Context {}
+          continue
+        }
+
+        heard = context.word.map(way => Heard { sounds: way.spelled(side), source: way.source })
+        decision = grammar.decide(speech.alphabet, choice, context.word, neutral)
+        made[index] = Chosen {
+          name,
+          at,
+          form: decision.form,
+          reason: decision.reason,
+          value: context.value,
+          heard,
+        }
+
+        context.word = decision.word
+      }
+    }
+  }
+}
+
+pub fn fill(speech: Speech, grammar: Grammar, parts: [Placed], values: [Value]) -> Filled
+    fails TemplateError {
+  check_names(grammar, parts, values)
+  var made = Map<Int, Chosen>()
+  choose_side(speech, grammar, parts, values, :start, edit made)
+  choose_side(speech, grammar, parts, values, :end, edit made)
+
+  var text = "", choices = List<Chosen>()
+  for index, placed in parts {
+    match placed.part {
+      :words(words) => text.add(words)
+      :value(name) => text.add(value_named(values, name).text)
+      :choice(_, _) => {
+        chosen = made.get(index) else panic("each choice is on one side or the other")
+        text.add(chosen.form)
+        choices.push(chosen)
+      }
+    }
+  }
+
+  Filled { text, choices }
+}
