@@ -80,3 +80,26 @@ test "a name that's wrong is refused" {
     problem: :repeated_value("x"),
   }
 }
+
+test "a template's quotation marks, tags and joiners are looked past" {
+  between = each(("“", "”"), ("<b>", "</b>"), ("**", "**"), ("", "'"), ("", "-"), ("« ", " » "))
+  filled = fill(`{a|} ` + between.0 + `{x}` + between.1 + `{to|}`, "el")
+  expect filled.choices.map(chosen => chosen.form) == ["an", "e"]
+  expect filled.choices.all(chosen => chosen.value == "x")
+}
+
+test "a suffix that the template spells out is part of the word" {
+  expect fill(`{x}'m{to|}`, "ada").text == "ada'ma"
+  expect fill(`{x}ki{to|}`, "東京").text == "東京kiye"
+}
+
+test "a word of the template's own is heard in place of the value" {
+  filled = fill(`{a|} big {x} ev{to|}`, "ada")
+  expect filled.text == "a big ada eve"
+  expect filled.choices.all(chosen => chosen.value is none)
+}
+
+test "a template's mark that may be spoken is a doubt" {
+  pattern = each(`{a|} -{x}`, `{a|} < {x}`, `{x}%{to|}`, `{x}.'{to|}`, `{x}{a|}`, `{a|}{to|} {x}`)
+  expect fill(pattern, "ada").choices.all(chosen => chosen.reason is :doubt(_))
+}

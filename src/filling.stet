@@ -1,7 +1,8 @@
 // Makes each choice in a template, and joins the text.
 
+import ./context { Context }
 import ./grammar { Grammar, Reason }
-import ./sounds { Reading, Side, Source }
+import ./sounds { Side, Source }
 import ./speech { Speech, Value }
 import ./template { Placed, TemplateError }
 
@@ -38,9 +39,6 @@ pub data Filled { text: Text, choices: List<Chosen> }
 // Returns the choices that got their neutral form.
 pub fn Filled.doubts(self) -> List<Chosen> { @choices.filter(chosen => chosen.reason is :doubt(_)) }
 
-// The word that the next choice will hear.
-data Context { word: List<Reading> = [Reading { gap: :no_sound }], value: Text? = none }
-
 fn value_named(values: [Value], name: Str) -> read Value {
   values.first_where(value => value.name == name) else panic("the names were checked")
 }
@@ -76,9 +74,7 @@ fn choose_side(
     index = if side is :end { step } else { parts.size - 1 - step }
     Placed { part, at } = parts[index]
     match part {
-      :words(words) => if not words.is_blank() {
-        context = Context { word: speech.hear(words, side) }
-      }
+      :words(words) => context.pass_words(speech, words, side)
       :value(name) => {
         context = Context { word: speech.hear_value(value_named(values, name), side), value: name }
       }

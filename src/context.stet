@@ -1,0 +1,61 @@
+// Follows the word that the next choice will hear, through a template's own words and marks.
+
+import unicode
+
+import ./alphabet { is_in_word }
+import ./sounds { Reading, Side }
+import ./speech { Speech }
+import ./tokens
+
+pub data Context {
+  word: List<Reading> = [Reading { gap: :no_sound }],
+  // The name of the value that the word is built on.
+  value: Text? = none,
+}
+
+// Moves past a template's words. Marks leave the word as it is, small letters that touch it add to
+// it, and anything else is a new word.
+pub fn Context.pass_words(edit self, speech: Speech, words: Str, side: Side) {
+  visible = tokens.tidy(without_tags(words))
+  (_, spoken) = tokens.split_run(visible, side, c => c.is_space() or is_joiner(c, side))
+  if spoken.is_empty() { return }
+
+  (letters, rest) = tokens.split_run(spoken, side, is_in_word)
+  is_attached = @value is not none and rest.char_list().all(c => is_joiner(c, side))
+  if is_attached and not letters.is_empty() and not letters.char_list().any(unicode.is_upper) {
+    for edit reading in @word {
+      reading.grow(speech.alphabet.sound_out_letters(letters, side))
+    }
+  } else {
+    self = Context { word: speech.hear(spoken, side) }
+  }
+}
+
+// What a template may put between a word and its choice: quotation marks, Markdown's emphasis, and
+// the hyphen or colon that some languages write before a suffix. Before a value, a hyphen could be
+// a minus sign.
+fn is_joiner(c: Char, side: Side) -> Bool {
+  tokens.is_quote(c)
+    or c is '*' | '_'
+    or (side is :end and c is '-' | '\u{2010}' | '\u{2011}' | ':')
+}
+
+// Drops tags such as <b> and </b>.
+fn without_tags(words: Str) -> Text {
+  var kept = ""
+  for index, piece in words.split_text("<") {
+    if index == 0 {
+      kept.add(piece)
+    } else if piece.cut('>') is (tag, some(after)) and is_tag(tag) {
+      kept.add(after)
+    } else {
+      kept.add("<{piece}")
+    }
+  }
+
+  kept
+}
+
+fn is_tag(inside: Str) -> Bool {
+  inside.get(0) is some(first) and (first == '/' or first.is_letter() or first.is_digit())
+}
