@@ -3,7 +3,7 @@ const toy_rules = """
   class back = a o u
   class front = e i
   class consonant = b c d f g h j k l m n p r s t v y z
-
+  say km = kilometre
   before a
     starts with vowel -> an
     else -> a
@@ -91,6 +91,7 @@ test "a template's quotation marks, tags and joiners are looked past" {
 test "a suffix that the template spells out is part of the word" {
   expect fill(`{x}'m{to|}`, "ada").text == "ada'ma"
   expect fill(`{x}ki{to|}`, "東京").text == "東京kiye"
+  expect fill(`{x}km{to|}`, "ada").text == "adakmye"
 }
 
 test "a word of the template's own is heard in place of the value" {

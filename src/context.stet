@@ -20,14 +20,20 @@ pub fn Context.pass_words(edit self, speech: Speech, words: Str, side: Side) {
   (_, spoken) = tokens.split_run(visible, side, c => c.is_space() or is_joiner(c, side))
   if spoken.is_empty() { return }
 
+  alone = speech.hear(spoken, side)
   (letters, rest) = tokens.split_run(spoken, side, is_in_word)
-  is_attached = @value is not none and rest.char_list().all(c => is_joiner(c, side))
-  if is_attached and not letters.is_empty() and not letters.char_list().any(unicode.is_upper) {
+  touches =
+    @value is not none and not letters.is_empty() and rest.char_list().all(c => is_joiner(c, side))
+
+  // A unit such as "km" touches its number, but it has an exception, and is said as its own word.
+  is_affix =
+    not letters.char_list().any(unicode.is_upper) and alone.all(way => way.source is not :exception)
+  if touches and is_affix {
     for edit reading in @word {
       reading.grow(speech.alphabet.sound_out_letters(letters, side))
     }
   } else {
-    self = Context { word: speech.hear(spoken, side) }
+    self = Context { word: alone }
   }
 }
 

@@ -3,11 +3,13 @@
 import unicode
 
 import ./alphabet
+import ./exceptions { Exception }
 import ./grammar { Choice, Grammar }
 import ./rules { Citation, Condition, Piece, Rule }
 import ./sounds { Side, Sound }
 import ./speech { Speech }
 import ./template
+import ./tokens
 
 pub type RulesProblem =
   // The line isn't in this shape.
@@ -15,6 +17,7 @@ pub type RulesProblem =
   | defined_twice(Text)
   | not_small_letters(Text)
   | unknown_class(Text)
+  | unknown_letter(Text)
   | cannot_echo(Text)
   | rule_outside_choice
   | rule_after_else
@@ -28,6 +31,7 @@ RulesError is Shown {
       :defined_twice(name) => "\"{name}\" is already defined"
       :not_small_letters(sound) => "a sound is written in small letters, and \"{sound}\" isn't"
       :unknown_class(name) => "no class or sound above is called \"{name}\""
+      :unknown_letter(letter) => "no class above has \"{letter}\""
       :cannot_echo(name) => "\"{name}\" isn't a choice above, on this side, with no echo of its own"
       :rule_outside_choice => "a rule goes under a `before` or an `after` line"
       :rule_after_else => "no rule is tried after `else`"
@@ -70,6 +74,7 @@ fn Reader.read_line(edit self, line: Str, line_number: Int) fails RulesProblem {
       @speech.alphabet.add_capital(capital, small)
     }
     ["capital", ..] => fail :expected("capital LETTER = LETTER")
+    ["say", ..] => @add_exception(words[1..])
     ["before", name] => @open(name, :start)
     ["after", name] => @open(name, :end)
     ["before" | "after", ..] => fail :expected("one name after `before` or `after`")
@@ -88,6 +93,62 @@ fn Reader.add_class(edit self, name: Str, members: [Str]) fails RulesProblem {
   }
 
   @classes[name] = members.map(sound => "{sound}")
+}
+
+fn Reader.add_exception(edit self, words: [Str]) fails RulesProblem {
+  shape = RulesProblem.expected("say TEXT = RESPELLING")
+  equals = words.find_last_where(word => word == "=") else fail shape
+  key = tokens.tidy(words[..equals].join(" "))
+  if key.is_empty() { fail shape }
+  exception = Exception {
+    written: unicode.nfc(key),
+    respellings: @respellings(words[equals + 1..]),
+  }
+
+  is_new = if as_stem(key) is some((stem, side)) {
+    @speech.exceptions.add_stem(@speech.alphabet.lower(stem), side, exception)
+  } else {
+    @speech.exceptions.add_phrase(key, exception)
+  }
+
+  if not is_new { fail :defined_twice(unicode.nfc(key)) }
+}
+
+// "hour*" is the start of a word, and "*ville" is the end of one.
+fn as_stem(key: Str) -> (Str, Side)? {
+  (stem, side) = if key.strip_suffix("*") is some(start) {
+    (start, Side.start)
+  } else {
+    (try key.strip_prefix("*"), Side.end)
+  }
+
+  if not stem.is_empty() and stem.char_list().all(alphabet.is_in_word) {
+    (stem, side)
+  } else {
+    none
+  }
+}
+
+// Reads "erb / herb", or "?" for no way at all.
+fn Reader.respellings(self, words: [Str]) -> List<Text> fails RulesProblem {
+  if words is ["?"] { return [] }
+  var ways = List<Text>()
+  for way in words.split_where(word => word == "/") {
+    if way.is_empty() {
+      fail :expected("a respelling on each side of a /, and after the =")
+    }
+
+    for word in way {
+      small = @speech.alphabet.lower(tokens.tidy(word).replace("-", ""))
+      if @speech.alphabet.sound_out(small, :start).gap is some(:unknown_sound(letter)) {
+        fail :unknown_letter(letter)
+      }
+    }
+
+    ways.push(way.join(" "))
+  }
+
+  ways
 }
 
 fn Reader.open(edit self, decomposed_name: Str, side: Side) fails RulesProblem {

@@ -52,3 +52,10 @@ test "an echo names a plain choice above it, on the same side" {
   expect refusal("{above}after x\nelse -> \{A}") == :cannot_echo("A")
   expect refusal("after A\nelse -> \{A}") == :cannot_echo("A")
 }
+
+test "an exception is checked" {
+  expect refusal("say x = a\nsay x = e") == :defined_twice("x")
+  expect refusal("say x* = a\nsay X* = e") == :defined_twice("X*")
+  expect refusal("say x = as / eqt") == :unknown_letter("q")
+  expect refusal(each("say x", "say = a", "say x =", "say x = a /")) is :expected(_)
+}

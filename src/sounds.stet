@@ -31,7 +31,7 @@ Doubt is Shown {
 }
 
 // Where a reading came from.
-pub type Source = pronunciation | spelling
+pub type Source = pronunciation | exception | spelling
 
 // One way to say a word. The sound that's nearest to the choice comes last, on either side, so a
 // word grows by pushing.

@@ -3,13 +3,14 @@
 import unicode
 
 import ./alphabet { Alphabet, is_in_word }
+import ./exceptions { Exception, Exceptions }
 import ./sounds { Doubt, Reading, Side, Source }
 import ./tokens
 
 // Something to insert. `pronunciation` is respelled in the language's own sounds.
 pub data Value { name: Text, text: Text, pronunciation: Text? = none }
 
-pub data Speech { alphabet: Alphabet = Alphabet.new() }
+pub data Speech { alphabet: Alphabet = Alphabet.new(), exceptions: Exceptions = Exceptions.new() }
 
 fn unknown(take doubt: Doubt) -> List<Reading> { [Reading { gap: doubt }] }
 
@@ -33,11 +34,31 @@ pub fn Speech.hear(self, text: Str, side: Side) -> List<Reading> {
   tidied = tokens.tidy(text)
   var rest: Str = tidied
   while tokens.edge_char(rest, side) is some(edge) {
+    if @exceptions.phrase_at(@alphabet, rest, side) is some(exception) {
+      return @hear_exception(exception, side)
+    }
+
     (token, after) = tokens.split_token(rest, side)
-    if is_in_word(edge) { return [@alphabet.sound_out(@alphabet.lower(token), side)] }
+    if is_in_word(edge) { return @hear_as_word(token, side) }
     if not tokens.is_silent(edge, side) { return unknown(:unknown_sound(unicode.nfc(token))) }
     rest = after
   }
 
   unknown(:no_sound)
+}
+
+fn Speech.hear_exception(self, exception: Exception, side: Side) -> List<Reading> {
+  if exception.respellings.is_empty() {
+    return [Reading { gap: :unknown_sound(exception.written), source: :exception }]
+  }
+
+  exception.respellings.map(respelling => @hear_respelling(respelling, side, :exception))
+}
+
+fn Speech.hear_as_word(self, word: Str, side: Side) -> List<Reading> {
+  small = @alphabet.lower(word)
+  match @exceptions.stem_at(small, side) {
+    some(exception) => @hear_exception(exception, side)
+    none => [@alphabet.sound_out(small, side)]
+  }
 }

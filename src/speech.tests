@@ -1,18 +1,16 @@
+import ./rule_file
+
 fn shown(readings: [Reading], side: Side) -> Text {
   readings.map(reading => reading.spelled(side)).join(" / ")
 }
 
-fn speech() -> Speech {
-  var made = Speech {}
-  for sound in "a b c d e f g h i j k l m n o p q r s t u v w x y z".words() {
-    made.alphabet.add_sound(sound)
-  }
-
-  made
+fn speech(rules: Str = "") -> Speech {
+  rule_file.parse("class letter = a b c d e f g h i j k l m n o p q r s t u v w x y z\n{rules}").0
 }
 
-fn edges(text: Str) -> (Text, Text) {
-  (shown(speech().hear(text, :start), :start), shown(speech().hear(text, :end), :end))
+fn edges(text: Str, rules: Str = "") -> (Text, Text) {
+  language = speech(rules)
+  (shown(language.hear(text, :start), :start), shown(language.hear(text, :end), :end))
 }
 
 expect edges("Old Town") == ("old", "town")
@@ -35,4 +33,32 @@ test "a pronunciation replaces the spelling, even if it can't be read" {
   expect shown(speech().hear_value(value, :end), :end) == "glass"
   unreadable = Value { ..value, pronunciation: each("", "ö", "5") }
   expect shown(speech().hear_value(unreadable, :start), :start) == "…"
+}
+
+test "the longest exception at an edge wins, if it's made of whole words" {
+  rules = "say new = nu\nsay new york = nu yok\nsay C++ = see plus plus\nsay inc. = ink"
+  expect edges("“New\u{a0}York”", rules) == ("nu", "yok")
+  expect edges("Newt renew", rules) == ("newt", "renew")
+  expect edges("C++ Inc.", rules) == ("see", "ink")
+  expect edges("Visual C++", rules) == ("visual", "plus")
+}
+
+test "an exception with capitals matches only those" {
+  expect edges("SOS sos", "say SOS = es oh es") == ("es", "sos")
+}
+
+test "the longest stem is respelled" {
+  rules = "say uni* = yuni\nsay unin* = unin\nsay *ville = vil\nsay n* = m"
+  expect edges("Unit Nashville", rules) == ("yunit", "nashvil")
+  expect edges("uninvited villes", rules) == ("uninvited", "villes")
+  expect edges("ñu", rules).0 == "…"
+}
+
+test "an exception may have several readings, or none" {
+  expect edges("herbs uh", "say herb* = erb / herb\nsay uh = ?") == ("erbs / herbs", "…")
+}
+
+test "no exception applies to a pronunciation" {
+  value = Value { name: "", text: "one", pronunciation: "one" }
+  expect shown(speech("say one = wun").hear_value(value, :start), :start) == "one"
 }

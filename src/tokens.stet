@@ -35,6 +35,17 @@ pub fn split_token(text: Str, side: Side) -> (Str, Str) {
   split_at(text, side, edge.utf8_size())
 }
 
+pub fn split_all(text: Str) -> List<Str> {
+  var found = List<Str>(), rest = text
+  while not rest.is_empty() {
+    (token, after) = split_token(rest, :start)
+    found.push(token)
+    rest = after
+  }
+
+  found
+}
+
 // Brackets count too, since Unicode files „ and 「 under them.
 pub fn is_quote(c: Char) -> Bool {
   c is '"' | '\'' | '`' | '\u{ff02}' | '＇' | '❛'..='\u{275e}'
@@ -48,13 +59,15 @@ pub fn is_silent(c: Char, side: Side) -> Bool {
   c.is_space() or is_quote(c) or c is ',' | '!' | '?' | '¡' | '¿' | '…' | '！' | '？'
 }
 
-// Puts a text in NFD, and drops what mustn't split a word: invisible characters, and an apostrophe
-// between letters.
+// Puts a text in NFD with plain spaces, and drops what mustn't split a word: invisible characters,
+// and an apostrophe between letters.
 pub fn tidy(text: Str) -> Text {
   chars = unicode.nfd(text).char_list().filter(c => not unicode.is_default_ignorable(c))
   var kept = ""
   for at, c in chars {
-    if not is_inner_apostrophe(chars, at) { kept.push_char(c) }
+    if not is_inner_apostrophe(chars, at) {
+      kept.push_char(if c.is_space() { ' ' } else { c })
+    }
   }
 
   kept
