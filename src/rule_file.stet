@@ -5,6 +5,7 @@ import unicode
 import ./alphabet
 import ./exceptions { Exception }
 import ./grammar { Choice, Grammar }
+import ./numbers { Fraction, Notation }
 import ./rules { Citation, Condition, Piece, Rule }
 import ./sounds { Side, Sound }
 import ./speech { Speech }
@@ -75,6 +76,19 @@ fn Reader.read_line(edit self, line: Str, line_number: Int) fails RulesProblem {
     }
     ["capital", ..] => fail :expected("capital LETTER = LETTER")
     ["say", ..] => @add_exception(words[1..])
+    ["number", digits, "=", ..] => @add_number(digits, words[3..])
+    ["number", ..] => fail :expected("number DIGITS = RESPELLING")
+    ["decimal", "." | ",", "digits" | "whole"] => {
+      if @speech.numbers.notation is not none { fail :defined_twice("decimal") }
+      fraction: Fraction = if words[2] == "digits" { :digits } else { :whole }
+      @speech.numbers.notation = if words[1] == "." {
+        Notation { decimal_mark: '.', group_mark: ',', fraction }
+      } else {
+        Notation { decimal_mark: ',', group_mark: '.', fraction }
+      }
+    }
+    ["decimal", ..] => fail :expected("`decimal`, then `.` or `,`, and then `digits` or `whole`")
+    ["years", "in", "pairs"] => @speech.numbers.has_paired_years = true
     ["before", name] => @open(name, :start)
     ["after", name] => @open(name, :end)
     ["before" | "after", ..] => fail :expected("one name after `before` or `after`")
@@ -112,6 +126,13 @@ fn Reader.add_exception(edit self, words: [Str]) fails RulesProblem {
   }
 
   if not is_new { fail :defined_twice(unicode.nfc(key)) }
+}
+
+fn Reader.add_number(edit self, digits: Str, name: [Str]) fails RulesProblem {
+  number = digits.to_int() else fail :expected("a whole number of at most 18 digits")
+  if number < 0 { fail :expected("a number with no sign") }
+  if @speech.numbers.names.has(number) { fail :defined_twice(digits) }
+  @speech.numbers.names[number] = @respellings(name)
 }
 
 // "hour*" is the start of a word, and "*ville" is the end of one.

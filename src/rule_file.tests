@@ -59,3 +59,10 @@ test "an exception is checked" {
   expect refusal("say x = as / eqt") == :unknown_letter("q")
   expect refusal(each("say x", "say = a", "say x =", "say x = a /")) is :expected(_)
 }
+
+test "a number's name and notation are checked" {
+  expect refusal("number 1 = a\nnumber 01 = e") == :defined_twice("01")
+  expect refusal("decimal . whole\ndecimal , whole") == :defined_twice("decimal")
+  expect refusal(each("number x = a", "number -1 = a", "number 1", "decimal ; whole"))
+    is :expected(_)
+}

@@ -12,6 +12,7 @@ pub type Side = start | end
 pub type Doubt =
   | no_sound
   | unknown_sound(Text)
+  | unreadable_number(Text)
   | no_rule_fits
   | rule_is_unsure(line: Int)
   | readings_disagree(forms: List<Text>)
@@ -22,6 +23,7 @@ Doubt is Shown {
     match self {
       :no_sound => "there's nothing to pronounce"
       :unknown_sound(written) => "the rules don't say how \"{written}\" sounds"
+      :unreadable_number(written) => "the rules don't say how to read the number {written}"
       :no_rule_fits => "no rule fits the sound"
       :rule_is_unsure(line) => "the rule on line {line} says that the sound doesn't settle it"
       :readings_disagree(forms) => "it may be said in ways that take \"{forms.join("\" or \"")}\""
@@ -31,7 +33,7 @@ Doubt is Shown {
 }
 
 // Where a reading came from.
-pub type Source = pronunciation | exception | spelling
+pub type Source = pronunciation | exception | number | spelling
 
 // One way to say a word. The sound that's nearest to the choice comes last, on either side, so a
 // word grows by pushing.

@@ -4,13 +4,18 @@ import unicode
 
 import ./alphabet { Alphabet, is_in_word }
 import ./exceptions { Exception, Exceptions }
+import ./numbers { Numbers }
 import ./sounds { Doubt, Reading, Side, Source }
 import ./tokens
 
 // Something to insert. `pronunciation` is respelled in the language's own sounds.
 pub data Value { name: Text, text: Text, pronunciation: Text? = none }
 
-pub data Speech { alphabet: Alphabet = Alphabet.new(), exceptions: Exceptions = Exceptions.new() }
+pub data Speech {
+  alphabet: Alphabet = Alphabet.new(),
+  exceptions: Exceptions = Exceptions.new(),
+  numbers: Numbers = Numbers {},
+}
 
 fn unknown(take doubt: Doubt) -> List<Reading> { [Reading { gap: doubt }] }
 
@@ -40,6 +45,16 @@ pub fn Speech.hear(self, text: Str, side: Side) -> List<Reading> {
 
     (token, after) = tokens.split_token(rest, side)
     if is_in_word(edge) { return @hear_as_word(token, side) }
+    if unicode.is_digit(edge) {
+      // "3." is "third" in many languages.
+      is_ordinal = side is :end and tidied.get(rest.size) == '.'
+      return if is_ordinal {
+        unknown(:unreadable_number("{token}."))
+      } else {
+        @hear_number(token, side)
+      }
+    }
+
     if not tokens.is_silent(edge, side) { return unknown(:unknown_sound(unicode.nfc(token))) }
     rest = after
   }
@@ -61,4 +76,13 @@ fn Speech.hear_as_word(self, word: Str, side: Side) -> List<Reading> {
     some(exception) => @hear_exception(exception, side)
     none => [@alphabet.sound_out(small, side)]
   }
+}
+
+fn Speech.hear_number(self, written: Str, side: Side) -> List<Reading> {
+  names = @numbers.names_at(written, side) else []
+  if names.is_empty() {
+    return [Reading { gap: :unreadable_number(written), source: :number }]
+  }
+
+  names.map(name => @hear_respelling(name, side, :number))
 }

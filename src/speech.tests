@@ -62,3 +62,39 @@ test "no exception applies to a pronunciation" {
   value = Value { name: "", text: "one", pronunciation: "one" }
   expect shown(speech("say one = wun").hear_value(value, :start), :start) == "one"
 }
+
+const numerals = """
+  number 0 = zero
+  number 3 = three
+  number 8 = eight
+  number 10 = ten
+  number 100 = one hundred
+  number 1000 = one thousand
+  number 1000000 = one million
+  decimal . digits
+  say $ = dollars
+  say 888 = triple eight
+  """
+
+test "digits are heard by their names" {
+  expect edges("“300”", numerals) == ("three", "hundred")
+  expect edges("8.3, mp3!", numerals) == ("eight", "three")
+  expect edges("8th of 3-8", numerals) == ("eight", "eight")
+  expect edges(each("8,000", "8 000", "8\u{202f}000"), numerals) == ("eight", "thousand")
+  expect edges("3 8", numerals) == ("three", "eight")
+}
+
+test "an exception matches a whole number only" {
+  expect edges("888", numerals) == ("triple", "eight")
+  expect edges("888,000", numerals) == ("eight", "thousand")
+}
+
+test "a currency is said after its amount" {
+  expect edges(each("$8", "$ 8", "8 $"), numerals) == ("eight", "dollars")
+  expect edges("€8", numerals) == ("eight", "…")
+}
+
+test "a sign, an ordinal's dot or a time isn't passed over" {
+  expect edges("-8.", numerals) == ("…", "…")
+  expect speech(numerals).hear("8:00", :end)[0].gap == :unreadable_number("8:00")
+}

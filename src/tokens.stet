@@ -28,11 +28,18 @@ pub fn edge_char(text: Str, side: Side) -> Char? {
   if side is :start { rest.next_char() } else { rest.next_back() }
 }
 
-// Splits off a word, or else one character. Returns it, and then the rest.
+// Splits off a word, a number or else one character. Returns it, and then the rest.
 pub fn split_token(text: Str, side: Side) -> (Str, Str) {
   edge = edge_char(text, side) else return (text, text)
   if is_in_word(edge) { return split_run(text, side, is_in_word) }
-  split_at(text, side, edge.utf8_size())
+  if not unicode.is_digit(edge) { return split_at(text, side, edge.utf8_size()) }
+  (run, _) = split_run(text, side, c => unicode.is_digit(c) or joins_digits(c))
+  split_at(text, side, unicode.trim_where(run, joins_digits).size)
+}
+
+// Digits with one of these between them can't be read apart, as the end of 1'000 isn't "zero".
+fn joins_digits(c: Char) -> Bool {
+  c is '.' | ',' | ':' | '/' | '\'' | '’' | '\u{66b}' | '\u{66c}'
 }
 
 pub fn split_all(text: Str) -> List<Str> {
@@ -59,18 +66,18 @@ pub fn is_silent(c: Char, side: Side) -> Bool {
   c.is_space() or is_quote(c) or c is ',' | '!' | '?' | '¡' | '¿' | '…' | '！' | '？'
 }
 
-// Puts a text in NFD with plain spaces, and drops what mustn't split a word: invisible characters,
-// and an apostrophe between letters.
+// Puts a text in NFD with plain spaces, and drops what mustn't split a word or a number: invisible
+// characters, an apostrophe between letters and a space between groups of digits.
 pub fn tidy(text: Str) -> Text {
   chars = unicode.nfd(text).char_list().filter(c => not unicode.is_default_ignorable(c))
   var kept = ""
   for at, c in chars {
-    if not is_inner_apostrophe(chars, at) {
+    if not is_inner_apostrophe(chars, at) and not is_group_space(chars, at) {
       kept.push_char(if c.is_space() { ' ' } else { c })
     }
   }
 
-  kept
+  if chars.any(is_currency) { with_currency_last(kept) } else { kept }
 }
 
 fn is_inner_apostrophe(chars: [Char], at: Size) -> Bool {
@@ -78,4 +85,34 @@ fn is_inner_apostrophe(chars: [Char], at: Size) -> Bool {
     and 0 < at < chars.size - 1
     and is_in_word(chars[at - 1])
     and is_in_word(chars[at + 1])
+}
+
+fn is_group_space(chars: [Char], at: Size) -> Bool {
+  chars[at].is_space()
+    and is_digit_at(chars, at - 1)
+    and not is_digit_at(chars, at + 4)
+    and [1, 2, 3].all(offset => is_digit_at(chars, at + offset))
+}
+
+fn is_digit_at(chars: [Char], at: Int) -> Bool { chars.get(at) is some(c) and unicode.is_digit(c) }
+
+fn is_currency(c: Char) -> Bool { unicode.category(c) is :currency_symbol }
+
+// A currency is said after its amount, so "$8" becomes "8$".
+fn with_currency_last(text: Str) -> Text {
+  var spoken = "", rest = text
+  while edge_char(rest, :start) is some(edge) {
+    (token, after) = split_token(rest, :start)
+    rest = after
+    next = after.trim_prefix(" ")
+    if is_currency(edge) and edge_char(next, :start) is some(first) and unicode.is_digit(first) {
+      (amount, after_amount) = split_token(next, :start)
+      spoken.add(amount)
+      rest = after_amount
+    }
+
+    spoken.add(token)
+  }
+
+  spoken
 }
