@@ -89,6 +89,16 @@ fn Reader.read_line(edit self, line: Str, line_number: Int) fails RulesProblem {
     }
     ["decimal", ..] => fail :expected("`decimal`, then `.` or `,`, and then `digits` or `whole`")
     ["years", "in", "pairs"] => @speech.numbers.has_paired_years = true
+    ["letter", letter, "=", ..] if alphabet.letters(letter).size == 1 => {
+      small = @speech.alphabet.lower(letter)
+      if @speech.initials.names.has(small) { fail :defined_twice(unicode.nfc(letter)) }
+      @speech.initials.names[small] = @respellings(words[3..])
+    }
+    ["letter", ..] => fail :expected("letter LETTER = RESPELLING")
+    ["words", "need", _, ..] => for letter in words[2..] {
+      if alphabet.letters(letter).size != 1 { fail :expected("words need LETTER LETTER ...") }
+      @speech.initials.vowels.add(@speech.alphabet.lower(letter))
+    }
     ["before", name] => @open(name, :start)
     ["after", name] => @open(name, :end)
     ["before" | "after", ..] => fail :expected("one name after `before` or `after`")

@@ -66,3 +66,8 @@ test "a number's name and notation are checked" {
   expect refusal(each("number x = a", "number -1 = a", "number 1", "decimal ; whole"))
     is :expected(_)
 }
+
+test "a letter's name is checked" {
+  expect refusal("letter s = es\nletter S = se") == :defined_twice("S")
+  expect refusal(each("letter st = es", "words need", "words need vowel")) is :expected(_)
+}

@@ -33,7 +33,7 @@ Doubt is Shown {
 }
 
 // Where a reading came from.
-pub type Source = pronunciation | exception | number | spelling
+pub type Source = pronunciation | exception | number | letter_name | spelling
 
 // One way to say a word. The sound that's nearest to the choice comes last, on either side, so a
 // word grows by pushing.

@@ -4,6 +4,7 @@ import unicode
 
 import ./alphabet { Alphabet, is_in_word }
 import ./exceptions { Exception, Exceptions }
+import ./initials { Initials }
 import ./numbers { Numbers }
 import ./sounds { Doubt, Reading, Side, Source }
 import ./tokens
@@ -15,6 +16,7 @@ pub data Speech {
   alphabet: Alphabet = Alphabet.new(),
   exceptions: Exceptions = Exceptions.new(),
   numbers: Numbers = Numbers {},
+  initials: Initials = Initials {},
 }
 
 fn unknown(take doubt: Doubt) -> List<Reading> { [Reading { gap: doubt }] }
@@ -44,7 +46,7 @@ pub fn Speech.hear(self, text: Str, side: Side) -> List<Reading> {
     }
 
     (token, after) = tokens.split_token(rest, side)
-    if is_in_word(edge) { return @hear_as_word(token, side) }
+    if is_in_word(edge) { return @hear_letters(token, side) }
     if unicode.is_digit(edge) {
       // "3." is "third" in many languages.
       is_ordinal = side is :end and tidied.get(rest.size) == '.'
@@ -70,8 +72,25 @@ fn Speech.hear_exception(self, exception: Exception, side: Side) -> List<Reading
   exception.respellings.map(respelling => @hear_respelling(respelling, side, :exception))
 }
 
-fn Speech.hear_as_word(self, word: Str, side: Side) -> List<Reading> {
-  small = @alphabet.lower(word)
+fn Speech.hear_letters(self, word: Str, side: Side) -> List<Reading> {
+  if initials.is_roman_numeral(word) { return unknown(:unreadable_number(word)) }
+  ways = @initials.ways(@alphabet, word, side)
+  var readings = List<Reading>()
+  if ways.word is some(small) { readings.append(@hear_as_word(small, side)) }
+  if ways.letter is some(letter) { readings.append(@hear_letter_name(letter, side)) }
+  readings
+}
+
+fn Speech.hear_letter_name(self, letter: Str, side: Side) -> List<Reading> {
+  names = @initials.names.get(letter) else []
+  if names.is_empty() {
+    return [Reading { gap: :unknown_sound(unicode.nfc(letter)), source: :letter_name }]
+  }
+
+  names.map(name => @hear_respelling(name, side, :letter_name))
+}
+
+fn Speech.hear_as_word(self, small: Str, side: Side) -> List<Reading> {
   match @exceptions.stem_at(small, side) {
     some(exception) => @hear_exception(exception, side)
     none => [@alphabet.sound_out(small, side)]

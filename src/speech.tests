@@ -98,3 +98,28 @@ test "a sign, an ordinal's dot or a time isn't passed over" {
   expect edges("-8.", numerals) == ("…", "…")
   expect speech(numerals).hear("8:00", :end)[0].gap == :unreadable_number("8:00")
 }
+
+const letter_names = """
+  letter f = ef
+  letter i = eye
+  letter m = em
+  letter s = es
+  letter x = ex
+  words need a e i o u
+  """
+
+test "a lone letter, and capitals that can't be a word, are said by name" {
+  expect edges("X-ray f", letter_names) == ("ex", "ef")
+  expect edges("SMS", letter_names) == ("es", "es")
+  expect edges("MPs on ChatFM", letter_names) == ("em", "em")
+  expect edges("Q", letter_names) == ("…", "…")
+}
+
+test "letters that may or may not be a word have both readings" {
+  expect edges("FBI", letter_names) == ("fbi / ef", "fbi / eye")
+  expect edges("sms macOS", letter_names) == ("sms / es", "os / es")
+  expect edges("FBI") == ("fbi / …", "fbi / …")
+}
+
+expect edges("McFly Ms", letter_names) == ("mcfly", "ms")
+expect edges("VIII", letter_names) == ("…", "…")

@@ -1,0 +1,63 @@
+// Decides whether letters are said as a word, or one by one.
+
+import unicode
+
+import ./alphabet { Alphabet }
+import ./sounds { Side }
+import ./tokens
+
+pub data Initials {
+  // The respellings of each small letter's name.
+  names: Map<Text, List<Text>> = Map(),
+  // Letters with none of these among them can't be said as a word. It's empty if that isn't known.
+  vowels: Set<Text> = Set(),
+}
+
+// The ways to say some letters. At least one is possible.
+pub data Ways { word: Text?, letter: Text? }
+
+// Returns the word that may be said at this side, and the letter whose name may be.
+pub fn Initials.ways(self, spelling: Alphabet, word: Str, side: Side) -> Ways {
+  capitals = capitals_at(word, side)
+  part = spelling.lower(capitals else word)
+  letters = alphabet.letters(part)
+  edge =
+    (if side is :start { letters.first() } else { letters.last() }) else panic("a word has letters")
+  is_named = letters.all(letter => @names.has(letter))
+  is_unsayable = not @vowels.is_empty() and not letters.any(letter => @vowels.has(letter))
+
+  if capitals is not none {
+    // "NASA" is a word and "FBI" isn't, which their spelling doesn't show.
+    if letters.size == 1 or is_unsayable {
+      Ways { word: none, letter: edge }
+    } else {
+      Ways { word: part, letter: edge }
+    }
+  } else if is_named and letters.size == 1 {
+    Ways { word: none, letter: edge }
+  } else if is_named and is_unsayable and part == word {
+    // "sms" is spelled out, but "mph" stands for words.
+    Ways { word: part, letter: edge }
+  } else {
+    Ways { word: part, letter: none }
+  }
+}
+
+// Returns the capitals at this side, as in "FBIs" or "macOS", unless they just begin a name.
+fn capitals_at(word: Str, side: Side) -> Str? {
+  letters = alphabet.letters(word)
+  inward = if side is :start { letters } else { letters.reversed() }
+  count = inward.find_where(letter => not letter.char_list().any(unicode.is_upper)) else inward.size
+
+  // A name begins with one capital, or with two if it has lost an apostrophe, as "OBrien" has.
+  small_letters = letters.size - count
+  is_name = (count == 1 and small_letters > 0) or (count == 2 and small_letters > 1)
+  if count == 0 or (side is :start and is_name) { return none }
+  tokens.split_at(word, side, inward[..count].sum(letter => letter.size)).0
+}
+
+// "VIII" may be "eight" or "the eighth". Other numerals, such as "CD" and "X", are more often
+// letters.
+pub fn is_roman_numeral(word: Str) -> Bool {
+  word.size > 1 and word.bytes.all(byte => byte is 'I' | 'V' | 'X')
+}
