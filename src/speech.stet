@@ -39,6 +39,19 @@ fn Speech.hear_respelling(self, respelling: Str, side: Side, source: Source) -> 
 
 pub fn Speech.hear(self, text: Str, side: Side) -> List<Reading> {
   tidied = tokens.tidy(text)
+  var readings = @hear_edge(tidied, side)
+
+  // A suffix after "Seoul (Korea)" may go with either word.
+  if side is :end and tokens.before_aside(tidied) is some(main) {
+    for reading in @hear_edge(main, side) {
+      if reading.gap is not some(:no_sound) { readings.push_unique(reading) }
+    }
+  }
+
+  readings
+}
+
+fn Speech.hear_edge(self, tidied: Str, side: Side) -> List<Reading> {
   var rest: Str = tidied
   while tokens.edge_char(rest, side) is some(edge) {
     if @exceptions.phrase_at(@alphabet, rest, side) is some(exception) {

@@ -123,3 +123,6 @@ test "letters that may or may not be a word have both readings" {
 
 expect edges("McFly Ms", letter_names) == ("mcfly", "ms")
 expect edges("VIII", letter_names) == ("…", "…")
+
+expect edges("“Seoul (Korea)”") == ("seoul", "korea / seoul")
+expect edges("(Seoul) Korea") == ("seoul", "korea")

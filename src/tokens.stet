@@ -66,6 +66,14 @@ pub fn is_silent(c: Char, side: Side) -> Bool {
   c.is_space() or is_quote(c) or c is ',' | '!' | '?' | '¡' | '¿' | '…' | '！' | '？'
 }
 
+// If the text ends with something in parentheses, returns what comes before that.
+pub fn before_aside(text: Str) -> Str? {
+  (marks, _) = split_run(text, :end, c => is_silent(c, :end))
+  if not marks.char_list().any(c => c is ')' | '）') { return none }
+  (_, through_opening) = split_run(text, :end, c => c is not ('(' | '（'))
+  if through_opening.is_empty() { none } else { through_opening }
+}
+
 // Puts a text in NFD with plain spaces, and drops what mustn't split a word or a number: invisible
 // characters, an apostrophe between letters and a space between groups of digits.
 pub fn tidy(text: Str) -> Text {
