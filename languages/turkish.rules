@@ -1,0 +1,141 @@
+# Turkish: the common suffixes of nouns. The apostrophe after a name belongs in the template.
+
+capital I = ı
+capital İ = i
+
+# ä is for respellings: an a that takes front suffixes. q, w and x are left out, since a word that
+# has them is foreign, and its spelling is no guide.
+class vowel = a â ä e ı i î o ö u û ü
+class back = a â ı o u û
+class front = ä e i î ö ü
+class rounded = o ö u û ü
+class voiceless = ç f h k p s ş t
+class voiced = b c d g ğ j l m n r v y z
+
+# The parts that other suffixes echo.
+after A
+  last vowel is back -> a
+  last vowel is front -> e
+after I
+  last vowel is back and last vowel is rounded -> u
+  last vowel is front and last vowel is rounded -> ü
+  last vowel is back -> ı
+  last vowel is front -> i
+after D
+  ends with voiceless -> t
+  else -> d
+
+after plural
+  else -> l{A}r
+after accusative
+  ends with vowel -> y{I}
+  else -> {I}
+after dative
+  ends with vowel -> y{A}
+  else -> {A}
+after locative
+  else -> {D}{A}
+after ablative
+  else -> {D}{A}n
+after genitive
+  ends with vowel -> n{I}n
+  else -> {I}n
+after with
+  ends with vowel -> yl{A}
+  else -> l{A}
+after your
+  ends with vowel -> n{I}z
+  else -> {I}n{I}z
+after its
+  ends with vowel -> s{I}
+  else -> {I}
+after was
+  ends with vowel -> yd{I}
+  else -> {D}{I}
+
+# These are written as words of their own.
+after question
+  else -> m{I}
+after too
+  else -> d{A}
+
+say saat = saät
+say harf = härf
+say kemal = kemäl
+say cemal = cemäl
+say hilal = hiläl
+say iptal = iptäl
+say alkol = alköl
+say kontrol = kontröl
+say rol = röl
+say gol = göl
+say kabul = kabül
+say google = gugıl
+say iphone = ayfon
+say ABD = a-be-de
+say TL = lira
+say ₺ = lira
+say $ = dolar
+say € = avro
+say kg = kilogram
+say km = kilometre
+
+words need a e ı i o ö u ü
+letter a = a
+letter b = be
+letter c = ce
+letter ç = çe
+letter d = de
+letter e = e
+letter f = fe
+letter g = ge
+letter ğ = ge
+letter h = he
+letter ı = ı
+letter i = i
+letter j = je
+letter k = ke
+letter l = le
+letter m = me
+letter n = ne
+letter o = o
+letter ö = ö
+letter p = pe
+letter q = kü
+letter r = re
+letter s = se
+letter ş = şe
+letter t = te
+letter u = u
+letter ü = ü
+letter v = ve
+letter w = ve
+letter x = iks
+letter y = ye
+letter z = ze
+
+decimal , whole
+number 0 = sıfır
+number 1 = bir
+number 2 = iki
+number 3 = üç
+number 4 = dört
+number 5 = beş
+number 6 = altı
+number 7 = yedi
+number 8 = sekiz
+number 9 = dokuz
+number 10 = on
+number 20 = yirmi
+number 30 = otuz
+number 40 = kırk
+number 50 = elli
+number 60 = altmış
+number 70 = yetmiş
+number 80 = seksen
+number 90 = doksan
+number 100 = yüz
+number 1000 = bin
+number 1000000 = milyon
+number 1000000000 = milyar
+number 1000000000000 = trilyon
