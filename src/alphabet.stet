@@ -25,7 +25,12 @@ pub fn Alphabet.add_capital(edit self, capital: Str, small: Str) { @capitals[cap
 pub fn Alphabet.has(self, sound: Str) -> Bool { @sounds.has(sound) }
 
 fn is_mark(c: Char) -> Bool {
-  unicode.category(c) is :nonspacing_mark | :spacing_mark | :enclosing_mark
+  Int(c) >= 0x300 and unicode.category(c) is :nonspacing_mark | :spacing_mark | :enclosing_mark
+}
+
+fn starts_with_mark(text: Str) -> Bool {
+  var rest = text
+  rest.next_char() is some(first) and is_mark(first)
 }
 
 pub fn is_in_word(c: Char) -> Bool { unicode.is_letter(c) or is_mark(c) }
@@ -55,7 +60,7 @@ pub fn Alphabet.lower(self, text: Str) -> Text {
     if @capitals.get(letter) is some(own) {
       small.add(own)
     } else {
-      small.add(unicode.lower_simple(letter))
+      for c in letter.chars { small.push_char(unicode.lower_char(c)) }
     }
   }
 
@@ -68,8 +73,9 @@ fn Alphabet.split_sound(self, text: Str) -> (Str, Str)? {
   for size in reverse 1..min(@longest, text.size) + 1 {
     sound = text.slice(0, size) else continue
     rest = text.last_bytes(text.size - size)
-    next = rest.first_chars(1)
-    if @has(sound) and (@has(next) or not next.char_list().any(is_mark)) { return (sound, rest) }
+    if @has(sound) and (not starts_with_mark(rest) or @has(rest.first_chars(1))) {
+      return (sound, rest)
+    }
   }
 
   none

@@ -59,6 +59,17 @@ fn check_names(grammar: Grammar, parts: [Placed], values: [Value]) fails Templat
   }
 }
 
+// Reports whether a choice on this side comes before the next value. If not, it would be a waste to
+// work out how this value sounds.
+fn is_heard(grammar: Grammar, parts: [Placed], index: Size, side: Side) -> Bool {
+  next = match side {
+    :start => parts[..index].last_where(placed => placed.part is not :words(_))
+    :end => parts[index + 1..].first_where(placed => placed.part is not :words(_))
+  }
+
+  next?.part is some(:choice(name, _)) and grammar.choices.get(name)?.side == side
+}
+
 // Makes the choices on one side of their words, keyed by their place in `parts`. Suffixes are made
 // from left to right and articles from right to left, so each hears the word as built so far.
 fn choose_side(
@@ -75,7 +86,7 @@ fn choose_side(
     Placed { part, at } = parts[index]
     match part {
       :words(words) => context.pass_words(speech, words, side)
-      :value(name) => {
+      :value(name) => if is_heard(grammar, parts, index, side) {
         context = Context { word: speech.hear_value(value_named(values, name), side), value: name }
       }
       :choice(name, neutral) => {

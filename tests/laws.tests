@@ -1,0 +1,243 @@
+// Checks the rules in NOTES.md on generated input, against plain versions that share no code with
+// the package.
+
+import endings { Filled, Language, Value }
+
+import ../samples
+
+const english = Language.parse(samples.english)
+const hungarian = Language.parse(samples.hungarian)
+const korean = Language.parse(samples.korean)
+const turkish = Language.parse(samples.turkish)
+
+fn fill(language: Language, pattern: Str, text: Str, pronunciation: Text? = none) -> Filled {
+  language.fill(pattern, [Value { name: "x", text, pronunciation }])
+}
+
+fn forms(filled: Filled) -> List<Text> { filled.choices.map(chosen => chosen.form) }
+
+// Each language with choices that tell its sounds apart. The neutral form is always a question
+// mark.
+table Sample | pattern: Str {
+  english    | `{a|?} {x}`
+  hungarian  | `{a|?} {x}`
+  korean     | `{x}{toward|?} {x}{object|?}`
+  turkish    | `{x}{accusative|?} {x}{locative|?}`
+}
+
+fn Sample.fill(self, text: Str, pronunciation: Text? = none) -> Filled {
+  match self {
+    :english => fill(english, @pattern, text, pronunciation)
+    :hungarian => fill(hungarian, @pattern, text, pronunciation)
+    :korean => fill(korean, @pattern, text, pronunciation)
+    :turkish => fill(turkish, @pattern, text, pronunciation)
+  }
+}
+
+const fragments: List<Text> = [
+  "a",
+  "el",
+  "ut",
+  "hour",
+  "uni",
+  "saat",
+  "FBI",
+  "M",
+  "İ",
+  "I",
+  "책",
+  "서울",
+  "가",
+  "東",
+  "8",
+  "11",
+  "000",
+  "1",
+  "0",
+  "٣",
+  ".",
+  ",",
+  ":",
+  "-",
+  " ",
+  "'",
+  "“",
+  "”",
+  "(",
+  ")",
+  "$",
+  "%",
+  "\u{301}",
+  "\u{200d}",
+  "!",
+]
+
+fn text_of(picks: [u8]) -> Text { picks.map(pick => fragments[pick % fragments.size]).join("") }
+
+test "a value comes out as it went in" (sample: Sample, picks: List<u8>, any_text: Text) {
+  text = each(text_of(picks), any_text)
+  filled = sample.fill(text)
+  expect filled.text == match forms(filled) {
+    [article] => "{article} {text}"
+    [first, second] => "{text}{first} {text}{second}"
+    else => panic("a pattern has one choice or two")
+  }
+
+  for chosen in filled.choices {
+    match chosen.reason {
+      :doubt(_) => expect chosen.form == "?"
+      :rules(cited) => expect chosen.form != "?" and cited[0].choice == chosen.name
+    }
+  }
+}
+
+test "quotation marks change no choice" (sample: Sample, picks: List<u8>) {
+  text = text_of(picks)
+  (open, close) = each(("\"", "\""), ("'", "'"), ("‘", "’"), ("« ", " »"), ("„", "”"), ("『", "』"))
+  expect forms(sample.fill(open + text + close)) == forms(sample.fill(text))
+}
+
+test "spelling doesn't count beside a pronunciation" (sample: Sample, a: List<u8>, said: List<u8>) {
+  expect sample.fill(text_of(a), text_of(said)).choices == sample.fill("", text_of(said)).choices
+}
+
+// Turkish, as a grammar book gives it.
+type Suffix = plural | accusative | dative | ablative | genitive | your | its | was
+
+fn with_suffix(word: Str, suffix: Suffix) -> Text {
+  letters = word.char_list().map(c => "{c}")
+  last = letters[letters.size - 1]
+  vowel = letters.last_where(letter => "aeıioöuü".contains(letter)) else panic("it has a vowel")
+  a = if "aıou".contains(vowel) { "a" } else { "e" }
+  i = match vowel {
+    "a" | "ı" => "ı"
+    "e" | "i" => "i"
+    "o" | "u" => "u"
+    else => "ü"
+  }
+
+  d = if "fıstıkçışahap".contains(last) and last != vowel { "t" } else { "d" }
+  (y, n, s, linking) = if last == vowel { ("y", "n", "s", "") } else { ("", "", "", i) }
+  word + match suffix {
+    :plural => "l{a}r"
+    :accusative => "{y}{i}"
+    :dative => "{y}{a}"
+    :ablative => "{d}{a}n"
+    :genitive => "{n}{i}n"
+    :your => "{linking}n{i}z"
+    :its => "{s}{i}"
+    :was => "{y}{d}{i}"
+  }
+}
+
+test "a chain of suffixes agrees with a grammar book" (suffixes: List<Suffix>) {
+  stem = each("okul", "göz", "kapı", "kedi", "Türk", "ağaç", "ütü", "radyo", "kardeş", "anne")
+  var pattern = `{x}`, expected = "{stem}"
+  for suffix in suffixes {
+    pattern.add("\{{suffix.name}|?}")
+    expected = with_suffix(expected, suffix)
+  }
+
+  expect fill(turkish, pattern, stem).text == expected
+}
+
+// Says a number in full, from each language's own way of counting.
+fn spoken(sample: Sample, n: Int) -> Text {
+  (zero, ones, tens, scales) = match sample {
+    :english => (
+      "zero",
+      "one two three four five six seven eight nine ten eleven twelve thirteen fourteen fifteen "
+        + "sixteen seventeen eighteen nineteen",
+      "ten twenty thirty forty fifty sixty seventy eighty ninety",
+      "hundred:2 thousand:3 million:6 billion:9 trillion:12",
+    )
+    :hungarian => (
+      "nulla",
+      "egy kettő három négy öt hat hét nyolc kilenc",
+      "tíz húsz harminc negyven ötven hatvan hetven nyolcvan kilencven",
+      "száz:2 ezer:3 millió:6 milliárd:9 billió:12",
+    )
+    :korean => (
+      "영",
+      "일 이 삼 사 오 육 칠 팔 구",
+      "십 이십 삼십 사십 오십 육십 칠십 팔십 구십",
+      "백:2 천:3 만:4 억:8 조:12",
+    )
+    :turkish => (
+      "sıfır",
+      "bir iki üç dört beş altı yedi sekiz dokuz",
+      "on yirmi otuz kırk elli altmış yetmiş seksen doksan",
+      "yüz:2 bin:3 milyon:6 milyar:9 trilyon:12",
+    )
+  }
+
+  if n == 0 { return zero }
+  if ones.words().get(n - 1) is some(name) { return name }
+  var size = 10, head = "{tens.words().get(n / 10 - 1) else ""}"
+  for scale in scales.words() {
+    [name, zeros] = scale.split(':').list() else panic("a scale has two parts")
+    power = Int(10).pow(zeros.to_int() else panic("a scale has a size"))
+    if power > n { break }
+    says_one = sample is :english or power > 10_000
+    head = if n / power == 1 and not says_one {
+      "{name}"
+    } else {
+      "{spoken(sample, n / power)} {name}"
+    }
+
+    size = power
+  }
+
+  if n % size == 0 { head } else { "{head} {spoken(sample, n % size)}" }
+}
+
+fn expect_same_as_name(sample: Sample, n: Int) {
+  // English may say these as years, in which case they begin with a vowel.
+  is_year = sample is :english and (n / 100 == 11 or n / 100 == 18)
+  by_name = sample.fill(spoken(sample, n))
+  expect by_name.doubts().is_empty()
+  expect forms(sample.fill("{n}")) == if is_year { ["?"] } else { forms(by_name) }
+}
+
+test "each small number takes the forms of its name" {
+  sample = each(Sample.all)
+  for n in 0..=2100 { expect_same_as_name(sample, n) }
+}
+
+type Lead = Int where 0 <= it <= 99_999
+type Zeros = Int where 0 <= it <= 10
+
+test "a large number takes the forms of its name" (
+  sample: Sample,
+  lead: Lead,
+  zeros: Zeros,
+  rest: u8,
+) {
+  n = lead * Int(10).pow(zeros)
+  expect_same_as_name(sample, each(n, max(n - rest, 0)))
+}
+
+test "a damaged rule file is refused or works" (cuts: List<(u16, u8)>, picks: List<u8>) {
+  var lines = samples.turkish.lines().map(line => "{line}")
+  for (line, pick) in cuts {
+    edit damaged = lines[line % lines.size]
+    damaged = damaged.first_bytes(pick / 4) + text_of([pick])
+  }
+
+  language = Language.parse(lines.join("\n")) catch e {
+    expect 1 <= e.line <= lines.size
+    return
+  }
+
+  _ = fill(language, `{x}{was|}{your|}`, text_of(picks)) catch e {
+    expect e.problem is :unknown_choice(_)
+  }
+}
+
+test "any template is refused or filled" (picks: List<u8>, value: List<u8>) {
+  parts = [`{x}`, `{dative|e}`, `{plural|}`, `{`, `}`, `|`, `<`, `>`]
+  pattern = picks
+    .map(pick => if pick % 2 == 0 { "{parts[pick / 2 % 8]}" } else { text_of([pick]) })
+    .join("")
+  _ = fill(turkish, pattern, text_of(value)) catch e { expect pattern[e.at] is '{' | '}' }
+}
