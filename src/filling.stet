@@ -80,8 +80,12 @@ fn choose_side(
   side: Side,
   edit made: Map<Int, Chosen>,
 ) {
+  claim if all_answer(old made, parts) { all_answer(made, parts) }
+
   var context = Context {}
   for step in 0..parts.size {
+    invariant if all_answer(old made, parts) { all_answer(made, parts) }
+
     index = if side is :end { step } else { parts.size - 1 - step }
     Placed { part, at } = parts[index]
     match part {
@@ -115,13 +119,76 @@ fn choose_side(
 
 pub fn fill(speech: Speech, grammar: Grammar, parts: [Placed], values: [Value]) -> Filled
     fails TemplateError {
+  claim if succeeds {
+    result.text.bytes == written_out(parts, values, result.choices)
+  }
+
+  claim if succeeds {
+    result.choices.size == parts.count(placed => placed.part is :choice(_, _))
+  }
+
+  claim if succeeds {
+    every chosen in result.choices {
+      any placed in parts { answers(chosen, placed) }
+    }
+  }
+
   check_names(grammar, parts, values)
   var made = Map<Int, Chosen>()
   choose_side(speech, grammar, parts, values, :start, edit made)
   choose_side(speech, grammar, parts, values, :end, edit made)
 
+  join(parts, values, made)
+}
+
+// The template with each value's own text, and each choice's reported form, in its place.
+pub spec fn written_out(parts: [Placed], values: [Value], choices: [Chosen]) -> [u8] {
+  last = parts.last() else return []
+  earlier = parts[..parts.size - 1]
+  match last.part {
+    :words(words) => written_out(earlier, values, choices) + words.bytes
+    :value(name) => {
+      value = values.first_where(each_value => each_value.name == name) else return []
+      written_out(earlier, values, choices) + value.text.bytes
+    }
+    :choice(_, _) => {
+      chosen = choices.last() else return []
+      written_out(earlier, values, choices[..choices.size - 1]) + chosen.form.bytes
+    }
+  }
+}
+
+// The choice is one of the template's, and if it's in doubt, it has the neutral form given there.
+pub spec fn answers(chosen: Chosen, placed: Placed) -> Bool {
+  placed.part is :choice(name, neutral)
+    and chosen.name == name
+    and chosen.at == placed.at
+    and (chosen.reason is :rules(_) or chosen.form == neutral)
+}
+
+spec fn all_answer(made: Map<Int, Chosen>, parts: [Placed]) -> Bool {
+  every index, chosen in made { 0 <= index < parts.size and answers(chosen, parts[index]) }
+}
+
+fn join(parts: [Placed], values: [Value], made: Map<Int, Chosen>) -> Filled {
+  claim result.text.bytes == written_out(parts, values, result.choices)
+  claim result.choices.size == parts.count(placed => placed.part is :choice(_, _))
+  claim if all_answer(made, parts) {
+    every chosen in result.choices {
+      any placed in parts { answers(chosen, placed) }
+    }
+  }
+
   var text = "", choices = List<Chosen>()
   for index, placed in parts {
+    invariant text.bytes == written_out(parts[..index], values, choices)
+    invariant choices.size == parts[..index].count(done => done.part is :choice(_, _))
+    invariant if all_answer(made, parts) {
+      every chosen in choices {
+        any done in parts { answers(chosen, done) }
+      }
+    }
+
     match placed.part {
       :words(words) => text.add(words)
       :value(name) => text.add(value_named(values, name).text)

@@ -46,7 +46,7 @@ pub fn Initials.ways(self, spelling: Alphabet, word: Str, side: Side) -> Ways {
 // Returns the capitals at this side, as in "FBIs" or "macOS", unless they just begin a name.
 fn capitals_at(word: Str, side: Side) -> Str? {
   letters = alphabet.letters(word)
-  inward = if side is :start { letters } else { letters.reversed() }
+  inward = if side is :start { copy letters } else { letters.reversed() }
   count = inward.find_where(letter => not letter.char_list().any(unicode.is_upper)) else inward.size
 
   // A name begins with one capital, or with two if it has lost an apostrophe, as "OBrien" has.
