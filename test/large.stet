@@ -1,0 +1,25 @@
+// Fills templates with far more text than a message ever has, to catch work that grows too fast.
+
+import endings { Language, Value }
+
+import ../samples
+
+fn check(language: Language, name: Str, template: Str, text: Str, ending: Str) {
+  started = Clock.monotonic()
+  filled = language.fill(template, [Value { name: "x", text }])
+  if not filled.text.ends_with(ending) { panic("{name} doesn't end with {ending}") }
+  Console.print("{name}: {Clock.monotonic() - started}")
+}
+
+fn main() {
+  turkish = Language.parse(samples.turkish)
+  dative = `{x}'{dative|(y)e}`
+  check(turkish, "many words", dative, "ev ".repeat(300_000) + "okul", "okul'a")
+  check(turkish, "one word", dative, "e" + "k".repeat(1_000_000), "k'e")
+  check(turkish, "capitals", dative, "K".repeat(1_000_000), "K'ye")
+  check(turkish, "quotes", dative, "okul" + "”".repeat(300_000), "”'a")
+  check(turkish, "digits", dative, "7".repeat(1_000_000), "7'(y)e")
+  check(turkish, "prices", dative, "$1 ".repeat(300_000) + "$2", "$2'a")
+  check(turkish, "many choices", (dative + " ").repeat(50_000), "1923", "1923'e ")
+  check(turkish, "one chain", `{x}` + `{plural|}`.repeat(1000), "ev", "lerler")
+}
