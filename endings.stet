@@ -8,6 +8,9 @@
 
 pub module
 
+// Values come from users, so no index or sum may depend on them being sensible.
+must only panic explicitly
+
 import ./src/filling
 import ./src/grammar
 import ./src/rule_file

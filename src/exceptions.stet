@@ -41,7 +41,8 @@ pub fn Exceptions.phrase_at(self, spelling: Alphabet, text: Str, side: Side) -> 
   for _ in 0..@most_tokens {
     if rest.is_empty() { break }
     rest = tokens.split_token(rest, side).1
-    (phrase, _) = tokens.split_at(text, side, text.size - rest.size)
+    size = text.size - rest.size
+    phrase = if side is :start { text.first_bytes(size) } else { text.last_bytes(size) }
     if (@phrases.get(phrase) else @phrases.get(spelling.lower(phrase))) is some(exception) {
       found = exception
     }

@@ -62,6 +62,8 @@ fn check_names(grammar: Grammar, parts: [Placed], values: [Value]) fails Templat
 // Reports whether a choice on this side comes before the next value. If not, it would be a waste to
 // work out how this value sounds.
 fn is_heard(grammar: Grammar, parts: [Placed], index: Size, side: Side) -> Bool {
+  require index < parts.size
+
   next = match side {
     :start => parts[..index].last_where(placed => placed.part is not :words(_))
     :end => parts[index + 1..].first_where(placed => placed.part is not :words(_))

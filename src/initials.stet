@@ -53,7 +53,7 @@ fn capitals_at(word: Str, side: Side) -> Str? {
   small_letters = letters.size - count
   is_name = (count == 1 and small_letters > 0) or (count == 2 and small_letters > 1)
   if count == 0 or (side is :start and is_name) { return none }
-  tokens.split_at(word, side, inward[..count].sum(letter => letter.size)).0
+  tokens.split_at(word, side, inward[..count].join("").size).0
 }
 
 // "VIII" may be "eight" or "the eighth". Other numerals, such as "CD" and "X", are more often

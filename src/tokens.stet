@@ -6,7 +6,7 @@ import ./alphabet { is_in_word }
 import ./sounds { Side }
 
 // Splits off this many bytes at one side. Returns them, and then the rest.
-pub fn split_at(text: Str, side: Side, size: Int) -> (Str, Str) {
+pub fn split_at(text: Str, side: Side, size: Size) -> (Str, Str) {
   match side {
     :start => (text.first_bytes(size), text.last_bytes(text.size - size))
     :end => (text.last_bytes(size), text.first_bytes(text.size - size))
@@ -89,6 +89,8 @@ pub fn tidy(text: Str) -> Text {
 }
 
 fn is_inner_apostrophe(chars: [Char], at: Size) -> Bool {
+  require at < chars.size
+
   chars[at] is '\'' | '’'
     and 0 < at < chars.size - 1
     and is_in_word(chars[at - 1])
@@ -96,6 +98,8 @@ fn is_inner_apostrophe(chars: [Char], at: Size) -> Bool {
 }
 
 fn is_group_space(chars: [Char], at: Size) -> Bool {
+  require at < chars.size
+
   chars[at].is_space()
     and is_digit_at(chars, at - 1)
     and not is_digit_at(chars, at + 4)
