@@ -69,3 +69,9 @@ test "Korean particles" {
   expect_examples(korean, `{x}{toward|(으)로}`, "[서울]로; [부산]으로; [제주]로; [7]로; [6]으로")
   expect_examples(korean, `{x}개{subject|이(가)}`, "[3]개가; [3/4]개가")
 }
+
+test "a currency sign in the template is said after the amount" {
+  expect_examples(english, `{a|a(n)} ${x} fee`, "an $[8] fee; a $[5] fee")
+  expect_examples(turkish, `₺{x}'{dative|(y)e}`, "₺[50]'ya")
+  expect_examples(korean, `£{x}{object|을(를)}`, "£[8]을(를)")
+}

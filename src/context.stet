@@ -4,7 +4,7 @@ import unicode
 
 import ./alphabet { is_in_word }
 import ./sounds { Reading, Side }
-import ./speech { Speech }
+import ./speech { Speech, Value }
 import ./tokens
 
 pub data Context {
@@ -13,11 +13,31 @@ pub data Context {
   value: Text? = none,
 }
 
+// Starts a word at a value. `before` is the template's words just before it, if there are any.
+pub fn Context.at_value(speech: Speech, value: Value, before: Str, side: Side) -> Context {
+  word = speech.hear_value(value, side)
+  (sign, _) = tokens.split_run(before, :end, tokens.is_currency)
+  ends_with_currency =
+    side is :end and not sign.is_empty() and word.any(way => way.source is :number)
+  Context {
+    word: if ends_with_currency { speech.hear(sign, side) } else { word },
+    value: value.name,
+  }
+}
+
 // Moves past a template's words. Marks leave the word as it is, small letters that touch it add to
 // it, and anything else is a new word.
 pub fn Context.pass_words(edit self, speech: Speech, words: Str, side: Side) {
   visible = tokens.tidy(without_tags(words))
-  (_, spoken) = tokens.split_run(visible, side, c => c.is_space() or is_joiner(c, side))
+
+  // A currency sign is said after its amount, so an article doesn't hear the one in "${price}".
+  unsigned = if side is :start {
+    tokens.split_run(visible, :end, tokens.is_currency).1
+  } else {
+    visible[..]
+  }
+
+  (_, spoken) = tokens.split_run(unsigned, side, c => c.is_space() or is_joiner(c, side))
   if spoken.is_empty() { return }
 
   alone = speech.hear(spoken, side)

@@ -93,7 +93,8 @@ fn choose_side(
     match part {
       :words(words) => context.pass_words(speech, words, side)
       :value(name) => if is_heard(grammar, parts, index, side) {
-        context = Context { word: speech.hear_value(value_named(values, name), side), value: name }
+        before: Str = if parts.get(index - 1)?.part is some(:words(words)) { words } else { "" }
+        context = Context.at_value(speech, value_named(values, name), before, side)
       }
       :choice(name, neutral) => {
         choice = grammar.choices.get(name) else panic("the names were checked")

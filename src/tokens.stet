@@ -108,7 +108,7 @@ fn is_group_space(chars: [Char], at: Size) -> Bool {
 
 fn is_digit_at(chars: [Char], at: Int) -> Bool { chars.get(at) is some(c) and unicode.is_digit(c) }
 
-fn is_currency(c: Char) -> Bool { unicode.category(c) is :currency_symbol }
+pub fn is_currency(c: Char) -> Bool { unicode.category(c) is :currency_symbol }
 
 // A currency is said after its amount, so "$8" becomes "8$".
 fn with_currency_last(text: Str) -> Text {
