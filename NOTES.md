@@ -12,3 +12,17 @@
 5. Each suffix fits the word as built so far, with the suffixes before it.
 6. Quotation marks around a value change no choice, and a number gets the same forms as its spoken name.
 7. No value, template or rule file crashes my program. A mistake in a template or a rule file is refused, and I'm told where it is.
+
+## Other rules that a user would notice
+- Only the word at a value's edge is heard, so vowel harmony doesn't cross a space or a hyphen. Two values that touch are heard apart.
+- Spaces, quotation marks, brackets, invisible characters and `, ! ? …` are looked past, and so is a full stop at the end. Any other sign or emoji is unknown, unless it has an exception.
+- An empty value, or an empty or unreadable pronunciation, is a doubt. Neither the neighboring word nor the spelling stands in for it.
+- A choice whose only rule is `else` is made even if the sound is unknown. After a neutral form, the sound is unknown until a later suffix supplies enough of it.
+- Small letters in a template that touch a value are part of its word, unless they have an exception, as a unit may.
+- A value that ends in parentheses, such as "file (2)", may be said with or without them.
+- A lone letter is said by its name. Capitals that may be a word or initials have both readings, and so do small letters with no vowel. Two or more of I, V and X may be a Roman numeral, and are a doubt.
+- A number with a leading zero may be said whole or digit by digit. A space before exactly three digits groups thousands.
+- Times, ratios and versions (10:30, 3/4, 1.2.3) are doubts, and so is "3." before a suffix, since it may be an ordinal. A hyphen separates numbers, so a date or a phone number needs a pronunciation.
+- The largest scale that's named reaches as far as the step up to it did. With billion and trillion, a thousand trillion is a doubt.
+- A currency sign before a number is said after it, whether it's in the value or just before it in the template.
+- A form keeps its own capitals, so a sentence's first article needs a choice of its own, such as the samples' `A`.
