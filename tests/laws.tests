@@ -1,7 +1,7 @@
 // Checks the rules in NOTES.md on generated input, against plain versions that share no code with
 // the package.
 
-import endings { Filled, Language, Value }
+import endings { Filled, Language, TemplateError, Value }
 
 import ../samples
 
@@ -229,8 +229,11 @@ test "a damaged rule file is refused or works" (cuts: List<(u16, u8)>, picks: Li
     return
   }
 
-  _ = fill(language, `{x}{was|}{your|}`, text_of(picks)) catch e {
-    expect e.problem is :unknown_choice(_)
+  _ = fill(language, `{x}{was|}{your|}`, text_of(picks)) catch TemplateError {
+    problem: :unknown_choice(_),
+    ..,
+  } {
+    return  // The damage renamed a choice.
   }
 }
 
