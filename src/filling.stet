@@ -127,7 +127,7 @@ pub fn fill(speech: Speech, grammar: Grammar, parts: [Placed], values: [Value]) 
   }
 
   claim if succeeds {
-    result.choices.size == parts.count(placed => placed.part is :choice(_, _))
+    result.choices.map(chosen => chosen.at) == choice_offsets(parts)
   }
 
   claim if succeeds {
@@ -169,13 +169,20 @@ pub spec fn answers(chosen: Chosen, placed: Placed) -> Bool {
     and (chosen.reason is :rules(_) or chosen.form == neutral)
 }
 
+pub spec fn choice_offsets(parts: [Placed]) -> [Int] {
+  parts.filter(placed => placed.part is :choice(_, _)).map(placed => placed.at)
+}
+
 spec fn all_answer(made: Map<Int, Chosen>, parts: [Placed]) -> Bool {
   every index, chosen in made { 0 <= index < parts.size and answers(chosen, parts[index]) }
 }
 
 fn join(parts: [Placed], values: [Value], made: Map<Int, Chosen>) -> Filled {
   claim result.text.bytes == written_out(parts, values, result.choices)
-  claim result.choices.size == parts.count(placed => placed.part is :choice(_, _))
+  claim if all_answer(made, parts) {
+    result.choices.map(chosen => chosen.at) == choice_offsets(parts)
+  }
+
   claim if all_answer(made, parts) {
     every chosen in result.choices {
       any placed in parts { answers(chosen, placed) }
@@ -185,7 +192,10 @@ fn join(parts: [Placed], values: [Value], made: Map<Int, Chosen>) -> Filled {
   var text = "", choices = List<Chosen>()
   for index, placed in parts {
     invariant text.bytes == written_out(parts[..index], values, choices)
-    invariant choices.size == parts[..index].count(done => done.part is :choice(_, _))
+    invariant if all_answer(made, parts) {
+      choices.map(chosen => chosen.at) == choice_offsets(parts[..index])
+    }
+
     invariant if all_answer(made, parts) {
       every chosen in choices {
         any done in parts { answers(chosen, done) }
