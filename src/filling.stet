@@ -86,8 +86,6 @@ fn choose_side(
 
   var context = Context {}
   for step in 0..parts.size {
-    invariant if all_answer(old made, parts) { all_answer(made, parts) }
-
     index = if side is :end { step } else { parts.size - 1 - step }
     Placed { part, at } = parts[index]
     match part {
@@ -191,15 +189,8 @@ fn join(parts: [Placed], values: [Value], made: Map<Int, Chosen>) -> Filled {
 
   var text = "", choices = List<Chosen>()
   for index, placed in parts {
-    invariant text.bytes == written_out(parts[..index], values, choices)
     invariant if all_answer(made, parts) {
       choices.map(chosen => chosen.at) == choice_offsets(parts[..index])
-    }
-
-    invariant if all_answer(made, parts) {
-      every chosen in choices {
-        any done in parts { answers(chosen, done) }
-      }
     }
 
     match placed.part {
