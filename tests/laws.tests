@@ -1,7 +1,7 @@
 // Checks the rules in NOTES.md on generated input, against plain versions that share no code with
 // the package.
 
-import endings { Filled, Language, TemplateError, Value }
+import endings { Chosen, Filled, Language, TemplateError, Value }
 
 import ../samples
 
@@ -26,11 +26,17 @@ table Sample | pattern: Str {
 }
 
 fn Sample.fill(self, text: Str, pronunciation: Text? = none) -> Filled {
+  @fill_around(`{x}`, [Value { name: "x", text, pronunciation }])
+}
+
+// Fills the sample's pattern, with a phrase in place of its value.
+fn Sample.fill_around(self, phrase: Str, values: [Value]) -> Filled {
+  pattern = @pattern.replace(`{x}`, phrase)
   match self {
-    :english => fill(english, @pattern, text, pronunciation)
-    :hungarian => fill(hungarian, @pattern, text, pronunciation)
-    :korean => fill(korean, @pattern, text, pronunciation)
-    :turkish => fill(turkish, @pattern, text, pronunciation)
+    :english => english.fill(pattern, values)
+    :hungarian => hungarian.fill(pattern, values)
+    :korean => korean.fill(pattern, values)
+    :turkish => turkish.fill(pattern, values)
   }
 }
 
@@ -99,6 +105,57 @@ test "quotation marks change no choice" (sample: Sample, picks: List<u8>) {
 
 test "spelling doesn't count beside a pronunciation" (sample: Sample, a: List<u8>, said: List<u8>) {
   expect sample.fill(text_of(a), text_of(said)).choices == sample.fill("", text_of(said)).choices
+}
+
+// All that's reported of the choices, apart from where they are in the template.
+fn reports(filled: Filled) -> List<Chosen> {
+  filled.choices.map(chosen => Chosen { ..chosen, at: 0 })
+}
+
+// Each kind of markup, and what's left of it when it's looked past.
+const markup: List<(Text, Text)> = [
+  (`<b>`, ""),
+  (`</a>`, ""),
+  (`<a href="{url}">`, ""),
+  (`<a href="/{url}?q=(1)" title="{x} 5">`, ""),
+  (`<h{url}>`, ""),
+  (`<{url}></{url}>`, ""),
+  (`](/p/6)`, "]"),
+  (`]({url})`, "]"),
+  (`](/{url}/{x} "a")`, "]"),
+]
+
+test "markup and what's in it make no difference to any choice" (
+  steps: List<(u8, u8)>,
+  text: List<u8>,
+  address: List<u8>,
+  is_pronounced: Bool,
+) {
+  var marked = "", bare = ""
+  for (kind, pick) in steps.first_items(8) {
+    (written, left) = match kind % 3 {
+      0 => markup[pick % markup.size]
+      1 => (`{x}`, `{x}`)
+      else => (" ".repeat(pick % 2) + text_of([pick]), " ".repeat(pick % 2) + text_of([pick]))
+    }
+
+    marked.add(written)
+    bare.add(left)
+  }
+
+  // The bare text would have a link of its own.
+  if bare.contains("](") { return }
+  values = [
+    Value { name: "x", text: text_of(text.first_items(2)) },
+    Value {
+      name: "url",
+      text: text_of(address) + each("", ">", ")"),
+      pronunciation: if is_pronounced { text_of(address) } else { none },
+    },
+  ]
+
+  sample = each(Sample.all)
+  expect reports(sample.fill_around(marked, values)) == reports(sample.fill_around(bare, values))
 }
 
 // Turkish, as a grammar book gives it.
