@@ -3,6 +3,7 @@
 ## Open questions
 - **May a suffix change the value?** Turkish turns "kitap" into "kitabı", and Hungarian "Anna" into "Annát". The spec speaks only of what goes around a value, so a value is never changed. A rule can answer `?` for such words, which gives the neutral form.
 - **Is a guess from spelling a doubt?** Taken as no, or nearly every choice would be one. So a foreign name in familiar letters is read as a native word, unless it has an exception or a pronunciation. Each choice says where its sounds came from.
+- **May a choice inside a tag hear a value in that tag?** Taken as yes, so that `<img alt="{a|a(n)} {x}">` works. A value in a tag makes no difference to any choice outside that tag.
 
 ## Rules that must always hold
 1. My value and my template's own words come out exactly as I wrote them.
@@ -12,6 +13,7 @@
 5. Each suffix fits the word as built so far, with the suffixes before it.
 6. Quotation marks around a value change no choice, and a number gets the same forms as its spoken name.
 7. No value, template or rule file crashes my program. A mistake in a template or a rule file is refused, and I'm told where it is.
+8. A link's address never decides a form.
 
 ## Other rules that a user would notice
 - Only the word at a value's edge is heard, so vowel harmony doesn't cross a space or a hyphen. Two values that touch are heard apart.

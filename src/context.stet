@@ -28,7 +28,7 @@ pub fn Context.at_value(speech: Speech, value: Value, before: Str, side: Side) -
 // Moves past a template's words. Marks leave the word as it is, small letters that touch it add to
 // it, and anything else is a new word.
 pub fn Context.pass_words(edit self, speech: Speech, words: Str, side: Side) {
-  visible = tokens.tidy(without_tags(words))
+  visible = tokens.tidy(words)
 
   // A currency sign is said after its amount, so an article doesn't hear the one in "${price}".
   unsigned = if side is :start {
@@ -64,24 +64,4 @@ fn is_joiner(c: Char, side: Side) -> Bool {
   tokens.is_quote(c)
     or c is '*' | '_'
     or (side is :end and c is '-' | '\u{2010}' | '\u{2011}' | ':')
-}
-
-// Drops tags such as <b> and </b>.
-fn without_tags(words: Str) -> Text {
-  var kept = ""
-  for index, piece in words.split_text("<") {
-    if index == 0 {
-      kept.add(piece)
-    } else if piece.cut('>') is (tag, some(after)) and is_tag(tag) {
-      kept.add(after)
-    } else {
-      kept.add("<{piece}")
-    }
-  }
-
-  kept
-}
-
-fn is_tag(inside: Str) -> Bool {
-  inside.get(0) is some(first) and (first == '/' or first.is_letter() or first.is_digit())
 }

@@ -2,6 +2,7 @@
 
 import ./context { Context }
 import ./grammar { Grammar, Reason }
+import ./passages { Piece, value_named }
 import ./sounds { Side, Source }
 import ./speech { Speech, Value }
 import ./template { Placed, TemplateError }
@@ -39,10 +40,6 @@ pub data Filled { text: Text, choices: List<Chosen> }
 // Returns the choices that got their neutral form.
 pub fn Filled.doubts(self) -> List<Chosen> { @choices.filter(chosen => chosen.reason is :doubt(_)) }
 
-fn value_named(values: [Value], name: Str) -> read Value {
-  values.first_where(value => value.name == name) else panic("the names were checked")
-}
-
 fn check_names(grammar: Grammar, parts: [Placed], values: [Value]) fails TemplateError {
   for Placed { part, at } in parts {
     match part {
@@ -59,42 +56,42 @@ fn check_names(grammar: Grammar, parts: [Placed], values: [Value]) fails Templat
   }
 }
 
-// Reports whether a choice on this side comes before the next value. If not, it would be a waste to
-// work out how this value sounds.
-fn is_heard(grammar: Grammar, parts: [Placed], index: Size, side: Side) -> Bool {
-  require index < parts.size
-
-  next = match side {
-    :start => parts[..index].last_where(placed => placed.part is not :words(_))
-    :end => parts[index + 1..].first_where(placed => placed.part is not :words(_))
-  }
-
-  next?.part is some(:choice(name, _)) and grammar.choices.get(name)?.side == side
+fn side_of(grammar: Grammar, parts: [Placed], index: Size) -> Side {
+  :choice(name, _) = parts.get(index)?.part else panic("a passage's choices are the template's")
+  grammar.choices.get(name)?.side else panic("the names were checked")
 }
 
-// Makes the choices on one side of their words, keyed by their place in `parts`. Suffixes are made
-// from left to right and articles from right to left, so each hears the word as built so far.
+// Reports whether a choice on this side comes before the next value. If not, it would be a waste to
+// work out how this value sounds.
+fn is_heard(grammar: Grammar, parts: [Placed], nearer: [Piece], side: Side) -> Bool {
+  nearer.first_where(piece => piece is not :words(_)) is some(:choice(index))
+    and side_of(grammar, parts, index) == side
+}
+
+// Makes a passage's choices on one side of their words, keyed by their place in `parts`. Its pieces
+// come from left to right for suffixes and from right to left for articles, so each choice hears
+// the word as built so far.
 fn choose_side(
   speech: Speech,
   grammar: Grammar,
   parts: [Placed],
-  values: [Value],
+  pieces: [Piece],
   side: Side,
   edit made: Map<Int, Chosen>,
 ) {
   claim if all_answer(old made, parts) { all_answer(made, parts) }
 
   var context = Context {}
-  for step in 0..parts.size {
-    index = if side is :end { step } else { parts.size - 1 - step }
-    Placed { part, at } = parts[index]
-    match part {
+  for step, piece in pieces {
+    match piece {
       :words(words) => context.pass_words(speech, words, side)
-      :value(name) => if is_heard(grammar, parts, index, side) {
-        before: Str = if parts.get(index - 1)?.part is some(:words(words)) { words } else { "" }
-        context = Context.at_value(speech, value_named(values, name), before, side)
+      :value(value) => if is_heard(grammar, parts, pieces[step + 1..], side) {
+        before: Str = if pieces.get(step - 1) is some(:words(words)) { words } else { "" }
+        context = Context.at_value(speech, value, before, side)
       }
-      :choice(name, neutral) => {
+      :choice(index) => {
+        some(Placed { part: :choice(name, neutral), at }) =
+          parts.get(index) else panic("a passage's choices are the template's")
         choice = grammar.choices.get(name) else panic("the names were checked")
         if choice.side != side {
           context = Context {}
@@ -136,8 +133,12 @@ pub fn fill(speech: Speech, grammar: Grammar, parts: [Placed], values: [Value]) 
 
   check_names(grammar, parts, values)
   var made = Map<Int, Chosen>()
-  choose_side(speech, grammar, parts, values, :start, edit made)
-  choose_side(speech, grammar, parts, values, :end, edit made)
+  var all_passages = passages.split(parts, values)
+  for edit passage in all_passages {
+    choose_side(speech, grammar, parts, passage, :end, edit made)
+    passage.reverse()
+    choose_side(speech, grammar, parts, passage, :start, edit made)
+  }
 
   join(parts, values, made)
 }

@@ -40,3 +40,23 @@ test "a Markdown link's address is looked past" {
   expect shown(turkish, link, ["İzmir", "/wiki/Ankara_(il)"]) == "[İzmir](/wiki/Ankara_(il))'e | x"
   expect shown(turkish, `[{x}](/p/6)'{dative|(y)e}`, ["İzmir"]) == "[İzmir](/p/6)'e | x"
 }
+
+test "a value names a tag only if the template closes that tag" {
+  expect shown(english, `{a|a(n)} <{y}>{x}</{y}>`, ["apple", "b"]) == "an <b>apple</b> | x"
+  expect shown(english, `{a|a(n)} <{x}> element`, ["div"]) == "a(n) <div> element | -?"
+}
+
+test "markup that the template doesn't open and close is heard" {
+  expect shown(english, `{a|a(n)} <b {x}`, ["apple"]) == "a(n) <b apple | -?"
+  expect shown(english, `{a|a(n)} <b{x}apple`, [">"]) == "a(n) <b>apple | -?"
+  expect shown(english, `{a|a(n)} {x}`, ["<b>apple</b>"]) == "a(n) <b>apple</b> | x?"
+  expect shown(turkish, `{x}'{dative|(y)e}`, ["[ev](/p/6)"]) == "[ev](/p/6)'(y)e | x?"
+  expect shown(turkish, `[ev]({x}'{dative|(y)e}`, ["6"]) == "[ev](6'ya | x"
+}
+
+test "a choice in a tag hears that tag, and one in an address hears nothing" {
+  expect shown(english, `{a|a(n)} <a title="{a|a(n)} {y}">{x}</a>`, ["pear", "apple"])
+    == `a <a title="an apple">pear</a> | x y`
+  expect shown(turkish, `[{x}]({y}{dative|(y)e})'{dative|(y)e}`, ["İzmir", "6"])
+    == "[İzmir](6(y)e)'e | -? x"
+}

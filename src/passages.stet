@@ -1,0 +1,112 @@
+// Takes the markup out of a template, which leaves what its choices can hear.
+
+import ./speech { Value }
+import ./template { Part, Placed }
+
+// A choice is given by its place in the template's parts.
+pub type Piece = words(Text) | value(Value) | choice(index: Size)
+
+// Pieces that are read one after another. Words that are next to each other are one piece.
+pub type Passage = List<Piece>
+
+pub fn value_named(values: [Value], name: Str) -> read Value {
+  values.first_where(value => value.name == name) else panic("the names were checked")
+}
+
+// Returns the text without its tags and link addresses. Each of those that has a choice in it, as
+// an image's `alt` may, is a passage of its own.
+pub fn split(parts: [Placed], values: [Value]) -> List<Passage> {
+  tag_names = closed_tag_names(parts)
+  var reader = Reader {}
+  for index, placed in parts {
+    match placed.part {
+      :words(words) => {
+        is_before_tag_name =
+          parts.get(index + 1)?.part is some(:value(name)) and tag_names.has(name)
+        reader.read_words(words, is_before_tag_name)
+      }
+      :value(name) => reader.text.push(:value(value_named(values, name)))
+      :choice(_, _) => reader.text.push(:choice(index))
+    }
+  }
+
+  reader.finish()
+}
+
+// "<{x}>" may be an address or a placeholder that's meant to be read, so a value only begins a tag
+// if the template also has "</{x}".
+fn closed_tag_names(parts: [Placed]) -> Set<Text> {
+  var names = Set<Text>()
+  for index, placed in parts {
+    if placed.part is :value(name)
+        and parts.get(index - 1)?.part is some(:words(words))
+        and words.ends_with("</") {
+      names.add(name)
+    }
+  }
+
+  names
+}
+
+// Markup is only taken out of `text` when it's closed, since a lone "<" is an ordinary sign.
+data Reader {
+  text: List<Piece> = [],
+  // Where the tag and the address that are still open begin in `text`.
+  tag: Size? = none,
+  address: Size? = none,
+  passages: List<Passage> = [],
+}
+
+const markup_signs = ascii_set("<>])")
+
+fn Reader.read_words(edit self, words: Str, is_before_tag_name: Bool) {
+  var rest = words
+  loop {
+    (plain, after_sign) = rest.cut_in(markup_signs)
+    if not plain.is_empty() { @text.push(:words(plain)) }
+    after = after_sign else return
+    sign = rest.last_bytes(after.size + 1).first_bytes(1)
+    rest = after
+    @text.push(:words(sign))
+    match sign {
+      "<" => {
+        is_tag = if rest.get(0) is some(first) { begins_tag(first) } else { is_before_tag_name }
+        @tag = if is_tag { @text.size - 1 } else { none }
+      }
+      ">" => if @tag is some(start) { @keep(@take_from(start)) }
+      "]" => if @address is none and rest.starts_with("(") { @address = @text.size }
+      // Not even a choice that's inside an address hears it.
+      else => if @address is some(start) {
+        @keep(@take_from(start).filter(piece => piece is :choice(_)))
+      }
+    }
+  }
+}
+
+fn begins_tag(first: u8) -> Bool { first == '/' or first.is_letter() or first.is_digit() }
+
+fn Reader.take_from(edit self, start: Size) -> List<Piece> {
+  if start > @text.size { panic("open markup is in the text") }
+  if @tag is some(at) and at >= start { @tag = none }
+  if @address is some(at) and at >= start { @address = none }
+  @text.split_off(start)
+}
+
+fn Reader.keep(edit self, take pieces: List<Piece>) {
+  if not pieces.any(piece => piece is :choice(_)) { return }
+  var passage = Passage()
+  for piece in take pieces {
+    if piece is :words(more) and edit passage.last() is some(:words(words)) {
+      words.add(more)
+    } else {
+      passage.push(piece)
+    }
+  }
+
+  @passages.push(passage)
+}
+
+fn Reader.finish(take self) -> List<Passage> {
+  @keep(@take_from(0))
+  @passages
+}
