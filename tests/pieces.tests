@@ -5,6 +5,7 @@ import endings { Filled, Language, Value }
 import ../samples
 
 const english = Language.parse(samples.english)
+const hungarian = Language.parse(samples.hungarian)
 const turkish = Language.parse(samples.turkish)
 
 // The values are called x, y and z. One that's written "50=elli" has a pronunciation.
@@ -59,4 +60,35 @@ test "a choice in a tag hears that tag, and one in an address hears nothing" {
     == `a <a title="an apple">pear</a> | x y`
   expect shown(turkish, `[{x}]({y}{dative|(y)e})'{dative|(y)e}`, ["İzmir", "6"])
     == "[İzmir](6(y)e)'e | -? x"
+}
+
+fn dative(phrase: Str, texts: [Str]) -> Text { shown(turkish, phrase + `'{dative|(y)e}`, texts) }
+
+test "a price in pieces is heard whole" {
+  expect dative(`{x}{y}`, ["$", "6"]) == "$6'a | y"
+  expect dative(`{x}{y}`, ["₺", "50"]) == "₺50'ya | y"
+  expect shown(english, `{a|a(n)} {x}{y} fee`, ["$", "8"]) == "an $8 fee | x"
+  expect dative(`₺<b>{x}</b>`, ["50"]) == "₺<b>50</b>'ya | x"
+  expect dative(`₺{x},{y}`, ["50", "25"]) == "₺50,25'ya | y"
+}
+
+test "a number in pieces is heard whole" {
+  expect dative(`{x}.000`, ["5"]) == "5.000'e | x"
+  expect shown(hungarian, `{A|A(z)} {x}00 méter`, ["1"]) == "A 100 méter | x"
+  expect shown(hungarian, `{A|A(z)} {x}00 méter`, ["5"]) == "Az 500 méter | x"
+  expect shown(english, `{a|a(n)} 1{x}-day trip`, ["8"]) == "an 18-day trip | x"
+}
+
+test "a time in pieces is a doubt" {
+  filled = fill(turkish, `Saat {x}:{y}'{locative|(de)}`, ["12", "00"])
+  expect filled.text == "Saat 12:00'(de)"
+  expect filled.choices[0].reason == :doubt(:unreadable_number("12:00"))
+}
+
+test "a currency sign is said after a pronounced amount" {
+  expect dative(`₺{x}`, ["50=elli"]) == "₺50'ya | x"
+}
+
+test "a number with a pronounced piece further in is a doubt" {
+  expect dative(`{x}.000`, ["5=beş"]) == "5.000'(y)e | x?"
 }
