@@ -1,7 +1,7 @@
 // Checks the rules in NOTES.md on generated input, against plain versions that share no code with
 // the package.
 
-import endings { Chosen, Filled, Language, TemplateError, Value }
+import endings { Chosen, Filled, Heard, Language, Reason, TemplateError, Value }
 
 import ../samples
 
@@ -272,6 +272,81 @@ test "a large number takes the forms of its name" (
 ) {
   n = lead * Int(10).pow(zeros)
   expect_same_as_name(sample, each(n, max(n - rest, 0)))
+}
+
+// A number, a price or a time, which needn't be one that can be read.
+data Amount { sign: u8, lead: u16, groups: List<(u8, u8)>, ending: u8 }
+
+fn one_of(options: [Str], pick: u8) -> Text { options[pick % options.size] }
+
+fn Amount.text(self) -> Text {
+  var text = one_of(["", "", "$", "₺", "$ ", "$-", "-", "$."], @sign) + "{@lead}"
+  for (mark, digits) in @groups.first_items(3) {
+    text.add(match mark % 8 {
+      0 => one_of([" 000", "\u{202f}500"], digits)
+      else => one_of(["", ".", ",", ":", "/", "'", "\u{2069}.\u{2068}"], mark)
+        + one_of(["0", "00", "000", "5", "25", "800", "٣"], digits)
+    })
+  }
+
+  has_sign = @sign % 8 > 1
+  text + one_of(if has_sign { ["", "", "", "."] } else { ["", ".", "$", " ₺"] }, @ending)
+}
+
+// What each character does: stay in the piece before it, or begin one of these.
+type Cut = stay | words | value | tagged_words | tagged_value
+
+// Returns a phrase and its values, which together spell the text.
+fn divide(text: Str, cuts: [Cut]) -> (Text, List<Value>) {
+  var phrase = "", values = List<Value>(), is_in_value = false
+  for index, c in text.char_list() {
+    cut = if cuts.is_empty() { Cut.value } else { cuts[index % cuts.size] }
+    if cut is :tagged_words | :tagged_value { phrase.add("<i>") }
+    if cut is not :stay { is_in_value = cut is :value | :tagged_value }
+    if not is_in_value {
+      phrase.push_char(c)
+    } else if cut is :stay {
+      values[values.size - 1].text.push_char(c)
+    } else {
+      phrase.add("\{v{index}}")
+      values.push(Value { name: "v{index}", text: "{c}" })
+    }
+  }
+
+  (phrase, values)
+}
+
+fn sounds(filled: Filled) -> List<(Text, Reason, List<Heard>)> {
+  filled.choices.map(chosen => (chosen.form, chosen.reason, chosen.heard))
+}
+
+test "a number is heard the same however it's divided" (amount: Amount, cuts: List<Cut>) {
+  (phrase, values) = divide(amount.text(), cuts)
+  sample = each(Sample.all)
+  (before, after) = each(("", ""), ("ev “", "” ev"), ("ev “", "”"), ("“", "” ev"), ("", "'m"))
+  divided = sample.fill_around(before + phrase + after, values)
+  whole = sample.fill_around(before + `{x}` + after, [Value { name: "x", text: amount.text() }])
+
+  // Small letters only add to a value's word, so a number with no value in it can't take them.
+  if values.is_empty() and after == "'m" { return }
+  expect sounds(divided) == sounds(whole)
+}
+
+test "a pronounced piece's spelling doesn't count" (
+  amount: Amount,
+  cuts: List<Cut>,
+  which: u8,
+  spelling: List<u8>,
+) {
+  (phrase, values) = divide(amount.text(), cuts)
+  if values.is_empty() { return }
+  var pronounced = copy values
+  pronounced[which % values.size].pronunciation = each("elli", "일")
+  var respelled = copy pronounced
+  respelled[which % values.size].text = text_of(spelling)
+  sample = each(Sample.all)
+  expect sample.fill_around(phrase, respelled).choices
+    == sample.fill_around(phrase, pronounced).choices
 }
 
 test "a damaged rule file is refused or works" (cuts: List<(u16, u8)>, picks: List<u8>) {
