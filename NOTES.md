@@ -4,6 +4,7 @@
 - **May a suffix change the value?** Turkish turns "kitap" into "kitabı", and Hungarian "Anna" into "Annát". The spec speaks only of what goes around a value, so a value is never changed. A rule can answer `?` for such words, which gives the neutral form.
 - **Is a guess from spelling a doubt?** Taken as no, or nearly every choice would be one. So a foreign name in familiar letters is read as a native word, unless it has an exception or a pronunciation. Each choice says where its sounds came from.
 - **May a choice inside a tag hear a value in that tag?** Taken as yes, so that `<img alt="{a|a(n)} {x}">` works. A value in a tag makes no difference to any choice outside that tag.
+- **Is the currency said after "₺-5" or "₺5-10"?** One value like that is heard as ending in "five" or "ten", so by rule 9, `₺{x}` with "-5" is too. A pronunciation gets the currency heard.
 
 ## Rules that must always hold
 1. My value and my template's own words come out exactly as I wrote them.
@@ -14,17 +15,20 @@
 6. Quotation marks around a value change no choice, and a number gets the same forms as its spoken name.
 7. No value, template or rule file crashes my program. A mistake in a template or a rule file is refused, and I'm told where it is.
 8. A link's address never decides a form.
+9. A number gets the same forms however I divide it between my template and my values, if none is empty or has a pronunciation.
 
 ## Other rules that a user would notice
-- Only the word at a value's edge is heard, so vowel harmony doesn't cross a space or a hyphen. Two values that touch are heard apart.
+- Only the word at a value's edge is heard, so vowel harmony doesn't cross a space or a hyphen. Two values that touch are heard apart, unless a number runs across them.
 - Spaces, quotation marks, brackets, invisible characters and `, ! ? …` are looked past, and so is a full stop at the end. Any other sign or emoji is unknown, unless it has an exception.
-- An empty value, or an empty or unreadable pronunciation, is a doubt. Neither the neighboring word nor the spelling stands in for it.
+- An empty value next to a choice, or an empty or unreadable pronunciation, is a doubt. Neither the neighboring word nor the spelling stands in for it.
 - A choice whose only rule is `else` is made even if the sound is unknown. After a neutral form, the sound is unknown until a later suffix supplies enough of it.
-- Small letters in a template that touch a value are part of its word, unless they have an exception, as a unit may.
+- Small letters in a template that touch a value, or a number with a value in it, are part of its word, unless they have an exception, as a unit may.
 - A value that ends in parentheses, such as "file (2)", may be said with or without them.
 - A lone letter is said by its name. Capitals that may be a word or initials have both readings, and so do small letters with no vowel. Two or more of I, V and X may be a Roman numeral, and are a doubt.
 - A number with a leading zero may be said whole or digit by digit. A space before exactly three digits groups thousands.
 - Times, ratios and versions (10:30, 3/4, 1.2.3) are doubts, and so is "3." before a suffix, since it may be an ordinal. A hyphen separates numbers, so a date or a phone number needs a pronunciation.
 - The largest scale that's named reaches as far as the step up to it did. With billion and trillion, a thousand trillion is a doubt.
-- A currency sign before a number is said after it, whether it's in the value or just before it in the template.
+- A currency sign before a number is said after it, and so is one before any value with a pronunciation. One space may stand between them. In `{price} {n}`, a sign that ends the price stays with it.
+- Only tags are dropped from inside a number, so in `₺**{x}**` the sign isn't heard.
+- A space between a pronounced value and exactly three digits may group thousands, so a suffix after those digits is a doubt. A space before a pronounced value ends the number.
 - A form keeps its own capitals, so a sentence's first article needs a choice of its own, such as the samples' `A`.

@@ -42,7 +42,9 @@ This markup is looked past, along with any values inside it, if the template its
 
 Markup inside a value isn't looked past. A choice that's inside a tag, as in `<img alt="{a|a(n)} {x}">`, hears that tag's own text, and one inside an address hears nothing.
 
-A value's `pronunciation` is a respelling in the language's own sounds, such as "gugıl" for Google in Turkish. It's used in place of the spelling, and no exception applies to it.
+A number, with its marks and its currency sign, is heard as it would be in one value, however it's divided among values, tags and the template's words. So `{x}.000` with "5" is five thousand, and `{h}:{m}` is a time, which is a doubt.
+
+A value's `pronunciation` is a respelling in the language's own sounds, such as "gugıl" for Google in Turkish. It's used in place of the spelling, and no exception applies to it. If such a value is a piece of a number, it's heard when it's the piece next to the choice. Further in, it makes the choice a doubt.
 
 `fill` returns the `text`, and in `choices`, these for each choice:
 
@@ -51,7 +53,7 @@ A value's `pronunciation` is a respelling in the language's own sounds, such as 
 | `name`, `at` | The choice, and its byte offset in the template |
 | `form` | What was written |
 | `reason` | `:rules(citations)`, with each rule's line and wording, or `:doubt(why)` |
-| `value` | The name of the value that it's attached to, if any |
+| `value` | The name of the nearest value that was heard, if any |
 | `heard` | Each way that the word may be said, and whether that came from a pronunciation, an exception, a number, a letter's name or the spelling |
 
 `fill` fails with a `TemplateError` if the template is malformed, or names a choice that doesn't exist or a value that isn't given exactly once. It escapes nothing, for HTML or otherwise.

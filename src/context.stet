@@ -3,6 +3,8 @@
 import unicode
 
 import ./alphabet { is_in_word }
+import ./divided
+import ./passages { Piece }
 import ./sounds { Reading, Side }
 import ./speech { Speech, Value }
 import ./tokens
@@ -13,22 +15,56 @@ pub data Context {
   value: Text? = none,
 }
 
-// Starts a word at a value. `before` is the template's words just before it, if there are any.
-pub fn Context.at_value(speech: Speech, value: Value, before: Str, side: Side) -> Context {
-  word = speech.hear_value(value, side)
-  (sign, _) = tokens.split_run(before, :end, tokens.is_currency)
-  ends_with_currency =
-    side is :end and not sign.is_empty() and word.any(way => way.source is :number)
-  Context {
-    word: if ends_with_currency { speech.hear(sign, side) } else { word },
-    value: value.name,
+// Starts a word at a value. `behind` is the pieces that are further from the choice.
+pub fn Context.at_value(speech: Speech, value: Value, behind: [Piece], side: Side) -> Context {
+  Context { word: hear_in_place(speech, value, behind, side), value: value.name }
+}
+
+fn hear_in_place(speech: Speech, value: Value, behind: [Piece], side: Side) -> List<Reading> {
+  if value.pronunciation is not none {
+    if side is :end and divided.sign_before(behind) is some(sign) { return speech.hear(sign, side) }
+  } else if divided.number(value.text, behind, side) is some(number) {
+    if number.pronounced is none {
+      whole = if side is :end { number.text + number.rest } else { number.rest + number.text }
+      return speech.hear(whole, side)
+    }
+
+    if not hides_number(number.rest, side) { return hear_number(speech, number, side) }
+  }
+
+  speech.hear_value(value, side)
+}
+
+// Reports whether the rest of a value has a word, other than an aside, to be heard in place of a
+// number.
+fn hides_number(rest: Str, side: Side) -> Bool {
+  main = if side is :end { tokens.before_aside(rest) else rest } else { rest }
+  not main.char_list().all(c => tokens.is_silent(c, side))
+}
+
+fn hear_number(speech: Speech, number: divided.Number, side: Side) -> List<Reading> {
+  pronounced = number.pronounced else return speech.hear(number.text, side)
+  if divided.has_digits(number.text) {
+    [Reading { gap: :unreadable_number(number.text), source: :number }]
+  } else {
+    // There's only a currency sign before the value, and that's said after it.
+    speech.hear_value(pronounced, side)
   }
 }
 
-// Moves past a template's words. Marks leave the word as it is, small letters that touch it add to
-// it, and anything else is a new word.
-pub fn Context.pass_words(edit self, speech: Speech, words: Str, side: Side) {
-  visible = tokens.tidy(words)
+// Moves past a template's words, which may finish a number that began behind them.
+pub fn Context.pass_words(edit self, speech: Speech, words: Str, behind: [Piece], side: Side) {
+  number = divided.number(words, behind, side) else return @pass_plain(speech, words, side)
+  self = Context { word: hear_number(speech, number, side), value: number.value }
+  if not number.rest.char_list().all(c => is_mark(c, side)) {
+    @pass_plain(speech, number.rest, side)
+  }
+}
+
+// Marks leave the word as it is, small letters that touch it add to it, and anything else is a new
+// word.
+fn Context.pass_plain(edit self, speech: Speech, words: Str, side: Side) {
+  visible = tokens.visible(words)
 
   // A currency sign is said after its amount, so an article doesn't hear the one in "${price}".
   unsigned = if side is :start {
@@ -41,7 +77,8 @@ pub fn Context.pass_words(edit self, speech: Speech, words: Str, side: Side) {
   if spoken.is_empty() { return }
 
   alone = speech.hear(spoken, side)
-  (letters, rest) = tokens.split_run(spoken, side, is_in_word)
+  tidied = tokens.tidy(spoken)
+  (letters, rest) = tokens.split_run(tidied, side, is_in_word)
   touches =
     @value is not none and not letters.is_empty() and rest.char_list().all(c => is_joiner(c, side))
 
@@ -65,3 +102,5 @@ fn is_joiner(c: Char, side: Side) -> Bool {
     or c is '*' | '_'
     or (side is :end and c is '-' | '\u{2010}' | '\u{2011}' | ':')
 }
+
+fn is_mark(c: Char, side: Side) -> Bool { tokens.is_silent(c, side) or is_joiner(c, side) }

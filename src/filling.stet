@@ -62,7 +62,7 @@ fn side_of(grammar: Grammar, parts: [Placed], index: Size) -> Side {
 }
 
 // Reports whether a choice on this side comes before the next value. If not, it would be a waste to
-// work out how this value sounds.
+// work out how this piece sounds.
 fn is_heard(grammar: Grammar, parts: [Placed], nearer: [Piece], side: Side) -> Bool {
   nearer.first_where(piece => piece is not :words(_)) is some(:choice(index))
     and side_of(grammar, parts, index) == side
@@ -84,10 +84,11 @@ fn choose_side(
   var context = Context {}
   for step, piece in pieces {
     match piece {
-      :words(words) => context.pass_words(speech, words, side)
+      :words(words) => if is_heard(grammar, parts, pieces[step + 1..], side) {
+        context.pass_words(speech, words, pieces[..step], side)
+      }
       :value(value) => if is_heard(grammar, parts, pieces[step + 1..], side) {
-        before: Str = if pieces.get(step - 1) is some(:words(words)) { words } else { "" }
-        context = Context.at_value(speech, value, before, side)
+        context = Context.at_value(speech, value, pieces[..step], side)
       }
       :choice(index) => {
         some(Placed { part: :choice(name, neutral), at }) =

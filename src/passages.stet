@@ -3,14 +3,21 @@
 import ./speech { Value }
 import ./template { Part, Placed }
 
+// A value with a pronunciation has no spelling here, so no choice can depend on that.
+pub type Audible = Value where it.pronunciation is none or it.text.is_empty()
+
 // A choice is given by its place in the template's parts.
-pub type Piece = words(Text) | value(Value) | choice(index: Size)
+pub type Piece = words(Text) | value(Audible) | choice(index: Size)
 
 // Pieces that are read one after another. Words that are next to each other are one piece.
 pub type Passage = List<Piece>
 
 pub fn value_named(values: [Value], name: Str) -> read Value {
   values.first_where(value => value.name == name) else panic("the names were checked")
+}
+
+fn audible(value: Value) -> Audible {
+  if value.pronunciation is none { value } else { Value { ..value, text: "" } }
 }
 
 // Returns the text without its tags and link addresses. Each of those that has a choice in it, as
@@ -25,7 +32,7 @@ pub fn split(parts: [Placed], values: [Value]) -> List<Passage> {
           parts.get(index + 1)?.part is some(:value(name)) and tag_names.has(name)
         reader.read_words(words, is_before_tag_name)
       }
-      :value(name) => reader.text.push(:value(value_named(values, name)))
+      :value(name) => reader.text.push(:value(audible(value_named(values, name))))
       :choice(_, _) => reader.text.push(:choice(index))
     }
   }

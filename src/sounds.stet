@@ -8,6 +8,10 @@ pub type Sound = Text
 // An article hears the start of a word, and a suffix hears its end.
 pub type Side = start | end
 
+pub fn Side.opposite(self) -> Side {
+  if self is :start { :end } else { :start }
+}
+
 // Why a choice couldn't be made.
 pub type Doubt =
   | no_sound

@@ -38,7 +38,7 @@ pub fn split_token(text: Str, side: Side) -> (Str, Str) {
 }
 
 // Digits with one of these between them can't be read apart, as the end of 1'000 isn't "zero".
-fn joins_digits(c: Char) -> Bool {
+pub fn joins_digits(c: Char) -> Bool {
   c is '.' | ',' | ':' | '/' | '\'' | '’' | '\u{66b}' | '\u{66c}'
 }
 
@@ -72,6 +72,18 @@ pub fn before_aside(text: Str) -> Str? {
   if not marks.char_list().any(c => c is ')' | '）') { return none }
   (_, through_opening) = split_run(text, :end, c => c is not ('(' | '（'))
   if through_opening.is_empty() { none } else { through_opening }
+}
+
+// Drops invisible characters, and makes spaces plain.
+pub fn visible(text: Str) -> Text {
+  var kept = ""
+  for c in text.chars {
+    if not unicode.is_default_ignorable(c) {
+      kept.push_char(if c.is_space() { ' ' } else { c })
+    }
+  }
+
+  kept
 }
 
 // Puts a text in NFD with plain spaces, and drops what mustn't split a word or a number: invisible

@@ -323,13 +323,19 @@ fn sounds(filled: Filled) -> List<(Text, Reason, List<Heard>)> {
 test "a number is heard the same however it's divided" (amount: Amount, cuts: List<Cut>) {
   (phrase, values) = divide(amount.text(), cuts)
   sample = each(Sample.all)
-  (before, after) = each(("", ""), ("ev “", "” ev"), ("ev “", "”"), ("“", "” ev"), ("", "'m"))
+  (before, after) = each(("", ""), ("ev “", "” ev"), ("ev “", "”"), ("“", "” ev"))
   divided = sample.fill_around(before + phrase + after, values)
   whole = sample.fill_around(before + `{x}` + after, [Value { name: "x", text: amount.text() }])
-
-  // Small letters only add to a value's word, so a number with no value in it can't take them.
-  if values.is_empty() and after == "'m" { return }
   expect sounds(divided) == sounds(whole)
+}
+
+// Small letters only add to a word that has a value in it, so this draws exactly one number, and
+// has a value begin it.
+test "small letters add to a divided number" (n: u32, ending: u8, cuts: List<Cut>) {
+  text = Int(n).with_commas().replace(",", each("", ".", " ")) + one_of(["", ",5", " ₺"], ending)
+  (phrase, values) = divide(text, [Cut.value] + cuts)
+  whole = Sample.turkish.fill_around(`{x}'m`, [Value { name: "x", text }])
+  expect sounds(Sample.turkish.fill_around(phrase + "'m", values)) == sounds(whole)
 }
 
 test "a pronounced piece's spelling doesn't count" (

@@ -87,8 +87,58 @@ test "a time in pieces is a doubt" {
 
 test "a currency sign is said after a pronounced amount" {
   expect dative(`₺{x}`, ["50=elli"]) == "₺50'ya | x"
+  expect dative(`{x} {y}`, ["₺", "50=elli"]) == "₺ 50'ya | y"
+  expect shown(english, `{a|a(n)} {x}{y} fee`, ["$", "5=eight"]) == "an $5 fee | x"
+  expect shown(english, `{a|a(n)} $ {x} fee`, ["5=eight"]) == "an $ 5 fee | x"
 }
 
 test "a number with a pronounced piece further in is a doubt" {
   expect dative(`{x}.000`, ["5=beş"]) == "5.000'(y)e | x?"
+  expect dative(`{x} 000`, ["5=beş"]) == "5 000'(y)e | x?"
+  expect dative(`{x}{y}`, ["$=dolar", "6"]) == "$6'(y)e | y?"
+  expect dative(`{x}{y}`, ["1=bir", "0 (okul)"]) == "10 (okul)'(y)e | y?"
+  expect shown(english, `{a|a(n)} 1{x}`, ["8=eight"]) == "a(n) 18 | x?"
+  expect shown(english, `{a|a(n)} 1 0{x}`, ["08=oh eight"]) == "a(n) 1 008 | x?"
+  expect fill(turkish, `{x}.000'{dative|}`, ["5=beş"]).choices[0].reason
+    == :doubt(:unreadable_number("….000"))
+}
+
+test "a pronounced piece next to the choice is heard" {
+  expect dative(`{x}:{y}`, ["12", "00=on iki"]) == "12:00'ye | y"
+  expect shown(hungarian, `{A|A(z)} {x}00`, ["1=száz"]) == "A 100 | x"
+}
+
+test "a pronounced value that doesn't touch the number makes no doubt" {
+  expect dative(`{x} {y}`, ["5=beş", "6"]) == "5 6'ya | y"
+  expect dative(`{x}{y}`, ["5=beş", "0 ev"]) == "50 ev'e | y"
+  expect dative(`{x}₺`, ["5=beş"]) == "5₺'ya | -"
+  expect shown(english, `{a|a(n)} {x} {y}`, ["8", "SQL=sequel"]) == "an 8 SQL | x"
+}
+
+test "an empty value is a doubt only if it's next to the choice" {
+  expect dative(each(`5{x}`, `5<b>{x}</b>`), [""]).ends_with("'(y)e | x?")
+  expect shown(english, `{a|a(n)} {x}8`, [""]) == "a(n) 8 | x?"
+  expect shown(english, `{a|a(n)} ${x}`, [""]) == "a(n) $ | x?"
+  expect dative(`{x}{y}0`, ["1", ""]) == "10'a | x"
+}
+
+test "a value beside a number isn't part of it" {
+  expect dative(`{x} 6`, ["5"]) == "5 6'ya | -"
+  expect dative(`{x}-6`, ["5"]) == "5-6'ya | -"
+  expect dative(`{x} {y}`, ["50 ₺", "3"]) == "50 ₺ 3'e | y"
+  expect dative(`{x} {y}`, ["50 ₺", "Nike=nayki"]) == "50 ₺ Nike'ye | y"
+  expect shown(english, `{a|a(n)} ${x}`, ["apple"]) == "an $apple | x"
+}
+
+test "a price in the template's own words doesn't swallow the next number" {
+  expect dative(`$5 3`, []) == "$5 3'e | -"
+}
+
+test "two values of letters are heard apart" {
+  expect dative(`{x}{y}`, ["sa", "at"]) == "saat'a | y"
+}
+
+test "a number in pieces is still heard before its value's aside" {
+  expect dative(`₺{x}`, ["50 (yarı)"]) == "₺50 (yarı)'ya | x"
+  expect dative(`₺{x}`, ["50 (kedi)"]) == "₺50 (kedi)'(y)e | x?"
 }

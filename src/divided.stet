@@ -1,0 +1,179 @@
+// Puts a number back together, with its marks and its currency sign, when it's divided among values
+// and a template's words.
+
+import unicode
+
+import ./passages { Piece }
+import ./sounds { Side }
+import ./speech { Value }
+import ./tokens
+
+// Stands in a number for a value with a pronunciation, which may hide any digits.
+const hidden = '…'
+
+// A number that runs from one piece into those behind it, which are further from the choice.
+pub data Number {
+  text: Text,
+  // What's left of the nearest piece, on the choice's side of the number.
+  rest: Text,
+  // The name of the nearest value behind that's part of the number.
+  value: Text?,
+  // The value that's hidden at the number's far end.
+  pronounced: Value?,
+}
+
+// Finds the number that a piece's text shares with the pieces behind it, whose nearest is last.
+pub fn number(near: Str, behind: [Piece], side: Side) -> Number? {
+  (run, _) = tokens.split_run(near, side.opposite(), may_be_in_number)
+  if run.is_empty() { return none }
+  far = Behind.of(behind, side)
+  if far.text.is_empty() { return none }
+
+  own = tokens.visible(run)
+  (left, right) = if side is :end { (far.text[..], own[..]) } else { (own[..], far.text[..]) }
+  (first_part, last_part) = try number_across(left, right)
+  (near_part, far_part) = if side is :end {
+    (last_part, first_part)
+  } else {
+    (first_part, last_part)
+  }
+
+  text = first_part + last_part
+
+  // With no digits, there's just a sign or a full stop after a pronounced value.
+  if text.first_chars(1) == "{hidden}" and not has_digits(text) { return none }
+  Number {
+    text,
+    rest: tokens.split_at(tokens.visible(near), side.opposite(), near_part.size).1,
+    value: if far.before_value < far_part.size { far.value } else { none },
+    pronounced: if far_part.size == far.text.size { far.pronounced } else { none },
+  }
+}
+
+// Returns the currency sign that belongs to a pronounced value, from the pieces to its left.
+pub fn sign_before(behind: [Piece]) -> Text? {
+  far = Behind.of(behind, :end)
+  (before, _) = try number_across(far.text, "{hidden}")
+  sign = before.trim_suffix(" ")
+  if tokens.edge_char(sign, :end) is some(c) and tokens.is_currency(c) { "{c}" } else { none }
+}
+
+pub fn has_digits(text: Str) -> Bool { text.char_list().any(unicode.is_digit) }
+
+// The text behind a piece, as far back as it might be part of a number.
+data Behind {
+  text: Text = "",
+  // The nearest value in it, and how many bytes of the template's words come before that.
+  value: Text? = none,
+  before_value: Size = 0,
+  pronounced: Value? = none,
+}
+
+fn Behind.of(pieces: [Piece], side: Side) -> Behind {
+  var behind = Behind {}, runs = List<Text>()
+  for piece in reverse pieces {
+    text: Str = match piece {
+      :words(words) => words
+      :value(value) => value.text
+      :choice(_) => break
+    }
+
+    (run, rest) = tokens.split_run(text, side, may_be_in_number)
+    var part = tokens.visible(run)
+    if piece is :value(value) {
+      if value.pronunciation is not none {
+        behind.pronounced = value
+        part.push_char(hidden)
+      }
+
+      if behind.value is none and not part.is_empty() {
+        behind.value = value.name
+        behind.before_value = runs.join("").size
+      }
+    }
+
+    runs.push(part)
+    if not rest.is_empty() or behind.pronounced is not none { break }
+  }
+
+  if side is :end { runs.reverse() }
+  behind.text = runs.join("")
+  behind
+}
+
+fn may_be_in_number(c: Char) -> Bool {
+  unicode.is_digit(c)
+    or tokens.joins_digits(c)
+    or tokens.is_currency(c)
+    or is_sign(c)
+    or c.is_space()
+    or unicode.is_default_ignorable(c)
+}
+
+fn is_sign(c: Char) -> Bool { c is '-' | '−' | '+' }
+
+// If a number begins in one text and ends in the next, returns its two parts.
+fn number_across(left: Str, right: Str) -> (Str, Str)? {
+  both = left + right
+  var rest: Str = both
+  while rest.size > right.size {
+    first_size = rest.size - right.size
+    if after_number(rest) is some(after) {
+      if after.size < right.size {
+        return (left.last_bytes(first_size), right.first_bytes(right.size - after.size))
+      }
+
+      rest = after
+    } else {
+      _ = rest.next_char()
+    }
+  }
+
+  none
+}
+
+// If the text begins with a number, returns what follows that.
+fn after_number(text: Str) -> Str? {
+  unsigned = after_char(text, tokens.is_currency)
+  var rest = if unsigned is some(amount) { after_lead(amount.trim_prefix(" ")) } else { text }
+  if not starts_with(rest, is_digit_or_hidden) { return none }
+  loop {
+    rest = tokens.split_run(rest, :start, is_digit_or_hidden).1
+    next = after_group_space(rest) else tokens.split_run(rest, :start, tokens.joins_digits).1
+    if not starts_with(next, is_digit_or_hidden) { break }
+    rest = next
+  }
+
+  // In "5 $ 6" the sign is taken to be the first number's, and in "5 $6" it's the second's.
+  if unsigned is none
+      and after_char(rest.trim_prefix(" "), tokens.is_currency) is some(after)
+      and not starts_with(after, is_digit_or_hidden) {
+    return after
+  }
+
+  // It may be an ordinal.
+  rest.trim_prefix(".")
+}
+
+// Passes the mark between the currency and the digits of "$-5" or "$.99".
+fn after_lead(amount: Str) -> Str {
+  digits = after_char(amount, c => is_sign(c) or c is '.' | ',') else return amount
+  if starts_with(digits, unicode.is_digit) { digits } else { amount }
+}
+
+// Passes a space that's followed by three digits, or by fewer and then some that are hidden.
+fn after_group_space(text: Str) -> Str? {
+  group = try text.strip_prefix(" ")
+  (digits, after) = tokens.split_run(group, :start, unicode.is_digit)
+  count = digits.char_count()
+  if count == 3 or (0 < count < 3 and starts_with(after, c => c == hidden)) { group } else { none }
+}
+
+fn is_digit_or_hidden(c: Char) -> Bool { unicode.is_digit(c) or c == hidden }
+
+fn after_char(text: Str, passes: fn(Char) -> Bool) -> Str? {
+  var rest = text
+  if passes(try rest.next_char()) { rest } else { none }
+}
+
+fn starts_with(text: Str, passes: fn(Char) -> Bool) -> Bool { after_char(text, passes) is not none }
