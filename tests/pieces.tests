@@ -6,6 +6,7 @@ import ../samples
 
 const english = Language.parse(samples.english)
 const hungarian = Language.parse(samples.hungarian)
+const korean = Language.parse(samples.korean)
 const turkish = Language.parse(samples.turkish)
 
 // The values are called x, y and z. One that's written "50=elli" has a pronunciation.
@@ -141,4 +142,13 @@ test "two values of letters are heard apart" {
 test "a number in pieces is still heard before its value's aside" {
   expect dative(`₺{x}`, ["50 (yarı)"]) == "₺50 (yarı)'ya | x"
   expect dative(`₺{x}`, ["50 (kedi)"]) == "₺50 (kedi)'(y)e | x?"
+}
+
+fn object(phrase: Str, texts: [Str]) -> Text { shown(korean, phrase + `{object|을(를)}`, texts) }
+
+test "a suffix after the template's parentheses has to fit both words" {
+  expect object(`{x}({y})`, ["김철수", "팀장"]) == "김철수(팀장)을(를) | y?"
+  expect object(`{x}({y})`, ["파일", "1"]) == "파일(1)을 | y"
+  expect object(`{x}({y})`, ["Google=구글", "1"]) == "Google(1)을 | y"
+  expect object(`({x})`, ["2"]) == "(2)를 | x"
 }
