@@ -158,6 +158,33 @@ test "markup and what's in it make no difference to any choice" (
   expect reports(sample.fill_around(marked, values)) == reports(sample.fill_around(bare, values))
 }
 
+const words: List<Text> = [
+  "ev", "okul", "kapı", "b", "THY", "책", "사과", "2", "3.", "5.000", "$8", "東",
+]
+
+// A word that's a value, a pronounced value or the template's own, and the values that it needs.
+fn word_of(name: Str, pick: u8, kind: u8) -> (Text, List<Value>) {
+  word = words[pick % words.size]
+  match kind % 3 {
+    0 => ("\{{name}}", [Value { name, text: word }])
+    1 => ("\{{name}}", [Value { name, text: "@", pronunciation: word }])
+    else => (word, [])
+  }
+}
+
+test "a suffix after an aside is chosen just if both words take it" (a: (u8, u8), b: (u8, u8)) {
+  (main, main_values) = word_of("x", a.0, a.1)
+  (aside, aside_values) = word_of("y", b.0, b.1)
+  values = main_values + aside_values
+  (open, close) = each(("(", ")"), (" (", ")"), ("（", "）"), (", (“", "”)"), (" <i>(그 ", ")</i>"))
+  sample = each(Sample.korean, Sample.turkish)
+  by_main = forms(sample.fill_around(main, values))
+  by_aside = forms(sample.fill_around(aside, values))
+  for index, form in forms(sample.fill_around(main + open + aside + close, values)) {
+    expect form == if by_main[index] == by_aside[index] { by_main[index] } else { "?" }
+  }
+}
+
 // Turkish, as a grammar book gives it.
 type Suffix = plural | accusative | dative | ablative | genitive | your | its | was
 
