@@ -24,6 +24,7 @@
 - A choice whose only rule is `else` is made even if the sound is unknown. After a neutral form, the sound is unknown until a later suffix supplies enough of it.
 - Small letters in a template that touch a value, or a number with a value in it, are part of its word, unless they have an exception, as a unit may.
 - A value that ends in parentheses, such as "file (2)", may be said with or without them.
+- The word before a template's parentheses may be behind a comma or an empty value. It may be an earlier aside, so `{x}({y})({z})` compares y with z, as one value would.
 - A lone letter is said by its name. Capitals that may be a word or initials have both readings, and so do small letters with no vowel. Two or more of I, V and X may be a Roman numeral, and are a doubt.
 - A number with a leading zero may be said whole or digit by digit. A space before exactly three digits groups thousands.
 - Times, ratios and versions (10:30, 3/4, 1.2.3) are doubts, and so is "3." before a suffix, since it may be an ordinal. A hyphen separates numbers, so a date or a phone number needs a pronunciation.

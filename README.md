@@ -44,6 +44,8 @@ Markup inside a value isn't looked past. A choice that's inside a tag, as in `<i
 
 A number, with its marks and its currency sign, is heard as it would be in one value, however it's divided among values, tags and the template's words. So `{x}.000` with "5" is five thousand, and `{h}:{m}` is a time, which is a doubt.
 
+An aside in parentheses may or may not be said. So a suffix after `{x}({y})` is chosen only if the word before the parentheses, if there is one, and the last word inside them take the same form.
+
 A value's `pronunciation` is a respelling in the language's own sounds, such as "gugıl" for Google in Turkish. It's used in place of the spelling, and no exception applies to it. If such a value is a piece of a number, it's heard when it's the piece next to the choice. Further in, it makes the choice a doubt.
 
 `fill` returns the `text`, and in `choices`, these for each choice:

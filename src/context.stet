@@ -9,15 +9,45 @@ import ./sounds { Reading, Side }
 import ./speech { Speech, Value }
 import ./tokens
 
-pub data Context {
-  word: List<Reading> = [Reading { gap: :no_sound }],
+const silence = Reading { gap: :no_sound }
+
+data Word { readings: List<Reading> = [], value: Text? = none }
+
+pub type Context {
+  pub word: List<Reading> = [silence],
   // The name of the value that the word is built on.
-  value: Text? = none,
+  pub readonly value: Text? = none,
+  // How many of the readings are of the word that was written last. Any others skip an aside.
+  written: Size = 1,
+  // The last word that had a sound, if an empty value or a comma has come since.
+  before_silence: Word = Word {},
+  // The word before each of the template's parentheses that's still open.
+  before_asides: List<Word> = [],
+}
+
+pub fn Context.new() -> Context { Context {} }
+
+// Returns the last word that had a sound.
+fn Context.last_word(self) -> Word {
+  if @word.first() == silence { return @before_silence }
+  Word { readings: @word.first_items(@written), value: @value }
+}
+
+fn Context.start_word(edit self, take word: List<Reading>, take value: Text?) {
+  if word.first() == silence { @before_silence = @last_word() }
+  @written = word.size
+  @word = word
+  @value = value
+}
+
+// Moves past a choice that's heard from the other side, whose form is unknown here.
+pub fn Context.forget_word(edit self) {
+  self = Context { before_asides: replace(edit @before_asides, []) }
 }
 
 // Starts a word at a value. `behind` is the pieces that are further from the choice.
-pub fn Context.at_value(speech: Speech, value: Value, behind: [Piece], side: Side) -> Context {
-  Context { word: hear_in_place(speech, value, behind, side), value: value.name }
+pub fn Context.pass_value(edit self, speech: Speech, value: Value, behind: [Piece], side: Side) {
+  @start_word(hear_in_place(speech, value, behind, side), value.name)
 }
 
 fn hear_in_place(speech: Speech, value: Value, behind: [Piece], side: Side) -> List<Reading> {
@@ -52,10 +82,39 @@ fn hear_number(speech: Speech, number: divided.Number, side: Side) -> List<Readi
   }
 }
 
-// Moves past a template's words, which may finish a number that began behind them.
+// Moves past a template's words. A suffix may go with the word on either side of a parenthesis, so
+// for a suffix they're taken a phrase at a time, each with the marks on both sides of it.
 pub fn Context.pass_words(edit self, speech: Speech, words: Str, behind: [Piece], side: Side) {
+  visible = tokens.visible(words)
+  if side is :start { return @pass_phrase(speech, visible, behind, side) }
+  var from_phrase: Str = visible, rest: Str = visible
+  while not rest.is_empty() {
+    (plain, from_parenthesis) = tokens.split_run(rest, :start, c => not tokens.is_parenthesis(c))
+    (marks, after) = tokens.split_run(from_parenthesis, :start, c => is_mark(c, side))
+    phrase = tokens.split_at(from_phrase, :end, after.size).1
+    @pass_phrase(speech, phrase, if rest.size == visible.size { behind } else { [] }, side)
+    for c in marks.chars {
+      if tokens.opens_aside(c) { @before_asides.push(@last_word()) }
+      if tokens.closes_aside(c) { @close_aside() }
+    }
+
+    (last_marks, _) = tokens.split_run(plain, :end, c => is_mark(c, side))
+    from_phrase = visible.last_bytes(last_marks.size + from_parenthesis.size)
+    rest = after
+  }
+}
+
+// An aside may or may not be said, so the word before it is another way to say what ends here.
+fn Context.close_aside(edit self) {
+  before = @before_asides.pop() else return
+  for reading in before.readings { @word.push_unique(reading) }
+  if @value is none { @value = before.value }
+}
+
+// The words may finish a number that began behind them.
+fn Context.pass_phrase(edit self, speech: Speech, words: Str, behind: [Piece], side: Side) {
   number = divided.number(words, behind, side) else return @pass_plain(speech, words, side)
-  self = Context { word: hear_number(speech, number, side), value: number.value }
+  @start_word(hear_number(speech, number, side), number.value)
   if not number.rest.char_list().all(c => is_mark(c, side)) {
     @pass_plain(speech, number.rest, side)
   }
@@ -64,13 +123,11 @@ pub fn Context.pass_words(edit self, speech: Speech, words: Str, behind: [Piece]
 // Marks leave the word as it is, small letters that touch it add to it, and anything else is a new
 // word.
 fn Context.pass_plain(edit self, speech: Speech, words: Str, side: Side) {
-  visible = tokens.visible(words)
-
   // A currency sign is said after its amount, so an article doesn't hear the one in "${price}".
   unsigned = if side is :start {
-    tokens.split_run(visible, :end, tokens.is_currency).1
+    tokens.split_run(words, :end, tokens.is_currency).1
   } else {
-    visible[..]
+    words
   }
 
   (_, spoken) = tokens.split_run(unsigned, side, c => c.is_space() or is_joiner(c, side))
@@ -85,12 +142,15 @@ fn Context.pass_plain(edit self, speech: Speech, words: Str, side: Side) {
   // A unit such as "km" touches its number, but it has an exception, and is said as its own word.
   is_affix =
     not letters.char_list().any(unicode.is_upper) and alone.all(way => way.source is not :exception)
-  if touches and is_affix {
+  is_aside = side is :end
+    and rest.char_list().any(tokens.opens_aside)
+    and tokens.before_aside(words) is not none
+  if touches and is_affix and not is_aside {
     for edit reading in @word {
       reading.grow(speech.alphabet.sound_out_letters(letters, side))
     }
   } else {
-    self = Context { word: alone }
+    @start_word(alone, none)
   }
 }
 

@@ -1,11 +1,14 @@
 // Makes each choice in a template, and joins the text.
 
+import unicode
+
 import ./context { Context }
 import ./grammar { Grammar, Reason }
 import ./passages { Piece, value_named }
 import ./sounds { Side, Source }
 import ./speech { Speech, Value }
 import ./template { Placed, TemplateError }
+import ./tokens
 
 // One way in which a word was taken to be said. A … in `sounds` stands for what's unknown.
 pub data Heard { sounds: Text, source: Source }
@@ -17,7 +20,7 @@ pub data Chosen {
   at: Int,
   form: Text,
   reason: Reason,
-  // The name of the value that it's attached to, or none if that's the template's own words.
+  // The name of the nearest value that was heard, or none if only the template's own words were.
   value: Text?,
   heard: List<Heard>,
 }
@@ -61,11 +64,47 @@ fn side_of(grammar: Grammar, parts: [Placed], index: Size) -> Side {
   grammar.choices.get(name)?.side else panic("the names were checked")
 }
 
-// Reports whether a choice on this side comes before the next value. If not, it would be a waste to
-// work out how this piece sounds.
-fn is_heard(grammar: Grammar, parts: [Placed], nearer: [Piece], side: Side) -> Bool {
-  nearer.first_where(piece => piece is not :words(_)) is some(:choice(index))
-    and side_of(grammar, parts, index) == side
+// Reports whether a choice on this side may hear each piece. If not, it would be a waste to work
+// out how that piece sounds.
+fn which_are_heard(grammar: Grammar, parts: [Placed], pieces: [Piece], side: Side) -> List<Bool> {
+  claim result.size == pieces.size
+
+  var heard = List.filled(pieces.size, false)
+  var has_choice = false, is_at_choice = false, is_at_aside = false
+  for step, piece in reverse pieces {
+    match piece {
+      :choice(index) => {
+        is_at_choice = side_of(grammar, parts, index) == side
+        has_choice = has_choice or is_at_choice
+      }
+      :words(words) => {
+        if side is :end and has_choice and words.char_list().any(tokens.is_parenthesis) {
+          is_at_aside = true
+        }
+
+        heard[step] = is_at_choice or is_at_aside
+      }
+      :value(value) => {
+        heard[step] = is_at_choice or is_at_aside
+        is_at_choice = false
+        is_at_aside = is_at_aside and is_blank(value)
+      }
+    }
+  }
+
+  heard
+}
+
+// A value with nothing to pronounce isn't the word before an aside, so what's behind it may be.
+fn is_blank(value: Value) -> Bool {
+  value.pronunciation is none
+    and tokens
+      .split_run(
+        value.text,
+        :end,
+        c => tokens.is_silent(c, :end) or unicode.is_default_ignorable(c),
+      ).1
+      .is_empty()
 }
 
 // Makes a passage's choices on one side of their words, keyed by their place in `parts`. Its pieces
@@ -81,21 +120,18 @@ fn choose_side(
 ) {
   claim if all_answer(old made, parts) { all_answer(made, parts) }
 
-  var context = Context {}
+  is_heard = which_are_heard(grammar, parts, pieces, side)
+  var context = Context.new()
   for step, piece in pieces {
     match piece {
-      :words(words) => if is_heard(grammar, parts, pieces[step + 1..], side) {
-        context.pass_words(speech, words, pieces[..step], side)
-      }
-      :value(value) => if is_heard(grammar, parts, pieces[step + 1..], side) {
-        context = Context.at_value(speech, value, pieces[..step], side)
-      }
+      :words(words) => if is_heard[step] { context.pass_words(speech, words, pieces[..step], side) }
+      :value(value) => if is_heard[step] { context.pass_value(speech, value, pieces[..step], side) }
       :choice(index) => {
         some(Placed { part: :choice(name, neutral), at }) =
           parts.get(index) else panic("a passage's choices are the template's")
         choice = grammar.choices.get(name) else panic("the names were checked")
         if choice.side != side {
-          context = Context {}
+          context.forget_word()
           continue
         }
 

@@ -66,11 +66,15 @@ pub fn is_silent(c: Char, side: Side) -> Bool {
   c.is_space() or is_quote(c) or c is ',' | '!' | '?' | '¡' | '¿' | '…' | '！' | '？'
 }
 
+pub fn opens_aside(c: Char) -> Bool { c is '(' | '（' }
+pub fn closes_aside(c: Char) -> Bool { c is ')' | '）' }
+pub fn is_parenthesis(c: Char) -> Bool { opens_aside(c) or closes_aside(c) }
+
 // If the text ends with something in parentheses, returns what comes before that.
 pub fn before_aside(text: Str) -> Str? {
   (marks, _) = split_run(text, :end, c => is_silent(c, :end))
-  if not marks.char_list().any(c => c is ')' | '）') { return none }
-  (_, through_opening) = split_run(text, :end, c => c is not ('(' | '（'))
+  if not marks.char_list().any(closes_aside) { return none }
+  (_, through_opening) = split_run(text, :end, c => not opens_aside(c))
   if through_opening.is_empty() { none } else { through_opening }
 }
 

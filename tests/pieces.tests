@@ -152,3 +152,46 @@ test "a suffix after the template's parentheses has to fit both words" {
   expect object(`{x}({y})`, ["Google=구글", "1"]) == "Google(1)을 | y"
   expect object(`({x})`, ["2"]) == "(2)를 | x"
 }
+
+test "with no word before the parentheses, only the inside is heard" {
+  expect object(each(`“({y})`, `{x}({y})`), ["", "2"]).ends_with("(2)를 | y")
+}
+
+test "the word before the parentheses may be behind a comma or an empty value" {
+  expect object(`{x}{y}({z})`, ["김철수", "", "팀장"]) == "김철수(팀장)을(를) | z?"
+  expect object(`{x}, ({y})`, ["파일", "1"]) == "파일, (1)을 | y"
+}
+
+test "an empty aside or an empty pronunciation is a doubt" {
+  expect object(`{x}({y})`, ["파일", ""]) == "파일()을(를) | y?"
+  expect object(`{x}({y})`, ["파일=", "1"]) == "파일(1)을(를) | y?"
+}
+
+test "the words around a parenthesis may be links or numbers in pieces" {
+  expect object(`[{x}]({y})({z})`, ["파일", "/p/2", "1"]) == "[파일](/p/2)(1)을 | z"
+  expect dative(`{x}.000 ({y})`, ["5", "ev"]) == "5.000 (ev)'e | y"
+  expect dative(`{x} ({y}.000)`, ["ev", "5"]) == "ev (5.000)'e | y"
+  expect dative(`{x} (1)`, ["ev"]) == "ev (1)'e | x"
+}
+
+test "parentheses are paired, and an earlier aside is the word before the next" {
+  expect object(`{x}({y}({z}))`, ["김철수", "팀장", "1"]) == "김철수(팀장(1))을(를) | z?"
+  expect object(`{x}({y})({z})`, ["김철수", "팀장", "1"]) == "김철수(팀장)(1)을 | z"
+  expect object(`{x} ({y}) {z})`, ["김철수", "2", "1"]) == "김철수 (2) 1)을 | z"
+}
+
+test "a chain goes on from both words" {
+  expect shown(turkish, `{x} ({y}){plural|?}{dative|?}`, ["okul", "kapı"])
+    == "okul (kapı)lara | y y"
+  expect shown(turkish, `{x} ({y})m{dative|?}`, ["kedi", "kapı"]) == "kedi (kapı)m? | y?"
+}
+
+test "a suffix inside the parentheses hears just its own word" {
+  expect shown(turkish, `{x} ({y}{plural|?}){dative|?}`, ["ev", "kapı"]) == "ev (kapılar)? | y y?"
+  expect shown(turkish, `{x}({plural|?}){dative|?}`, ["ev"]) == "ev(ler)e | x x"
+}
+
+test "suffixes in parentheses don't multiply a word's readings" {
+  filled = fill(turkish, `{x}` + `({plural|?}){genitive|?}`.repeat(40), ["ev"])
+  expect filled.choices.map(chosen => chosen.heard.size).max() == 41
+}
