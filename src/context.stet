@@ -59,7 +59,7 @@ fn hear_in_place(speech: Speech, value: Value, behind: [Piece], side: Side) -> L
       return speech.hear(whole, side)
     }
 
-    if not hides_number(number.rest, side) { return hear_number(speech, number, side) }
+    if not has_nearer_word(number.rest, side) { return hear_number(speech, number, side) }
   }
 
   speech.hear_value(value, side)
@@ -67,9 +67,9 @@ fn hear_in_place(speech: Speech, value: Value, behind: [Piece], side: Side) -> L
 
 // Reports whether the rest of a value has a word, other than an aside, to be heard in place of a
 // number.
-fn hides_number(rest: Str, side: Side) -> Bool {
+fn has_nearer_word(rest: Str, side: Side) -> Bool {
   main = if side is :end { tokens.before_aside(rest) else rest } else { rest }
-  not main.char_list().all(c => tokens.is_silent(c, side))
+  not tokens.is_made_of(main, c => tokens.is_silent(c, side))
 }
 
 fn hear_number(speech: Speech, number: divided.Number, side: Side) -> List<Reading> {
@@ -114,10 +114,15 @@ fn Context.close_aside(edit self) {
 // The words may finish a number that began behind them.
 fn Context.pass_phrase(edit self, speech: Speech, words: Str, behind: [Piece], side: Side) {
   number = divided.number(words, behind, side) else return @pass_plain(speech, words, side)
-  @start_word(hear_number(speech, number, side), number.value)
-  if not number.rest.char_list().all(c => is_mark(c, side)) {
-    @pass_plain(speech, number.rest, side)
+  ends_here = tokens.is_made_of(number.rest, c => is_mark(c, side))
+
+  // The full stop in "{x}.pdf" isn't an ordinal's, and keeps the letters apart from the number.
+  if side is :end and number.text.ends_with(".") and not ends_here {
+    return @pass_plain(speech, words, side)
   }
+
+  @start_word(hear_number(speech, number, side), number.value)
+  if not ends_here { @pass_plain(speech, number.rest, side) }
 }
 
 // Marks leave the word as it is, small letters that touch it add to it, and anything else is a new
@@ -142,6 +147,8 @@ fn Context.pass_plain(edit self, speech: Speech, words: Str, side: Side) {
   // A unit such as "km" touches its number, but it has an exception, and is said as its own word.
   is_affix =
     not letters.char_list().any(unicode.is_upper) and alone.all(way => way.source is not :exception)
+
+  // Letters in parentheses of their own are a word too.
   is_aside = side is :end
     and rest.char_list().any(tokens.opens_aside)
     and tokens.before_aside(words) is not none

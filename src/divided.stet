@@ -24,8 +24,9 @@ pub data Number {
 
 // Finds the number that a piece's text shares with the pieces behind it, whose nearest is last.
 pub fn number(near: Str, behind: [Piece], side: Side) -> Number? {
+  if behind.is_empty() { return none }
   (run, _) = tokens.split_run(near, side.opposite(), may_be_in_number)
-  if run.is_empty() { return none }
+  if tokens.is_made_of(run, c => not may_be_at_edge(c)) { return none }
   far = Behind.of(behind, side)
   if far.text.is_empty() { return none }
 
@@ -105,12 +106,15 @@ fn may_be_in_number(c: Char) -> Bool {
   unicode.is_digit(c)
     or tokens.joins_digits(c)
     or tokens.is_currency(c)
-    or is_sign(c)
+    or is_plus_or_minus(c)
     or c.is_space()
     or unicode.is_default_ignorable(c)
 }
 
-fn is_sign(c: Char) -> Bool { c is '-' | '−' | '+' }
+// Reports whether a number can begin or end with this.
+fn may_be_at_edge(c: Char) -> Bool { unicode.is_digit(c) or tokens.is_currency(c) or c == '.' }
+
+fn is_plus_or_minus(c: Char) -> Bool { c is '-' | '−' | '+' }
 
 // If a number begins in one text and ends in the next, returns its two parts.
 fn number_across(left: Str, right: Str) -> (Str, Str)? {
@@ -157,7 +161,7 @@ fn after_number(text: Str) -> Str? {
 
 // Passes the mark between the currency and the digits of "$-5" or "$.99".
 fn after_lead(amount: Str) -> Str {
-  digits = after_char(amount, c => is_sign(c) or c is '.' | ',') else return amount
+  digits = after_char(amount, c => is_plus_or_minus(c) or c is '.' | ',') else return amount
   if starts_with(digits, unicode.is_digit) { digits } else { amount }
 }
 

@@ -1,6 +1,6 @@
 // Makes each choice in a template, and joins the text.
 
-import unicode
+import unicode { is_default_ignorable }
 
 import ./context { Context }
 import ./grammar { Grammar, Reason }
@@ -98,13 +98,7 @@ fn which_are_heard(grammar: Grammar, parts: [Placed], pieces: [Piece], side: Sid
 // A value with nothing to pronounce isn't the word before an aside, so what's behind it may be.
 fn is_blank(value: Value) -> Bool {
   value.pronunciation is none
-    and tokens
-      .split_run(
-        value.text,
-        :end,
-        c => tokens.is_silent(c, :end) or unicode.is_default_ignorable(c),
-      ).1
-      .is_empty()
+    and tokens.is_made_of(value.text, c => tokens.is_silent(c, :end) or is_default_ignorable(c))
 }
 
 // Makes a passage's choices on one side of their words, keyed by their place in `parts`. Its pieces

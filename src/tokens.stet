@@ -23,6 +23,10 @@ pub fn split_run(text: Str, side: Side, passes: fn(Char) -> Bool) -> (Str, Str) 
   split_at(text, side, run.size)
 }
 
+pub fn is_made_of(text: Str, passes: fn(Char) -> Bool) -> Bool {
+  split_run(text, :start, passes).1.is_empty()
+}
+
 pub fn edge_char(text: Str, side: Side) -> Char? {
   var rest = text
   if side is :start { rest.next_char() } else { rest.next_back() }

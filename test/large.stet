@@ -22,4 +22,13 @@ fn main() {
   check(turkish, "prices", dative, "$1 ".repeat(300_000) + "$2", "$2'a")
   check(turkish, "many choices", (dative + " ").repeat(50_000), "1923", "1923'e ")
   check(turkish, "one chain", `{x}` + `{plural|}`.repeat(1000), "ev", "lerler")
+
+  suffix = `'{dative|(y)e}`
+  check(turkish, "many pieces", `{x}`.repeat(100_000) + suffix, "7", "7'(y)e")
+  check(turkish, "large pieces", `{x}.{x}` + suffix, "7".repeat(500_000), "7'(y)e")
+  check(turkish, "empty pieces", `{x}.`.repeat(1000) + `(6)` + suffix, "", "6)'ya")
+  check(turkish, "many tags", `ev` + `<a href="{x}">`.repeat(50_000) + suffix, "6", ">'e")
+  check(turkish, "open markup", `<a ]({x}`.repeat(50_000) + suffix, "6", "6'ya")
+  check(turkish, "many asides", `({x})`.repeat(100_000) + suffix, "6", ")'ya")
+  check(turkish, "deep asides", `{x}(`.repeat(50_000) + ")".repeat(50_000) + suffix, "6", ")'ya")
 }

@@ -135,6 +135,12 @@ test "a price in the template's own words doesn't swallow the next number" {
   expect dative(`$5 3`, []) == "$5 3'e | -"
 }
 
+test "a full stop after a number is an ordinal's, unless a word follows" {
+  expect fill(turkish, `{x}.'{dative|}`, ["3"]).choices[0].reason
+    == :doubt(:unreadable_number("3."))
+  expect dative(`{x}.b`, ["3"]) == "3.b'ye | -"
+}
+
 test "two values of letters are heard apart" {
   expect dative(`{x}{y}`, ["sa", "at"]) == "saat'a | y"
 }
