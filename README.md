@@ -106,8 +106,8 @@ Join conditions with `and`. A form is plain text, `"le "` to keep a space, `""` 
 - The text is the template's words, each value's own text and each reported form, in order and unchanged. Every choice is reported, and one that's in doubt has its neutral form. Reading the template's braces is only tested.
 - The rule that's found for a word is the first that fits, whatever its unknown sounds really are. The search never gives up on a word whose sounds are all known.
 - A form is chosen only if every way to say the word takes it, and is always chosen if they all do.
-- Two values with the same pronunciation are heard alike, however they're spelled.
+- Two values with the same pronunciation are heard alike, however they're spelled. Such a value's spelling is dropped before any choice is made.
 - No index, sum or conversion in the package can fail. Its few `panic` calls, which state what it assumes of itself, aren't proved unreachable, and neither is it proved that its loops end.
 
 ## What's only tested
-Reading rule files, working out a value's sounds, building a form from its rule and citing that rule, and carrying the word along a chain. Generated tests compare numbers with their full spoken names in four languages, and chains of Turkish suffixes with a plain version. They also check that quotation marks change no choice, that spelling changes none beside a pronunciation, and that damaged rules and templates don't panic. A script fills values of a megabyte, each in under a second.
+Reading rule files, looking past markup, putting a divided number together, finding the words around an aside, working out a value's sounds, building a form from its rule and citing that rule, and carrying the word along a chain. Generated tests compare numbers with their full spoken names in four languages, and chains of Turkish suffixes with a plain version. They also check that quotation marks, markup and the way that a number is divided change no choice, that a suffix after an aside fits both words, that spelling changes none beside a pronunciation, and that damaged rules and templates don't panic. A script fills values of a megabyte, and templates with tens of thousands of pieces, each in under a second.
