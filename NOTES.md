@@ -3,7 +3,7 @@
 ## Open questions
 - **May a suffix change the value?** Turkish turns "kitap" into "kitabı", and Hungarian "Anna" into "Annát". The spec speaks only of what goes around a value, so a value is never changed. A rule can answer `?` for such words, which gives the neutral form.
 - **Is a guess from spelling a doubt?** Taken as no, or nearly every choice would be one. So a foreign name in familiar letters is read as a native word, unless it has an exception or a pronunciation. Each choice says where its sounds came from.
-- **May a choice inside a tag hear a value in that tag?** Taken as yes, so that `<img alt="{a|a(n)} {x}">` works. A value in a tag makes no difference to any choice outside that tag.
+- **May a choice inside a tag hear a value in that tag?** Taken as yes, so that `<img alt="{a|a(n)} {x}">` works. A value in a tag makes no difference to any choice outside that tag. So the one exception to rule 8 is a choice that the template writes into an `href` itself.
 - **Is the currency said after "₺-5" or "₺5-10"?** One value like that is heard as ending in "five" or "ten", so by rule 9, `₺{x}` with "-5" is too. A pronunciation gets the currency heard.
 
 ## Rules that must always hold
