@@ -26,7 +26,7 @@ pub data Number {
 pub fn number(near: Str, behind: [Piece], side: Side) -> Number? {
   if behind.is_empty() { return none }
   (run, _) = tokens.split_run(near, side.opposite(), may_be_in_number)
-  if tokens.is_made_of(run, c => not may_be_at_edge(c)) { return none }
+  if not may_reach_behind(run, behind, side) { return none }
   far = Behind.of(behind, side)
   if far.text.is_empty() { return none }
 
@@ -51,6 +51,27 @@ pub fn number(near: Str, behind: [Piece], side: Side) -> Number? {
   }
 }
 
+// Reports whether a number may run from this text into the pieces behind it. It's asked first, as
+// putting those together again for each of a long row of marks would take too long.
+fn may_reach_behind(run: Str, behind: [Piece], side: Side) -> Bool {
+  has_digits_or_currency(run) or (side is :end and run.has('.') and ends_in_digit(behind))
+}
+
+fn ends_in_digit(pieces: [Piece]) -> Bool {
+  for piece in reverse pieces {
+    text: Str = match piece {
+      :words(words) => words
+      :value(value) if value.pronunciation is none => value.text
+      else => return false
+    }
+
+    (_, shown) = tokens.split_run(text, :end, unicode.is_default_ignorable)
+    if tokens.edge_char(shown, :end) is some(last) { return unicode.is_digit(last) }
+  }
+
+  false
+}
+
 // Returns the currency sign that belongs to a pronounced value, from the pieces to its left.
 pub fn sign_before(behind: [Piece]) -> Text? {
   far = Behind.of(behind, :end)
@@ -60,6 +81,10 @@ pub fn sign_before(behind: [Piece]) -> Text? {
 }
 
 pub fn has_digits(text: Str) -> Bool { text.char_list().any(unicode.is_digit) }
+
+pub fn has_digits_or_currency(text: Str) -> Bool {
+  not tokens.is_made_of(text, c => not unicode.is_digit(c) and not tokens.is_currency(c))
+}
 
 // The text behind a piece, as far back as it might be part of a number.
 data Behind {
@@ -110,9 +135,6 @@ fn may_be_in_number(c: Char) -> Bool {
     or c.is_space()
     or unicode.is_default_ignorable(c)
 }
-
-// Reports whether a number can begin or end with this.
-fn may_be_at_edge(c: Char) -> Bool { unicode.is_digit(c) or tokens.is_currency(c) or c == '.' }
 
 fn is_plus_or_minus(c: Char) -> Bool { c is '-' | '−' | '+' }
 

@@ -3,6 +3,7 @@
 import unicode { is_default_ignorable }
 
 import ./context { Context }
+import ./divided
 import ./grammar { Grammar, Reason }
 import ./passages { Piece, value_named }
 import ./sounds { Side, Source }
@@ -70,24 +71,28 @@ fn which_are_heard(grammar: Grammar, parts: [Placed], pieces: [Piece], side: Sid
   claim result.size == pieces.size
 
   var heard = List.filled(pieces.size, false)
-  var has_choice = false, is_at_choice = false, is_at_aside = false
+  var has_choice = false, is_at_choice = false, is_at_aside = false, has_number = false
   for step, piece in reverse pieces {
     match piece {
       :choice(index) => {
         is_at_choice = side_of(grammar, parts, index) == side
         has_choice = has_choice or is_at_choice
+        has_number = false
       }
       :words(words) => {
-        if side is :end and has_choice and words.char_list().any(tokens.is_parenthesis) {
-          is_at_aside = true
-        }
-
+        (plain, from_parenthesis) =
+          tokens.split_run(words, :start, c => not tokens.is_parenthesis(c))
+        if side is :end and has_choice and not from_parenthesis.is_empty() { is_at_aside = true }
         heard[step] = is_at_choice or is_at_aside
+        has_number = divided.has_digits_or_currency(plain)
       }
       :value(value) => {
         heard[step] = is_at_choice or is_at_aside
         is_at_choice = false
-        is_at_aside = is_at_aside and is_blank(value)
+
+        // A number in the words after a blank value is heard in place of what's behind that value.
+        is_at_aside = is_at_aside and is_blank(value) and not has_number
+        has_number = false
       }
     }
   }

@@ -4,11 +4,27 @@ import endings { Language, Value }
 
 import ../samples
 
+// Each takes a fraction of a second. Work that grew with the square of the size would take far
+// longer than this, which leaves room for a slow machine.
+const limit = 5s
+
 fn check(language: Language, name: Str, template: Str, text: Str, ending: Str) {
   started = Clock.monotonic()
   filled = language.fill(template, [Value { name: "x", text }])
+  taken = Clock.monotonic() - started
   if not filled.text.ends_with(ending) { panic("{name} doesn't end with {ending}") }
-  Console.print("{name}: {Clock.monotonic() - started}")
+  if taken > limit { panic("{name} took {taken}") }
+  Console.print("{name}: {taken}")
+}
+
+// A row of pieces is only heard as far back as the word before an aside, so each row ends in one.
+fn check_rows(turkish: Language) {
+  for mark in ["", ".", "1", "$", " ", ",", "-", "\u{200d}", ".1", "1.", "$ ", "m", "<b>", "()"] {
+    for text in ["", ".", "7"] {
+      row = "5" + (`{x}` + mark).repeat(30_000) + `(東)'{dative|(y)e}`
+      check(turkish, "a row of \"{text}\" and \"{mark}\"", row, text, ")'(y)e")
+    }
+  }
 }
 
 fn main() {
@@ -26,9 +42,10 @@ fn main() {
   suffix = `'{dative|(y)e}`
   check(turkish, "many pieces", `{x}`.repeat(100_000) + suffix, "7", "7'(y)e")
   check(turkish, "large pieces", `{x}.{x}` + suffix, "7".repeat(500_000), "7'(y)e")
-  check(turkish, "empty pieces", `{x}.`.repeat(1000) + `(6)` + suffix, "", "6)'ya")
+  check(turkish, "empty pieces", `{x}.`.repeat(100_000) + `(6)` + suffix, "", "6)'ya")
   check(turkish, "many tags", `ev` + `<a href="{x}">`.repeat(50_000) + suffix, "6", ">'e")
   check(turkish, "open markup", `<a ]({x}`.repeat(50_000) + suffix, "6", "6'ya")
   check(turkish, "many asides", `({x})`.repeat(100_000) + suffix, "6", ")'ya")
   check(turkish, "deep asides", `{x}(`.repeat(50_000) + ")".repeat(50_000) + suffix, "6", ")'ya")
+  check_rows(turkish)
 }
