@@ -81,6 +81,15 @@ test "a name that's wrong is refused" {
   }
 }
 
+test "a repeated name is only a mistake if the template uses it" {
+  values = ["y", "x", "y", "y"].map(name => Value { name, text: name })
+  expect Language.parse("").fill(`{x}{x}`, values).text == "xx"
+  expect Language.parse("").fill(`{x}{y}`, values) fails TemplateError {
+    at: 3,
+    problem: :repeated_value("y"),
+  }
+}
+
 test "a template's quotation marks, tags and joiners are looked past" {
   between = each(("“", "”"), ("<b>", "</b>"), ("**", "**"), ("", "'"), ("", "-"), ("« ", " » "))
   filled = fill(`{a|} ` + between.0 + `{x}` + between.1 + `{to|}`, "el")

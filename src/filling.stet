@@ -5,7 +5,8 @@ import unicode { is_default_ignorable }
 import ./context { Context }
 import ./divided
 import ./grammar { Grammar, Reason }
-import ./passages { Piece, value_named }
+import ./names { Places, value_named }
+import ./passages { Piece }
 import ./sounds { Side, Source }
 import ./speech { Speech, Value }
 import ./template { Placed, TemplateError }
@@ -44,14 +45,14 @@ pub data Filled { text: Text, choices: List<Chosen> }
 // Returns the choices that got their neutral form.
 pub fn Filled.doubts(self) -> List<Chosen> { @choices.filter(chosen => chosen.reason is :doubt(_)) }
 
-fn check_names(grammar: Grammar, parts: [Placed], values: [Value]) fails TemplateError {
+fn check_names(grammar: Grammar, parts: [Placed], places: Places) fails TemplateError {
   for Placed { part, at } in parts {
     match part {
       :words(_) => {}
-      :value(name) => match values.count(value => value.name == name) {
-        0 => fail TemplateError { at, problem: :missing_value(name) }
-        1 => {}
-        else => fail TemplateError { at, problem: :repeated_value(name) }
+      :value(name) => match places.get(name) {
+        none => fail TemplateError { at, problem: :missing_value(name) }
+        some(:once(_)) => {}
+        some(:repeated) => fail TemplateError { at, problem: :repeated_value(name) }
       }
       :choice(name, _) => if not grammar.choices.has(name) {
         fail TemplateError { at, problem: :unknown_choice(name) }
@@ -167,16 +168,17 @@ pub fn fill(speech: Speech, grammar: Grammar, parts: [Placed], values: [Value]) 
     }
   }
 
-  check_names(grammar, parts, values)
+  places = names.places_of(values)
+  check_names(grammar, parts, places)
   var made = Map<Int, Chosen>()
-  var all_passages = passages.split(parts, values)
+  var all_passages = passages.split(parts, values, places)
   for edit passage in all_passages {
     choose_side(speech, grammar, parts, passage, :end, edit made)
     passage.reverse()
     choose_side(speech, grammar, parts, passage, :start, edit made)
   }
 
-  join(parts, values, made)
+  join(parts, values, places, made)
 }
 
 // The template with each value's own text, and each choice's reported form, in its place.
@@ -212,7 +214,9 @@ spec fn all_answer(made: Map<Int, Chosen>, parts: [Placed]) -> Bool {
   every index, chosen in made { 0 <= index < parts.size and answers(chosen, parts[index]) }
 }
 
-fn join(parts: [Placed], values: [Value], made: Map<Int, Chosen>) -> Filled {
+fn join(parts: [Placed], values: [Value], places: Places, made: Map<Int, Chosen>) -> Filled {
+  proved require names.describes(places, values)
+
   claim result.text.bytes == written_out(parts, values, result.choices)
   claim if all_answer(made, parts) {
     result.choices.map(chosen => chosen.at) == choice_offsets(parts)
@@ -232,7 +236,7 @@ fn join(parts: [Placed], values: [Value], made: Map<Int, Chosen>) -> Filled {
 
     match placed.part {
       :words(words) => text.add(words)
-      :value(name) => text.add(value_named(values, name).text)
+      :value(name) => text.add(value_named(values, places, name).text)
       :choice(_, _) => {
         chosen = made.get(index) else panic("each choice is on one side or the other")
         text.add(chosen.form)

@@ -1,5 +1,6 @@
 // Takes the markup out of a template, which leaves what its choices can hear.
 
+import ./names { Places, value_named }
 import ./speech { Value }
 import ./template { Part, Placed }
 
@@ -12,17 +13,13 @@ pub type Piece = words(Text) | value(Audible) | choice(index: Size)
 // Pieces that are read one after another. Words that are next to each other are one piece.
 pub type Passage = List<Piece>
 
-pub fn value_named(values: [Value], name: Str) -> read Value {
-  values.first_where(value => value.name == name) else panic("the names were checked")
-}
-
 fn audible(value: Value) -> Audible {
   if value.pronunciation is none { value } else { Value { ..value, text: "" } }
 }
 
 // Returns the text without its tags and link addresses. Each of those that has a choice in it, as
 // an image's `alt` may, is a passage of its own.
-pub fn split(parts: [Placed], values: [Value]) -> List<Passage> {
+pub fn split(parts: [Placed], values: [Value], places: Places) -> List<Passage> {
   tag_names = closed_tag_names(parts)
   var reader = Reader {}
   for index, placed in parts {
@@ -32,7 +29,7 @@ pub fn split(parts: [Placed], values: [Value]) -> List<Passage> {
           parts.get(index + 1)?.part is some(:value(name)) and tag_names.has(name)
         reader.read_words(words, is_before_tag_name)
       }
-      :value(name) => reader.text.push(:value(audible(value_named(values, name))))
+      :value(name) => reader.text.push(:value(audible(value_named(values, places, name))))
       :choice(_, _) => reader.text.push(:choice(index))
     }
   }
@@ -43,16 +40,16 @@ pub fn split(parts: [Placed], values: [Value]) -> List<Passage> {
 // "<{x}>" may be an address or a placeholder that's meant to be read, so a value only begins a tag
 // if the template also has "</{x}".
 fn closed_tag_names(parts: [Placed]) -> Set<Text> {
-  var names = Set<Text>()
+  var closed = Set<Text>()
   for index, placed in parts {
     if placed.part is :value(name)
         and parts.get(index - 1)?.part is some(:words(words))
         and words.ends_with("</") {
-      names.add(name)
+      closed.add(name)
     }
   }
 
-  names
+  closed
 }
 
 // Markup is only taken out of `text` when it's closed, since a lone "<" is an ordinary sign.

@@ -9,8 +9,12 @@ import ../samples
 const limit = 5s
 
 fn check(language: Language, name: Str, template: Str, text: Str, ending: Str) {
+  check_values(language, name, template, [Value { name: "x", text }], ending)
+}
+
+fn check_values(language: Language, name: Str, template: Str, values: [Value], ending: Str) {
   started = Clock.monotonic()
-  filled = language.fill(template, [Value { name: "x", text }])
+  filled = language.fill(template, values)
   taken = Clock.monotonic() - started
   if not filled.text.ends_with(ending) { panic("{name} doesn't end with {ending}") }
   if taken > limit { panic("{name} took {taken}") }
@@ -48,4 +52,8 @@ fn main() {
   check(turkish, "many asides", `({x})`.repeat(100_000) + suffix, "6", ")'ya")
   check(turkish, "deep asides", `{x}(`.repeat(50_000) + ")".repeat(50_000) + suffix, "6", ")'ya")
   check_rows(turkish)
+
+  values = List.filled_by(100_000, number => Value { name: "x{number}", text: "{number}" })
+  all_values = values.map(value => "\{{value.name}}").join(" ")
+  check_values(turkish, "many values", all_values + suffix, values, " 99999'a")
 }
