@@ -87,7 +87,7 @@ With these, `{x}'{dative|(y)e}` gives "Google'a", "6'ya" and "Linux'(y)e". Defin
 | `decimal . digits`, `decimal , whole` | The decimal mark, and whether a fraction is said digit by digit or as a whole number. The other mark groups thousands |
 | `years in pairs` | 1100 to 1999 may be said as in "eighteen forty-two" |
 | `letter f = ef` | A letter's name, for initials |
-| `words need a e i o u` | Capitals with none of these letters are initials. Others may be initials or a word |
+| `words need a e i o u` | Capitals with none of these letters are initials. Others may be initials or a word, and so may those with a letter that has no class and no name |
 | `before NAME`, `after NAME` | Begins a choice that goes before or after its word |
 
 In `say`, `number` and `letter`, write `erb / herb` for several ways to say it, or `?` if there's no telling. A form is chosen only if every way takes the same one.

@@ -70,6 +70,13 @@ test "Korean particles" {
   expect_examples(korean, `{x}개{subject|이(가)}`, "[3]개가; [3/4]개가")
 }
 
+test "capitals with a foreign or an accented vowel may be a word" {
+  expect_examples(english, `{a|a(n)} {x}`, "a(n) [FÜR]; a(n) [LŐR]; a [TÊTE]")
+  expect_examples(hungarian, `{a|a(z)} {x}`, "a(z) [MÄN]")
+  expect_examples(korean, `{x}{object|을(를)}`, "[MÜN]을(를)")
+  expect_examples(turkish, `{x}'{dative|(y)e}`, "[BÉN]'(y)e; [KÂR]'(y)e; [BMW]'ye")
+}
+
 test "a currency sign in the template is said after the amount" {
   expect_examples(english, `{a|a(n)} ${x} fee`, "an $[8] fee; a $[5] fee")
   expect_examples(turkish, `₺{x}'{dative|(y)e}`, "₺[50]'ya")

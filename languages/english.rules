@@ -81,7 +81,7 @@ say - = minus
 say − = minus
 say + = plus
 
-words need a e i o u y
+words need a e i o u y à á â ä å æ è é ê í î ó ô ö ø œ ú ü
 letter a = ay
 letter b = bee
 letter c = see

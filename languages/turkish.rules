@@ -80,7 +80,7 @@ say € = avro
 say kg = kilogram
 say km = kilometre
 
-words need a e ı i o ö u ü
+words need a â ä e ı i î o ö u û ü
 letter a = a
 letter b = be
 letter c = ce

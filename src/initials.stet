@@ -24,7 +24,8 @@ pub fn Initials.ways(self, spelling: Alphabet, word: Str, side: Side) -> Ways {
   edge =
     (if side is :start { letters.first() } else { letters.last() }) else panic("a word has letters")
   is_named = letters.all(letter => @names.has(letter))
-  is_unsayable = not @vowels.is_empty() and not letters.any(letter => @vowels.has(letter))
+  is_unsayable =
+    not @vowels.is_empty() and not letters.any(letter => @may_be_vowel(spelling, letter))
 
   if capitals is not none {
     // "NASA" is a word and "FBI" isn't, which their spelling doesn't show.
@@ -41,6 +42,11 @@ pub fn Initials.ways(self, spelling: Alphabet, word: Str, side: Side) -> Ways {
   } else {
     Ways { word: part, letter: none }
   }
+}
+
+// A letter that the rules give neither a sound nor a name may be anything.
+fn Initials.may_be_vowel(self, spelling: Alphabet, letter: Str) -> Bool {
+  @vowels.has(letter) or not (@names.has(letter) or spelling.has(letter))
 }
 
 // Returns the capitals at this side, as in "FBIs" or "macOS", unless they just begin a name.

@@ -60,6 +60,16 @@ pub fn Drawn.any_choice(self, side: Side) -> Choice {
   sim.one_of(@choices.filter(choice => choice.side == side))
 }
 
+// Returns the language with one more sound, which is in some of its classes.
+pub fn Drawn.with_letter(self, letter: Str) -> Drawn {
+  lines = @lines.map(line => {
+    is_added = line.contains("class sound") or (line.contains("class ") and chance(2))
+    if is_added { "{line} {letter}" } else { copy line }
+  })
+
+  Drawn { ..self, lines }
+}
+
 // Blank lines and comments count toward a citation's line.
 fn Drawn.add_line(edit self, line: Str) {
   if chance(5) { @lines.push(sim.one_of(["", "  ", "# else -> a"])) }
@@ -132,7 +142,7 @@ fn any_form(side: Side, may_echo: Bool) -> (Text, List<Piece>?) {
       written.add("\{{name}}")
       pieces.push(:echo(name))
     } else if pieces.last() is not some(:letters(_)) {
-      text = any_word(letters + letters + ["K", "-"], 3)
+      text = any_word(letters + letters + ["K", "-", "x"], 3)
       written.add(text)
       pieces.push(:letters(text))
     }
