@@ -14,7 +14,7 @@ const silence = Reading { gap: :no_sound }
 data Word { readings: List<Reading> = [], value: Text? = none }
 
 pub type Context {
-  pub word: List<Reading> = [silence],
+  pub readonly word: List<Reading> = [silence],
   // The name of the value that the word is built on.
   pub readonly value: Text? = none,
   // How many of the readings are of the word that was written last. Any others skip an aside.
@@ -38,6 +38,12 @@ fn Context.start_word(edit self, take word: List<Reading>, take value: Text?) {
   @written = word.size
   @word = word
   @value = value
+}
+
+// Moves past a choice on this side. `word` has its form added, or is one reading if it's in doubt.
+pub fn Context.pass_form(edit self, take word: List<Reading>) {
+  @written = min(@written, word.size)
+  @word = word
 }
 
 // Moves past a choice that's heard from the other side, whose form is unknown here.

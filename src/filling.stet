@@ -146,7 +146,7 @@ fn choose_side(
           heard,
         }
 
-        context.word = decision.word
+        context.pass_form(decision.word)
       }
     }
   }

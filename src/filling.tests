@@ -19,7 +19,7 @@ fn hear_every_piece(parts: [Placed], pieces: [Piece], side: Side) -> Map<Int, (T
         choice = its_grammar.choices[name]
         if choice.side == side {
           heard[index] = (context.value, context.word.map(way => way.spelled(side)))
-          context.word = its_grammar.decide(its_speech.alphabet, choice, context.word, "").word
+          context.pass_form(its_grammar.decide(its_speech.alphabet, choice, context.word, "").word)
         } else {
           context.forget_word()
         }

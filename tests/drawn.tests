@@ -2,7 +2,7 @@
 
 import sim
 
-import endings { Citation }
+import endings { Citation, Value }
 
 // With so few letters, words often meet an exception or a sound of two letters.
 pub const letters: List<Text> = ["a", "e", "é", "k", "s", "z"]
@@ -35,6 +35,21 @@ pub fn chance(one_in: Int) -> Bool { Sim.below(one_in) == one_in - 1 }
 pub fn any_word(from: [Text], most: Int) -> Text {
   List.filled_by(1 + Sim.below(most), _ => sim.one_of(from)).join("")
 }
+
+// A word or two, a name, a digit, nothing, or something with a pronunciation.
+pub fn any_value(name: Str, from: [Text]) -> Value {
+  word = any_word(from, sim.one_of([2, 5]))
+  match Sim.below(16) {
+    0..=6 => Value { name, text: word }
+    7 | 8 => Value { name, text: "{word} {any_word(from, 3)}" }
+    9 | 10 => Value { name, text: "K{word}" }
+    11 | 12 => Value { name, text: "{Sim.below(3)}" }
+    13 => Value { name, text: "" }
+    else => Value { name, text: any_word(from, 2), pronunciation: word }
+  }
+}
+
+pub fn Choice.slot(self) -> Text { "\{{@name}|neutral}" }
 
 pub fn any_language() -> Drawn {
   longer: List<Text> = ["sz", "szk", "ae"]

@@ -5,26 +5,11 @@ import unicode
 
 import endings { Chosen, Language, Value }
 
-import ./drawn { Choice, Drawn, Side, any_language, any_word, chance, letters }
+import ./drawn { Choice, Side, any_language, any_value, any_word, chance, letters }
 import ./plain
 
-// A word or two, a name, a digit, nothing, or something with a pronunciation.
-fn any_value(name: Str, from: [Text]) -> Value {
-  word = any_word(from, sim.one_of([2, 5]))
-  match Sim.below(16) {
-    0..=6 => Value { name, text: word }
-    7 | 8 => Value { name, text: "{word} {any_word(from, 3)}" }
-    9 | 10 => Value { name, text: "K{word}" }
-    11 | 12 => Value { name, text: "{Sim.below(3)}" }
-    13 => Value { name, text: "" }
-    else => Value { name, text: any_word(from, 2), pronunciation: word }
-  }
-}
-
-fn slot(choice: Choice) -> Text { "\{{choice.name}|neutral}" }
-
 fn fill_one(language: Language, choice: Choice, value: Value) -> Chosen {
-  pattern = if choice.side is :before { slot(choice) + ` {x}` } else { `{x}` + slot(choice) }
+  pattern = if choice.side is :before { choice.slot() + ` {x}` } else { `{x}` + choice.slot() }
   language.fill(pattern, [value]).choices[0]
 }
 

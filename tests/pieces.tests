@@ -201,3 +201,8 @@ test "suffixes in parentheses don't multiply a word's readings" {
   filled = fill(turkish, `{x}` + `({plural|?}){genitive|?}`.repeat(40), ["ev"])
   expect filled.choices.map(chosen => chosen.heard.size).max() == 41
 }
+
+test "a neutral form in an aside doesn't bring back the word before that aside" {
+  pattern = `{x}({y}{dative|?}ki)({z}){dative|?}`
+  expect shown(turkish, pattern, ["okul", "MÜN", "kedi"]) == "okul(MÜN?ki)(kedi)ye | y? z"
+}

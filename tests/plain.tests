@@ -69,6 +69,10 @@ fn respellings(language: Drawn, side: Side, word: Str) -> (Text, List<Text>) {
   ("", [word])
 }
 
+pub fn has_exception(language: Drawn, side: Side, word: Str) -> Bool {
+  respellings(language, side, word).0.starts_with("say")
+}
+
 // Returns each way to say the word at one side of a value.
 pub fn hear(language: Drawn, side: Side, value: Value) -> List<Word> {
   words = (value.pronunciation else value.text).words().list()
@@ -164,6 +168,10 @@ pub fn expect_choice(language: Drawn, choice: Choice, chosen: Chosen, edit words
 
   if forms.size > 1 { found.doubts.push(:readings_disagree(forms)) }
   expect chosen.name == choice.name
+  if chosen.reason is :doubt(_) {
+    words = words.map(word => guessed(language, choice.side, word, :next_to_neutral_form))
+  }
+
   if chosen.reason is :doubt(doubt) and found.gaps.has(doubt) {
     expect chosen.form == "neutral"
   } else if found.doubts.first() is some(doubt) {

@@ -1,0 +1,117 @@
+// Checks that each choice hears the word as built so far, in drawn chains of a drawn language's
+// articles or suffixes, with neutral forms, the template's own letters and asides among them.
+
+import sim
+
+import endings { Chosen, Language, Value }
+
+import ./drawn { Choice, Drawn, Side, any_language, any_value, any_word, chance, letters }
+import ./plain { Word }
+
+// What a template has, going outward from its first value.
+type Step = value(Value) | choice(Choice) | letters(Text) | open | close
+
+data Chain { side: Side, steps: List<Step> = [], pattern: Text = "", values: List<Value> = [] }
+
+fn Chain.add(edit self, take step: Step, written: Str) {
+  @steps.push(step)
+  @pattern = if @side is :before { written + @pattern } else { @pattern + written }
+}
+
+fn Chain.add_value(edit self) {
+  value = any_value("x{@values.size}", if chance(3) { letters + ["x"] } else { copy letters })
+  @values.push(value)
+  @add(:value(value), "\{{value.name}}")
+}
+
+fn Chain.add_choice(edit self, rules: Drawn) {
+  choice = rules.any_choice(@side)
+  written = if @side is :before {
+    choice.slot() + sim.one_of(["", " "])
+  } else {
+    sim.one_of(["", "", "'", "-", " "]) + choice.slot()
+  }
+
+  @add(:choice(choice), written)
+}
+
+fn any_chain(rules: Drawn, side: Side) -> Chain {
+  var chain = Chain { side }, depth = 0
+  chain.add_value()
+  for _ in 0..Sim.below(20) {
+    match Sim.below(6) {
+      1 if chain.steps.last() is not some(:letters(_)) => {
+        written = any_word(letters + ["x"], 2)
+        chain.add(:letters(written), written)
+      }
+      2 if side is :after => {
+        depth += 1
+        chain.add(:open, sim.one_of(["(", " (", "（"]))
+        chain.add_value()
+      }
+      3 | 4 if depth > 0 => {
+        depth -= 1
+        chain.add(:close, sim.one_of([")", "）"]))
+      }
+      else => chain.add_choice(rules)
+    }
+  }
+
+  chain.add_choice(rules)
+  chain
+}
+
+// The ways to say what was written last, and the name of the value that it's built on.
+data Said { ways: List<Word> = [], value: Text? = none }
+
+fn expect_chain(rules: Drawn, chain: Chain, choices: [Chosen]) {
+  side = chain.side
+  var reported = if side is :before { copy choices } else { choices.reversed() }
+  var said = Said {}, last_sounded = Said {}, before_asides = List<Said>()
+
+  // The other ways to say it, which leave out an aside.
+  var skipping = List<Word>()
+  for step in chain.steps {
+    match step {
+      :value(value) => {
+        said = Said { ways: plain.hear(rules, side, value), value: value.name }
+        skipping = []
+      }
+      :letters(text) => if said.value is none or plain.has_exception(rules, side, text) {
+        said = Said { ways: plain.hear(rules, side, Value { name: "", text }) }
+        skipping = []
+      } else {
+        said.ways = said.ways.map(word => plain.grown(rules, side, word, text))
+        skipping = skipping.map(word => plain.grown(rules, side, word, text))
+      }
+      :choice(choice) => {
+        chosen = reported.pop() else panic("a choice wasn't reported")
+        var ways = said.ways + skipping
+        plain.expect_choice(rules, choice, chosen, edit ways)
+        expect chosen.value == said.value
+        skipping = ways.split_off(said.ways.size)
+        said.ways = ways
+      }
+      :open => before_asides.push(last_sounded)
+      :close => {
+        before = before_asides.pop() else panic("it was opened")
+        skipping.extend(before.ways)
+        said.value = said.value else before.value
+      }
+    }
+
+    if said.ways[0] is not Word { known: 0, gap: some(:no_sound), .. } { last_sounded = said }
+  }
+
+  expect reported.is_empty()
+}
+
+test "each choice in a chain fits the word so far, whatever a neutral form is" (count: u8) {
+  rules = any_language()
+  language = Language.parse(rules.source())
+  for _ in 0..1 + count % 8 {
+    chain = any_chain(rules, sim.one_of(Side.all))
+    choices = language.fill(chain.pattern, chain.values).choices
+    for _ in 0..3 { expect_chain(rules, chain, choices) }
+  }
+}
