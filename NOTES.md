@@ -5,6 +5,7 @@
 - **Is a guess from spelling a doubt?** Taken as no, or nearly every choice would be one. So a foreign name in familiar letters is read as a native word, unless it has an exception or a pronunciation. Each choice says where its sounds came from.
 - **May a choice inside a tag hear a value in that tag?** Taken as yes, so that `<img alt="{a|a(n)} {x}">` works. A value in a tag makes no difference to any choice outside that tag. So the one exception to rule 8 is a choice that the template writes into an `href` itself.
 - **Is the currency said after "₺-5" or "₺5-10"?** One value like that is heard as ending in "five" or "ten", so by rule 9, `₺{x}` with "-5" is too. A pronunciation gets the currency heard.
+- **Does a quotation mark end a number?** Taken as yes, as it does in one value, so that `{count} “{title}”` with 5 and "300 Days" isn't heard as 5,300. So the one exception to rule 6 is a value that's only a piece of a number: `₺“{x}”` with 5 ends in "five", where `₺{x}` ends in "lira".
 
 ## Rules that must always hold
 1. My value and my template's own words come out exactly as I wrote them.
@@ -23,6 +24,8 @@
 - An empty value next to a choice, or an empty or unreadable pronunciation, is a doubt. Neither the neighboring word nor the spelling stands in for it.
 - A choice whose only rule is `else` is made even if the sound is unknown. After a neutral form, the sound is unknown until a later suffix supplies enough of it.
 - Small letters in a template that touch a value, or a number with a value in it, are part of its word, unless they have an exception, as a unit may.
+- The spaces inside « French » quotation marks belong to the marks, so letters just outside them still touch the value. If a template's first such mark is », they're taken to be German, and a space is a space.
+- A value, each form and the template's letters are cut into sounds separately. So a word's last s and a suffix's z aren't the one sound sz.
 - A value that ends in parentheses, such as "file (2)", may be said with or without them.
 - The word before a template's parentheses may be behind a comma or an empty value. It may be an earlier aside, so `{x}({y})({z})` compares y with z, as one value would.
 - A lone letter is said by its name. Capitals that may be a word or initials have both readings, and so do small letters with no vowel. Two or more of I, V and X may be a Roman numeral, and are a doubt.

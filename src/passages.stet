@@ -3,6 +3,7 @@
 import ./names { Places, value_named }
 import ./speech { Value }
 import ./template { Part, Placed }
+import ./tokens
 
 // A value with a pronunciation has no spelling here, so no choice can depend on that.
 pub type Audible = Value where it.pronunciation is none or it.text.is_empty()
@@ -107,7 +108,29 @@ fn Reader.keep(edit self, take pieces: List<Piece>) {
     }
   }
 
+  if has_french_quotes(passage) {
+    for edit piece in passage {
+      if edit piece is :words(words) { words = without_french_spaces(words) }
+    }
+  }
+
   @passages.push(passage)
+}
+
+// German's point inward, as in »so«, and there a space beside one is between two words.
+fn has_french_quotes(passage: Passage) -> Bool {
+  for piece in passage {
+    :words(words) = piece else continue
+    (_, from_quote) = tokens.split_run(words, :start, c => c is not '«' | '‹' | '»' | '›')
+    if tokens.edge_char(from_quote, :start) is some(first) { return first is '«' | '‹' }
+  }
+
+  false
+}
+
+// The spaces in « so » belong to the marks, so they don't part a value from letters outside those.
+fn without_french_spaces(words: Str) -> Text {
+  tokens.visible(words).replace("« ", "«").replace(" »", "»").replace("‹ ", "‹").replace(" ›", "›")
 }
 
 fn Reader.finish(take self) -> List<Passage> {

@@ -5,7 +5,7 @@ import sim
 
 import endings { Chosen, Language, Value }
 
-import ./drawn { Choice, Drawn, Side, any_language, any_value, any_word, chance, letters }
+import ./drawn { Choice, Drawn, Side, any_language, any_value, any_word, chance, letters, quotes }
 import ./plain { Word }
 
 // What a template has, going outward from its first value.
@@ -113,5 +113,24 @@ test "each choice in a chain fits the word so far, whatever a neutral form is" (
     chain = any_chain(rules, sim.one_of(Side.all))
     choices = language.fill(chain.pattern, chain.values).choices
     for _ in 0..3 { expect_chain(rules, chain, choices) }
+  }
+}
+
+test "quotation marks around a chain's values change nothing that's reported" (count: u8) {
+  rules = any_language()
+  language = Language.parse(rules.source())
+  for _ in 0..1 + count % 8 {
+    chain = any_chain(rules, sim.one_of(Side.all))
+    (open, close) = sim.one_of(quotes)
+    var pattern = copy chain.pattern, values = copy chain.values
+    for edit value in values {
+      slot = "\{{value.name}}"
+      if not chance(4) { pattern = pattern.replace(slot, open + slot + close) }
+      if chance(4) { value.text = open + value.text + close }
+    }
+
+    expect language.fill(pattern, values).choices.map(chosen => Chosen { ..chosen, at: 0 })
+      == language.fill(chain.pattern, chain.values).choices
+        .map(chosen => Chosen { ..chosen, at: 0 })
   }
 }

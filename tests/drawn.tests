@@ -7,6 +7,18 @@ import endings { Citation, Value }
 // With so few letters, words often meet an exception or a sound of two letters.
 pub const letters: List<Text> = ["a", "e", "é", "k", "s", "z"]
 
+pub const quotes: List<(Text, Text)> = [
+  ("\"", "\""),
+  ("'", "'"),
+  ("‘", "’"),
+  ("“‘", "’”"),
+  ("„", "“"),
+  ("»", "«"),
+  ("« ", " »"),
+  ("‹\u{202f}", "\u{202f}›"),
+  ("『", "』"),
+]
+
 pub type Side = before | after
 
 pub type Condition =

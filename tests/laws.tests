@@ -3,6 +3,7 @@
 
 import endings { Chosen, Filled, Heard, Language, Reason, TemplateError, Value }
 
+import ./drawn { quotes }
 import ../samples
 
 const english = Language.parse(samples.english)
@@ -110,6 +111,28 @@ test "spelling doesn't count beside a pronunciation" (sample: Sample, a: List<u8
 // All that's reported of the choices, apart from where they are in the template.
 fn reports(filled: Filled) -> List<Chosen> {
   filled.choices.map(chosen => Chosen { ..chosen, at: 0 })
+}
+
+// The words on each side have no piece of a number, since a quotation mark would end that number.
+fn words_of(picks: [u8]) -> Text {
+  drawn_words = picks.first_items(3).map(pick => text_of([pick]))
+  drawn_words
+    .filter(word => not word.char_list().any(c => c is '0'..='9' | '٣' | '$' | '.'))
+    .join("")
+}
+
+test "a template's quotation marks around a value change nothing that's reported" (
+  sample: Sample,
+  picks: List<u8>,
+  around: (List<u8>, List<u8>),
+  is_pronounced: Bool,
+) {
+  text = text_of(picks.first_items(4))
+  values = [Value { name: "x", text, pronunciation: if is_pronounced { text } else { none } }]
+  (before, after) = (words_of(around.0), words_of(around.1))
+  (open, close) = each(quotes)
+  expect reports(sample.fill_around(before + open + `{x}` + close + after, values))
+    == reports(sample.fill_around(before + `{x}` + after, values))
 }
 
 // Each kind of markup, and what's left of it when it's looked past.

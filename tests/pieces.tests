@@ -206,3 +206,16 @@ test "a neutral form in an aside doesn't bring back the word before that aside" 
   pattern = `{x}({y}{dative|?}ki)({z}){dative|?}`
   expect shown(turkish, pattern, ["okul", "MÜN", "kedi"]) == "okul(MÜN?ki)(kedi)ye | y? z"
 }
+
+test "the space inside French quotation marks doesn't part a value from its letters" {
+  expect dative(`« {x} »m`, ["okul"]) == "« okul »m'a | x"
+  expect dative("«\u{a0}\{x}\u{a0}»'m", ["okul"]).ends_with("»'m'a | x")
+  expect dative(`« {x} » ev`, ["okul"]) == "« okul » ev'e | -"
+  expect dative(`»ev« {x} »m«`, ["okul"]) == "»ev« okul »m«'ye | -"
+}
+
+test "a quotation mark ends a number, in the template or in a value" {
+  expect dative(`₺“{x}”`, ["5"]) == "₺“5”'e | x"
+  expect dative(`₺{x}`, ["“5”"]) == "₺“5”'e | x"
+  expect dative(`{x} “{y}”`, ["5", "000"]) == "5 “000”'a | y"
+}
