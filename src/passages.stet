@@ -56,13 +56,21 @@ fn closed_tag_names(parts: [Placed]) -> Set<Text> {
 // Markup is only taken out of `text` when it's closed, since a lone "<" is an ordinary sign.
 data Reader {
   text: List<Piece> = [],
-  // Where the tag and the address that are still open begin in `text`.
+  // Where the tag that's still open begins in `text`.
   tag: Size? = none,
-  address: Size? = none,
+  address: Address? = none,
   passages: List<Passage> = [],
 }
 
-const markup_signs = ascii_set("<>])")
+// A link's address that's still open, from `start` in the reader's text.
+data Address {
+  start: Size,
+  open_parentheses: Int = 0,
+  // It ends at its first ")", unless a later one pairs with its own "(".
+  may_have_ended: Bool = false,
+}
+
+const markup_signs = ascii_set("<>]()")
 
 fn Reader.read_words(edit self, words: Str, is_before_tag_name: Bool) {
   var rest = words
@@ -79,12 +87,25 @@ fn Reader.read_words(edit self, words: Str, is_before_tag_name: Bool) {
         @tag = if is_tag { @text.size - 1 } else { none }
       }
       ">" => if @tag is some(start) { @keep(@take_from(start)) }
-      "]" => if @address is none and rest.starts_with("(") { @address = @text.size }
-      // Not even a choice that's inside an address hears it.
-      else => if @address is some(start) {
-        @keep(@take_from(start).filter(piece => piece is :choice(_)))
+      "]" => if rest.starts_with("(") and (@address?.may_have_ended else true) {
+        @address = Address { start: @text.size }
       }
+      "(" => if edit @address is some(address) { address.open_parentheses += 1 }
+      else => @close_parenthesis()
     }
+  }
+}
+
+fn Reader.close_parenthesis(edit self) {
+  Address { start, open_parentheses, may_have_ended } = @address else return
+  is_last = open_parentheses <= 1
+  if is_last or not may_have_ended {
+    // Not even a choice that's inside an address hears it.
+    @keep(@take_from(start).filter(piece => piece is :choice(_)))
+  }
+
+  if not is_last {
+    @address = Address { start, open_parentheses: open_parentheses - 1, may_have_ended: true }
   }
 }
 
@@ -93,7 +114,7 @@ fn begins_tag(first: u8) -> Bool { first == '/' or first.is_letter() or first.is
 fn Reader.take_from(edit self, start: Size) -> List<Piece> {
   if start > @text.size { panic("open markup is in the text") }
   if @tag is some(at) and at >= start { @tag = none }
-  if @address is some(at) and at >= start { @address = none }
+  if @address is some(address) and address.start >= start { @address = none }
   @text.split_off(start)
 }
 

@@ -146,6 +146,8 @@ const markup: List<(Text, Text)> = [
   (`](/p/6)`, "]"),
   (`]({url})`, "]"),
   (`](/{url}/{x} "a")`, "]"),
+  (`](/wiki/{x}_(il)/{url})`, "]"),
+  (`](/((1)2)/{url} "(a) 6")`, "]"),
 ]
 
 test "markup and what's in it make no difference to any choice" (

@@ -43,6 +43,18 @@ test "a Markdown link's address is looked past" {
   expect shown(turkish, `[{x}](/p/6)'{dative|(y)e}`, ["İzmir"]) == "[İzmir](/p/6)'e | x"
 }
 
+test "an address may have parentheses of its own" {
+  expect dative(`[{x}](/wiki/Ankara_(il)/{y})`, ["İzmir", "6"])
+    == "[İzmir](/wiki/Ankara_(il)/6)'e | x"
+}
+
+test "an address with a parenthesis that's never closed ends at its first )" {
+  sad = `[{x}](/6 ":(")`
+  expect dative(sad, ["ev"]).ends_with("'e | x")
+  expect dative(sad + ` okul (ev)`, ["ev"]).ends_with("'(y)e | -?")
+  expect dative(sad + ` [{y}](/6)`, ["okul", "ev"]).ends_with("'e | y")
+}
+
 test "a value names a tag only if the template closes that tag" {
   expect shown(english, `{a|a(n)} <{y}>{x}</{y}>`, ["apple", "b"]) == "an <b>apple</b> | x"
   expect shown(english, `{a|a(n)} <{x}> element`, ["div"]) == "a(n) <div> element | -?"
