@@ -1,4 +1,4 @@
-import ./rules { Condition, Piece }
+import ./rules { Condition, Piece, Rule }
 
 fn rule(line: Int, conditions: [Condition], take form: List<Piece>?) -> Rule {
   Rule { conditions, form, citation: Citation { line, choice: "", wording: "" } }

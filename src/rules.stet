@@ -25,6 +25,9 @@ type Answer = yes | no | unknown
 
 pub type Verdict = fits(Size) | none_fits | cannot_tell
 
+// A word in a claim, which may be longer than any that code could hold.
+pub spec data Sounds { all: [Sound] }
+
 // What a condition means, for a word that's fully known.
 spec fn holds(condition: Condition, word: [Sound]) -> Bool {
   match condition {
@@ -37,20 +40,22 @@ spec fn holds(condition: Condition, word: [Sound]) -> Bool {
   }
 }
 
-spec fn fits(rule: Rule, word: [Sound]) -> Bool {
+pub spec fn fits(rule: Rule, word: [Sound]) -> Bool {
   every condition in rule.conditions { holds(condition, word) }
 }
 
 // The word has the reading's sounds, and anything at all in its gap.
-spec fn could_be(reading: Reading, word: [Sound]) -> Bool {
+pub spec fn could_be(reading: Reading, word: [Sound]) -> Bool {
   hidden = word.size - reading.sounds.size
   hidden >= 0 and (hidden == 0 or reading.gap is not none) and word[hidden..] == reading.sounds
 }
 
 fn ask(condition: Condition, reading: Reading) -> Answer {
   claim if reading.gap is none { result != :unknown }
-  claim every word: [Sound] {
-    if could_be(reading, word) and result != :unknown { holds(condition, word) == (result == :yes) }
+  claim every word: Sounds {
+    if could_be(reading, word.all) and result != :unknown {
+      holds(condition, word.all) == (result == :yes)
+    }
   }
 
   sounds = reading.sounds
@@ -68,8 +73,10 @@ fn ask(condition: Condition, reading: Reading) -> Answer {
 
 fn ask_all(rule: Rule, reading: Reading) -> Answer {
   claim if reading.gap is none { result != :unknown }
-  claim every word: [Sound] {
-    if could_be(reading, word) and result != :unknown { fits(rule, word) == (result == :yes) }
+  claim every word: Sounds {
+    if could_be(reading, word.all) and result != :unknown {
+      fits(rule, word.all) == (result == :yes)
+    }
   }
 
   var answer = Answer.yes
@@ -92,17 +99,17 @@ pub fn first_fit(rules: [Rule], reading: Reading) -> Verdict {
 
   // Whatever the unknown sounds really are, the answer is right.
   claim if result is :fits(chosen) {
-    chosen < rules.size and every word: [Sound] {
-      if could_be(reading, word) {
-        fits(rules[chosen], word) and every i in 0..chosen { not fits(rules[i], word) }
+    chosen < rules.size and every word: Sounds {
+      if could_be(reading, word.all) {
+        fits(rules[chosen], word.all) and every i in 0..chosen { not fits(rules[i], word.all) }
       }
     }
   }
 
   claim if result is :none_fits {
-    every word: [Sound] {
-      if could_be(reading, word) {
-        every rule in rules { not fits(rule, word) }
+    every word: Sounds {
+      if could_be(reading, word.all) {
+        every rule in rules { not fits(rule, word.all) }
       }
     }
   }
