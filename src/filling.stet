@@ -2,18 +2,24 @@
 
 import unicode { is_default_ignorable }
 
+import ./alphabet { Alphabet }
 import ./context { Context }
 import ./divided
 import ./grammar { Grammar, Reason }
+import ./meaning
 import ./names { Places, value_named }
 import ./passages { Piece }
-import ./sounds { Side, Source }
+import ./sounds { Reading, Side, Source }
 import ./speech { Speech, Value }
 import ./template { Placed, TemplateError }
 import ./tokens
 
 // One way in which a word was taken to be said. A … in `sounds` stands for what's unknown.
 pub data Heard { sounds: Text, source: Source }
+
+fn as_reported(word: [Reading], side: Side) -> List<Heard> {
+  word.map(way => Heard { sounds: way.spelled(side), source: way.source })
+}
 
 // What happened at one of a template's choices.
 pub data Chosen {
@@ -119,6 +125,9 @@ fn choose_side(
   edit made: Map<Int, Chosen>,
 ) {
   claim if all_answer(old made, parts) { all_answer(made, parts) }
+  claim if all_follow_rules(old made, grammar, speech.alphabet) {
+    all_follow_rules(made, grammar, speech.alphabet)
+  }
 
   is_heard = which_are_heard(grammar, parts, pieces, side)
   var context = Context.new()
@@ -135,7 +144,7 @@ fn choose_side(
           continue
         }
 
-        heard = context.word.map(way => Heard { sounds: way.spelled(side), source: way.source })
+        heard = as_reported(context.word, side)
         decision = grammar.decide(speech.alphabet, choice, context.word, neutral)
         made[index] = Chosen {
           name,
@@ -166,6 +175,10 @@ pub fn fill(speech: Speech, grammar: Grammar, parts: [Placed], values: [Value]) 
     every chosen in result.choices {
       any placed in parts { answers(chosen, placed) }
     }
+  }
+
+  claim if succeeds {
+    every chosen in result.choices { follows_rules(chosen, grammar, speech.alphabet) }
   }
 
   places = names.places_of(values)
@@ -206,6 +219,23 @@ pub spec fn answers(chosen: Chosen, placed: Placed) -> Bool {
     and (chosen.reason is :rules(_) or chosen.form == neutral)
 }
 
+// The form and its reason are what the choice's rules give the word that's reported as heard.
+pub spec fn follows_rules(chosen: Chosen, grammar: Grammar, alphabet: Alphabet) -> Bool {
+  grammar.choices.get(chosen.name) is some(choice) and any word: [Reading] {
+    is_reported_as(word, choice.side, chosen.heard) is some(true)
+      and meaning.is_right(grammar, alphabet, choice, word, chosen.form, chosen.reason)
+  }
+}
+
+// It's optional, since a spec can't suppose that code returns.
+fn is_reported_as(word: [Reading], side: Side, heard: [Heard]) -> Bool? {
+  as_reported(word, side) == heard
+}
+
+spec fn all_follow_rules(made: Map<Int, Chosen>, grammar: Grammar, alphabet: Alphabet) -> Bool {
+  every _, chosen in made { follows_rules(chosen, grammar, alphabet) }
+}
+
 pub spec fn choice_offsets(parts: [Placed]) -> [Int] {
   parts.filter(placed => placed.part is :choice(_, _)).map(placed => placed.at)
 }
@@ -218,6 +248,10 @@ fn join(parts: [Placed], values: [Value], places: Places, made: Map<Int, Chosen>
   proved require names.describes(places, values)
 
   claim result.text.bytes == written_out(parts, values, result.choices)
+  claim every chosen in result.choices {
+    any _, other in made { identical(other, chosen) }
+  }
+
   claim if all_answer(made, parts) {
     result.choices.map(chosen => chosen.at) == choice_offsets(parts)
   }
