@@ -1,10 +1,31 @@
 // Laws about more than one call. The package's users can't import this file.
 
+import ./endings { Language }
 import ./src/sounds { Side }
 import ./src/speech { Speech, Value }
+import ./src/passages
 
 pub proof fn pronunciation_overrides_spelling(speech: Speech, a: Value, b: Value, side: Side) {
   require a.pronunciation is not none and a.pronunciation == b.pronunciation
 
   claim speech.hear_value(a, side) == speech.hear_value(b, side)
+}
+
+// The values are the same, except that those with a pronunciation may be spelled in any way.
+spec fn are_respelled(a: [Value], b: [Value]) -> Bool {
+  a.size == b.size and every i in 0..a.size {
+    a[i].name == b[i].name
+      and a[i].pronunciation == b[i].pronunciation
+      and (a[i].pronunciation is not none or a[i].text == b[i].text)
+  }
+}
+
+pub proof fn spelling_changes_no_choice(language: Language, pattern: Str, a: [Value], b: [Value]) {
+  require are_respelled(a, b)
+
+  claim if language.fill(pattern, a) returns first and language.fill(pattern, b) returns second {
+    first.choices == second.choices
+  }
+
+  prove identical(a.map(passages.audible), b.map(passages.audible))
 }

@@ -8,7 +8,7 @@ import ./divided
 import ./grammar { Grammar, Reason }
 import ./meaning
 import ./names { Places, value_named }
-import ./passages { Piece }
+import ./passages { Audible, Piece }
 import ./sounds { Reading, Side, Source }
 import ./speech { Speech, Value }
 import ./template { Placed, TemplateError }
@@ -181,8 +181,35 @@ pub fn fill(speech: Speech, grammar: Grammar, parts: [Placed], values: [Value]) 
     every chosen in result.choices { follows_rules(chosen, grammar, speech.alphabet) }
   }
 
-  places = names.places_of(values)
+  // It's only refused for a wrong name, and then at the first one.
+  claim fails == parts.any(placed => is_misnamed(placed, grammar, values))
+  claim if fails error {
+    parts.first_where(placed => is_misnamed(placed, grammar, values))?.at == error.at
+  }
+
+  // The choices depend on no spelling that has a pronunciation beside it.
+  spec heard = values.map(passages.audible)
+  claim if succeeds {
+    result.choices == in_order(parts, choose(speech, grammar, parts, heard, names.places_of(heard)))
+  }
+
+  audible = values.map(passages.audible)
+  places = names.places_of(audible)
+  prove names.describes(places, values)
   check_names(grammar, parts, places)
+  join(parts, values, places, choose(speech, grammar, parts, audible, places))
+}
+
+// Makes every choice, keyed by its place in `parts`.
+fn choose(
+  speech: Speech,
+  grammar: Grammar,
+  parts: [Placed],
+  values: [Audible],
+  places: Places,
+) -> Map<Int, Chosen> {
+  claim all_answer(result, parts) and all_follow_rules(result, grammar, speech.alphabet)
+
   var made = Map<Int, Chosen>()
   var all_passages = passages.split(parts, values, places)
   for edit passage in all_passages {
@@ -191,7 +218,7 @@ pub fn fill(speech: Speech, grammar: Grammar, parts: [Placed], values: [Value]) 
     choose_side(speech, grammar, parts, passage, :start, edit made)
   }
 
-  join(parts, values, places, made)
+  made
 }
 
 // The template with each value's own text, and each choice's reported form, in its place.
@@ -208,6 +235,14 @@ pub spec fn written_out(parts: [Placed], values: [Value], choices: [Chosen]) -> 
       chosen = choices.last() else return []
       written_out(earlier, values, choices[..choices.size - 1]) + chosen.form.bytes
     }
+  }
+}
+
+pub spec fn is_misnamed(placed: Placed, grammar: Grammar, values: [Value]) -> Bool {
+  match placed.part {
+    :words(_) => false
+    :value(name) => values.count(value => value.name == name) != 1
+    :choice(name, _) => not grammar.choices.has(name)
   }
 }
 
@@ -240,6 +275,16 @@ pub spec fn choice_offsets(parts: [Placed]) -> [Int] {
   parts.filter(placed => placed.part is :choice(_, _)).map(placed => placed.at)
 }
 
+spec fn in_order(parts: [Placed], made: Map<Int, Chosen>) -> [Chosen] {
+  last = parts.last() else return []
+  earlier = in_order(parts[..parts.size - 1], made)
+  if last.part is :choice(_, _) and made.get(parts.size - 1) is some(chosen) {
+    earlier + [chosen]
+  } else {
+    earlier
+  }
+}
+
 spec fn all_answer(made: Map<Int, Chosen>, parts: [Placed]) -> Bool {
   every index, chosen in made { 0 <= index < parts.size and answers(chosen, parts[index]) }
 }
@@ -251,6 +296,8 @@ fn join(parts: [Placed], values: [Value], places: Places, made: Map<Int, Chosen>
   claim every chosen in result.choices {
     any _, other in made { identical(other, chosen) }
   }
+
+  claim result.choices == in_order(parts, made)
 
   claim if all_answer(made, parts) {
     result.choices.map(chosen => chosen.at) == choice_offsets(parts)

@@ -14,13 +14,13 @@ pub type Piece = words(Text) | value(Audible) | choice(index: Size)
 // Pieces that are read one after another. Words that are next to each other are one piece.
 pub type Passage = List<Piece>
 
-fn audible(value: Value) -> Audible {
+pub fn audible(value: Value) -> Audible {
   if value.pronunciation is none { value } else { Value { ..value, text: "" } }
 }
 
 // Returns the text without its tags and link addresses. Each of those that has a choice in it, as
 // an image's `alt` may, is a passage of its own.
-pub fn split(parts: [Placed], values: [Value], places: Places) -> List<Passage> {
+pub fn split(parts: [Placed], values: [Audible], places: Places) -> List<Passage> {
   tag_names = closed_tag_names(parts)
   var reader = Reader {}
   for index, placed in parts {
@@ -30,7 +30,7 @@ pub fn split(parts: [Placed], values: [Value], places: Places) -> List<Passage> 
           parts.get(index + 1)?.part is some(:value(name)) and tag_names.has(name)
         reader.read_words(words, is_before_tag_name)
       }
-      :value(name) => reader.text.push(:value(audible(value_named(values, places, name))))
+      :value(name) => reader.text.push(:value(value_named(values, places, name)))
       :choice(_, _) => reader.text.push(:choice(index))
     }
   }
