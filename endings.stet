@@ -46,5 +46,13 @@ pub fn Language.parse(source: Str) -> Language fails RulesError {
 // Inserts each `{value}`, and picks a form for each `{choice|neutral form}`. A sound that's unknown
 // isn't a failure: it gives the neutral form, and is listed in the result's `doubts()`.
 pub fn Language.fill(self, pattern: Str, values: [Value]) -> Filled fails TemplateError {
+  claim if succeeds {
+    result.text.bytes == filling.written_out(template.parse(pattern), values, result.choices)
+  }
+
+  claim if succeeds {
+    every chosen in result.choices { filling.follows_rules(chosen, @grammar, @speech.alphabet) }
+  }
+
   filling.fill(@speech, @grammar, template.parse(pattern), values)
 }

@@ -33,10 +33,57 @@ TemplateError is Shown {
 
 const braces = ascii_set("\{}")
 
+// How some parts are written in a template.
+pub spec fn source_of(parts: [Placed]) -> [u8] {
+  last = parts.last() else return []
+  source_of(parts[..parts.size - 1]) + match last.part {
+    :words(words) => escaped(words.bytes)
+    :value(name) => ['{'] + name.bytes + ['}']
+    :choice(name, neutral) => ['{'] + name.bytes + ['|'] + neutral.bytes + ['}']
+  }
+}
+
+spec fn escaped(words: [u8]) -> [u8] {
+  words.flat_map(byte => if byte is '{' | '}' { [byte, byte] } else { [byte] })
+}
+
+// With these limits, there's just one way to read a template's braces.
+pub spec fn is_well_formed(part: Part) -> Bool {
+  match part {
+    :words(_) => true
+    :value(name) => is_name(name)
+    :choice(name, neutral) => is_name(name) and not neutral.has('{') and not neutral.has('}')
+  }
+}
+
+spec fn is_name(name: Str) -> Bool {
+  name.size > 0 and not name.has('{') and not name.has('}') and not name.has('|')
+}
+
+proof fn plain_words_are_not_escaped(words: [u8]) {
+  require every byte in words { byte is not '{' | '}' }
+
+  claim escaped(words) == words
+}
+
+proof fn escaped_in_two(a: [u8], b: [u8]) { claim escaped(a + b) == escaped(a) + escaped(b) }
+
 // Words that are next to each other always come back as one part.
 pub fn parse(template: Str) -> List<Placed> fails TemplateError {
+  claim if succeeds { source_of(result) == template.bytes }
+  claim if succeeds {
+    every i, placed in result {
+      is_well_formed(placed.part) and placed.at == source_of(result[..i]).size
+    }
+  }
+
   var parts = List<Placed>(), rest = template
   while not rest.is_empty() {
+    invariant source_of(parts) + rest.bytes == template.bytes
+    invariant every i, placed in parts {
+      is_well_formed(placed.part) and placed.at == source_of(parts[..i]).size
+    }
+
     at = template.size - rest.size
     (words, after_words) = split_words(rest)
     if not words.is_empty() {
@@ -60,12 +107,22 @@ pub fn parse(template: Str) -> List<Placed> fails TemplateError {
 
 // Returns the text up to the first brace that isn't doubled, and then the rest.
 fn split_words(template: Str) -> (Text, Str) {
+  claim escaped(result.0.bytes) + result.1.bytes == template.bytes
+
   var words = "", rest = template
   loop {
+    invariant escaped(words.bytes) + rest.bytes == template.bytes
+
     (plain, _) = rest.cut_in(braces)
+    proof plain_words_are_not_escaped(plain.bytes)
+    proof escaped_in_two(words.bytes, plain.bytes)
     words.add(plain)
     rest = rest.last_bytes(rest.size - plain.size)
     after = rest.strip_prefix("\{\{") else rest.strip_prefix("}}") else return (words, rest)
+    prove escaped(words.bytes) + rest.bytes == template.bytes
+    prove rest.first_bytes(1).bytes == [rest[0]]
+    proof escaped_in_two(words.bytes, [rest[0]])
+    prove escaped([rest[0]]) + after.bytes == rest.bytes
     words.add(rest.first_bytes(1))
     rest = after
   }
