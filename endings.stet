@@ -39,6 +39,8 @@ pub type TemplateProblem = template.TemplateProblem
 pub type Language { speech: speech.Speech, grammar: grammar.Grammar }
 
 pub fn Language.parse(source: Str) -> Language fails RulesError {
+  claim terminates
+
   (its_speech, its_grammar) = rule_file.parse(source)
   Language { speech: its_speech, grammar: its_grammar }
 }
@@ -53,6 +55,8 @@ pub fn Language.fill(self, pattern: Str, values: [Value]) -> Filled fails Templa
   claim if succeeds {
     every chosen in result.choices { filling.follows_rules(chosen, @grammar, @speech.alphabet) }
   }
+
+  claim terminates
 
   filling.fill(@speech, @grammar, template.parse(pattern), values)
 }

@@ -95,8 +95,16 @@ pub fn Context.pass_words(edit self, speech: Speech, words: Str, behind: [Piece]
   if side is :start { return @pass_phrase(speech, visible, behind, side) }
   var from_phrase: Str = visible, rest: Str = visible
   while not rest.is_empty() {
+    decreases rest.size
+
     (plain, from_parenthesis) = tokens.split_run(rest, :start, c => not tokens.is_parenthesis(c))
-    (marks, after) = tokens.split_run(from_parenthesis, :start, c => is_mark(c, side))
+    (marks, after) =
+      tokens.split_run(from_parenthesis, :start, c => tokens.is_parenthesis(c) or is_mark(c, side))
+    prove from_parenthesis.size <= rest.size and after.size <= from_parenthesis.size
+    prove from_parenthesis.size < rest.size or from_parenthesis == rest
+    prove from_parenthesis.size < rest.size
+      or (tokens.edge_char(rest, :start) is some(c) and tokens.is_parenthesis(c))
+    prove after.size < rest.size
     phrase = tokens.split_at(from_phrase, :end, after.size).1
     @pass_phrase(speech, phrase, if rest.size == visible.size { behind } else { [] }, side)
     for c in marks.chars {

@@ -143,6 +143,8 @@ fn number_across(left: Str, right: Str) -> (Str, Str)? {
   both = left + right
   var rest: Str = both
   while rest.size > right.size {
+    decreases rest.size
+
     first_size = rest.size - right.size
     if after_number(rest) is some(after) {
       if after.size < right.size {
@@ -160,11 +162,18 @@ fn number_across(left: Str, right: Str) -> (Str, Str)? {
 
 // If the text begins with a number, returns what follows that.
 fn after_number(text: Str) -> Str? {
+  claim if result is some(after) { after.size < text.size }
+
   unsigned = after_char(text, tokens.is_currency)
   var rest = if unsigned is some(amount) { after_lead(amount.trim_prefix(" ")) } else { text }
   if not starts_with(rest, is_digit_or_hidden) { return none }
   loop {
+    invariant rest.size <= text.size and starts_with(rest, is_digit_or_hidden)
+    decreases rest.size
+
+    spec before = rest.size
     rest = tokens.split_run(rest, :start, is_digit_or_hidden).1
+    prove rest.size < before
     next = after_group_space(rest) else tokens.split_run(rest, :start, tokens.joins_digits).1
     if not starts_with(next, is_digit_or_hidden) { break }
     rest = next

@@ -85,6 +85,8 @@ fn Numbers.plain_at(self, digits: Str, side: Side) -> List<Int>? {
 // A scale is a power of ten that has a name. Returns the largest that's no more than the limit, or
 // 1 if there isn't one.
 fn Numbers.scale_within(self, limit: Int) -> Int {
+  claim result == 1 or (1 < result <= limit and @names.has(result))
+
   var scale = 1, power = 1
   while power <= limit / 10 {
     power *= 10
@@ -106,6 +108,8 @@ fn Numbers.name_at(self, number: Int, side: Side) -> List<Text>? {
   if not @names.has(number) and not @is_within_scales(number) { return none }
   var part = number
   loop {
+    decreases part
+
     if @names.get(part) is some(names) { return names }
     scale = @scale_within(part)
     if scale == 1 { return none }

@@ -34,11 +34,20 @@ pub fn edge_char(text: Str, side: Side) -> Char? {
 
 // Splits off a word, a number or else one character. Returns it, and then the rest.
 pub fn split_token(text: Str, side: Side) -> (Str, Str) {
+  claim text.is_empty() or result.1.size < text.size
+
   edge = edge_char(text, side) else return (text, text)
-  if is_in_word(edge) { return split_run(text, side, is_in_word) }
-  if not unicode.is_digit(edge) { return split_at(text, side, edge.utf8_size()) }
-  (run, _) = split_run(text, side, c => unicode.is_digit(c) or joins_digits(c))
-  split_at(text, side, unicode.trim_where(run, joins_digits).size)
+  (_, inner) = split_at(text, side, edge.utf8_size())
+  more: Str = if is_in_word(edge) {
+    split_run(inner, side, is_in_word).0
+  } else if unicode.is_digit(edge) {
+    (run, _) = split_run(inner, side, c => unicode.is_digit(c) or joins_digits(c))
+    split_run(run, side.opposite(), joins_digits).1
+  } else {
+    ""
+  }
+
+  split_at(text, side, edge.utf8_size() + more.size)
 }
 
 // Digits with one of these between them can't be read apart, as the end of 1'000 isn't "zero".
@@ -49,6 +58,8 @@ pub fn joins_digits(c: Char) -> Bool {
 pub fn split_all(text: Str) -> List<Str> {
   var found = List<Str>(), rest = text
   while not rest.is_empty() {
+    decreases rest.size
+
     (token, after) = split_token(rest, :start)
     found.push(token)
     rest = after
@@ -134,6 +145,8 @@ pub fn is_currency(c: Char) -> Bool { unicode.category(c) is :currency_symbol }
 fn with_currency_last(text: Str) -> Text {
   var spoken = "", rest = text
   while edge_char(rest, :start) is some(edge) {
+    decreases rest.size
+
     (token, after) = split_token(rest, :start)
     rest = after
     next = after.trim_prefix(" ")
