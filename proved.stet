@@ -27,5 +27,6 @@ pub proof fn spelling_changes_no_choice(language: Language, pattern: Str, a: [Va
     first.choices == second.choices
   }
 
+  // These are all that `fill` lets a choice see of the values.
   prove identical(a.map(passages.audible), b.map(passages.audible))
 }

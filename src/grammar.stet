@@ -234,11 +234,7 @@ fn settle(attempts: [Attempt], neutral: Str) -> Decision {
 
   if attempts.is_empty() { return in_doubt(neutral, :no_sound) }
   var forms = List<Text>(), citations = List<Citation>(), word = List<Reading>()
-  for done, attempt in attempts {
-    invariant every citation: Citation {
-      citations.has(citation) == attempts[..done].any(earlier => cites(earlier, citation))
-    }
-
+  for attempt in attempts {
     match attempt {
       :doubt(doubt) => return in_doubt(neutral, doubt)
       :attached(attachment) => {

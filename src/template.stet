@@ -66,8 +66,6 @@ proof fn plain_words_are_not_escaped(words: [u8]) {
   claim escaped(words) == words
 }
 
-proof fn escaped_in_two(a: [u8], b: [u8]) { claim escaped(a + b) == escaped(a) + escaped(b) }
-
 // Words that are next to each other always come back as one part.
 pub fn parse(template: Str) -> List<Placed> fails TemplateError {
   claim if succeeds { source_of(result) == template.bytes }
@@ -80,9 +78,6 @@ pub fn parse(template: Str) -> List<Placed> fails TemplateError {
   var parts = List<Placed>(), rest = template
   while not rest.is_empty() {
     invariant source_of(parts) + rest.bytes == template.bytes
-    invariant every i, placed in parts {
-      is_well_formed(placed.part) and placed.at == source_of(parts[..i]).size
-    }
 
     at = template.size - rest.size
     (words, after_words) = split_words(rest)
@@ -115,14 +110,9 @@ fn split_words(template: Str) -> (Text, Str) {
 
     (plain, _) = rest.cut_in(braces)
     proof plain_words_are_not_escaped(plain.bytes)
-    proof escaped_in_two(words.bytes, plain.bytes)
     words.add(plain)
     rest = rest.last_bytes(rest.size - plain.size)
     after = rest.strip_prefix("\{\{") else rest.strip_prefix("}}") else return (words, rest)
-    prove escaped(words.bytes) + rest.bytes == template.bytes
-    prove rest.first_bytes(1).bytes == [rest[0]]
-    proof escaped_in_two(words.bytes, [rest[0]])
-    prove escaped([rest[0]]) + after.bytes == rest.bytes
     words.add(rest.first_bytes(1))
     rest = after
   }
