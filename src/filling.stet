@@ -87,11 +87,14 @@ fn which_are_heard(grammar: Grammar, parts: [Placed], pieces: [Piece], side: Sid
         has_number = false
       }
       :words(words) => {
-        (plain, from_parenthesis) =
-          tokens.split_run(words, :start, c => not tokens.is_parenthesis(c))
-        if side is :end and has_choice and not from_parenthesis.is_empty() { is_at_aside = true }
+        if side is :end and has_choice {
+          (plain, from_parenthesis) =
+            tokens.split_run(words, :start, c => not tokens.is_parenthesis(c))
+          is_at_aside = is_at_aside or not from_parenthesis.is_empty()
+          has_number = is_at_aside and divided.has_digits_or_currency(plain)
+        }
+
         heard[step] = is_at_choice or is_at_aside
-        has_number = divided.has_digits_or_currency(plain)
       }
       :value(value) => {
         heard[step] = is_at_choice or is_at_aside

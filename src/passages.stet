@@ -142,6 +142,7 @@ fn Reader.keep(edit self, take pieces: List<Piece>) {
 fn has_french_quotes(passage: Passage) -> Bool {
   for piece in passage {
     :words(words) = piece else continue
+    if words.is_ascii() { continue }
     (_, from_quote) = tokens.split_run(words, :start, c => c is not '«' | '‹' | '»' | '›')
     if tokens.edge_char(from_quote, :start) is some(first) { return first is '«' | '‹' }
   }
