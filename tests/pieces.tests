@@ -231,3 +231,9 @@ test "a quotation mark ends a number, in the template or in a value" {
   expect dative(`₺{x}`, ["“5”"]) == "₺“5”'e | x"
   expect dative(`{x} “{y}”`, ["5", "000"]) == "5 “000”'a | y"
 }
+
+test "letters after a suffix add to its word, even if that's the template's own" {
+  expect shown(turkish, `{x} TL'{its|?}n{locative|?}`, ["5"]) == "5 TL'sında | - -"
+  expect shown(turkish, `{x}km'{its|?}n{dative|?}`, ["5"]) == "5km'sine | - -"
+  expect shown(turkish, `{x} okul{its|?}n{accusative|?}`, ["Ankara"]) == "Ankara okulunu | - -"
+}
