@@ -8,8 +8,8 @@ import endings { Chosen, Language, Value }
 import ./drawn { Choice, Drawn, Side, any_language, any_value, any_word, chance, letters, quotes }
 import ./plain { Word }
 
-// What a template has, going outward from its first value.
-type Step = value(Value) | choice(Choice) | letters(Text) | open | close
+// What a template has, going outward from its first word.
+type Step = value(Value) | own_word(Text) | choice(Choice) | letters(Text) | open | close
 
 data Chain { side: Side, steps: List<Step> = [], pattern: Text = "", values: List<Value> = [] }
 
@@ -37,7 +37,14 @@ fn Chain.add_choice(edit self, rules: Drawn) {
 
 fn any_chain(rules: Drawn, side: Side) -> Chain {
   var chain = Chain { side }, depth = 0
-  chain.add_value()
+  if chance(4) {
+    word = any_word(letters, 4)
+    chain.add(:own_word(word), word)
+    chain.add_choice(rules)
+  } else {
+    chain.add_value()
+  }
+
   for _ in 0..Sim.below(20) {
     match Sim.below(6) {
       1 if chain.steps.last() is not some(:letters(_)) => {
@@ -62,7 +69,9 @@ fn any_chain(rules: Drawn, side: Side) -> Chain {
 }
 
 // The ways to say what was written last, and the name of the value that it's built on.
-data Said { ways: List<Word> = [], value: Text? = none }
+data Said { ways: List<Word> = [], value: Text? = none, has_form: Bool = false }
+
+fn Said.takes_letters(self) -> Bool { @value is not none or @has_form }
 
 fn expect_chain(rules: Drawn, chain: Chain, choices: [Chosen]) {
   side = chain.side
@@ -77,7 +86,8 @@ fn expect_chain(rules: Drawn, chain: Chain, choices: [Chosen]) {
         said = Said { ways: plain.hear(rules, side, value), value: value.name }
         skipping = []
       }
-      :letters(text) => if said.value is none or plain.has_exception(rules, side, text) {
+      :own_word(text) => said = Said { ways: plain.hear(rules, side, Value { name: "", text }) }
+      :letters(text) => if not said.takes_letters() or plain.has_exception(rules, side, text) {
         said = Said { ways: plain.hear(rules, side, Value { name: "", text }) }
         skipping = []
       } else {
@@ -91,6 +101,7 @@ fn expect_chain(rules: Drawn, chain: Chain, choices: [Chosen]) {
         expect chosen.value == said.value
         skipping = ways.split_off(said.ways.size)
         said.ways = ways
+        said.has_form = true
       }
       :open => before_asides.push(last_sounded)
       :close => {
