@@ -23,7 +23,7 @@
 - Spaces, quotation marks, brackets, invisible characters and `, ! ? …` are looked past, and so is a full stop at the end. Any other sign or emoji is unknown, unless it has an exception.
 - An empty value next to a choice, or an empty or unreadable pronunciation, is a doubt. Neither the neighboring word nor the spelling stands in for it.
 - A choice whose only rule is `else` is made even if the sound is unknown. After a neutral form, the sound is unknown until a later suffix supplies enough of it.
-- Small letters in a template that touch a value, or a number with a value in it, are part of its word, unless they have an exception, as a unit may.
+- Small letters that touch a value, a form or a number with a value in it, on the choice's side, are part of its word, unless they have an exception, as a unit may.
 - The spaces inside « French » quotation marks belong to the marks, so letters just outside them still touch the value. If a template's first such mark is », they're taken to be German, and a space is a space.
 - A value, each form and the template's letters are cut into sounds separately. So a word's last s and a suffix's z aren't the one sound sz.
 - A value that ends in parentheses, such as "file (2)", may be said with or without them.

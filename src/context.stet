@@ -17,6 +17,8 @@ pub type Context {
   pub readonly word: List<Reading> = [silence],
   // The name of the value that the word is built on.
   pub readonly value: Text? = none,
+  // Whether a choice has added to the word.
+  has_form: Bool = false,
   // How many of the readings are of the word that was written last. Any others skip an aside.
   written: Size = 1,
   // The last word that had a sound, if an empty value or a comma has come since.
@@ -38,12 +40,14 @@ fn Context.start_word(edit self, take word: List<Reading>, take value: Text?) {
   @written = word.size
   @word = word
   @value = value
+  @has_form = false
 }
 
 // Moves past a choice on this side. `word` has its form added, or is one reading if it's in doubt.
 pub fn Context.pass_form(edit self, take word: List<Reading>) {
   @written = min(@written, word.size)
   @word = word
+  @has_form = true
 }
 
 // Moves past a choice that's heard from the other side, whose form is unknown here.
@@ -155,8 +159,9 @@ fn Context.pass_plain(edit self, speech: Speech, words: Str, side: Side) {
   alone = speech.hear(spoken, side)
   tidied = tokens.tidy(spoken)
   (letters, rest) = tokens.split_run(tidied, side, is_in_word)
+  takes_letters = @value is not none or @has_form
   touches =
-    @value is not none and not letters.is_empty() and rest.char_list().all(c => is_joiner(c, side))
+    takes_letters and not letters.is_empty() and rest.char_list().all(c => is_joiner(c, side))
 
   // A unit such as "km" touches its number, but it has an exception, and is said as its own word.
   is_affix =
