@@ -237,3 +237,9 @@ test "letters after a suffix add to its word, even if that's the template's own"
   expect shown(turkish, `{x}km'{its|?}n{dative|?}`, ["5"]) == "5km'sine | - -"
   expect shown(turkish, `{x} okul{its|?}n{accusative|?}`, ["Ankara"]) == "Ankara okulunu | - -"
 }
+
+test "a value's own parentheses are paired" {
+  expect object(`{x}`, ["보고서 (복사본 (1))"]) == "보고서 (복사본 (1))을(를) | x?"
+  expect object(`{x}`, ["보고서 (복사본 (2) 수정)"]) == "보고서 (복사본 (2) 수정)을(를) | x?"
+  expect object(`{x}`, ["파일 (사과 (2) 수정)"]) == "파일 (사과 (2) 수정)을 | x"
+}
