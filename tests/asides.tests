@@ -1,0 +1,59 @@
+// Checks that a suffix hears the same words around an aside, whoever wrote the parentheses.
+
+import sim
+
+import endings { Chosen, Language, Value }
+
+import ./drawn { chance }
+import ../samples
+
+const korean = Language.parse(samples.korean)
+
+// The same text twice: as one value has it, and as a template that has a value for each word.
+data Phrase { text: Text = "", pattern: Text = "", values: List<Value> = [] }
+
+fn Phrase.add_marks(edit self, marks: Str) {
+  @text.add(marks)
+  @pattern.add(marks)
+}
+
+fn Phrase.add_word(edit self) {
+  name = "w{@values.size}"
+  text = sim.one_of(["보고서", "사과", "파일", "팀장", "서울", "1", "2"])
+  @text.add(text)
+  @pattern.add("\{{name}}")
+  @values.push(Value { name, text })
+}
+
+fn Phrase.add_aside(edit self, depth: Int) {
+  @add_marks(sim.one_of(["(", " (", "（", ", (“"]))
+  @add_words(depth)
+  @add_marks(sim.one_of([")", "）", "”) "]))
+}
+
+// Adds one or more words and asides, which may be nested this deep.
+fn Phrase.add_words(edit self, depth: Int) {
+  for step in 0..1 + Sim.below(3) {
+    if depth > 0 and not chance(3) {
+      @add_aside(depth - 1)
+    } else {
+      if step > 0 { @add_marks(" ") }
+      @add_word()
+    }
+  }
+}
+
+// The form, and the words that were heard, in no particular order.
+fn suffix_after(pattern: Str, values: [Value]) -> (Text, List<Text>) {
+  Chosen { form, heard, .. } = korean.fill(pattern + `{object|?}`, values).choices[0]
+  (form, heard.map(way => way.sounds).sorted())
+}
+
+test "asides in a value are heard as they are in a template" (count: u8) {
+  for _ in 0..1 + count % 16 {
+    var phrase = Phrase {}
+    phrase.add_words(3)
+    expect suffix_after(`{x}`, [Value { name: "x", text: phrase.text }])
+      == suffix_after(phrase.pattern, phrase.values)
+  }
+}
