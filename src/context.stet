@@ -78,7 +78,7 @@ fn hear_in_place(speech: Speech, value: Value, behind: [Piece], side: Side) -> L
 // Reports whether the rest of a value has a word, other than an aside, to be heard in place of a
 // number.
 fn has_nearer_word(rest: Str, side: Side) -> Bool {
-  main = if side is :end { tokens.before_aside(rest) else rest } else { rest }
+  main = if side is :end { tokens.before_asides(rest).last() else rest } else { rest }
   not tokens.is_made_of(main, c => tokens.is_silent(c, side))
 }
 
@@ -125,7 +125,7 @@ pub fn Context.pass_words(edit self, speech: Speech, words: Str, behind: [Piece]
 // An aside may or may not be said, so the word before it is another way to say what ends here.
 fn Context.close_aside(edit self) {
   before = @before_asides.pop() else return
-  for reading in before.readings { @word.push_unique(reading) }
+  sounds.add_new(edit @word, before.readings)
   if @value is none { @value = before.value }
 }
 
@@ -170,7 +170,7 @@ fn Context.pass_plain(edit self, speech: Speech, words: Str, side: Side) {
   // Letters in parentheses of their own are a word too.
   is_aside = side is :end
     and rest.char_list().any(tokens.opens_aside)
-    and tokens.before_aside(words) is not none
+    and not tokens.before_asides(words).is_empty()
   if touches and is_affix and not is_aside {
     for edit reading in @word {
       reading.grow(speech.alphabet.sound_out_letters(letters, side))

@@ -65,3 +65,14 @@ pub fn Reading.grow(edit self, take addition: Reading) {
 
   @sounds.extend(addition.sounds)
 }
+
+// Adds the readings that a word doesn't have yet. A value has as many as it has nested asides, so
+// this doesn't compare each with every other.
+pub fn add_new(edit word: List<Reading>, more: [Reading]) {
+  if more is [only] { return word.push_unique(only) }
+  if more.is_empty() { return }
+  var known = Set.of(word)
+  for reading in more {
+    if known.add(reading) { word.push(reading) }
+  }
+}

@@ -42,10 +42,9 @@ pub fn Speech.hear(self, text: Str, side: Side) -> List<Reading> {
   var readings = @hear_edge(tidied, side)
 
   // A suffix after "Seoul (Korea)" may go with either word.
-  if side is :end and tokens.before_aside(tidied) is some(main) {
-    for reading in @hear_edge(main, side) {
-      if reading.gap is not some(:no_sound) { readings.push_unique(reading) }
-    }
+  if side is :end {
+    others = tokens.before_asides(tidied).flat_map(main => @hear_edge(main, side))
+    sounds.add_new(edit readings, others.filter(reading => reading.gap is not some(:no_sound)))
   }
 
   readings

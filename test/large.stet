@@ -53,6 +53,17 @@ fn main() {
   check(turkish, "deep asides", `{x}(`.repeat(50_000) + ")".repeat(50_000) + suffix, "6", ")'ya")
   check_rows(turkish)
 
+  nested = List.filled_by(100_000, number => "{number.to_radix(26, 1)}a (").join("")
+  closed = nested + "ev" + ")".repeat(100_000)
+  check(turkish, "asides in a value", `{x}({x})` + suffix, closed, "'(y)e")
+  check(
+    turkish,
+    "one aside in a value",
+    dative,
+    "(".repeat(500_000) + "ev" + ")".repeat(500_000),
+    ")'e",
+  )
+
   values = List.filled_by(100_000, number => Value { name: "x{number}", text: "{number}" })
   all_values = values.map(value => "\{{value.name}}").join(" ")
   check_values(turkish, "many values", all_values + suffix, values, " 99999'a")
