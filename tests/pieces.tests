@@ -243,3 +243,10 @@ test "a value's own parentheses are paired" {
   expect object(`{x}`, ["보고서 (복사본 (2) 수정)"]) == "보고서 (복사본 (2) 수정)을(를) | x?"
   expect object(`{x}`, ["파일 (사과 (2) 수정)"]) == "파일 (사과 (2) 수정)을 | x"
 }
+
+test "a value that's all in parentheses is an aside to the word before it" {
+  expect object(`{x}{y}`, ["보고서", " (1)"]) == "보고서 (1)을(를) | y?"
+  expect object(`보고서 {x}`, ["(1)"]) == "보고서 (1)을(를) | x?"
+  expect object(`{x} {y}`, ["파일", "(1)"]) == "파일 (1)을 | y"
+  expect object(`{x}`, ["(2)"]) == "(2)를 | x"
+}
