@@ -36,7 +36,7 @@ test "skipping pieces changes nothing that a choice hears" (length: u8) {
   values = [
     Value { name: "w", text: "" },
     Value { name: "x", text: sim.one_of([".", " ", "“”", ".\u{200d}"]) },
-    Value { name: "y", text: sim.one_of(["okul", "6", "$", "x"]) },
+    Value { name: "y", text: sim.one_of(["okul", "6", "$", "x", "(ev)"]) },
     Value { name: "z", text: "5", pronunciation: sim.one_of(["beş", ""]) },
   ]
 

@@ -57,3 +57,15 @@ test "asides in a value are heard as they are in a template" (count: u8) {
       == suffix_after(phrase.pattern, phrase.values)
   }
 }
+
+test "the last aside is heard the same if it's a value of its own" (count: u8) {
+  for _ in 0..1 + count % 16 {
+    var phrase = Phrase {}
+    if not chance(8) { phrase.add_words(2) }
+    (text_before, pattern_before) = (phrase.text.size, copy phrase.pattern)
+    phrase.add_aside(2)
+    aside = Value { name: "x", text: phrase.text.last_bytes(phrase.text.size - text_before) }
+    expect suffix_after(pattern_before + `{x}`, phrase.values + [aside])
+      == suffix_after(phrase.pattern, phrase.values)
+  }
+}
