@@ -26,7 +26,7 @@
 - Small letters that touch a value, a form or a number with a value in it, on the choice's side, are part of its word, unless they have an exception, as a unit may.
 - The spaces inside « French » quotation marks belong to the marks, so letters just outside them still touch the value. If a template's first such mark is », they're taken to be German, and a space is a space.
 - A value, each form and the template's letters are cut into sounds separately. So a word's last s and a suffix's z aren't the one sound sz.
-- A value that ends in parentheses, such as "file (2)", may be said with or without them, and so may each aside that ends inside those.
+- A value that ends in parentheses, such as "file (2)", may be said with or without them, and so may each aside that ends inside those. If it's all in parentheses, it's an aside to the word before it, if there is one.
 - The word before a template's parentheses may be behind a comma or an empty value. It may be an earlier aside, so `{x}({y})({z})` compares y with z, as one value would.
 - A lone letter is said by its name. Capitals that may be a word or initials have both readings, and so do small letters with no vowel. Two or more of I, V and X may be a Roman numeral, and are a doubt.
 - A number with a leading zero may be said whole or digit by digit. A space before exactly three digits groups thousands.

@@ -57,7 +57,18 @@ pub fn Context.forget_word(edit self) {
 
 // Starts a word at a value. `behind` is the pieces that are further from the choice.
 pub fn Context.pass_value(edit self, speech: Speech, value: Value, behind: [Piece], side: Side) {
+  is_aside = side is :end and is_all_aside(value)
+  if is_aside { @open_aside() }
   @start_word(hear_in_place(speech, value, behind, side), value.name)
+  if is_aside { @close_aside() }
+}
+
+// A value such as " (2)" has no word of its own before its parentheses.
+pub fn is_all_aside(value: Value) -> Bool {
+  (_, from_parenthesis) = tokens.split_run(value.text, :start, c => not tokens.opens_aside(c))
+  not from_parenthesis.is_empty()
+    and tokens.before_asides(tokens.visible(value.text)).last() is some(main)
+    and tokens.is_made_of(main, c => tokens.is_silent(c, :end))
 }
 
 fn hear_in_place(speech: Speech, value: Value, behind: [Piece], side: Side) -> List<Reading> {
@@ -112,7 +123,7 @@ pub fn Context.pass_words(edit self, speech: Speech, words: Str, behind: [Piece]
     phrase = tokens.split_at(from_phrase, :end, after.size).1
     @pass_phrase(speech, phrase, if rest.size == visible.size { behind } else { [] }, side)
     for c in marks.chars {
-      if tokens.opens_aside(c) { @before_asides.push(@last_word()) }
+      if tokens.opens_aside(c) { @open_aside() }
       if tokens.closes_aside(c) { @close_aside() }
     }
 
@@ -121,6 +132,8 @@ pub fn Context.pass_words(edit self, speech: Speech, words: Str, behind: [Piece]
     rest = after
   }
 }
+
+fn Context.open_aside(edit self) { @before_asides.push(@last_word()) }
 
 // An aside may or may not be said, so the word before it is another way to say what ends here.
 fn Context.close_aside(edit self) {

@@ -98,10 +98,11 @@ fn which_are_heard(grammar: Grammar, parts: [Placed], pieces: [Piece], side: Sid
       }
       :value(value) => {
         heard[step] = is_at_choice or is_at_aside
-        is_at_choice = false
 
         // A number in the words after a blank value is heard in place of what's behind that value.
-        is_at_aside = is_at_aside and is_blank(value) and not has_number
+        is_at_aside = (is_at_aside and is_blank(value) and not has_number)
+          or (is_at_choice and side is :end and context.is_all_aside(value))
+        is_at_choice = false
         has_number = false
       }
     }

@@ -24,7 +24,7 @@ fn check_values(language: Language, name: Str, template: Str, values: [Value], e
 // A row of pieces is only heard as far back as the word before an aside, so each row ends in one.
 fn check_rows(turkish: Language) {
   for mark in ["", ".", "1", "$", " ", ",", "-", "\u{200d}", ".1", "1.", "$ ", "m", "<b>", "()"] {
-    for text in ["", ".", "7"] {
+    for text in ["", ".", "7", "(6)"] {
       row = "5" + (`{x}` + mark).repeat(30_000) + `(東)'{dative|(y)e}`
       check(turkish, "a row of \"{text}\" and \"{mark}\"", row, text, ")'(y)e")
     }
