@@ -250,3 +250,11 @@ test "a value that's all in parentheses is an aside to the word before it" {
   expect object(`{x} {y}`, ["파일", "(1)"]) == "파일 (1)을 | y"
   expect object(`{x}`, ["(2)"]) == "(2)를 | x"
 }
+
+test "a < or a > in a quoted attribute doesn't end its tag" {
+  expect shown(english, `{a|a(n)} <a href="/find?price>8">{x}</a>`, ["pear"])
+    == `a <a href="/find?price>8">pear</a> | x`
+  expect shown(english, `{a|a(n)} <a title='Home > Shop' href="{y}">{x}</a>`, ["apple", "/p"])
+    == `an <a title='Home > Shop' href="/p">apple</a> | x`
+  expect dative(`{x}<img src="/okul<8">`, ["ev"]) == `ev<img src="/okul<8">'e | x`
+}
