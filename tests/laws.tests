@@ -183,6 +183,20 @@ test "markup and what's in it make no difference to any choice" (
   expect reports(sample.fill_around(marked, values)) == reports(sample.fill_around(bare, values))
 }
 
+test "nothing in a quoted attribute makes a difference to any choice" (
+  sample: Sample,
+  picks: List<u8>,
+  text: List<u8>,
+) {
+  signs = ["<", ">", "<b>", "/>", "=", "\"", "'", "](", ")", " ", "8", "ev", `{x}`]
+  (equals, quote) = each(("=", "\""), ("=", "'"), (" = ", "\""))
+  content = picks.map(pick => one_of(signs, pick)).join("").replace(quote, "")
+  tag = "<a title{equals}{quote}{content}{quote}>"
+  values = [Value { name: "x", text: text_of(text.first_items(2)) }]
+  expect reports(sample.fill_around(tag + `{x}` + tag, values))
+    == reports(sample.fill_around(`{x}`, values))
+}
+
 const words: List<Text> = [
   "ev", "okul", "kapı", "b", "THY", "책", "사과", "2", "3.", "5.000", "$8", "東",
 ]
