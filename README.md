@@ -37,7 +37,7 @@ You won a SQL course!
 An article hears what follows it, and a suffix hears the word as built so far. With "okul", `{x}{plural|ler}{ablative|den}` gives "okullardan". Quotation marks, brackets and Markdown's `*` and `_` may stand between a value and its choice, and so may an apostrophe, a hyphen or a colon before a suffix.
 
 This markup is looked past, along with any values inside it, if the template itself opens and closes it:
-- A tag, from a `<` that's followed by a letter, a digit or a `/` to the next `>`, as in `<a href="{url}">`. `<{name}>` is a tag if the template also has `</{name}>`.
+- A tag, from a `<` that's followed by a letter, a digit or a `/` to the next `>` that isn't in a quoted attribute, as in `<a href="{url}">`. `<{name}>` is a tag if the template also has `</{name}>`.
 - A Markdown link's address, from `](` to the `)` that pairs with it, as in `[{x}]({url})`. If none does, it ends at the next `)`.
 
 Markup inside a value isn't looked past. A choice that's inside a tag, as in `<img alt="{a|a(n)} {x}">`, hears that tag's own text, and one inside an address hears nothing.

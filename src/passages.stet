@@ -56,10 +56,16 @@ fn closed_tag_names(parts: [Placed]) -> Set<Text> {
 // Markup is only taken out of `text` when it's closed, since a lone "<" is an ordinary sign.
 data Reader {
   text: List<Piece> = [],
-  // Where the tag that's still open begins in `text`.
-  tag: Size? = none,
+  tag: Tag? = none,
   address: Address? = none,
   passages: List<Passage> = [],
+}
+
+// A tag that's still open, from `start` in the reader's text.
+data Tag {
+  start: Size,
+  // The mark that will end an attribute's value, if one is being read.
+  quote: Text? = none,
 }
 
 // A link's address that's still open, from `start` in the reader's text.
@@ -71,28 +77,38 @@ data Address {
 }
 
 const markup_signs = ascii_set("<>]()")
+const signs_in_tag = ascii_set("<>]()\"'")
 
 fn Reader.read_words(edit self, words: Str, is_before_tag_name: Bool) {
   var rest = words
   loop {
-    (plain, after_sign) = rest.cut_in(markup_signs)
+    (plain, after_sign) = rest.cut_in(if @tag is none { markup_signs } else { signs_in_tag })
     if not plain.is_empty() { @text.push(:words(plain)) }
     after = after_sign else return
     sign = rest.last_bytes(after.size + 1).first_bytes(1)
     rest = after
     @text.push(:words(sign))
     match sign {
+      "\"" | "'" => if edit @tag is some(tag) { tag.pass_quote(plain, sign) }
+      "<" | ">" if @tag?.quote is not none => {}
       "<" => {
         is_tag = if rest.get(0) is some(first) { begins_tag(first) } else { is_before_tag_name }
-        @tag = if is_tag { @text.size - 1 } else { none }
+        @tag = if is_tag { Tag { start: @text.size - 1 } } else { none }
       }
-      ">" => if @tag is some(start) { @keep(@take_from(start)) }
+      ">" => if @tag?.start is some(start) { @keep(@take_from(start)) }
       "]" => if rest.starts_with("(") and (@address?.may_have_ended else true) {
         @address = Address { start: @text.size }
       }
       "(" => if edit @address is some(address) { address.open_parentheses += 1 }
       else => @close_parenthesis()
     }
+  }
+}
+
+fn Tag.pass_quote(edit self, words_before: Str, mark: Str) {
+  match @quote {
+    some(open) => if open == mark { @quote = none }
+    none => if words_before.trim_end().ends_with("=") { @quote = mark }
   }
 }
 
@@ -113,7 +129,7 @@ fn begins_tag(first: u8) -> Bool { first == '/' or first.is_letter() or first.is
 
 fn Reader.take_from(edit self, start: Size) -> List<Piece> {
   if start > @text.size { panic("open markup is in the text") }
-  if @tag is some(at) and at >= start { @tag = none }
+  if @tag is some(tag) and tag.start >= start { @tag = none }
   if @address is some(address) and address.start >= start { @address = none }
   @text.split_off(start)
 }
