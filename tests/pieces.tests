@@ -258,3 +258,11 @@ test "a < or a > in a quoted attribute doesn't end its tag" {
     == `an <a title='Home > Shop' href="/p">apple</a> | x`
   expect dative(`{x}<img src="/okul<8">`, ["ev"]) == `ev<img src="/okul<8">'e | x`
 }
+
+test "a new line or a new cell ends a word or a number" {
+  expect dative(`<td>₺{x}</td><td>{y}`, ["50", "3"]) == "<td>₺50</td><td>3'e | y"
+  expect dative(`{x} toplam<br>saat`, ["5"]) == "5 toplam<br>saat'e | -"
+  expect shown(english, `{a|a(n)} {x}<br/>{y}`, ["1", "8"]) == "a 1<br/>8 | x"
+  expect dative("₺\{x}\n\{y}", ["50", "100"]) == "₺50\n100'e | y"
+  expect shown(english, `{a|a(n)}<br>{x}`, ["8"]) == "an<br>8 | x"
+}
