@@ -395,6 +395,27 @@ test "a number is heard the same however it's divided" (amount: Amount, cuts: Li
   expect sounds(divided) == sounds(whole)
 }
 
+test "what's on another line isn't heard" (
+  sample: Sample,
+  far: Amount,
+  near: Amount,
+  picks: [u8; 4],
+) {
+  texts = [
+    one_of([far.text(), text_of([picks[0]])], picks[1]),
+    one_of([near.text(), "100", "saat", "m"], picks[2]),
+  ]
+
+  values = [Value { name: "far", text: texts[0] }, Value { name: "x", text: texts[1] }]
+  far_phrase = one_of([`{far}`, texts[0]], picks[3])
+  near_phrase = one_of([`{x}`, texts[1]], picks[3] / 2)
+  gap = each("\n", "\t", "\u{2028}", "<br>", "<BR />", "</td><td>", "</p>", `<li class="{x}">`)
+  is_article = sample is :english | :hungarian
+  phrase = if is_article { near_phrase + gap + far_phrase } else { far_phrase + gap + near_phrase }
+  expect sounds(sample.fill_around(phrase, values))
+    == sounds(sample.fill_around(near_phrase, values))
+}
+
 // Small letters only add to a word that has a value in it, so this draws exactly one number, and
 // has a value begin it.
 test "small letters add to a divided number" (n: u32, ending: u8, cuts: List<Cut>) {
