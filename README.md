@@ -40,9 +40,9 @@ This markup is looked past, along with any values inside it, if the template its
 - A tag, from a `<` that's followed by a letter, a digit or a `/` to the next `>` that isn't in a quoted attribute, as in `<a href="{url}">`. `<{name}>` is a tag if the template also has `</{name}>`.
 - A Markdown link's address, from `](` to the `)` that pairs with it, as in `[{x}]({url})`. If none does, it ends at the next `)`.
 
-Markup inside a value isn't looked past. A choice that's inside a tag, as in `<img alt="{a|a(n)} {x}">`, hears that tag's own text, and one inside an address hears nothing.
+HTML's tags for lines, blocks and cells, such as `<br>`, `<p>` and `<td>`, count as a line break, which ends a word or a number. Markup inside a value isn't looked past. A choice that's inside a tag, as in `<img alt="{a|a(n)} {x}">`, hears that tag's own text, and one inside an address hears nothing.
 
-A number, with its marks and its currency sign, is heard as it would be in one value, however it's divided among values, tags and the template's words. So `{x}.000` with "5" is five thousand, and `{h}:{m}` is a time, which is a doubt.
+A number, with its marks and its currency sign, is heard as it would be in one value, however it's divided among values, tags and the template's words on one line. So `{x}.000` with "5" is five thousand, and `{h}:{m}` is a time, which is a doubt.
 
 An aside in parentheses may or may not be said. So a suffix after `{x}({y})` is chosen only if the word before the parentheses, if there is one, and the last word inside them take the same form.
 

@@ -95,7 +95,7 @@ fn Reader.read_words(edit self, words: Str, is_before_tag_name: Bool) {
         is_tag = if rest.get(0) is some(first) { begins_tag(first) } else { is_before_tag_name }
         @tag = if is_tag { Tag { start: @text.size - 1 } } else { none }
       }
-      ">" => if @tag?.start is some(start) { @keep(@take_from(start)) }
+      ">" => if @tag?.start is some(start) { @close_tag(start) }
       "]" => if rest.starts_with("(") and (@address?.may_have_ended else true) {
         @address = Address { start: @text.size }
       }
@@ -103,6 +103,25 @@ fn Reader.read_words(edit self, words: Str, is_before_tag_name: Bool) {
       else => @close_parenthesis()
     }
   }
+}
+
+// The HTML tags that put what follows them on another line, or in another cell.
+const breaking_tags = Set.of(
+  (
+    "br hr p div pre blockquote h1 h2 h3 h4 h5 h6 ul ol li dl dt dd table caption tr th td option "
+      + "article aside section header footer nav figure figcaption details summary"
+  ).words().map(name => "{name}")
+)
+
+fn Reader.close_tag(edit self, start: Size) {
+  pieces = @take_from(start)
+  if pieces.get(1) is some(:words(inside)) {
+    (name, _) =
+      tokens.split_run(inside.trim_prefix("/"), :start, c => not c.is_space() and c != '/')
+    if breaking_tags.has(name.lower_ascii()) { @text.push(:words("\n")) }
+  }
+
+  @keep(pieces)
 }
 
 fn Tag.pass_quote(edit self, words_before: Str, mark: Str) {

@@ -113,13 +113,17 @@ pub fn before_asides(text: Str) -> List<Str> {
   found
 }
 
-// Drops invisible characters, and makes spaces plain.
+// A line break or a tab is kept apart from a space, since no number runs across one.
+fn plain_char(c: Char) -> Char {
+  if not c.is_space() { return c }
+  if unicode.category(c) is :space_separator { ' ' } else { '\n' }
+}
+
+// Drops invisible characters, and makes spaces and line breaks plain.
 pub fn visible(text: Str) -> Text {
   var kept = ""
   for c in text.chars {
-    if not unicode.is_default_ignorable(c) {
-      kept.push_char(if c.is_space() { ' ' } else { c })
-    }
+    if not unicode.is_default_ignorable(c) { kept.push_char(plain_char(c)) }
   }
 
   kept
@@ -132,11 +136,12 @@ pub fn tidy(text: Str) -> Text {
   var kept = ""
   for at, c in chars {
     if not is_inner_apostrophe(chars, at) and not is_group_space(chars, at) {
-      kept.push_char(if c.is_space() { ' ' } else { c })
+      kept.push_char(plain_char(c))
     }
   }
 
-  if chars.any(is_currency) { with_currency_last(kept) } else { kept }
+  if chars.any(is_currency) { kept = with_currency_last(kept) }
+  if kept.has('\n') { kept.replace("\n", " ") } else { kept }
 }
 
 fn is_inner_apostrophe(chars: [Char], at: Size) -> Bool {
@@ -151,7 +156,7 @@ fn is_inner_apostrophe(chars: [Char], at: Size) -> Bool {
 fn is_group_space(chars: [Char], at: Size) -> Bool {
   require at < chars.size
 
-  chars[at].is_space()
+  plain_char(chars[at]) == ' '
     and is_digit_at(chars, at - 1)
     and not is_digit_at(chars, at + 4)
     and [1, 2, 3].all(offset => is_digit_at(chars, at + offset))
