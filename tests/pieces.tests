@@ -266,3 +266,10 @@ test "a new line or a new cell ends a word or a number" {
   expect dative("₺\{x}\n\{y}", ["50", "100"]) == "₺50\n100'e | y"
   expect shown(english, `{a|a(n)}<br>{x}`, ["8"]) == "an<br>8 | x"
 }
+
+test "a currency sign is said after the amount that it belongs to" {
+  expect dative(`{x}`, ["₺-5"]) == "₺-5'ya | x"
+  expect dative(`₺{x}`, ["-5"]) == "₺-5'ya | x"
+  expect dative(`{x}`, ["₺,50"]) == "₺,50'ya | x"
+  expect dative(`{x}`, ["50 ₺ 3"]) == "50 ₺ 3'e | x"
+}
