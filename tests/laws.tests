@@ -416,6 +416,30 @@ test "what's on another line isn't heard" (
     == sounds(sample.fill_around(near_phrase, values))
 }
 
+// Whether it has a currency sign, and where that's written.
+type Priced = plain | sign_first | sign_last
+
+test "a row of amounts ends in its last one's currency, or else its digits" (
+  earlier: List<(u8, Priced, u8)>,
+  last: (u8, Priced, u8),
+) {
+  var row = List<Text>()
+  for (number, priced, pick) in earlier.first_items(2) + [last] {
+    amount = one_of(["", "", "-", "+", "−"], pick) + "{number % 100}" + one_of(["", ",5"], pick / 5)
+    space = " ".repeat(pick / 10 % 2)
+
+    // In "5 ₺ 6" the sign is the first number's, so it's only set apart at the start of a row.
+    row.push(match priced {
+      :plain => amount
+      :sign_first => if row.is_empty() { "₺{space}{amount}" } else { "₺{amount}" }
+      :sign_last => "{amount}{space}₺"
+    })
+  }
+
+  said = if last.1 is :plain { row[row.size - 1][..] } else { "lira" }
+  expect forms(Sample.turkish.fill(row.join(" "))) == forms(Sample.turkish.fill(said))
+}
+
 // Small letters only add to a word that has a value in it, so this draws exactly one number, and
 // has a value begin it.
 test "small letters add to a divided number" (n: u32, ending: u8, cuts: List<Cut>) {
