@@ -4,7 +4,7 @@
 - **May a suffix change the value?** Turkish turns "kitap" into "kitabı", and Hungarian "Anna" into "Annát". The spec speaks only of what goes around a value, so a value is never changed. A rule can answer `?` for such words, which gives the neutral form.
 - **Is a guess from spelling a doubt?** Taken as no, or nearly every choice would be one. So a foreign name in familiar letters is read as a native word, unless it has an exception or a pronunciation. Each choice says where its sounds came from.
 - **May a choice inside a tag hear a value in that tag?** Taken as yes, so that `<img alt="{a|a(n)} {x}">` works. A value in a tag makes no difference to any choice outside that tag. So the one exception to rule 8 is a choice that the template writes into an `href` itself.
-- **Is the currency said after "₺-5" or "₺5-10"?** One value like that is heard as ending in "five" or "ten", so by rule 9, `₺{x}` with "-5" is too. A pronunciation gets the currency heard.
+- **Is the currency said after "₺5-10" or "₺5 milyon"?** It's taken to follow the first number, so those end in "ten" and "million", with no doubt. The sign can't be told to reach further, as in "₺5 bilet" it doesn't. A pronunciation, or a sign written last, gets the currency heard.
 - **Does a quotation mark end a number?** Taken as yes, as it does in one value, so that `{count} “{title}”` with 5 and "300 Days" isn't heard as 5,300. So the one exception to rule 6 is a value that's only a piece of a number: `₺“{x}”` with 5 ends in "five", where `₺{x}` ends in "lira".
 
 ## Rules that must always hold
@@ -32,7 +32,7 @@
 - A number with a leading zero may be said whole or digit by digit. A space before exactly three digits groups thousands, but a line break or a tab doesn't.
 - Times, ratios and versions (10:30, 3/4, 1.2.3) are doubts, and so is "3." before a suffix, since it may be an ordinal. A hyphen separates numbers, so a date or a phone number needs a pronunciation.
 - The largest scale that's named reaches as far as the step up to it did. With billion and trillion, a thousand trillion is a doubt.
-- A currency sign before a number is said after it, and so is one before any value with a pronunciation. One space may stand between them. In `{price} {n}`, a sign that ends the price stays with it.
+- A currency sign before a number is said after it, and so is one before any value with a pronunciation. One space may stand between them, and so may the number's own minus sign or decimal mark. In "5 $ 6" the sign is the first number's, and in "5 $6" it's the second's.
 - Only tags are dropped from inside a number, so in `₺**{x}**` the sign isn't heard.
 - A space between a pronounced value and exactly three digits may group thousands, so a suffix after those digits is a doubt. A space before a pronounced value ends the number.
 - A form keeps its own capitals, so a sentence's first article needs a choice of its own, such as the samples' `A`.

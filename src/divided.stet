@@ -6,7 +6,7 @@ import unicode
 import ./passages { Piece }
 import ./sounds { Side }
 import ./speech { Value }
-import ./tokens
+import ./tokens { after_char, after_lead, starts_with }
 
 // Stands in a number for a value with a pronunciation, which may hide any digits.
 const hidden = '…'
@@ -131,12 +131,10 @@ fn may_be_in_number(c: Char) -> Bool {
   unicode.is_digit(c)
     or tokens.joins_digits(c)
     or tokens.is_currency(c)
-    or is_plus_or_minus(c)
+    or tokens.is_plus_or_minus(c)
     or c.is_space()
     or unicode.is_default_ignorable(c)
 }
-
-fn is_plus_or_minus(c: Char) -> Bool { c is '-' | '−' | '+' }
 
 // If a number begins in one text and ends in the next, returns its two parts.
 fn number_across(left: Str, right: Str) -> (Str, Str)? {
@@ -182,18 +180,12 @@ fn after_number(text: Str) -> Str? {
   // In "5 $ 6" the sign is taken to be the first number's, and in "5 $6" it's the second's.
   if unsigned is none
       and after_char(rest.trim_prefix(" "), tokens.is_currency) is some(after)
-      and not starts_with(after, is_digit_or_hidden) {
+      and not starts_with(after_lead(after), is_digit_or_hidden) {
     return after
   }
 
   // It may be an ordinal.
   rest.trim_prefix(".")
-}
-
-// Passes the mark between the currency and the digits of "$-5" or "$.99".
-fn after_lead(amount: Str) -> Str {
-  digits = after_char(amount, c => is_plus_or_minus(c) or c is '.' | ',') else return amount
-  if starts_with(digits, unicode.is_digit) { digits } else { amount }
 }
 
 // Passes a space that's followed by three digits, or by fewer and then some that are hidden.
@@ -205,10 +197,3 @@ fn after_group_space(text: Str) -> Str? {
 }
 
 fn is_digit_or_hidden(c: Char) -> Bool { unicode.is_digit(c) or c == hidden }
-
-fn after_char(text: Str, passes: fn(Char) -> Bool) -> Str? {
-  var rest = text
-  if passes(try rest.next_char()) { rest } else { none }
-}
-
-fn starts_with(text: Str, passes: fn(Char) -> Bool) -> Bool { after_char(text, passes) is not none }

@@ -32,6 +32,15 @@ pub fn edge_char(text: Str, side: Side) -> Char? {
   if side is :start { rest.next_char() } else { rest.next_back() }
 }
 
+pub fn after_char(text: Str, passes: fn(Char) -> Bool) -> Str? {
+  var rest = text
+  if passes(try rest.next_char()) { rest } else { none }
+}
+
+pub fn starts_with(text: Str, passes: fn(Char) -> Bool) -> Bool {
+  after_char(text, passes) is not none
+}
+
 // Splits off a word, a number or else one character. Returns it, and then the rest.
 pub fn split_token(text: Str, side: Side) -> (Str, Str) {
   claim text.is_empty() or result.1.size < text.size
@@ -166,6 +175,14 @@ fn is_digit_at(chars: [Char], at: Int) -> Bool { chars.get(at) is some(c) and un
 
 pub fn is_currency(c: Char) -> Bool { unicode.category(c) is :currency_symbol }
 
+pub fn is_plus_or_minus(c: Char) -> Bool { c is '-' | '−' | '+' }
+
+// Passes the mark between the currency and the digits of "$-5" or "$.99".
+pub fn after_lead(amount: Str) -> Str {
+  digits = after_char(amount, c => is_plus_or_minus(c) or c is '.' | ',') else return amount
+  if starts_with(digits, unicode.is_digit) { digits } else { amount }
+}
+
 // A currency is said after its amount, so "$8" becomes "8$".
 fn with_currency_last(text: Str) -> Text {
   var spoken = "", rest = text
@@ -174,11 +191,15 @@ fn with_currency_last(text: Str) -> Text {
 
     (token, after) = split_token(rest, :start)
     rest = after
-    next = after.trim_prefix(" ")
-    if is_currency(edge) and edge_char(next, :start) is some(first) and unicode.is_digit(first) {
-      (amount, after_amount) = split_token(next, :start)
-      spoken.add(amount)
-      rest = after_amount
+    if is_currency(edge) {
+      // In "5 $ 6" the sign is taken to be the first number's, and in "5 $6" it's the second's.
+      follows_number = edge_char(spoken.trim_suffix(" "), :end) is some(c) and unicode.is_digit(c)
+      amount = if follows_number { after } else { after.trim_prefix(" ") }
+      digits = after_lead(amount)
+      if starts_with(digits, unicode.is_digit) {
+        rest = split_token(digits, :start).1
+        spoken.add(amount.first_bytes(amount.size - rest.size))
+      }
     }
 
     spoken.add(token)
