@@ -77,6 +77,12 @@ test "capitals with a foreign or an accented vowel may be a word" {
   expect_examples(turkish, `{x}'{dative|(y)e}`, "[BÉN]'(y)e; [KÂR]'(y)e; [BMW]'ye")
 }
 
+test "a Roman numeral is a doubt, even if other letters touch it" {
+  expect_examples(english, `{a|a(n)} {x}`, "a(n) [VIIIth]; a(n) [IVth]; a [VIP]; an [Ivy]")
+  expect_examples(korean, `{x}{object|을(를)}`, "[파이널판타지XV]을(를); [삼성TV]를")
+  expect_examples(hungarian, `{a|a(z)} {x}`, "a [VÍZ]")
+}
+
 test "a currency sign in the template is said after the amount" {
   expect_examples(english, `{a|a(n)} ${x} fee`, "an $[8] fee; a $[5] fee")
   expect_examples(turkish, `₺{x}'{dative|(y)e}`, "₺[50]'ya")
