@@ -340,6 +340,17 @@ test "a large number takes the forms of its name" (
   expect_same_as_name(sample, each(n, max(n - rest, 0)))
 }
 
+test "a Roman numeral is a doubt whatever is behind it" (
+  sample: Sample,
+  picks: (u8, u8, List<u8>),
+) {
+  numeral = ([picks.0, picks.1] + picks.2.first_items(2)).map(pick => one_of(["I", "V", "X"], pick))
+  behind = each("", " ev", "-", "e", "th", "ik", "리니지")
+  is_article = sample is :english | :hungarian
+  text = if is_article { numeral.join("") + behind } else { behind + numeral.join("") }
+  expect sample.fill(text).choices.all(chosen => chosen.reason is :doubt(:unreadable_number(_)))
+}
+
 // A number, a price or a time, which needn't be one that can be read.
 data Amount { sign: u8, lead: u16, groups: List<(u8, u8)>, ending: u8 }
 
