@@ -49,21 +49,30 @@ fn Initials.may_be_vowel(self, spelling: Alphabet, letter: Str) -> Bool {
   @vowels.has(letter) or not (@names.has(letter) or spelling.has(letter))
 }
 
-// Returns the capitals at this side, as in "FBIs" or "macOS", unless they just begin a name.
-fn capitals_at(word: Str, side: Side) -> Str? {
+// Returns the run of capitals at this side, and then the rest.
+fn split_capitals(word: Str, side: Side) -> (Str, Str) {
   letters = alphabet.letters(word)
   inward = if side is :start { copy letters } else { letters.reversed() }
   count = inward.find_where(letter => not letter.char_list().any(unicode.is_upper)) else inward.size
-
-  // A name begins with one capital, or with two if it has lost an apostrophe, as "OBrien" has.
-  small_letters = letters.size - count
-  is_name = (count == 1 and small_letters > 0) or (count == 2 and small_letters > 1)
-  if count == 0 or (side is :start and is_name) { return none }
-  tokens.split_at(word, side, inward[..count].join("").size).0
+  tokens.split_at(word, side, inward[..count].join("").size)
 }
 
-// "VIII" may be "eight" or "the eighth". Other numerals, such as "CD" and "X", are more often
-// letters.
-pub fn is_roman_numeral(word: Str) -> Bool {
-  word.size > 1 and word.bytes.all(byte => byte is 'I' | 'V' | 'X')
+// Returns the capitals at this side, as in "FBIs" or "macOS", unless they just begin a name.
+fn capitals_at(word: Str, side: Side) -> Str? {
+  (capitals, rest) = split_capitals(word, side)
+  if capitals.is_empty() { return none }
+
+  // A name begins with one capital, or with two if it has lost an apostrophe, as "OBrien" has.
+  (count, small_letters) = (alphabet.letters(capitals).size, alphabet.letters(rest).size)
+  is_name = (count == 1 and small_letters > 0) or (count == 2 and small_letters > 1)
+  if side is :start and is_name { none } else { capitals }
+}
+
+// "VIII" may be "eight" or "the eighth", and so may the start of "VIIIth". Other numerals, such as
+// "CD" and "X", are more often letters.
+pub fn roman_numeral_at(word: Str, side: Side) -> Str? {
+  if tokens.edge_char(word, side) is not some('I' | 'V' | 'X') { return none }
+  (capitals, _) = split_capitals(word, side)
+  is_numeral = capitals.size > 1 and capitals.bytes.all(byte => byte is 'I' | 'V' | 'X')
+  if is_numeral { capitals } else { none }
 }

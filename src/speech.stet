@@ -85,7 +85,10 @@ fn Speech.hear_exception(self, exception: Exception, side: Side) -> List<Reading
 }
 
 fn Speech.hear_letters(self, word: Str, side: Side) -> List<Reading> {
-  if initials.is_roman_numeral(word) { return unknown(:unreadable_number(word)) }
+  if initials.roman_numeral_at(word, side) is some(numeral) {
+    return unknown(:unreadable_number(numeral))
+  }
+
   ways = @initials.ways(@alphabet, word, side)
   var readings = List<Reading>()
   if ways.word is some(small) { readings.append(@hear_as_word(small, side)) }
