@@ -83,6 +83,16 @@ test "a Roman numeral is a doubt, even if other letters touch it" {
   expect_examples(hungarian, `{a|a(z)} {x}`, "a [VÍZ]")
 }
 
+test "a leading zero may be said, even in a number with marks" {
+  expect_examples(
+    english,
+    `{a|a(n)} {x} train`,
+    "a(n) [08.30] train; a [09.30] train; a [0.8] train",
+  )
+  expect_examples(english, `{a|a(n)} {x}`, "a(n) [0,800]")
+  expect_examples(turkish, `{x}'{dative|(y)e}`, "[0.500]'(y)e; [05,20]'ye")
+}
+
 test "a currency sign in the template is said after the amount" {
   expect_examples(english, `{a|a(n)} ${x} fee`, "an $[8] fee; a $[5] fee")
   expect_examples(turkish, `₺{x}'{dative|(y)e}`, "₺[50]'ya")
