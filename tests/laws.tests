@@ -340,6 +340,19 @@ test "a large number takes the forms of its name" (
   expect_same_as_name(sample, each(n, max(n - rest, 0)))
 }
 
+test "a leading zero needs both ways to say it to agree" (sample: Sample, n: u8, group: u8?) {
+  (group_mark, decimal_mark) = if sample is :english | :korean { (",", ".") } else { (".", ",") }
+  is_article = sample is :english | :hungarian
+  thousands = group.map(digits => group_mark + Int(digits).zero_pad(3)) else ""
+  fraction = if is_article { each("", "{decimal_mark}5") } else { "" }
+  whole = "{1 + n % 99}{thousands}{fraction}"
+  by_digit = forms(sample.fill(if is_article { "0" } else { whole.last_bytes(1) }))
+  by_whole = forms(sample.fill(whole))
+  for index, form in forms(sample.fill("0" + whole)) {
+    expect form == if by_whole[index] == by_digit[index] { by_whole[index] } else { "?" }
+  }
+}
+
 test "a Roman numeral is a doubt whatever is behind it" (
   sample: Sample,
   picks: (u8, u8, List<u8>),
