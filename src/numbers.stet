@@ -56,7 +56,8 @@ fn Numbers.spoken_at(self, written: Str, side: Side) -> List<Int>? {
     }
   }
 
-  [try whole.to_int()]
+  // A number with marks isn't a year, but it may still be read digit by digit.
+  if whole.starts_with("0") { @plain_at(whole, side) } else { [try whole.to_int()] }
 }
 
 fn without_groups(grouped: Str, mark: Ascii) -> Text? {
