@@ -56,6 +56,21 @@ pub fn Language.fill(self, pattern: Str, values: [Value]) -> Filled fails Templa
     every chosen in result.choices { filling.follows_rules(chosen, @grammar, @speech.alphabet) }
   }
 
+  // Each of the template's choices is reported, and one that's in doubt has its neutral form.
+  claim if succeeds {
+    parts = template.parse(pattern)
+    result.choices.map(chosen => chosen.at) == filling.choice_offsets(parts)
+      and every chosen in result.choices {
+        any placed in parts { filling.answers(chosen, placed) }
+      }
+  }
+
+  // If its braces can be read, it's only refused for a wrong name, and then at the first one.
+  claim if template.parse(pattern) returns parts {
+    misnamed = parts.first_where(placed => filling.is_misnamed(placed, @grammar, values))
+    if fails error { misnamed?.at == error.at } else { misnamed is none }
+  }
+
   claim terminates
 
   filling.fill(@speech, @grammar, template.parse(pattern), values)
