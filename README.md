@@ -105,19 +105,19 @@ Join conditions with `and`. A form is plain text, `"le "` to keep a space, `""` 
 ## Speed
 A script fills values of a megabyte, and templates with 30,000 to 100,000 values, choices, tags, asides or empty pieces. Each takes a fraction of a second, and the script fails at five seconds.
 
-Each choice reports its whole word, in every way that it may be said, and each open parenthesis keeps a copy of one. So the work grows with the square of the size in a single chain of suffixes, in many parentheses after one very long word, and in nested asides whose words all differ. A chain of 1,000 suffixes takes 0.03 s, and one of 4,000 takes 0.6 s.
+Each choice reports its whole word, in every way that it may be said, and each open parenthesis keeps a copy of one. So the work grows with the square of the size in a single chain of suffixes, in many parentheses after one very long word, and in a template's nested asides whose words all differ. A chain of 1,000 suffixes takes 0.03 s, and one of 4,000 takes 0.6 s.
 
 ## What's proved
 These hold for every rule file, template and value, in each call that returns.
 - **The text.** It's the template's words, each value's own text and each reported form, in order and unchanged. Every choice is reported, and one that's in doubt has its neutral form.
 - **The rule.** A chosen form is what the first rule that fits gives for the word that's reported as heard, with its echoes, in every way that the word may be said. The rules that are cited are just the ones that were used. Their order in the list, and the line and wording that each was given when the file was read, are only tested.
 - **Unknown sounds.** That form and those rules are the same whatever the … in the heard word stands for. If the word has no …, and its rules give every way to say it the same form in known letters, there's no doubt. Which reason a doubt gives is only tested.
-- **Pronunciations.** Changing the spelling of any values that have a pronunciation changes nothing in `choices`.
+- **Pronunciations.** Changing the spelling of any values that have a pronunciation changes nothing in `choices`. That the pronunciation is heard in its place is only tested.
 - **One link of a chain.** A choice hands on its word with the form's sounds added, or a word with no known sound if it's in doubt. That the next choice is the one to hear it is only tested.
-- **Names.** A template whose braces are right is refused just if it names a choice that doesn't exist, or a value that isn't given exactly once, and then at the first such place. Which braces are refused is only tested.
-- **No hangs or stray crashes.** `Language.parse` and `fill` always end, and no index, sum or conversion can fail. A count of parentheses and the depth of the stack are checked at run time. The package's few `panic` calls, which state what it assumes of itself, aren't proved unreachable.
+- **Names.** Once its braces are accepted, a template is refused just if it names a choice that doesn't exist, or a value that isn't given exactly once, and then at the first such place. Which braces are refused is only tested.
+- **No hangs or stray crashes.** `Language.parse` and `fill` always end, and no index, sum or conversion can fail, which `stet release` proves. Counts of parentheses and the depth of the stack are checked at run time. The package's few `panic` calls, which state what it assumes of itself, aren't proved unreachable.
 
-The proofs about rules begin at the word as it was heard, and at the rules as they were read. They take the code's word for how a form's letters are cut into sounds. [src/meaning.stet](src/meaning.stet) says what they take rules to mean.
+The proofs about rules begin at the word as it was heard, and at the rules as they were read. So they'd still hold if the wrong word were heard, or none. They take the code's word for how a form's letters are cut into sounds. [src/meaning.stet](src/meaning.stet) says what they take rules to mean.
 
 ## What's only tested
 Reading rule files, looking past markup and quotation marks, putting a divided number together, finding the words around an aside, working out a value's sounds, and carrying the word along a chain.
@@ -128,7 +128,9 @@ Reading rule files, looking past markup and quotation marks, putting a divided n
 | Sounds for each unknown letter and each neutral form | That every chosen form stands |
 | Chains of articles or suffixes, with a template's own letters and nested asides | The plain version's forms, and for Turkish suffixes, a grammar book's |
 | Numbers, in the four samples | The forms of their full spoken names, and the same forms however they're divided |
-| Quotation marks in the value or the template, tags and link addresses | No change to any choice, outside the cases in [NOTES.md](NOTES.md)'s open questions |
+| Prices in a row, leading zeros and Roman numerals | The last price's own currency, and a doubt where the ways to say it may differ |
+| Nested asides, in a value or as a value | The words that are heard when the template has the parentheses |
+| Quotation marks in the value or the template, tags, their attributes, link addresses and text on another line | No change to any choice, outside the cases in [NOTES.md](NOTES.md)'s open questions |
 | Odd and damaged rule files, templates and values | No panic, and each mistake refused at its place |
 
 The plain version knows words, names, lone letters and single digits. Capitals, phrases and longer numbers are checked by examples, and by tests that compare two fills.
