@@ -226,10 +226,11 @@ test "the space inside French quotation marks doesn't part a value from its lett
   expect dative(`»ev« {x} »m«`, ["okul"]) == "»ev« okul »m«'ye | -"
 }
 
-test "a quotation mark ends a number, in the template or in a value" {
-  expect dative(`₺“{x}”`, ["5"]) == "₺“5”'e | x"
-  expect dative(`₺{x}`, ["“5”"]) == "₺“5”'e | x"
+test "a quotation mark ends a number, unless it's between a currency sign and its amount" {
+  expect dative(`₺“{x}”`, ["5"]) == "₺“5”'ya | x"
+  expect dative(`₺{x}`, ["“5”"]) == "₺“5”'ya | x"
   expect dative(`{x} “{y}”`, ["5", "000"]) == "5 “000”'a | y"
+  expect dative(`“{x}”.000`, ["5"]) == "“5”.000'a | -"
 }
 
 test "letters after a suffix add to its word, even if that's the template's own" {
@@ -272,4 +273,34 @@ test "a currency sign is said after the amount that it belongs to" {
   expect dative(`₺{x}`, ["-5"]) == "₺-5'ya | x"
   expect dative(`{x}`, ["₺,50"]) == "₺,50'ya | x"
   expect dative(`{x}`, ["50 ₺ 3"]) == "50 ₺ 3'e | x"
+}
+
+test "marks between a currency sign and its amount make no difference" {
+  pattern = each(`₺**{x}**`, `₺“{x}”`, `**₺**{x}`, `₺[{x}](/p/6)`, `[₺](/p/6) _{x}_`, `₺ « {x} »`)
+  expect dative(pattern, [each("50", "50=elli")]).ends_with("'ya | x")
+  expect dative(`{x}`, [each("₺“50”", "“₺”50", "₺ « 50 »", "₺'50'")]).ends_with("'ya | x")
+  expect shown(english, `{a|a(n)} $**{x}** fee`, ["8"]) == "an $**8** fee | x"
+}
+
+test "a currency sign between two numbers keeps its own amount, whichever has marks" {
+  expect dative(each(`“{x}” ₺ {y}`, `{x} **₺** {y}`, `{x} ₺ “{y}”`), ["50", "3"])
+    .ends_with("'e | y")
+  expect dative(each(`{x} “₺ {y}”`, `{x} ₺**{y}**`), ["50", "3"]).ends_with("'ya | y")
+}
+
+test "emphasis or a link beside a mark that joins digits makes no difference" {
+  expect dative(`**{x}**.000`, ["5"]) == "**5**.000'e | x"
+  expect dative(`[{x}](/p/6)._{y}_`, ["5", "000"]) == "[5](/p/6)._000_'e | y"
+  expect shown(turkish, `**{x}**:{y}'{locative|(de)}`, ["12", "00"]) == "**12**:00'(de) | y?"
+}
+
+test "emphasis or a bracket between two digits ends a number" {
+  expect dative(`{x}*{y}`, ["2", "0"]) == "2*0'a | y"
+  expect dative(each(`{x} _{y}_`, `{x}[{y}](/p/6)`), ["5", "000"]).ends_with("'a | y")
+}
+
+test "parentheses, brackets that aren't a link's and a value's emphasis stay in a price" {
+  expect dative(`₺({x})`, ["50"]) == "₺(50)'(y)e | x?"
+  expect dative(`{x}.[{y}]`, ["5", "000"]) == "5.[000]'a | y"
+  expect dative(`{x}.000`, ["**5**"]) == "**5**.000'a | -"
 }
