@@ -5,7 +5,6 @@
 - **Is a guess from spelling a doubt?** Taken as no, or nearly every choice would be one. So a foreign name in familiar letters is read as a native word, unless it has an exception or a pronunciation. Each choice says where its sounds came from. So "a mRNA", "a X's" and Hungarian "a V. kerület", where V is a numeral, are chosen with no doubt, though they're wrong.
 - **May a choice inside a tag hear a value in that tag?** Taken as yes, so that `<img alt="{a|a(n)} {x}">` works. A value in a tag makes no difference to any choice outside that tag. So the one exception to rule 8 is a choice that the template writes into an `href` itself.
 - **Is the currency said after "₺5-10" or "₺5 milyon"?** It's taken to follow the first number, so those end in "ten" and "million", with no doubt. The sign can't be told to reach further, as in "₺5 bilet" it doesn't. A pronunciation, or a sign written last, gets the currency heard.
-- **Does a quotation mark end a number?** Taken as yes, as it does in one value, so that `{count} “{title}”` with 5 and "300 Days" isn't heard as 5,300. So the one exception to rule 6 is a value that's only a piece of a number: `₺“{x}”` with 5 ends in "five", where `₺{x}` ends in "lira". So does `₺**{x}**`, since only tags are dropped from inside a number. Write `“₺{x}”` or `**₺{x}**`.
 - **Is a currency sign said after a value with a pronunciation?** Taken as yes, since by rule 4 its spelling can't show whether it's a number. So `₺{x}` ends in "lira" even if x is pronounced "elli kuruş", and so does `₺ {name}`. The alternative is that a pronunciation has to include the currency.
 - **Are a template's small letters an affix, or a word of their own?** Taken as an affix, unless they have an exception, as a unit may. So `h{x}` with 1 takes "a", where the value "h1" takes "an". And with `say m = metre`, the m in `{x}{was|}m` is heard as metre, which is an exception to rule 5. The alternative is a doubt wherever the two differ.
 - **Do two values that touch make one word?** Taken as no, unless a number runs across them. So a suffix that's passed as a value starts a new word: `{x}{y}` with "okulu" and "m" ends in the letter's name. The same goes for a template's letters on a value's far side.
@@ -18,10 +17,11 @@
 3. A sound that isn't known never decides a form. I get the template's neutral form, and I'm told why.
 4. If I give a pronunciation, the value's spelling makes no difference to any choice.
 5. Each suffix fits the word as built so far, with the suffixes before it.
-6. Quotation marks around a value change no choice, and a number gets the same forms as its spoken name.
+6. Quotation marks around a value change no choice, unless they end a number that the value is a piece of. A number gets the same forms as its spoken name.
 7. No value, template or rule file crashes my program. A mistake in a template or a rule file is refused, and I'm told where it is.
 8. A link's address never decides a form.
 9. A number gets the same forms however I divide it between my template and my values, if none is empty or has a pronunciation.
+10. Quotation marks or emphasis around an amount never lose its currency.
 
 ## Other rules that a user would notice
 - Only the word at a value's edge is heard, so vowel harmony doesn't cross a space or a hyphen. In a pronunciation or a respelling, a hyphen only parts syllables.
@@ -29,7 +29,7 @@
 - An empty value next to a choice, or an empty or unreadable pronunciation, is a doubt. Neither the neighboring word nor the spelling stands in for it.
 - A choice whose only rule is `else` is made even if the sound is unknown. After a neutral form, the sound is unknown until a later suffix supplies enough of it.
 - Small letters that touch a value, a form or a number with a value in it, on the choice's side, are part of its word, unless they have an exception, as a unit may.
-- The spaces inside « French » quotation marks belong to the marks, so letters just outside them still touch the value. If a template's first such mark is », they're taken to be German, and a space is a space.
+- The spaces inside « French » quotation marks belong to the marks, so letters just outside them still touch the value. If the first such mark in a template or a value is », its marks are taken to be German, and a space is a space.
 - A value, each form and the template's letters are cut into sounds separately. So a word's last s and a suffix's z aren't the one sound sz.
 - A value that ends in parentheses, such as "file (2)", may be said with or without them, and so may each aside that ends inside those. If it's all in parentheses, it's an aside to the word before it, if there is one.
 - The word before a template's parentheses may be behind a comma or an empty value. It may be the last word of an earlier aside.
@@ -37,6 +37,6 @@
 - A number with a leading zero may be said whole or digit by digit. A space before exactly three digits groups thousands, but a line break or a tab doesn't.
 - Times, ratios and versions (10:30, 3/4, 1.2.3) are doubts, and so is "3." before a suffix, since it may be an ordinal. A hyphen separates numbers, so a date or a phone number needs a pronunciation.
 - The largest scale that's named reaches as far as the step up to it did. With billion and trillion, a thousand trillion is a doubt.
-- A currency sign before a number is said after it, and so is one before any value with a pronunciation. One space may stand between them, and so may the number's own minus sign or decimal mark. In "5 $ 6" the sign is the first number's, and in "5 $6" it's the second's.
+- A currency sign before a number is said after it, and so is one before any value with a pronunciation. One space may stand between them, and so may the number's own minus sign or decimal mark. In "5 $ 6" the sign is the first number's, and in "5 $6" it's the second's. So it is in `5 “$ 6”`, where a mark opens just before the sign.
 - A space between a pronounced value and exactly three digits may group thousands, so a suffix after those digits is a doubt. A space before a pronounced value ends the number.
 - A form keeps its own capitals, so a sentence's first article needs a choice of its own, such as the samples' `A`.

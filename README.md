@@ -44,6 +44,8 @@ HTML's tags for lines, blocks and cells, such as `<br>`, `<p>` and `<td>`, count
 
 A number, with its marks and its currency sign, is heard as it would be in one value, however it's divided among values, tags and the template's words on one line. So `{x}.000` with "5" is five thousand, and `{h}:{m}` is a time, which is a doubt.
 
+Quotation marks between a currency sign and its amount make no difference, in a value or the template. Nor do the template's `*`, `_` and Markdown links, there or beside a mark that joins digits. So with "50", `₺“{x}”` and `₺**{x}**` end in "lira", and `**{x}**.000` is fifty thousand. Anywhere else these marks end a number, as in `{a}*{b}`, `{a} **{b}**` and `“{x}”.000`. So do parentheses, brackets that aren't a link's, and a `*` or `_` inside a value.
+
 An aside in parentheses may or may not be said. So a suffix after `{x}({y})` is chosen only if the word before the parentheses, if there is one, and the last word inside them take the same form.
 
 A value's `pronunciation` is a respelling in the language's own sounds, such as "gugıl" for Google in Turkish. It's used in place of the spelling, and no exception applies to it. If such a value is a piece of a number, it's heard when it's the piece next to the choice. Further in, it makes the choice a doubt.
@@ -129,8 +131,9 @@ Reading rule files, looking past markup and quotation marks, putting a divided n
 | Chains of articles or suffixes, with a template's own letters and nested asides | The plain version's forms, and for Turkish suffixes, a grammar book's |
 | Numbers, in the four samples | The forms of their full spoken names, and the same forms however they're divided |
 | Prices in a row, leading zeros and Roman numerals | The last price's own currency, and a doubt where the ways to say it may differ |
+| Quotation marks, emphasis and links around each part of a price | What's heard without them |
 | Nested asides, in a value or as a value | The words that are heard when the template has the parentheses |
-| Quotation marks in the value or the template, tags, their attributes, link addresses and text on another line | No change to any choice, outside the cases in [NOTES.md](NOTES.md)'s open questions |
+| Quotation marks in the value or the template, tags, their attributes, link addresses and text on another line | No change to any choice, unless a mark ends a number |
 | Odd and damaged rule files, templates and values | No panic, and each mistake refused at its place |
 
 The plain version knows words, names, lone letters and single digits. Capitals, phrases and longer numbers are checked by examples, and by tests that compare two fills.

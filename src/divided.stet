@@ -127,7 +127,7 @@ fn Behind.of(pieces: [Piece], side: Side) -> Behind {
   behind
 }
 
-fn may_be_in_number(c: Char) -> Bool {
+pub fn may_be_in_number(c: Char) -> Bool {
   unicode.is_digit(c)
     or tokens.joins_digits(c)
     or tokens.is_currency(c)

@@ -1,5 +1,6 @@
 // Takes the markup out of a template, which leaves what its choices can hear.
 
+import ./marks
 import ./names { Places, value_named }
 import ./speech { Value }
 import ./template { Part, Placed }
@@ -76,8 +77,8 @@ data Address {
   may_have_ended: Bool = false,
 }
 
-const markup_signs = ascii_set("<>]()")
-const signs_in_tag = ascii_set("<>]()\"'")
+const markup_signs = ascii_set("<>[]()")
+const signs_in_tag = ascii_set("<>[]()\"'")
 
 fn Reader.read_words(edit self, words: Str, is_before_tag_name: Bool) {
   var rest = words
@@ -96,6 +97,7 @@ fn Reader.read_words(edit self, words: Str, is_before_tag_name: Bool) {
         @tag = if is_tag { Tag { start: @text.size - 1 } } else { none }
       }
       ">" => if @tag?.start is some(start) { @close_tag(start) }
+      "[" => {}
       "]" => if rest.starts_with("(") and (@address?.may_have_ended else true) {
         @address = Address { start: @text.size }
       }
@@ -137,6 +139,7 @@ fn Reader.close_parenthesis(edit self) {
   if is_last or not may_have_ended {
     // Not even a choice that's inside an address hears it.
     @keep(@take_from(start).filter(piece => piece is :choice(_)))
+    rewrite(edit @text, start - 1, tokens.link_end)
   }
 
   if not is_last {
@@ -155,6 +158,7 @@ fn Reader.take_from(edit self, start: Size) -> List<Piece> {
 
 fn Reader.keep(edit self, take pieces: List<Piece>) {
   if not pieces.any(piece => piece is :choice(_)) { return }
+  pair_link_brackets(edit pieces)
   var passage = Passage()
   for piece in take pieces {
     if piece is :words(more) and edit passage.last() is some(:words(words)) {
@@ -164,25 +168,69 @@ fn Reader.keep(edit self, take pieces: List<Piece>) {
     }
   }
 
-  if has_french_quotes(passage) {
-    for edit piece in passage {
-      if edit piece is :words(words) { words = without_french_spaces(words) }
-    }
-  }
-
+  drop_idle_marks(edit passage)
   @passages.push(passage)
 }
 
-// German's point inward, as in »so«, and there a space beside one is between two words.
-fn has_french_quotes(passage: Passage) -> Bool {
-  for piece in passage {
-    :words(words) = piece else continue
-    if words.is_ascii() { continue }
-    (_, from_quote) = tokens.split_run(words, :start, c => c is not '«' | '‹' | '»' | '›')
-    if tokens.edge_char(from_quote, :start) is some(first) { return first is '«' | '‹' }
-  }
+fn drop_idle_marks(edit passage: Passage) {
+  drop_french_spaces(edit passage)
+  marks.take_out(edit passage)
+}
 
-  false
+// Returns a value's text as a passage has it, which is what an exception has to match.
+pub fn without_idle_marks(text: Str) -> Text {
+  var passage: Passage = [:value(Value { name: "", text })]
+  drop_idle_marks(edit passage)
+  [:value(value)] = passage else panic("the pieces stay as they were")
+  value.text
+}
+
+// Marks the "[" of each link. With none, the "]" before an address is an ordinary bracket.
+fn pair_link_brackets(edit pieces: List<Piece>) {
+  var open = List<Size>()
+  for index in 0..pieces.size {
+    :words(sign) = pieces[index] else continue
+    if sign == "[" {
+      open.push(index)
+    } else if sign == "]" {
+      _ = open.pop()
+    } else if sign == tokens.link_end {
+      match open.pop() {
+        some(start) => rewrite(edit pieces, start, tokens.link_start)
+        none => rewrite(edit pieces, index, "]")
+      }
+    }
+  }
+}
+
+fn rewrite(edit pieces: [Piece], index: Int, sign: Str) {
+  edit bracket = pieces.get(index) else panic("a link's brackets are in the text")
+  bracket = :words(sign)
+}
+
+// The template and each value may have quotation marks from different languages.
+fn drop_french_spaces(edit passage: Passage) {
+  var is_french: Bool? = none
+  for edit piece in passage {
+    match edit piece {
+      :words(words) => {
+        is_french = is_french else has_french_quotes(words)
+        if is_french == true { words = without_french_spaces(words) }
+      }
+      :value(value) => if has_french_quotes(value.text) == true {
+        value = Value { ..value, text: without_french_spaces(value.text) }
+      }
+      :choice(_) => {}
+    }
+  }
+}
+
+// German's point inward, as in »so«, and there a space beside one is between two words. It's none
+// if the text has no such marks.
+fn has_french_quotes(text: Str) -> Bool? {
+  if text.is_ascii() { return none }
+  (_, from_quote) = tokens.split_run(text, :start, c => c is not '«' | '‹' | '»' | '›')
+  tokens.edge_char(from_quote, :start).map(first => first is '«' | '‹')
 }
 
 // The spaces in « so » belong to the marks, so they don't part a value from letters outside those.

@@ -6,6 +6,7 @@ import ./alphabet
 import ./exceptions { Exception }
 import ./grammar { Choice, Grammar }
 import ./numbers { Fraction, Notation }
+import ./passages
 import ./rules { Citation, Condition, Piece, Rule }
 import ./sounds { Side, Sound }
 import ./speech { Speech }
@@ -122,7 +123,7 @@ fn Reader.add_class(edit self, name: Str, members: [Str]) fails RulesProblem {
 fn Reader.add_exception(edit self, words: [Str]) fails RulesProblem {
   shape = RulesProblem.expected("say TEXT = RESPELLING")
   equals = words.find_last_where(word => word == "=") else fail shape
-  key = tokens.tidy(words[..equals].join(" "))
+  key = tokens.tidy(passages.without_idle_marks(words[..equals].join(" ")))
   if key.is_empty() { fail shape }
   exception = Exception {
     written: unicode.nfc(key),

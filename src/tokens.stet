@@ -84,6 +84,20 @@ pub fn is_quote(c: Char) -> Bool {
       | :close_punctuation
 }
 
+pub fn is_quotation_mark(c: Char) -> Bool {
+  is_quote(c)
+    and c is not '(' | ')' | '[' | ']' | '{' | '}' | '（' | '）' | '［' | '］' | '\u{ff5b}'
+      | '\u{ff5d}'
+    and not is_emphasis(c)
+}
+
+// A passage has these for a Markdown link's brackets, to tell them from any others.
+pub const link_start = "⟦"
+pub const link_end = "⟧"
+
+// The marks that Markdown puts around a text, which are a link's brackets too.
+pub fn is_emphasis(c: Char) -> Bool { c is '*' | '_' | '⟦' | '⟧' }
+
 // A full stop is silent after a word, but it's spoken before one, as in ".NET".
 pub fn is_silent(c: Char, side: Side) -> Bool {
   if c is '.' | '。' { return side is :end }

@@ -40,6 +40,8 @@ fn main() {
   check(turkish, "quotes", dative, "okul" + "”".repeat(300_000), "”'a")
   check(turkish, "digits", dative, "7".repeat(1_000_000), "7'(y)e")
   check(turkish, "prices", dative, "$1 ".repeat(300_000) + "$2", "$2'a")
+  check(turkish, "quotes in a price", dative, "₺" + "“".repeat(300_000) + "50", "50'ya")
+  check(turkish, "prices in links", `₺[{x}](/p) `.repeat(50_000) + `{dative|}`, "50", " ya")
   check(turkish, "many choices", (dative + " ").repeat(50_000), "1923", "1923'e ")
   check(turkish, "one chain", `{x}` + `{plural|}`.repeat(1000), "ev", "lerler")
 

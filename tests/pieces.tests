@@ -285,7 +285,8 @@ test "marks between a currency sign and its amount make no difference" {
 test "a currency sign between two numbers keeps its own amount, whichever has marks" {
   expect dative(each(`“{x}” ₺ {y}`, `{x} **₺** {y}`, `{x} ₺ “{y}”`), ["50", "3"])
     .ends_with("'e | y")
-  expect dative(each(`{x} “₺ {y}”`, `{x} ₺**{y}**`), ["50", "3"]).ends_with("'ya | y")
+  expect dative(each(`{x} “₺ {y}”`, `*{x}* *₺ {y}*`, `{x} ₺**{y}**`), ["50", "3"])
+    .ends_with("'ya | y")
 }
 
 test "emphasis or a link beside a mark that joins digits makes no difference" {
@@ -303,4 +304,10 @@ test "parentheses, brackets that aren't a link's and a value's emphasis stay in 
   expect dative(`₺({x})`, ["50"]) == "₺(50)'(y)e | x?"
   expect dative(`{x}.[{y}]`, ["5", "000"]) == "5.[000]'a | y"
   expect dative(`{x}.000`, ["**5**"]) == "**5**.000'a | -"
+}
+
+test "an exception still matches a value whose marks make no difference" {
+  language = Language.parse(samples.turkish + "say ₺“5” = beşlik\nsay Le « Monde » = lö mond")
+  expect shown(language, `{x}'{dative|?}`, ["₺“5”"]) == "₺“5”'e | x"
+  expect shown(language, `{x}'{dative|?}`, ["Le « Monde »"]) == "Le « Monde »'a | x"
 }
