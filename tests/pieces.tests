@@ -311,3 +311,20 @@ test "an exception still matches a value whose marks make no difference" {
   expect shown(language, `{x}'{dative|?}`, ["₺“5”"]) == "₺“5”'e | x"
   expect shown(language, `{x}'{dative|?}`, ["Le « Monde »"]) == "Le « Monde »'a | x"
 }
+
+test "a range of prices ends in its currency" {
+  expect dative(`{x}`, [each("₺5-10", "₺5–10", "₺5\u{2011}10", "5₺–10")]).ends_with("10'ya | x")
+  expect dative(`{x}`, ["$5-6"]) == "$5-6'a | x"
+  expect dative(`₺{x}–{y}`, [each("5", "5=beş"), each("10", "10=on")]) == "₺5–10'ya | y"
+  expect dative(`₺{x}-10`, [each("5", "5=beş")]) == "₺5-10'ya | x"
+  expect dative(each(`₺**{x}**-**{y}**`, `₺“{x}”-“{y}”`), ["5", "10"]).ends_with("'ya | y")
+  expect shown(english, `{a|a(n)} {x} fee`, ["$8-10"]) == "an $8-10 fee | x"
+  expect shown(english, `{a|a(n)} ${x}-{y} fee`, ["8", "10=ten"]) == "an $8-10 fee | x"
+}
+
+test "a currency sign reaches no further than a range's second number" {
+  expect dative(`{x}`, ["5-6"]) == "5-6'ya | x"
+  expect dative(`{x}`, ["₺5 milyon"]) == "₺5 milyon'a | x"
+  expect dative(`{x}`, [each("₺5 - 10", "₺5- 10", "₺5—10", "₺2-5-10")]).ends_with("10'a | x")
+  expect dative(`₺{x} – {y}`, ["5", "10=on"]) == "₺5 – 10'a | y"
+}
