@@ -419,6 +419,13 @@ test "a number is heard the same however it's divided" (amount: Amount, cuts: Li
   expect sounds(divided) == sounds(whole)
 }
 
+test "a range is heard the same however it's divided" (a: Amount, b: Amount, cuts: List<Cut>) {
+  text = a.text() + each("-", "–") + b.text()
+  (phrase, values) = divide(text, cuts)
+  sample = each(Sample.all)
+  expect sounds(sample.fill_around(phrase, values)) == sounds(sample.fill(text))
+}
+
 test "what's on another line isn't heard" (
   sample: Sample,
   far: Amount,

@@ -113,3 +113,26 @@ test "marks between two digits make two numbers" {
   marked = Phrase { pattern: `{x}` + each("", " ") + open + `{y}` + close, values }
   expect marked.sounds() == Phrase { pattern: `{x} ev {y}`, values }.sounds()
 }
+
+test "a range ends in its currency, and begins as its first price does" (count: u8) {
+  lira = Phrase { pattern: "₺" }.sounds()[1]
+  for _ in 0..1 + count % 16 {
+    var pair = Pair.new()
+    is_sign_first = not chance(4)
+    if is_sign_first {
+      pair.add("₺", may_quote: true)
+      pair.add_words(sim.one_of(["", "", " ", "-"]))
+    }
+
+    pair.add_amount()
+    if not is_sign_first {
+      pair.add_words(sim.one_of(["", " "]))
+      pair.add("₺", may_quote: true)
+    }
+
+    article = pair.bare.sounds()[0]
+    pair.add(sim.one_of(["-", "–", "\u{2010}", "\u{2011}"]), may_quote: false)
+    pair.add_amount()
+    for phrase in [pair.bare, pair.marked] { expect phrase.sounds() == [article, lira] }
+  }
+}
