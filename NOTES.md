@@ -4,7 +4,6 @@
 - **May a suffix change the value?** Turkish turns "kitap" into "kitabı", and Hungarian "Anna" into "Annát". The spec speaks only of what goes around a value, so a value is never changed. A rule can answer `?` for such words, which gives the neutral form.
 - **Is a guess from spelling a doubt?** Taken as no, or nearly every choice would be one. So a foreign name in familiar letters is read as a native word, unless it has an exception or a pronunciation. Each choice says where its sounds came from. So "a mRNA", "a X's" and Hungarian "a V. kerület", where V is a numeral, are chosen with no doubt, though they're wrong.
 - **May a choice inside a tag hear a value in that tag?** Taken as yes, so that `<img alt="{a|a(n)} {x}">` works. A value in a tag makes no difference to any choice outside that tag. So the one exception to rule 8 is a choice that the template writes into an `href` itself.
-- **Is the currency said after "₺5-10" or "₺5 milyon"?** It's taken to follow the first number, so those end in "ten" and "million", with no doubt. The sign can't be told to reach further, as in "₺5 bilet" it doesn't. A pronunciation, or a sign written last, gets the currency heard.
 - **Is a currency sign said after a value with a pronunciation?** Taken as yes, since by rule 4 its spelling can't show whether it's a number. So `₺{x}` ends in "lira" even if x is pronounced "elli kuruş", and so does `₺ {name}`. The alternative is that a pronunciation has to include the currency.
 - **Are a template's small letters an affix, or a word of their own?** Taken as an affix, unless they have an exception, as a unit may. So `h{x}` with 1 takes "a", where the value "h1" takes "an". And with `say m = metre`, the m in `{x}{was|}m` is heard as metre, which is an exception to rule 5. The alternative is a doubt wherever the two differ.
 - **Do two values that touch make one word?** Taken as no, unless a number runs across them. So a suffix that's passed as a value starts a new word: `{x}{y}` with "okulu" and "m" ends in the letter's name. The same goes for a template's letters on a value's far side.
@@ -35,7 +34,7 @@
 - The word before a template's parentheses may be behind a comma or an empty value. It may be the last word of an earlier aside.
 - A lone letter is said by its name. Capitals that may be a word or initials have both readings, and so do small letters with no vowel. Capitals at a word's edge that are just two or more of I, V and X may be a Roman numeral, and are a doubt.
 - A number with a leading zero may be said whole or digit by digit. A space before exactly three digits groups thousands, but a line break or a tab doesn't.
-- Times, ratios and versions (10:30, 3/4, 1.2.3) are doubts, and so is "3." before a suffix, since it may be an ordinal. A hyphen separates numbers, so a date or a phone number needs a pronunciation.
+- Times, ratios and versions (10:30, 3/4, 1.2.3) are doubts, and so is "3." before a suffix, since it may be an ordinal. Outside a range of prices, a hyphen separates numbers, so a date or a phone number needs a pronunciation.
 - The largest scale that's named reaches as far as the step up to it did. With billion and trillion, a thousand trillion is a doubt.
 - A currency sign before a number is said after it, and so is one before any value with a pronunciation. One space may stand between them, and so may the number's own minus sign or decimal mark. In "5 $ 6" the sign is the first number's, and in "5 $6" it's the second's. So it is in `5 “$ 6”`, where a mark opens just before the sign.
 - A space between a pronounced value and exactly three digits may group thousands, so a suffix after those digits is a doubt. A space before a pronounced value ends the number.

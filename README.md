@@ -46,9 +46,11 @@ A number, with its marks and its currency sign, is heard as it would be in one v
 
 Quotation marks between a currency sign and its amount make no difference, in a value or the template. Nor do the template's `*`, `_` and Markdown links, there or beside a mark that joins digits. So with "50", `₺“{x}”` and `₺**{x}**` end in "lira", and `**{x}**.000` is fifty thousand. Anywhere else these marks end a number, as in `{a}*{b}`, `{a} **{b}**` and `“{x}”.000`. So do parentheses, brackets that aren't a link's, and a `*` or `_` inside a value.
 
+If a hyphen or an en dash, with no spaces, joins a second number to a price, the currency is said after the second. So "₺5-10" ends in "lira", however it's divided, with those marks around either end, and if either has a pronunciation. The sign reaches no further: "₺5 - 10" and "₺2-5-10" end in "on", and "₺5 milyon" ends in "milyon".
+
 An aside in parentheses may or may not be said. So a suffix after `{x}({y})` is chosen only if the word before the parentheses, if there is one, and the last word inside them take the same form.
 
-A value's `pronunciation` is a respelling in the language's own sounds, such as "gugıl" for Google in Turkish. It's used in place of the spelling, and no exception applies to it. If such a value is a piece of a number, it's heard when it's the piece next to the choice. Further in, it makes the choice a doubt.
+A value's `pronunciation` is a respelling in the language's own sounds, such as "gugıl" for Google in Turkish. It's used in place of the spelling, and no exception applies to it. If such a value is a piece of a number, it's heard when it's the piece next to the choice. Further in, it makes the choice a doubt, unless the number is a range of prices.
 
 `fill` returns the `text`, and in `choices`, these for each choice:
 
@@ -132,6 +134,7 @@ Reading rule files, looking past markup and quotation marks, putting a divided n
 | Numbers, in the four samples | The forms of their full spoken names, and the same forms however they're divided |
 | Prices in a row, leading zeros and Roman numerals | The last price's own currency, and a doubt where the ways to say it may differ |
 | Quotation marks, emphasis and links around each part of a price | What's heard without them |
+| Ranges of prices, in pieces that may have pronunciations | Their currency at the end, and the same forms however they're divided |
 | Nested asides, in a value or as a value | The words that are heard when the template has the parentheses |
 | Quotation marks in the value or the template, tags, their attributes, link addresses and text on another line | No change to any choice, unless a mark ends a number |
 | Odd and damaged rule files, templates and values | No panic, and each mistake refused at its place |

@@ -11,6 +11,9 @@ import ./tokens { after_char, after_lead, starts_with }
 // Stands in a number for a value with a pronunciation, which may hide any digits.
 const hidden = '…'
 
+// Stands for such a value where its digits make no difference.
+const any_digit = "0"
+
 // A number that runs from one piece into those behind it, which are further from the choice.
 pub data Number {
   text: Text,
@@ -28,11 +31,24 @@ pub fn number(near: Str, behind: [Piece], side: Side) -> Number? {
   (run, _) = tokens.split_run(near, side.opposite(), may_be_in_number)
   if not may_reach_behind(run, behind, side) { return none }
   far = Behind.of(behind, side)
-  if far.text.is_empty() { return none }
 
+  // A range ends in its currency, whichever of its digits are hidden.
+  if side is :end
+      and far.pronounced is not none
+      and Behind.of(behind, side, hides: false).number(near, run, side) is some(range)
+      and is_range(range.text) {
+    return range
+  }
+
+  far.number(near, run, side)
+}
+
+// `run` is as much of the near piece as may be in the number.
+fn Behind.number(self, near: Str, run: Str, side: Side) -> Number? {
+  if @text.is_empty() { return none }
   own = tokens.visible(run)
-  (left, right) = if side is :end { (far.text[..], own[..]) } else { (own[..], far.text[..]) }
-  (first_part, last_part) = try number_across(left, right)
+  (left, right) = if side is :end { (@text[..], own[..]) } else { (own[..], @text[..]) }
+  (first_part, last_part) = try number_across(left, right, side)
   (near_part, far_part) = if side is :end {
     (last_part, first_part)
   } else {
@@ -46,9 +62,15 @@ pub fn number(near: Str, behind: [Piece], side: Side) -> Number? {
   Number {
     text,
     rest: tokens.split_at(tokens.visible(near), side.opposite(), near_part.size).1,
-    value: if far.before_value < far_part.size { far.value } else { none },
-    pronounced: if far_part.size == far.text.size { far.pronounced } else { none },
+    value: if @before_value < far_part.size { @value } else { none },
+    pronounced: if far_part.size == @text.size { @pronounced } else { none },
   }
+}
+
+// Only a price has a dash after its first digit.
+fn is_range(number: Str) -> Bool {
+  (_, from_digit) = tokens.split_run(number, :start, c => not unicode.is_digit(c))
+  from_digit.char_list().any(tokens.is_range_dash)
 }
 
 // Reports whether a number may run from this text into the pieces behind it. It's asked first, as
@@ -74,8 +96,12 @@ fn ends_in_digit(pieces: [Piece]) -> Bool {
 
 // Returns the currency sign that belongs to a pronounced value, from the pieces to its left.
 pub fn sign_before(behind: [Piece]) -> Text? {
+  if number(any_digit, behind, :end) is some(range) and is_range(range.text) {
+    return range.text.char_list().first_where(tokens.is_currency).map(sign => "{sign}")
+  }
+
   far = Behind.of(behind, :end)
-  (before, _) = try number_across(far.text, "{hidden}")
+  (before, _) = try number_across(far.text, "{hidden}", :end)
   sign = before.trim_suffix(" ")
   if tokens.edge_char(sign, :end) is some(c) and tokens.is_currency(c) { "{c}" } else { none }
 }
@@ -95,7 +121,8 @@ data Behind {
   pronounced: Value? = none,
 }
 
-fn Behind.of(pieces: [Piece], side: Side) -> Behind {
+// It ends at a value with a pronunciation if that `hides` its digits, and otherwise goes past one.
+fn Behind.of(pieces: [Piece], side: Side, hides: Bool = true) -> Behind {
   var behind = Behind {}, runs = List<Text>()
   for piece in reverse pieces {
     text: Str = match piece {
@@ -107,9 +134,11 @@ fn Behind.of(pieces: [Piece], side: Side) -> Behind {
     (run, rest) = tokens.split_run(text, side, may_be_in_number)
     var part = tokens.visible(run)
     if piece is :value(value) {
-      if value.pronunciation is not none {
+      if value.pronunciation is not none and hides {
         behind.pronounced = value
         part.push_char(hidden)
+      } else if value.pronunciation is not none {
+        part.add(any_digit)
       }
 
       if behind.value is none and not part.is_empty() {
@@ -132,19 +161,20 @@ pub fn may_be_in_number(c: Char) -> Bool {
     or tokens.joins_digits(c)
     or tokens.is_currency(c)
     or tokens.is_plus_or_minus(c)
+    or tokens.is_range_dash(c)
     or c.is_space()
     or unicode.is_default_ignorable(c)
 }
 
 // If a number begins in one text and ends in the next, returns its two parts.
-fn number_across(left: Str, right: Str) -> (Str, Str)? {
+fn number_across(left: Str, right: Str, side: Side) -> (Str, Str)? {
   both = left + right
   var rest: Str = both
   while rest.size > right.size {
     decreases rest.size
 
     first_size = rest.size - right.size
-    if after_number(rest) is some(after) {
+    if after_number(rest, side) is some(after) {
       if after.size < right.size {
         return (left.last_bytes(first_size), right.first_bytes(right.size - after.size))
       }
@@ -158,13 +188,38 @@ fn number_across(left: Str, right: Str) -> (Str, Str)? {
   none
 }
 
-// If the text begins with a number, returns what follows that.
-fn after_number(text: Str) -> Str? {
+// If the text begins with a number, returns what follows that. A range of prices is one number to a
+// suffix, and an article hears only its first.
+fn after_number(text: Str, side: Side) -> Str? {
   claim if result is some(after) { after.size < text.size }
 
   unsigned = after_char(text, tokens.is_currency)
-  var rest = if unsigned is some(amount) { after_lead(amount.trim_prefix(" ")) } else { text }
-  if not starts_with(rest, is_digit_or_hidden) { return none }
+  digits = if unsigned is some(amount) { after_lead(amount.trim_prefix(" ")) } else { text }
+  rest = try after_digits(digits)
+  after_sign = after_char(rest.trim_prefix(" "), tokens.is_currency)
+  if side is :end
+      and (if unsigned is none { after_sign } else { rest }) is some(after_price)
+      and tokens.after_range_dash(after_price) is some(second) {
+    return (try after_digits(second)).trim_prefix(".")
+  }
+
+  // In "5 $ 6" the sign is taken to be the first number's, and in "5 $6" it's the second's.
+  if unsigned is none
+      and after_sign is some(after)
+      and not starts_with(after_lead(after), is_digit_or_hidden) {
+    return after
+  }
+
+  // It may be an ordinal.
+  rest.trim_prefix(".")
+}
+
+// If the text begins with digits, passes them and any more that a mark or a space joins to them.
+fn after_digits(text: Str) -> Str? {
+  claim if result is some(after) { after.size < text.size }
+
+  if not starts_with(text, is_digit_or_hidden) { return none }
+  var rest = text
   loop {
     invariant rest.size <= text.size and starts_with(rest, is_digit_or_hidden)
     decreases rest.size
@@ -173,19 +228,9 @@ fn after_number(text: Str) -> Str? {
     rest = tokens.split_run(rest, :start, is_digit_or_hidden).1
     prove rest.size < before
     next = after_group_space(rest) else tokens.split_run(rest, :start, tokens.joins_digits).1
-    if not starts_with(next, is_digit_or_hidden) { break }
+    if not starts_with(next, is_digit_or_hidden) { return rest }
     rest = next
   }
-
-  // In "5 $ 6" the sign is taken to be the first number's, and in "5 $6" it's the second's.
-  if unsigned is none
-      and after_char(rest.trim_prefix(" "), tokens.is_currency) is some(after)
-      and not starts_with(after_lead(after), is_digit_or_hidden) {
-    return after
-  }
-
-  // It may be an ordinal.
-  rest.trim_prefix(".")
 }
 
 // Passes a space that's followed by three digits, or by fewer and then some that are hidden.

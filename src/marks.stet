@@ -52,6 +52,8 @@ type Edge = digit | sign | other
 // Reads a passage from left to right. A gap is a run of marks, spaces and a number's punctuation.
 data Scan {
   before_gap: Edge = :other,
+  // Whether there have only been digits and gaps since a currency sign.
+  is_in_price: Bool = false,
   gap: Text = "",
   marks_in_gap: List<Mark> = [],
   // The marks before the last currency sign, if they may be around the next number's price.
@@ -91,13 +93,16 @@ fn Scan.reach(edit self, edge: Edge) {
     } else {
       @idle.extend(@marks_in_gap)
     }
-    (:digit, :digit) => if joins_digits(@gap) {
+    (:digit, :digit) => if @is_in_price and joins_range(@gap) {
+      @idle.extend(@marks_in_gap)
+    } else if joins_digits(@gap) {
       @idle.extend(@marks_in_gap.filter(mark => is_emphasis(mark.c)))
     }
     else => {}
   }
 
   @before_gap = edge
+  if edge is not :digit { @is_in_price = edge is :sign }
   @gap.clear()
   @marks_in_gap.clear()
 }
@@ -106,4 +111,10 @@ fn Scan.reach(edit self, edge: Edge) {
 fn joins_digits(gap: Str) -> Bool {
   not tokens.is_made_of(gap, is_emphasis)
     and tokens.is_made_of(gap, c => is_emphasis(c) or tokens.joins_digits(c))
+}
+
+// Reports whether the gap is just a range's dash, but for its marks.
+fn joins_range(gap: Str) -> Bool {
+  gap.char_list().filter(c => not is_quotation_mark(c) and not is_emphasis(c)) is [dash]
+    and tokens.is_range_dash(dash)
 }

@@ -197,7 +197,15 @@ pub fn after_lead(amount: Str) -> Str {
   if starts_with(digits, unicode.is_digit) { digits } else { amount }
 }
 
-// A currency is said after its amount, so "$8" becomes "8$".
+pub fn is_range_dash(c: Char) -> Bool { c is '-' | '\u{2010}' | '\u{2011}' | '–' }
+
+// Passes the dash before the second number of "$5-10".
+pub fn after_range_dash(text: Str) -> Str? {
+  digits = try after_char(text, is_range_dash)
+  if starts_with(digits, unicode.is_digit) { digits } else { none }
+}
+
+// A currency is said after its amount, so "$8" becomes "8$", and "$5-10" becomes "5-10$".
 fn with_currency_last(text: Str) -> Text {
   var spoken = "", rest = text
   while edge_char(rest, :start) is some(edge) {
@@ -210,10 +218,14 @@ fn with_currency_last(text: Str) -> Text {
       follows_number = edge_char(spoken.trim_suffix(" "), :end) is some(c) and unicode.is_digit(c)
       amount = if follows_number { after } else { after.trim_prefix(" ") }
       digits = after_lead(amount)
-      if starts_with(digits, unicode.is_digit) {
+      if follows_number and after_range_dash(amount) is some(second) {
+        rest = split_token(second, :start).1
+      } else if starts_with(digits, unicode.is_digit) {
         rest = split_token(digits, :start).1
-        spoken.add(amount.first_bytes(amount.size - rest.size))
+        if after_range_dash(rest) is some(second) { rest = split_token(second, :start).1 }
       }
+
+      spoken.add(amount.first_bytes(amount.size - rest.size))
     }
 
     spoken.add(token)

@@ -40,6 +40,7 @@ fn main() {
   check(turkish, "quotes", dative, "okul" + "”".repeat(300_000), "”'a")
   check(turkish, "digits", dative, "7".repeat(1_000_000), "7'(y)e")
   check(turkish, "prices", dative, "$1 ".repeat(300_000) + "$2", "$2'a")
+  check(turkish, "ranges", dative, "$1-2 ".repeat(200_000) + "$5-6", "6'a")
   check(turkish, "quotes in a price", dative, "₺" + "“".repeat(300_000) + "50", "50'ya")
   check(turkish, "prices in links", `₺[{x}](/p) `.repeat(50_000) + `{dative|}`, "50", " ya")
   check(turkish, "many choices", (dative + " ").repeat(50_000), "1923", "1923'e ")
@@ -54,6 +55,10 @@ fn main() {
   check(turkish, "many asides", `({x})`.repeat(100_000) + suffix, "6", ")'ya")
   check(turkish, "deep asides", `{x}(`.repeat(50_000) + ")".repeat(50_000) + suffix, "6", ")'ya")
   check_rows(turkish)
+
+  pronounced = [Value { name: "x", text: "5", pronunciation: "beş" }]
+  long_range = "₺" + `{x}`.repeat(100_000) + `-{x}` + suffix
+  check_values(turkish, "a range in pronounced pieces", long_range, pronounced, "-5'ya")
 
   nested = List.filled_by(100_000, number => "{number.to_radix(26, 1)}a (").join("")
   closed = nested + "ev" + ")".repeat(100_000)
