@@ -328,3 +328,39 @@ test "a currency sign reaches no further than a range's second number" {
   expect dative(`{x}`, [each("₺5 - 10", "₺5- 10", "₺5—10", "₺2-5-10")]).ends_with("10'a | x")
   expect dative(`₺{x} – {y}`, ["5", "10=on"]) == "₺5 – 10'a | y"
 }
+
+const with_metre = Language.parse(samples.turkish + "say m = metre")
+
+test "small letters that touch a digit are heard as they are in one value" {
+  expect dative(`{x}cm`, ["6"]) == "6cm'(y)e | x?"
+  expect dative(`{x}kg`, ["6"]) == "6kg'a | -"
+  expect dative(`{x}.000m`, ["6"]) == "6.000m'ye | x"
+  expect shown(with_metre, `{x}m'{dative|(y)e}`, ["6"]) == "6m'ye | -"
+  expect shown(english, `{a|a(n)} x{x}`, ["86"]) == "an x86 | x"
+  expect shown(english, `{a|a(n)} h{x}`, ["1"]) == "an h1 | x"
+  expect object(`{x}개`, ["3"]) == "3개를 | x"
+}
+
+test "marks around a number don't part it from small letters" {
+  pattern = each(`“{x}”cm`, `'{x}'cm`, `‘{x}’cm`, `« {x} »cm`, `**{x}**cm`, `[{x}](/p)cm`)
+  expect dative(pattern, ["6"]).ends_with("cm'(y)e | x?")
+  expect dative(`{x}cm`, ["‘6’"]) == "‘6’cm'(y)e | x?"
+  expect shown(english, `{a|a(n)} x'{x}'`, ["86"]) == "an x'86' | x"
+}
+
+test "an exception may have both the template's letters and a value's digits" {
+  language = Language.parse(samples.turkish + "say mp3 = empetri\nsay 4x4 = cip\nsay 3d = tridı")
+  expect shown(language, `mp{x}'{dative|?}`, ["3"]) == "mp3'ye | x"
+  expect shown(language, `{x}x{y}'{locative|?}`, ["4", "4"]) == "4x4'te | y"
+  expect shown(language, `{x}d'{dative|?}`, ["3"]) == "3d'ya | x"
+  expect shown(language, `{x}{y}'{dative|?}`, ["mp", "3"]) == "mp3'e | y"
+}
+
+test "letters beyond an apostrophe, a hyphen or a colon, or beside a pronunciation, are an affix" {
+  expect shown(turkish, `{x}'m{dative|(y)e}`, ["6"]) == "6'ma | x"
+  pattern = each(`{x}’m`, `{x}-m`, `{x}:m`, `‘{x}’'m`, `**{x}**'m`)
+  expect shown(turkish, pattern + `{dative|(y)e}`, ["6"]).ends_with("ma | x")
+  expect shown(turkish, `5'{x}'m{dative|(y)e}`, ["000"]) == "5'000'm(y)e | x?"
+  expect dative(`{x}cm`, ["6=altı"]) == "6cm'a | x"
+  expect shown(english, `{a|a(n)} x{x}`, ["86=eighty-six"]) == "a x86 | x"
+}
