@@ -73,6 +73,10 @@ data Said { ways: List<Word> = [], value: Text? = none, has_form: Bool = false }
 
 fn Said.takes_letters(self) -> Bool { @value is not none or @has_form }
 
+fn is_digit(step: Step) -> Bool {
+  step is :value(value) and value.pronunciation is none and value.text.to_int() is not none
+}
+
 fn expect_chain(rules: Drawn, chain: Chain, choices: [Chosen]) {
   side = chain.side
   var reported = if side is :before { copy choices } else { choices.reversed() }
@@ -80,14 +84,17 @@ fn expect_chain(rules: Drawn, chain: Chain, choices: [Chosen]) {
 
   // The other ways to say it, which leave out an aside.
   var skipping = List<Word>()
-  for step in chain.steps {
+  for index, step in chain.steps {
     match step {
       :value(value) => {
         said = Said { ways: plain.hear(rules, side, value), value: value.name }
         skipping = []
       }
       :own_word(text) => said = Said { ways: plain.hear(rules, side, Value { name: "", text }) }
-      :letters(text) => if not said.takes_letters() or plain.has_exception(rules, side, text) {
+      :letters(text) => if is_digit(chain.steps[index - 1]) {
+        said.ways = plain.hear(rules, side, Value { name: "", text })
+        if plain.has_exception(rules, side, text) { said.value = none }
+      } else if not said.takes_letters() or plain.has_exception(rules, side, text) {
         said = Said { ways: plain.hear(rules, side, Value { name: "", text }) }
         skipping = []
       } else {

@@ -480,6 +480,28 @@ test "small letters add to a divided number" (n: u32, ending: u8, cuts: List<Cut
   expect sounds(Sample.turkish.fill_around(phrase + "'m", values)) == sounds(whole)
 }
 
+test "small letters that touch a number are heard as they are in one value" (
+  amount: Amount,
+  cuts: List<Cut>,
+  picks: [u8; 3],
+) {
+  small = ["", "x", "h", "m", "cm", "kg", "th", "lar", "uni", "개"]
+  (before, after) = (one_of(small, picks[0]), one_of(small, picks[1]))
+  digits = Amount { ..amount, sign: 0, ending: 0 }.text()
+  (phrase, values) = divide(digits, [Cut.value] + cuts)
+
+  // This exception has the letters and the digits together.
+  exception = one_of(["", before + digits, digits + after, before + digits + after], picks[2])
+  rules = samples.turkish + "before a\nstarts with vowel -> an\nelse -> a\n"
+  language =
+    Language.parse(rules + if exception.size > digits.size { "say {exception} = ükü" } else { "" })
+
+  (open, close) = each(("", ""), ("“", "”"), ("**", "**"))
+  divided = language.fill(`{a|?} ` + before + open + phrase + close + after + `{its|?}`, values)
+  whole = fill(language, `{a|?} {x}{its|?}`, before + digits + after)
+  expect sounds(divided) == sounds(whole)
+}
+
 test "a pronounced piece's spelling doesn't count" (
   amount: Amount,
   cuts: List<Cut>,
