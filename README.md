@@ -48,6 +48,8 @@ Quotation marks between a currency sign and its amount make no difference, in a 
 
 If a hyphen or an en dash, with no spaces, joins a second number to a price, the currency is said after the second. So "₺5-10" ends in "lira", however it's divided, with those marks around either end, and if either has a pronunciation. The sign reaches no further: "₺5 - 10" and "₺2-5-10" end in "on", and "₺5 milyon" ends in "milyon".
 
+The template's small letters that directly touch a digit are heard as the same text would be in one value. So `x{x}` with "86" takes "an", and `{x}cm` with "6" is a doubt until the rules say how cm sounds. Letters beyond an apostrophe, a hyphen or a colon, or beside a pronounced value, add to the word, unless they have an exception. So a suffix that the template spells out after a number needs its apostrophe, as in `{x}'m`.
+
 An aside in parentheses may or may not be said. So a suffix after `{x}({y})` is chosen only if the word before the parentheses, if there is one, and the last word inside them take the same form.
 
 A value's `pronunciation` is a respelling in the language's own sounds, such as "gugıl" for Google in Turkish. It's used in place of the spelling, and no exception applies to it. If such a value is a piece of a number, it's heard when it's the piece next to the choice. Further in, it makes the choice a doubt, unless the number is a range of prices.
@@ -135,6 +137,7 @@ Reading rule files, looking past markup and quotation marks, putting a divided n
 | Prices in a row, leading zeros and Roman numerals | The last price's own currency, and a doubt where the ways to say it may differ |
 | Quotation marks, emphasis and links around each part of a price | What's heard without them |
 | Ranges of prices, in pieces that may have pronunciations | Their currency at the end, and the same forms however they're divided |
+| Small letters on each side of a number, and exceptions that have both | What's heard of the same text in one value |
 | Nested asides, in a value or as a value | The words that are heard when the template has the parentheses |
 | Quotation marks in the value or the template, tags, their attributes, link addresses and text on another line | No change to any choice, unless a mark ends a number |
 | Odd and damaged rule files, templates and values | No panic, and each mistake refused at its place |

@@ -35,6 +35,9 @@ fn starts_with_mark(text: Str) -> Bool {
 
 pub fn is_in_word(c: Char) -> Bool { unicode.is_letter(c) or is_mark(c) }
 
+// A script with no capitals has only small letters.
+pub fn is_small(c: Char) -> Bool { is_in_word(c) and not unicode.is_upper(c) }
+
 // Returns the first character with its accents, and then the rest.
 fn split_letter(text: Str) -> (Str, Str) {
   var after_base = text

@@ -2,11 +2,12 @@
 
 import unicode
 
-import ./alphabet { is_in_word }
+import ./alphabet { is_in_word, is_small }
 import ./divided
 import ./passages { Piece }
 import ./sounds { Reading, Side }
 import ./speech { Speech, Value }
+import ./ties
 import ./tokens
 
 const silence = Reading { gap: :no_sound }
@@ -76,11 +77,12 @@ fn hear_in_place(speech: Speech, value: Value, behind: [Piece], side: Side) -> L
     if side is :end and divided.sign_before(behind) is some(sign) { return speech.hear(sign, side) }
   } else if divided.number(value.text, behind, side) is some(number) {
     if number.pronounced is none {
-      whole = if side is :end { number.text + number.rest } else { number.rest + number.text }
-      return speech.hear(whole, side)
+      return speech.hear(side.joined(ties.with_letters(number, behind, side), number.rest), side)
     }
 
-    if not has_nearer_word(number.rest, side) { return hear_number(speech, number, side) }
+    if not has_nearer_word(number.rest, side) { return hear_number(speech, number, behind, side) }
+  } else if ties.tied_to(value.text, is_template: false, behind, side) is some(tied) {
+    return speech.hear(side.joined(tied, value.text), side)
   }
 
   speech.hear_value(value, side)
@@ -93,8 +95,14 @@ fn has_nearer_word(rest: Str, side: Side) -> Bool {
   not tokens.is_made_of(main, c => tokens.is_silent(c, side))
 }
 
-fn hear_number(speech: Speech, number: divided.Number, side: Side) -> List<Reading> {
-  pronounced = number.pronounced else return speech.hear(number.text, side)
+fn hear_number(
+  speech: Speech,
+  number: divided.Number,
+  behind: [Piece],
+  side: Side,
+) -> List<Reading> {
+  pronounced =
+    number.pronounced else return speech.hear(ties.with_letters(number, behind, side), side)
   if divided.has_digits(number.text) {
     [Reading { gap: :unreadable_number(number.text), source: :number }]
   } else {
@@ -144,21 +152,22 @@ fn Context.close_aside(edit self) {
 
 // The words may finish a number that began behind them.
 fn Context.pass_phrase(edit self, speech: Speech, words: Str, behind: [Piece], side: Side) {
-  number = divided.number(words, behind, side) else return @pass_plain(speech, words, side)
+  number = divided.number(words, behind, side) else return @pass_plain(speech, words, behind, side)
   ends_here = tokens.is_made_of(number.rest, c => is_mark(c, side))
 
   // The full stop in "{x}.pdf" isn't an ordinal's, and keeps the letters apart from the number.
   if side is :end and number.text.ends_with(".") and not ends_here {
-    return @pass_plain(speech, words, side)
+    return @pass_plain(speech, words, behind, side)
   }
 
-  @start_word(hear_number(speech, number, side), number.value)
-  if not ends_here { @pass_plain(speech, number.rest, side) }
+  @start_word(hear_number(speech, number, behind, side), number.value)
+  if ends_here { return }
+  @pass_plain(speech, number.rest, [:words(ties.with_letters(number, behind, side))], side)
 }
 
 // Marks leave the word as it is, small letters that touch it add to it, and anything else is a new
-// word.
-fn Context.pass_plain(edit self, speech: Speech, words: Str, side: Side) {
+// word. Words that are tied to what's behind them are heard with that, as one value would be.
+fn Context.pass_plain(edit self, speech: Speech, words: Str, behind: [Piece], side: Side) {
   // A currency sign is said after its amount, so an article doesn't hear the one in "${price}".
   unsigned = if side is :start {
     tokens.split_run(words, :end, tokens.is_currency).1
@@ -184,7 +193,11 @@ fn Context.pass_plain(edit self, speech: Speech, words: Str, side: Side) {
   is_aside = side is :end
     and rest.char_list().any(tokens.opens_aside)
     and not tokens.before_asides(words).is_empty()
-  if touches and is_affix and not is_aside {
+  is_same_word = touches and is_affix and not is_aside
+  if ties.tied_to(words, is_template: true, behind, side) is some(tied) {
+    value = if is_same_word { copy @value } else { none }
+    @start_word(speech.hear(side.joined(tied, spoken), side), value)
+  } else if is_same_word {
     for edit reading in @word {
       reading.grow(speech.alphabet.sound_out_letters(letters, side))
     }

@@ -17,6 +17,9 @@ const any_digit = "0"
 // A number that runs from one piece into those behind it, which are further from the choice.
 pub data Number {
   text: Text,
+  // Its parts in the pieces behind, and in the nearest piece.
+  far: Text,
+  near: Text,
   // What's left of the nearest piece, on the choice's side of the number.
   rest: Text,
   // The name of the nearest value behind that's part of the number.
@@ -61,6 +64,8 @@ fn Behind.number(self, near: Str, run: Str, side: Side) -> Number? {
   if text.first_chars(1) == "{hidden}" and not has_digits(text) { return none }
   Number {
     text,
+    far: far_part,
+    near: near_part,
     rest: tokens.split_at(tokens.visible(near), side.opposite(), near_part.size).1,
     value: if @before_value < far_part.size { @value } else { none },
     pronounced: if far_part.size == @text.size { @pronounced } else { none },
@@ -81,12 +86,7 @@ fn may_reach_behind(run: Str, behind: [Piece], side: Side) -> Bool {
 
 fn ends_in_digit(pieces: [Piece]) -> Bool {
   for piece in reverse pieces {
-    text: Str = match piece {
-      :words(words) => words
-      :value(value) if value.pronunciation is none => value.text
-      else => return false
-    }
-
+    text = passages.spelling(piece) else return false
     (_, shown) = tokens.split_run(text, :end, unicode.is_default_ignorable)
     if tokens.edge_char(shown, :end) is some(last) { return unicode.is_digit(last) }
   }

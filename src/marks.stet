@@ -1,10 +1,12 @@
-// Takes out the quotation marks, emphasis and link brackets that stand inside a number without
-// ending it, so that ₺**50** is heard as ₺50 is.
+// Takes out the quotation marks, emphasis and link brackets that don't part a number from its
+// currency, its other digits or a template's letters. So ₺**50** is heard as ₺50 is.
 
 import unicode
 
+import ./alphabet { is_small }
 import ./divided
 import ./passages { Passage }
+import ./sounds { Side }
 import ./speech { Value }
 import ./tokens { is_emphasis, is_quotation_mark }
 
@@ -15,9 +17,15 @@ pub fn take_out(edit passage: Passage) {
       :words(words) => scan.read(words, index, is_template: true)
       :value(value) if value.pronunciation is none =>
         scan.read(value.text, index, is_template: false)
-      // A pronunciation may hide any digits.
-      :value(_) => scan.reach(:digit)
-      :choice(_) => scan.reach(:other)
+      :value(_) => scan.reach(:hidden, index)
+      :choice(_) => scan.reach(:other, index)
+    }
+  }
+
+  for Seam { marks, piece, side } in scan.seams {
+    apostrophes = marks.count(mark => mark.c is '\'' | '’')
+    if apostrophes == 0 or apostrophes <= single_quotes_at(passage, piece, side.opposite()) {
+      scan.idle.extend(marks)
     }
   }
 
@@ -34,6 +42,30 @@ pub fn take_out(edit passage: Passage) {
   }
 }
 
+// Counts the single quotation marks at one side of a value. As many at its other side close those,
+// and so aren't apostrophes.
+fn single_quotes_at(passage: Passage, index: Size, side: Side) -> Int {
+  some(:value(value)) = passage.get(index) else return 0
+  var marks: Text = tokens.split_run(value.text, side, is_mark_or_invisible).0
+  for distance in 1..passage.size {
+    piece = passage.get(if side is :start { index - distance } else { index + distance }) else break
+    text = passages.spelling(piece) else break
+    (more, rest) = tokens.split_run(text, side.opposite(), is_mark_or_invisible)
+    marks.add(more)
+    next = tokens.edge_char(rest, side.opposite()) else continue
+
+    // The one in 5'000 is a number's.
+    if unicode.is_digit(next) { return 0 }
+    break
+  }
+
+  marks.char_list().count(c => c is '\'' | '‘' | '’' | '‚')
+}
+
+fn is_mark_or_invisible(c: Char) -> Bool {
+  is_quotation_mark(c) or is_emphasis(c) or unicode.is_default_ignorable(c)
+}
+
 fn without(marks: Set<Mark>, text: Str, piece: Size) -> Text {
   var kept = ""
   for (at, c) in unicode.char_indices(text) {
@@ -46,12 +78,17 @@ fn without(marks: Set<Mark>, text: Str, piece: Size) -> Text {
 // A character of a passage, `at` bytes into one of its pieces.
 data Mark { piece: Size, at: Int, c: Char }
 
-// What's at one end of a gap.
-type Edge = digit | sign | other
+// What's at one end of a gap. `hidden` is a value with a pronunciation, which may have any digits,
+// and `letter` is a small letter of the template's.
+type Edge = digit | hidden | sign | letter | other
+
+// The marks that are all there is between a letter and a digit, at this side of the digit's piece.
+data Seam { marks: List<Mark>, piece: Size, side: Side }
 
 // Reads a passage from left to right. A gap is a run of marks, spaces and a number's punctuation.
 data Scan {
   before_gap: Edge = :other,
+  piece_before_gap: Size = 0,
   // Whether there have only been digits and gaps since a currency sign.
   is_in_price: Bool = false,
   gap: Text = "",
@@ -60,14 +97,17 @@ data Scan {
   opening: List<Mark> = [],
   // The marks that make no difference.
   idle: List<Mark> = [],
+  seams: List<Seam> = [],
 }
 
 fn Scan.read(edit self, text: Str, piece: Size, is_template: Bool) {
   for (at, c) in unicode.char_indices(text) {
     if unicode.is_digit(c) {
-      @reach(:digit)
+      @reach(:digit, piece)
     } else if tokens.is_currency(c) {
-      @reach(:sign)
+      @reach(:sign, piece)
+    } else if is_template and is_small(c) {
+      @reach(:letter, piece)
     } else if @before_gap is :other or unicode.is_default_ignorable(c) {
       continue
     } else if is_quotation_mark(c) or (is_template and is_emphasis(c)) {
@@ -76,35 +116,44 @@ fn Scan.read(edit self, text: Str, piece: Size, is_template: Bool) {
     } else if divided.may_be_in_number(c) {
       @gap.push_char(c)
     } else {
-      @reach(:other)
+      @reach(:other, piece)
     }
   }
 }
 
 // Ends the gap, and decides which of its marks make no difference.
-fn Scan.reach(edit self, edge: Edge) {
+fn Scan.reach(edit self, edge: Edge, piece: Size) {
   // In 5 “₺ 6” the sign is the second number's, though in 5 “₺” 6 it's the first's.
   if not tokens.starts_with(@gap, c => c.is_space()) { @idle.extend(@opening) }
   @opening.clear()
   match (@before_gap, edge) {
-    (:sign, :digit) => @idle.extend(@marks_in_gap)
-    (:digit, :sign) => if tokens.visible(@gap).trim_end().has(' ') {
+    (:sign, :digit | :hidden) => @idle.extend(@marks_in_gap)
+    (:digit | :hidden, :sign) => if tokens.visible(@gap).trim_end().has(' ') {
       @opening.extend(@marks_in_gap)
     } else {
       @idle.extend(@marks_in_gap)
     }
-    (:digit, :digit) => if @is_in_price and joins_range(@gap) {
+    (:digit | :hidden, :digit | :hidden) => if @is_in_price and joins_range(@gap) {
       @idle.extend(@marks_in_gap)
     } else if joins_digits(@gap) {
       @idle.extend(@marks_in_gap.filter(mark => is_emphasis(mark.c)))
     }
+    (:digit, :letter) => @note_seam(@piece_before_gap, :end)
+    (:letter, :digit) => @note_seam(piece, :start)
     else => {}
   }
 
   @before_gap = edge
-  if edge is not :digit { @is_in_price = edge is :sign }
+  @piece_before_gap = piece
+  if edge is not :digit | :hidden { @is_in_price = edge is :sign }
   @gap.clear()
   @marks_in_gap.clear()
+}
+
+fn Scan.note_seam(edit self, piece: Size, side: Side) {
+  if not @gap.is_empty() and @gap.char_count() == @marks_in_gap.size {
+    @seams.push(Seam { marks: @marks_in_gap, piece, side })
+  }
 }
 
 // Reports whether the gap would join two digits, but for its emphasis.

@@ -15,6 +15,15 @@ pub type Piece = words(Text) | value(Audible) | choice(index: Size)
 // Pieces that are read one after another. Words that are next to each other are one piece.
 pub type Passage = List<Piece>
 
+// Returns a piece's text, unless it's a choice or is hidden by a pronunciation.
+pub fn spelling(piece: Piece) -> Str? {
+  match piece {
+    :words(words) => words
+    :value(value) if value.pronunciation is none => value.text
+    else => none
+  }
+}
+
 pub fn audible(value: Value) -> Audible {
   if value.pronunciation is none { value } else { Value { ..value, text: "" } }
 }

@@ -12,6 +12,11 @@ pub fn Side.opposite(self) -> Side {
   if self is :start { :end } else { :start }
 }
 
+// Writes a text with another that's nearer to a choice on this side.
+pub fn Side.joined(self, far: Str, near: Str) -> Text {
+  if self is :start { near + far } else { far + near }
+}
+
 // Why a choice couldn't be made.
 pub type Doubt =
   | no_sound

@@ -48,6 +48,8 @@ fn main() {
 
   suffix = `'{dative|(y)e}`
   check(turkish, "many pieces", `{x}`.repeat(100_000) + suffix, "7", "7'(y)e")
+  check(turkish, "letters and digits", `{x}x`.repeat(100_000) + `m` + suffix, "7", "xm'(y)e")
+  check(turkish, "quoted digits", `'{x}'m`.repeat(100_000) + suffix, "7", "m'ye")
   check(turkish, "large pieces", `{x}.{x}` + suffix, "7".repeat(500_000), "7'(y)e")
   check(turkish, "empty pieces", `{x}.`.repeat(100_000) + `(6)` + suffix, "", "6)'ya")
   check(turkish, "many tags", `ev` + `<a href="{x}">`.repeat(50_000) + suffix, "6", ">'e")

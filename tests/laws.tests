@@ -490,11 +490,16 @@ test "small letters that touch a number are heard as they are in one value" (
   digits = Amount { ..amount, sign: 0, ending: 0 }.text()
   (phrase, values) = divide(digits, [Cut.value] + cuts)
 
-  // This exception has the letters and the digits together.
+  // This exception has the letters and the digits together. A space before four digits makes two
+  // numbers, and no exception runs from one number to another across pieces.
+  groups = digits.replace("\u{202f}", " ").words().list()[1..]
+  is_one_number = groups.all(group => group.char_list().get(3) is not some('0'..='9' | '٣'))
   exception = one_of(["", before + digits, digits + after, before + digits + after], picks[2])
   rules = samples.turkish + "before a\nstarts with vowel -> an\nelse -> a\n"
-  language =
-    Language.parse(rules + if exception.size > digits.size { "say {exception} = ükü" } else { "" })
+  language = Language.parse(
+    rules
+      + if is_one_number and exception.size > digits.size { "say {exception} = ükü" } else { "" }
+  )
 
   (open, close) = each(("", ""), ("“", "”"), ("**", "**"))
   divided = language.fill(`{a|?} ` + before + open + phrase + close + after + `{its|?}`, values)

@@ -349,10 +349,13 @@ test "marks around a number don't part it from small letters" {
 }
 
 test "an exception may have both the template's letters and a value's digits" {
-  language = Language.parse(samples.turkish + "say mp3 = empetri\nsay 4x4 = cip\nsay 3d = tridı")
+  exceptions = "say mp3 = empetri\nsay mp30 = empetirti\nsay 4x4 = cip\nsay 3d = tridı"
+  language = Language.parse(samples.turkish + exceptions)
   expect shown(language, `mp{x}'{dative|?}`, ["3"]) == "mp3'ye | x"
   expect shown(language, `{x}x{y}'{locative|?}`, ["4", "4"]) == "4x4'te | y"
   expect shown(language, `{x}d'{dative|?}`, ["3"]) == "3d'ya | x"
+  expect shown(language, `{x}x4'{locative|?}`, ["4"]) == "4x4'te | -"
+  expect shown(language, `mp3{x}'{dative|?}`, ["0"]) == "mp30'ye | x"
   expect shown(language, `{x}{y}'{dative|?}`, ["mp", "3"]) == "mp3'e | y"
 }
 

@@ -1,0 +1,72 @@
+// Finds the text behind a piece that's heard with it, as it would be if both were in one value.
+
+import unicode
+
+import ./alphabet { is_in_word, is_small }
+import ./divided
+import ./passages { Piece }
+import ./sounds { Side }
+import ./tokens
+
+// The visible character at one side of a piece.
+data Edge { c: Char, is_template: Bool }
+
+fn Edge.of(text: Str, is_template: Bool, side: Side) -> Edge? {
+  (_, shown) = tokens.split_run(text, side, unicode.is_default_ignorable)
+  Edge { c: try tokens.edge_char(shown, side), is_template }
+}
+
+fn edge_behind(pieces: [Piece], side: Side) -> Edge? {
+  for piece in reverse pieces {
+    if Edge.of(try passages.spelling(piece), piece is :words(_), side) is some(edge) { return edge }
+  }
+
+  none
+}
+
+// A template's small letter is tied to a digit that it touches. A value's letters are heard apart.
+fn are_tied(a: Edge, b: Edge) -> Bool {
+  (a.is_template and is_small(a.c) and unicode.is_digit(b.c))
+    or (b.is_template and is_small(b.c) and unicode.is_digit(a.c))
+}
+
+fn are_apart(a: Edge, b: Edge) -> Bool {
+  (is_in_word(a.c) or is_in_word(b.c)) and not are_tied(a, b)
+}
+
+// Returns what a piece is tied to in those behind it, whose nearest is last.
+pub fn tied_to(near: Str, is_template: Bool, behind: [Piece], side: Side) -> Text? {
+  edge = try Edge.of(near, is_template, side.opposite())
+  if not is_in_word(edge.c) and not unicode.is_digit(edge.c) { return none }
+  if are_tied(edge, try edge_behind(behind, side)) { run_behind(behind, side) } else { none }
+}
+
+// Returns a divided number, with any small letters that touch its far end, as in "mp{x}{y}".
+pub fn with_letters(number: divided.Number, behind: [Piece], side: Side) -> Text {
+  run = run_behind(behind, side)
+  beyond = if side is :end { run.strip_suffix(number.far) } else { run.strip_prefix(number.far) }
+  if beyond is some(text) and tokens.edge_char(text, side) is some(c) and is_small(c) {
+    side.joined(run, number.near)
+  } else {
+    number.text
+  }
+}
+
+// Returns the nearest letters and numbers, as far as they run on from piece to piece.
+fn run_behind(pieces: [Piece], side: Side) -> Text {
+  var runs = List<Str>(), nearer: Edge? = none
+  for piece in reverse pieces {
+    text = passages.spelling(piece) else break
+    (run, rest) = tokens.split_run(text, side, c => is_in_word(c) or divided.may_be_in_number(c))
+    if Edge.of(run, piece is :words(_), side) is some(edge) {
+      if nearer is some(other) and are_apart(edge, other) { break }
+      runs.push(run)
+      nearer = Edge.of(run, piece is :words(_), side.opposite())
+    }
+
+    if not rest.is_empty() { break }
+  }
+
+  if side is :end { runs.reverse() }
+  tokens.visible(runs.join(""))
+}
