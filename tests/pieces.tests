@@ -367,3 +367,10 @@ test "letters beyond an apostrophe, a hyphen or a colon, or beside a pronunciati
   expect dative(`{x}cm`, ["6=altı"]) == "6cm'a | x"
   expect shown(english, `{a|a(n)} x{x}`, ["86=eighty-six"]) == "a x86 | x"
 }
+
+test "small letters that touch a form are part of its word, even if they have an exception" {
+  expect shown(with_metre, `{x}{was|}m {too|de}`, ["hasta"]) == "hastaydım da | x x"
+  expect shown(with_metre, `{x}{was|}m, {too|de}`, ["hasta"]) == "hastaydım, da | x x"
+  expect shown(with_metre, `{x}{was|}'m {too|de}`, ["hasta"]) == "hastaydı'm da | x x"
+  expect shown(with_metre, `{x}{was|} m {too|de}`, ["hasta"]) == "hastaydı m de | x -"
+}
