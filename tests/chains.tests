@@ -71,7 +71,9 @@ fn any_chain(rules: Drawn, side: Side) -> Chain {
 // The ways to say what was written last, and the name of the value that it's built on.
 data Said { ways: List<Word> = [], value: Text? = none, has_form: Bool = false }
 
-fn Said.takes_letters(self) -> Bool { @value is not none or @has_form }
+fn Said.takes_letters(self, have_exception: Bool) -> Bool {
+  @has_form or (@value is not none and not have_exception)
+}
 
 fn is_digit(step: Step) -> Bool {
   step is :value(value) and value.pronunciation is none and value.text.to_int() is not none
@@ -94,7 +96,7 @@ fn expect_chain(rules: Drawn, chain: Chain, choices: [Chosen]) {
       :letters(text) => if is_digit(chain.steps[index - 1]) {
         said.ways = plain.hear(rules, side, Value { name: "", text })
         if plain.has_exception(rules, side, text) { said.value = none }
-      } else if not said.takes_letters() or plain.has_exception(rules, side, text) {
+      } else if not said.takes_letters(plain.has_exception(rules, side, text)) {
         said = Said { ways: plain.hear(rules, side, Value { name: "", text }) }
         skipping = []
       } else {

@@ -264,6 +264,27 @@ test "a chain of suffixes agrees with a grammar book" (suffixes: List<Suffix>) {
   expect fill(turkish, pattern, stem).text == expected
 }
 
+// The template spells out each suffix that isn't chosen, and the rules say each of those otherwise.
+test "a chain agrees with the grammar book, whatever exceptions its letters have" (
+  first: Suffix,
+  steps: List<(Suffix, Bool)>,
+) {
+  stem = each("okul", "göz", "kapı", "kedi")
+  var pattern = "\{x}\{{first.name}|?}", expected = with_suffix(stem, first)
+  var letters = "", exceptions = Set<Text>()
+  for (suffix, is_chosen) in steps.first_items(8) {
+    added = "{with_suffix(expected, suffix).trim_prefix(expected)}"
+    expected.add(added)
+    pattern.add(if is_chosen { "\{{suffix.name}|?}" } else { added })
+    letters = if is_chosen { "" } else { letters + added }
+    if not is_chosen { exceptions.extend([copy letters, "*{added}"]) }
+  }
+
+  respelling = each("metre", "lira", "?")
+  lines = exceptions.map(key => "say {key} = {respelling}\n")
+  expect fill(Language.parse(samples.turkish + lines.join("")), pattern, stem).text == expected
+}
+
 // Says a number in full, from each language's own way of counting.
 fn spoken(sample: Sample, n: Int) -> Text {
   (zero, ones, tens, scales) = match sample {
