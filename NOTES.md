@@ -5,7 +5,6 @@
 - **Is a guess from spelling a doubt?** Taken as no, or nearly every choice would be one. So a foreign name in familiar letters is read as a native word, unless it has an exception or a pronunciation. Each choice says where its sounds came from. So "a mRNA", "a X's" and Hungarian "a V. kerület", where V is a numeral, are chosen with no doubt, though they're wrong.
 - **May a choice inside a tag hear a value in that tag?** Taken as yes, so that `<img alt="{a|a(n)} {x}">` works. A value in a tag makes no difference to any choice outside that tag. So the one exception to rule 8 is a choice that the template writes into an `href` itself.
 - **Is a currency sign said after a value with a pronunciation?** Taken as yes, since by rule 4 its spelling can't show whether it's a number. So `₺{x}` ends in "lira" even if x is pronounced "elli kuruş", and so does `₺ {name}`. The alternative is that a pronunciation has to include the currency.
-- **Are a template's small letters an affix, or a word of their own?** Taken as an affix, unless they have an exception, as a unit may. So with `say m = metre`, the m in `{x}{was|}m` is heard as metre, which is an exception to rule 5. The alternative is a doubt wherever the two differ.
 - **Do two values that touch make one word?** Taken as no, unless a number runs across them. So a suffix that's passed as a value starts a new word: `{x}{y}` with "okulu" and "m" ends in the letter's name. The same goes for a template's letters on a value's far side.
 - **May two asides in a row both go unsaid?** Taken as no, so "보고서 (1) (3)" compares 3 with 1 and takes 을, though 보고서 takes 를. The alternative is to compare all three, which gives more doubts.
 - **Should more markup be looked past?** Only what README.md lists is. In `[{x}][6]` and `[b]{x}[/b]`, the 6 and the b are heard, with no doubt. And a `<` before a digit begins a tag if a `>` follows, even in "<8 or >8".
@@ -15,7 +14,7 @@
 2. A form is chosen by the first of my rules that fits the sound, and I'm told which rule that was.
 3. A sound that isn't known never decides a form. I get the template's neutral form, and I'm told why.
 4. If I give a pronunciation, the value's spelling makes no difference to any choice.
-5. Each suffix fits the word as built so far, with the suffixes before it.
+5. Each suffix fits the word as built so far, with the suffixes before it, whatever exceptions my rules have.
 6. Quotation marks around a value change no choice, unless they end a number that the value is a piece of. A number gets the same forms as its spoken name, unless a template's small letters touch it.
 7. No value, template or rule file crashes my program. A mistake in a template or a rule file is refused, and I'm told where it is.
 8. A link's address never decides a form.
@@ -27,7 +26,7 @@
 - Spaces, quotation marks, brackets, invisible characters and `, ! ? …` are looked past, and so is a full stop at the end. Any other sign or emoji is unknown, unless it has an exception.
 - An empty value next to a choice, or an empty or unreadable pronunciation, is a doubt. Neither the neighboring word nor the spelling stands in for it.
 - A choice whose only rule is `else` is made even if the sound is unknown. After a neutral form, the sound is unknown until a later suffix supplies enough of it.
-- Small letters that touch a value, a form or a number with a value in it, on the choice's side, are part of its word, unless they have an exception, as a unit may, or directly touch a digit.
+- Small letters that touch a value or a number with a value in it, on the choice's side, are part of its word, unless they have an exception, as a unit may, or directly touch a digit. Those that touch a form always are, even beyond an apostrophe, a hyphen or a colon.
 - Quotation marks, emphasis and a link's brackets don't part a digit from a template's small letters, so `**{x}**cm` is heard as "6cm" is. A ' or ’ there is an apostrophe, unless it pairs with a single quotation mark on the value's other side.
 - The spaces inside « French » quotation marks belong to the marks, so letters just outside them still touch the value. If the first such mark in a template or a value is », its marks are taken to be German, and a space is a space.
 - A value, each form and the template's letters are cut into sounds separately. So a word's last s and a suffix's z aren't the one sound sz.

@@ -48,7 +48,7 @@ Quotation marks between a currency sign and its amount make no difference, in a 
 
 If a hyphen or an en dash, with no spaces, joins a second number to a price, the currency is said after the second. So "₺5-10" ends in "lira", however it's divided, with those marks around either end, and if either has a pronunciation. The sign reaches no further: "₺5 - 10" and "₺2-5-10" end in "on", and "₺5 milyon" ends in "milyon".
 
-The template's small letters that directly touch a digit are heard as the same text would be in one value. So `x{x}` with "86" takes "an", and `{x}cm` with "6" is a doubt until the rules say how cm sounds. Letters beyond an apostrophe, a hyphen or a colon, or beside a pronounced value, add to the word, unless they have an exception. So a suffix that the template spells out after a number needs its apostrophe, as in `{x}'m`.
+The template's small letters that directly touch a digit are heard as the same text would be in one value. So `x{x}` with "86" takes "an", and `{x}cm` with "6" is a doubt until the rules say how cm sounds. Letters beyond an apostrophe, a hyphen or a colon, or beside a pronounced value, add to the word, unless they have an exception. So a suffix that the template spells out after a number needs its apostrophe, as in `{x}'m`. Small letters that touch a form are part of its word even if they have an exception, so `say m = metre` makes no difference to `{x}{was|}m`.
 
 An aside in parentheses may or may not be said. So a suffix after `{x}({y})` is chosen only if the word before the parentheses, if there is one, and the last word inside them take the same form.
 
@@ -132,7 +132,7 @@ Reading rule files, looking past markup and quotation marks, putting a divided n
 |-|-|
 | Rule files, with their own classes, exceptions, names and echoes | The form, the cited lines and the doubts of a plain version |
 | Sounds for each unknown letter and each neutral form | That every chosen form stands |
-| Chains of articles or suffixes, with a template's own letters and nested asides | The plain version's forms, and for Turkish suffixes, a grammar book's |
+| Chains of articles or suffixes, with a template's own letters and nested asides | The plain version's forms, and for Turkish suffixes, a grammar book's, whatever exceptions the letters after a form have |
 | Numbers, in the four samples | The forms of their full spoken names, and the same forms however they're divided |
 | Prices in a row, leading zeros and Roman numerals | The last price's own currency, and a doubt where the ways to say it may differ |
 | Quotation marks, emphasis and links around each part of a price | What's heard without them |

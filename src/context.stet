@@ -180,14 +180,18 @@ fn Context.pass_plain(edit self, speech: Speech, words: Str, behind: [Piece], si
 
   alone = speech.hear(spoken, side)
   tidied = tokens.tidy(spoken)
-  (letters, rest) = tokens.split_run(tidied, side, is_in_word)
+
+  // A comma after the letters doesn't take them out of a form's word.
+  (_, from_letters) = tokens.split_run(tidied, side, c => @has_form and is_mark(c, side))
+  (letters, rest) = tokens.split_run(from_letters, side, is_in_word)
   takes_letters = @value is not none or @has_form
   touches =
     takes_letters and not letters.is_empty() and rest.char_list().all(c => is_joiner(c, side))
 
   // A unit such as "km" touches its number, but it has an exception, and is said as its own word.
-  is_affix =
-    not letters.char_list().any(unicode.is_upper) and alone.all(way => way.source is not :exception)
+  // No unit comes after a form.
+  is_unit = not @has_form and alone.any(way => way.source is :exception)
+  is_affix = not letters.char_list().any(unicode.is_upper) and not is_unit
 
   // Letters in parentheses of their own are a word too.
   is_aside = side is :end

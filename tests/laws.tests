@@ -282,7 +282,10 @@ test "a chain agrees with the grammar book, whatever exceptions its letters have
 
   respelling = each("metre", "lira", "?")
   lines = exceptions.map(key => "say {key} = {respelling}\n")
-  expect fill(Language.parse(samples.turkish + lines.join("")), pattern, stem).text == expected
+  language = Language.parse(samples.turkish + lines.join(""))
+
+  // The pronunciation keeps `say *ı` from respelling the stem itself.
+  expect fill(language, pattern, stem, pronunciation: stem).text == expected
 }
 
 // Says a number in full, from each language's own way of counting.
