@@ -192,9 +192,9 @@ test "the words around a parenthesis may be links or numbers in pieces" {
   expect dative(`{x} (1)`, ["ev"]) == "ev (1)'e | x"
 }
 
-test "parentheses are paired, and an earlier aside is the word before the next" {
+test "parentheses are paired, and the word before a row of asides is heard too" {
   expect object(`{x}({y}({z}))`, ["김철수", "팀장", "1"]) == "김철수(팀장(1))을(를) | z?"
-  expect object(`{x}({y})({z})`, ["김철수", "팀장", "1"]) == "김철수(팀장)(1)을 | z"
+  expect object(`{x}({y})({z})`, ["김철수", "팀장", "1"]) == "김철수(팀장)(1)을(를) | z?"
   expect object(`{x} ({y}) {z})`, ["김철수", "2", "1"]) == "김철수 (2) 1)을 | z"
 }
 
@@ -214,9 +214,10 @@ test "suffixes in parentheses don't multiply a word's readings" {
   expect filled.choices.map(chosen => chosen.heard.size).max() == 41
 }
 
-test "a neutral form in an aside doesn't bring back the word before that aside" {
+test "a neutral form in an aside doesn't hide the word before that aside" {
   pattern = `{x}({y}{dative|?}ki)({z}){dative|?}`
-  expect shown(turkish, pattern, ["okul", "MÜN", "kedi"]) == "okul(MÜN?ki)(kedi)ye | y? z"
+  expect shown(turkish, pattern, ["okul", "MÜN", "kedi"]) == "okul(MÜN?ki)(kedi)? | y? z?"
+  expect shown(turkish, pattern, ["anne", "MÜN", "kedi"]) == "anne(MÜN?ki)(kedi)ye | y? z"
 }
 
 test "the space inside French quotation marks doesn't part a value from its letters" {
@@ -373,4 +374,16 @@ test "small letters that touch a form are part of its word, even if they have an
   expect shown(with_metre, `{x}{was|}m, {too|de}`, ["hasta"]) == "hastaydım, da | x x"
   expect shown(with_metre, `{x}{was|}'m {too|de}`, ["hasta"]) == "hastaydı'm da | x x"
   expect shown(with_metre, `{x}{was|} m {too|de}`, ["hasta"]) == "hastaydı m de | x -"
+}
+
+test "any aside in a row may go unsaid" {
+  expect object(`{x}`, ["보고서 (1) (3)"]) == "보고서 (1) (3)을(를) | x?"
+  expect object(`{x}`, ["파일 (2) (1) (3)"]) == "파일 (2) (1) (3)을(를) | x?"
+  expect object(`{x}`, ["파일 (사과 (1)) (3)"]) == "파일 (사과 (1)) (3)을(를) | x?"
+  expect object(`{x}`, ["파일 (1) (3)"]) == "파일 (1) (3)을 | x"
+  expect object(`{x}`, ["보고서 (2) 파일 (3)"]) == "보고서 (2) 파일 (3)을 | x"
+  expect object(`{x} ({y}) ({z})`, ["보고서", "1", "3"]) == "보고서 (1) (3)을(를) | z?"
+  expect object(`{x} ({y}), ({z})`, ["보고서", "1", "3"]) == "보고서 (1), (3)을(를) | z?"
+  expect object(`{x} {y} ({z})`, ["보고서", "(1)", "3"]) == "보고서 (1) (3)을(를) | z?"
+  expect object(`{x} {y}`, ["보고서", "(1) (3)"]) == "보고서 (1) (3)을(를) | y?"
 }
