@@ -69,3 +69,54 @@ test "the last aside is heard the same if it's a value of its own" (count: u8) {
       == suffix_after(phrase.pattern, phrase.values)
   }
 }
+
+// Adds a word or two and then a row of asides. Returns each word that may be the last one said.
+fn Phrase.add_row(edit self, depth: Int) -> List<Text> {
+  if depth > 0 and chance(3) {
+    _ = @add_row(depth - 1)
+    @add_marks(" ")
+  }
+
+  @add_word()
+  var last_words: List<Text> = [copy @values[@values.size - 1].text]
+  for _ in 0..if depth > 0 { Sim.below(5) } else { 0 } {
+    @add_marks(sim.one_of(["(", " (", "（", ", (“"]))
+    last_words.extend(@add_row(depth - 1))
+    @add_marks(sim.one_of([")", "）", "”) "]))
+  }
+
+  last_words
+}
+
+test "a suffix after a row of asides hears each word that may be said last" (count: u8) {
+  for _ in 0..1 + count % 16 {
+    var phrase = Phrase {}
+    alone = phrase.add_row(2).map(text => suffix_after(`{x}`, [Value { name: "x", text }]))
+    form = if alone.all(word => word.0 == alone[0].0) { copy alone[0].0 } else { "?" }
+    expected = (form, Set.of(alone.flat_map(word => word.1)))
+    for (chosen, heard) in [
+      suffix_after(phrase.pattern, phrase.values),
+      suffix_after(`{x}`, [Value { name: "x", text: phrase.text }]),
+    ] {
+      expect (chosen, Set.of(heard)) == expected
+    }
+  }
+}
+
+test "a row of asides is heard the same if some of them are values of their own" (count: u8) {
+  for _ in 0..1 + count % 16 {
+    var phrase = Phrase {}, pattern = `{w0}`, values = List<Value>()
+    phrase.add_word()
+    for number in 0..1 + Sim.below(4) {
+      (text_before, pattern_before) = (phrase.text.size, phrase.pattern.size)
+      for _ in 0..1 + Sim.below(2) { phrase.add_aside(1) }
+      text = phrase.text.last_bytes(phrase.text.size - text_before)
+      values.push(Value { name: "x{number}", text })
+      in_template = phrase.pattern.last_bytes(phrase.pattern.size - pattern_before)
+      pattern.add(if chance(2) { "\{x{number}}" } else { "{in_template}" })
+    }
+
+    expect suffix_after(pattern, phrase.values + values)
+      == suffix_after(phrase.pattern, phrase.values)
+  }
+}

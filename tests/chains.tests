@@ -69,7 +69,12 @@ fn any_chain(rules: Drawn, side: Side) -> Chain {
 }
 
 // The ways to say what was written last, and the name of the value that it's built on.
-data Said { ways: List<Word> = [], value: Text? = none, has_form: Bool = false }
+data Said {
+  ways: List<Word> = [],
+  row: List<Word> = [],
+  value: Text? = none,
+  has_form: Bool = false,
+}
 
 fn Said.takes_letters(self, have_exception: Bool) -> Bool {
   @has_form or (@value is not none and not have_exception)
@@ -84,13 +89,16 @@ fn expect_chain(rules: Drawn, chain: Chain, choices: [Chosen]) {
   var reported = if side is :before { copy choices } else { choices.reversed() }
   var said = Said {}, last_sounded = Said {}, before_asides = List<Said>()
 
-  // The other ways to say it, which leave out an aside.
-  var skipping = List<Word>()
+  // The other ways to say it, which leave out an aside. Those of a row of asides that nothing has
+  // been added to are in `row`, and are heard before the next aside too.
+  var skipping = List<Word>(), row = List<Word>()
   for index, step in chain.steps {
+    if step is :letters(_) | :choice(_) { skipping.append(replace(edit row, [])) }
     match step {
       :value(value) => {
         said = Said { ways: plain.hear(rules, side, value), value: value.name }
         skipping = []
+        row = []
       }
       :own_word(text) => said = Said { ways: plain.hear(rules, side, Value { name: "", text }) }
       :letters(text) => if is_digit(chain.steps[index - 1]) {
@@ -115,12 +123,15 @@ fn expect_chain(rules: Drawn, chain: Chain, choices: [Chosen]) {
       :open => before_asides.push(last_sounded)
       :close => {
         before = before_asides.pop() else panic("it was opened")
-        skipping.extend(before.ways)
+        row.extend(before.ways + before.row)
+        last_sounded.row.extend(before.ways + before.row)
         said.value = said.value else before.value
       }
     }
 
-    if said.ways[0] is not Word { known: 0, gap: some(:no_sound), .. } { last_sounded = said }
+    if said.ways[0] is not Word { known: 0, gap: some(:no_sound), .. } {
+      last_sounded = Said { ..said, row }
+    }
   }
 
   expect reported.is_empty()
