@@ -6,7 +6,6 @@
 - **May a choice inside a tag hear a value in that tag?** Taken as yes, so that `<img alt="{a|a(n)} {x}">` works. A value in a tag makes no difference to any choice outside that tag. So the one exception to rule 8 is a choice that the template writes into an `href` itself.
 - **Is a currency sign said after a value with a pronunciation?** Taken as yes, since by rule 4 its spelling can't show whether it's a number. So `₺{x}` ends in "lira" even if x is pronounced "elli kuruş", and so does `₺ {name}`. The alternative is that a pronunciation has to include the currency.
 - **Do two values that touch make one word?** Taken as no, unless a number runs across them. So a suffix that's passed as a value starts a new word: `{x}{y}` with "okulu" and "m" ends in the letter's name. The same goes for a template's letters on a value's far side.
-- **May two asides in a row both go unsaid?** Taken as no, so "보고서 (1) (3)" compares 3 with 1 and takes 을, though 보고서 takes 를. The alternative is to compare all three, which gives more doubts.
 - **Should more markup be looked past?** Only what README.md lists is. In `[{x}][6]` and `[b]{x}[/b]`, the 6 and the b are heard, with no doubt. And a `<` before a digit begins a tag if a `>` follows, even in "<8 or >8".
 
 ## Rules that must always hold
@@ -30,8 +29,8 @@
 - Quotation marks, emphasis and a link's brackets don't part a digit from a template's small letters, so `**{x}**cm` is heard as "6cm" is. A ' or ’ there is an apostrophe, unless it pairs with a single quotation mark on the value's other side.
 - The spaces inside « French » quotation marks belong to the marks, so letters just outside them still touch the value. If the first such mark in a template or a value is », its marks are taken to be German, and a space is a space.
 - A value, each form and the template's letters are cut into sounds separately. So a word's last s and a suffix's z aren't the one sound sz.
-- A value that ends in parentheses, such as "file (2)", may be said with or without them, and so may each aside that ends inside those. If it's all in parentheses, it's an aside to the word before it, if there is one.
-- The word before a template's parentheses may be behind a comma or an empty value. It may be the last word of an earlier aside.
+- A value that ends in parentheses, such as "file (2)", may be said with or without them, and so may each aside that ends inside those. If it's only asides, they belong to the word before it, if there is one.
+- The word before a template's parentheses may be behind a comma or an empty value, and so may an earlier aside in the row.
 - A lone letter is said by its name. Capitals that may be a word or initials have both readings, and so do small letters with no vowel. Capitals at a word's edge that are just two or more of I, V and X may be a Roman numeral, and are a doubt.
 - A number with a leading zero may be said whole or digit by digit. A space before exactly three digits groups thousands, but a line break or a tab doesn't.
 - Times, ratios and versions (10:30, 3/4, 1.2.3) are doubts, and so is "3." before a suffix, since it may be an ordinal. Outside a range of prices, a hyphen separates numbers, so a date or a phone number needs a pronunciation.

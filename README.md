@@ -50,7 +50,7 @@ If a hyphen or an en dash, with no spaces, joins a second number to a price, the
 
 The template's small letters that directly touch a digit are heard as the same text would be in one value. So `x{x}` with "86" takes "an", and `{x}cm` with "6" is a doubt until the rules say how cm sounds. Letters beyond an apostrophe, a hyphen or a colon, or beside a pronounced value, add to the word, unless they have an exception. So a suffix that the template spells out after a number needs its apostrophe, as in `{x}'m`. Small letters that touch a form are part of its word even if they have an exception, so `say m = metre` makes no difference to `{x}{was|}m`.
 
-An aside in parentheses may or may not be said. So a suffix after `{x}({y})` is chosen only if the word before the parentheses, if there is one, and the last word inside them take the same form.
+An aside in parentheses may or may not be said, and so may each one in a row, in a value or the template. So a suffix after `{x} ({y}) ({z})` is chosen only if the word before the row, if there is one, and the last word of each aside take the same form. A word, a form or letters between two asides end the row, and are heard as they're written.
 
 A value's `pronunciation` is a respelling in the language's own sounds, such as "gugıl" for Google in Turkish. It's used in place of the spelling, and no exception applies to it. If such a value is a piece of a number, it's heard when it's the piece next to the choice. Further in, it makes the choice a doubt, unless the number is a range of prices.
 
@@ -138,7 +138,7 @@ Reading rule files, looking past markup and quotation marks, putting a divided n
 | Quotation marks, emphasis and links around each part of a price | What's heard without them |
 | Ranges of prices, in pieces that may have pronunciations | Their currency at the end, and the same forms however they're divided |
 | Small letters on each side of a number, and exceptions that have both | What's heard of the same text in one value |
-| Nested asides, in a value or as a value | The words that are heard when the template has the parentheses |
+| Nested asides and rows of them, in the template, in a value or as values | That each word which may be said last is heard, and no other |
 | Quotation marks in the value or the template, tags, their attributes, link addresses and text on another line | No change to any choice, unless a mark ends a number |
 | Odd and damaged rule files, templates and values | No panic, and each mistake refused at its place |
 

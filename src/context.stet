@@ -2,7 +2,8 @@
 
 import unicode
 
-import ./alphabet { is_in_word, is_small }
+import ./alphabet { is_in_word }
+import ./asides { Asides }
 import ./divided
 import ./passages { Piece }
 import ./sounds { Reading, Side }
@@ -12,34 +13,54 @@ import ./tokens
 
 const silence = Reading { gap: :no_sound }
 
-data Word { readings: List<Reading> = [], value: Text? = none }
-
 pub type Context {
-  pub readonly word: List<Reading> = [silence],
+  word: List<Reading> = [silence],
   // The name of the value that the word is built on.
   pub readonly value: Text? = none,
   // Whether a choice has added to the word.
   has_form: Bool = false,
   // How many of the readings are of the word that was written last. Any others skip an aside.
   written: Size = 1,
-  // The last word that had a sound, if an empty value or a comma has come since.
-  before_silence: Word = Word {},
-  // The word before each of the template's parentheses that's still open.
-  before_asides: List<Word> = [],
+  // The value of the last word that had a sound, if an empty value or a comma has come since.
+  value_before_silence: Text? = none,
+  asides: Asides = Asides.new(),
+  // Whether the last word that had a sound is in the asides' row yet.
+  is_in_row: Bool = true,
+  // Whether an aside has closed since the word began, so that the row has other ways to say it.
+  follows_aside: Bool = false,
 }
 
 pub fn Context.new() -> Context { Context {} }
 
-// Returns the last word that had a sound.
-fn Context.last_word(self) -> Word {
-  if @word.first() == silence { return @before_silence }
-  Word { readings: @word.first_items(@written), value: @value }
+// Returns each way to say the word, with its asides and without them.
+pub fn Context.ways(self) -> List<Reading> {
+  var ways = copy @word
+  if @follows_aside { sounds.add_new(edit ways, @asides.row()) }
+  ways
+}
+
+fn Context.is_silent(self) -> Bool { @word.first() == silence }
+
+// Keeps the last word that had a sound, for an aside that may follow it. Returns its value's name.
+fn Context.keep_last_word(edit self) -> Text? {
+  if not @is_in_row { @asides.add_to_row(@word.first_items(@written)) }
+  @is_in_row = true
+  if @is_silent() { @value_before_silence } else { @value }
+}
+
+// A word with a sound begins a new row.
+fn Context.set_word(edit self, take word: List<Reading>) {
+  @word = word
+  @follows_aside = false
+  if @is_silent() { return }
+  @asides.end_row()
+  @is_in_row = false
 }
 
 fn Context.start_word(edit self, take word: List<Reading>, take value: Text?) {
-  if word.first() == silence { @before_silence = @last_word() }
+  if word.first() == silence { @value_before_silence = @keep_last_word() }
   @written = word.size
-  @word = word
+  @set_word(word)
   @value = value
   @has_form = false
 }
@@ -47,13 +68,14 @@ fn Context.start_word(edit self, take word: List<Reading>, take value: Text?) {
 // Moves past a choice on this side. `word` has its form added, or is one reading if it's in doubt.
 pub fn Context.pass_form(edit self, take word: List<Reading>) {
   @written = min(@written, word.size)
-  @word = word
+  @set_word(word)
   @has_form = true
 }
 
 // Moves past a choice that's heard from the other side, whose form is unknown here.
 pub fn Context.forget_word(edit self) {
-  self = Context { before_asides: replace(edit @before_asides, []) }
+  self = Context { asides: replace(edit @asides, Asides.new()) }
+  @asides.end_row()
 }
 
 // Starts a word at a value. `behind` is the pieces that are further from the choice.
@@ -141,13 +163,16 @@ pub fn Context.pass_words(edit self, speech: Speech, words: Str, behind: [Piece]
   }
 }
 
-fn Context.open_aside(edit self) { @before_asides.push(@last_word()) }
+fn Context.open_aside(edit self) {
+  value = @keep_last_word()
+  @asides.open_one(value)
+}
 
-// An aside may or may not be said, so the word before it is another way to say what ends here.
+// An aside may or may not be said, so each word of its row is another way to say what ends here.
 fn Context.close_aside(edit self) {
-  before = @before_asides.pop() else return
-  sounds.add_new(edit @word, before.readings)
-  if @value is none { @value = before.value }
+  aside = @asides.close_one() else return
+  @follows_aside = true
+  if @value is none { @value = aside.value_before }
 }
 
 // The words may finish a number that began behind them.
@@ -202,9 +227,12 @@ fn Context.pass_plain(edit self, speech: Speech, words: Str, behind: [Piece], si
     value = if is_same_word { copy @value } else { none }
     @start_word(speech.hear(side.joined(tied, spoken), side), value)
   } else if is_same_word {
-    for edit reading in @word {
+    var word = @ways()
+    for edit reading in word {
       reading.grow(speech.alphabet.sound_out_letters(letters, side))
     }
+
+    @set_word(word)
   } else {
     @start_word(alone, none)
   }

@@ -101,7 +101,7 @@ fn which_are_heard(grammar: Grammar, parts: [Placed], pieces: [Piece], side: Sid
 
         // A number in the words after a blank value is heard in place of what's behind that value.
         is_at_aside = (is_at_aside and is_blank(value) and not has_number)
-          or (is_at_choice and side is :end and context.is_all_aside(value))
+          or (heard[step] and side is :end and context.is_all_aside(value))
         is_at_choice = false
         has_number = false
       }
@@ -148,8 +148,9 @@ fn choose_side(
           continue
         }
 
-        heard = as_reported(context.word, side)
-        decision = grammar.decide(speech.alphabet, choice, context.word, neutral)
+        word = context.ways()
+        heard = as_reported(word, side)
+        decision = grammar.decide(speech.alphabet, choice, word, neutral)
         made[index] = Chosen {
           name,
           at,

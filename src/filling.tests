@@ -18,8 +18,10 @@ fn hear_every_piece(parts: [Placed], pieces: [Piece], side: Side) -> Map<Int, (T
         :choice(name, _) = parts[index].part else panic("it's a choice")
         choice = its_grammar.choices[name]
         if choice.side == side {
-          heard[index] = (context.value, context.word.map(way => way.spelled(side)))
-          context.pass_form(its_grammar.decide(its_speech.alphabet, choice, context.word, "").word)
+          heard[index] = (context.value, context.ways().map(way => way.spelled(side)))
+          context.pass_form(
+            its_grammar.decide(its_speech.alphabet, choice, context.ways(), "").word
+          )
         } else {
           context.forget_word()
         }
@@ -36,7 +38,7 @@ test "skipping pieces changes nothing that a choice hears" (length: u8) {
   values = [
     Value { name: "w", text: "" },
     Value { name: "x", text: sim.one_of([".", " ", "“”", ".\u{200d}"]) },
-    Value { name: "y", text: sim.one_of(["okul", "6", "$", "x", "(ev)"]) },
+    Value { name: "y", text: sim.one_of(["okul", "6", "$", "x", "(ev)", "(ev) (6)"]) },
     Value { name: "z", text: "5", pronunciation: sim.one_of(["beş", ""]) },
   ]
 

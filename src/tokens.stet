@@ -108,25 +108,19 @@ pub fn opens_aside(c: Char) -> Bool { c is '(' | '（' }
 pub fn closes_aside(c: Char) -> Bool { c is ')' | '）' }
 pub fn is_parenthesis(c: Char) -> Bool { opens_aside(c) or closes_aside(c) }
 
-// Returns what comes before each aside that the text ends with, from the innermost one outward.
-// Asides that follow the same word, as in "a ((b))", are listed once.
+// Returns what comes before each aside that the text may end with, from the last one back. Those
+// are a row of asides, and any that end inside them. Asides with no word between their starts, as
+// in "a ((b))", are listed once.
 pub fn before_asides(text: Str) -> List<Str> {
-  (marks, spoken) = split_run(text, :end, c => is_silent(c, :end))
-  var unpaired = 0
-  for c in reverse marks.char_list() {
-    if closes_aside(c) { unpaired += 1 }
-    if opens_aside(c) and unpaired > 0 { unpaired -= 1 }
-  }
-
-  // An aside that was closed before the last word is passed whole.
-  var found = List<Str>(), rest = spoken, earlier = 0, has_passed_word = false
-  while unpaired > 0 and rest.next_back() is some(c) {
+  // An aside that has a word after it is one of the `earlier` ones, and is passed whole.
+  var found = List<Str>(), rest = text, unpaired = 0, earlier = 0, has_passed_word = false
+  while (unpaired > 0 or not has_passed_word) and rest.next_back() is some(c) {
     has_passed_word = has_passed_word or not is_silent(c, :end)
     if closes_aside(c) {
-      earlier += 1
+      if has_passed_word { earlier += 1 } else { unpaired += 1 }
     } else if opens_aside(c) and earlier > 0 {
       earlier -= 1
-    } else if opens_aside(c) {
+    } else if opens_aside(c) and unpaired > 0 {
       unpaired -= 1
       if has_passed_word { found.push(rest) }
       has_passed_word = false

@@ -73,6 +73,12 @@ fn main() {
     ")'e",
   )
 
+  row = List.filled_by(120_000, number => " ({number.to_radix(26, 1)}ev)").join("")
+  check(turkish, "a row of asides in a value", dative, "okul" + row, ")'(y)e")
+  check(turkish, "a row of like asides in a value", dative, "ev" + " (1)".repeat(300_000), ")'e")
+  check(turkish, "a row of asides in the template", `{x}` + row + suffix, "okul", ")'(y)e")
+  check(turkish, "nested asides in the template", closed + suffix, "", "'(y)e")
+
   values = List.filled_by(100_000, number => Value { name: "x{number}", text: "{number}" })
   all_values = values.map(value => "\{{value.name}}").join(" ")
   check_values(turkish, "many values", all_values + suffix, values, " 99999'a")
