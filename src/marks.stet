@@ -23,8 +23,8 @@ pub fn take_out(edit passage: Passage) {
   }
 
   for Seam { marks, piece, side } in scan.seams {
-    apostrophes = marks.count(mark => mark.c is '\'' | '’')
-    if apostrophes == 0 or apostrophes <= single_quotes_at(passage, piece, side.opposite()) {
+    singles = marks.count(mark => is_single_quote(mark.c))
+    if singles == 0 or singles <= single_quotes_at(passage, piece, side.opposite()) {
       scan.idle.extend(marks)
     }
   }
@@ -42,8 +42,8 @@ pub fn take_out(edit passage: Passage) {
   }
 }
 
-// Counts the single quotation marks at one side of a value. As many at its other side close those,
-// and so aren't apostrophes.
+// Counts the single quotation marks at one side of a value. As many at its other side pair with
+// those, and so aren't apostrophes.
 fn single_quotes_at(passage: Passage, index: Size, side: Side) -> Int {
   some(:value(value)) = passage.get(index) else return 0
   var marks: Text = tokens.split_run(value.text, side, is_mark_or_invisible).0
@@ -59,8 +59,10 @@ fn single_quotes_at(passage: Passage, index: Size, side: Side) -> Int {
     break
   }
 
-  marks.char_list().count(c => c is '\'' | '‘' | '’' | '‚')
+  marks.char_list().count(is_single_quote)
 }
+
+fn is_single_quote(c: Char) -> Bool { c is '\'' | '‘' | '’' | '‚' }
 
 fn is_mark_or_invisible(c: Char) -> Bool {
   is_quotation_mark(c) or is_emphasis(c) or unicode.is_default_ignorable(c)

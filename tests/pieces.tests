@@ -365,6 +365,7 @@ test "letters beyond an apostrophe, a hyphen or a colon, or beside a pronunciati
   pattern = each(`{x}’m`, `{x}-m`, `{x}:m`, `‘{x}’'m`, `**{x}**'m`)
   expect shown(turkish, pattern + `{dative|(y)e}`, ["6"]).ends_with("ma | x")
   expect shown(turkish, `5'{x}'m{dative|(y)e}`, ["000"]) == "5'000'm(y)e | x?"
+  expect shown(english, `{a|a(n)} l'‘{x}’`, ["8"]) == "a l'‘8’ | x"
   expect dative(`{x}cm`, ["6=altı"]) == "6cm'a | x"
   expect shown(english, `{a|a(n)} x{x}`, ["86=eighty-six"]) == "a x86 | x"
 }
