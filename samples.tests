@@ -98,3 +98,22 @@ test "a currency sign in the template is said after the amount" {
   expect_examples(turkish, `₺{x}'{dative|(y)e}`, "₺[50]'ya")
   expect_examples(korean, `£{x}{object|을(를)}`, "£[8]을(를)")
 }
+
+test "a letter that begins a word may be said by its name" {
+  expect_examples(
+    english,
+    `{a|a(n)} {x}`,
+    """
+      an [mRNA]; an [fMRI]; an [iPhone]; a [pH]; a [uTube]; an [X's]; an [“S’s and Z’s”]; a [U's]
+      a [macOS]; an [X.509]; a [Ms]; a [l'Oreal]; a [M'sila]
+      """,
+  )
+  expect_examples(english, `{a|a(n)} m{x}`, "an m[RNA]; a m[etre]")
+  expect_examples(english, `{a|a(n)} m“{x}”`, "an m“[RNA]”")
+  expect_examples(english, `{a|a(n)} mac{x}`, "a mac[OS]")
+}
+
+test "an exception comes before a first letter's name" {
+  rules = english + "say mRNA = messenger\nsay sq* = skw\nsay X's = kisses"
+  expect_examples(rules, `{a|a(n)} {x}`, "a [mRNA]; a [sQuare]; a [X's]")
+}
