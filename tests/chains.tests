@@ -104,6 +104,12 @@ fn expect_chain(rules: Drawn, chain: Chain, choices: [Chosen]) {
       :letters(text) => if is_digit(chain.steps[index - 1]) {
         said.ways = plain.hear(rules, side, Value { name: "", text })
         if plain.has_exception(rules, side, text) { said.value = none }
+      } else if side is :before
+          and text.char_count() == 1
+          and chain.steps[index - 1] is :value(value)
+          and value.text.starts_with("K") {
+        said.ways = plain.hear_first_letter(rules, text, value.text)
+        if plain.has_exception(rules, side, text) { said.value = none }
       } else if not said.takes_letters(plain.has_exception(rules, side, text)) {
         said = Said { ways: plain.hear(rules, side, Value { name: "", text }) }
         skipping = []

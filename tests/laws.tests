@@ -1,6 +1,8 @@
 // Checks the rules in NOTES.md on generated input, against plain versions that share no code with
 // the package.
 
+import unicode
+
 import endings { Chosen, Filled, Heard, Language, Reason, TemplateError, Value }
 
 import ./drawn { quotes }
@@ -386,6 +388,29 @@ test "a Roman numeral is a doubt whatever is behind it" (
   is_article = sample is :english | :hungarian
   text = if is_article { numeral.join("") + behind } else { behind + numeral.join("") }
   expect sample.fill(text).choices.all(chosen => chosen.reason is :doubt(:unreadable_number(_)))
+}
+
+test "a first letter that's said by its name is heard as it is alone" (letter: u8, picks: [u8; 2]) {
+  small = one_of("a b e é f h i l m n o ö p r s u x y".words().list(), letter)
+  capital = unicode.upper(small)
+  more = one_of(["", " ev", "-8", ", X"], picks[0])
+  inner = one_of(["K", "RNA", "Kart", "Ékszer", "XIV", "\u{200d}B2"], picks[1]) + more
+
+  // These rules have no exceptions, which would come first, and may not name the letter.
+  language =
+    Language.parse(samples.hungarian.replace("letter x = iksz", each("letter x = iksz / eks", "")))
+
+  (pattern, text) = each(
+    (`{x}`, small + inner),
+    (`{x}`, "“{capital}'s{more}”"),
+    (`{x}`, "{capital}’s{more}"),
+    (small + `{x}`, inner),
+    (small + `‘{x}’`, inner),
+    (small + inner, ""),
+  )
+
+  expect sounds(fill(language, `{a|?} ` + pattern, text))
+    == sounds(fill(language, `{a|?} {x}`, capital))
 }
 
 // A number, a price or a time, which needn't be one that can be read.

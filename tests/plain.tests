@@ -93,6 +93,22 @@ pub fn hear(language: Drawn, side: Side, value: Value) -> List<Word> {
   ways.map(way => grown(language, side, Word {}, way))
 }
 
+// Returns each way to say a word that has a small letter and then a capital, as an article hears
+// it.
+pub fn hear_first_letter(language: Drawn, letter: Str, rest: Str) -> List<Word> {
+  text = letter + rest
+  if has_exception(language, :before, unicode.lower(text).words().list()[0]) {
+    return hear(language, :before, Value { name: "", text })
+  }
+
+  names = language.ways.get("letter {letter}") else []
+  if names.is_empty() {
+    return [guessed(language, :before, Word {}, :unknown_sound(letter))]
+  }
+
+  names.map(name => grown(language, :before, Word {}, name))
+}
+
 // What a choice comes to, over all the ways to say its word.
 data Findings {
   citations: List<Citation> = [],
