@@ -39,7 +39,7 @@ pub fn is_in_word(c: Char) -> Bool { unicode.is_letter(c) or is_mark(c) }
 pub fn is_small(c: Char) -> Bool { is_in_word(c) and not unicode.is_upper(c) }
 
 // Returns the first character with its accents, and then the rest.
-fn split_letter(text: Str) -> (Str, Str) {
+pub fn split_letter(text: Str) -> (Str, Str) {
   var after_base = text
   _ = after_base.next_char()
   (_, rest) = unicode.split_prefix_where(after_base, is_mark)

@@ -2,7 +2,7 @@
 
 import unicode
 
-import ./alphabet { Alphabet }
+import ./alphabet { Alphabet, is_in_word }
 import ./sounds { Side }
 import ./tokens
 
@@ -66,6 +66,31 @@ fn capitals_at(word: Str, side: Side) -> Str? {
   (count, small_letters) = (alphabet.letters(capitals).size, alphabet.letters(rest).size)
   is_name = (count == 1 and small_letters > 0) or (count == 2 and small_letters > 1)
   if side is :start and is_name { none } else { capitals }
+}
+
+// Reports whether a text's first letter is said by its name, as in "mRNA" and "X's". The text has
+// to be as it was written, since only an apostrophe tells those from "l'Oreal" and "Ms".
+pub fn begins_with_name(written: Str) -> Bool {
+  (run, _) = tokens.split_run(from_first_word(written), :start, c => {
+    is_in_word(c) or tokens.is_apostrophe(c) or unicode.is_default_ignorable(c)
+  })
+
+  word = tokens.visible(run)
+  (first, rest) = alphabet.split_letter(tokens.split_run(word, :end, tokens.is_apostrophe).1)
+  if tokens.starts_with(first, unicode.is_lower) {
+    tokens.starts_with(rest, unicode.is_upper)
+  } else {
+    tokens.starts_with(first, unicode.is_upper)
+      and tokens.after_char(rest, tokens.is_apostrophe) == "s"
+  }
+}
+
+fn from_first_word(text: Str) -> Str {
+  tokens.split_run(
+    text,
+    :start,
+    c => tokens.is_silent(c, :start) or unicode.is_default_ignorable(c),
+  ).1
 }
 
 // "VIII" may be "eight" or "the eighth", and so may the start of "VIIIth". Other numerals, such as

@@ -1,5 +1,6 @@
 // Takes out the quotation marks, emphasis and link brackets that don't part a number from its
-// currency, its other digits or a template's letters. So ₺**50** is heard as ₺50 is.
+// currency or its other digits, or a template's letters from what they're tied to. So ₺**50** is
+// heard as ₺50 is.
 
 import unicode
 
@@ -81,10 +82,11 @@ fn without(marks: Set<Mark>, text: Str, piece: Size) -> Text {
 data Mark { piece: Size, at: Int, c: Char }
 
 // What's at one end of a gap. `hidden` is a value with a pronunciation, which may have any digits,
-// and `letter` is a small letter of the template's.
-type Edge = digit | hidden | sign | letter | other
+// `letter` is a small letter of the template's, and `capital` is a value's that follows one.
+type Edge = digit | hidden | sign | letter | capital | other
 
-// The marks that are all there is between a letter and a digit, at this side of the digit's piece.
+// The marks that are all there is between a `letter` and a digit or a capital, at this side of the
+// piece that has that digit or capital.
 data Seam { marks: List<Mark>, piece: Size, side: Side }
 
 // Reads a passage from left to right. A gap is a run of marks, spaces and a number's punctuation.
@@ -110,6 +112,8 @@ fn Scan.read(edit self, text: Str, piece: Size, is_template: Bool) {
       @reach(:sign, piece)
     } else if is_template and is_small(c) {
       @reach(:letter, piece)
+    } else if not is_template and @before_gap is :letter and unicode.is_upper(c) {
+      @reach(:capital, piece)
     } else if @before_gap is :other or unicode.is_default_ignorable(c) {
       continue
     } else if is_quotation_mark(c) or (is_template and is_emphasis(c)) {
@@ -141,7 +145,7 @@ fn Scan.reach(edit self, edge: Edge, piece: Size) {
       @idle.extend(@marks_in_gap.filter(mark => is_emphasis(mark.c)))
     }
     (:digit, :letter) => @note_seam(@piece_before_gap, :end)
-    (:letter, :digit) => @note_seam(piece, :start)
+    (:letter, :digit | :capital) => @note_seam(piece, :start)
     else => {}
   }
 

@@ -39,18 +39,18 @@ fn Speech.hear_respelling(self, respelling: Str, side: Side, source: Source) -> 
 
 pub fn Speech.hear(self, text: Str, side: Side) -> List<Reading> {
   tidied = tokens.tidy(text)
-  var readings = @hear_edge(tidied, side)
+  var readings = @hear_edge(tidied, text, side)
 
   // A suffix after "Seoul (Korea)" may go with either word.
   if side is :end {
-    others = tokens.before_asides(tidied).flat_map(main => @hear_edge(main, side))
+    others = tokens.before_asides(tidied).flat_map(main => @hear_edge(main, text, side))
     sounds.add_new(edit readings, others.filter(reading => reading.gap is not some(:no_sound)))
   }
 
   readings
 }
 
-fn Speech.hear_edge(self, tidied: Str, side: Side) -> List<Reading> {
+fn Speech.hear_edge(self, tidied: Str, written: Str, side: Side) -> List<Reading> {
   var rest: Str = tidied
   while tokens.edge_char(rest, side) is some(edge) {
     if @exceptions.phrase_at(@alphabet, rest, side) is some(exception) {
@@ -58,7 +58,7 @@ fn Speech.hear_edge(self, tidied: Str, side: Side) -> List<Reading> {
     }
 
     (token, after) = tokens.split_token(rest, side)
-    if is_in_word(edge) { return @hear_letters(token, side) }
+    if is_in_word(edge) { return @hear_letters(token, written, side) }
     if unicode.is_digit(edge) {
       // "3." is "third" in many languages.
       is_ordinal = side is :end and tidied.get(rest.size) == '.'
@@ -84,9 +84,18 @@ fn Speech.hear_exception(self, exception: Exception, side: Side) -> List<Reading
   exception.respellings.map(respelling => @hear_respelling(respelling, side, :exception))
 }
 
-fn Speech.hear_letters(self, word: Str, side: Side) -> List<Reading> {
+// `written` is the whole text that the word is at the edge of, before it was tidied.
+fn Speech.hear_letters(self, word: Str, written: Str, side: Side) -> List<Reading> {
   if initials.roman_numeral_at(word, side) is some(numeral) {
     return unknown(:unreadable_number(numeral))
+  }
+
+  if side is :start and initials.begins_with_name(written) {
+    small = @alphabet.lower(word)
+    return match @exceptions.stem_at(small, side) {
+      some(exception) => @hear_exception(exception, side)
+      none => @hear_letter_name(alphabet.split_letter(small).0, side)
+    }
   }
 
   ways = @initials.ways(@alphabet, word, side)

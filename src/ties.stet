@@ -38,7 +38,16 @@ fn are_apart(a: Edge, b: Edge) -> Bool {
 pub fn tied_to(near: Str, is_template: Bool, behind: [Piece], side: Side) -> Text? {
   edge = try Edge.of(near, is_template, side.opposite())
   if not is_in_word(edge.c) and not unicode.is_digit(edge.c) { return none }
-  if are_tied(edge, try edge_behind(behind, side)) { run_behind(behind, side) } else { none }
+  other = try edge_behind(behind, side)
+  begins_word = side is :start and is_template and unicode.is_upper(other.c) and is_one_letter(near)
+  if are_tied(edge, other) or begins_word { run_behind(behind, side) } else { none }
+}
+
+// Reports whether the words end in their only letter, which is small, as in "m{x}" with "RNA".
+fn is_one_letter(words: Str) -> Bool {
+  (_, from_letter) = tokens.split_run(words, :start, c => not is_in_word(c))
+  tokens.starts_with(from_letter, unicode.is_lower)
+    and alphabet.split_letter(from_letter).1.is_empty()
 }
 
 // Returns a divided number, with any small letters that touch its far end, as in "mp{x}{y}".

@@ -161,10 +161,12 @@ pub fn tidy(text: Str) -> Text {
   if kept.has('\n') { kept.replace("\n", " ") } else { kept }
 }
 
+pub fn is_apostrophe(c: Char) -> Bool { c is '\'' | '’' }
+
 fn is_inner_apostrophe(chars: [Char], at: Size) -> Bool {
   require at < chars.size
 
-  chars[at] is '\'' | '’'
+  is_apostrophe(chars[at])
     and 0 < at < chars.size - 1
     and is_in_word(chars[at - 1])
     and is_in_word(chars[at + 1])
