@@ -388,3 +388,29 @@ test "any aside in a row may go unsaid" {
   expect object(`{x} {y} ({z})`, ["보고서", "(1)", "3"]) == "보고서 (1) (3)을(를) | z?"
   expect object(`{x} {y}`, ["보고서", "(1) (3)"]) == "보고서 (1) (3)을(를) | y?"
 }
+
+fn article(phrase: Str, texts: [Str]) -> Text { shown(hungarian, `{a|a(z)} ` + phrase, texts) }
+
+test "a lone I, V or X before a full stop and a space may be a numeral" {
+  expect article(`{x}`, ["V. kerület"]) == "a(z) V. kerület | x?"
+  expect article(`{x}`, ["X. kerület"]) == "a(z) X. kerület | x?"
+  expect article(`{x}. kerület`, ["V"]) == "a(z) V. kerület | x?"
+  expect article(`{x} kerület`, ["I."]) == "a(z) I. kerület | x?"
+  expect article(`**{x}**. kerület`, ["„V”"]) == "a(z) **„V”**. kerület | x?"
+  expect article(`V. {x}`, ["kerület"]) == "a(z) V. kerület | -?"
+}
+
+test "any other letter or number before a full stop is said as it is elsewhere" {
+  expect article(`{x}`, ["M. Nagy"]) == "az M. Nagy | x"
+  expect article(`{x}. kerület`, ["5"]) == "az 5. kerület | x"
+  expect article(`{x}. kerület`, ["V=ötödik"]) == "az V. kerület | x"
+  expect article(`{x}.{y}`, ["X", " kerület=kerület"]) == "az X. kerület | x"
+  expect article(`{x}.`, ["X"]) == "az X. | x"
+  expect dative(`{x}`, ["V. X"]) == "V. X'e | x"
+}
+
+test "an exception comes before a lone numeral's doubt" {
+  language = Language.parse(samples.hungarian + "say V. = ötödik")
+  expect shown(language, `{a|a(z)} {x}`, ["V. kerület"]) == "az V. kerület | x"
+  expect shown(language, `{a|a(z)} {x}. kerület`, ["V"]) == "az V. kerület | x"
+}
