@@ -459,6 +459,28 @@ fn sounds(filled: Filled) -> List<(Text, Reason, List<Heard>)> {
   filled.choices.map(chosen => (chosen.form, chosen.reason, chosen.heard))
 }
 
+test "an article doubts a lone capital just if it may be a numeral, however that's divided" (
+  picks: [u8; 3],
+  cuts: List<Cut>,
+) {
+  capital = one_of(["I", "V", "X", "M", "A"], picks[0])
+  after = one_of([". ev", ".\u{a0}ev", ". ", ".", ".8", ".ev", ".\nev", " ev", ", ev"], picks[1])
+  (open, close) = each(("", ""), ("„", "”"), ("'", "'"), ("« ", " »"), ("[", "](/p/6)"), ("*", "*"))
+  inside = after.first_chars(picks[2] % 2)
+  (first, first_values) = divide(capital + inside, cuts)
+  rest = Value { name: "x", text: after.trim_prefix(inside) }
+  phrase = open + first + close + each(`{x}`, rest.text[..])
+  values = first_values + [rest]
+  sample = each(Sample.english, Sample.hungarian)
+  expected = if "IVX".contains(capital) and after.first_chars(2) is ". " | ".\u{a0}" {
+    ["?"]
+  } else {
+    forms(sample.fill(capital))
+  }
+
+  expect forms(sample.fill_around(phrase, values)) == expected
+}
+
 test "a number is heard the same however it's divided" (amount: Amount, cuts: List<Cut>) {
   (phrase, values) = divide(amount.text(), cuts)
   sample = each(Sample.all)
