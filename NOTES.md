@@ -2,7 +2,7 @@
 
 ## Open questions
 - **May a suffix change the value?** Turkish turns "kitap" into "kitabı", and Hungarian "Anna" into "Annát". The spec speaks only of what goes around a value, so a value is never changed. A rule can answer `?` for such words, which gives the neutral form.
-- **Is a guess from spelling a doubt?** Taken as no, or nearly every choice would be one. So a foreign name in familiar letters is read as a native word, unless it has an exception or a pronunciation. Each choice says where its sounds came from. So Hungarian "a V. kerület", where V is a numeral, is chosen with no doubt, though it's wrong.
+- **Is a guess from spelling a doubt?** Taken as no, or nearly every choice would be one. So a foreign name in familiar letters is read as a native word, unless it has an exception or a pronunciation. Each choice says where its sounds came from.
 - **May a choice inside a tag hear a value in that tag?** Taken as yes, so that `<img alt="{a|a(n)} {x}">` works. A value in a tag makes no difference to any choice outside that tag. So the one exception to rule 8 is a choice that the template writes into an `href` itself.
 - **Is a currency sign said after a value with a pronunciation?** Taken as yes, since by rule 4 its spelling can't show whether it's a number. So `₺{x}` ends in "lira" even if x is pronounced "elli kuruş", and so does `₺ {name}`. The alternative is that a pronunciation has to include the currency.
 - **Do two values that touch make one word?** Taken as no, unless a number runs across them. So a suffix that's passed as a value starts a new word: `{x}{y}` with "okulu" and "m" ends in the letter's name. The same goes for a template's letters on a value's far side.

@@ -54,6 +54,8 @@ An aside in parentheses may or may not be said, and so may each one in a row, in
 
 For an article, a word's first letter is said by its name if it's small and a capital follows it, as in "mRNA" or `m{x}` with "RNA", or if it's a capital with only 's after it, as in "X's". An exception still comes first, and a letter that the rules don't name is a doubt. Spelling can't show more than that, so "siRNA" and "Xs" are read as words, and "mBank" begins with "em".
 
+For an article, a lone I, V or X before a full stop and a space, even the template's, is a doubt, as "XI" is. That suits Hungarian "V. kerület", but it also takes in an initial, as in "I. M. Pei", and an X that ends a sentence. Any other lone capital is a letter, even the L of "L. kerület", and so is one with a line break or nothing after its full stop. An exception or a pronunciation settles any of these.
+
 A value's `pronunciation` is a respelling in the language's own sounds, such as "gugıl" for Google in Turkish. It's used in place of the spelling, and no exception applies to it. If such a value is a piece of a number, it's heard when it's the piece next to the choice. Further in, it makes the choice a doubt, unless the number is a range of prices.
 
 `fill` returns the `text`, and in `choices`, these for each choice:
@@ -136,7 +138,7 @@ Reading rule files, looking past markup and quotation marks, putting a divided n
 | Sounds for each unknown letter and each neutral form | That every chosen form stands |
 | Chains of articles or suffixes, with a template's own letters and nested asides | The plain version's forms, and for Turkish suffixes, a grammar book's, whatever exceptions the letters after a form have |
 | Numbers, in the four samples | The forms of their full spoken names, and the same forms however they're divided |
-| Words that begin with a letter's name | What's heard of that letter alone |
+| Words that begin with a letter's name, and lone capitals before a full stop | What's heard of that letter alone, or a doubt if it may be a numeral |
 | Prices in a row, leading zeros and Roman numerals | The last price's own currency, and a doubt where the ways to say it may differ |
 | Quotation marks, emphasis and links around each part of a price | What's heard without them |
 | Ranges of prices, in pieces that may have pronunciations | Their currency at the end, and the same forms however they're divided |

@@ -85,11 +85,28 @@ pub fn begins_with_name(written: Str) -> Bool {
   }
 }
 
+// What makes a lone I, V or X a numeral, as in Hungarian "V. kerület".
+pub const numeral_stop = ". "
+
+// If a text begins with an I, a V or an X, returns as much of what follows as a `numeral_stop`
+// takes.
+pub fn after_numeral_letter(written: Str) -> Text? {
+  unmarked_start(try tokens.after_char(from_first_word(written), c => c is 'I' | 'V' | 'X'))
+}
+
+// Returns a text's first two characters, apart from quotation marks, emphasis and invisible ones.
+pub fn unmarked_start(text: Str) -> Text {
+  (_, first) = tokens.split_run(text, :start, tokens.is_mark_or_invisible)
+  (_, second) =
+    tokens.split_run(first.trim_prefix(first.first_chars(1)), :start, tokens.is_mark_or_invisible)
+  tokens.visible(first.first_chars(1) + second.first_chars(1))
+}
+
 fn from_first_word(text: Str) -> Str {
   tokens.split_run(
     text,
     :start,
-    c => tokens.is_silent(c, :start) or unicode.is_default_ignorable(c),
+    c => tokens.is_silent(c, :start) or tokens.is_mark_or_invisible(c),
   ).1
 }
 

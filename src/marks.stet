@@ -9,7 +9,7 @@ import ./divided
 import ./passages { Passage }
 import ./sounds { Side }
 import ./speech { Value }
-import ./tokens { is_emphasis, is_quotation_mark }
+import ./tokens { is_emphasis, is_mark_or_invisible, is_quotation_mark }
 
 pub fn take_out(edit passage: Passage) {
   var scan = Scan {}
@@ -64,10 +64,6 @@ fn single_quotes_at(passage: Passage, index: Size, side: Side) -> Int {
 }
 
 fn is_single_quote(c: Char) -> Bool { c is '\'' | '‘' | '’' | '‚' }
-
-fn is_mark_or_invisible(c: Char) -> Bool {
-  is_quotation_mark(c) or is_emphasis(c) or unicode.is_default_ignorable(c)
-}
 
 fn without(marks: Set<Mark>, text: Str, piece: Size) -> Text {
   var kept = ""

@@ -90,6 +90,10 @@ fn Speech.hear_letters(self, word: Str, written: Str, side: Side) -> List<Readin
     return unknown(:unreadable_number(numeral))
   }
 
+  if side is :start and initials.after_numeral_letter(written) == initials.numeral_stop {
+    return unknown(:unreadable_number(word))
+  }
+
   if side is :start and initials.begins_with_name(written) {
     small = @alphabet.lower(word)
     return match @exceptions.stem_at(small, side) {

@@ -4,6 +4,7 @@ import unicode
 
 import ./alphabet { is_in_word, is_small }
 import ./divided
+import ./initials
 import ./passages { Piece }
 import ./sounds { Side }
 import ./tokens
@@ -36,11 +37,25 @@ fn are_apart(a: Edge, b: Edge) -> Bool {
 
 // Returns what a piece is tied to in those behind it, whose nearest is last.
 pub fn tied_to(near: Str, is_template: Bool, behind: [Piece], side: Side) -> Text? {
+  if side is :start and rest_of_stop(near, behind) is some(rest) { return rest }
   edge = try Edge.of(near, is_template, side.opposite())
   if not is_in_word(edge.c) and not unicode.is_digit(edge.c) { return none }
   other = try edge_behind(behind, side)
   begins_word = side is :start and is_template and unicode.is_upper(other.c) and is_one_letter(near)
   if are_tied(edge, other) or begins_word { run_behind(behind, side) } else { none }
+}
+
+// Returns the part of a lone numeral's full stop and space that's in the pieces behind it.
+fn rest_of_stop(near: Str, behind: [Piece]) -> Text? {
+  own = try initials.after_numeral_letter(near)
+  var after = copy own
+  for piece in reverse behind {
+    if after.size >= initials.numeral_stop.size { break }
+    after.add(initials.unmarked_start(passages.spelling(piece) else break))
+  }
+
+  if own == initials.numeral_stop or not after.starts_with(initials.numeral_stop) { return none }
+  initials.numeral_stop.trim_prefix(own)
 }
 
 // Reports whether the words end in their only letter, which is small, as in "m{x}" with "RNA".

@@ -98,6 +98,10 @@ pub const link_end = "⟧"
 // The marks that Markdown puts around a text, which are a link's brackets too.
 pub fn is_emphasis(c: Char) -> Bool { c is '*' | '_' | '⟦' | '⟧' }
 
+pub fn is_mark_or_invisible(c: Char) -> Bool {
+  is_quotation_mark(c) or is_emphasis(c) or unicode.is_default_ignorable(c)
+}
+
 // A full stop is silent after a word, but it's spoken before one, as in ".NET".
 pub fn is_silent(c: Char, side: Side) -> Bool {
   if c is '.' | '。' { return side is :end }
