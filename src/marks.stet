@@ -9,9 +9,10 @@ import ./divided
 import ./passages { Passage }
 import ./sounds { Side }
 import ./speech { Value }
-import ./tokens { is_emphasis, is_mark_or_invisible, is_quotation_mark }
+import ./tokens { is_emphasis, is_mark_or_invisible, is_quotation_mark, is_quote }
 
 pub fn take_out(edit passage: Passage) {
+  if not has_inner_marks(passage) { return }
   var scan = Scan {}
   for index, piece in passage {
     match piece {
@@ -41,6 +42,24 @@ pub fn take_out(edit passage: Passage) {
       :choice(_) => {}
     }
   }
+}
+
+const ascii_marks = ascii_set_where(c => is_mark_or_invisible(Char(c)))
+
+// Most passages have no marks, or only an apostrophe before a suffix, and needn't be scanned.
+fn has_inner_marks(passage: Passage) -> Bool {
+  for index, piece in passage {
+    text = passages.spelling(piece) else continue
+    is_at_choice = passage.get(index + 1) is some(:choice(_))
+    inner = tokens.split_run(text, :end, c => is_at_choice and is_mark_or_invisible(c)).1
+    if inner.bytes.find_in(ascii_marks) is not none { return true }
+    if not inner.is_ascii()
+        and not tokens.is_made_of(inner, c => Int(c) < 0x80 or not is_quote(c)) {
+      return true
+    }
+  }
+
+  false
 }
 
 // Counts the single quotation marks at one side of a value. As many at its other side pair with
