@@ -2,11 +2,6 @@
 
 ## Open questions
 - **May a suffix change the value?** Turkish turns "kitap" into "kitabı", and Hungarian "Anna" into "Annát". The spec speaks only of what goes around a value, so a value is never changed. A rule can answer `?` for such words, which gives the neutral form.
-- **Is a guess from spelling a doubt?** Taken as no, or nearly every choice would be one. So a foreign name in familiar letters is read as a native word, unless it has an exception or a pronunciation. Each choice says where its sounds came from.
-- **May a choice inside a tag hear a value in that tag?** Taken as yes, so that `<img alt="{a|a(n)} {x}">` works. A value in a tag makes no difference to any choice outside that tag. So the one exception to rule 8 is a choice that the template writes into an `href` itself.
-- **Is a currency sign said after a value with a pronunciation?** Taken as yes, since by rule 4 its spelling can't show whether it's a number. So `₺{x}` ends in "lira" even if x is pronounced "elli kuruş", and so does `₺ {name}`. The alternative is that a pronunciation has to include the currency.
-- **Do two values that touch make one word?** Taken as no, unless a number runs across them. So a suffix that's passed as a value starts a new word: `{x}{y}` with "okulu" and "m" ends in the letter's name. The same goes for a template's letters on a value's far side.
-- **Should more markup be looked past?** Only what README.md lists is. In `[{x}][6]` and `[b]{x}[/b]`, the 6 and the b are heard, with no doubt. And a `<` before a digit begins a tag if a `>` follows, even in "<8 or >8".
 
 ## Rules that must always hold
 1. My value and my template's own words come out exactly as I wrote them.
@@ -16,7 +11,7 @@
 5. Each suffix fits the word as built so far, with the suffixes before it, whatever exceptions my rules have.
 6. Quotation marks around a value change no choice, unless they end a number that the value is a piece of. A number gets the same forms as its spoken name, unless a template's small letters touch it.
 7. No value, template or rule file crashes my program. A mistake in a template or a rule file is refused, and I'm told where it is.
-8. A link's address never decides a form.
+8. A link's address never decides a form, apart from a choice that my template writes into an `href` itself.
 9. A number gets the same forms however I divide it between my template and my values, if none is empty or has a pronunciation.
 10. Quotation marks or emphasis around an amount never lose its currency.
 
@@ -35,6 +30,6 @@
 - A number with a leading zero may be said whole or digit by digit. A space before exactly three digits groups thousands, but a line break or a tab doesn't.
 - Times, ratios and versions (10:30, 3/4, 1.2.3) are doubts, and so is "3." before a suffix, since it may be an ordinal. Outside a range of prices, a hyphen separates numbers, so a date or a phone number needs a pronunciation.
 - The largest scale that's named reaches as far as the step up to it did. With billion and trillion, a thousand trillion is a doubt.
-- A currency sign before a number is said after it, and so is one before any value with a pronunciation. One space may stand between them, and so may the number's own minus sign or decimal mark. In "5 $ 6" the sign is the first number's, and in "5 $6" it's the second's. So it is in `5 “$ 6”`, where a mark opens just before the sign.
+- A currency sign before a number is said after it, and so is one before any value with a pronunciation. One space may stand between them, and so may the number's own minus sign or decimal mark. In "5 $ 6" the sign is the first number's, and in "5 $6" it's the second's. It's the second's in `5 “$ 6”` too, where a mark opens just before the sign.
 - A space between a pronounced value and exactly three digits may group thousands, so a suffix after those digits is a doubt. A space before a pronounced value ends the number.
 - A form keeps its own capitals, so a sentence's first article needs a choice of its own, such as the samples' `A`.

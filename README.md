@@ -46,7 +46,7 @@ A number, with its marks and its currency sign, is heard as it would be in one v
 
 Quotation marks between a currency sign and its amount make no difference, in a value or the template. Nor do the template's `*`, `_` and Markdown links, there or beside a mark that joins digits. So with "50", `₺“{x}”` and `₺**{x}**` end in "lira", and `**{x}**.000` is fifty thousand. Anywhere else these marks end a number, as in `{a}*{b}`, `{a} **{b}**` and `“{x}”.000`. So do parentheses, brackets that aren't a link's, and a `*` or `_` inside a value.
 
-If a hyphen or an en dash, with no spaces, joins a second number to a price, the currency is said after the second. So "₺5-10" ends in "lira", however it's divided, with those marks around either end, and if either has a pronunciation. The sign reaches no further: "₺5 - 10" and "₺2-5-10" end in "on", and "₺5 milyon" ends in "milyon".
+If a hyphen or an en dash, with no spaces, joins a second number to a price, the currency is said after the second. So "₺5-10" ends in "lira", however it's divided, with those marks around either end, and if either has a pronunciation. The sign reaches no further: "₺5 - 10" and "₺2-5-10" end in "on".
 
 The template's small letters that directly touch a digit are heard as the same text would be in one value. So `x{x}` with "86" takes "an", and `{x}cm` with "6" is a doubt until the rules say how cm sounds. Letters beyond an apostrophe, a hyphen or a colon, or beside a pronounced value, add to the word, unless they have an exception. So a suffix that the template spells out after a number needs its apostrophe, as in `{x}'m`. Small letters that touch a form are part of its word even if they have an exception, so `say m = metre` makes no difference to `{x}{was|}m`.
 
@@ -112,10 +112,19 @@ Under a choice, each rule is `CONDITION -> FORM`, and the first that fits is use
 
 Join conditions with `and`. A form is plain text, `"le "` to keep a space, `""` for nothing, or `?` for a doubt. `{A}` in a form echoes the choice A, which can't have an echo itself. [NOTES.md](NOTES.md) has the fine points of how values are heard.
 
+## Limits
+Each of these can give a wrong form with no doubt, as can the simple rules above for prices, letters and numerals. A pronunciation or an exception is the usual cure.
+- **A guess from spelling isn't a doubt,** or nearly every choice would be one. So a foreign name in familiar letters is read as a native word. Each choice's `heard` says where its sounds came from.
+- **A choice inside a tag may hear that tag's values,** even one that the template writes into an `href`. They make no difference to any choice outside that tag.
+- **"₺5 milyon" ends in "milyon".** To have the currency heard, write its sign last, or give a pronunciation.
+- **A currency sign before a pronounced value is said after it,** since that value's spelling can't show whether it's a number. So `₺{x}` ends in "lira" even if x is pronounced "elli kuruş", and so does `₺ {name}`.
+- **Two values of letters that touch are heard apart.** So `{x}{y}` with "okulu" and "m" ends in the letter's name. The same goes for a template's letters on a value's far side, unless they touch a digit.
+- **Reference links and BBCode aren't looked past.** In `[{x}][6]` and `[b]{x}[/b]`, the 6 and the b are heard. And a `<` before a digit begins a tag if a `>` follows, even in "<8 or >8".
+
 ## Speed
 A script fills values of a megabyte, and templates with 30,000 to 100,000 values, choices, tags, asides or empty pieces. Each takes a fraction of a second, and the script fails at five seconds.
 
-Each choice reports its whole word, in every way that it may be said, and each open parenthesis keeps a copy of one. So the work grows with the square of the size in a single chain of suffixes, in many parentheses after one very long word, and in a template's nested asides whose words all differ. A chain of 1,000 suffixes takes 0.03 s, and one of 4,000 takes 0.6 s.
+Each choice reports its whole word, in every way that it may be said, and each aside in a row keeps a copy of its own. So the work grows with the square of the size in a single chain of suffixes, and where many parentheses in a row begin with a suffix or a letter. It grows with the cube in a row of asides that hold nothing but suffixes. A chain of 1,000 suffixes takes 0.03 s, one of 4,000 takes 0.6 s, and a row of 200 such asides takes 0.4 s.
 
 ## What's proved
 These hold for every rule file, template and value, in each call that returns.
@@ -130,7 +139,7 @@ These hold for every rule file, template and value, in each call that returns.
 The proofs about rules begin at the word as it was heard, and at the rules as they were read. So they'd still hold if the wrong word were heard, or none. They take the code's word for how a form's letters are cut into sounds. [src/meaning.stet](src/meaning.stet) says what they take rules to mean.
 
 ## What's only tested
-Reading rule files, looking past markup and quotation marks, putting a divided number together, finding the words around an aside, working out a value's sounds, and carrying the word along a chain.
+Reading rule files, looking past markup and quotation marks, putting a divided number together, finding the words around an aside, working out a value's sounds and those of the letters that touch it, and carrying the word along a chain.
 
 | Generated tests draw | And expect |
 |-|-|
