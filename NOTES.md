@@ -1,10 +1,10 @@
 # Notes
 
 ## Open questions
-- **May a suffix change the value?** Turkish turns "kitap" into "kitabı", and Hungarian "Anna" into "Annát". The spec speaks only of what goes around a value, so a value is never changed. A rule can answer `?` for such words, which gives the neutral form.
+None.
 
 ## Rules that must always hold
-1. My value and my template's own words come out exactly as I wrote them.
+1. My template's words and my unmarked values come out exactly as I wrote them. A marked value differs only in its last word, and I'm told of every change.
 2. A form is chosen by the first of my rules that fits the sound, and I'm told which rule that was.
 3. A sound that isn't known never decides a form. I get the template's neutral form, and I'm told why.
 4. If I give a pronunciation, the value's spelling makes no difference to any choice.
@@ -14,6 +14,7 @@
 8. A link's address never decides a form, apart from a choice that my template writes into an `href` itself.
 9. A number gets the same forms however I divide it between my template and my values, if none is empty or has a pronunciation.
 10. Quotation marks or emphasis around an amount never lose its currency.
+11. Neither a `~` nor a change makes a difference to any choice.
 
 ## Other rules that a user would notice
 - Only the word at a value's edge is heard, so vowel harmony doesn't cross a space or a hyphen. In a pronunciation or a respelling, a hyphen only parts syllables.
@@ -33,3 +34,7 @@
 - A currency sign before a number is said after it, and so is one before any value with a pronunciation. One space may stand between them, and so may the number's own minus sign or decimal mark. In "5 $ 6" the sign is the first number's, and in "5 $6" it's the second's. It's the second's in `5 “$ 6”` too, where a mark opens just before the sign.
 - A space between a pronounced value and exactly three digits may group thousands, so a suffix after those digits is a doubt. A space before a pronounced value ends the number.
 - A form keeps its own capitals, so a sentence's first article needs a choice of its own, such as the samples' `A`.
+- An `href` is a link's address, so nothing in it changes, even for a suffix that's written there. A value in any other attribute may change, for a suffix in that attribute.
+- A link's opening bracket keeps a suffix from touching a value, and so does an invisible character. In a value, an apostrophe or an invisible character ends the run of letters that may change.
+- The nearest suffix that asks for a change settles it, even if its form is empty or its list has nothing for the word. A choice that's in doubt, or whose ways disagree on the list, doesn't ask.
+- A change's new letters have composed accents, however the rules or the value were typed.
