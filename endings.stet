@@ -41,7 +41,7 @@ pub type Language { speech: speech.Speech, grammar: grammar.Grammar }
 pub fn Language.parse(source: Str) -> Language fails RulesError {
   claim terminates
 
-  (its_speech, its_grammar) = rule_file.parse(source)
+  (its_speech, its_grammar, _) = rule_file.parse(source)
   Language { speech: its_speech, grammar: its_grammar }
 }
 

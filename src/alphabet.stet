@@ -28,7 +28,7 @@ fn is_mark(c: Char) -> Bool {
   Int(c) >= 0x300 and unicode.category(c) is :nonspacing_mark | :spacing_mark | :enclosing_mark
 }
 
-fn starts_with_mark(text: Str) -> Bool {
+pub fn starts_with_mark(text: Str) -> Bool {
   var rest = text
   rest.next_char() is some(first) and is_mark(first)
 }
@@ -68,6 +68,16 @@ pub fn Alphabet.lower(self, text: Str) -> Text {
   }
 
   small
+}
+
+pub fn Alphabet.upper(self, small: Str) -> Text {
+  var text = ""
+  for letter in letters(small) {
+    own = @capitals.keys().first_where(capital => @capitals.get(capital) == letter)
+    text.add(own else unicode.upper(letter))
+  }
+
+  text
 }
 
 // Returns the longest sound that the text begins with, and then the rest. An accent makes a

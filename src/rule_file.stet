@@ -3,6 +3,7 @@
 import unicode
 
 import ./alphabet
+import ./change_lists { ChangeList, ChangeLists, Entry, Reach }
 import ./exceptions { Exception }
 import ./grammar { Choice, Grammar }
 import ./numbers { Fraction, Notation }
@@ -46,12 +47,13 @@ RulesError is Shown {
 type Reader {
   speech: Speech = Speech {},
   grammar: Grammar = Grammar {},
+  lists: ChangeLists = Map(),
   classes: Map<Text, List<Sound>> = Map(),
   // The choice that the next rule belongs to.
   open_choice: Text? = none,
 }
 
-pub fn parse(source: Str) -> (Speech, Grammar) fails RulesError {
+pub fn parse(source: Str) -> (Speech, Grammar, ChangeLists) fails RulesError {
   var reader = Reader {}
   for index, line in source.trim_prefix("\u{feff}").lines() {
     reader.read_line(unicode.trim(line), index + 1) catch problem {
@@ -59,7 +61,7 @@ pub fn parse(source: Str) -> (Speech, Grammar) fails RulesError {
     }
   }
 
-  (reader.speech, reader.grammar)
+  (reader.speech, reader.grammar, reader.lists)
 }
 
 fn Reader.read_line(edit self, line: Str, line_number: Int) fails RulesProblem {
@@ -100,6 +102,10 @@ fn Reader.read_line(edit self, line: Str, line_number: Int) fails RulesProblem {
       if alphabet.letters(letter).size != 1 { fail :expected("words need LETTER LETTER ...") }
       @speech.initials.vowels.add(@speech.alphabet.lower(letter))
     }
+    ["change", name, from, "=", to] => {
+      @add_change(unicode.nfc(name), from, Entry { letters: to, line: line_number, wording: line })
+    }
+    ["change", ..] => fail :expected("change LIST WORD = WORD, or change LIST *ENDING = ENDING")
     ["before", name] => @open(name, :start)
     ["after", name] => @open(name, :end)
     ["before" | "after", ..] => fail :expected("one name after `before` or `after`")
@@ -110,14 +116,29 @@ fn Reader.read_line(edit self, line: Str, line_number: Int) fails RulesProblem {
 fn Reader.add_class(edit self, name: Str, members: [Str]) fails RulesProblem {
   if @classes.has(name) { fail :defined_twice(unicode.nfc(name)) }
   for sound in members {
-    if not sound.char_list().all(alphabet.is_in_word) or unicode.lower_simple(sound) != sound {
-      fail :not_small_letters(unicode.nfc(sound))
-    }
-
+    if not is_small_letters(sound) { fail :not_small_letters(unicode.nfc(sound)) }
     @speech.alphabet.add_sound(sound)
   }
 
   @classes[name] = members.map(sound => "{sound}")
+}
+
+fn is_small_letters(text: Str) -> Bool {
+  not text.is_empty()
+    and text.char_list().all(alphabet.is_in_word)
+    and unicode.lower_simple(text) == text
+}
+
+fn Reader.add_change(edit self, name: Str, from: Str, take entry: Entry) fails RulesProblem {
+  if @grammar.choices.has(name) { fail :defined_twice(name) }
+  reach: Reach = if from.starts_with("*") { :ending } else { :whole_word }
+  letters = from.trim_prefix("*")
+  if not is_small_letters(letters) or not is_small_letters(entry.letters) {
+    fail :expected("small letters on both sides of the =")
+  }
+
+  edit list = @lists.get_or_insert(name, ChangeList.new())
+  if not list.add(reach, letters, entry) { fail :defined_twice(unicode.nfc(from)) }
 }
 
 fn Reader.add_exception(edit self, words: [Str]) fails RulesProblem {
@@ -185,7 +206,7 @@ fn Reader.respellings(self, words: [Str]) -> List<Text> fails RulesProblem {
 
 fn Reader.open(edit self, decomposed_name: Str, side: Side) fails RulesProblem {
   name = unicode.nfc(decomposed_name)
-  if @grammar.choices.has(name) { fail :defined_twice(name) }
+  if @grammar.choices.has(name) or @lists.has(name) { fail :defined_twice(name) }
   @grammar.choices[name] = Choice { side, rules: [] }
   @open_choice = name
 }

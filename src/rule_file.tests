@@ -1,7 +1,7 @@
 const classes = "class vowel = a e\r\n# A comment -> here\r\nclass other = s t\r\n"
 
 fn only_rule(choice: Str) -> Rule {
-  (_, grammar) = parse("{classes}after A\nelse -> a\n{choice}")
+  (_, grammar, _) = parse("{classes}after A\nelse -> a\n{choice}")
   (grammar.choices.get("x") else panic("x is defined")).rules[0]
 }
 
@@ -70,4 +70,19 @@ test "a number's name and notation are checked" {
 test "a letter's name is checked" {
   expect refusal("letter s = es\nletter S = se") == :defined_twice("S")
   expect refusal(each("letter st = es", "words need", "words need vowel")) is :expected(_)
+}
+
+const changes = "change s *p = b\nchange s *k = g\n"
+
+test "a change is checked" {
+  expect refusal(changes + "change s *p = v") == :defined_twice("*p")
+  expect refusal("change s é = e\nchange s e\u{301} = a") == :defined_twice("é")
+  sides = each("*P = B", "*t = D", "*t", "*t =", "* = d", "**t = d", "t* = d", "*t = *d", "a t = d")
+  expect refusal(changes + "change s {sides}") is :expected(_)
+  expect parse(changes + "change s p = v\nchange t *p = v") succeeds
+}
+
+test "a list and a choice can't have one name" {
+  expect refusal(changes + each("after s", "before s")) == :defined_twice("s")
+  expect refusal("after é\nchange e\u{301} *p = b") == :defined_twice("é")
 }

@@ -1,0 +1,72 @@
+// The changes in spelling that a suffix may ask for, such as Turkish "kitap" to "kitab".
+
+import unicode
+
+import ./alphabet { Alphabet, is_in_word }
+import ./tokens
+
+// What a `change` line puts in place of a word or an ending. That's in small letters and in NFD.
+pub data Entry { letters: Text, line: Int, wording: Text }
+
+pub type Reach = whole_word | ending
+
+pub type ChangeList {
+  entries: Map<(Reach, Text), Entry> = Map(),
+  // The size of the longest entry's old letters, in bytes.
+  longest: Size = 0,
+}
+
+pub type ChangeLists = Map<Text, ChangeList>
+
+pub fn ChangeList.new() -> ChangeList { ChangeList {} }
+
+// Returns false if the list already has an entry for these letters.
+pub fn ChangeList.add(edit self, reach: Reach, letters: Str, take entry: Entry) -> Bool {
+  key = (reach, "{letters}")
+  if @entries.has(key) { return false }
+  @entries[key] = entry
+  @longest = max(@longest, letters.size)
+  true
+}
+
+// Returns the entry for a word in small letters, and the start of the word that it leaves alone.
+fn ChangeList.entry_for(self, word: Str, is_whole: Bool) -> (Str, Entry)? {
+  if is_whole and @entries.get((Reach.whole_word, "{word}")) is some(entry) { return ("", entry) }
+  for size in reverse 1..min(@longest, word.size) + 1 {
+    start = word.slice(0, word.size - size) else continue
+    entry = @entries.get((Reach.ending, "{word.last_bytes(size)}")) else continue
+    return (start, entry)
+  }
+
+  none
+}
+
+// A text whose last word has changed, and the entry that changed it.
+pub data Respelled { text: Text, entry: Entry }
+
+// Changes the run of letters that ends a text. Only endings apply unless that `is_whole`, as a
+// value's word is and a suffix's form isn't.
+pub fn ChangeList.respell(self, spelling: Alphabet, text: Str, is_whole: Bool) -> Respelled? {
+  (word, before_word) = tokens.split_run(text, :end, is_in_word)
+  (start, entry) = try @entry_for(spelling.lower(unicode.nfd(word)), is_whole)
+  changed = before_word + written_like(spelling, word, start + entry.letters)
+  if changed == text { none } else { Respelled { text: changed, entry } }
+}
+
+// Writes a word's new spelling, which is given in small letters. It keeps the letters that the two
+// share at their start, and any others follow the case of the old word's last letter.
+fn written_like(spelling: Alphabet, word: Str, small: Str) -> Text {
+  letters = alphabet.letters(word)
+  var kept = "", rest = small
+  for letter in letters {
+    after = rest.strip_prefix(spelling.lower(unicode.nfd(letter))) else break
+
+    // An accent makes a different letter.
+    if alphabet.starts_with_mark(after) { break }
+    kept.add(letter)
+    rest = after
+  }
+
+  is_capital = letters.last() is some(last) and last.char_list().any(unicode.is_upper)
+  kept + if is_capital { unicode.nfc(spelling.upper(rest)) } else { unicode.nfc(rest) }
+}
