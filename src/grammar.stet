@@ -8,7 +8,8 @@ import ./sounds { Doubt, Reading, Side }
 // An article, a particle or a suffix. `side` is the side of the word that it goes on.
 pub data Choice { side: Side, rules: List<Rule> }
 
-// An echo only names a choice that's in this map, is on the same side and has no echo itself.
+// An echo only names a choice that's in this map, is on the same side, and has neither an echo
+// nor a list itself.
 pub data Grammar { choices: Map<Text, Choice> = Map() }
 
 pub type Reason = rules(List<Citation>) | doubt(Doubt)

@@ -22,6 +22,7 @@ pub type RulesProblem =
   | unknown_class(Text)
   | unknown_letter(Text)
   | cannot_echo(Text)
+  | misplaced_list(Text)
   | rule_outside_choice
   | rule_after_else
 
@@ -36,6 +37,7 @@ RulesError is Shown {
       :unknown_class(name) => "no class or sound above is called \"{name}\""
       :unknown_letter(letter) => "no class above has \"{letter}\""
       :cannot_echo(name) => "\"{name}\" isn't a choice above, on this side, with no echo of its own"
+      :misplaced_list(name) => "the list \"{name}\" can only begin a suffix that isn't echoed"
       :rule_outside_choice => "a rule goes under a `before` or an `after` line"
       :rule_after_else => "no rule is tried after `else`"
     }
@@ -215,12 +217,9 @@ fn Reader.add_rule(edit self, test: Str, form: Str, wording: Str, line: Int) fai
   name = @open_choice else fail :rule_outside_choice
   choice = @grammar.choices.get(name) else panic("an open choice is in the grammar")
   if choice.rules.last() is some(last) and last.conditions.is_empty() { fail :rule_after_else }
-  rule = Rule {
-    conditions: @conditions(unicode.nfd(test), choice.side),
-    form: @form(unicode.trim(form), name, choice.side),
-    citation: Citation { line, choice: name, wording },
-  }
-
+  conditions = @conditions(unicode.nfd(test), choice.side)
+  (list, pieces) = @form(unicode.trim(form), name, choice.side)
+  rule = Rule { conditions, form: pieces, citation: Citation { line, choice: name, wording }, list }
   edit open = @grammar.choices.get(name) else panic("an open choice is in the grammar")
   open.rules.push(rule)
 }
@@ -253,8 +252,10 @@ fn Reader.conditions(self, test: Str, side: Side) -> List<Condition> fails Rules
   conditions
 }
 
-fn Reader.form(self, written: Str, owner: Str, side: Side) -> List<Piece>? fails RulesProblem {
-  if written == "?" { return none }
+// Returns the list that a form begins with, and then its other pieces.
+fn Reader.form(self, written: Str, owner: Str, side: Side) -> (Text?, List<Piece>?)
+    fails RulesProblem {
+  if written == "?" { return (none, none) }
   shape = RulesProblem.expected(`a form such as ler, l{A}r, "le " or ""`)
   form = if written.strip_prefix("\"") is some(opened) {
     opened.strip_suffix("\"") else fail shape
@@ -264,26 +265,34 @@ fn Reader.form(self, written: Str, owner: Str, side: Side) -> List<Piece>? fails
     written
   }
 
-  var pieces = List<Piece>()
+  var list: Text? = none, pieces = List<Piece>()
   for placed in (template.parse(form) catch _ { fail shape }) {
     match placed.part {
       :words(letters) => pieces.push(:letters(letters))
-      :value(name) => {
-        echoed = unicode.nfc(name)
-        if echoed == owner or not @can_echo(echoed, side) { fail :cannot_echo(echoed) }
-        pieces.push(:echo(echoed))
+      :value(written_name) => {
+        name = unicode.nfc(written_name)
+        if @lists.has(name) {
+          if placed.at > 0 or side is :start { fail :misplaced_list(name) }
+          list = name
+        } else {
+          @check_echo(name, owner, side)
+          pieces.push(:echo(name))
+        }
       }
       :choice(_, _) => fail shape
     }
   }
 
-  pieces
+  (list, pieces)
 }
 
 // Echoes don't nest, or a few lines of rules could ask for a form of any length.
-fn Reader.can_echo(self, name: Str, side: Side) -> Bool {
-  choice = @grammar.choices.get(name) else return false
-  choice.side == side and not choice.rules.any(has_echo)
+fn Reader.check_echo(self, name: Str, owner: Str, side: Side) fails RulesProblem {
+  choice = @grammar.choices.get(name) else fail :cannot_echo(name)
+  if name == owner or choice.side != side or choice.rules.any(has_echo) { fail :cannot_echo(name) }
+  for rule in choice.rules {
+    if rule.list is some(list) { fail :misplaced_list(list) }
+  }
 }
 
 fn has_echo(rule: Rule) -> Bool {

@@ -1,7 +1,8 @@
 const classes = "class vowel = a e\r\n# A comment -> here\r\nclass other = s t\r\n"
+const changes = "change s *p = b\nchange s *k = g\n"
 
 fn only_rule(choice: Str) -> Rule {
-  (_, grammar, _) = parse("{classes}after A\nelse -> a\n{choice}")
+  (_, grammar, _) = parse("{classes}{changes}after A\nelse -> a\n{choice}")
   (grammar.choices.get("x") else panic("x is defined")).rules[0]
 }
 
@@ -10,7 +11,7 @@ test "a rule keeps its line and its own words" {
     conditions: [:at(0, ["a", "e"]), :at(1, ["s"]), :nearest(["a", "e"], ["a"])],
     form: [:letters("t"), :echo("A")],
     citation: Citation {
-      line: 7,
+      line: 9,
       choice: "x",
       wording: `ends with s vowel and last vowel is a -> t{A}`,
     },
@@ -72,8 +73,6 @@ test "a letter's name is checked" {
   expect refusal(each("letter st = es", "words need", "words need vowel")) is :expected(_)
 }
 
-const changes = "change s *p = b\nchange s *k = g\n"
-
 test "a change is checked" {
   expect refusal(changes + "change s *p = v") == :defined_twice("*p")
   expect refusal("change s é = e\nchange s e\u{301} = a") == :defined_twice("é")
@@ -85,4 +84,23 @@ test "a change is checked" {
 test "a list and a choice can't have one name" {
   expect refusal(changes + each("after s", "before s")) == :defined_twice("s")
   expect refusal("after é\nchange e\u{301} *p = b") == :defined_twice("é")
+}
+
+test "a suffix's form may begin with a list" {
+  rule = only_rule("after x\nelse -> \{s}t\{A}")
+  expect rule.list == "s" and rule.form == [:letters("t"), :echo("A")]
+  expect only_rule("after x\nelse -> \{s}") is Rule { list: some("s"), form: some([]), .. }
+}
+
+test "a list is refused anywhere else" {
+  lines = each(
+    "after x\nelse -> a\{s}",
+    "after x\nelse -> \{s}\{s}",
+    "after A\nelse -> a\nafter x\nelse -> \{A}\{s}",
+    "before x\nelse -> \{s}a",
+    "after e\nelse -> \{s}a\nafter x\nelse -> \{e}",
+    "after e\nends with t -> t\nelse -> \{s}a\nafter x\nelse -> \{s}\{e}",
+  )
+
+  expect refusal(changes + lines) == :misplaced_list("s")
 }

@@ -19,7 +19,13 @@ Citation is Shown {
 }
 
 // A rule fits if all of its conditions hold. It has no form if it says that nobody can tell.
-pub data Rule { conditions: List<Condition>, form: List<Piece>?, citation: Citation }
+pub data Rule {
+  conditions: List<Condition>,
+  form: List<Piece>?,
+  citation: Citation,
+  // The list of changes that it asks for, in what its form follows.
+  list: Text? = none,
+}
 
 type Answer = yes | no | unknown
 
