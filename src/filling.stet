@@ -55,7 +55,7 @@ fn check_names(grammar: Grammar, parts: [Placed], places: Places) fails Template
   for Placed { part, at } in parts {
     match part {
       :words(_) => {}
-      :value(name) => match places.get(name) {
+      :value(name, _) => match places.get(name) {
         none => fail TemplateError { at, problem: :missing_value(name) }
         some(:once(_)) => {}
         some(:repeated) => fail TemplateError { at, problem: :repeated_value(name) }
@@ -232,7 +232,7 @@ pub spec fn written_out(parts: [Placed], values: [Value], choices: [Chosen]) -> 
   earlier = parts[..parts.size - 1]
   match last.part {
     :words(words) => written_out(earlier, values, choices) + words.bytes
-    :value(name) => {
+    :value(name, _) => {
       value = values.first_where(each_value => each_value.name == name) else return []
       written_out(earlier, values, choices) + value.text.bytes
     }
@@ -246,7 +246,7 @@ pub spec fn written_out(parts: [Placed], values: [Value], choices: [Chosen]) -> 
 pub spec fn is_misnamed(placed: Placed, grammar: Grammar, values: [Value]) -> Bool {
   match placed.part {
     :words(_) => false
-    :value(name) => values.count(value => value.name == name) != 1
+    :value(name, _) => values.count(value => value.name == name) != 1
     :choice(name, _) => not grammar.choices.has(name)
   }
 }
@@ -322,7 +322,7 @@ fn join(parts: [Placed], values: [Value], places: Places, made: Map<Int, Chosen>
 
     match placed.part {
       :words(words) => text.add(words)
-      :value(name) => text.add(value_named(values, places, name).text)
+      :value(name, _) => text.add(value_named(values, places, name).text)
       :choice(_, _) => {
         chosen = made.get(index) else panic("each choice is on one side or the other")
         text.add(chosen.form)

@@ -37,10 +37,10 @@ pub fn split(parts: [Placed], values: [Audible], places: Places) -> List<Passage
     match placed.part {
       :words(words) => {
         is_before_tag_name =
-          parts.get(index + 1)?.part is some(:value(name)) and tag_names.has(name)
+          parts.get(index + 1)?.part is some(:value(name, _)) and tag_names.has(name)
         reader.read_words(words, is_before_tag_name)
       }
-      :value(name) => reader.text.push(:value(value_named(values, places, name)))
+      :value(name, _) => reader.text.push(:value(value_named(values, places, name)))
       :choice(_, _) => reader.text.push(:choice(index))
     }
   }
@@ -53,7 +53,7 @@ pub fn split(parts: [Placed], values: [Audible], places: Places) -> List<Passage
 fn closed_tag_names(parts: [Placed]) -> Set<Text> {
   var closed = Set<Text>()
   for index, placed in parts {
-    if placed.part is :value(name)
+    if placed.part is :value(name, _)
         and parts.get(index - 1)?.part is some(:words(words))
         and words.ends_with("</") {
       closed.add(name)

@@ -269,8 +269,9 @@ fn Reader.form(self, written: Str, owner: Str, side: Side) -> (Text?, List<Piece
   for placed in (template.parse(form) catch _ { fail shape }) {
     match placed.part {
       :words(letters) => pieces.push(:letters(letters))
-      :value(written_name) => {
-        name = unicode.nfc(written_name)
+      :value(unmarked, is_marked) => {
+        // A form has no values, so a ~ is just part of a name.
+        name = unicode.nfc(unmarked) + if is_marked { "~" } else { "" }
         if @lists.has(name) {
           if placed.at > 0 or side is :start { fail :misplaced_list(name) }
           list = name

@@ -104,3 +104,8 @@ test "a list is refused anywhere else" {
 
   expect refusal(changes + lines) == :misplaced_list("s")
 }
+
+test "a ~ in a form is part of a name" {
+  expect refusal(changes + "after x\nelse -> \{s~}") == :cannot_echo("s~")
+  expect only_rule("after B~\nafter x\nelse -> \{B~}").form == [:echo("B~")]
+}

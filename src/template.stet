@@ -1,6 +1,10 @@
 // Reads a template such as "{a|a(n)} {item}".
 
-pub type Part = words(Text) | value(name: Text) | choice(name: Text, neutral: Text)
+pub type Part =
+  | words(Text)
+  // A value that's marked, as in "{item~}", may be changed by a suffix.
+  | value(name: Text, is_marked: Bool)
+  | choice(name: Text, neutral: Text)
 
 // `at` is where the part begins in the template, in bytes.
 pub data Placed { part: Part, at: Int }
@@ -38,7 +42,8 @@ pub spec fn source_of(parts: [Placed]) -> [u8] {
   last = parts.last() else return []
   source_of(parts[..parts.size - 1]) + match last.part {
     :words(words) => escaped(words.bytes)
-    :value(name) => ['{'] + name.bytes + ['}']
+    :value(name, false) => ['{'] + name.bytes + ['}']
+    :value(name, true) => ['{'] + name.bytes + ['~', '}']
     :choice(name, neutral) => ['{'] + name.bytes + ['|'] + neutral.bytes + ['}']
   }
 }
@@ -51,7 +56,7 @@ spec fn escaped(words: [u8]) -> [u8] {
 pub spec fn is_well_formed(part: Part) -> Bool {
   match part {
     :words(_) => true
-    :value(name) => is_name(name)
+    :value(name, is_marked) => is_name(name) and (is_marked or not name.ends_with("~"))
     :choice(name, neutral) => is_name(name) and not neutral.has('{') and not neutral.has('}')
   }
 }
@@ -91,13 +96,20 @@ pub fn parse(template: Str) -> List<Placed> fails TemplateError {
     (inside, closed) = opened.cut('}')
     rest = closed else fail TemplateError { at, problem: :unclosed_brace }
     if inside.has('{') { fail TemplateError { at, problem: :unclosed_brace } }
-    (name, neutral) = inside.cut('|')
-    if name.is_empty() { fail TemplateError { at, problem: :no_name } }
-    part: Part = if neutral is some(form) { :choice(name, form) } else { :value(name) }
+    part = read_braces(inside) else fail TemplateError { at, problem: :no_name }
     parts.push(Placed { part, at })
   }
 
   parts
+}
+
+// Reads what's between a pair of braces, unless that has no name.
+fn read_braces(inside: Str) -> Part? {
+  (name, neutral) = inside.cut('|')
+  if name.is_empty() { return none }
+  if neutral is some(form) { return :choice(name, form) }
+  unmarked = name.strip_suffix("~") else return :value(name, false)
+  if unmarked.is_empty() { none } else { :value(unmarked, true) }
 }
 
 // Returns the text up to the first brace that isn't doubled, and then the rest.
