@@ -127,13 +127,13 @@ fn Behind.of(pieces: [Piece], side: Side, hides: Bool = true) -> Behind {
   for piece in reverse pieces {
     text: Str = match piece {
       :words(words) => words
-      :value(value) => value.text
+      :value(value, _) => value.text
       :choice(_) => break
     }
 
     (run, rest) = tokens.split_run(text, side, may_be_in_number)
     var part = tokens.visible(run)
-    if piece is :value(value) {
+    if piece is :value(value, _) {
       if value.pronunciation is not none and hides {
         behind.pronounced = value
         part.push_char(hidden)

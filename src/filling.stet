@@ -96,7 +96,7 @@ fn which_are_heard(grammar: Grammar, parts: [Placed], pieces: [Piece], side: Sid
 
         heard[step] = is_at_choice or is_at_aside
       }
-      :value(value) => {
+      :value(value, _) => {
         heard[step] = is_at_choice or is_at_aside
 
         // A number in the words after a blank value is heard in place of what's behind that value.
@@ -138,7 +138,9 @@ fn choose_side(
   for step, piece in pieces {
     match piece {
       :words(words) => if is_heard[step] { context.pass_words(speech, words, pieces[..step], side) }
-      :value(value) => if is_heard[step] { context.pass_value(speech, value, pieces[..step], side) }
+      :value(value, _) => if is_heard[step] {
+        context.pass_value(speech, value, pieces[..step], side)
+      }
       :choice(index) => {
         some(Placed { part: :choice(name, neutral), at }) =
           parts.get(index) else panic("a passage's choices are the template's")
@@ -216,7 +218,7 @@ fn choose(
   claim all_answer(result, parts) and all_follow_rules(result, grammar, speech.alphabet)
 
   var made = Map<Int, Chosen>()
-  var all_passages = passages.split(parts, values, places)
+  var all_passages = passages.split(parts, values, places).passages
   for edit passage in all_passages {
     choose_side(speech, grammar, parts, passage, :end, edit made)
     passage.reverse()

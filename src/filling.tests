@@ -13,7 +13,7 @@ fn hear_every_piece(parts: [Placed], pieces: [Piece], side: Side) -> Map<Int, (T
   for step, piece in pieces {
     match piece {
       :words(words) => context.pass_words(its_speech, words, pieces[..step], side)
-      :value(value) => context.pass_value(its_speech, value, pieces[..step], side)
+      :value(value, _) => context.pass_value(its_speech, value, pieces[..step], side)
       :choice(index) => {
         :choice(name, _) = parts[index].part else panic("it's a choice")
         choice = its_grammar.choices[name]
@@ -46,7 +46,7 @@ test "skipping pieces changes nothing that a choice hears" (length: u8) {
   for _ in 0..20 {
     pattern = List.filled_by(length % 12, _ => "{sim.one_of(sim.one_of([marks, slots]))}").join("")
     parts = template.parse(`{a|}` + pattern + sim.one_of(["", "(6)"]) + `{dative|}`)
-    [pieces] = passages.split(parts, values.map(passages.audible), names.places_of(values))
+    [pieces] = passages.split(parts, values.map(passages.audible), names.places_of(values)).passages
       else panic("it has no markup")
     var expected = hear_every_piece(parts, pieces, :end)
     for index, heard in hear_every_piece(parts, pieces.reversed(), :start) {

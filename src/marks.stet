@@ -17,9 +17,9 @@ pub fn take_out(edit passage: Passage) {
   for index, piece in passage {
     match piece {
       :words(words) => scan.read(words, index, is_template: true)
-      :value(value) if value.pronunciation is none =>
+      :value(value, _) if value.pronunciation is none =>
         scan.read(value.text, index, is_template: false)
-      :value(_) => scan.reach(:hidden, index)
+      :value(_, _) => scan.reach(:hidden, index)
       :choice(_) => scan.reach(:other, index)
     }
   }
@@ -36,7 +36,7 @@ pub fn take_out(edit passage: Passage) {
   for index, edit piece in passage {
     match edit piece {
       :words(words) => words = without(idle, words, index)
-      :value(value) => if value.pronunciation is none {
+      :value(value, _) => if value.pronunciation is none {
         value = Value { ..value, text: without(idle, value.text, index) }
       }
       :choice(_) => {}
@@ -65,7 +65,7 @@ fn has_inner_marks(passage: Passage) -> Bool {
 // Counts the single quotation marks at one side of a value. As many at its other side pair with
 // those, and so aren't apostrophes.
 fn single_quotes_at(passage: Passage, index: Size, side: Side) -> Int {
-  some(:value(value)) = passage.get(index) else return 0
+  some(:value(value, _)) = passage.get(index) else return 0
   var marks: Text = tokens.split_run(value.text, side, is_mark_or_invisible).0
   for distance in 1..passage.size {
     piece = passage.get(if side is :start { index - distance } else { index + distance }) else break

@@ -5,12 +5,13 @@ import ./names { Places, value_named }
 import ./speech { Value }
 import ./template { Part, Placed }
 import ./tokens
+import ./touching { Run }
 
 // A value with a pronunciation has no spelling here, so no choice can depend on that.
 pub type Audible = Value where it.pronunciation is none or it.text.is_empty()
 
-// A choice is given by its place in the template's parts.
-pub type Piece = words(Text) | value(Audible) | choice(index: Size)
+// An `index` is a place in the template's parts.
+pub type Piece = words(Text) | value(Audible, index: Size) | choice(index: Size)
 
 // Pieces that are read one after another. Words that are next to each other are one piece.
 pub type Passage = List<Piece>
@@ -19,7 +20,7 @@ pub type Passage = List<Piece>
 pub fn spelling(piece: Piece) -> Str? {
   match piece {
     :words(words) => words
-    :value(value) if value.pronunciation is none => value.text
+    :value(value, _) if value.pronunciation is none => value.text
     else => none
   }
 }
@@ -28,9 +29,12 @@ pub fn audible(value: Value) -> Audible {
   if value.pronunciation is none { value } else { Value { ..value, text: "" } }
 }
 
+// What a template's choices can hear, and what they touch.
+pub data Split { passages: List<Passage>, runs: List<Run> }
+
 // Returns the text without its tags and link addresses. Each of those that has a choice in it, as
 // an image's `alt` may, is a passage of its own.
-pub fn split(parts: [Placed], values: [Audible], places: Places) -> List<Passage> {
+pub fn split(parts: [Placed], values: [Audible], places: Places) -> Split {
   tag_names = closed_tag_names(parts)
   var reader = Reader {}
   for index, placed in parts {
@@ -40,7 +44,7 @@ pub fn split(parts: [Placed], values: [Audible], places: Places) -> List<Passage
           parts.get(index + 1)?.part is some(:value(name, _)) and tag_names.has(name)
         reader.read_words(words, is_before_tag_name)
       }
-      :value(name, _) => reader.text.push(:value(value_named(values, places, name)))
+      :value(name, _) => reader.text.push(:value(value_named(values, places, name), index))
       :choice(_, _) => reader.text.push(:choice(index))
     }
   }
@@ -69,6 +73,7 @@ data Reader {
   tag: Tag? = none,
   address: Address? = none,
   passages: List<Passage> = [],
+  runs: List<Run> = [],
 }
 
 // A tag that's still open, from `start` in the reader's text.
@@ -81,6 +86,8 @@ data Tag {
 // A link's address that's still open, from `start` in the reader's text.
 data Address {
   start: Size,
+  // How many runs had been found when it began.
+  runs_before: Size,
   open_parentheses: Int = 0,
   // It ends at its first ")", unless a later one pairs with its own "(".
   may_have_ended: Bool = false,
@@ -108,7 +115,7 @@ fn Reader.read_words(edit self, words: Str, is_before_tag_name: Bool) {
       ">" => if @tag?.start is some(start) { @close_tag(start) }
       "[" => {}
       "]" => if rest.starts_with("(") and (@address?.may_have_ended else true) {
-        @address = Address { start: @text.size }
+        @address = Address { start: @text.size, runs_before: @runs.size }
       }
       "(" => if edit @address is some(address) { address.open_parentheses += 1 }
       else => @close_parenthesis()
@@ -132,7 +139,7 @@ fn Reader.close_tag(edit self, start: Size) {
     if breaking_tags.has(name.lower_ascii()) { @text.push(:words("\n")) }
   }
 
-  @keep(pieces)
+  @keep(pieces, is_tag: true)
 }
 
 fn Tag.pass_quote(edit self, words_before: Str, mark: Str) {
@@ -143,16 +150,24 @@ fn Tag.pass_quote(edit self, words_before: Str, mark: Str) {
 }
 
 fn Reader.close_parenthesis(edit self) {
-  Address { start, open_parentheses, may_have_ended } = @address else return
+  Address { start, runs_before, open_parentheses, may_have_ended } = @address else return
   is_last = open_parentheses <= 1
   if is_last or not may_have_ended {
     // Not even a choice that's inside an address hears it.
     @keep(@take_from(start).filter(piece => piece is :choice(_)))
     rewrite(edit @text, start - 1, tokens.link_end)
+
+    // Nor does anything change there, even inside a tag.
+    @runs.truncate(runs_before)
   }
 
   if not is_last {
-    @address = Address { start, open_parentheses: open_parentheses - 1, may_have_ended: true }
+    @address = Address {
+      start,
+      runs_before,
+      open_parentheses: open_parentheses - 1,
+      may_have_ended: true,
+    }
   }
 }
 
@@ -165,9 +180,10 @@ fn Reader.take_from(edit self, start: Size) -> List<Piece> {
   @text.split_off(start)
 }
 
-fn Reader.keep(edit self, take pieces: List<Piece>) {
+fn Reader.keep(edit self, take pieces: List<Piece>, is_tag: Bool = false) {
   if not pieces.any(piece => piece is :choice(_)) { return }
   pair_link_brackets(edit pieces)
+  @runs.append(touching.runs(pieces, is_tag))
   var passage = Passage()
   for piece in take pieces {
     if piece is :words(more) and edit passage.last() is some(:words(words)) {
@@ -188,9 +204,9 @@ fn drop_idle_marks(edit passage: Passage) {
 
 // Returns a value's text as a passage has it, which is what an exception has to match.
 pub fn without_idle_marks(text: Str) -> Text {
-  var passage: Passage = [:value(Value { name: "", text })]
+  var passage: Passage = [:value(Value { name: "", text }, 0)]
   drop_idle_marks(edit passage)
-  [:value(value)] = passage else panic("the pieces stay as they were")
+  [:value(value, _)] = passage else panic("the pieces stay as they were")
   value.text
 }
 
@@ -226,7 +242,7 @@ fn drop_french_spaces(edit passage: Passage) {
         is_french = is_french else has_french_quotes(words)
         if is_french == true { words = without_french_spaces(words) }
       }
-      :value(value) => if has_french_quotes(value.text) == true {
+      :value(value, _) => if has_french_quotes(value.text) == true {
         value = Value { ..value, text: without_french_spaces(value.text) }
       }
       :choice(_) => {}
@@ -247,7 +263,7 @@ fn without_french_spaces(words: Str) -> Text {
   tokens.visible(words).replace("« ", "«").replace(" »", "»").replace("‹ ", "‹").replace(" ›", "›")
 }
 
-fn Reader.finish(take self) -> List<Passage> {
+fn Reader.finish(take self) -> Split {
   @keep(@take_from(0))
-  @passages
+  Split { passages: @passages, runs: @runs }
 }

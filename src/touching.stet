@@ -1,0 +1,61 @@
+// Finds the values and choices that touch each other, since a suffix only changes what it touches.
+
+import ./passages { Piece }
+import ./tokens
+
+// Two or more values and choices that touch, from left to right, by their places in the template's
+// parts.
+pub type Run = List<Size>
+
+// The pieces have lost their tags and link addresses, but none of their other marks. If they're a
+// tag's own, its `href` is left out, as that's an address too.
+pub fn runs(pieces: [Piece], is_tag: Bool) -> List<Run> {
+  var found = List<Run>(), previous: Size? = none, attribute = Attribute {}
+  for piece in pieces {
+    match piece {
+      :words(words) => {
+        if is_tag { attribute.read(words) }
+        if not may_stand_between(words) { previous = none }
+      }
+      :value(_, index) | :choice(index) => {
+        if attribute.stage is :after_equals { attribute.stage = :unquoted }
+        if attribute.is_address() { continue }
+        if previous is some(left) {
+          if edit found.last() is some(run) and run.last() == left {
+            run.push(index)
+          } else {
+            found.push([left, index])
+          }
+        }
+
+        previous = index
+      }
+    }
+  }
+
+  found
+}
+
+fn may_stand_between(words: Str) -> Bool {
+  words == tokens.link_end or tokens.is_made_of(words, c => c is '*' | '_')
+}
+
+type Stage = before_equals | after_equals | quoted(Char) | unquoted
+
+// The attribute that a tag has got to. `name` also has any bare words that came before it.
+data Attribute { name: Text = "", stage: Stage = :before_equals }
+
+fn Attribute.is_address(self) -> Bool { @stage is not :before_equals and @name.ends_with("href") }
+
+fn Attribute.read(edit self, words: Str) {
+  for c in words.chars {
+    match @stage {
+      :before_equals if c == '=' => @stage = :after_equals
+      :before_equals => if not c.is_space() { @name.push_char(c.lower_ascii()) }
+      :after_equals if c is '"' | '\'' => @stage = :quoted(c)
+      :after_equals => if not c.is_space() { @stage = :unquoted }
+      :quoted(mark) => if c == mark { self = Attribute {} }
+      :unquoted => if c.is_space() { self = Attribute {} }
+    }
+  }
+}
