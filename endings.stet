@@ -11,6 +11,8 @@ pub module
 // Values come from users, so no index or sum may depend on them being sensible.
 must only panic explicitly
 
+import ./src/change_lists
+import ./src/changing
 import ./src/filling
 import ./src/grammar
 import ./src/rule_file
@@ -23,6 +25,7 @@ pub type Value = speech.Value
 
 pub type Filled = filling.Filled
 pub type Chosen = filling.Chosen
+pub type Change = changing.Change
 pub type Heard = filling.Heard
 pub type Source = sounds.Source
 pub type Reason = grammar.Reason
@@ -36,20 +39,26 @@ pub type TemplateProblem = template.TemplateProblem
 
 // One language's sounds, exceptions and rules. Read it once, and use it for any number of
 // templates.
-pub type Language { speech: speech.Speech, grammar: grammar.Grammar }
+pub type Language {
+  speech: speech.Speech,
+  grammar: grammar.Grammar,
+  lists: change_lists.ChangeLists,
+}
 
 pub fn Language.parse(source: Str) -> Language fails RulesError {
   claim terminates
 
-  (its_speech, its_grammar, _) = rule_file.parse(source)
-  Language { speech: its_speech, grammar: its_grammar }
+  (its_speech, its_grammar, lists) = rule_file.parse(source)
+  Language { speech: its_speech, grammar: its_grammar, lists }
 }
 
 // Inserts each `{value}`, and picks a form for each `{choice|neutral form}`. A sound that's unknown
-// isn't a failure: it gives the neutral form, and is listed in the result's `doubts()`.
+// isn't a failure: it gives the neutral form, and is listed in the result's `doubts()`. A suffix
+// may change the end of a `{value~}`, which is listed in the result's `changes`.
 pub fn Language.fill(self, pattern: Str, values: [Value]) -> Filled fails TemplateError {
   claim if succeeds {
-    result.text.bytes == filling.written_out(template.parse(pattern), values, result.choices)
+    result.text.bytes
+      == filling.written_out(template.parse(pattern), values, result.choices, result.changes)
   }
 
   claim if succeeds {
@@ -73,5 +82,5 @@ pub fn Language.fill(self, pattern: Str, values: [Value]) -> Filled fails Templa
 
   claim terminates
 
-  filling.fill(@speech, @grammar, template.parse(pattern), values)
+  filling.fill(@speech, @grammar, @lists, template.parse(pattern), values)
 }

@@ -3,12 +3,14 @@
 import unicode { is_default_ignorable }
 
 import ./alphabet { Alphabet }
+import ./change_lists { ChangeLists }
+import ./changing { Change }
 import ./context { Context }
 import ./divided
 import ./grammar { Grammar, Reason }
 import ./meaning
 import ./names { Places, value_named }
-import ./passages { Audible, Piece }
+import ./passages { Passage, Piece }
 import ./sounds { Reading, Side, Source }
 import ./speech { Speech, Value }
 import ./template { Placed, TemplateError }
@@ -45,8 +47,8 @@ Chosen is Shown {
   }
 }
 
-// `choices` are in the template's order.
-pub data Filled { text: Text, choices: List<Chosen> }
+// `choices` and `changes` are in the template's order.
+pub data Filled { text: Text, choices: List<Chosen>, changes: List<Change> = [] }
 
 // Returns the choices that got their neutral form.
 pub fn Filled.doubts(self) -> List<Chosen> { @choices.filter(chosen => chosen.reason is :doubt(_)) }
@@ -168,10 +170,15 @@ fn choose_side(
   }
 }
 
-pub fn fill(speech: Speech, grammar: Grammar, parts: [Placed], values: [Value]) -> Filled
-    fails TemplateError {
+pub fn fill(
+  speech: Speech,
+  grammar: Grammar,
+  lists: ChangeLists,
+  parts: [Placed],
+  values: [Value],
+) -> Filled fails TemplateError {
   claim if succeeds {
-    result.text.bytes == written_out(parts, values, result.choices)
+    result.text.bytes == written_out(parts, values, result.choices, result.changes)
   }
 
   claim if succeeds {
@@ -194,17 +201,22 @@ pub fn fill(speech: Speech, grammar: Grammar, parts: [Placed], values: [Value]) 
     parts.first_where(placed => is_misnamed(placed, grammar, values))?.at == error.at
   }
 
-  // The choices depend on no spelling that has a pronunciation beside it.
+  // The choices depend on no list, and on no spelling that has a pronunciation beside it.
   spec heard = values.map(passages.audible)
   claim if succeeds {
-    result.choices == in_order(parts, choose(speech, grammar, parts, heard, names.places_of(heard)))
+    all_passages = passages.split(parts, heard, names.places_of(heard)).passages
+    result.choices == in_order(parts, choose(speech, grammar, parts, all_passages))
   }
 
   audible = values.map(passages.audible)
   places = names.places_of(audible)
   prove names.describes(places, values)
   check_names(grammar, parts, places)
-  join(parts, values, places, choose(speech, grammar, parts, audible, places))
+  split = passages.split(parts, audible, places)
+  made = choose(speech, grammar, parts, take split.passages)
+  requests = changing.requests(grammar, parts, values, places, made, split.runs)
+  changes = changing.changes(speech.alphabet, lists, parts, values, places, made, requests)
+  join(parts, values, places, made, changes)
 }
 
 // Makes every choice, keyed by its place in `parts`.
@@ -212,13 +224,11 @@ fn choose(
   speech: Speech,
   grammar: Grammar,
   parts: [Placed],
-  values: [Audible],
-  places: Places,
+  take all_passages: List<Passage>,
 ) -> Map<Int, Chosen> {
   claim all_answer(result, parts) and all_follow_rules(result, grammar, speech.alphabet)
 
   var made = Map<Int, Chosen>()
-  var all_passages = passages.split(parts, values, places).passages
   for edit passage in all_passages {
     choose_side(speech, grammar, parts, passage, :end, edit made)
     passage.reverse()
@@ -228,21 +238,36 @@ fn choose(
   made
 }
 
-// The template with each value's own text, and each choice's reported form, in its place.
-pub spec fn written_out(parts: [Placed], values: [Value], choices: [Chosen]) -> [u8] {
+// The template with each value's own text, and each choice's reported form, in its place. Only a
+// marked value or a chosen form may differ from that, and then as it's reported to.
+pub spec fn written_out(
+  parts: [Placed],
+  values: [Value],
+  choices: [Chosen],
+  changes: [Change],
+) -> [u8] {
   last = parts.last() else return []
   earlier = parts[..parts.size - 1]
   match last.part {
-    :words(words) => written_out(earlier, values, choices) + words.bytes
-    :value(name, _) => {
+    :words(words) => written_out(earlier, values, choices, changes) + words.bytes
+    :value(name, is_marked) => {
       value = values.first_where(each_value => each_value.name == name) else return []
-      written_out(earlier, values, choices) + value.text.bytes
+      written_out(earlier, values, choices, changes)
+        + if is_marked { as_changed(value.text, last.at, changes) } else { value.text.bytes }
     }
     :choice(_, _) => {
       chosen = choices.last() else return []
-      written_out(earlier, values, choices[..choices.size - 1]) + chosen.form.bytes
+      written_out(earlier, values, choices[..choices.size - 1], changes) + match chosen.reason {
+        :rules(_) => as_changed(chosen.form, last.at, changes)
+        :doubt(_) => chosen.form.bytes
+      }
     }
   }
+}
+
+spec fn as_changed(text: Str, at: Int, changes: [Change]) -> [u8] {
+  change = changes.last_where(each_change => each_change.at == at) else return text.bytes
+  change.after.bytes
 }
 
 pub spec fn is_misnamed(placed: Placed, grammar: Grammar, values: [Value]) -> Bool {
@@ -296,10 +321,16 @@ spec fn all_answer(made: Map<Int, Chosen>, parts: [Placed]) -> Bool {
   every index, chosen in made { 0 <= index < parts.size and answers(chosen, parts[index]) }
 }
 
-fn join(parts: [Placed], values: [Value], places: Places, made: Map<Int, Chosen>) -> Filled {
+fn join(
+  parts: [Placed],
+  values: [Value],
+  places: Places,
+  made: Map<Int, Chosen>,
+  take changes: List<Change>,
+) -> Filled {
   proved require names.describes(places, values)
 
-  claim result.text.bytes == written_out(parts, values, result.choices)
+  claim result.text.bytes == written_out(parts, values, result.choices, result.changes)
   claim every chosen in result.choices {
     any _, other in made { identical(other, chosen) }
   }
@@ -316,6 +347,7 @@ fn join(parts: [Placed], values: [Value], places: Places, made: Map<Int, Chosen>
     }
   }
 
+  changed = Map.of(changes, change => (change.at, change.after))
   var text = "", choices = List<Chosen>()
   for index, placed in parts {
     invariant if all_answer(made, parts) {
@@ -324,14 +356,15 @@ fn join(parts: [Placed], values: [Value], places: Places, made: Map<Int, Chosen>
 
     match placed.part {
       :words(words) => text.add(words)
+      :value(_, true) if changed.get(placed.at) is some(after) => text.add(after)
       :value(name, _) => text.add(value_named(values, places, name).text)
       :choice(_, _) => {
         chosen = made.get(index) else panic("each choice is on one side or the other")
-        text.add(chosen.form)
+        text.add(changed.get(placed.at) else chosen.form)
         choices.push(chosen)
       }
     }
   }
 
-  Filled { text, choices }
+  Filled { text, choices, changes }
 }

@@ -290,3 +290,17 @@ pub fn Grammar.decide(
 
   settle(attempts, neutral)
 }
+
+// Returns the list that a choice asks for, if it does so in every way to say its word.
+pub fn Grammar.list_asked(self, name: Str, reason: Reason) -> Text? {
+  :rules(cited) = reason else return none
+  choice = @choices.get(name) else panic("the names were checked")
+  var asked: Text? = none
+  for rule in choice.rules {
+    if not cited.has(rule.citation) { continue }
+    if rule.list is none or (asked is not none and asked != rule.list) { return none }
+    asked = rule.list
+  }
+
+  asked
+}

@@ -1,0 +1,111 @@
+// Changes the values and forms that a suffix touches, once every choice has been made.
+
+import ./alphabet { Alphabet }
+import ./change_lists { ChangeLists, Respelled }
+import ./filling { Chosen }
+import ./grammar { Grammar }
+import ./names { Places, value_named }
+import ./speech { Value }
+import ./template { Placed }
+import ./touching { Run }
+
+// A change in spelling that a suffix asked for.
+pub data Change {
+  // The value's name, or none if it's another choice's form that changes.
+  value: Text?,
+  // Where that value or choice is in the template, in bytes.
+  at: Int,
+  before: Text,
+  after: Text,
+  // The name of the choice that asked.
+  choice: Text,
+  // The `change` line in the rules.
+  line: Int,
+  wording: Text,
+  // This is false if the value has no ~, and so was left as it was.
+  is_made: Bool,
+}
+
+Change is Shown {
+  fn text(self) -> Text {
+    subject = @value else "a form"
+    note = if @is_made { "" } else { ", not made without a ~" }
+    "{subject}: \"{@before}\" to \"{@after}\" for {@choice}, by line {@line}: {@wording}{note}"
+  }
+}
+
+// A suffix, and the list that it asks for.
+pub data Request { choice: Text, list: Text }
+
+// Returns what's asked of each value or form, keyed by its place in `parts`, as `made` is.
+pub fn requests(
+  grammar: Grammar,
+  parts: [Placed],
+  values: [Value],
+  places: Places,
+  made: Map<Int, Chosen>,
+  runs: [Run],
+) -> Map<Int, Request> {
+  var found = Map<Int, Request>()
+  for run in runs {
+    // The nearest value or form that isn't empty, until a suffix asks to change it.
+    var stem: Size? = none
+    for index in run {
+      if parts.get(index)?.part is some(:value(name, _)) {
+        if not value_named(values, places, name).text.is_empty() { stem = index }
+        continue
+      }
+
+      chosen = made.get(index) else panic("a run has only values and choices")
+      if stem is some(touched) and grammar.list_asked(chosen.name, chosen.reason) is some(list) {
+        found[touched] = Request { choice: chosen.name, list }
+        stem = none
+      }
+
+      if not chosen.form.is_empty() { stem = index }
+    }
+  }
+
+  found
+}
+
+// Returns the changes that the lists have for those requests, in the template's order.
+pub fn changes(
+  alphabet: Alphabet,
+  lists: ChangeLists,
+  parts: [Placed],
+  values: [Value],
+  places: Places,
+  made: Map<Int, Chosen>,
+  requested: Map<Int, Request>,
+) -> List<Change> {
+  var found = List<Change>()
+  for index, Placed { part, at } in parts {
+    request = requested.get(index) else continue
+    (value, before, is_made): (Text?, Str, Bool) = match part {
+      :words(_) => continue
+      :value(name, is_marked) => (name, value_named(values, places, name).text, is_marked)
+      :choice(_, _) => {
+        chosen = made.get(index) else panic("each choice is on one side or the other")
+        if chosen.reason is :doubt(_) { continue }
+        (none, chosen.form, true)
+      }
+    }
+
+    list = lists.get(request.list) else panic("a rule's list is defined above it")
+    Respelled { text, entry } =
+      list.respell(alphabet, before, is_whole: value is not none) else continue
+    found.push(Change {
+      value,
+      at,
+      before,
+      after: text,
+      choice: request.choice,
+      line: entry.line,
+      wording: entry.wording,
+      is_made,
+    })
+  }
+
+  found
+}
