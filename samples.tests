@@ -44,6 +44,7 @@ test "Turkish suffixes" {
     """
       [Ankara]'ya; [İzmir]'e; [Iğdır]'a; [Kemal]'e; [“Ayşe”]'ye; [Google]'a; [THY]'ye; [ABD]'ye
       [6]'ya; [40]'a; [%50]'ye; [₺50]'ya; [3,10]'a; [Linux]'(y)e; [3.]'(y)e; [II]'(y)e
+      [50 TL]'ye
       """,
   )
   expect_examples(turkish, `{x}'{locative|de}`, "[Sinop]'ta; [1923]'te; [2000]'de; [1.000.000]'da")

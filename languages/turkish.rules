@@ -73,7 +73,7 @@ say kabul = kabül
 say google = gugıl
 say iphone = ayfon
 say ABD = a-be-de
-say TL = lira
+say TL = te-le
 say ₺ = lira
 say $ = dolar
 say € = avro

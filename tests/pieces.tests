@@ -235,7 +235,7 @@ test "a quotation mark ends a number, unless it's between a currency sign and it
 }
 
 test "letters after a suffix add to its word, even if that's the template's own" {
-  expect shown(turkish, `{x} TL'{its|?}n{locative|?}`, ["5"]) == "5 TL'sında | - -"
+  expect shown(turkish, `{x} TL'{its|?}n{locative|?}`, ["5"]) == "5 TL'sinde | - -"
   expect shown(turkish, `{x}km'{its|?}n{dative|?}`, ["5"]) == "5km'sine | - -"
   expect shown(turkish, `{x} okul{its|?}n{accusative|?}`, ["Ankara"]) == "Ankara okulunu | - -"
 }
