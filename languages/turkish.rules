@@ -25,30 +25,117 @@ after D
   ends with voiceless -> t
   else -> d
 
+# How a word ends before a vowel.
+change soft *p = b
+change soft *ç = c
+change soft *k = ğ
+change soft *nk = ng
+
+# These stay as they are.
+change soft top = top
+change soft ip = ip
+change soft sap = sap
+change soft tip = tip
+change soft küp = küp
+change soft hap = hap
+change soft saç = saç
+change soft iç = iç
+change soft üç = üç
+change soft suç = suç
+change soft maç = maç
+change soft göç = göç
+change soft koç = koç
+change soft ek = ek
+change soft ok = ok
+change soft kök = kök
+change soft yük = yük
+change soft ilk = ilk
+change soft aşk = aşk
+change soft halk = halk
+change soft ırk = ırk
+change soft kırk = kırk
+change soft fark = fark
+change soft park = park
+change soft türk = türk
+change soft risk = risk
+change soft bank = bank
+change soft tank = tank
+change soft link = link
+change soft çek = çek
+change soft stok = stok
+change soft hukuk = hukuk
+change soft ahlak = ahlak
+change soft merak = merak
+change soft evrak = evrak
+
+# These soften a t.
+change soft kağıt = kağıd
+change soft kâğıt = kâğıd
+change soft dört = dörd
+change soft dert = derd
+change soft kurt = kurd
+change soft yurt = yurd
+change soft tat = tad
+change soft umut = umud
+change soft kilit = kilid
+change soft kanat = kanad
+change soft senet = sened
+change soft armut = armud
+change soft yoğurt = yoğurd
+change soft cilt = cild
+change soft çeşit = çeşid
+
+# These drop a vowel.
+change soft şehir = şehr
+change soft nehir = nehr
+change soft fikir = fikr
+change soft isim = ism
+change soft resim = resm
+change soft metin = metn
+change soft izin = izn
+change soft beyin = beyn
+change soft akıl = akl
+change soft ağız = ağz
+change soft burun = burn
+change soft oğul = oğl
+change soft ömür = ömr
+change soft vakit = vakt
+change soft kayıt = kayd
+
+# These double a consonant.
+change soft hak = hakk
+change soft his = hiss
+change soft sır = sırr
+change soft af = aff
+change soft hat = hatt
+change soft zam = zamm
+change soft tıp = tıbb
+change soft ret = redd
+
 after plural
   else -> l{A}r
 after accusative
   ends with vowel -> y{I}
-  else -> {I}
+  else -> {soft}{I}
 after dative
   ends with vowel -> y{A}
-  else -> {A}
+  else -> {soft}{A}
 after locative
   else -> {D}{A}
 after ablative
   else -> {D}{A}n
 after genitive
   ends with vowel -> n{I}n
-  else -> {I}n
+  else -> {soft}{I}n
 after with
   ends with vowel -> yl{A}
   else -> l{A}
 after your
   ends with vowel -> n{I}z
-  else -> {I}n{I}z
+  else -> {soft}{I}n{I}z
 after its
   ends with vowel -> s{I}
-  else -> {I}
+  else -> {soft}{I}
 after was
   ends with vowel -> yd{I}
   else -> {D}{I}

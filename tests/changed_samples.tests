@@ -1,0 +1,103 @@
+// The changes that the Turkish and Hungarian samples make.
+
+import endings { Change, Filled, Language, Value }
+
+import ../samples
+
+const turkish = Language.parse(samples.turkish)
+
+fn fill(language: Language, pattern: Str, text: Str, pronunciation: Text? = none) -> Filled {
+  language.fill(pattern, [Value { name: "x", text, pronunciation }])
+}
+
+fn expect_filled(filled: Filled, text: Str, changes: Int, doubts: Int = 0) {
+  expect (filled.text[..], filled.changes.size, filled.doubts().size) == (text, changes, doubts)
+}
+
+// Each example is a value, a > and the text that it gives.
+fn expect_examples(language: Language, pattern: Str, examples: Str, changes: Int) {
+  for example in examples.replace("\n", "; ").split_text("; ") {
+    (value, some(text)) = example.cut_text(" > ") else panic("an example has two parts")
+    expect_filled(fill(language, pattern, value), text, changes)
+  }
+}
+
+const accusative = `{x~}{accusative|(y)i}`
+
+test "Turkish words that change before a vowel" {
+  examples = """
+    kitap > kitabı; çocuk > çocuğu; renk > rengi; ağaç > ağacı; kağıt > kağıdı
+    eski şehir > eski şehri; hak > hakkı; Şehir > Şehri; ag\u{306}ac\u{327} > ag\u{306}acı
+    """
+  expect_examples(turkish, accusative, examples, changes: 1)
+  expect_filled(fill(turkish, accusative, "KİTAP", "kitap"), "KİTABı", changes: 1)
+}
+
+test "Turkish words that stay" {
+  examples = """
+    top > topu; saç > saçı; park > parkı; sepet > sepeti; saat > saati; araba > arabayı; 4 > 4ü
+    """
+  expect_examples(turkish, accusative, examples, changes: 0)
+}
+
+test "only a Turkish suffix that begins with a vowel changes its word" {
+  pattern = `{x~}{dative|} {x~}{genitive|} {x~}{its|}`
+  expect_filled(fill(turkish, pattern, "kitap"), "kitaba kitabın kitabı", changes: 3)
+  others = `{x~}{ablative|} {x~}{with|} {x~}{was|} {x~}{plural|}{accusative|}`
+  expect_filled(fill(turkish, others, "kitap"), "kitaptan kitapla kitaptı kitapları", changes: 0)
+}
+
+fn line_of(wording: Str) -> Int {
+  1 + (samples.turkish.lines().find_where(line => line == wording) else panic("it's in the rules"))
+}
+
+test "a Turkish change is listed, whether or not it's made" {
+  wording = "change soft *p = b"
+  change = Change {
+    value: "x",
+    at: 0,
+    before: "kitap",
+    after: "kitab",
+    choice: "your",
+    line: line_of(wording),
+    wording,
+    is_made: true,
+  }
+
+  marked = fill(turkish, `{x~}{your|}{locative|}`, "kitap")
+  expect marked.text == "kitabınızda" and marked.changes == [change]
+  unmarked = fill(turkish, `{x}{accusative|}`, "kitap")
+  expect unmarked.text == "kitapı"
+  expect unmarked.changes == [Change { ..change, choice: "accusative", is_made: false }]
+  expect_filled(fill(turkish, `{x}: {x~}{dative|}`, "kitap"), "kitap: kitaba", changes: 1)
+}
+
+test "a Turkish suffix has to touch the value" {
+  (pattern, text, changes) = each(
+    (`<b>{x~}</b>`, "<b>kitab</b>ı", 1),
+    (`**{x~}**`, "**kitab**ı", 1),
+    (`[{x~}](/p/{x~})`, "[kitab](/p/kitap)ı", 1),
+    (`“{x~}”`, "“kitap”ı", 0),
+    (`{x~}'`, "kitap'ı", 0),
+    (`{x~}lık`, "kitaplıkı", 0),
+  )
+
+  expect_filled(fill(turkish, pattern + `{accusative|}`, "kitap"), text, changes)
+  names = "Zonguldak > Zonguldak'a; 50 TL > 50 TL'ye"
+  expect_examples(turkish, `{x~}'{dative|(y)e}`, names, changes: 0)
+}
+
+test "a Turkish form changes in a chain" {
+  language = Language.parse(samples.turkish + "after ness\nelse -> l\{I}k")
+  pattern = `{x}{ness|lik}{accusative|(y)i}`
+  filled = fill(language, pattern, "güzel")
+  expect_filled(filled, "güzelliği", changes: 1)
+  expect filled.choices.map(chosen => chosen.form) == ["lik", "i"]
+  expect filled.changes[0] is Change { value: none, before: "lik", after: "liğ", is_made: true, .. }
+  expect_filled(fill(language, pattern, "Linux"), "Linuxlik(y)i", changes: 0, doubts: 2)
+}
+
+test "a Turkish choice in doubt changes nothing" {
+  text = each("KİTAP", "kitap (6)")
+  expect_filled(fill(turkish, accusative, text), "{text}(y)i", changes: 0, doubts: 1)
+}
