@@ -4,6 +4,7 @@ import endings { Change, Filled, Language, Value }
 
 import ../samples
 
+const hungarian = Language.parse(samples.hungarian)
 const turkish = Language.parse(samples.turkish)
 
 fn fill(language: Language, pattern: Str, text: Str, pronunciation: Text? = none) -> Filled {
@@ -100,4 +101,42 @@ test "a Turkish form changes in a chain" {
 test "a Turkish choice in doubt changes nothing" {
   text = each("KİTAP", "kitap (6)")
   expect_filled(fill(turkish, accusative, text), "{text}(y)i", changes: 0, doubts: 1)
+}
+
+test "a Hungarian accusative lengthens a final a or e, and is a doubt after a consonant" {
+  pattern = `{x~}{accusative|(t)}`
+  expect_examples(hungarian, pattern, "Anna > Annát; Emese > Emesét; ANNA > ANNÁt", changes: 1)
+  expect_examples(hungarian, pattern, "kávé > kávét", changes: 0)
+  expect_filled(fill(hungarian, pattern, "Péter"), "Péter(t)", changes: 0, doubts: 1)
+  expect_filled(fill(hungarian, pattern, "Coca-Cola", "kokakóla"), "Coca-Colát", changes: 1)
+}
+
+test "Hungarian -ban and -nak" {
+  inside = `{a|a(z)} {x~}{in|ban}`
+  expect_examples(hungarian, inside, "alma > az almában; zene > a zenében", changes: 1)
+  examples = "kávé > a kávéban; víz > a vízben; papír > a papírban; sofőr > a sofőrben"
+  expect_examples(hungarian, inside, examples, changes: 0)
+  expect_examples(hungarian, `{x~}{dative|nak}`, "Emese > Emesének; Anna > Annának", changes: 1)
+  expect_examples(hungarian, `{x~}{dative|nak}`, "Péter > Péternek; Pál > Pálnak", changes: 0)
+}
+
+test "Hungarian -val takes on a final consonant" {
+  pattern = `{x~}{with|val}`
+  examples = """
+    Anna > Annával; busz > busszal; toll > tollal; kulcs > kulccsal
+    meggy > meggyel; lány > lánnyal; rozs > rozzsal; bridzs > briddzsel; stressz > stresszel
+    """
+  expect_examples(hungarian, pattern, examples, changes: 1)
+  unchanged = "Péter > Péterrel; kávé > kávéval; ház > házzal; Tóth > Tóthtal; Max > Maxszal"
+  expect_examples(hungarian, pattern, unchanged, changes: 0)
+  expect_filled(fill(hungarian, pattern, "BUSZ", "busz"), "BUSszal", changes: 1)
+  expect_filled(fill(hungarian, pattern, "Bach"), "Bachval", changes: 0, doubts: 1)
+  apart = "5 > 5-tel; 3 > 3-mal; 1 > 1-gyel; 2 > 2-vel; 20 > 20-szal; Mariann > Mariann-nal"
+  expect_examples(hungarian, `{x~}-{with|val}`, apart, changes: 0)
+}
+
+test "Hungarian -val writes each consonant as a long one, and never three times" {
+  consonant = each("b c cs d dz dzs f g gy h j k l ly m n ny p r s sz t ty v z zs".words().list())
+  long = consonant.first_chars(1) + consonant
+  expect fill(hungarian, `{x~}{with|val}`, "ba" + each(consonant, long[..])).text == "ba{long}al"
 }
