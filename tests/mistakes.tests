@@ -28,6 +28,10 @@ const shapes: List<Text> = [
   "before N\nstarts with N N -> W\nfirst N is N -> F",
   "after N\nends with N and last N is N -> F\nelse -> F",
   "after N\nelse -> F",
+  "change N W = W",
+  "change N *W = W",
+  "change c *N = W",
+  "after N\nelse -> \{c}F",
   "W",
 ]
 
@@ -68,7 +72,7 @@ fn any_odd_rules() -> Text {
 test "a rule file is refused at its first mistake, or fills any value" (count: u8) {
   source = any_odd_rules()
   language = Language.parse(source)
-  var slots: List<Text> = [`{x}`, `{y}`]
+  var slots: List<Text> = [`{x}`, `{y}`, `{x~}`, `{y~}`]
   for line in source.lines() {
     if line.words().list() is ["before" | "after", name] { slots.push("\{{name}|?}") }
   }
