@@ -23,7 +23,7 @@ data Rules {
     "capital I = ı",
     "capital İ = i",
     "say ka = ka / kan",
-    "say *nk = nk / n",
+    "say *n = n / k",
   ],
   entries: List<Entry> = [],
   // The list that the rule on each line asks for.
@@ -48,9 +48,15 @@ fn any_rules() -> Rules {
 
   for name in suffixes {
     rules.lines.push("after {name}")
-    for condition in ["ends with vowel", "ends with k"].filter(_ => chance(2)) + ["else"] {
+    var letters = ""
+    for number, condition in ["ends with vowel", "ends with k"].filter(_ => chance(2)) + ["else"] {
       list = sim.one_of(["", "s", "s", "t"])
-      letters = if chance(3) { "" } else { any_word(small + ["K", "-"], 3) }
+
+      // Rules often share a form, so that the ways to say a word may differ only in their lists.
+      if number == 0 or chance(3) {
+        letters = if chance(3) { "" } else { any_word(small + ["K", "-"], 3) }
+      }
+
       asked = if list.is_empty() { "" } else { "\{{list}}" }
       rules.lines.push("{condition} -> \"{asked}{letters}\"")
       if not list.is_empty() { rules.asks[rules.lines.size] = list }
