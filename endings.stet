@@ -74,6 +74,17 @@ pub fn Language.fill(self, pattern: Str, values: [Value]) -> Filled fails Templa
       }
   }
 
+  // Each change is of a value or a chosen form, and is made unless it's of a value with no ~. It
+  // leaves all but the last word alone, and nothing changes twice.
+  claim if succeeds {
+    changing.is_in_order(result.changes) and every change in result.changes {
+      change_lists.is_in_last_word(change.before, change.after)
+        and any placed in template.parse(pattern) {
+          changing.is_of(change, placed, values, result.choices)
+        }
+    }
+  }
+
   // If its braces can be read, it's only refused for a wrong name, and then at the first one.
   claim if template.parse(pattern) returns parts {
     misnamed = parts.first_where(placed => filling.is_misnamed(placed, @grammar, values))

@@ -1,9 +1,13 @@
 // Laws about more than one call. The package's users can't import this file.
 
 import ./endings { Language }
+import ./src/change_lists { ChangeLists }
+import ./src/filling
+import ./src/grammar { Grammar }
 import ./src/sounds { Side }
 import ./src/speech { Speech, Value }
 import ./src/passages
+import ./src/template { Placed }
 
 pub proof fn pronunciation_overrides_spelling(speech: Speech, a: Value, b: Value, side: Side) {
   require a.pronunciation is not none and a.pronunciation == b.pronunciation
@@ -29,4 +33,18 @@ pub proof fn spelling_changes_no_choice(language: Language, pattern: Str, a: [Va
 
   // These are all that `fill` lets a choice see of the values.
   prove identical(a.map(passages.audible), b.map(passages.audible))
+}
+
+pub proof fn lists_change_no_choice(
+  speech: Speech,
+  grammar: Grammar,
+  a: ChangeLists,
+  b: ChangeLists,
+  parts: [Placed],
+  values: [Value],
+) {
+  claim if filling.fill(speech, grammar, a, parts, values) returns first
+      and filling.fill(speech, grammar, b, parts, values) returns second {
+    first.choices == second.choices
+  }
 }

@@ -3,7 +3,6 @@
 import unicode
 
 import ./alphabet { Alphabet, is_in_word }
-import ./tokens
 
 // What a `change` line puts in place of a word or an ending. That's in small letters and in NFD.
 pub data Entry { letters: Text, line: Int, wording: Text }
@@ -44,10 +43,24 @@ fn ChangeList.entry_for(self, word: Str, is_whole: Bool) -> (Str, Entry)? {
 // A text whose last word has changed, and the entry that changed it.
 pub data Respelled { text: Text, entry: Entry }
 
-// Changes the run of letters that ends a text. Only endings apply unless that `is_whole`, as a
-// value's word is and a suffix's form isn't.
+// Returns what comes before the run of letters that ends a text, and then that run.
+pub fn split_last_word(text: Str) -> (Str, Str) {
+  claim result.0.bytes + result.1.bytes == text.bytes
+
+  unicode.split_suffix_where(text, is_in_word)
+}
+
+// The texts differ, but only in the first one's last word.
+pub spec fn is_in_last_word(before: Str, after: Str) -> Bool {
+  after != before and after.starts_with(split_last_word(before).0)
+}
+
+// Changes a text's last word. Only endings apply unless that `is_whole`, as a value's word is and a
+// suffix's form isn't.
 pub fn ChangeList.respell(self, spelling: Alphabet, text: Str, is_whole: Bool) -> Respelled? {
-  (word, before_word) = tokens.split_run(text, :end, is_in_word)
+  claim if result is some(respelled) { is_in_last_word(text, respelled.text) }
+
+  (before_word, word) = split_last_word(text)
   (start, entry) = try @entry_for(spelling.lower(unicode.nfd(word)), is_whole)
   changed = before_word + written_like(spelling, word, start + entry.letters)
   if changed == text { none } else { Respelled { text: changed, entry } }

@@ -1,7 +1,7 @@
 // Changes the values and forms that a suffix touches, once every choice has been made.
 
 import ./alphabet { Alphabet }
-import ./change_lists { ChangeLists, Respelled }
+import ./change_lists { ChangeLists, Respelled, is_in_last_word }
 import ./filling { Chosen }
 import ./grammar { Grammar }
 import ./names { Places, value_named }
@@ -32,6 +32,28 @@ Change is Shown {
     note = if @is_made { "" } else { ", not made without a ~" }
     "{subject}: \"{@before}\" to \"{@after}\" for {@choice}, by line {@line}: {@wording}{note}"
   }
+}
+
+// The change is of this value's own text, or of the form that was chosen here. It's made unless
+// that's a value with no mark.
+pub spec fn is_of(change: Change, placed: Placed, values: [Value], choices: [Chosen]) -> Bool {
+  change.at == placed.at and match placed.part {
+    :words(_) => false
+    :value(name, is_marked) => change.value == name
+      and change.is_made == is_marked
+      and values.first_where(value => value.name == name)?.text == change.before
+    :choice(_, _) => change.value is none and change.is_made and any chosen in choices {
+      chosen.at == placed.at and chosen.reason is :rules(_) and chosen.form == change.before
+    }
+  }
+}
+
+pub spec fn is_in_order(listed: [Change]) -> Bool {
+  every i in 0..listed.size, j in i + 1..listed.size { listed[i].at < listed[j].at }
+}
+
+pub spec fn made_at(listed: [Change], at: Int) -> Change? {
+  listed.last_where(change => change.is_made and change.at == at)
 }
 
 // A suffix, and the list that it asks for.
@@ -79,8 +101,25 @@ pub fn changes(
   made: Map<Int, Chosen>,
   requested: Map<Int, Request>,
 ) -> List<Change> {
+  proved require names.describes(places, values)
+
+  claim every change in result { is_in_last_word(change.before, change.after) }
+  claim if filling.all_answer(made, parts) {
+    every change in result {
+      any placed in parts { is_of(change, placed, values, made.values()) }
+    }
+  }
+
+  claim if template.is_in_order(parts) { is_in_order(result) }
+
   var found = List<Change>()
   for index, Placed { part, at } in parts {
+    invariant if template.is_in_order(parts) {
+      is_in_order(found) and every change in found {
+        every later in parts[index..] { change.at < later.at }
+      }
+    }
+
     request = requested.get(index) else continue
     (value, before, is_made): (Text?, Str, Bool) = match part {
       :words(_) => continue
@@ -108,4 +147,16 @@ pub fn changes(
   }
 
   found
+}
+
+// Returns what each change that's made gives, keyed by its offset in the template.
+pub fn new_texts(listed: [Change]) -> Map<Int, Text> {
+  claim every at: Int { result.get(at) == made_at(listed, at)?.after }
+
+  var texts = Map<Int, Text>()
+  for change in listed {
+    if change.is_made { texts[change.at] = change.after }
+  }
+
+  texts
 }

@@ -195,6 +195,15 @@ pub fn fill(
     every chosen in result.choices { follows_rules(chosen, grammar, speech.alphabet) }
   }
 
+  claim if succeeds {
+    every change in result.changes {
+      change_lists.is_in_last_word(change.before, change.after)
+        and any placed in parts { changing.is_of(change, placed, values, result.choices) }
+    }
+  }
+
+  claim if succeeds and template.is_in_order(parts) { changing.is_in_order(result.changes) }
+
   // It's only refused for a wrong name, and then at the first one.
   claim fails == parts.any(placed => is_misnamed(placed, grammar, values))
   claim if fails error {
@@ -266,7 +275,7 @@ pub spec fn written_out(
 }
 
 spec fn as_changed(text: Str, at: Int, changes: [Change]) -> [u8] {
-  change = changes.last_where(each_change => each_change.at == at) else return text.bytes
+  change = changing.made_at(changes, at) else return text.bytes
   change.after.bytes
 }
 
@@ -317,7 +326,7 @@ spec fn in_order(parts: [Placed], made: Map<Int, Chosen>) -> [Chosen] {
   }
 }
 
-spec fn all_answer(made: Map<Int, Chosen>, parts: [Placed]) -> Bool {
+pub spec fn all_answer(made: Map<Int, Chosen>, parts: [Placed]) -> Bool {
   every index, chosen in made { 0 <= index < parts.size and answers(chosen, parts[index]) }
 }
 
@@ -335,7 +344,10 @@ fn join(
     any _, other in made { identical(other, chosen) }
   }
 
-  claim result.choices == in_order(parts, made)
+  claim result.choices == in_order(parts, made) and identical(result.changes, old changes)
+  claim if all_answer(made, parts) {
+    every _, chosen in made { result.choices.has(chosen) }
+  }
 
   claim if all_answer(made, parts) {
     result.choices.map(chosen => chosen.at) == choice_offsets(parts)
@@ -347,7 +359,7 @@ fn join(
     }
   }
 
-  changed = Map.of(changes, change => (change.at, change.after))
+  changed = changing.new_texts(changes)
   var text = "", choices = List<Chosen>()
   for index, placed in parts {
     invariant if all_answer(made, parts) {
@@ -356,11 +368,18 @@ fn join(
 
     match placed.part {
       :words(words) => text.add(words)
-      :value(_, true) if changed.get(placed.at) is some(after) => text.add(after)
-      :value(name, _) => text.add(value_named(values, places, name).text)
+      :value(name, is_marked) => {
+        value = value_named(values, places, name)
+        text.add(
+          if is_marked and changed.get(placed.at) is some(after) { after } else { value.text }
+        )
+      }
       :choice(_, _) => {
         chosen = made.get(index) else panic("each choice is on one side or the other")
-        text.add(changed.get(placed.at) else chosen.form)
+        is_chosen = chosen.reason is :rules(_)
+        text.add(
+          if is_chosen and changed.get(placed.at) is some(after) { after } else { chosen.form }
+        )
         choices.push(chosen)
       }
     }

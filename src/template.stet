@@ -52,6 +52,10 @@ spec fn escaped(words: [u8]) -> [u8] {
   words.flat_map(byte => if byte is '{' | '}' { [byte, byte] } else { [byte] })
 }
 
+pub spec fn is_in_order(parts: [Placed]) -> Bool {
+  every i in 0..parts.size, j in i + 1..parts.size { parts[i].at < parts[j].at }
+}
+
 // With these limits, there's just one way to read a template's braces.
 pub spec fn is_well_formed(part: Part) -> Bool {
   match part {
@@ -79,6 +83,8 @@ pub fn parse(template: Str) -> List<Placed> fails TemplateError {
       is_well_formed(placed.part) and placed.at == source_of(result[..i]).size
     }
   }
+
+  claim if succeeds { is_in_order(result) }
 
   var parts = List<Placed>(), rest = template
   while not rest.is_empty() {
