@@ -31,6 +31,19 @@ fn check_rows(turkish: Language) {
   }
 }
 
+fn check_changes(turkish: Language) {
+  changed = `{x~}{dative|(y)e}`
+  check(turkish, "a long word that changes", changed, "e" + "k".repeat(1_000_000), "kğe")
+  check(turkish, "many changes", (changed + " ").repeat(50_000), "kitap", "kitaba ")
+  check(turkish, "changes in tags", `<img alt="{x~}{dative|}">`.repeat(50_000), "renk", `ge">`)
+  check(turkish, "a long address", `<a href="` + changed.repeat(50_000) + `">`, "renk", `ke">`)
+
+  far = `{x~}` + `{y}</b>*`.repeat(100_000) + `{y}{dative|}`
+  empty = Value { name: "y", text: "", pronunciation: "kitap" }
+  values = [Value { name: "x", text: "kitap" }, empty]
+  check_values(turkish, "a far change", far, values, "kitab" + "</b>*".repeat(100_000) + "a")
+}
+
 fn main() {
   turkish = Language.parse(samples.turkish)
   dative = `{x}'{dative|(y)e}`
@@ -57,6 +70,7 @@ fn main() {
   check(turkish, "many asides", `({x})`.repeat(100_000) + suffix, "6", ")'ya")
   check(turkish, "deep asides", `{x}(`.repeat(50_000) + ")".repeat(50_000) + suffix, "6", ")'ya")
   check_rows(turkish)
+  check_changes(turkish)
 
   pronounced = [Value { name: "x", text: "5", pronunciation: "beş" }]
   long_range = "₺" + `{x}`.repeat(100_000) + `-{x}` + suffix
