@@ -31,6 +31,7 @@ You won a SQL course!
 
 ## Templates
 - `{name}` inserts a value.
+- `{name~}` inserts it, and lets a suffix [change its end](#changes).
 - `{choice|neutral form}` makes one of the language's choices. The neutral form may be empty.
 - `{{` and `}}` are braces.
 
@@ -58,12 +59,12 @@ For an article, a lone I, V or X before a full stop and a space, even the templa
 
 A value's `pronunciation` is a respelling in the language's own sounds, such as "gugıl" for Google in Turkish. It's used in place of the spelling, and no exception applies to it. If such a value is a piece of a number, it's heard when it's the piece next to the choice. Further in, it makes the choice a doubt, unless the number is a range of prices.
 
-`fill` returns the `text`, and in `choices`, these for each choice:
+`fill` returns the `text`, the [`changes`](#changes), and in `choices`, these for each choice:
 
 | Field | What it holds |
 |-|-|
 | `name`, `at` | The choice, and its byte offset in the template |
-| `form` | What was written |
+| `form` | What was chosen, before any change |
 | `reason` | `:rules(citations)`, with each rule's line and wording, or `:doubt(why)` |
 | `value` | The name of the nearest value that was heard, if any |
 | `heard` | Each way that the word may be said, and whether that came from a pronunciation, an exception, a number, a letter's name or the spelling |
@@ -98,6 +99,7 @@ With these, `{x}'{dative|(y)e}` gives "Google'a", "6'ya" and "Linux'(y)e". Defin
 | `years in pairs` | 1100 to 1999 may be said as in "eighteen forty-two" |
 | `letter f = ef` | A letter's name, for initials |
 | `words need a e i o u` | Capitals with none of these letters are initials. Others may be initials or a word, and so may those with a letter that has no class and no name |
+| `change soft *k = ğ`, `change soft şehir = şehr` | Adds an ending or a whole word to a list of [changes](#changes) |
 | `before NAME`, `after NAME` | Begins a choice that goes before or after its word |
 
 In `say`, `number` and `letter`, write `erb / herb` for several ways to say it, or `?` if there's no telling. A form is chosen only if every way takes the same one.
@@ -112,9 +114,44 @@ Under a choice, each rule is `CONDITION -> FORM`, and the first that fits is use
 
 Join conditions with `and`. A form is plain text, `"le "` to keep a space, `""` for nothing, or `?` for a doubt. `{A}` in a form echoes the choice A, which can't have an echo itself. [NOTES.md](NOTES.md) has the fine points of how values are heard.
 
+## Changes
+A suffix may change the end of its word, as in Turkish *kitabı* or Hungarian *Annát*.
+```
+change soft *k = ğ
+change soft *nk = ng
+change soft şehir = şehr
+change soft ok = ok
+
+after dative
+  ends with vowel -> y{A}
+  else -> {soft}{A}
+```
+With these, `{x~}{dative|(y)e}` gives "çocuğa", "renge", "şehre" and "oka". A whole word wins, and then the longest ending. If none matches, or it gives the same letters, there's no change. Both sides are small letters, and match capitals and decomposed accents. You can add to a list below the rules that use it, but can't repeat an entry.
+
+A suffix's rule asks for a list by beginning its form with the list's name. A list can't go later in a form, in an article or in a choice that's echoed, and can't have a choice's name.
+
+- **What may change** is a value with a `~`, or a chosen form in a chain, as in "güzel-liğ-i". A form needs no mark, and only endings that lie within it apply. `{x}`, the template's own words, a neutral form and a link's address never change.
+- **The suffix has to touch it.** Only `*`, `_`, tags that don't break a line, a link's closing bracket and address, and empty values and forms may stand between. So `<b>{x~}</b>` changes, and `{x~}'` and `“{x~}”` don't. Each value or form changes once at most, for the nearest suffix that asks.
+- **The word** is the run of letters that ends the value, as it's spelled, even if it has a pronunciation. Letters that the old and new spellings share at their start stay as written, and the new ones are capitals if the word's last letter was.
+- **A choice in doubt changes nothing,** and nor does one whose ways to say the word disagree on the list.
+
+`changes` has these for each one, in the template's order:
+
+| Field | What it holds |
+|-|-|
+| `value`, `at` | The value's name, or none for a form, and its byte offset in the template |
+| `before`, `after` | Its whole text, without the change and with it |
+| `choice` | The name of the choice that asked |
+| `line`, `wording` | The `change` line |
+| `is_made` | False if only a missing `~` held it back, which shows a template to mend |
+
+The Turkish sample changes a word before a vowel. The Hungarian one has `in`, `dative`, `with` and `accusative`, which is a doubt after a consonant. Its `with` repeats a final consonant in full, as "20-szal" needs, and shortens the word to suit, so "busszal" and "tollal" need the `~`.
+
 ## Limits
 Each of these can give a wrong form with no doubt, as can the simple rules above for prices, letters and numerals. A pronunciation or an exception is the usual cure.
 - **A guess from spelling isn't a doubt,** or nearly every choice would be one. So a foreign name in familiar letters is read as a native word. Each choice's `heard` says where its sounds came from.
+- **Spelling can't show which words change.** Turkish "kitap" does and "top" doesn't, so a word that isn't listed follows its ending, even if it's a name or a compound of a listed word. The cure is a `change` line for that word.
+- **No choice hears a change.** Each is made from the sounds before any change, so a change that would alter a later suffix, by its vowel for instance, doesn't.
 - **A choice inside a tag may hear that tag's values,** even one that the template writes into an `href`. They make no difference to any choice outside that tag.
 - **"₺5 milyon" ends in "milyon".** To have the currency heard, write its sign last, or give a pronunciation.
 - **A currency sign before a pronounced value is said after it,** since that value's spelling can't show whether it's a number. So `₺{x}` ends in "lira" even if x is pronounced "elli kuruş", and so does `₺ {name}`.
@@ -122,13 +159,14 @@ Each of these can give a wrong form with no doubt, as can the simple rules above
 - **Reference links and BBCode aren't looked past.** In `[{x}][6]` and `[b]{x}[/b]`, the 6 and the b are heard. And a `<` before a digit begins a tag if a `>` follows, even in "<8 or >8".
 
 ## Speed
-A script fills values of a megabyte, and templates with 30,000 to 100,000 values, choices, tags, asides or empty pieces. Each takes a fraction of a second, and the script fails at five seconds.
+A script fills values of a megabyte, and templates with 30,000 to 100,000 values, choices, changes, tags, asides or empty pieces. Each takes a fraction of a second, and the script fails at five seconds.
 
 Each choice reports its whole word, in every way that it may be said, and each aside in a row keeps a copy of its own. So the work grows with the square of the size in a single chain of suffixes, and where many parentheses in a row begin with a suffix or a letter. It grows with the cube in a row of asides that hold nothing but suffixes. A chain of 1,000 suffixes takes 0.03 s, one of 4,000 takes 0.6 s, and a row of 200 such asides takes 0.4 s.
 
 ## What's proved
 These hold for every rule file, template and value, in each call that returns.
-- **The text.** It's the template's words, each value's own text and each reported form, in order and unchanged. Every choice is reported, and one that's in doubt has its neutral form.
+- **The text.** It's the template's words, each value's own text and each reported form, in order. Only a value with a `~` or a chosen form differs from that, and then just as a change that's listed as made says. Every choice is reported, and one that's in doubt has its neutral form.
+- **Changes.** Each that's listed is of a value's own text or a chosen form, and alters it, but keeps all that comes before its last word. They're in the template's order, with one at most for each place, and each is made unless its value has no `~`. What the lists hold makes no difference to `choices`. Where the last word begins, which changes are called for, their new letters, and the choice and line that they cite are only tested. So is that a `~` makes no difference to any choice.
 - **The rule.** A chosen form is what the first rule that fits gives for the word that's reported as heard, with its echoes, in every way that the word may be said. The rules that are cited are just the ones that were used. Their order in the list, and the line and wording that each was given when the file was read, are only tested.
 - **Unknown sounds.** That form and those rules are the same whatever the … in the heard word stands for. If the word has no …, and its rules give every way to say it the same form in known letters, there's no doubt. Which reason a doubt gives is only tested.
 - **Pronunciations.** Changing the spelling of any values that have a pronunciation changes nothing in `choices`. That the pronunciation is heard in its place is only tested.
@@ -139,7 +177,7 @@ These hold for every rule file, template and value, in each call that returns.
 The proofs about rules begin at the word as it was heard, and at the rules as they were read. So they'd still hold if the wrong word were heard, or none. They take the code's word for how a form's letters are cut into sounds. [src/meaning.stet](src/meaning.stet) says what they take rules to mean.
 
 ## What's only tested
-Reading rule files, looking past markup and quotation marks, putting a divided number together, finding the words around an aside, working out a value's sounds and those of the letters that touch it, and carrying the word along a chain.
+Reading rule files, looking past markup and quotation marks, putting a divided number together, finding the words around an aside, working out a value's sounds and those of the letters that touch it, carrying the word along a chain, finding what a suffix touches, and respelling it.
 
 | Generated tests draw | And expect |
 |-|-|
@@ -154,6 +192,7 @@ Reading rule files, looking past markup and quotation marks, putting a divided n
 | Small letters on each side of a number, and exceptions that have both | What's heard of the same text in one value |
 | Nested asides and rows of them, in the template, in a value or as values | That each word which may be said last is heard, and no other |
 | Quotation marks in the value or the template, tags, their attributes, link addresses and text on another line | No change to any choice, unless a mark ends a number |
+| Lists of changes, and templates with marks, markup, empty pieces and doubts | The text and the changes of a plain version, and the same choices with no marks and no changes |
 | Odd and damaged rule files, templates and values | No panic, and each mistake refused at its place |
 
 The plain version knows words, names, lone letters and single digits. Capitals, phrases and longer numbers are checked by examples, and by tests that compare two fills.

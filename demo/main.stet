@@ -1,4 +1,4 @@
-// Fills a few templates in four languages, and prints the reason for each choice.
+// Fills a few templates in four languages, and prints the reason for each choice and change.
 
 import endings { Language, Value }
 
@@ -8,6 +8,7 @@ fn show(language: Language, template: Str, text: Str, pronunciation: Text? = non
   filled = language.fill(template, [Value { name: "it", text, pronunciation }])
   Console.print(filled.text)
   for chosen in filled.choices { Console.print("    {chosen}") }
+  for change in filled.changes { Console.print("    {change}") }
 }
 
 fn main() {
@@ -25,4 +26,7 @@ fn main() {
   for place in ["İzmir", "YouTube", "Linux"] {
     show(turkish, `{it}'{ablative|den} {question|mi}?`, place)
   }
+
+  // A ~ lets a suffix change the end of the value.
+  show(turkish, `{it~}{accusative|(y)i} sil`, "kitap")
 }
