@@ -5,7 +5,8 @@ import ./template
 // Each run of a template, as the names of its values and choices.
 fn runs_of(pattern: Str) -> List<Text> {
   parts = template.parse(pattern)
-  values = ["x", "y"].map(name => Value { name, text: "" })
+  used = parts.filter_map(placed => if placed.part is :value(name, _) { name } else { none })
+  values = Set.of(used).map(name => Value { name, text: "" })
   found = passages.split(parts, values.map(passages.audible), names.places_of(values)).runs
   found.map(run => {
     run
