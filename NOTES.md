@@ -15,6 +15,8 @@ None.
 9. A number gets the same forms however I divide it between my template and my values, if none is empty or has a pronunciation.
 10. Quotation marks or emphasis around an amount never lose its currency.
 11. Neither a `~` nor a change makes a difference to any choice.
+12. A suffix never gets a second mark from `digits need`, and a word that ends in a letter gets none.
+13. That mark is all that `digits need` adds. It makes no difference to any choice or change, and I'm told of each one.
 
 ## Other rules that a user would notice
 - Only the word at a value's edge is heard, so vowel harmony doesn't cross a space or a hyphen. In a pronunciation or a respelling, a hyphen only parts syllables.
@@ -38,3 +40,9 @@ None.
 - A link's opening bracket keeps a suffix from touching a value, and so does an invisible character. In a value, an apostrophe or an invisible character ends the run of letters that may change.
 - The nearest suffix that asks for a change settles it, even if its form is empty or its list has nothing for the word. A choice that's in doubt, or whose ways disagree on the list, doesn't ask.
 - A change's new letters have composed accents, however the rules or the value were typed.
+- The mark after a digit goes by the spelling, even of a value with a pronunciation. So "5" said as "öt" gets one, and "öt" doesn't. A digit in a form, even a neutral one, calls for none.
+- A hyphen in `digits need` may also be U+2010, or the non-breaking U+2011. No dash is one.
+- A closing quotation mark between a digit and its suffix may be the value's or the template's, and French ones take their space with them. Parentheses, brackets, an invisible character and a value's own `*` or `_` keep the mark away.
+- There, `'` `’` `‘` `“` `«` and `‹` only close a quotation that the same value, or the template, has opened. Otherwise the first two are apostrophes, and the others open one.
+- An apostrophe isn't added next to a closing `'` or `’`, where it would look like a second mark. So it's Turkish "‘6’ya", but Hungarian "‘5’-ben".
+- Nothing in an `href` gets the mark, but a suffix in any other attribute may.
