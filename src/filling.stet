@@ -15,6 +15,7 @@ import ./sounds { Reading, Side, Source }
 import ./speech { Speech, Value }
 import ./template { Placed, TemplateError }
 import ./tokens
+import ./touching
 
 // One way in which a word was taken to be said. A … in `sounds` stands for what's unknown.
 pub data Heard { sounds: Text, source: Source }
@@ -213,7 +214,7 @@ pub fn fill(
   // The choices depend on no list, and on no spelling that has a pronunciation beside it.
   spec heard = values.map(passages.audible)
   claim if succeeds {
-    all_passages = passages.split(parts, heard, names.places_of(heard)).passages
+    all_passages = passages.as_heard(passages.split(parts, heard, names.places_of(heard)))
     result.choices == in_order(parts, choose(speech, grammar, parts, all_passages))
   }
 
@@ -221,9 +222,10 @@ pub fn fill(
   places = names.places_of(audible)
   prove names.describes(places, values)
   check_names(grammar, parts, places)
-  split = passages.split(parts, audible, places)
-  made = choose(speech, grammar, parts, take split.passages)
-  requests = changing.requests(grammar, parts, values, places, made, split.runs)
+  stretches = passages.split(parts, audible, places)
+  runs = touching.runs(stretches)
+  made = choose(speech, grammar, parts, passages.as_heard(stretches))
+  requests = changing.requests(grammar, parts, values, places, made, runs)
   changes = changing.changes(speech.alphabet, lists, parts, values, places, made, requests)
   join(parts, values, places, made, changes)
 }

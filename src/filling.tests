@@ -46,8 +46,8 @@ test "skipping pieces changes nothing that a choice hears" (length: u8) {
   for _ in 0..20 {
     pattern = List.filled_by(length % 12, _ => "{sim.one_of(sim.one_of([marks, slots]))}").join("")
     parts = template.parse(`{a|}` + pattern + sim.one_of(["", "(6)"]) + `{dative|}`)
-    [pieces] = passages.split(parts, values.map(passages.audible), names.places_of(values)).passages
-      else panic("it has no markup")
+    stretches = passages.split(parts, values.map(passages.audible), names.places_of(values))
+    [pieces] = passages.as_heard(stretches) else panic("it has no markup")
     var expected = hear_every_piece(parts, pieces, :end)
     for index, heard in hear_every_piece(parts, pieces.reversed(), :start) {
       expected[index] = heard

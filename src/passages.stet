@@ -5,7 +5,6 @@ import ./names { Places, value_named }
 import ./speech { Value }
 import ./template { Part, Placed }
 import ./tokens
-import ./touching { Run }
 
 // A value with a pronunciation has no spelling here, so no choice can depend on that.
 pub type Audible = Value where it.pronunciation is none or it.text.is_empty()
@@ -29,12 +28,15 @@ pub fn audible(value: Value) -> Audible {
   if value.pronunciation is none { value } else { Value { ..value, text: "" } }
 }
 
-// What a template's choices can hear, and what they touch.
-pub data Split { passages: List<Passage>, runs: List<Run> }
+// A tag that's inside a Markdown link's address is in the `address`.
+pub type Setting = text | tag | address
+
+// A passage as it's written, with all its marks. Each of its brackets is a piece of its own.
+pub data Stretch { pieces: List<Piece>, setting: Setting }
 
 // Returns the text without its tags and link addresses. Each of those that has a choice in it, as
-// an image's `alt` may, is a passage of its own.
-pub fn split(parts: [Placed], values: [Audible], places: Places) -> Split {
+// an image's `alt` may, is a stretch of its own.
+pub fn split(parts: [Placed], values: [Audible], places: Places) -> List<Stretch> {
   tag_names = closed_tag_names(parts)
   var reader = Reader {}
   for index, placed in parts {
@@ -72,8 +74,7 @@ data Reader {
   text: List<Piece> = [],
   tag: Tag? = none,
   address: Address? = none,
-  passages: List<Passage> = [],
-  runs: List<Run> = [],
+  stretches: List<Stretch> = [],
 }
 
 // A tag that's still open, from `start` in the reader's text.
@@ -86,8 +87,8 @@ data Tag {
 // A link's address that's still open, from `start` in the reader's text.
 data Address {
   start: Size,
-  // How many runs had been found when it began.
-  runs_before: Size,
+  // How many stretches had been kept when it began.
+  kept_before: Size,
   open_parentheses: Int = 0,
   // It ends at its first ")", unless a later one pairs with its own "(".
   may_have_ended: Bool = false,
@@ -115,7 +116,7 @@ fn Reader.read_words(edit self, words: Str, is_before_tag_name: Bool) {
       ">" => if @tag?.start is some(start) { @close_tag(start) }
       "[" => {}
       "]" => if rest.starts_with("(") and (@address?.may_have_ended else true) {
-        @address = Address { start: @text.size, runs_before: @runs.size }
+        @address = Address { start: @text.size, kept_before: @stretches.size }
       }
       "(" => if edit @address is some(address) { address.open_parentheses += 1 }
       else => @close_parenthesis()
@@ -139,7 +140,7 @@ fn Reader.close_tag(edit self, start: Size) {
     if breaking_tags.has(name.lower_ascii()) { @text.push(:words("\n")) }
   }
 
-  @keep(pieces, is_tag: true)
+  @keep(pieces, :tag)
 }
 
 fn Tag.pass_quote(edit self, words_before: Str, mark: Str) {
@@ -150,21 +151,19 @@ fn Tag.pass_quote(edit self, words_before: Str, mark: Str) {
 }
 
 fn Reader.close_parenthesis(edit self) {
-  Address { start, runs_before, open_parentheses, may_have_ended } = @address else return
+  Address { start, kept_before, open_parentheses, may_have_ended } = @address else return
   is_last = open_parentheses <= 1
   if is_last or not may_have_ended {
     // Not even a choice that's inside an address hears it.
-    @keep(@take_from(start).filter(piece => piece is :choice(_)))
+    @keep(@take_from(start).filter(piece => piece is :choice(_)), :address)
     rewrite(edit @text, start - 1, tokens.link_end)
-
-    // Nor does anything change there, even inside a tag.
-    @runs.truncate(runs_before)
+    for index in kept_before..@stretches.size { @stretches[index].setting = :address }
   }
 
   if not is_last {
     @address = Address {
       start,
-      runs_before,
+      kept_before,
       open_parentheses: open_parentheses - 1,
       may_have_ended: true,
     }
@@ -180,10 +179,20 @@ fn Reader.take_from(edit self, start: Size) -> List<Piece> {
   @text.split_off(start)
 }
 
-fn Reader.keep(edit self, take pieces: List<Piece>, is_tag: Bool = false) {
+fn Reader.keep(edit self, take pieces: List<Piece>, setting: Setting) {
   if not pieces.any(piece => piece is :choice(_)) { return }
   pair_link_brackets(edit pieces)
-  @runs.append(touching.runs(pieces, is_tag))
+  @stretches.push(Stretch { pieces, setting })
+}
+
+// Returns what the choices in each stretch can hear.
+pub fn as_heard(take stretches: List<Stretch>) -> List<Passage> {
+  var heard = List<Passage>()
+  for stretch in take stretches { heard.push(passage_of(take stretch.pieces)) }
+  heard
+}
+
+fn passage_of(take pieces: List<Piece>) -> Passage {
   var passage = Passage()
   for piece in take pieces {
     if piece is :words(more) and edit passage.last() is some(:words(words)) {
@@ -194,7 +203,7 @@ fn Reader.keep(edit self, take pieces: List<Piece>, is_tag: Bool = false) {
   }
 
   drop_idle_marks(edit passage)
-  @passages.push(passage)
+  passage
 }
 
 fn drop_idle_marks(edit passage: Passage) {
@@ -263,7 +272,7 @@ fn without_french_spaces(words: Str) -> Text {
   tokens.visible(words).replace("« ", "«").replace(" »", "»").replace("‹ ", "‹").replace(" ›", "›")
 }
 
-fn Reader.finish(take self) -> Split {
-  @keep(@take_from(0))
-  Split { passages: @passages, runs: @runs }
+fn Reader.finish(take self) -> List<Stretch> {
+  @keep(@take_from(0), :text)
+  @stretches
 }

@@ -1,16 +1,24 @@
 // Finds the values and choices that touch each other, since a suffix only changes what it touches.
 
-import ./passages { Piece }
+import ./passages { Piece, Stretch }
 import ./tokens
 
 // Two or more values and choices that touch, from left to right, by their places in the template's
 // parts.
 pub type Run = List<Size>
 
-// The pieces have lost their tags and link addresses, but none of their other marks. If they're a
-// tag's own, its `href` is left out, as that's an address too.
-pub fn runs(pieces: [Piece], is_tag: Bool) -> List<Run> {
-  var found = List<Run>(), previous: Size? = none, attribute = Attribute {}
+// Nothing touches in a link's address, and a tag's `href` is one too.
+pub fn runs(stretches: [Stretch]) -> List<Run> {
+  var found = List<Run>()
+  for Stretch { pieces, setting } in stretches {
+    if setting is not :address { add_runs(edit found, pieces, is_tag: setting is :tag) }
+  }
+
+  found
+}
+
+fn add_runs(edit found: List<Run>, pieces: [Piece], is_tag: Bool) {
+  var previous: Size? = none, attribute = Attribute {}
   for piece in pieces {
     match piece {
       :words(words) => {
@@ -32,8 +40,6 @@ pub fn runs(pieces: [Piece], is_tag: Bool) -> List<Run> {
       }
     }
   }
-
-  found
 }
 
 fn may_stand_between(words: Str) -> Bool {

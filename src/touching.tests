@@ -7,7 +7,7 @@ fn runs_of(pattern: Str) -> List<Text> {
   parts = template.parse(pattern)
   used = parts.filter_map(placed => if placed.part is :value(name, _) { name } else { none })
   values = Set.of(used).map(name => Value { name, text: "" })
-  found = passages.split(parts, values.map(passages.audible), names.places_of(values)).runs
+  found = runs(passages.split(parts, values.map(passages.audible), names.places_of(values)))
   found.map(run => {
     run
       .map(index => match parts[index].part {
