@@ -48,7 +48,7 @@ pub type Language {
 pub fn Language.parse(source: Str) -> Language fails RulesError {
   claim terminates
 
-  (its_speech, its_grammar, lists) = rule_file.parse(source)
+  (its_speech, its_grammar, lists, _) = rule_file.parse(source)
   Language { speech: its_speech, grammar: its_grammar, lists }
 }
 

@@ -18,7 +18,7 @@ const rules = """
   """
 
 fn respelled(text: Str, is_whole: Bool = true) -> Text? {
-  (speech, _, lists) = rule_file.parse(rules)
+  (speech, _, lists, _) = rule_file.parse(rules)
   lists["s"].respell(speech.alphabet, text, is_whole)?.text
 }
 

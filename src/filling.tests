@@ -8,7 +8,7 @@ const with_article = rule_file.parse(samples.turkish + "before a\nstarts with vo
 
 // What each of a side's choices hears if no piece is skipped, keyed by its place in the template.
 fn hear_every_piece(parts: [Placed], pieces: [Piece], side: Side) -> Map<Int, (Text?, List<Text>)> {
-  (its_speech, its_grammar, _) = with_article
+  (its_speech, its_grammar, _, _) = with_article
   var context = Context.new(), heard = Map<Int, (Text?, List<Text>)>()
   for step, piece in pieces {
     match piece {
@@ -42,7 +42,7 @@ test "skipping pieces changes nothing that a choice hears" (length: u8) {
     Value { name: "z", text: "5", pronunciation: sim.one_of(["beş", ""]) },
   ]
 
-  (its_speech, its_grammar, lists) = with_article
+  (its_speech, its_grammar, lists, _) = with_article
   for _ in 0..20 {
     pattern = List.filled_by(length % 12, _ => "{sim.one_of(sim.one_of([marks, slots]))}").join("")
     parts = template.parse(`{a|}` + pattern + sim.one_of(["", "(6)"]) + `{dative|}`)

@@ -4,6 +4,7 @@ import unicode
 
 import ./alphabet
 import ./change_lists { ChangeList, ChangeLists, Entry, Reach }
+import ./digit_marks { MarkRule }
 import ./exceptions { Exception }
 import ./grammar { Choice, Grammar }
 import ./numbers { Fraction, Notation }
@@ -50,12 +51,13 @@ type Reader {
   speech: Speech = Speech {},
   grammar: Grammar = Grammar {},
   lists: ChangeLists = Map(),
+  mark_rule: MarkRule? = none,
   classes: Map<Text, List<Sound>> = Map(),
   // The choice that the next rule belongs to.
   open_choice: Text? = none,
 }
 
-pub fn parse(source: Str) -> (Speech, Grammar, ChangeLists) fails RulesError {
+pub fn parse(source: Str) -> (Speech, Grammar, ChangeLists, MarkRule?) fails RulesError {
   var reader = Reader {}
   for index, line in source.trim_prefix("\u{feff}").lines() {
     reader.read_line(unicode.trim(line), index + 1) catch problem {
@@ -63,7 +65,7 @@ pub fn parse(source: Str) -> (Speech, Grammar, ChangeLists) fails RulesError {
     }
   }
 
-  (reader.speech, reader.grammar, reader.lists)
+  (reader.speech, reader.grammar, reader.lists, reader.mark_rule)
 }
 
 fn Reader.read_line(edit self, line: Str, line_number: Int) fails RulesProblem {
@@ -104,6 +106,11 @@ fn Reader.read_line(edit self, line: Str, line_number: Int) fails RulesProblem {
       if alphabet.letters(letter).size != 1 { fail :expected("words need LETTER LETTER ...") }
       @speech.initials.vowels.add(@speech.alphabet.lower(letter))
     }
+    ["digits", "need", mark] if digit_marks.is_allowed(mark) => {
+      if @mark_rule is not none { fail :defined_twice("digits need") }
+      @mark_rule = MarkRule { mark, line: line_number, wording: line }
+    }
+    ["digits", ..] => fail :expected("`digits need`, and then one hyphen, apostrophe or colon")
     ["change", name, from, "=", to] => {
       @add_change(unicode.nfc(name), from, Entry { letters: to, line: line_number, wording: line })
     }

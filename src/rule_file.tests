@@ -2,7 +2,7 @@ const classes = "class vowel = a e\r\n# A comment -> here\r\nclass other = s t\r
 const changes = "change s *p = b\nchange s *k = g\n"
 
 fn only_rule(choice: Str) -> Rule {
-  (_, grammar, _) = parse("{classes}{changes}after A\nelse -> a\n{choice}")
+  (_, grammar, _, _) = parse("{classes}{changes}after A\nelse -> a\n{choice}")
   (grammar.choices.get("x") else panic("x is defined")).rules[0]
 }
 
@@ -108,4 +108,17 @@ test "a list is refused anywhere else" {
 test "a ~ in a form is part of a name" {
   expect refusal(changes + "after x\nelse -> \{s~}") == :cannot_echo("s~")
   expect only_rule("after B~\nafter x\nelse -> \{B~}").form == [:echo("B~")]
+}
+
+test "digits may need a hyphen, an apostrophe or a colon" {
+  mark = each("-", "\u{2010}", "\u{2011}", "'", "’", ":")
+  wording = "digits  need {mark}"
+  expect parse("{classes} {wording} ").3 == MarkRule { mark, line: 4, wording }
+  expect parse(classes).3 is none
+}
+
+test "any other mark is refused, and so is a second line" {
+  rest = each("", " x", " - '", " --", " –", " ‘", " .", " \"-\"", " - # a hyphen")
+  expect refusal("digits need{rest}") is :expected(_)
+  expect refusal("digits need -\ndigits need {each("-", ":")}") == :defined_twice("digits need")
 }

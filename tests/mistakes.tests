@@ -25,6 +25,8 @@ const shapes: List<Text> = [
   "years in pairs",
   "letter W = N",
   "words need W",
+  "digits need W",
+  "digits need -",
   "before N\nstarts with N N -> W\nfirst N is N -> F",
   "after N\nends with N and last N is N -> F\nelse -> F",
   "after N\nelse -> F",
