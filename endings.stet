@@ -13,6 +13,7 @@ must only panic explicitly
 
 import ./src/change_lists
 import ./src/changing
+import ./src/digit_marks
 import ./src/filling
 import ./src/grammar
 import ./src/rule_file
@@ -26,6 +27,7 @@ pub type Value = speech.Value
 pub type Filled = filling.Filled
 pub type Chosen = filling.Chosen
 pub type Change = changing.Change
+pub type Mark = digit_marks.Mark
 pub type Heard = filling.Heard
 pub type Source = sounds.Source
 pub type Reason = grammar.Reason
@@ -43,22 +45,29 @@ pub type Language {
   speech: speech.Speech,
   grammar: grammar.Grammar,
   lists: change_lists.ChangeLists,
+  mark_rule: digit_marks.MarkRule?,
 }
 
 pub fn Language.parse(source: Str) -> Language fails RulesError {
   claim terminates
 
-  (its_speech, its_grammar, lists, _) = rule_file.parse(source)
-  Language { speech: its_speech, grammar: its_grammar, lists }
+  (its_speech, its_grammar, lists, mark_rule) = rule_file.parse(source)
+  Language { speech: its_speech, grammar: its_grammar, lists, mark_rule }
 }
 
 // Inserts each `{value}`, and picks a form for each `{choice|neutral form}`. A sound that's unknown
 // isn't a failure: it gives the neutral form, and is listed in the result's `doubts()`. A suffix
-// may change the end of a `{value~}`, which is listed in the result's `changes`.
+// may change the end of a `{value~}`, which is listed in the result's `changes`. One that follows
+// a digit may get a hyphen, an apostrophe or a colon, which is listed in its `marks`.
 pub fn Language.fill(self, pattern: Str, values: [Value]) -> Filled fails TemplateError {
   claim if succeeds {
-    result.text.bytes
-      == filling.written_out(template.parse(pattern), values, result.choices, result.changes)
+    result.text.bytes == filling.written_out(
+      template.parse(pattern),
+      values,
+      result.choices,
+      result.changes,
+      result.marks,
+    )
   }
 
   claim if succeeds {
@@ -93,5 +102,5 @@ pub fn Language.fill(self, pattern: Str, values: [Value]) -> Filled fails Templa
 
   claim terminates
 
-  filling.fill(@speech, @grammar, @lists, template.parse(pattern), values)
+  filling.fill(@speech, @grammar, @lists, @mark_rule, template.parse(pattern), values)
 }

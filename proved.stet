@@ -2,6 +2,7 @@
 
 import ./endings { Language }
 import ./src/change_lists { ChangeLists }
+import ./src/digit_marks { MarkRule }
 import ./src/filling
 import ./src/grammar { Grammar }
 import ./src/sounds { Side }
@@ -40,11 +41,12 @@ pub proof fn lists_change_no_choice(
   grammar: Grammar,
   a: ChangeLists,
   b: ChangeLists,
+  mark_rule: MarkRule?,
   parts: [Placed],
   values: [Value],
 ) {
-  claim if filling.fill(speech, grammar, a, parts, values) returns first
-      and filling.fill(speech, grammar, b, parts, values) returns second {
+  claim if filling.fill(speech, grammar, a, mark_rule, parts, values) returns first
+      and filling.fill(speech, grammar, b, mark_rule, parts, values) returns second {
     first.choices == second.choices
   }
 }

@@ -6,6 +6,7 @@ import ./alphabet { Alphabet }
 import ./change_lists { ChangeLists }
 import ./changing { Change }
 import ./context { Context }
+import ./digit_marks { Mark, MarkRule }
 import ./divided
 import ./grammar { Grammar, Reason }
 import ./meaning
@@ -48,8 +49,13 @@ Chosen is Shown {
   }
 }
 
-// `choices` and `changes` are in the template's order.
-pub data Filled { text: Text, choices: List<Chosen>, changes: List<Change> = [] }
+// `choices`, `changes` and `marks` are in the template's order.
+pub data Filled {
+  text: Text,
+  choices: List<Chosen>,
+  changes: List<Change> = [],
+  marks: List<Mark> = [],
+}
 
 // Returns the choices that got their neutral form.
 pub fn Filled.doubts(self) -> List<Chosen> { @choices.filter(chosen => chosen.reason is :doubt(_)) }
@@ -175,11 +181,12 @@ pub fn fill(
   speech: Speech,
   grammar: Grammar,
   lists: ChangeLists,
+  mark_rule: MarkRule?,
   parts: [Placed],
   values: [Value],
 ) -> Filled fails TemplateError {
   claim if succeeds {
-    result.text.bytes == written_out(parts, values, result.choices, result.changes)
+    result.text.bytes == written_out(parts, values, result.choices, result.changes, result.marks)
   }
 
   claim if succeeds {
@@ -224,10 +231,21 @@ pub fn fill(
   check_names(grammar, parts, places)
   stretches = passages.split(parts, audible, places)
   runs = touching.runs(stretches)
+
+  // Hearing uses the stretches up, and only a language with a mark needs a copy.
+  written = if mark_rule is none { [] } else { copy stretches }
   made = choose(speech, grammar, parts, passages.as_heard(stretches))
   requests = changing.requests(grammar, parts, values, places, made, runs)
   changes = changing.changes(speech.alphabet, lists, parts, values, places, made, requests)
-  join(parts, values, places, made, changes)
+  marks = match mark_rule {
+    some(rule) => {
+      after_digits = digit_marks.after_digits(written, values, places, made)
+      digit_marks.marks(rule, grammar, parts, made, after_digits)
+    }
+    none => []
+  }
+
+  join(parts, values, places, made, changes, marks)
 }
 
 // Makes every choice, keyed by its place in `parts`.
@@ -250,28 +268,31 @@ fn choose(
 }
 
 // The template with each value's own text, and each choice's reported form, in its place. Only a
-// marked value or a chosen form may differ from that, and then as it's reported to.
+// marked value or a chosen form may differ from that, and then as it's reported to. A chosen
+// form comes after any mark that's reported for it.
 pub spec fn written_out(
   parts: [Placed],
   values: [Value],
   choices: [Chosen],
   changes: [Change],
+  marks: [Mark],
 ) -> [u8] {
   last = parts.last() else return []
   earlier = parts[..parts.size - 1]
   match last.part {
-    :words(words) => written_out(earlier, values, choices, changes) + words.bytes
+    :words(words) => written_out(earlier, values, choices, changes, marks) + words.bytes
     :value(name, is_marked) => {
       value = values.first_where(each_value => each_value.name == name) else return []
-      written_out(earlier, values, choices, changes)
+      written_out(earlier, values, choices, changes, marks)
         + if is_marked { as_changed(value.text, last.at, changes) } else { value.text.bytes }
     }
     :choice(_, _) => {
       chosen = choices.last() else return []
-      written_out(earlier, values, choices[..choices.size - 1], changes) + match chosen.reason {
-        :rules(_) => as_changed(chosen.form, last.at, changes)
-        :doubt(_) => chosen.form.bytes
-      }
+      written_out(earlier, values, choices[..choices.size - 1], changes, marks)
+        + match chosen.reason {
+          :rules(_) => mark_bytes(last.at, marks) + as_changed(chosen.form, last.at, changes)
+          :doubt(_) => chosen.form.bytes
+        }
     }
   }
 }
@@ -279,6 +300,11 @@ pub spec fn written_out(
 spec fn as_changed(text: Str, at: Int, changes: [Change]) -> [u8] {
   change = changing.made_at(changes, at) else return text.bytes
   change.after.bytes
+}
+
+spec fn mark_bytes(at: Int, marks: [Mark]) -> [u8] {
+  mark = digit_marks.mark_at(marks, at) else return []
+  mark.text.bytes
 }
 
 pub spec fn is_misnamed(placed: Placed, grammar: Grammar, values: [Value]) -> Bool {
@@ -338,15 +364,18 @@ fn join(
   places: Places,
   made: Map<Int, Chosen>,
   take changes: List<Change>,
+  take marks: List<Mark>,
 ) -> Filled {
   proved require names.describes(places, values)
 
-  claim result.text.bytes == written_out(parts, values, result.choices, result.changes)
+  claim result.text.bytes
+    == written_out(parts, values, result.choices, result.changes, result.marks)
   claim every chosen in result.choices {
     any _, other in made { identical(other, chosen) }
   }
 
   claim result.choices == in_order(parts, made) and identical(result.changes, old changes)
+  claim identical(result.marks, old marks)
   claim if all_answer(made, parts) {
     every _, chosen in made { result.choices.has(chosen) }
   }
@@ -362,6 +391,7 @@ fn join(
   }
 
   changed = changing.new_texts(changes)
+  mark_texts = digit_marks.texts(marks)
   var text = "", choices = List<Chosen>()
   for index, placed in parts {
     invariant if all_answer(made, parts) {
@@ -379,6 +409,7 @@ fn join(
       :choice(_, _) => {
         chosen = made.get(index) else panic("each choice is on one side or the other")
         is_chosen = chosen.reason is :rules(_)
+        if is_chosen and mark_texts.get(placed.at) is some(mark) { text.add(mark) }
         text.add(
           if is_chosen and changed.get(placed.at) is some(after) { after } else { chosen.form }
         )
@@ -387,5 +418,5 @@ fn join(
     }
   }
 
-  Filled { text, choices, changes }
+  Filled { text, choices, changes, marks }
 }

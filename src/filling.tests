@@ -42,7 +42,7 @@ test "skipping pieces changes nothing that a choice hears" (length: u8) {
     Value { name: "z", text: "5", pronunciation: sim.one_of(["beş", ""]) },
   ]
 
-  (its_speech, its_grammar, lists, _) = with_article
+  (its_speech, its_grammar, lists, mark_rule) = with_article
   for _ in 0..20 {
     pattern = List.filled_by(length % 12, _ => "{sim.one_of(sim.one_of([marks, slots]))}").join("")
     parts = template.parse(`{a|}` + pattern + sim.one_of(["", "(6)"]) + `{dative|}`)
@@ -53,7 +53,7 @@ test "skipping pieces changes nothing that a choice hears" (length: u8) {
       expected[index] = heard
     }
 
-    reported = fill(its_speech, its_grammar, lists, parts, values).choices
+    reported = fill(its_speech, its_grammar, lists, mark_rule, parts, values).choices
     expect reported.map(chosen => (chosen.value, chosen.heard.map(way => way.sounds)))
       == expected.keys().sorted().map(index => expected[index])
   }

@@ -18,15 +18,12 @@ pub fn runs(stretches: [Stretch]) -> List<Run> {
 }
 
 fn add_runs(edit found: List<Run>, pieces: [Piece], is_tag: Bool) {
-  var previous: Size? = none, attribute = Attribute {}
+  var previous: Size? = none, attribute = Attribute.new()
   for piece in pieces {
+    if is_tag { attribute.pass(piece) }
     match piece {
-      :words(words) => {
-        if is_tag { attribute.read(words) }
-        if not may_stand_between(words) { previous = none }
-      }
+      :words(words) => if not may_stand_between(words) { previous = none }
       :value(_, index) | :choice(index) => {
-        if attribute.stage is :after_equals { attribute.stage = :unquoted }
         if attribute.is_address() { continue }
         if previous is some(left) {
           if edit found.last() is some(run) and run.last() == left {
@@ -42,16 +39,27 @@ fn add_runs(edit found: List<Run>, pieces: [Piece], is_tag: Bool) {
   }
 }
 
-fn may_stand_between(words: Str) -> Bool {
+pub fn may_stand_between(words: Str) -> Bool {
   words == tokens.link_end or tokens.is_made_of(words, c => c is '*' | '_')
 }
 
 type Stage = before_equals | after_equals | quoted(Char) | unquoted
 
 // The attribute that a tag has got to. `name` also has any bare words that came before it.
-data Attribute { name: Text = "", stage: Stage = :before_equals }
+pub type Attribute { name: Text = "", stage: Stage = :before_equals }
 
-fn Attribute.is_address(self) -> Bool { @stage is not :before_equals and @name.ends_with("href") }
+pub fn Attribute.new() -> Attribute { Attribute {} }
+
+pub fn Attribute.is_address(self) -> Bool {
+  @stage is not :before_equals and @name.ends_with("href")
+}
+
+pub fn Attribute.pass(edit self, piece: Piece) {
+  match piece {
+    :words(words) => @read(words)
+    else => if @stage is :after_equals { @stage = :unquoted }
+  }
+}
 
 fn Attribute.read(edit self, words: Str) {
   for c in words.chars {

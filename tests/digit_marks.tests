@@ -1,0 +1,119 @@
+// The mark between a digit and its suffix.
+
+import endings { Filled, Language, Mark, Value }
+
+// `to` is a doubt after a consonant, and the others are always chosen.
+const toy_rules = """
+  class vowel = a e i o u
+  class consonant = f g k l n r s t v w
+  number 2 = two
+  number 7 = seven
+  change soft *k = g
+  after to
+    ends with vowel -> ta
+  after in
+    else -> \{soft}en
+  after ness
+    else -> lik
+  after nothing
+    else -> ""
+  after dashed
+    else -> -ne
+  after apart
+    else -> " ne"
+  after square
+    else -> 2
+  before the
+    else -> le
+  """
+
+const toy = Language.parse(toy_rules + "\ndigits need -")
+
+// The values are x, and y, which is empty.
+fn fill(language: Language, pattern: Str, text: Str, pronunciation: Text? = none) -> Filled {
+  language.fill(pattern, [Value { name: "x", text, pronunciation }, Value { name: "y", text: "" }])
+}
+
+fn shown(pattern: Str, text: Str = "2", pronunciation: Text? = none) -> Text {
+  fill(toy, pattern, text, pronunciation).text
+}
+
+fn expect_no_mark(pattern: Str, text: Str = "2") {
+  expect fill(toy, pattern, text) == fill(Language.parse(toy_rules), pattern, text)
+}
+
+test "a mark comes with its suffix and the line behind it, and is no part of the form" {
+  filled = fill(toy, `Go {x}{to|}`, "gate 2")
+  expect filled.text == "Go gate 2-ta"
+  expect filled.choices.map(chosen => chosen.form) == ["ta"] and filled.changes.is_empty()
+  expect filled.marks
+    == [Mark { text: "-", choice: "to", at: 6, line: 22, wording: "digits need -" }]
+  expect "{filled.marks[0]}" == `"-" before to, by line 22: digits need -`
+}
+
+test "rules without the line add no mark" {
+  filled = fill(Language.parse(toy_rules), `{x}{to|}`, "2")
+  expect filled.text == "2ta" and filled.marks.is_empty()
+}
+
+test "the digit may be a value's or the template's, in any script" {
+  expect shown(`{x}{in|} {x~}{in|} 7{in|} {x}a7{in|} ٣{in|}`) == "2-en 2-en 7-en 2a7-en ٣-en"
+}
+
+test "a word that ends in anything else gets none" {
+  expect_no_mark(`{x}{in|}`, each("tree", "2a", "2 ", "2-", "2%", "2.", "(2)", "*2*", "m²", ""))
+  expect_no_mark(`{x}` + each("a", " ", "-", "'", "’", ":", ".", ")", "]", "\u{2069}") + `{in|}`)
+}
+
+test "the mark goes by the spelling, and not the pronunciation" {
+  expect shown(`{x}{to|}`, "7", "setto") == "7-ta"
+  expect shown(`7{x}{to|}`, "two", "two") == "7twota"
+  expect shown(`7{x}{to|}`, "", "two") == "7-ta"
+}
+
+test "it goes after all that a suffix can touch a value through" {
+  between = each("**", "_", "</b>", `<a href="/a">`, "](/a)", "](/a_(b))", "*</i>](/a)*")
+  expect shown(`[{x}` + between + `{in|}`) == "[2{between}-en"
+  expect shown(`[7` + between + `{y}{in|}`) == "[7{between}-en"
+}
+
+test "it doesn't cross a line break or a link's opening bracket" {
+  expect_no_mark(each(`{x}<br>{in|}`, `<p>{x}</p>{in|}`, "\{x}\n\{in|}", `{x}[{in|}](/a)`))
+}
+
+test "a digit in markup calls for none" {
+  expect_no_mark(each(`<h7>{in|}`, `[a](/{x}){in|}`, `a<i id={x}>{in|}`, `{x}<i id="{in|}">`))
+}
+
+test "in a chain it goes once, on the first form that isn't empty" {
+  expect shown(`{x}{nothing|}{y}{ness|}{nothing|}{in|}`) == "2-ligen"
+  expect shown(`{x}{to|}{in|}`, "7") == "7-en"
+}
+
+test "only a form that begins with a letter gets it" {
+  expect_no_mark(`{x}` + each(`{dashed|}`, `{apart|}`, `{square|}`) + `{in|}`)
+  expect_no_mark(`{x}{nothing|}`)
+}
+
+test "a neutral form or an article gets none, and nor does what follows it" {
+  expect_no_mark(`{x}` + each(`{to|ta}`, `{to|-ta}`, `{to|7}`, `{the|}`) + `{in|}`, "7")
+}
+
+test "nothing in a link's address gets it" {
+  expect_no_mark(
+    each(
+      `[{x}](/{x}{in|})`,
+      `[{x}]({in|})`,
+      `[a](/(7){x}{in|})`,
+      `[a](</{x}{in|}>)`,
+      `<a href="/{x}{in|}">`,
+      `<a HREF=7{in|}>`,
+    )
+  )
+}
+
+test "a suffix in another attribute does, and marks are listed in the template's order" {
+  filled = fill(toy, `{x}{to|} {x}<a href="7" title="{x}{in|}">{ness|}`, "2")
+  expect filled.text == `2-ta 2<a href="7" title="2-en">-lik`
+  expect filled.marks.map(mark => mark.choice) == ["to", "in", "ness"]
+}
