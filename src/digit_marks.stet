@@ -7,6 +7,7 @@ import ./filling { Chosen }
 import ./grammar { Grammar }
 import ./names { Places, value_named }
 import ./passages { Stretch }
+import ./quotations { Quotations }
 import ./speech { Value }
 import ./template { Placed }
 import ./tokens
@@ -72,39 +73,69 @@ pub fn texts(listed: [Mark]) -> Map<Int, Text> {
   found
 }
 
+// What has been written last, apart from closing quotation marks and what a suffix touches through.
+// If the last of those marks is a ' or a ’, it's a `single_quoted_digit`.
+type Behind = digit | single_quoted_digit | other
+
 // Returns the choices that are written straight after a digit, outside a link's address.
 pub fn after_digits(
+  rule: MarkRule,
   stretches: [Stretch],
   values: [Value],
   places: Places,
   made: Map<Int, Chosen>,
 ) -> Set<Int> {
+  // Next to a single quotation mark, an apostrophe would look like a second mark.
+  is_apostrophe = tokens.starts_with(rule.mark, tokens.is_apostrophe)
   var found = Set<Int>()
   for Stretch { pieces, setting } in stretches {
     if setting is :address { continue }
-    var is_after_digit = false, attribute = Attribute.new()
+    var behind = Behind.other, attribute = Attribute.new(), quotations = Quotations.new()
     for piece in pieces {
       if setting is :tag { attribute.pass(piece) }
       match piece {
         :words(words) => if not touching.may_stand_between(words) {
-          is_after_digit = ends_in_digit(tokens.split_run(words, :end, c => c is '*' | '_').1)
+          behind = after_text(behind, words, edit quotations, is_template: true)
         }
         :value(audible, _) => {
-          value = value_named(values, places, audible.name)
-          if not value.text.is_empty() { is_after_digit = ends_in_digit(value.text) }
+          behind = after_value(behind, value_named(values, places, audible.name).text)
         }
         :choice(index) => {
-          if is_after_digit and not attribute.is_address() { found.add(index) }
+          is_due = behind is :digit or (behind is :single_quoted_digit and not is_apostrophe)
+          if is_due and not attribute.is_address() { found.add(index) }
           chosen = made.get(index) else panic("each choice is on one side or the other")
-          if not chosen.form.is_empty() { is_after_digit = false }
+          if not chosen.form.is_empty() { behind = :other }
         }
       }
+
+      if piece is not :words(_) { quotations.pass_word() }
     }
   }
 
   found
 }
 
-fn ends_in_digit(text: Str) -> Bool {
-  tokens.edge_char(text, :end) is some(c) and unicode.is_digit(c)
+fn after_value(behind: Behind, text: Str) -> Behind {
+  last = tokens.edge_char(text, :end) else return behind
+  if not tokens.is_quotation_mark(last) { return after_char(last) }
+  var quotations = Quotations.new()
+  after_text(behind, text, edit quotations, is_template: false)
+}
+
+fn after_text(before: Behind, text: Str, edit quotations: Quotations, is_template: Bool) -> Behind {
+  var behind = before, rest = text
+  while rest.next_char() is some(c) {
+    if is_template and c is '*' | '_' { continue }
+    if not quotations.pass(c, rest) {
+      behind = after_char(c)
+    } else if behind is not :other {
+      behind = if tokens.is_apostrophe(c) { :single_quoted_digit } else { :digit }
+    }
+  }
+
+  behind
+}
+
+fn after_char(c: Char) -> Behind {
+  if unicode.is_digit(c) { :digit } else { :other }
 }

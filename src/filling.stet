@@ -239,7 +239,7 @@ pub fn fill(
   changes = changing.changes(speech.alphabet, lists, parts, values, places, made, requests)
   marks = match mark_rule {
     some(rule) => {
-      after_digits = digit_marks.after_digits(written, values, places, made)
+      after_digits = digit_marks.after_digits(rule, written, values, places, made)
       digit_marks.marks(rule, grammar, parts, made, after_digits)
     }
     none => []

@@ -2,6 +2,8 @@
 
 import endings { Filled, Language, Mark, Value }
 
+import ./drawn { quotes }
+
 // `to` is a doubt after a consonant, and the others are always chosen.
 const toy_rules = """
   class vowel = a e i o u
@@ -116,4 +118,45 @@ test "a suffix in another attribute does, and marks are listed in the template's
   filled = fill(toy, `{x}{to|} {x}<a href="7" title="{x}{in|}">{ness|}`, "2")
   expect filled.text == `2-ta 2<a href="7" title="2-en">-lik`
   expect filled.marks.map(mark => mark.choice) == ["to", "in", "ness"]
+}
+
+test "it goes after closing quotation marks, in the template or the value" {
+  more: List<(Text, Text)> = [("„", "”"), ("‚", "‘"), ("›", "‹"), ("’", "’"), ("`", "`")]
+  (open, close) = each(quotes + more)
+  quoted = open + each("2", "gate 2", "Levi’s 2", "Levi's 2") + close
+  expect shown(`Go {x}{in|}`, quoted) == "Go {quoted}-en"
+  expect shown("Go ({quoted}\{in|})") == "Go ({quoted}-en)"
+  expect shown("{open}**\{x}**{close}</b>\{in|}") == "{open}**2**{close}</b>-en"
+  expect shown("{open}\{x}\{nothing|}{close}\{in|}") == "{open}2{close}-en"
+  expect_no_mark("{open}\{x}a{close}\{in|}")
+  expect_no_mark("{open}\{x}{close} \{in|}")
+}
+
+test "a mark that only closes needs no opening one" {
+  close = each("”", "\"", "»", "」")
+  expect shown(`{x}` + close + `{in|}`) == "2{close}-en"
+  expect shown(`7{x}{in|}`, close) == "7{close}-en"
+}
+
+test "an opening quotation mark keeps it away, and so does a space that isn't a French mark's" {
+  earlier = each("", "„a” ", "»a« ", "«a» ", "‚a‘ ")
+  expect_no_mark(earlier + `{x}` + each("„", "“", "‘", "«", "‹", "「", " »", " ”") + `{in|}`)
+  expect_no_mark(each(`“{x} ”{in|}`, "«\{x}\n»\{in|}"))
+}
+
+test "an apostrophe isn't taken for a closing quotation mark" {
+  apostrophe = each("'", "’")
+  earlier = each("Levi's ", "Levi’s ", "'a' ", "‘a’ ", "'Go!' ", `{x}'{in|} `, `“{x}”'{in|} `)
+  expect_no_mark(earlier + `{x}` + apostrophe + `{in|}`)
+  expect_no_mark(`{x}` + apostrophe + `{in|}`, each("'72", "‘72"))
+  expect_no_mark(`‘{x}{in|}’`, "2" + apostrophe)
+  expect_no_mark(`‘{x}’` + apostrophe + `{in|}`)
+  expect_no_mark(`<img alt='{x}’{in|}'>`)
+}
+
+test "an apostrophe isn't put next to a single quotation mark" {
+  mark = each("'", "’")
+  language = Language.parse(toy_rules + "\ndigits need {mark}")
+  expect fill(language, `'{x}'{in|} ‘{x}’*{in|}* “‘{x}’”{in|}`, "2").text
+    == "'2'en ‘2’*en* “‘2’”{mark}en"
 }
