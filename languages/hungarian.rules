@@ -1,5 +1,5 @@
 # Hungarian: the article "a" or "az", and four suffixes. `A` is the article that starts a sentence.
-# The hyphen between a number and its suffix belongs in the template.
+# A suffix gets its hyphen after a digit. One after initials or a sign belongs in the template.
 
 class vowel = a á e é i í o ó ö ő u ú ü ű
 class back = a á o ó u ú
@@ -147,6 +147,7 @@ letter x = iksz
 letter y = ipszilon
 letter z = zé
 
+digits need -
 decimal , whole
 number 0 = nulla
 number 1 = egy

@@ -1,4 +1,4 @@
-# Turkish: the common suffixes of nouns. The apostrophe after a name belongs in the template.
+# Turkish: the common suffixes of nouns. The apostrophe belongs in the template, except after a digit.
 
 capital I = ı
 capital İ = i
@@ -201,6 +201,7 @@ letter x = iks
 letter y = ye
 letter z = ze
 
+digits need '
 decimal , whole
 number 0 = sıfır
 number 1 = bir

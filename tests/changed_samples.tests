@@ -36,7 +36,7 @@ test "Turkish words that change before a vowel" {
 
 test "Turkish words that stay" {
   examples = """
-    top > topu; saç > saçı; park > parkı; sepet > sepeti; saat > saati; araba > arabayı; 4 > 4ü
+    top > topu; saç > saçı; park > parkı; sepet > sepeti; saat > saati; araba > arabayı; 4 > 4'ü
     """
   expect_examples(turkish, accusative, examples, changes: 0)
 }
