@@ -43,6 +43,6 @@ None.
 - The mark after a digit goes by the spelling, even of a value with a pronunciation. So "5" said as "öt" gets one, and "öt" doesn't. A digit in a form, even a neutral one, calls for none.
 - A hyphen in `digits need` may also be U+2010, or the non-breaking U+2011. No dash is one.
 - A closing quotation mark between a digit and its suffix may be the value's or the template's, and French ones take their space with them. Parentheses, brackets, an invisible character and a value's own `*` or `_` keep the mark away.
-- There, `'` `’` `‘` `“` `«` and `‹` only close a quotation that the same value, or the template, has opened. Otherwise the first two are apostrophes, and the others open one.
+- There, `'` `’` `‘` `“` `«` and `‹` only close a quotation that the same value, or the template, has opened. Otherwise the first two are apostrophes, and the others open one. A `'` or `’` that has a letter or a digit next, as in "‘Levi’s 501’", closes nothing.
 - An apostrophe isn't added next to a closing `'` or `’`, where it would look like a second mark. So it's Turkish "‘6’ya", but Hungarian "‘5’-ben".
 - Nothing in an `href` gets the mark, but a suffix in any other attribute may.
