@@ -94,6 +94,15 @@ pub fn Language.fill(self, pattern: Str, values: [Value]) -> Filled fails Templa
     }
   }
 
+  // Only rules with a `digits need` line add a mark. Each is that line's, and is for a chosen
+  // suffix that begins with a letter. No suffix has two.
+  claim if succeeds {
+    digit_marks.is_in_order(result.marks) and every mark in result.marks {
+      @mark_rule is some(rule)
+        and any chosen in result.choices { digit_marks.is_of(mark, rule, @grammar, chosen) }
+    }
+  }
+
   // If its braces can be read, it's only refused for a wrong name, and then at the first one.
   claim if template.parse(pattern) returns parts {
     misnamed = parts.first_where(placed => filling.is_misnamed(placed, @grammar, values))

@@ -50,3 +50,18 @@ pub proof fn lists_change_no_choice(
     first.choices == second.choices
   }
 }
+
+pub proof fn mark_changes_nothing_else(
+  speech: Speech,
+  grammar: Grammar,
+  lists: ChangeLists,
+  a: MarkRule?,
+  b: MarkRule?,
+  parts: [Placed],
+  values: [Value],
+) {
+  claim if filling.fill(speech, grammar, lists, a, parts, values) returns first
+      and filling.fill(speech, grammar, lists, b, parts, values) returns second {
+    first.choices == second.choices and first.changes == second.changes
+  }
+}

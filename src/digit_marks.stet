@@ -33,6 +33,22 @@ Mark is Shown {
   fn text(self) -> Text { "\"{@text}\" before {@choice}, by line {@line}: {@wording}" }
 }
 
+// The mark is the rules' own, and is for a suffix whose form was chosen and begins with a letter.
+pub spec fn is_of(mark: Mark, rule: MarkRule, grammar: Grammar, chosen: Chosen) -> Bool {
+  mark.text == rule.mark
+    and mark.line == rule.line
+    and mark.wording == rule.wording
+    and mark.choice == chosen.name
+    and mark.at == chosen.at
+    and chosen.reason is :rules(_)
+    and grammar.choices.get(chosen.name)?.side is some(:end)
+    and begins_with_letter(chosen.form)
+}
+
+pub spec fn is_in_order(listed: [Mark]) -> Bool {
+  every i in 0..listed.size, j in i + 1..listed.size { listed[i].at < listed[j].at }
+}
+
 pub spec fn mark_at(listed: [Mark], at: Int) -> Mark? { listed.last_where(mark => mark.at == at) }
 
 // Returns the marks for the choices that are `after_digits`, in the template's order. Those and
@@ -44,13 +60,25 @@ pub fn marks(
   made: Map<Int, Chosen>,
   after_digits: Set<Int>,
 ) -> List<Mark> {
+  claim every mark in result {
+    any _, chosen in made { is_of(mark, rule, grammar, chosen) }
+  }
+
+  claim if filling.all_answer(made, parts) and template.is_in_order(parts) { is_in_order(result) }
+
   var found = List<Mark>()
   for index in 0..parts.size {
+    invariant if filling.all_answer(made, parts) and template.is_in_order(parts) {
+      is_in_order(found) and every mark in found {
+        every later in parts[index..] { mark.at < later.at }
+      }
+    }
+
     if not after_digits.has(index) { continue }
     chosen = made.get(index) else panic("each choice is on one side or the other")
     if chosen.reason is :rules(_)
         and grammar.choices.get(chosen.name)?.side is some(:end)
-        and tokens.starts_with(chosen.form, unicode.is_letter) {
+        and begins_with_letter(chosen.form) {
       found.push(Mark {
         text: rule.mark,
         choice: chosen.name,
@@ -63,6 +91,8 @@ pub fn marks(
 
   found
 }
+
+fn begins_with_letter(form: Str) -> Bool { tokens.starts_with(form, unicode.is_letter) }
 
 // Returns each mark's text, keyed by its suffix's offset in the template.
 pub fn texts(listed: [Mark]) -> Map<Int, Text> {

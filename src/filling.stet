@@ -212,13 +212,22 @@ pub fn fill(
 
   claim if succeeds and template.is_in_order(parts) { changing.is_in_order(result.changes) }
 
+  claim if succeeds {
+    every mark in result.marks {
+      mark_rule is some(rule)
+        and any chosen in result.choices { digit_marks.is_of(mark, rule, grammar, chosen) }
+    }
+  }
+
+  claim if succeeds and template.is_in_order(parts) { digit_marks.is_in_order(result.marks) }
+
   // It's only refused for a wrong name, and then at the first one.
   claim fails == parts.any(placed => is_misnamed(placed, grammar, values))
   claim if fails error {
     parts.first_where(placed => is_misnamed(placed, grammar, values))?.at == error.at
   }
 
-  // The choices depend on no list, and on no spelling that has a pronunciation beside it.
+  // The choices depend on no list or mark, and on no spelling that has a pronunciation beside it.
   spec heard = values.map(passages.audible)
   claim if succeeds {
     all_passages = passages.as_heard(passages.split(parts, heard, names.places_of(heard)))
@@ -396,6 +405,10 @@ fn join(
   for index, placed in parts {
     invariant if all_answer(made, parts) {
       choices.map(chosen => chosen.at) == choice_offsets(parts[..index])
+    }
+
+    invariant if all_answer(made, parts) {
+      every place, chosen in made { place >= index or choices.has(chosen) }
     }
 
     match placed.part {
