@@ -44,6 +44,19 @@ fn check_changes(turkish: Language) {
   check_values(turkish, "a far change", far, values, "kitab" + "</b>*".repeat(100_000) + "a")
 }
 
+fn check_marks(turkish: Language) {
+  dative = `{x}{dative|(y)e}`
+  check(turkish, "many marks", (dative + " ").repeat(50_000), "6", "6'ya ")
+  check(turkish, "marks in tags", `<img alt="{x}{dative|}">`.repeat(50_000), "6", `6'ya">`)
+  check(turkish, "tags in an address", "[ev](" + "<a {dative}>".repeat(50_000) + ")", "6", "6ya>)")
+  check(turkish, "a quoted digit", dative, "„".repeat(150_000) + "6" + "”".repeat(150_000), "”'ya")
+  check(turkish, "many quotations", "‘{dative}’ ".repeat(50_000) + `«{x} »{dative|}`, "6", " »'ya")
+
+  far = `{x}` + `{y}</b>*”`.repeat(100_000) + `{y}{dative|}`
+  empty = Value { name: "y", text: "", pronunciation: "altı" }
+  check_values(turkish, "a far mark", far, [Value { name: "x", text: "6" }, empty], "”'ya")
+}
+
 fn main() {
   turkish = Language.parse(samples.turkish)
   dative = `{x}'{dative|(y)e}`
@@ -71,6 +84,7 @@ fn main() {
   check(turkish, "deep asides", `{x}(`.repeat(50_000) + ")".repeat(50_000) + suffix, "6", ")'ya")
   check_rows(turkish)
   check_changes(turkish)
+  check_marks(turkish)
 
   pronounced = [Value { name: "x", text: "5", pronunciation: "beş" }]
   long_range = "₺" + `{x}`.repeat(100_000) + `-{x}` + suffix
