@@ -1,7 +1,7 @@
 # Notes
 
 ## Open questions
-None.
+- Should Turkish `‘{x}’{dative|(y)e}` give "‘6’'ya"? The ’ is a closing quotation mark, which the mark goes after, but also an apostrophe, after which nothing is added. For now it gives "‘6’ya", since a suffix must never get a second mark.
 
 ## Rules that must always hold
 1. My template's words and my unmarked values come out exactly as I wrote them. A marked value differs only in its last word, and I'm told of every change.

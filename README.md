@@ -59,12 +59,12 @@ For an article, a lone I, V or X before a full stop and a space, even the templa
 
 A value's `pronunciation` is a respelling in the language's own sounds, such as "gugıl" for Google in Turkish. It's used in place of the spelling, and no exception applies to it. If such a value is a piece of a number, it's heard when it's the piece next to the choice. Further in, it makes the choice a doubt, unless the number is a range of prices.
 
-`fill` returns the `text`, the [`changes`](#changes), and in `choices`, these for each choice:
+`fill` returns the `text`, the [`changes`](#changes), the [`marks`](#a-mark-after-a-digit), and in `choices`, these for each choice:
 
 | Field | What it holds |
 |-|-|
 | `name`, `at` | The choice, and its byte offset in the template |
-| `form` | What was chosen, before any change |
+| `form` | What was chosen, before any change or mark |
 | `reason` | `:rules(citations)`, with each rule's line and wording, or `:doubt(why)` |
 | `value` | The name of the nearest value that was heard, if any |
 | `heard` | Each way that the word may be said, and whether that came from a pronunciation, an exception, a number, a letter's name or the spelling |
@@ -99,6 +99,7 @@ With these, `{x}'{dative|(y)e}` gives "Google'a", "6'ya" and "Linux'(y)e". Defin
 | `years in pairs` | 1100 to 1999 may be said as in "eighteen forty-two" |
 | `letter f = ef` | A letter's name, for initials |
 | `words need a e i o u` | Capitals with none of these letters are initials. Others may be initials or a word, and so may those with a letter that has no class and no name |
+| `digits need -` | A suffix after a digit gets this [mark](#a-mark-after-a-digit): a hyphen, an apostrophe (`'` or `’`) or a colon. There's one such line at most |
 | `change soft *k = ğ`, `change soft şehir = şehr` | Adds an ending or a whole word to a list of [changes](#changes) |
 | `before NAME`, `after NAME` | Begins a choice that goes before or after its word |
 
@@ -147,6 +148,25 @@ A suffix's rule asks for a list by beginning its form with the list's name. A li
 
 The Turkish sample changes a word before a vowel. The Hungarian one has `in`, `dative`, `with` and `accusative`, which is a doubt after a consonant. Its `with` repeats a final consonant in full, as "20-szal" needs, and shortens the word to suit, so "busszal" and "tollal" need the `~`.
 
+## A mark after a digit
+With `digits need -`, a chosen suffix that's written straight after a digit gets a hyphen at its start. So the Hungarian `{x~}{with|val}` gives "5-tel" and "Windows 11-gyel", but "Annával". The Turkish sample has `digits need '`, which gives "6'ya" but "arabaya".
+
+- **The digit** may be a value's or the template's, and no `~` is needed. It's the spelling that counts, even if the value has a pronunciation.
+- **Closing quotation marks may stand between,** and so may all that a suffix can [touch](#changes) a value through. The mark goes after those, as in "„5”-ben" and `<b>5</b>-ben`. A `'` or `’` that closes no quotation is an apostrophe, and no apostrophe is added right next to one that does.
+- **Only a form that begins with a letter gets it.** So in a chain it goes once, on the first form that isn't empty, as in "90'lardan".
+- **Nothing is added** after a space, a hyphen, an apostrophe or a colon, to a neutral form, to an article, or inside a link's address. A neutral form can have its own, as in `{in|-ban/-ben}`.
+- **A mark after initials, a sign or a Turkish name still belongs in the template,** as in "BKV-val", "5%-kal" and "İzmir'den". A template that has it there suits a number too.
+
+The mark isn't escaped, so if it's `'`, put an HTML attribute that has a suffix in double quotes.
+
+`marks` has these for each one, in the template's order:
+
+| Field | What it holds |
+|-|-|
+| `text` | The mark |
+| `choice`, `at` | The suffix that it was put before, and its byte offset in the template |
+| `line`, `wording` | The `digits need` line |
+
 ## Limits
 Each of these can give a wrong form with no doubt, as can the simple rules above for prices, letters and numerals. A pronunciation or an exception is the usual cure.
 - **A guess from spelling isn't a doubt,** or nearly every choice would be one. So a foreign name in familiar letters is read as a native word. Each choice's `heard` says where its sounds came from.
@@ -159,14 +179,15 @@ Each of these can give a wrong form with no doubt, as can the simple rules above
 - **Reference links and BBCode aren't looked past.** In `[{x}][6]` and `[b]{x}[/b]`, the 6 and the b are heard. And a `<` before a digit begins a tag if a `>` follows, even in "<8 or >8".
 
 ## Speed
-A script fills values of a megabyte, and templates with 30,000 to 100,000 values, choices, changes, tags, asides or empty pieces. Each takes a fraction of a second, and the script fails at five seconds.
+A script fills values of a megabyte, and templates with 30,000 to 100,000 values, choices, changes, marks, tags, asides or empty pieces. Each takes a fraction of a second, and the script fails at five seconds.
 
 Each choice reports its whole word, in every way that it may be said, and each aside in a row keeps a copy of its own. So the work grows with the square of the size in a single chain of suffixes, and where many parentheses in a row begin with a suffix or a letter. It grows with the cube in a row of asides that hold nothing but suffixes. A chain of 1,000 suffixes takes 0.03 s, one of 4,000 takes 0.6 s, and a row of 200 such asides takes 0.4 s.
 
 ## What's proved
 These hold for every rule file, template and value, in each call that returns.
-- **The text.** It's the template's words, each value's own text and each reported form, in order. Only a value with a `~` or a chosen form differs from that, and then just as a change that's listed as made says. Every choice is reported, and one that's in doubt has its neutral form.
+- **The text.** It's the template's words, each value's own text and each reported form, in order, with each mark in `marks` just before its form. Only a value with a `~` or a chosen form differs from that, and then just as a change that's listed as made says. Every choice is reported, and one that's in doubt has its neutral form.
 - **Changes.** Each that's listed is of a value's own text or a chosen form, and alters it, but keeps all that comes before its last word. They're in the template's order, with one at most for each place, and each is made unless its value has no `~`. What the lists hold makes no difference to `choices`. Where the last word begins, which changes are called for, their new letters, and the choice and line that they cite are only tested. So is that a `~` makes no difference to any choice.
+- **Marks after digits.** Only rules with a `digits need` line add any. Each is that line's mark, and is for a chosen suffix whose form begins with a letter. They're in the template's order, with one at most for each suffix. The mark, or having none, makes no difference to `choices` or `changes`. Which suffixes follow a digit is only tested, and so is that none is added after a letter, after a mark that's already there or in a link's address.
 - **The rule.** A chosen form is what the first rule that fits gives for the word that's reported as heard, with its echoes, in every way that the word may be said. The rules that are cited are just the ones that were used. Their order in the list, and the line and wording that each was given when the file was read, are only tested.
 - **Unknown sounds.** That form and those rules are the same whatever the … in the heard word stands for. If the word has no …, and its rules give every way to say it the same form in known letters, there's no doubt. Which reason a doubt gives is only tested.
 - **Pronunciations.** Changing the spelling of any values that have a pronunciation changes nothing in `choices`. That the pronunciation is heard in its place is only tested.
@@ -174,10 +195,10 @@ These hold for every rule file, template and value, in each call that returns.
 - **Names.** Once its braces are accepted, a template is refused just if it names a choice that doesn't exist, or a value that isn't given exactly once, and then at the first such place. Which braces are refused is only tested.
 - **No hangs or stray crashes.** `Language.parse` and `fill` always end, and no index, sum or conversion can fail, which `stet release` proves. Counts of parentheses and the depth of the stack are checked at run time. The package's few `panic` calls, which state what it assumes of itself, aren't proved unreachable.
 
-The proofs about rules begin at the word as it was heard, and at the rules as they were read. So they'd still hold if the wrong word were heard, or none. They take the code's word for how a form's letters are cut into sounds. [src/meaning.stet](src/meaning.stet) says what they take rules to mean.
+The proofs about rules begin at the word as it was heard, and at the rules as they were read. So they'd still hold if the wrong word were heard, or none. They take the code's word for how a form's letters are cut into sounds, and the proof about marks takes it for whether a form begins with a letter. [src/meaning.stet](src/meaning.stet) says what they take rules to mean.
 
 ## What's only tested
-Reading rule files, looking past markup and quotation marks, putting a divided number together, finding the words around an aside, working out a value's sounds and those of the letters that touch it, carrying the word along a chain, finding what a suffix touches, and respelling it.
+Reading rule files, looking past markup and quotation marks, putting a divided number together, finding the words around an aside, working out a value's sounds and those of the letters that touch it, carrying the word along a chain, finding what a suffix touches, respelling it, and finding the digit before a suffix.
 
 | Generated tests draw | And expect |
 |-|-|
@@ -193,6 +214,7 @@ Reading rule files, looking past markup and quotation marks, putting a divided n
 | Nested asides and rows of them, in the template, in a value or as values | That each word which may be said last is heard, and no other |
 | Quotation marks in the value or the template, tags, their attributes, link addresses and text on another line | No change to any choice, unless a mark ends a number |
 | Lists of changes, and templates with marks, markup, empty pieces and doubts | The text and the changes of a plain version, and the same choices with no marks and no changes |
+| Templates with digits, quotations, apostrophes, markup, empty pieces and doubts | The text and the marks of a plain version, and that `digits need` adds nothing else |
 | Odd and damaged rule files, templates and values | No panic, and each mistake refused at its place |
 
 The plain version knows words, names, lone letters and single digits. Capitals, phrases and longer numbers are checked by examples, and by tests that compare two fills.

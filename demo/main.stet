@@ -1,4 +1,4 @@
-// Fills a few templates in four languages, and prints the reason for each choice and change.
+// Fills a few templates in four languages, and prints the reason for each choice, change and mark.
 
 import endings { Language, Value }
 
@@ -9,6 +9,7 @@ fn show(language: Language, template: Str, text: Str, pronunciation: Text? = non
   Console.print(filled.text)
   for chosen in filled.choices { Console.print("    {chosen}") }
   for change in filled.changes { Console.print("    {change}") }
+  for mark in filled.marks { Console.print("    {mark}") }
 }
 
 fn main() {
@@ -29,4 +30,7 @@ fn main() {
 
   // A ~ lets a suffix change the end of the value.
   show(turkish, `{it~}{accusative|(y)i} sil`, "kitap")
+
+  // The rules put an apostrophe after a digit, so the same template suits a number.
+  show(turkish, `{it~}{accusative|(y)i} sil`, "sayfa 4")
 }
