@@ -184,18 +184,25 @@ A script fills values of a megabyte, and templates with 30,000 to 100,000 values
 Each choice reports its whole word, in every way that it may be said, and each aside in a row keeps a copy of its own. So the work grows with the square of the size in a single chain of suffixes, and where many parentheses in a row begin with a suffix or a letter. It grows with the cube in a row of asides that hold nothing but suffixes. A chain of 1,000 suffixes takes 0.03 s, one of 4,000 takes 0.6 s, and a row of 200 such asides takes 0.4 s.
 
 ## What's proved
-These hold for every rule file, template and value, in each call that returns.
-- **The text.** It's the template's words, each value's own text and each reported form, in order, with each mark in `marks` just before its form. Only a value with a `~` or a chosen form differs from that, and then just as a change that's listed as made says. Every choice is reported, and one that's in doubt has its neutral form.
-- **Changes.** Each that's listed is of a value's own text or a chosen form, and alters it, but keeps all that comes before its last word. They're in the template's order, with one at most for each place, and each is made unless its value has no `~`. What the lists hold makes no difference to `choices`. Where the last word begins, which changes are called for, their new letters, and the choice and line that they cite are only tested. So is that a `~` makes no difference to any choice.
-- **Marks after digits.** Only rules with a `digits need` line add any. Each is that line's mark, and is for a chosen suffix whose form begins with a letter. They're in the template's order, with one at most for each suffix. The mark, or having none, makes no difference to `choices` or `changes`. Which suffixes follow a digit is only tested, and so is that none is added after a letter, after a mark that's already there or in a link's address.
-- **The rule.** A chosen form is what the first rule that fits gives for the word that's reported as heard, with its echoes, in every way that the word may be said. The rules that are cited are just the ones that were used. Their order in the list, and the line and wording that each was given when the file was read, are only tested.
-- **Unknown sounds.** That form and those rules are the same whatever the … in the heard word stands for. If the word has no …, and its rules give every way to say it the same form in known letters, there's no doubt. Which reason a doubt gives is only tested.
-- **Pronunciations.** Changing the spelling of any values that have a pronunciation changes nothing in `choices`. That the pronunciation is heard in its place is only tested.
-- **One link of a chain.** A choice hands on its word with the form's sounds added, or a word with no known sound if it's in doubt. That the next choice is the one to hear it is only tested.
-- **Names.** Once its braces are accepted, a template is refused just if it names a choice that doesn't exist, or a value that isn't given exactly once, and then at the first such place. Which braces are refused is only tested.
+These hold for every rule file, template and value, in each call that returns. They begin at the rules as they were read and the word as it was heard, so they'd still hold if a line were misread, or if the wrong word were heard, or none.
+- **The text.** It's the template's words, each value's own text and each reported form, in order, with each mark in `marks` just before its form. A value with a `~` or a chosen form may differ from that, but only as a listed change says. Every choice is reported, and one that's in doubt has its neutral form.
+- **Changes.** A listed change alters the last word of a value or a chosen form, and nothing before that word. It's made unless its value has no `~`. Changes are in the template's order, with one at most for each place. What the lists hold makes no difference to `choices`.
+  - Only tested: that a change is listed when it's called for and not otherwise, where the last word begins, the new letters, the choice and line that it cites, and that a `~` makes no difference to any choice.
+- **Marks after digits.** Only rules with a `digits need` line add any. Each is that line's mark, and is for a chosen suffix whose form begins with a letter. They're in the template's order, with one at most for each suffix. The mark, or having none, makes no difference to `choices` or `changes`.
+  - Only tested: that a suffix after a digit does get its mark, and that none is added after a letter, after a mark that's already there or in a link's address.
+- **The rule.** A chosen form is what the first rule that fits gives, with its echoes, for every way that the heard word may be said. The rules that are cited are just the ones that were used.
+  - Only tested: their order in the list, and each one's line and wording.
+- **Unknown sounds.** If part of the heard word is unknown, a chosen form and its rules would be the same whatever that part was. There's no doubt if the whole word is known, and the rules give every way to say it the same form, in letters that they know.
+  - Only tested: which reason a doubt gives.
+- **Pronunciations.** Changing the spelling of any values that have a pronunciation changes nothing in `choices`.
+  - Only tested: that the pronunciation is heard in the spelling's place.
+- **One link of a chain.** A choice hands on no sounds but those of its word with the form added, and none at all if it's in doubt.
+  - Only tested: that it hands on every sound that's known, and that the next choice is the one to hear them.
+- **Names.** Once its braces are accepted, a template is refused just if it names a choice that doesn't exist, or a value that isn't given exactly once, and then at the first such place.
+  - Only tested: which braces are refused.
 - **No hangs or stray crashes.** `Language.parse` and `fill` always end, and no index, sum or conversion can fail, which `stet release` proves. Counts of parentheses and the depth of the stack are checked at run time. The package's few `panic` calls, which state what it assumes of itself, aren't proved unreachable.
 
-The proofs about rules begin at the word as it was heard, and at the rules as they were read. So they'd still hold if the wrong word were heard, or none. They take the code's word for how a form's letters are cut into sounds, and the proof about marks takes it for whether a form begins with a letter. [src/meaning.stet](src/meaning.stet) says what they take rules to mean.
+The proofs also trust the code in three things, which are only tested: that `heard` shows the word that was heard, with a … for what's unknown; how a form's letters are cut into sounds; and whether a form begins with a letter. [src/meaning.stet](src/meaning.stet) says what the proofs take rules to mean.
 
 ## What's only tested
 Reading rule files, looking past markup and quotation marks, putting a divided number together, finding the words around an aside, working out a value's sounds and those of the letters that touch it, carrying the word along a chain, finding what a suffix touches, respelling it, and finding the digit before a suffix.
