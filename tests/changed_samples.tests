@@ -140,3 +140,22 @@ test "Hungarian -val writes each consonant as a long one, and never three times"
   long = consonant.first_chars(1) + consonant
   expect fill(hungarian, `{x~}{with|val}`, "ba" + each(consonant, long[..])).text == "ba{long}al"
 }
+
+test "a Hungarian ending leaves initials alone" {
+  pattern = `{x~}{with|val}`
+  examples = "CSS > CSSsel; PostCSS > PostCSSsel; Vitamin E > Vitamin Evel"
+  expect_examples(hungarian, pattern, examples, changes: 0)
+  expect_filled(fill(hungarian, pattern, "CSS", "céeses"), "CSSsel", changes: 0)
+  expect_filled(fill(hungarian, `{x}{with|val}`, "CSS"), "CSSsel", changes: 0)
+}
+
+test "capitals that may be a word still change, and so does a lone small letter" {
+  expect_examples(hungarian, `{x~}{with|val}`, "ANNA > ANNÁval; ISS > ISsel", changes: 1)
+  expect_filled(fill(hungarian, `{x~}{in|ban}`, "május 5-e"), "május 5-ében", changes: 1)
+}
+
+test "a change for a whole word applies to initials, and can keep capitals as they are" {
+  language = Language.parse(samples.hungarian + "change long e = é\nchange short iss = iss")
+  expect_filled(fill(language, `{x~}{in|ban}`, "E"), "Ében", changes: 1)
+  expect_filled(fill(language, `{x~}{with|val}`, "ISS"), "ISSsel", changes: 0)
+}
