@@ -25,6 +25,8 @@ data Rules {
     "say ka = ka / kan",
     "say *n = n / k",
   ],
+  // Whether they say that a word needs a vowel.
+  needs_vowel: Bool = false,
   entries: List<Entry> = [],
   // The list that the rule on each line asks for.
   asks: Map<Int, Text> = Map(),
@@ -35,7 +37,8 @@ fn in_any_form(text: Str) -> Text {
 }
 
 fn any_rules() -> Rules {
-  var rules = Rules {}
+  var rules = Rules { needs_vowel: not chance(3) }
+  if rules.needs_vowel { rules.lines.push("words need a á i ı") }
   for number in 0..2 + Sim.below(30) {
     list = ["s", "t"][number % 2]
     from = sim.one_of(["*", "*", ""]) + any_word(small, 2)
@@ -71,14 +74,23 @@ fn lower(letter: Str) -> Text {
   capitals.find(composed).map(index => small[index]) else composed
 }
 
+fn ends_in_initials(rules: Rules, letters: [Text]) -> Bool {
+  composed = letters.map(letter => unicode.nfc(letter))
+  start = composed.find_last_where(letter => not capitals.has(letter)).map(at => at + 1) else 0
+  last = composed[start..]
+  last.size == 1
+    or (last.size > 1 and rules.needs_vowel and last.all(letter => letter is "K" | "N"))
+}
+
 // Returns a text with its last word changed by a list, and the entry that was used.
 fn respelled(rules: Rules, list: Str, text: Str, is_value: Bool) -> (Text, Entry)? {
   letters = unicode.graphemes(text).map(letter => "{letter}")
   start = letters.find_last_where(letter => not small.has(lower(letter))).map(at => at + 1) else 0
   word = letters[start..].map(letter => lower(letter)).join("")
   entries = rules.entries.filter(entry => entry.list == list)
+  is_kept = is_value and ends_in_initials(rules, letters)
   endings = entries.filter(entry => {
-    entry.from.strip_prefix("*") is some(ending) and word.ends_with(ending)
+    not is_kept and entry.from.strip_prefix("*") is some(ending) and word.ends_with(ending)
   })
 
   entry = try (entries.first_where(each_entry => is_value and each_entry.from == word)
@@ -216,5 +228,25 @@ test "neither a ~ nor a change makes a difference to any choice" (count: u8) {
     steps = any_steps()
     unmarked = steps.map(step => if step is :value(value, _) { :value(value, false) } else { step })
     expect reports(fill(language, steps)) == reports(fill(unchanging, unmarked))
+  }
+}
+
+test "initials come out as they're written, unless their whole word is listed" (count: u8) {
+  rules = any_rules()
+  language = Language.parse(rules.lines.join("\n"))
+  for _ in 0..1 + count % 32 {
+    initials = if rules.needs_vowel and chance(2) {
+      any_word(["K", "N"], 4)
+    } else {
+      sim.one_of(capitals)
+    }
+
+    start = sim.one_of(["", "", "ka", "Kán"])
+    text = in_any_form(sim.one_of(["", "KA ", "A-", "4"]) + start + initials)
+    word = unicode.graphemes(start + initials).map(letter => lower(letter)).join("")
+    if rules.entries.any(entry => entry.from == word) { continue }
+    value = Value { name: "x", text, pronunciation: if chance(3) { "kan" } else { none } }
+    filled = fill(language, [:value(value, true), :suffix(sim.one_of(suffixes))])
+    expect filled.text == text + filled.choices[0].form and filled.changes.is_empty()
   }
 }
