@@ -2,6 +2,7 @@
 
 ## Open questions
 - Should Turkish `‘{x}’{dative|(y)e}` give "‘6’'ya"? The ’ is a closing quotation mark, which the mark goes after, but also an apostrophe, after which nothing is added. For now it gives "‘6’ya", since a suffix must never get a second mark.
+- Should initials keep their letters if small ones follow? The ticket's rule is for a value that ends in them, so for now an ending still applies to "GCCs", and Hungarian `{x~}{with|val}` gives "GCcsel".
 
 ## Rules that must always hold
 1. My template's words and my unmarked values come out exactly as I wrote them. A marked value differs only in its last word, and I'm told of every change.
@@ -17,6 +18,7 @@
 11. Neither a `~` nor a change makes a difference to any choice.
 12. A suffix never gets a second mark from `digits need`, and a word that ends in a letter gets none.
 13. That mark is all that `digits need` adds. It makes no difference to any choice or change, and I'm told of each one.
+14. At a value's end, a lone capital, or capitals that can only be initials, come out as I wrote them, unless I've listed a change for that whole word.
 
 ## Other rules that a user would notice
 - Only the word at a value's edge is heard, so vowel harmony doesn't cross a space or a hyphen. In a pronunciation or a respelling, a hyphen only parts syllables.
@@ -39,6 +41,7 @@
 - An `href` is a link's address, so nothing in it changes, even for a suffix that's written there. A value in any other attribute may change, for a suffix in that attribute.
 - A link's opening bracket keeps a suffix from touching a value, and so does an invisible character. In a value, an apostrophe or an invisible character ends the run of letters that may change.
 - The nearest suffix that asks for a change settles it, even if its form is empty or its list has nothing for the word. A choice that's in doubt, or whose ways disagree on the list, doesn't ask.
+- A capital straight after small letters, as in "planE", is a lone one, so no ending applies to it. A form is never taken for initials.
 - A change's new letters have composed accents, however the rules or the value were typed.
 - The mark after a digit goes by the spelling, even of a value with a pronunciation. So "5" said as "öt" gets one, and "öt" doesn't. A digit in a form, even a neutral one, calls for none.
 - A hyphen in `digits need` may also be U+2010, or the non-breaking U+2011. No dash is one.

@@ -134,6 +134,7 @@ A suffix's rule asks for a list by beginning its form with the list's name. A li
 - **What may change** is a value with a `~`, or a chosen form in a chain, as in "güzel-liğ-i". A form needs no mark, and only endings that lie within it apply. `{x}`, the template's own words, a neutral form and a link's address never change.
 - **The suffix has to touch it.** Only `*`, `_`, tags that don't break a line, a link's closing bracket and address, and empty values and forms may stand between. So `<b>{x~}</b>` changes, and `{x~}'` and `“{x~}”` don't. Each value or form changes once at most, for the nearest suffix that asks.
 - **The word** is the run of letters that ends the value, as it's spelled, even if it has a pronunciation. Letters that the old and new spellings share at their start stay as written, and the new ones are capitals if the word's last letter was.
+- **Initials keep their letters.** No ending applies to a value that ends in a lone capital, as "Vitamin E" does, or in capitals that `words need` shows to be initials, as "PostCSS" does. That goes by the spelling too. A change for the whole word still applies.
 - **A choice in doubt changes nothing,** and nor does one whose ways to say the word disagree on the list.
 
 `changes` has these for each one, in the template's order:
@@ -171,6 +172,7 @@ The mark isn't escaped, so if it's `'`, put an HTML attribute that has a suffix 
 Each of these can give a wrong form with no doubt, as can the simple rules above for prices, letters and numerals. A pronunciation or an exception is the usual cure.
 - **A guess from spelling isn't a doubt,** or nearly every choice would be one. So a foreign name in familiar letters is read as a native word. Each choice's `heard` says where its sounds came from.
 - **Spelling can't show which words change.** Turkish "kitap" does and "top" doesn't, so a word that isn't listed follows its ending, even if it's a name or a compound of a listed word. The cure is a `change` line for that word.
+- **Capitals that may be a word change as one.** Spelling can't tell "ISS" from "ANNA", so Hungarian `{x~}{with|val}` gives "ISsel" as well as "ANNÁval", even with a pronunciation. The cure is a line that keeps that word, such as `change short iss = iss`.
 - **No choice hears a change.** Each is made from the sounds before any change, so a change that would alter a later suffix, by its vowel for instance, doesn't.
 - **A choice inside a tag may hear that tag's values,** even one that the template writes into an `href`. They make no difference to any choice outside that tag.
 - **"₺5 milyon" ends in "milyon".** To have the currency heard, write its sign last, or give a pronunciation.
@@ -220,7 +222,7 @@ Reading rule files, looking past markup and quotation marks, putting a divided n
 | Small letters on each side of a number, and exceptions that have both | What's heard of the same text in one value |
 | Nested asides and rows of them, in the template, in a value or as values | That each word which may be said last is heard, and no other |
 | Quotation marks in the value or the template, tags, their attributes, link addresses and text on another line | No change to any choice, unless a mark ends a number |
-| Lists of changes, and templates with marks, markup, empty pieces and doubts | The text and the changes of a plain version, and the same choices with no marks and no changes |
+| Lists of changes, and templates with marks, markup, empty pieces and doubts | The text and the changes of a plain version, the same choices with no marks and no changes, and initials as they were written |
 | Templates with digits, quotations, apostrophes, markup, empty pieces and doubts | The text and the marks of a plain version, and that `digits need` adds nothing else |
 | Odd and damaged rule files, templates and values | No panic, and each mistake refused at its place |
 

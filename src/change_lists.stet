@@ -3,6 +3,7 @@
 import unicode
 
 import ./alphabet { Alphabet, is_in_word }
+import ./speech { Speech }
 
 // What a `change` line puts in place of a word or an ending. That's in small letters and in NFD.
 pub data Entry { letters: Text, line: Int, wording: Text }
@@ -28,12 +29,16 @@ pub fn ChangeList.add(edit self, reach: Reach, letters: Str, take entry: Entry) 
   true
 }
 
-// Returns the entry for a word in small letters, and the start of the word that it leaves alone.
-fn ChangeList.entry_for(self, word: Str, is_whole: Bool) -> (Str, Entry)? {
-  if is_whole and @entries.get((Reach.whole_word, "{word}")) is some(entry) { return ("", entry) }
-  for size in reverse 1..min(@longest, word.size) + 1 {
-    start = word.slice(0, word.size - size) else continue
-    entry = @entries.get((Reach.ending, "{word.last_bytes(size)}")) else continue
+// Returns the entry for a word in NFD, and the start that it leaves alone, in small letters.
+fn ChangeList.entry_for(self, speech: Speech, word: Str, is_whole: Bool) -> (Text, Entry)? {
+  small = speech.alphabet.lower(word)
+  if is_whole and @entries.get((Reach.whole_word, "{small}")) is some(entry) { return ("", entry) }
+  for size in reverse 1..min(@longest, small.size) + 1 {
+    start = small.slice(0, small.size - size) else continue
+    entry = @entries.get((Reach.ending, "{small.last_bytes(size)}")) else continue
+
+    // The last letters of "CSS" aren't a word's ending.
+    if is_whole and speech.initials.are_at_end(speech.alphabet, word) { return none }
     return (start, entry)
   }
 
@@ -57,12 +62,12 @@ pub spec fn is_in_last_word(before: Str, after: Str) -> Bool {
 
 // Changes a text's last word. Only endings apply unless that `is_whole`, as a value's word is and a
 // suffix's form isn't.
-pub fn ChangeList.respell(self, spelling: Alphabet, text: Str, is_whole: Bool) -> Respelled? {
+pub fn ChangeList.respell(self, speech: Speech, text: Str, is_whole: Bool) -> Respelled? {
   claim if result is some(respelled) { is_in_last_word(text, respelled.text) }
 
   (before_word, word) = split_last_word(text)
-  (start, entry) = try @entry_for(spelling.lower(unicode.nfd(word)), is_whole)
-  changed = before_word + written_like(spelling, word, start + entry.letters)
+  (start, entry) = try @entry_for(speech, unicode.nfd(word), is_whole)
+  changed = before_word + written_like(speech.alphabet, word, start + entry.letters)
   if changed == text { none } else { Respelled { text: changed, entry } }
 }
 

@@ -19,7 +19,7 @@ const rules = """
 
 fn respelled(text: Str, is_whole: Bool = true) -> Text? {
   (speech, _, lists, _) = rule_file.parse(rules)
-  lists["s"].respell(speech.alphabet, text, is_whole)?.text
+  lists["s"].respell(speech, text, is_whole)?.text
 }
 
 test "a whole word wins, and then the longest ending" {

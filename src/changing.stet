@@ -1,11 +1,10 @@
 // Changes the values and forms that a suffix touches, once every choice has been made.
 
-import ./alphabet { Alphabet }
 import ./change_lists { ChangeLists, Respelled, is_in_last_word }
 import ./filling { Chosen }
 import ./grammar { Grammar }
 import ./names { Places, value_named }
-import ./speech { Value }
+import ./speech { Speech, Value }
 import ./template { Placed }
 import ./touching { Run }
 
@@ -93,7 +92,7 @@ pub fn requests(
 
 // Returns the changes that the lists have for those requests, in the template's order.
 pub fn changes(
-  alphabet: Alphabet,
+  speech: Speech,
   lists: ChangeLists,
   parts: [Placed],
   values: [Value],
@@ -133,7 +132,7 @@ pub fn changes(
 
     list = lists.get(request.list) else panic("a rule's list is defined above it")
     Respelled { text, entry } =
-      list.respell(alphabet, before, is_whole: value is not none) else continue
+      list.respell(speech, before, is_whole: value is not none) else continue
     found.push(Change {
       value,
       at,

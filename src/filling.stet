@@ -245,7 +245,7 @@ pub fn fill(
   written = if mark_rule is none { [] } else { copy stretches }
   made = choose(speech, grammar, parts, passages.as_heard(stretches))
   requests = changing.requests(grammar, parts, values, places, made, runs)
-  changes = changing.changes(speech.alphabet, lists, parts, values, places, made, requests)
+  changes = changing.changes(speech, lists, parts, values, places, made, requests)
   marks = match mark_rule {
     some(rule) => {
       after_digits = digit_marks.after_digits(rule, written, values, places, made)

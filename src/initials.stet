@@ -44,6 +44,11 @@ pub fn Initials.ways(self, spelling: Alphabet, word: Str, side: Side) -> Ways {
   }
 }
 
+// Reports whether a word ends in a lone capital, or in capitals that can't be said as a word.
+pub fn Initials.are_at_end(self, spelling: Alphabet, word: Str) -> Bool {
+  capitals_at(word, :end) is some(capitals) and @ways(spelling, capitals, :end).word is none
+}
+
 // A letter that the rules give neither a sound nor a name may be anything.
 fn Initials.may_be_vowel(self, spelling: Alphabet, letter: Str) -> Bool {
   @vowels.has(letter) or not (@names.has(letter) or spelling.has(letter))
