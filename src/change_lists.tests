@@ -40,9 +40,22 @@ test "there's no change without an entry that gives other letters" {
 }
 
 test "the word is the run of letters that ends the text" {
-  before = each("renk ", "4", "a-", "l'", "il\u{ad}")
+  before = each("renk ", "4", "a-", "l'", "il\u{200b}")
   expect respelled("{before}hak") == "{before}hakk"
-  expect respelled("hak" + each("4", ".", " ", "”", "*", "\u{200d}")) is none
+  expect respelled("hak" + each("4", ".", " ", "”", "*")) is none
+}
+
+test "invisible characters after the word stay there" {
+  after = each("\u{200d}", "\u{2069}\u{ad}", "\u{fe0f}", "\u{3164}")
+  expect respelled("hak{after}") == "hakk{after}"
+  expect respelled(after) is none
+}
+
+test "a soft hyphen stays after as many letters as it followed, or else after them all" {
+  expect respelled("\u{ad}re\u{ad}\u{ad}n\u{ad}k") == "\u{ad}re\u{ad}\u{ad}n\u{ad}g"
+  expect respelled("s\u{327}\u{ad}eh\u{ad}ir") == "s\u{327}\u{ad}eh\u{ad}r"
+  expect respelled("tol\u{ad}l") == "tol\u{ad}"
+  expect respelled("ba\u{ad}nk") is none
 }
 
 test "shared letters stay as written, and new ones follow the last letter's case" {

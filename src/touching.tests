@@ -25,8 +25,12 @@ test "emphasis, tags and the end of a link may stand between" {
   expect runs_of(`[{x}` + between + `{a|}`) == ["xa"]
 }
 
+test "so may invisible characters" {
+  expect runs_of(`[{x}` + each("\u{200d}", "*\u{2069}*", "\u{ad}](/p)\u{ad}") + `{a|}`) == ["xa"]
+}
+
 test "nothing else may" {
-  between = each("'", "”", "-", " ", "m", ")", "]", "[", "⟧", "\u{200d}", "<br>", "</p>", "](/p)")
+  between = each("'", "”", "-", " ", "m", ")", "]", "[", "⟧", "<br>", "</p>", "](/p)")
   expect runs_of(`{x}` + between + `{a|}`).is_empty()
   expect runs_of(each(`{x}[{a|}](/p)`, `«{x} »{a|}`, `{x}<b{a|}`)).is_empty()
 }

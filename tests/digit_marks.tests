@@ -64,7 +64,7 @@ test "the digit may be a value's or the template's, in any script" {
 
 test "a word that ends in anything else gets none" {
   expect_no_mark(`{x}{in|}`, each("tree", "2a", "2 ", "2-", "2%", "2.", "(2)", "*2*", "m²", ""))
-  expect_no_mark(`{x}` + each("a", " ", "-", "'", "’", ":", ".", ")", "]", "\u{2069}") + `{in|}`)
+  expect_no_mark(`{x}` + each("a", " ", "-", "'", "’", ":", ".", ")", "]") + `{in|}`)
 }
 
 test "the mark goes by the spelling, and not the pronunciation" {
@@ -74,7 +74,8 @@ test "the mark goes by the spelling, and not the pronunciation" {
 }
 
 test "it goes after all that a suffix can touch a value through" {
-  between = each("**", "_", "</b>", `<a href="/a">`, "](/a)", "](/a_(b))", "*</i>](/a)*")
+  between =
+    each("**", "_", "</b>", `<a href="/a">`, "](/a)", "](/a_(b))", "*</i>](/a)*", "\u{2069}")
   expect shown(`[{x}` + between + `{in|}`) == "[2{between}-en"
   expect shown(`[7` + between + `{y}{in|}`) == "[7{between}-en"
 }

@@ -126,8 +126,8 @@ fn any_step(name: Str) -> Step {
       pronunciation = if chance(3) { any_word(small, 3) } else { none }
       :value(Value { name, text, pronunciation }, not chance(3))
     }
-    2 => :gap(sim.one_of(["*", "__", "<b>", "</a>", `<a href="/ka">`, "](/ka)"]))
-    3 => :wall(sim.one_of(["'", "”", "-", " ", "ka", ")", "[", "<br>", "\u{200d}"]))
+    2 => :gap(sim.one_of(["*", "__", "<b>", "</a>", `<a href="/ka">`, "](/ka)", "\u{200d}"]))
+    3 => :wall(sim.one_of(["'", "”", "-", " ", "ka", ")", "[", "<br>"]))
     else => :suffix(sim.one_of(suffixes))
   }
 }

@@ -37,6 +37,8 @@ const rules = """
 const choices: List<Text> =
   "to to in in ness nothing dashed square the none".words().map(w => "{w}")
 
+const joiner = "\u{200d}"
+
 // A suffix is still straight after a digit past a `gap` or a `closing` mark, but not past a `wall`.
 type Step =
   | value(Value)
@@ -57,8 +59,16 @@ fn add_steps(edit steps: List<Step>, is_quoted: Bool) {
     match Sim.below(12) {
       0 | 1 | 2 => steps.push(any_value("x{steps.size}"))
       3 => steps.push(:digit)
-      4 => steps.push(:gap(sim.one_of(["*", "__", "<h7x>", "</a>", `<a href="/7">`, "](/7)"])))
-      5 => steps.push(:wall(sim.one_of(["-", ":", " a", "k", ")", "[a", "<br>a", "\u{200d}"])))
+      4 => steps.push(:gap(sim.one_of([
+        "*",
+        "__",
+        "<h7x>",
+        "</a>",
+        `<a href="/7">`,
+        "](/7)",
+        joiner,
+      ])))
+      5 => steps.push(:wall(sim.one_of(["-", ":", " a", "k", ")", "[a", "<br>a"])))
       6 if not is_quoted => {
         (open, close) = sim.one_of(quotes)
         steps.extend([Step.wall(" {open}"), any_value("x{steps.size}")])
@@ -76,7 +86,8 @@ fn add_steps(edit steps: List<Step>, is_quoted: Bool) {
 fn with_late_closings(take steps: List<Step>) -> List<Step> {
   var marked = steps, unclosed = List<Text>()
   for index in 0..marked.size {
-    is_inside_word = marked.get(index + 1) is some(:digit | :wall("k"))
+    is_inside_word =
+      marked[index + 1..].first_where(step => step != :gap(joiner)) is some(:digit | :wall("k"))
     match copy marked[index] {
       :closing(mark) if mark is "'" | "’" and is_inside_word => {
         unclosed.push_unique(mark)

@@ -93,7 +93,8 @@ test "a value comes out as it went in" (sample: Sample, picks: List<u8>, any_tex
   filled = sample.fill(text)
 
   // Only Turkish has a mark here. Other tests say which quotation marks it goes after.
-  unspaced = text.replace(" »", "»").replace(" ›", "›")
+  shown = unicode.split_where(text, unicode.is_default_ignorable).join("")
+  unspaced = shown.replace(" »", "»").replace(" ›", "›")
   (unquoted, ending) = unicode.split_suffix_where(unspaced, is_quote_or_bracket)
   may_have_mark =
     sample is :turkish and unquoted.char_list().last() is some(c) and unicode.is_digit(c)
