@@ -1,7 +1,6 @@
 # Notes
 
 ## Open questions
-- Should Turkish `‘{x}’{dative|(y)e}` give "‘6’'ya"? The ’ is a closing quotation mark, which the mark goes after, but also an apostrophe, after which nothing is added. For now it gives "‘6’ya", since a suffix must never get a second mark.
 - Should initials keep their letters if small ones follow? The ticket's rule is for a value that ends in them, so for now an ending still applies to "GCCs", and Hungarian `{x~}{with|val}` gives "GCcsel".
 
 ## Rules that must always hold
@@ -19,6 +18,7 @@
 12. A suffix never gets a second mark from `digits need`, and a word that ends in a letter gets none.
 13. That mark is all that `digits need` adds. It makes no difference to any choice or change, and I'm told of each one.
 14. At a value's end, a lone capital, or capitals that can only be initials, come out as I wrote them, unless I've listed a change for that whole word.
+15. An invisible character just before a suffix makes no difference to any choice, change or mark.
 
 ## Other rules that a user would notice
 - Only the word at a value's edge is heard, so vowel harmony doesn't cross a space or a hyphen. In a pronunciation or a respelling, a hyphen only parts syllables.
@@ -39,13 +39,15 @@
 - A space between a pronounced value and exactly three digits may group thousands, so a suffix after those digits is a doubt. A space before a pronounced value ends the number.
 - A form keeps its own capitals, so a sentence's first article needs a choice of its own, such as the samples' `A`.
 - An `href` is a link's address, so nothing in it changes, even for a suffix that's written there. A value in any other attribute may change, for a suffix in that attribute.
-- A link's opening bracket keeps a suffix from touching a value, and so does an invisible character. In a value, an apostrophe or an invisible character ends the run of letters that may change.
+- A link's opening bracket keeps a suffix from touching a value. In a value, an apostrophe ends the run of letters that may change, and so does an invisible character between letters, unless it's a soft hyphen.
+- A value or a form that has only invisible characters counts as empty, for changes and marks.
+- A changed word keeps its soft hyphens, each after as many characters as before, or else at its end.
 - The nearest suffix that asks for a change settles it, even if its form is empty or its list has nothing for the word. A choice that's in doubt, or whose ways disagree on the list, doesn't ask.
 - A capital straight after small letters, as in "planE", is a lone one, so no ending applies to it. A form is never taken for initials.
 - A change's new letters have composed accents, however the rules or the value were typed.
 - The mark after a digit goes by the spelling, even of a value with a pronunciation. So "5" said as "öt" gets one, and "öt" doesn't. A digit in a form, even a neutral one, calls for none.
 - A hyphen in `digits need` may also be U+2010, or the non-breaking U+2011. No dash is one.
-- A closing quotation mark between a digit and its suffix may be the value's or the template's, and French ones take their space with them. Parentheses, brackets, an invisible character and a value's own `*` or `_` keep the mark away.
+- A closing quotation mark between a digit and its suffix may be the value's or the template's, and French ones take their space with them. Parentheses, brackets and a value's own `*` or `_` keep the mark away.
 - There, `'` `’` `‘` `“` `«` and `‹` only close a quotation that the same value, or the template, has opened. Otherwise the first two are apostrophes, and the others open one. A `'` or `’` that has a letter or a digit next, as in "‘Levi’s 501’", closes nothing.
 - An apostrophe isn't added next to a closing `'` or `’`, where it would look like a second mark. So it's Turkish "‘6’ya", but Hungarian "‘5’-ben".
 - Nothing in an `href` gets the mark, but a suffix in any other attribute may.

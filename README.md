@@ -132,8 +132,8 @@ With these, `{x~}{dative|(y)e}` gives "çocuğa", "renge", "şehre" and "oka". A
 A suffix's rule asks for a list by beginning its form with the list's name. A list can't go later in a form, in an article or in a choice that's echoed, and can't have a choice's name.
 
 - **What may change** is a value with a `~`, or a chosen form in a chain, as in "güzel-liğ-i". A form needs no mark, and only endings that lie within it apply. `{x}`, the template's own words, a neutral form and a link's address never change.
-- **The suffix has to touch it.** Only `*`, `_`, tags that don't break a line, a link's closing bracket and address, and empty values and forms may stand between. So `<b>{x~}</b>` changes, and `{x~}'` and `“{x~}”` don't. Each value or form changes once at most, for the nearest suffix that asks.
-- **The word** is the run of letters that ends the value, as it's spelled, even if it has a pronunciation. Letters that the old and new spellings share at their start stay as written, and the new ones are capitals if the word's last letter was.
+- **The suffix has to touch it.** Only `*`, `_`, invisible characters such as bidi isolates, tags that don't break a line, a link's closing bracket and address, and empty values and forms may stand between. So `<b>{x~}</b>` changes, and `{x~}'` and `“{x~}”` don't. Each value or form changes once at most, for the nearest suffix that asks.
+- **The word** is the run of letters that ends the value, as it's spelled, even if it has a pronunciation. Soft hyphens inside it and invisible characters after it are looked past, and stay in the text. Letters that the old and new spellings share at their start stay as written, and the new ones are capitals if the word's last letter was.
 - **Initials keep their letters.** No ending applies to a value that ends in a lone capital, as "Vitamin E" does, or in capitals that `words need` shows to be initials, as "PostCSS" does. That goes by the spelling too. A change for the whole word still applies.
 - **A choice in doubt changes nothing,** and nor does one whose ways to say the word disagree on the list.
 
@@ -153,7 +153,7 @@ The Turkish sample changes a word before a vowel. The Hungarian one has `in`, `d
 With `digits need -`, a chosen suffix that's written straight after a digit gets a hyphen at its start. So the Hungarian `{x~}{with|val}` gives "5-tel" and "Windows 11-gyel", but "Annával". The Turkish sample has `digits need '`, which gives "6'ya" but "arabaya".
 
 - **The digit** may be a value's or the template's, and no `~` is needed. It's the spelling that counts, even if the value has a pronunciation.
-- **Closing quotation marks may stand between,** and so may all that a suffix can [touch](#changes) a value through. The mark goes after those, as in "„5”-ben" and `<b>5</b>-ben`. A `'` or `’` that closes no quotation is an apostrophe, and no apostrophe is added right next to one that does.
+- **Closing quotation marks may stand between,** and so may all that a suffix can [touch](#changes) a value through. The mark goes after those, and after any invisible characters, as in "„5”-ben" and `<b>5</b>-ben`. A `'` or `’` that closes no quotation is an apostrophe, and no apostrophe is added right next to one that does.
 - **Only a form that begins with a letter gets it.** So in a chain it goes once, on the first form that isn't empty, as in "90'lardan".
 - **Nothing is added** after a space, a hyphen, an apostrophe or a colon, to a neutral form, to an article, or inside a link's address. A neutral form can have its own, as in `{in|-ban/-ben}`.
 - **A mark after initials, a sign or a Turkish name still belongs in the template,** as in "BKV-val", "5%-kal" and "İzmir'den". A template that has it there suits a number too.
@@ -188,8 +188,8 @@ Each choice reports its whole word, in every way that it may be said, and each a
 ## What's proved
 These hold for every rule file, template and value, in each call that returns. They begin at the rules as they were read and the word as it was heard, so they'd still hold if a line were misread, or if the wrong word were heard, or none.
 - **The text.** It's the template's words, each value's own text and each reported form, in order, with each mark in `marks` just before its form. A value with a `~` or a chosen form may differ from that, but only as a listed change says. Every choice is reported, and one that's in doubt has its neutral form.
-- **Changes.** A listed change alters the last word of a value or a chosen form, and nothing before that word. It's made unless its value has no `~`. Changes are in the template's order, with one at most for each place. What the lists hold makes no difference to `choices`.
-  - Only tested: that a change is listed when it's called for and not otherwise, where the last word begins, the new letters, the choice and line that it cites, and that a `~` makes no difference to any choice.
+- **Changes.** A listed change alters the last word of a value or a chosen form, and nothing before that word, or the invisible characters after it. It's made unless its value has no `~`. Changes are in the template's order, with one at most for each place. What the lists hold makes no difference to `choices`.
+  - Only tested: that a change is listed when it's called for and not otherwise, where the last word begins and ends, the new letters, the choice and line that it cites, and that a `~` makes no difference to any choice.
 - **Marks after digits.** Only rules with a `digits need` line add any. Each is that line's mark, and is for a chosen suffix whose form begins with a letter. They're in the template's order, with one at most for each suffix. The mark, or having none, makes no difference to `choices` or `changes`.
   - Only tested: that a suffix after a digit does get its mark, and that none is added after a letter, after a mark that's already there or in a link's address.
 - **The rule.** A chosen form is what the first rule that fits gives, with its echoes, for every way that the heard word may be said. The rules that are cited are just the ones that were used.
@@ -224,6 +224,7 @@ Reading rule files, looking past markup and quotation marks, putting a divided n
 | Quotation marks in the value or the template, tags, their attributes, link addresses and text on another line | No change to any choice, unless a mark ends a number |
 | Lists of changes, and templates with marks, markup, empty pieces and doubts | The text and the changes of a plain version, the same choices with no marks and no changes, and initials as they were written |
 | Templates with digits, quotations, apostrophes, markup, empty pieces and doubts | The text and the marks of a plain version, and that `digits need` adds nothing else |
+| Invisible characters around values and between a template's pieces, and soft hyphens in words | That they stay, and the same text, choices, changes and marks as without them |
 | Odd and damaged rule files, templates and values | No panic, and each mistake refused at its place |
 
 The plain version knows words, names, lone letters and single digits. Capitals, phrases and longer numbers are checked by examples, and by tests that compare two fills.

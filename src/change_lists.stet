@@ -48,16 +48,22 @@ fn ChangeList.entry_for(self, speech: Speech, word: Str, is_whole: Bool) -> (Tex
 // A text whose last word has changed, and the entry that changed it.
 pub data Respelled { text: Text, entry: Entry }
 
-// Returns what comes before the run of letters that ends a text, and then that run.
-pub fn split_last_word(text: Str) -> (Str, Str) {
-  claim result.0.bytes + result.1.bytes == text.bytes
+const soft_hyphen = '\u{ad}'
 
-  unicode.split_suffix_where(text, is_in_word)
+// Returns what comes before a text's last word, that word, and any invisible characters after it.
+// The word is a run of letters and soft hyphens.
+pub fn split_last_word(text: Str) -> (Str, Str, Str) {
+  claim result.0.bytes + result.1.bytes + result.2.bytes == text.bytes
+
+  (shown, after_word) = unicode.split_suffix_where(text, unicode.is_default_ignorable)
+  (before_word, word) = unicode.split_suffix_where(shown, c => is_in_word(c) or c == soft_hyphen)
+  (before_word, word, after_word)
 }
 
 // The texts differ, but only in the first one's last word.
 pub spec fn is_in_last_word(before: Str, after: Str) -> Bool {
-  after != before and after.starts_with(split_last_word(before).0)
+  (before_word, _, after_word) = split_last_word(before)
+  after != before and after.starts_with(before_word) and after.ends_with(after_word)
 }
 
 // Changes a text's last word. Only endings apply unless that `is_whole`, as a value's word is and a
@@ -65,9 +71,12 @@ pub spec fn is_in_last_word(before: Str, after: Str) -> Bool {
 pub fn ChangeList.respell(self, speech: Speech, text: Str, is_whole: Bool) -> Respelled? {
   claim if result is some(respelled) { is_in_last_word(text, respelled.text) }
 
-  (before_word, word) = split_last_word(text)
+  (before_word, hyphenated, after_word) = split_last_word(text)
+  syllables = hyphenated.split_text("{soft_hyphen}")
+  word = syllables.join("")
   (start, entry) = try @entry_for(speech, unicode.nfd(word), is_whole)
-  changed = before_word + written_like(speech.alphabet, word, start + entry.letters)
+  new_word = written_like(speech.alphabet, word, start + entry.letters)
+  changed = before_word + hyphenated_like(syllables, new_word) + after_word
   if changed == text { none } else { Respelled { text: changed, entry } }
 }
 
@@ -87,4 +96,17 @@ fn written_like(spelling: Alphabet, word: Str, small: Str) -> Text {
 
   is_capital = letters.last() is some(last) and last.char_list().any(unicode.is_upper)
   kept + if is_capital { unicode.nfc(spelling.upper(rest)) } else { unicode.nfc(rest) }
+}
+
+// Puts a word's soft hyphens back, each after as many characters as it followed.
+fn hyphenated_like(syllables: [Str], word: Str) -> Text {
+  var hyphenated = "", rest = word
+  for index, syllable in syllables {
+    if index > 0 { hyphenated.push_char(soft_hyphen) }
+    letters = rest.first_chars(syllable.char_count())
+    hyphenated.add(letters)
+    rest = rest.trim_prefix(letters)
+  }
+
+  hyphenated + rest
 }

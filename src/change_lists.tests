@@ -55,7 +55,7 @@ test "a soft hyphen stays after as many letters as it followed, or else after th
   expect respelled("\u{ad}re\u{ad}\u{ad}n\u{ad}k") == "\u{ad}re\u{ad}\u{ad}n\u{ad}g"
   expect respelled("s\u{327}\u{ad}eh\u{ad}ir") == "s\u{327}\u{ad}eh\u{ad}r"
   expect respelled("tol\u{ad}l") == "tol\u{ad}"
-  expect respelled("ba\u{ad}nk") is none
+  expect respelled(each("ba\u{ad}nk", "a\u{ad}\u{301}")) is none
 }
 
 test "shared letters stay as written, and new ones follow the last letter's case" {

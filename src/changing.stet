@@ -6,6 +6,7 @@ import ./grammar { Grammar }
 import ./names { Places, value_named }
 import ./speech { Speech, Value }
 import ./template { Placed }
+import ./tokens { is_invisible }
 import ./touching { Run }
 
 // A change in spelling that a suffix asked for.
@@ -69,11 +70,11 @@ pub fn requests(
 ) -> Map<Int, Request> {
   var found = Map<Int, Request>()
   for run in runs {
-    // The nearest value or form that isn't empty, until a suffix asks to change it.
+    // The nearest value or form that can be seen, until a suffix asks to change it.
     var stem: Size? = none
     for index in run {
       if parts.get(index)?.part is some(:value(name, _)) {
-        if not value_named(values, places, name).text.is_empty() { stem = index }
+        if not is_invisible(value_named(values, places, name).text) { stem = index }
         continue
       }
 
@@ -83,7 +84,7 @@ pub fn requests(
         stem = none
       }
 
-      if not chosen.form.is_empty() { stem = index }
+      if not is_invisible(chosen.form) { stem = index }
     }
   }
 

@@ -134,7 +134,7 @@ pub fn after_digits(
           is_due = behind is :digit or (behind is :single_quoted_digit and not is_apostrophe)
           if is_due and not attribute.is_address() { found.add(index) }
           chosen = made.get(index) else panic("each choice is on one side or the other")
-          if not chosen.form.is_empty() { behind = :other }
+          if not tokens.is_invisible(chosen.form) { behind = :other }
         }
       }
 
@@ -146,14 +146,15 @@ pub fn after_digits(
 }
 
 fn after_value(behind: Behind, text: Str) -> Behind {
-  last = tokens.edge_char(text, :end) else return behind
+  last = tokens.visible_edge(text, :end) else return behind
   if not tokens.is_quotation_mark(last) { return after_char(last) }
   var quotations = Quotations.new()
   after_text(behind, text, edit quotations, is_template: false)
 }
 
 fn after_text(before: Behind, text: Str, edit quotations: Quotations, is_template: Bool) -> Behind {
-  var behind = before, rest = text
+  visible = tokens.visible(text)
+  var behind = before, rest: Str = visible
   while rest.next_char() is some(c) {
     if is_template and c is '*' | '_' { continue }
     if not quotations.pass(c, rest) {

@@ -87,8 +87,7 @@ fn may_reach_behind(run: Str, behind: [Piece], side: Side) -> Bool {
 fn ends_in_digit(pieces: [Piece]) -> Bool {
   for piece in reverse pieces {
     text = passages.spelling(piece) else return false
-    (_, shown) = tokens.split_run(text, :end, unicode.is_default_ignorable)
-    if tokens.edge_char(shown, :end) is some(last) { return unicode.is_digit(last) }
+    if tokens.visible_edge(text, :end) is some(last) { return unicode.is_digit(last) }
   }
 
   false

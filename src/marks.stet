@@ -121,7 +121,9 @@ data Scan {
 
 fn Scan.read(edit self, text: Str, piece: Size, is_template: Bool) {
   for (at, c) in unicode.char_indices(text) {
-    if unicode.is_digit(c) {
+    if unicode.is_default_ignorable(c) {
+      continue
+    } else if unicode.is_digit(c) {
       @reach(:digit, piece)
     } else if tokens.is_currency(c) {
       @reach(:sign, piece)
@@ -129,7 +131,7 @@ fn Scan.read(edit self, text: Str, piece: Size, is_template: Bool) {
       @reach(:letter, piece)
     } else if not is_template and @before_gap is :letter and unicode.is_upper(c) {
       @reach(:capital, piece)
-    } else if @before_gap is :other or unicode.is_default_ignorable(c) {
+    } else if @before_gap is :other {
       continue
     } else if is_quotation_mark(c) or (is_template and is_emphasis(c)) {
       @gap.push_char(c)

@@ -13,8 +13,7 @@ import ./tokens
 data Edge { c: Char, is_template: Bool }
 
 fn Edge.of(text: Str, is_template: Bool, side: Side) -> Edge? {
-  (_, shown) = tokens.split_run(text, side, unicode.is_default_ignorable)
-  Edge { c: try tokens.edge_char(shown, side), is_template }
+  Edge { c: try tokens.visible_edge(text, side), is_template }
 }
 
 fn edge_behind(pieces: [Piece], side: Side) -> Edge? {

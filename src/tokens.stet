@@ -140,6 +140,14 @@ fn plain_char(c: Char) -> Char {
   if unicode.category(c) is :space_separator { ' ' } else { '\n' }
 }
 
+// An empty text is invisible too.
+pub fn is_invisible(text: Str) -> Bool { is_made_of(text, unicode.is_default_ignorable) }
+
+// Returns the character at one side of a text, past any that are invisible.
+pub fn visible_edge(text: Str, side: Side) -> Char? {
+  edge_char(split_run(text, side, unicode.is_default_ignorable).1, side)
+}
+
 // Drops invisible characters, and makes spaces and line breaks plain.
 pub fn visible(text: Str) -> Text {
   var kept = ""

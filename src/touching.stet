@@ -1,5 +1,7 @@
 // Finds the values and choices that touch each other, since a suffix only changes what it touches.
 
+import unicode
+
 import ./passages { Piece, Stretch }
 import ./tokens
 
@@ -40,7 +42,8 @@ fn add_runs(edit found: List<Run>, pieces: [Piece], is_tag: Bool) {
 }
 
 pub fn may_stand_between(words: Str) -> Bool {
-  words == tokens.link_end or tokens.is_made_of(words, c => c is '*' | '_')
+  words == tokens.link_end
+    or tokens.is_made_of(words, c => c is '*' | '_' or unicode.is_default_ignorable(c))
 }
 
 type Stage = before_equals | after_equals | quoted(Char) | unquoted

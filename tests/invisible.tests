@@ -149,3 +149,8 @@ test "invisible characters stay, and make no difference to any choice, change or
     expect only_invisibles(filled.text) == inserted
   }
 }
+
+test "an invisible character that Unicode files under accents isn't a template's letter" {
+  expect as_seen(fill(hungarian, "\{x}\u{fe0f}\{x}\{dative|}", "'5'"))
+    == as_seen(fill(hungarian, `{x}{x}{dative|}`, "'5'"))
+}
