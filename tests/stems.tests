@@ -1,7 +1,10 @@
 // Exceptions for a word's start or end that are written in capitals.
 
-import endings { Filled, Language, Value }
+import sim
 
+import endings { Filled, Heard, Language, Value }
+
+import ./drawn { Side, any_word, chance }
 import ../samples
 
 fn fill(rules: Str, pattern: Str, text: Str) -> Filled {
@@ -57,4 +60,50 @@ test "capitals that may be a numeral are settled only if the exception has them 
   expect dative("say *II = iki", "TipII") == "TipII'ye"
   expect dative("say *II = iki", "VIII") == "VIII'(y)e?"
   expect article("say V* = vee", "V. Smith") == "a V. Smith"
+}
+
+const capitals: List<Text> = ["K", "S", "S", "A", "É"]
+const small: List<Text> = ["k", "s", "a", "é"]
+
+fn any_rules() -> Text {
+  optional = ["words need a é", "letter k = ka", "letter s = és / sé", "letter a = a"]
+  "class sound = a é k s z\nbefore before\nafter after\n"
+    + optional.filter(_ => not chance(4)).map(line => "{line}\n").join("")
+}
+
+// What's heard of a word, if the rules say that a stem at its side is "za" or "az".
+fn heard(rules: Str, stem: Str, side: Side, word: Str) -> List<Heard> {
+  (key, pattern) = if side is :before {
+    ("{stem}*", `{before|} {x}`)
+  } else {
+    ("*{stem}", `{x}{after|}`)
+  }
+
+  fill("{rules}say {key} = za / az", pattern, word).choices[0].heard
+}
+
+test "a stem's own capitals are said just as it says, whatever the rest of the word is" (
+  side: Side,
+) {
+  rules = any_rules()
+  for _ in 0..8 {
+    stem = any_word(capitals, 3)
+    rest = if chance(6) { "" } else { any_word(sim.one_of([small, capitals, small + capitals]), 4) }
+    ways = heard(rules, stem, side, if side is :before { stem + rest } else { rest + stem })
+    edges = ways.map(way => {
+      if side is :before { way.sounds.first_bytes(2) } else { way.sounds.last_bytes(2) }
+    })
+
+    expect edges == ["za", "az"] and ways.all(way => way.source is :exception)
+  }
+}
+
+test "on any other word, a stem in capitals does what one in small letters does" (side: Side) {
+  rules = any_rules()
+  for _ in 0..8 {
+    (stem, small_stem) = sim.one_of([("KS", "ks"), ("SA", "sa"), ("K", "k")])
+    word = any_word(small + capitals, 4)
+    if (if side is :before { word.starts_with(stem) } else { word.ends_with(stem) }) { continue }
+    expect heard(rules, stem, side, word) == heard(rules, small_stem, side, word)
+  }
 }
