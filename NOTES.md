@@ -32,6 +32,7 @@
 - A value that ends in parentheses, such as "file (2)", may be said with or without them, and so may each aside that ends inside those. If it's only asides, they belong to the word before it, if there is one.
 - The word before a template's parentheses may be behind a comma or an empty value, and so may an earlier aside in the row.
 - A lone letter is said by its name. Capitals that may be a word or initials have both readings, and so do small letters with no vowel. Capitals at a word's edge that are just two or more of I, V and X may be a Roman numeral, and are a doubt.
+- An exception for a start or an end that has any capitals settles a word that's written just so there, unless a longer one applies. It settles a Roman numeral only if it has all of it. On other words it does what one in small letters would.
 - A number with a leading zero may be said whole or digit by digit. A space before exactly three digits groups thousands, but a line break or a tab doesn't.
 - Times, ratios and versions (10:30, 3/4, 1.2.3) are doubts, and so is "3." before a suffix, since it may be an ordinal. Outside a range of prices, a hyphen separates numbers, so a date or a phone number needs a pronunciation.
 - The largest scale that's named reaches as far as the step up to it did. With billion and trillion, a thousand trillion is a doubt.

@@ -93,7 +93,8 @@ With these, `{x}'{dative|(y)e}` gives "Google'a", "6'ya" and "Linux'(y)e". Defin
 | `class NAME = a e sz` | These sounds form a class. A word is cut into the longest sounds that fit, and a letter that's in no class is unknown |
 | `capital I = ı` | A capital's small letter, where it isn't the usual one |
 | `say C++ = see plus plus` | How a word, phrase or sign is said. If it's in small letters, it matches capitals too |
-| `say hour* = our`, `say *ville = vil` | How a word's start is said, for articles, or its end, for suffixes. The longest wins |
+| `say hour* = our`, `say *ville = vil` | How a word's start is said, for articles, or its end, for suffixes. A whole word comes first, and then the longest wins |
+| `say SQL* = sequel`, `say *SQL = sequel` | The same, and it settles how those capitals are said, as in "SQLite" and "MySQL", with no reading by letters' names. One in small letters doesn't, so `say x* = z` leaves "XML" alone |
 | `number 20 = twenty` | A number's name. List the digits, the scales (10, 100, 1000, …) and each number whose name doesn't begin with its largest part and end with its smallest |
 | `decimal . digits`, `decimal , whole` | The decimal mark, and whether a fraction is said digit by digit or as a whole number. The other mark groups thousands |
 | `years in pairs` | 1100 to 1999 may be said as in "eighteen forty-two" |
@@ -216,6 +217,7 @@ Reading rule files, looking past markup and quotation marks, putting a divided n
 | Chains of articles or suffixes, with a template's own letters and nested asides | The plain version's forms, and for Turkish suffixes, a grammar book's, whatever exceptions the letters after a form have |
 | Numbers, in the four samples | The forms of their full spoken names, and the same forms however they're divided |
 | Words that begin with a letter's name, and lone capitals before a full stop | What's heard of that letter alone, or a doubt if it may be a numeral |
+| Exceptions for a word's start or end in capitals, and words in mixed case | Just the exception's ways to say those capitals, and elsewhere what small letters would give |
 | Prices in a row, leading zeros and Roman numerals | The last price's own currency, and a doubt where the ways to say it may differ |
 | Quotation marks, emphasis and links around each part of a price | What's heard without them |
 | Ranges of prices, in pieces that may have pronunciations | Their currency at the end, and the same forms however they're divided |

@@ -63,7 +63,7 @@ fn split_capitals(word: Str, side: Side) -> (Str, Str) {
 }
 
 // Returns the capitals at this side, as in "FBIs" or "macOS", unless they just begin a name.
-fn capitals_at(word: Str, side: Side) -> Str? {
+pub fn capitals_at(word: Str, side: Side) -> Str? {
   (capitals, rest) = split_capitals(word, side)
   if capitals.is_empty() { return none }
 

@@ -161,7 +161,7 @@ fn Reader.add_exception(edit self, words: [Str]) fails RulesProblem {
   }
 
   is_new = if as_stem(key) is some((stem, side)) {
-    @speech.exceptions.add_stem(@speech.alphabet.lower(stem), side, exception)
+    @speech.exceptions.add_stem(@speech.alphabet, stem, side, exception)
   } else {
     @speech.exceptions.add_phrase(key, exception)
   }

@@ -4,7 +4,7 @@ import unicode
 
 import ./alphabet { Alphabet, is_in_word }
 import ./exceptions { Exception, Exceptions }
-import ./initials { Initials }
+import ./initials { Initials, Ways }
 import ./numbers { Numbers }
 import ./sounds { Doubt, Reading, Side, Source }
 import ./tokens
@@ -86,27 +86,43 @@ fn Speech.hear_exception(self, exception: Exception, side: Side) -> List<Reading
 
 // `written` is the whole text that the word is at the edge of, before it was tidied.
 fn Speech.hear_letters(self, word: Str, written: Str, side: Side) -> List<Reading> {
-  if initials.roman_numeral_at(word, side) is some(numeral) {
+  // The rules say how these capitals are said, so they aren't a numeral or letters' names.
+  settled = @exceptions.capital_stem_at(word, side) else ""
+  if initials.roman_numeral_at(word, side) is some(numeral) and numeral.size > settled.size {
     return unknown(:unreadable_number(numeral))
   }
 
-  if side is :start and initials.after_numeral_letter(written) == initials.numeral_stop {
+  if side is :start
+      and settled.is_empty()
+      and initials.after_numeral_letter(written) == initials.numeral_stop {
     return unknown(:unreadable_number(word))
   }
 
   if side is :start and initials.begins_with_name(written) {
     small = @alphabet.lower(word)
     return match @exceptions.stem_at(small, side) {
-      some(exception) => @hear_exception(exception, side)
+      some(stem) => @hear_stem(small, stem, side)
       none => @hear_letter_name(alphabet.split_letter(small).0, side)
     }
   }
 
   ways = @initials.ways(@alphabet, word, side)
+  if not settled.is_empty() and not @has_longer_stem(ways, settled, side) {
+    capitals = initials.capitals_at(word, side) else ""
+    part = if capitals.size >= settled.size { capitals } else { word }
+    return @hear_stem(@alphabet.lower(part), @alphabet.lower(settled), side)
+  }
+
   var readings = List<Reading>()
   if ways.word is some(small) { readings.append(@hear_as_word(small, side)) }
   if ways.letter is some(letter) { readings.append(@hear_letter_name(letter, side)) }
   readings
+}
+
+fn Speech.has_longer_stem(self, ways: Ways, stem: Str, side: Side) -> Bool {
+  ways.word is some(small)
+    and @exceptions.stem_at(small, side) is some(longest)
+    and longest.size > @alphabet.lower(stem).size
 }
 
 fn Speech.hear_letter_name(self, letter: Str, side: Side) -> List<Reading> {
@@ -120,9 +136,13 @@ fn Speech.hear_letter_name(self, letter: Str, side: Side) -> List<Reading> {
 
 fn Speech.hear_as_word(self, small: Str, side: Side) -> List<Reading> {
   match @exceptions.stem_at(small, side) {
-    some(exception) => @hear_exception(exception, side)
+    some(stem) => @hear_stem(small, stem, side)
     none => [@alphabet.sound_out(small, side)]
   }
+}
+
+fn Speech.hear_stem(self, small: Str, stem: Str, side: Side) -> List<Reading> {
+  @hear_exception(@exceptions.respell(small, stem, side), side)
 }
 
 fn Speech.hear_number(self, written: Str, side: Side) -> List<Reading> {
