@@ -414,3 +414,20 @@ test "an exception comes before a lone numeral's doubt" {
   expect shown(language, `{a|a(z)} {x}`, ["V. kerület"]) == "az V. kerület | x"
   expect shown(language, `{a|a(z)} {x}. kerület`, ["V"]) == "az V. kerület | x"
 }
+
+test "a value that ends in a space or a hyphen doesn't take the template's letters" {
+  value = each("új ", "új\n", "új\u{a0}", "Bond-", "Bond\u{2011}", "új, ", "„új ”", "új \u{2069}")
+  expect shown(hungarian, `{x}film{in|ban}`, [value]) == "{value}filmben | -"
+  expect shown(hungarian, `({x})film{in|ban}`, [value]) == "({value})filmben | -"
+}
+
+test "one that ends in its word does, and so does one with a pronunciation" {
+  expect shown(hungarian, `{x}film{in|ban}`, ["új"]) == "újfilmban | x"
+  expect shown(hungarian, `{x}film{in|ban}`, ["új =új"]) == "új filmban | x"
+  expect shown(hungarian, `{x}'film{in|ban}`, ["Yahoo!"]) == "Yahoo!'filmban | x"
+}
+
+test "nor does a value that begins with one, for an article" {
+  expect shown(english, `{a|a(n)} x{x}`, ["-ray"]) == "an x-ray | -"
+  expect shown(english, `{a|a(n)} m{x}`, [" key"]) == "an m key | -"
+}
