@@ -26,6 +26,7 @@
 - An empty value next to a choice, or an empty or unreadable pronunciation, is a doubt. Neither the neighboring word nor the spelling stands in for it.
 - A choice whose only rule is `else` is made even if the sound is unknown. After a neutral form, the sound is unknown until a later suffix supplies enough of it.
 - Small letters that touch a value or a number with a value in it, on the choice's side, are part of its word, unless they have an exception, as a unit may, or directly touch a digit. Those that touch a form always are, even beyond an apostrophe, a hyphen or a colon.
+- A value's other punctuation doesn't keep those letters from its word, but a space or a hyphen among it does. A hyphen of the template's doesn't.
 - Quotation marks, emphasis and a link's brackets don't part a digit from a template's small letters, so `**{x}**cm` is heard as "6cm" is. A single quotation mark there is an apostrophe, unless it pairs with one on the value's other side.
 - The spaces inside « French » quotation marks belong to the marks, so letters just outside them still touch the value. If the first such mark in a template or a value is », its marks are taken to be German, and a space is a space.
 - A value, each form and the template's letters are cut into sounds separately. So a word's last s and a suffix's z aren't the one sound sz.

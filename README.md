@@ -51,6 +51,8 @@ If a hyphen or an en dash, with no spaces, joins a second number to a price, the
 
 The template's small letters that directly touch a digit are heard as the same text would be in one value. So `x{x}` with "86" takes "an", and `{x}cm` with "6" is a doubt until the rules say how cm sounds. Letters beyond an apostrophe, a hyphen or a colon, or beside a pronounced value, add to the word, unless they have an exception. So a suffix that the template spells out after a number needs its apostrophe, as in `{x}'m`. Small letters that touch a form are part of its word even if they have an exception, so `say m = metre` makes no difference to `{x}{was|}m`.
 
+If a value ends in a space, a line break or a hyphen, the template's small letters after it are a word of their own, as they'd be in one value. So `{x}film{in|ban}` gives "új filmben" for "új ", but "újfilmban" for "új", and for any value that's pronounced "új". For an article, the same goes for a value's start.
+
 An aside in parentheses may or may not be said, and so may each one in a row, in a value or the template. So a suffix after `{x} ({y}) ({z})` is chosen only if the word before the row, if there is one, and the last word of each aside take the same form. A word, a form or letters between two asides end the row, and are heard as they're written.
 
 For an article, a word's first letter is said by its name if it's small and a capital follows it, as in "mRNA" or `m{x}` with "RNA", or if it's a capital with only 's after it, as in "X's". An exception still comes first, and a letter that the rules don't name is a doubt. Spelling can't show more than that, so "siRNA" and "Xs" are read as words, and "mBank" begins with "em".
@@ -222,6 +224,7 @@ Reading rule files, looking past markup and quotation marks, putting a divided n
 | Quotation marks, emphasis and links around each part of a price | What's heard without them |
 | Ranges of prices, in pieces that may have pronunciations | Their currency at the end, and the same forms however they're divided |
 | Small letters on each side of a number, and exceptions that have both | What's heard of the same text in one value |
+| Small letters beyond a space or a hyphen at a value's edge | What's heard of the same text in one value |
 | Nested asides and rows of them, in the template, in a value or as values | That each word which may be said last is heard, and no other |
 | Quotation marks in the value or the template, tags, their attributes, link addresses and text on another line | No change to any choice, unless a mark ends a number |
 | Lists of changes, and templates with marks, markup, empty pieces and doubts | The text and the changes of a plain version, the same choices with no marks and no changes, and initials as they were written |

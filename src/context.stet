@@ -19,6 +19,8 @@ pub type Context {
   pub readonly value: Text? = none,
   // Whether a choice has added to the word.
   has_form: Bool = false,
+  // That value's text, if a space or a hyphen at its edge keeps any letters out of its word.
+  ended_value: Text? = none,
   // How many of the readings are of the word that was written last. Any others skip an aside.
   written: Size = 1,
   // The value of the last word that had a sound, if an empty value or a comma has come since.
@@ -51,6 +53,7 @@ fn Context.keep_last_word(edit self) -> Text? {
 // A word with a sound begins a new row.
 fn Context.set_word(edit self, take word: List<Reading>) {
   @word = word
+  @ended_value = none
   @follows_aside = false
   if @is_silent() { return }
   @asides.end_row()
@@ -84,7 +87,20 @@ pub fn Context.pass_value(edit self, speech: Speech, value: Value, behind: [Piec
   if is_aside { @open_aside() }
   @start_word(hear_in_place(speech, value, behind, side), value.name)
   if is_aside { @close_aside() }
+  @ended_value = with_ended_word(value.text, side)
 }
+
+// Returns a value without the quotation marks at this side, if a space or a hyphen ends its word.
+fn with_ended_word(text: Str, side: Side) -> Text? {
+  (_, from_break) = tokens.split_run(text, side, c => {
+    not is_word_break(c) and (is_mark(c, side) or unicode.is_default_ignorable(c))
+  })
+
+  if not is_word_break(try tokens.edge_char(from_break, side)) { return none }
+  tokens.split_run(text, side, c => tokens.is_quote(c) or unicode.is_default_ignorable(c)).1
+}
+
+fn is_word_break(c: Char) -> Bool { c.is_space() or is_hyphen(c) }
 
 // A value such as " (2)" has no word of its own before its parentheses.
 pub fn is_all_aside(value: Value) -> Bool {
@@ -226,6 +242,8 @@ fn Context.pass_plain(edit self, speech: Speech, words: Str, behind: [Piece], si
   if ties.tied_to(words, is_template: true, behind, side) is some(tied) {
     value = if is_same_word { copy @value } else { none }
     @start_word(speech.hear(side.joined(tied, spoken), side), value)
+  } else if is_same_word and @ended_value is some(text) {
+    @start_word(speech.hear(side.joined(text, letters), side), none)
   } else if is_same_word {
     var word = @ways()
     for edit reading in word {
@@ -242,9 +260,9 @@ fn Context.pass_plain(edit self, speech: Speech, words: Str, behind: [Piece], si
 // the hyphen or colon that some languages write before a suffix. Before a value, a hyphen could be
 // a minus sign.
 fn is_joiner(c: Char, side: Side) -> Bool {
-  tokens.is_quote(c)
-    or c is '*' | '_'
-    or (side is :end and c is '-' | '\u{2010}' | '\u{2011}' | ':')
+  tokens.is_quote(c) or c is '*' | '_' or (side is :end and (is_hyphen(c) or c == ':'))
 }
+
+fn is_hyphen(c: Char) -> Bool { c is '-' | '\u{2010}' | '\u{2011}' }
 
 fn is_mark(c: Char, side: Side) -> Bool { tokens.is_silent(c, side) or is_joiner(c, side) }
