@@ -431,3 +431,25 @@ test "nor does a value that begins with one, for an article" {
   expect shown(english, `{a|a(n)} x{x}`, ["-ray"]) == "an x-ray | -"
   expect shown(english, `{a|a(n)} m{x}`, [" key"]) == "an m key | -"
 }
+
+test "punctuation after a template's letters leaves them in their word" {
+  mark = each("!", ",", ".", "?", "…")
+  expect shown(turkish, "“\{x}m{mark}” \{too|de}", ["araba"]) == "“arabam{mark}” da | x"
+  expect shown(turkish, "**\{x}m**{mark} \{too|de}", ["araba"]) == "**arabam**{mark} da | x"
+  expect shown(turkish, `{x}m, {too|de}`, ["okulu"]) == "okulum, da | x"
+  expect shown(hungarian, `„Kedves {x}né!”-{with|val}`, ["Kovács"]) == "„Kedves Kovácsné!”-val | x"
+  expect shown(english, `{a|a(n)} …m{x}`, ["etre"]) == "a …metre | x"
+}
+
+test "nor does it hide a value, a form or the template's own word" {
+  mark = each("!", ",", ".", "?", "…")
+  expect shown(turkish, "“\{x}{mark}” \{too|de}", ["araba"]) == "“araba{mark}” da | x"
+  expect shown(turkish, "\{x}\{plural|}{mark} \{too|de}", ["okul"]) == "okullar{mark} da | x x"
+  expect shown(turkish, "**\{x} km**{mark} \{too|de}", ["6"]) == "**6 km**{mark} de | -"
+}
+
+test "a full stop that may be an ordinal's is still a doubt" {
+  pattern = each(`{x}. {too|?}`, `**{x}**. {too|?}`, `“{x}.” {too|?}`)
+  expect fill(turkish, pattern, [each("3", "3=üç")]).doubts().size == 1
+  expect fill(turkish, `**3**. {too|?}`, []).doubts().size == 1
+}
