@@ -44,3 +44,30 @@ test "letters beyond a value's space or hyphen are heard as they are in one valu
       == sounds(side, `{x}`, [Value { name: "x", text: whole }])
   }
 }
+
+const ends_of_words: List<Text> =
+  `{x} {x}m {x}né {x}'ka {x}km {x}{dative|?} {x}{dative|?}m {x}(ka) ({x})né alma`.words()
+    .map(phrase => "{phrase}")
+
+const joiners: List<Text> = ["", "", " ", "”", "’", "**", "_", "-", ":", "</b>", "\u{2069}"]
+
+test "punctuation before a suffix never alters which word is heard" (count: u8) {
+  for _ in 0..1 + count % 32 {
+    phrase = sim.one_of(["", "ház ", "("]) + sim.one_of(ends_of_words)
+    pronunciation = if chance(4) { "alma" } else { none }
+    values = [Value { name: "x", text: sim.one_of(words), pronunciation }]
+    (before, after) = (sim.one_of(joiners), sim.one_of(joiners))
+    mark = sim.one_of([",", "!", "?", "…", "?!", "！", ".", "..."])
+
+    // A full stop may be spoken if it isn't at the end, or if no letter is known to come before it.
+    may_be_number = pronunciation is not none or values[0].text.to_int() is not none
+    if mark.has('.')
+        and phrase.ends_with("}")
+        and (after is not " " | "”" or (may_be_number and phrase.ends_with(`{x}`))) {
+      continue
+    }
+
+    expect sounds(:after, phrase + before + mark + after, values)
+      == sounds(:after, phrase + before + after, values)
+  }
+}
