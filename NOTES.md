@@ -2,6 +2,7 @@
 
 ## Open questions
 - Should initials keep their letters if small ones follow? The ticket's rule is for a value that ends in them, so for now an ending still applies to "GCCs", and Hungarian `{x~}{with|val}` gives "GCcsel".
+- Should `{x}.'{dative|(y)e}` hear its value? The ticket says that punctuation which is looked past never alters the word, but this full stop may be an abbreviation's, and has always been a doubt. For now it still is, though `“{x}.” {too|de}` hears the value.
 
 ## Rules that must always hold
 1. My template's words and my unmarked values come out exactly as I wrote them. A marked value differs only in its last word, and I'm told of every change.
@@ -19,10 +20,12 @@
 13. That mark is all that `digits need` adds. It makes no difference to any choice or change, and I'm told of each one.
 14. At a value's end, a lone capital, or capitals that can only be initials, come out as I wrote them, unless I've listed a change for that whole word.
 15. An invisible character just before a suffix makes no difference to any choice, change or mark.
+16. Punctuation that's looked past, between a word's last letter and its suffix, never alters which word is heard.
 
 ## Other rules that a user would notice
 - Only the word at a value's edge is heard, so vowel harmony doesn't cross a space or a hyphen. In a pronunciation or a respelling, a hyphen only parts syllables.
 - Spaces, quotation marks, brackets, invisible characters and `, ! ? …` are looked past, and so is a full stop at the end. Any other sign or emoji is unknown, unless it has an exception.
+- A template's full stop with no letters between it and a value or a form may be spoken, and is a doubt, unless a space or a quotation mark other than `'` or `’` follows. After a number or a pronounced value it's a doubt even then, since it may be an ordinal's. Punctuation that's all a template has between an article and its value is a doubt too.
 - An empty value next to a choice, or an empty or unreadable pronunciation, is a doubt. Neither the neighboring word nor the spelling stands in for it.
 - A choice whose only rule is `else` is made even if the sound is unknown. After a neutral form, the sound is unknown until a later suffix supplies enough of it.
 - Small letters that touch a value or a number with a value in it, on the choice's side, are part of its word, unless they have an exception, as a unit may, or directly touch a digit. Those that touch a form always are, even beyond an apostrophe, a hyphen or a colon.

@@ -35,7 +35,7 @@ You won a SQL course!
 - `{choice|neutral form}` makes one of the language's choices. The neutral form may be empty.
 - `{{` and `}}` are braces.
 
-An article hears what follows it, and a suffix hears the word as built so far. With "okul", `{x}{plural|ler}{ablative|den}` gives "okullardan". Quotation marks, brackets and Markdown's `*` and `_` may stand between a value and its choice, and so may an apostrophe, a hyphen or a colon before a suffix.
+An article hears what follows it, and a suffix hears the word as built so far. With "okul", `{x}{plural|ler}{ablative|den}` gives "okullardan". Quotation marks, brackets and Markdown's `*` and `_` may stand between a value and its choice, and so may an apostrophe, a hyphen or a colon before a suffix. A suffix also looks past `,` `!` `?` `…` and a full stop that ends a sentence, so `“{x}m!” {too|de}` with "araba" hears "arabam".
 
 This markup is looked past, along with any values inside it, if the template itself opens and closes it:
 - A tag, from a `<` that's followed by a letter, a digit or a `/` to the next `>` that isn't in a quoted attribute, as in `<a href="{url}">`. `<{name}>` is a tag if the template also has `</{name}>`.
@@ -225,6 +225,7 @@ Reading rule files, looking past markup and quotation marks, putting a divided n
 | Ranges of prices, in pieces that may have pronunciations | Their currency at the end, and the same forms however they're divided |
 | Small letters on each side of a number, and exceptions that have both | What's heard of the same text in one value |
 | Small letters beyond a space or a hyphen at a value's edge | What's heard of the same text in one value |
+| Punctuation before a suffix, after a value, a form or the template's letters | What's heard without it |
 | Nested asides and rows of them, in the template, in a value or as values | That each word which may be said last is heard, and no other |
 | Quotation marks in the value or the template, tags, their attributes, link addresses and text on another line | No change to any choice, unless a mark ends a number |
 | Lists of changes, and templates with marks, markup, empty pieces and doubts | The text and the changes of a plain version, the same choices with no marks and no changes, and initials as they were written |

@@ -23,7 +23,7 @@ pub type Context {
   ended_value: Text? = none,
   // How many of the readings are of the word that was written last. Any others skip an aside.
   written: Size = 1,
-  // The value of the last word that had a sound, if an empty value or a comma has come since.
+  // The value of the last word that had a sound, if one with no sound has come since.
   value_before_silence: Text? = none,
   asides: Asides = Asides.new(),
   // Whether the last word that had a sound is in the asides' row yet.
@@ -216,14 +216,15 @@ fn Context.pass_plain(edit self, speech: Speech, words: Str, behind: [Piece], si
     words
   }
 
-  (_, spoken) = tokens.split_run(unsigned, side, c => c.is_space() or is_joiner(c, side))
+  spoken = without_joiners(unsigned, side)
   if spoken.is_empty() { return }
 
   alone = speech.hear(spoken, side)
+  if side is :end and alone == [silence] and not @may_say_full_stop(words) { return }
   tidied = tokens.tidy(spoken)
 
-  // A comma after the letters doesn't take them out of a form's word.
-  (_, from_letters) = tokens.split_run(tidied, side, c => @has_form and is_mark(c, side))
+  // A comma after the letters doesn't take them out of their word.
+  (_, from_letters) = tokens.split_run(tidied, side, c => is_mark(c, side))
   (letters, rest) = tokens.split_run(from_letters, side, is_in_word)
   takes_letters = @value is not none or @has_form
   touches =
@@ -254,6 +255,25 @@ fn Context.pass_plain(edit self, speech: Speech, words: Str, behind: [Piece], si
   } else {
     @start_word(alone, none)
   }
+}
+
+// Returns words without the spaces and joiners that a choice looks past. Punctuation among those
+// stays, since it may be an exception's or an ordinal's.
+fn without_joiners(words: Str, side: Side) -> Text {
+  (marks, bare) = tokens.split_run(words, side, c => is_mark(c, side))
+  (_, from_punctuation) = tokens.split_run(marks, side, c => c.is_space() or is_joiner(c, side))
+  silent = unicode.split_where(from_punctuation, c => not tokens.is_silent(c, side)).join("")
+  side.joined(bare, silent)
+}
+
+// A full stop among the marks after a word may be an ordinal's, if that may be a number. It may be
+// an abbreviation's, unless a space or a quotation mark shows that the word ends there.
+fn Context.may_say_full_stop(self, marks: Str) -> Bool {
+  (_, some(after)) = marks.cut_last('.') else return false
+  (not @has_form and @word.first()?.source is some(:number | :pronunciation))
+    or not after.char_list().any(c => {
+      c.is_space() or (tokens.is_quotation_mark(c) and not tokens.is_apostrophe(c))
+    })
 }
 
 // What a template may put between a word and its choice: quotation marks, Markdown's emphasis, and
