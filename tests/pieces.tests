@@ -453,3 +453,9 @@ test "a full stop that may be an ordinal's is still a doubt" {
   expect fill(turkish, pattern, [each("3", "3=üç")]).doubts().size == 1
   expect fill(turkish, `**3**. {too|?}`, []).doubts().size == 1
 }
+
+test "a negative price keeps its currency, even with a pronunciation" {
+  minus = each("-", "−")
+  expect dative("₺{minus}\{x}", [each("50", "50=elli")]) == "₺{minus}50'ya | x"
+  expect dative(`₺,{x}`, ["50=elli"]) == "₺,50'ya | x"
+}
