@@ -136,3 +136,20 @@ test "a range ends in its currency, and begins as its first price does" (count: 
     for phrase in [pair.bare, pair.marked] { expect phrase.sounds() == [article, lira] }
   }
 }
+
+test "an amount ends in a currency just if it does so without its pronunciation" (count: u8) {
+  lira = Phrase { pattern: "₺" }.sounds()[1]
+  for _ in 0..1 + count % 16 {
+    var pair = Pair.new()
+    pair.add_words(sim.one_of(["", "", "-", "ev ", "5", "5 ", "$5 "]))
+    pair.add("₺", may_quote: false)
+    pair.add_words(sim.one_of(["", "", " ", "  ", "\n"]))
+    pair.add(sim.one_of(["", "-", "−", "+", ",", ".", "--", "- ", "–", "/"]), may_quote: false)
+    pair.add("50", may_quote: true, pronunciation: "elli")
+    for phrase in [pair.bare, pair.marked] {
+      spelled = phrase.values.map(value => Value { ..value, pronunciation: none })
+      is_price = Phrase { ..phrase, values: spelled }.sounds()[1] == lira
+      expect phrase.sounds()[1].0 == if is_price { "yı" } else { "yi" }
+    }
+  }
+}
