@@ -222,6 +222,7 @@ Reading rule files, looking past markup and quotation marks, putting a divided n
 | Exceptions for a word's start or end in capitals, and words in mixed case | Just the exception's ways to say those capitals, and elsewhere what small letters would give |
 | Prices in a row, leading zeros and Roman numerals | The last price's own currency, and a doubt where the ways to say it may differ |
 | Quotation marks, emphasis and links around each part of a price | What's heard without them |
+| Signs and spaces between a currency and a pronounced amount | The currency at the end, just if it's there with no pronunciation |
 | Ranges of prices, in pieces that may have pronunciations | Their currency at the end, and the same forms however they're divided |
 | Small letters on each side of a number, and exceptions that have both | What's heard of the same text in one value |
 | Small letters beyond a space or a hyphen at a value's edge | What's heard of the same text in one value |

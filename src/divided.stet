@@ -95,14 +95,11 @@ fn ends_in_digit(pieces: [Piece]) -> Bool {
 
 // Returns the currency sign that belongs to a pronounced value, from the pieces to its left.
 pub fn sign_before(behind: [Piece]) -> Text? {
-  if number(any_digit, behind, :end) is some(range) and is_range(range.text) {
-    return range.text.char_list().first_where(tokens.is_currency).map(sign => "{sign}")
-  }
+  price = try number(any_digit, behind, :end)
 
-  far = Behind.of(behind, :end)
-  (before, _) = try number_across(far.text, "{hidden}", :end)
-  sign = before.trim_suffix(" ")
-  if tokens.edge_char(sign, :end) is some(c) and tokens.is_currency(c) { "{c}" } else { none }
+  // A value that only finishes a number is heard itself, unless that's a range.
+  if has_digits(price.far) and not is_range(price.text) { return none }
+  price.text.char_list().first_where(tokens.is_currency).map(sign => "{sign}")
 }
 
 pub fn has_digits(text: Str) -> Bool { text.char_list().any(unicode.is_digit) }
