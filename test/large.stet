@@ -57,6 +57,26 @@ fn check_marks(turkish: Language) {
   check_values(turkish, "a far mark", far, [Value { name: "x", text: "6" }, empty], "”'ya")
 }
 
+fn check_word_ends(turkish: Language) {
+  changed = `{x~}{dative|(y)e}`
+  isolates = "\u{2069}".repeat(300_000)
+  check(turkish, "long initials", changed, "K".repeat(1_000_000), "KKye")
+  check(turkish, "soft hyphens", changed, "e" + "k\u{ad}".repeat(300_000) + "k", "k\u{ad}ğe")
+  check(turkish, "isolates after a word", changed, "kitap" + isolates, "b{isolates}a")
+  check(turkish, "isolates after a digit", changed, "6" + isolates, "\u{2069}'ya")
+  check(turkish, "many isolates", "\u{2068}\{x~}\u{2069}\{dative|} ".repeat(50_000), "6", "'ya ")
+  check(turkish, "spaces before letters", `{x}ev{dative|}`, "okul" + " ".repeat(1_000_000), " eve")
+  check(turkish, "many ended values", `{x}ev{dative|} `.repeat(50_000), "okul-", "okul-eve ")
+  check(turkish, "punctuation", `{x}m` + "*!.".repeat(300_000) + ` {too|}`, "araba", " da")
+  check(turkish, "a chain with commas", `{x}` + `, {too|}`.repeat(1000), "araba", " da")
+
+  pronounced = [Value { name: "x", text: "50", pronunciation: "elli" }]
+  check_values(turkish, "negative prices", `₺-{x}{dative|} `.repeat(50_000), pronounced, "'ya ")
+
+  with_stem = Language.parse(samples.turkish + "say *SQL = sikuıl")
+  check(with_stem, "a stem in capitals", `{x}'{dative|}`, "K".repeat(1_000_000) + "SQL", "L'a")
+}
+
 fn main() {
   turkish = Language.parse(samples.turkish)
   dative = `{x}'{dative|(y)e}`
@@ -85,6 +105,7 @@ fn main() {
   check_rows(turkish)
   check_changes(turkish)
   check_marks(turkish)
+  check_word_ends(turkish)
 
   pronounced = [Value { name: "x", text: "5", pronunciation: "beş" }]
   long_range = "₺" + `{x}`.repeat(100_000) + `-{x}` + suffix
