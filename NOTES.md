@@ -29,14 +29,14 @@
 - An empty value next to a choice, or an empty or unreadable pronunciation, is a doubt. Neither the neighboring word nor the spelling stands in for it.
 - A choice whose only rule is `else` is made even if the sound is unknown. After a neutral form, the sound is unknown until a later suffix supplies enough of it.
 - Small letters that touch a value or a number with a value in it, on the choice's side, are part of its word, unless they have an exception, as a unit may, or directly touch a digit. Those that touch a form always are, even beyond an apostrophe, a hyphen or a colon.
-- A value's other punctuation doesn't keep those letters from its word, but a space or a hyphen among it does. A hyphen of the template's doesn't.
+- Those letters still join a value that ends in punctuation, as "Yahoo!" does, unless there's a space or a hyphen among it. They also join it across the template's own hyphen, as in `{x}-film`.
 - Quotation marks, emphasis and a link's brackets don't part a digit from a template's small letters, so `**{x}**cm` is heard as "6cm" is. A single quotation mark there is an apostrophe, unless it pairs with one on the value's other side.
 - The spaces inside « French » quotation marks belong to the marks, so letters just outside them still touch the value. If the first such mark in a template or a value is », its marks are taken to be German, and a space is a space.
 - A value, each form and the template's letters are cut into sounds separately. So a word's last s and a suffix's z aren't the one sound sz.
 - A value that ends in parentheses, such as "file (2)", may be said with or without them, and so may each aside that ends inside those. If it's only asides, they belong to the word before it, if there is one.
 - The word before a template's parentheses may be behind a comma or an empty value, and so may an earlier aside in the row.
 - A lone letter is said by its name. Capitals that may be a word or initials have both readings, and so do small letters with no vowel. Capitals at a word's edge that are just two or more of I, V and X may be a Roman numeral, and are a doubt.
-- An exception for a start or an end that has any capitals settles a word that's written just so there, unless a longer one applies. It settles a Roman numeral only if it has all of it. On other words it does what one in small letters would.
+- An exception for a start or an end may mix capitals and small letters. It settles a word that has them in just that way, unless a longer start or end applies. It settles a Roman numeral only if it has all of it. On other words it does what one in small letters would.
 - A number with a leading zero may be said whole or digit by digit. A space before exactly three digits groups thousands, but a line break or a tab doesn't.
 - Times, ratios and versions (10:30, 3/4, 1.2.3) are doubts, and so is "3." before a suffix, since it may be an ordinal. Outside a range of prices, a hyphen separates numbers, so a date or a phone number needs a pronunciation.
 - The largest scale that's named reaches as far as the step up to it did. With billion and trillion, a thousand trillion is a doubt.

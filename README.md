@@ -191,7 +191,7 @@ Each choice reports its whole word, in every way that it may be said, and each a
 ## What's proved
 These hold for every rule file, template and value, in each call that returns. They begin at the rules as they were read and the word as it was heard, so they'd still hold if a line were misread, or if the wrong word were heard, or none.
 - **The text.** It's the template's words, each value's own text and each reported form, in order, with each mark in `marks` just before its form. A value with a `~` or a chosen form may differ from that, but only as a listed change says. Every choice is reported, and one that's in doubt has its neutral form.
-- **Changes.** A listed change alters the last word of a value or a chosen form, and nothing before that word, or the invisible characters after it. It's made unless its value has no `~`. Changes are in the template's order, with one at most for each place. What the lists hold makes no difference to `choices`.
+- **Changes.** A listed change alters the last word of a value or a chosen form, and leaves what's before that word and the invisible characters after it. It's made unless its value has no `~`. Changes are in the template's order, with one at most for each place. What the lists hold makes no difference to `choices`.
   - Only tested: that a change is listed when it's called for and not otherwise, where the last word begins and ends, the new letters, the choice and line that it cites, and that a `~` makes no difference to any choice.
 - **Marks after digits.** Only rules with a `digits need` line add any. Each is that line's mark, and is for a chosen suffix whose form begins with a letter. They're in the template's order, with one at most for each suffix. The mark, or having none, makes no difference to `choices` or `changes`.
   - Only tested: that a suffix after a digit does get its mark, and that none is added after a letter, after a mark that's already there or in a link's address.

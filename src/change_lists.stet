@@ -67,7 +67,7 @@ pub spec fn is_in_last_word(before: Str, after: Str) -> Bool {
 }
 
 // Changes a text's last word. Only endings apply unless that `is_whole`, as a value's word is and a
-// suffix's form isn't.
+// suffix's form isn't. None applies to a whole word that ends in initials.
 pub fn ChangeList.respell(self, speech: Speech, text: Str, is_whole: Bool) -> Respelled? {
   claim if result is some(respelled) { is_in_last_word(text, respelled.text) }
 

@@ -121,9 +121,8 @@ data Scan {
 
 fn Scan.read(edit self, text: Str, piece: Size, is_template: Bool) {
   for (at, c) in unicode.char_indices(text) {
-    if unicode.is_default_ignorable(c) {
-      continue
-    } else if unicode.is_digit(c) {
+    if unicode.is_default_ignorable(c) { continue }
+    if unicode.is_digit(c) {
       @reach(:digit, piece)
     } else if tokens.is_currency(c) {
       @reach(:sign, piece)
