@@ -175,7 +175,7 @@ The mark isn't escaped, so if it's `'`, put an HTML attribute that has a suffix 
 Each of these can give a wrong form with no doubt, as can the simple rules above for prices, letters and numerals. A pronunciation or an exception is the usual cure.
 - **A guess from spelling isn't a doubt,** or nearly every choice would be one. So a foreign name in familiar letters is read as a native word. Each choice's `heard` says where its sounds came from.
 - **Spelling can't show which words change.** Turkish "kitap" does and "top" doesn't, so a word that isn't listed follows its ending, even if it's a name or a compound of a listed word. The cure is a `change` line for that word.
-- **Capitals that may be a word change as one.** Spelling can't tell "ISS" from "ANNA", so Hungarian `{x~}{with|val}` gives "ISsel" as well as "ANNÁval", even with a pronunciation. The cure is a line that keeps that word, such as `change short iss = iss`.
+- **Capitals that may be a word change as one.** Spelling can't tell "ISS" from "ANNA", so Hungarian `{x~}{with|val}` gives "ISsel" as well as "ANNÁval", even with a pronunciation. The cure is a line that keeps that word, such as `change short iss = iss`. An ending also applies to initials with small letters after them, so "GCCs" gives "GCcsel".
 - **No choice hears a change.** Each is made from the sounds before any change, so a change that would alter a later suffix, by its vowel for instance, doesn't.
 - **A choice inside a tag may hear that tag's values,** even one that the template writes into an `href`. They make no difference to any choice outside that tag.
 - **"₺5 milyon" ends in "milyon".** To have the currency heard, write its sign last, or give a pronunciation.
