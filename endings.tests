@@ -1,4 +1,6 @@
-const toy_rules = """
+import ./tests/helpers { fill }
+
+const toy = Language.parse("""
   class vowel = a e i o u
   class back = a o u
   class front = e i
@@ -20,14 +22,10 @@ const toy_rules = """
     else -> \{A}
   after ki
     else -> ki
-  """
-
-fn fill(pattern: Str, text: Str, pronunciation: Text? = none) -> Filled {
-  Language.parse(toy_rules).fill(pattern, [Value { name: "x", text, pronunciation }])
-}
+  """)
 
 test "the text comes with the rule behind each choice" {
-  filled = fill(`See {a|a(n)} {x}{to|(y)e}.`, "“ada”")
+  filled = fill(toy, `See {a|a(n)} {x}{to|(y)e}.`, "“ada”")
   expect filled.text == "See an “ada”ya."
   expect filled.doubts().is_empty()
   expect filled.choices[0] == Chosen {
@@ -45,35 +43,35 @@ test "the text comes with the rule behind each choice" {
 }
 
 test "each choice in a chain hears the word as built so far" {
-  expect fill(`{x}{plural|}{to|}`, "ada").text == "adalara"
-  expect fill(`{x}{plural|}{ki|}{to|}`, "ada").text == "adalarkiye"
-  expect fill(`{a|} {un|}{x}`, "el").text == "a nel"
+  expect fill(toy, `{x}{plural|}{to|}`, "ada").text == "adalara"
+  expect fill(toy, `{x}{plural|}{ki|}{to|}`, "ada").text == "adalarkiye"
+  expect fill(toy, `{a|} {un|}{x}`, "el").text == "a nel"
 }
 
 test "a pronunciation overrides the spelling" {
-  filled = fill(`{a|} {x}{to|}`, "hour", "awe")
+  filled = fill(toy, `{a|} {x}{to|}`, "hour", "awe")
   expect filled.text == "an hourye"
   expect filled.choices[0].heard == [Heard { sounds: "a…", source: :pronunciation }]
 }
 
 test "an unknown sound gives the neutral form, and so does what depends on that" {
-  filled = fill(`{x}{plural|l(a)r}{to|(y)e}{ki|?}{to|(y)e}`, "東京")
+  filled = fill(toy, `{x}{plural|l(a)r}{to|(y)e}{ki|?}{to|(y)e}`, "東京")
   expect filled.text == "東京l(a)r(y)ekiye"
   expect filled.doubts().map(chosen => chosen.reason)
     == [:doubt(:unknown_sound("京")), :doubt(:next_to_neutral_form)]
 }
 
 test "an empty value doesn't borrow its neighbor's sound" {
-  filled = fill(`Hello {x}{to|(y)e}, {a|a(n)} {x} is`, "")
+  filled = fill(toy, `Hello {x}{to|(y)e}, {a|a(n)} {x} is`, "")
   expect filled.text == "Hello (y)e, a(n)  is"
   expect filled.choices.map(chosen => chosen.reason) == [:doubt(:no_sound), :doubt(:no_sound)]
 }
 
-test "a value is never read as a template" { expect fill(`{x}`, `{x} }{`).text == `{x} }{` }
+test "a value is never read as a template" { expect fill(toy, `{x}`, `{x} }{`).text == `{x} }{` }
 
 test "a name that's wrong is refused" {
-  expect fill(`a {y}`, "") fails TemplateError { at: 2, problem: :missing_value("y") }
-  expect fill(`{x}{y|}`, "") fails TemplateError { at: 3, problem: :unknown_choice("y") }
+  expect fill(toy, `a {y}`, "") fails TemplateError { at: 2, problem: :missing_value("y") }
+  expect fill(toy, `{x}{y|}`, "") fails TemplateError { at: 3, problem: :unknown_choice("y") }
   value = Value { name: "x", text: "" }
   expect Language.parse("").fill(`{x}`, [value, value]) fails TemplateError {
     at: 0,
@@ -92,24 +90,24 @@ test "a repeated name is only a mistake if the template uses it" {
 
 test "a template's quotation marks, tags and joiners are looked past" {
   between = each(("“", "”"), ("<b>", "</b>"), ("**", "**"), ("", "'"), ("", "-"), ("« ", " » "))
-  filled = fill(`{a|} ` + between.0 + `{x}` + between.1 + `{to|}`, "el")
+  filled = fill(toy, `{a|} ` + between.0 + `{x}` + between.1 + `{to|}`, "el")
   expect filled.choices.map(chosen => chosen.form) == ["an", "e"]
   expect filled.choices.all(chosen => chosen.value == "x")
 }
 
 test "a suffix that the template spells out is part of the word" {
-  expect fill(`{x}'m{to|}`, "ada").text == "ada'ma"
-  expect fill(`{x}ki{to|}`, "東京").text == "東京kiye"
-  expect fill(`{x}km{to|}`, "ada").text == "adakmye"
+  expect fill(toy, `{x}'m{to|}`, "ada").text == "ada'ma"
+  expect fill(toy, `{x}ki{to|}`, "東京").text == "東京kiye"
+  expect fill(toy, `{x}km{to|}`, "ada").text == "adakmye"
 }
 
 test "a word of the template's own is heard in place of the value" {
-  filled = fill(`{a|} big {x} ev{to|}`, "ada")
+  filled = fill(toy, `{a|} big {x} ev{to|}`, "ada")
   expect filled.text == "a big ada eve"
   expect filled.choices.all(chosen => chosen.value is none)
 }
 
 test "a template's mark that may be spoken is a doubt" {
   pattern = each(`{a|} -{x}`, `{a|} < {x}`, `{x}%{to|}`, `{x}.'{to|}`, `{x}{a|}`, `{a|}{to|} {x}`)
-  expect fill(pattern, "ada").choices.all(chosen => chosen.reason is :doubt(_))
+  expect fill(toy, pattern, "ada").choices.all(chosen => chosen.reason is :doubt(_))
 }

@@ -1,11 +1,12 @@
 import ./endings { Language, Value }
+import ./tests/helpers { fill, split_examples }
 
 // Each example is the whole text that should come out, with its value in square brackets.
 fn expect_examples(rules: Str, pattern: Str, examples: Str) {
   language = Language.parse(rules)
-  for example in examples.replace("\n", "; ").split_text("; ") {
+  for example in split_examples(examples) {
     text = (example.cut('[').1 else panic("an example has a value")).cut(']').0
-    filled = language.fill(pattern, [Value { name: "x", text }])
+    filled = fill(language, pattern, text)
     expect filled.text == example.replace("[", "").replace("]", "")
   }
 }

@@ -1,6 +1,6 @@
 import ./rule_file
 
-fn shown(readings: [Reading], side: Side) -> Text {
+fn spelled(readings: [Reading], side: Side) -> Text {
   readings.map(reading => reading.spelled(side)).join(" / ")
 }
 
@@ -10,7 +10,7 @@ fn speech(rules: Str = "") -> Speech {
 
 fn edges(text: Str, rules: Str = "") -> (Text, Text) {
   language = speech(rules)
-  (shown(language.hear(text, :start), :start), shown(language.hear(text, :end), :end))
+  (spelled(language.hear(text, :start), :start), spelled(language.hear(text, :end), :end))
 }
 
 expect edges("Old Town") == ("old", "town")
@@ -29,10 +29,10 @@ test "quotation marks are looked past" {
 
 test "a pronunciation replaces the spelling, even if it can't be read" {
   value = Value { name: "", text: "hour", pronunciation: "Ow-er glass" }
-  expect shown(speech().hear_value(value, :start), :start) == "ower"
-  expect shown(speech().hear_value(value, :end), :end) == "glass"
+  expect spelled(speech().hear_value(value, :start), :start) == "ower"
+  expect spelled(speech().hear_value(value, :end), :end) == "glass"
   unreadable = Value { ..value, pronunciation: each("", "ö", "5") }
-  expect shown(speech().hear_value(unreadable, :start), :start) == "…"
+  expect spelled(speech().hear_value(unreadable, :start), :start) == "…"
 }
 
 test "the longest exception at an edge wins, if it's made of whole words" {
@@ -60,7 +60,7 @@ test "an exception may have several readings, or none" {
 
 test "no exception applies to a pronunciation" {
   value = Value { name: "", text: "one", pronunciation: "one" }
-  expect shown(speech("say one = wun").hear_value(value, :start), :start) == "one"
+  expect spelled(speech("say one = wun").hear_value(value, :start), :start) == "one"
 }
 
 const numerals = """

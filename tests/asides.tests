@@ -5,9 +5,8 @@ import sim
 import endings { Chosen, Language, Value }
 
 import ./drawn { chance }
+import ./helpers { korean }
 import ../samples
-
-const korean = Language.parse(samples.korean)
 
 // The same text twice: as one value has it, and as a template that has a value for each word.
 data Phrase { text: Text = "", pattern: Text = "", values: List<Value> = [] }

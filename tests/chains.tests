@@ -6,6 +6,7 @@ import sim
 import endings { Chosen, Language, Value }
 
 import ./drawn { Choice, Drawn, Side, any_language, any_value, any_word, chance, letters, quotes }
+import ./helpers { reports }
 import ./plain { Word }
 
 // What a template has, going outward from its first word.
@@ -166,8 +167,7 @@ test "quotation marks around a chain's values change nothing that's reported" (c
       if chance(4) { value.text = open + value.text + close }
     }
 
-    expect language.fill(pattern, values).choices.map(chosen => Chosen { ..chosen, at: 0 })
-      == language.fill(chain.pattern, chain.values).choices
-        .map(chosen => Chosen { ..chosen, at: 0 })
+    expect reports(language.fill(pattern, values))
+      == reports(language.fill(chain.pattern, chain.values))
   }
 }

@@ -2,22 +2,16 @@
 
 import endings { Change, Filled, Language, Value }
 
+import ./helpers { fill, hungarian, split_examples, turkish }
 import ../samples
-
-const hungarian = Language.parse(samples.hungarian)
-const turkish = Language.parse(samples.turkish)
-
-fn fill(language: Language, pattern: Str, text: Str, pronunciation: Text? = none) -> Filled {
-  language.fill(pattern, [Value { name: "x", text, pronunciation }])
-}
 
 fn expect_filled(filled: Filled, text: Str, changes: Int, doubts: Int = 0) {
   expect (filled.text[..], filled.changes.size, filled.doubts().size) == (text, changes, doubts)
 }
 
 // Each example is a value, a > and the text that it gives.
-fn expect_examples(language: Language, pattern: Str, examples: Str, changes: Int) {
-  for example in examples.replace("\n", "; ").split_text("; ") {
+fn expect_changed(language: Language, pattern: Str, examples: Str, changes: Int) {
+  for example in split_examples(examples) {
     (value, some(text)) = example.cut_text(" > ") else panic("an example has two parts")
     expect_filled(fill(language, pattern, value), text, changes)
   }
@@ -30,7 +24,7 @@ test "Turkish words that change before a vowel" {
     kitap > kitabı; çocuk > çocuğu; renk > rengi; ağaç > ağacı; kağıt > kağıdı
     eski şehir > eski şehri; hak > hakkı; Şehir > Şehri; ag\u{306}ac\u{327} > ag\u{306}acı
     """
-  expect_examples(turkish, accusative, examples, changes: 1)
+  expect_changed(turkish, accusative, examples, changes: 1)
   expect_filled(fill(turkish, accusative, "KİTAP", "kitap"), "KİTABı", changes: 1)
 }
 
@@ -38,7 +32,7 @@ test "Turkish words that stay" {
   examples = """
     top > topu; saç > saçı; park > parkı; sepet > sepeti; saat > saati; araba > arabayı; 4 > 4'ü
     """
-  expect_examples(turkish, accusative, examples, changes: 0)
+  expect_changed(turkish, accusative, examples, changes: 0)
 }
 
 test "only a Turkish suffix that begins with a vowel changes its word" {
@@ -85,7 +79,7 @@ test "a Turkish suffix has to touch the value" {
 
   expect_filled(fill(turkish, pattern + `{accusative|}`, "kitap"), text, changes)
   names = "Zonguldak > Zonguldak'a; 50 TL > 50 TL'ye"
-  expect_examples(turkish, `{x~}'{dative|(y)e}`, names, changes: 0)
+  expect_changed(turkish, `{x~}'{dative|(y)e}`, names, changes: 0)
 }
 
 test "a Turkish form changes in a chain" {
@@ -105,19 +99,19 @@ test "a Turkish choice in doubt changes nothing" {
 
 test "a Hungarian accusative lengthens a final a or e, and is a doubt after a consonant" {
   pattern = `{x~}{accusative|(t)}`
-  expect_examples(hungarian, pattern, "Anna > Annát; Emese > Emesét; ANNA > ANNÁt", changes: 1)
-  expect_examples(hungarian, pattern, "kávé > kávét", changes: 0)
+  expect_changed(hungarian, pattern, "Anna > Annát; Emese > Emesét; ANNA > ANNÁt", changes: 1)
+  expect_changed(hungarian, pattern, "kávé > kávét", changes: 0)
   expect_filled(fill(hungarian, pattern, "Péter"), "Péter(t)", changes: 0, doubts: 1)
   expect_filled(fill(hungarian, pattern, "Coca-Cola", "kokakóla"), "Coca-Colát", changes: 1)
 }
 
 test "Hungarian -ban and -nak" {
   inside = `{a|a(z)} {x~}{in|ban}`
-  expect_examples(hungarian, inside, "alma > az almában; zene > a zenében", changes: 1)
+  expect_changed(hungarian, inside, "alma > az almában; zene > a zenében", changes: 1)
   examples = "kávé > a kávéban; víz > a vízben; papír > a papírban; sofőr > a sofőrben"
-  expect_examples(hungarian, inside, examples, changes: 0)
-  expect_examples(hungarian, `{x~}{dative|nak}`, "Emese > Emesének; Anna > Annának", changes: 1)
-  expect_examples(hungarian, `{x~}{dative|nak}`, "Péter > Péternek; Pál > Pálnak", changes: 0)
+  expect_changed(hungarian, inside, examples, changes: 0)
+  expect_changed(hungarian, `{x~}{dative|nak}`, "Emese > Emesének; Anna > Annának", changes: 1)
+  expect_changed(hungarian, `{x~}{dative|nak}`, "Péter > Péternek; Pál > Pálnak", changes: 0)
 }
 
 test "Hungarian -val takes on a final consonant" {
@@ -126,13 +120,13 @@ test "Hungarian -val takes on a final consonant" {
     Anna > Annával; busz > busszal; toll > tollal; kulcs > kulccsal
     meggy > meggyel; lány > lánnyal; rozs > rozzsal; bridzs > briddzsel; stressz > stresszel
     """
-  expect_examples(hungarian, pattern, examples, changes: 1)
+  expect_changed(hungarian, pattern, examples, changes: 1)
   unchanged = "Péter > Péterrel; kávé > kávéval; ház > házzal; Tóth > Tóthtal; Max > Maxszal"
-  expect_examples(hungarian, pattern, unchanged, changes: 0)
+  expect_changed(hungarian, pattern, unchanged, changes: 0)
   expect_filled(fill(hungarian, pattern, "BUSZ", "busz"), "BUSszal", changes: 1)
   expect_filled(fill(hungarian, pattern, "Bach"), "Bachval", changes: 0, doubts: 1)
   apart = "5 > 5-tel; 3 > 3-mal; 1 > 1-gyel; 2 > 2-vel; 20 > 20-szal; Mariann > Mariann-nal"
-  expect_examples(hungarian, `{x~}-{with|val}`, apart, changes: 0)
+  expect_changed(hungarian, `{x~}-{with|val}`, apart, changes: 0)
 }
 
 test "Hungarian -val writes each consonant as a long one, and never three times" {
@@ -144,13 +138,13 @@ test "Hungarian -val writes each consonant as a long one, and never three times"
 test "a Hungarian ending leaves initials alone" {
   pattern = `{x~}{with|val}`
   examples = "CSS > CSSsel; PostCSS > PostCSSsel; Vitamin E > Vitamin Evel"
-  expect_examples(hungarian, pattern, examples, changes: 0)
+  expect_changed(hungarian, pattern, examples, changes: 0)
   expect_filled(fill(hungarian, pattern, "CSS", "céeses"), "CSSsel", changes: 0)
   expect_filled(fill(hungarian, `{x}{with|val}`, "CSS"), "CSSsel", changes: 0)
 }
 
 test "capitals that may be a word still change, and so does a lone small letter" {
-  expect_examples(hungarian, `{x~}{with|val}`, "ANNA > ANNÁval; ISS > ISsel", changes: 1)
+  expect_changed(hungarian, `{x~}{with|val}`, "ANNA > ANNÁval; ISS > ISsel", changes: 1)
   expect_filled(fill(hungarian, `{x~}{in|ban}`, "május 5-e"), "május 5-ében", changes: 1)
 }
 

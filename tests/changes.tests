@@ -2,6 +2,8 @@
 
 import endings { Change, Filled, Language, Value }
 
+import ./helpers { fill }
+
 // `to` asks for a change only after a consonant, and `ask` and `other` always do.
 const toy = Language.parse("""
   class vowel = a e i o u
@@ -31,20 +33,15 @@ const toy = Language.parse("""
     else -> ""
   """)
 
-// The values are x, and y, which is empty.
-fn fill(pattern: Str, text: Str, pronunciation: Text? = none) -> Filled {
-  toy.fill(pattern, [Value { name: "x", text, pronunciation }, Value { name: "y", text: "" }])
-}
-
 // The text, and then what each change gives, with a ? if it wasn't made.
-fn shown(pattern: Str, text: Str, pronunciation: Text? = none) -> Text {
-  filled = fill(pattern, text, pronunciation)
+fn text_and_changes(pattern: Str, text: Str, pronunciation: Text? = none) -> Text {
+  filled = fill(toy, pattern, text, pronunciation)
   changes = filled.changes.map(change => change.after + if change.is_made { "" } else { "?" })
   ([filled.text] + changes).join(" | ")
 }
 
 test "a change comes with the choice and the line behind it" {
-  filled = fill(`An {x~}{to|}`, "old map")
+  filled = fill(toy, `An {x~}{to|}`, "old map")
   expect filled.text == "An old maba"
   expect filled.changes == [
     Change {
@@ -59,54 +56,57 @@ test "a change comes with the choice and the line behind it" {
     },
   ]
 
-  expect fill(`{x}{to|} {x}{ness|}{to|}`, "map").changes.map(change => "{change}") == [
+  expect fill(toy, `{x}{to|} {x}{ness|}{to|}`, "map").changes.map(change => "{change}") == [
     `x: "map" to "mab" for to, by line 3: change soft *p = b, not made without a ~`,
     `a form: "lik" to "lig" for to, by line 4: change soft *k = g`,
   ]
 }
 
 test "only a marked value changes" {
-  expect shown(`{x}{to|} {x~}{to|} {x~} map{to|}`, "map") == "mapa maba map mapa | mab? | mab"
+  expect text_and_changes(`{x}{to|} {x~}{to|} {x~} map{to|}`, "map")
+    == "mapa maba map mapa | mab? | mab"
 }
 
 test "a pronounced value changes by its spelling" {
-  expect shown(`{x~}{to|}`, "MAP", "mat") == "MABa | MAB"
-  expect shown(`{x~}{to|}`, "MAT", "map") == "MATa"
+  expect text_and_changes(`{x~}{to|}`, "MAP", "mat") == "MABa | MAB"
+  expect text_and_changes(`{x~}{to|}`, "MAT", "map") == "MATa"
 }
 
 test "empty values and forms may stand between" {
-  expect shown(`{x~}{nothing|}{y~}{y}{k|}{other|}`, "sak") == "sakke | sakk"
-  expect shown(`{x~}{k|?}{other|}`, "xak") == "xakkke | kk"
+  expect text_and_changes(`{x~}{nothing|}{empty~}{empty}{k|}{other|}`, "sak") == "sakke | sakk"
+  expect text_and_changes(`{x~}{k|?}{other|}`, "xak") == "xakkke | kk"
 }
 
 test "the nearest suffix that asks settles it" {
-  expect shown(`{x~}{ask|}{other|}`, "sak") == "sage | sag"
-  expect shown(`{x~}{other|}{ask|}`, "map") == "mape"
-  expect shown(`{x~}{ask|}{ask|}{to|}`, "map") == "maba | mab"
+  expect text_and_changes(`{x~}{ask|}{other|}`, "sak") == "sage | sag"
+  expect text_and_changes(`{x~}{other|}{ask|}`, "map") == "mape"
+  expect text_and_changes(`{x~}{ask|}{ask|}{to|}`, "map") == "maba | mab"
 }
 
 test "a chosen form changes by the endings that lie within it" {
-  expect shown(`{x}{ness|}{to|}`, "tan") == "tanliga | lig"
-  expect shown(`{x~}{k|}{to|}`, "tan") == "tanga | g"
-  expect shown(`{x~}{to|}`, "lik") == "leka | lek"
+  expect text_and_changes(`{x}{ness|}{to|}`, "tan") == "tanliga | lig"
+  expect text_and_changes(`{x~}{k|}{to|}`, "tan") == "tanga | g"
+  expect text_and_changes(`{x~}{to|}`, "lik") == "leka | lek"
 }
 
 test "a neutral form doesn't change, and nor does what's behind it" {
-  expect shown(`{x~}{to|k}{other|}`, "sak x") == "sak xke"
-  expect shown(`{x~}{to|k}{other|}`, "sak", "x") == "sakke"
+  expect text_and_changes(`{x~}{to|k}{other|}`, "sak x") == "sak xke"
+  expect text_and_changes(`{x~}{to|k}{other|}`, "sak", "x") == "sakke"
 }
 
 test "every way to say the word has to ask for the same list" {
-  expect shown(`{x~}{to|?}`, "tip") == "tiba | tib"
-  expect shown(`{x~}{to|?}`, "dip") == "dipa"
-  expect shown(`{x~}{to|?}`, "sip") == "sipa"
+  expect text_and_changes(`{x~}{to|?}`, "tip") == "tiba | tib"
+  expect text_and_changes(`{x~}{to|?}`, "dip") == "dipa"
+  expect text_and_changes(`{x~}{to|?}`, "sip") == "sipa"
 }
 
 test "a link's address never changes" {
-  expect shown(`[{x~}](/{x~}{ask|}{ness|}{other|}){to|}`, "map") == "[mab](/maplike)a | mab"
-  expect shown(`<a href="/{x~}{to|}">`, "map") == `<a href="/mapa">`
+  expect text_and_changes(`[{x~}](/{x~}{ask|}{ness|}{other|}){to|}`, "map")
+    == "[mab](/maplike)a | mab"
+  expect text_and_changes(`<a href="/{x~}{to|}">`, "map") == `<a href="/mapa">`
 }
 
 test "changes are listed in the template's order" {
-  expect shown(`{x~}<img alt="{x~}{other|}">{to|}`, "sak") == `sag<img alt="sakke">a | sag | sakk`
+  expect text_and_changes(`{x~}<img alt="{x~}{other|}">{to|}`, "sak")
+    == `sag<img alt="sakke">a | sag | sakk`
 }

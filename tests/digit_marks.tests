@@ -3,6 +3,7 @@
 import endings { Filled, Language, Mark, Value }
 
 import ./drawn { quotes }
+import ./helpers { fill }
 
 // `to` is a doubt after a consonant, and the others are always chosen.
 const toy_rules = """
@@ -31,12 +32,7 @@ const toy_rules = """
 
 const toy = Language.parse(toy_rules + "\ndigits need -")
 
-// The values are x, and y, which is empty.
-fn fill(language: Language, pattern: Str, text: Str, pronunciation: Text? = none) -> Filled {
-  language.fill(pattern, [Value { name: "x", text, pronunciation }, Value { name: "y", text: "" }])
-}
-
-fn shown(pattern: Str, text: Str = "2", pronunciation: Text? = none) -> Text {
+fn toy_text(pattern: Str, text: Str = "2", pronunciation: Text? = none) -> Text {
   fill(toy, pattern, text, pronunciation).text
 }
 
@@ -59,7 +55,7 @@ test "rules without the line add no mark" {
 }
 
 test "the digit may be a value's or the template's, in any script" {
-  expect shown(`{x}{in|} {x~}{in|} 7{in|} {x}a7{in|} ٣{in|}`) == "2-en 2-en 7-en 2a7-en ٣-en"
+  expect toy_text(`{x}{in|} {x~}{in|} 7{in|} {x}a7{in|} ٣{in|}`) == "2-en 2-en 7-en 2a7-en ٣-en"
 }
 
 test "a word that ends in anything else gets none" {
@@ -68,16 +64,16 @@ test "a word that ends in anything else gets none" {
 }
 
 test "the mark goes by the spelling, and not the pronunciation" {
-  expect shown(`{x}{to|}`, "7", "setto") == "7-ta"
-  expect shown(`7{x}{to|}`, "two", "two") == "7twota"
-  expect shown(`7{x}{to|}`, "", "two") == "7-ta"
+  expect toy_text(`{x}{to|}`, "7", "setto") == "7-ta"
+  expect toy_text(`7{x}{to|}`, "two", "two") == "7twota"
+  expect toy_text(`7{x}{to|}`, "", "two") == "7-ta"
 }
 
 test "it goes after all that a suffix can touch a value through" {
   between =
     each("**", "_", "</b>", `<a href="/a">`, "](/a)", "](/a_(b))", "*</i>](/a)*", "\u{2069}")
-  expect shown(`[{x}` + between + `{in|}`) == "[2{between}-en"
-  expect shown(`[7` + between + `{y}{in|}`) == "[7{between}-en"
+  expect toy_text(`[{x}` + between + `{in|}`) == "[2{between}-en"
+  expect toy_text(`[7` + between + `{empty}{in|}`) == "[7{between}-en"
 }
 
 test "it doesn't cross a line break or a link's opening bracket" {
@@ -89,8 +85,8 @@ test "a digit in markup calls for none" {
 }
 
 test "in a chain it goes once, on the first form that isn't empty" {
-  expect shown(`{x}{nothing|}{y}{ness|}{nothing|}{in|}`) == "2-ligen"
-  expect shown(`{x}{to|}{in|}`, "7") == "7-en"
+  expect toy_text(`{x}{nothing|}{empty}{ness|}{nothing|}{in|}`) == "2-ligen"
+  expect toy_text(`{x}{to|}{in|}`, "7") == "7-en"
 }
 
 test "only a form that begins with a letter gets it" {
@@ -125,18 +121,18 @@ test "it goes after closing quotation marks, in the template or the value" {
   more: List<(Text, Text)> = [("„", "”"), ("‚", "‘"), ("›", "‹"), ("’", "’"), ("`", "`")]
   (open, close) = each(quotes + more)
   quoted = open + each("2", "gate 2", "Levi’s 2", "Levi's 2") + close
-  expect shown(`Go {x}{in|}`, quoted) == "Go {quoted}-en"
-  expect shown("Go ({quoted}\{in|})") == "Go ({quoted}-en)"
-  expect shown("{open}**\{x}**{close}</b>\{in|}") == "{open}**2**{close}</b>-en"
-  expect shown("{open}\{x}\{nothing|}{close}\{in|}") == "{open}2{close}-en"
+  expect toy_text(`Go {x}{in|}`, quoted) == "Go {quoted}-en"
+  expect toy_text("Go ({quoted}\{in|})") == "Go ({quoted}-en)"
+  expect toy_text("{open}**\{x}**{close}</b>\{in|}") == "{open}**2**{close}</b>-en"
+  expect toy_text("{open}\{x}\{nothing|}{close}\{in|}") == "{open}2{close}-en"
   expect_no_mark("{open}\{x}a{close}\{in|}")
   expect_no_mark("{open}\{x}{close} \{in|}")
 }
 
 test "a mark that only closes needs no opening one" {
   close = each("”", "\"", "»", "」")
-  expect shown(`{x}` + close + `{in|}`) == "2{close}-en"
-  expect shown(`7{x}{in|}`, close) == "7{close}-en"
+  expect toy_text(`{x}` + close + `{in|}`) == "2{close}-en"
+  expect toy_text(`7{x}{in|}`, close) == "7{close}-en"
 }
 
 test "an opening quotation mark keeps it away, and so does a space that isn't a French mark's" {

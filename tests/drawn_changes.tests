@@ -7,6 +7,7 @@ import unicode
 import endings { Change, Chosen, Filled, Language, Value }
 
 import ./drawn { any_word, chance }
+import ./helpers { reports }
 
 const small: List<Text> = ["a", "á", "i", "ı", "k", "n"]
 const capitals: List<Text> = ["A", "Á", "İ", "I", "K", "N"]
@@ -145,7 +146,7 @@ fn any_steps() -> List<Step> {
   [Step.wall("[".repeat(12))] + List.filled_by(Sim.below(13), number => any_step("x{number}"))
 }
 
-fn fill(language: Language, steps: [Step]) -> Filled {
+fn fill_steps(language: Language, steps: [Step]) -> Filled {
   values = steps.filter_map(step => if step is :value(value, _) { value } else { none })
   language.fill(steps.map(written).join(""), values)
 }
@@ -204,13 +205,8 @@ test "the text and its changes are the plain version's" (count: u8) {
   language = Language.parse(rules.lines.join("\n"))
   for _ in 0..1 + count % 32 {
     steps = any_steps()
-    expect_changes(rules, steps, fill(language, steps))
+    expect_changes(rules, steps, fill_steps(language, steps))
   }
-}
-
-// All that's reported of the choices, apart from where they are in the template.
-fn reports(filled: Filled) -> List<Chosen> {
-  filled.choices.map(chosen => Chosen { ..chosen, at: 0 })
 }
 
 test "neither a ~ nor a change makes a difference to any choice" (count: u8) {
@@ -227,7 +223,7 @@ test "neither a ~ nor a change makes a difference to any choice" (count: u8) {
   for _ in 0..1 + count % 32 {
     steps = any_steps()
     unmarked = steps.map(step => if step is :value(value, _) { :value(value, false) } else { step })
-    expect reports(fill(language, steps)) == reports(fill(unchanging, unmarked))
+    expect reports(fill_steps(language, steps)) == reports(fill_steps(unchanging, unmarked))
   }
 }
 
@@ -246,7 +242,7 @@ test "initials come out as they're written, unless their whole word is listed" (
     word = unicode.graphemes(start + initials).map(letter => lower(letter)).join("")
     if rules.entries.any(entry => entry.from == word) { continue }
     value = Value { name: "x", text, pronunciation: if chance(3) { "kan" } else { none } }
-    filled = fill(language, [:value(value, true), :suffix(sim.one_of(suffixes))])
+    filled = fill_steps(language, [:value(value, true), :suffix(sim.one_of(suffixes))])
     expect filled.text == text + filled.choices[0].form and filled.changes.is_empty()
   }
 }

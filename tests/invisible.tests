@@ -6,24 +6,8 @@ import unicode
 import endings { Change, Chosen, Filled, Language, Mark, Value }
 
 import ./drawn { chance }
+import ./helpers { expect_text, fill, hidden, hungarian, reports, turkish }
 import ../samples
-
-const hungarian = Language.parse(samples.hungarian)
-const turkish = Language.parse(samples.turkish)
-
-// Here ⟨ and ⟩ stand for the bidi isolates, and ¬ for a soft hyphen.
-fn hidden(text: Str) -> Text {
-  text.replace("⟨", "\u{2068}").replace("⟩", "\u{2069}").replace("¬", "\u{ad}")
-}
-
-fn fill(language: Language, pattern: Str, text: Str) -> Filled {
-  language.fill(hidden(pattern), [Value { name: "x", text: hidden(text) }])
-}
-
-fn expect_text(language: Language, pattern: Str, value: Str, text: Str) {
-  filled = fill(language, pattern, value)
-  expect filled.text == hidden(text) and filled.doubts().is_empty()
-}
 
 test "the mark goes after a bidi isolate" {
   expect_text(hungarian, `{x~}{in|ban}`, "⟨5⟩", "⟨5⟩-ben")
@@ -43,7 +27,7 @@ test "a word changes behind an isolate" {
   expect_text(hungarian, `{x~}{in|ban}`, "⟨alma⟩", "⟨almá⟩ban")
   expect_text(hungarian, `⟨{x~}⟩{in|ban}`, "alma", "⟨almá⟩ban")
   expect_text(hungarian, `{x~}{with|val}`, "⟨CSS⟩", "⟨CSS⟩sel")
-  unmarked = fill(hungarian, `{x}{in|ban}`, "⟨alma⟩")
+  unmarked = fill(hungarian, `{x}{in|ban}`, hidden("⟨alma⟩"))
   expect unmarked.text == hidden("⟨alma⟩ban")
   expect unmarked.changes.map(change => (change.after, change.is_made))
     == [(hidden("⟨almá⟩"), false)]
@@ -111,7 +95,7 @@ fn only_invisibles(text: Str) -> List<Char> {
 fn as_seen(filled: Filled) -> Filled {
   Filled {
     text: without_invisibles(filled.text),
-    choices: filled.choices.map(chosen => Chosen { ..chosen, at: 0 }),
+    choices: reports(filled),
     changes: filled.changes.map(change => {
       (before, after) = (without_invisibles(change.before), without_invisibles(change.after))
       Change { ..change, at: 0, before, after }

@@ -6,18 +6,8 @@ import unicode
 import endings { Chosen, Filled, Heard, Language, Reason, TemplateError, Value }
 
 import ./drawn { quotes }
+import ./helpers { english, fill, forms, hungarian, korean, outcomes, reports, turkish }
 import ../samples
-
-const english = Language.parse(samples.english)
-const hungarian = Language.parse(samples.hungarian)
-const korean = Language.parse(samples.korean)
-const turkish = Language.parse(samples.turkish)
-
-fn fill(language: Language, pattern: Str, text: Str, pronunciation: Text? = none) -> Filled {
-  language.fill(pattern, [Value { name: "x", text, pronunciation }])
-}
-
-fn forms(filled: Filled) -> List<Text> { filled.choices.map(chosen => chosen.form) }
 
 // Each language with choices that tell its sounds apart. The neutral form is always a question
 // mark.
@@ -126,11 +116,6 @@ test "quotation marks change no choice" (sample: Sample, picks: List<u8>) {
 
 test "spelling doesn't count beside a pronunciation" (sample: Sample, a: List<u8>, said: List<u8>) {
   expect sample.fill(text_of(a), text_of(said)).choices == sample.fill("", text_of(said)).choices
-}
-
-// All that's reported of the choices, apart from where they are in the template.
-fn reports(filled: Filled) -> List<Chosen> {
-  filled.choices.map(chosen => Chosen { ..chosen, at: 0 })
 }
 
 // The words on each side have no piece of a number, since a quotation mark would end that number.
@@ -427,8 +412,8 @@ test "a first letter that's said by its name is heard as it is alone" (letter: u
     (small + inner, ""),
   )
 
-  expect sounds(fill(language, `{a|?} ` + pattern, text))
-    == sounds(fill(language, `{a|?} {x}`, capital))
+  expect outcomes(fill(language, `{a|?} ` + pattern, text))
+    == outcomes(fill(language, `{a|?} {x}`, capital))
 }
 
 // A number, a price or a time, which needn't be one that can be read.
@@ -473,10 +458,6 @@ fn divide(text: Str, cuts: [Cut]) -> (Text, List<Value>) {
   (phrase, values)
 }
 
-fn sounds(filled: Filled) -> List<(Text, Reason, List<Heard>)> {
-  filled.choices.map(chosen => (chosen.form, chosen.reason, chosen.heard))
-}
-
 test "an article doubts a lone capital just if it may be a numeral, however that's divided" (
   picks: [u8; 3],
   cuts: List<Cut>,
@@ -505,14 +486,14 @@ test "a number is heard the same however it's divided" (amount: Amount, cuts: Li
   (before, after) = each(("", ""), ("ev “", "” ev"), ("ev “", "”"), ("“", "” ev"))
   divided = sample.fill_around(before + phrase + after, values)
   whole = sample.fill_around(before + `{x}` + after, [Value { name: "x", text: amount.text() }])
-  expect sounds(divided) == sounds(whole)
+  expect outcomes(divided) == outcomes(whole)
 }
 
 test "a range is heard the same however it's divided" (a: Amount, b: Amount, cuts: List<Cut>) {
   text = a.text() + each("-", "–") + b.text()
   (phrase, values) = divide(text, cuts)
   sample = each(Sample.all)
-  expect sounds(sample.fill_around(phrase, values)) == sounds(sample.fill(text))
+  expect outcomes(sample.fill_around(phrase, values)) == outcomes(sample.fill(text))
 }
 
 test "what's on another line isn't heard" (
@@ -532,8 +513,8 @@ test "what's on another line isn't heard" (
   gap = each("\n", "\t", "\u{2028}", "<br>", "<BR />", "</td><td>", "</p>", `<li class="{x}">`)
   is_article = sample is :english | :hungarian
   phrase = if is_article { near_phrase + gap + far_phrase } else { far_phrase + gap + near_phrase }
-  expect sounds(sample.fill_around(phrase, values))
-    == sounds(sample.fill_around(near_phrase, values))
+  expect outcomes(sample.fill_around(phrase, values))
+    == outcomes(sample.fill_around(near_phrase, values))
 }
 
 // Whether it has a currency sign, and where that's written.
@@ -566,7 +547,7 @@ test "small letters add to a divided number" (n: u32, ending: u8, cuts: List<Cut
   text = Int(n).with_commas().replace(",", each("", ".", " ")) + one_of(["", ",5", " ₺"], ending)
   (phrase, values) = divide(text, [Cut.value] + cuts)
   whole = Sample.turkish.fill_around(`{x}'m`, [Value { name: "x", text }])
-  expect sounds(Sample.turkish.fill_around(phrase + "'m", values)) == sounds(whole)
+  expect outcomes(Sample.turkish.fill_around(phrase + "'m", values)) == outcomes(whole)
 }
 
 test "small letters that touch a number are heard as they are in one value" (
@@ -593,7 +574,7 @@ test "small letters that touch a number are heard as they are in one value" (
   (open, close) = each(("", ""), ("“", "”"), ("**", "**"))
   divided = language.fill(`{a|?} ` + before + open + phrase + close + after + `{its|?}`, values)
   whole = fill(language, `{a|?} {x}{its|?}`, before + digits + after)
-  expect sounds(divided) == sounds(whole)
+  expect outcomes(divided) == outcomes(whole)
 }
 
 test "a pronounced piece's spelling doesn't count" (

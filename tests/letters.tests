@@ -8,7 +8,7 @@ import ./drawn { Side, chance, quotes }
 import ../samples
 
 // These exceptions have a value's word and the template's letters together.
-const hungarian = Language.parse(
+const with_phrases = Language.parse(
   samples.hungarian + """
     say új film = újdonság
     say film-új = ősfilm
@@ -22,7 +22,7 @@ const letters: List<Text> = ["film", "m", "né", "ka", "sms", "km"]
 // The form that a choice on this side of the phrase takes, and what it hears.
 fn sounds(side: Side, phrase: Str, values: [Value]) -> (Text, List<Heard>) {
   pattern = if side is :before { `{a|?} ` + phrase } else { phrase + `{in|?}` }
-  chosen = hungarian.fill(pattern, values).choices.last() else panic("it has a choice")
+  chosen = with_phrases.fill(pattern, values).choices.last() else panic("it has a choice")
   (chosen.form, chosen.heard)
 }
 

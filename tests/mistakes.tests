@@ -5,6 +5,7 @@ import sim
 import endings { Language, RulesError, TemplateError, TemplateProblem, Value }
 
 import ./drawn { any_word, chance }
+import ./helpers { turkish }
 import ../samples
 
 const odd: List<Text> =
@@ -93,8 +94,6 @@ test "a rule file is refused at its first mistake, or fills any value" (count: u
     expect language.fill(pattern, values).choices.size == pattern.count("|")
   }
 }
-
-const turkish = Language.parse(samples.turkish)
 
 type Part = words(Text) | value | choice
 

@@ -2,9 +2,11 @@
 
 import endings { Language, Value }
 
+import ./helpers { fill }
+
 fn fill_each(rules: Str, pattern: Str, texts: [Str]) -> List<Text> {
   language = Language.parse(rules)
-  texts.map(text => language.fill(pattern, [Value { name: "x", text }]).text)
+  texts.map(text => fill(language, pattern, text).text)
 }
 
 test "French elision takes the space with it" {

@@ -2,45 +2,21 @@
 
 import endings { Filled, Language, Value }
 
+import ./helpers { article, dative, english, fill_xyz, hungarian, object, text_and_names, turkish }
 import ../samples
-
-const english = Language.parse(samples.english)
-const hungarian = Language.parse(samples.hungarian)
-const korean = Language.parse(samples.korean)
-const turkish = Language.parse(samples.turkish)
-
-// The values are called x, y and z. One that's written "50=elli" has a pronunciation.
-fn fill(language: Language, pattern: Str, texts: [Str]) -> Filled {
-  var values = List<Value>()
-  for index, written in texts {
-    (text, pronunciation) = written.cut('=')
-    values.push(Value { name: ["x", "y", "z"][index], text, pronunciation })
-  }
-
-  language.fill(pattern, values)
-}
-
-// The text, and then the value that the report names for each choice, with a ? if it's in doubt.
-fn shown(language: Language, pattern: Str, texts: [Str]) -> Text {
-  filled = fill(language, pattern, texts)
-  names = filled.choices.map(chosen => {
-    (chosen.value else "-") + if chosen.reason is :doubt(_) { "?" } else { "" }
-  })
-
-  "{filled.text} | {names.join(" ")}"
-}
 
 test "a tag with a value in it is looked past" {
   link = `{a|a(n)} <a href="{y}">{x}</a>`
-  expect shown(english, link, ["apple", "/p/6"]) == `an <a href="/p/6">apple</a> | x`
-  expect shown(english, link, ["pear", "/p/6"]) == `a <a href="/p/6">pear</a> | x`
+  expect text_and_names(english, link, ["apple", "/p/6"]) == `an <a href="/p/6">apple</a> | x`
+  expect text_and_names(english, link, ["pear", "/p/6"]) == `a <a href="/p/6">pear</a> | x`
 }
 
 test "a Markdown link's address is looked past" {
   link = `[{x}]({y})'{dative|(y)e}`
-  expect shown(turkish, link, ["İzmir", "/p/6"]) == "[İzmir](/p/6)'e | x"
-  expect shown(turkish, link, ["İzmir", "/wiki/Ankara_(il)"]) == "[İzmir](/wiki/Ankara_(il))'e | x"
-  expect shown(turkish, `[{x}](/p/6)'{dative|(y)e}`, ["İzmir"]) == "[İzmir](/p/6)'e | x"
+  expect text_and_names(turkish, link, ["İzmir", "/p/6"]) == "[İzmir](/p/6)'e | x"
+  expect text_and_names(turkish, link, ["İzmir", "/wiki/Ankara_(il)"])
+    == "[İzmir](/wiki/Ankara_(il))'e | x"
+  expect text_and_names(turkish, `[{x}](/p/6)'{dative|(y)e}`, ["İzmir"]) == "[İzmir](/p/6)'e | x"
 }
 
 test "an address may have parentheses of its own" {
@@ -56,44 +32,42 @@ test "an address with a parenthesis that's never closed ends at its first )" {
 }
 
 test "a value names a tag only if the template closes that tag" {
-  expect shown(english, `{a|a(n)} <{y}>{x}</{y}>`, ["apple", "b"]) == "an <b>apple</b> | x"
-  expect shown(english, `{a|a(n)} <{x}> element`, ["div"]) == "a(n) <div> element | -?"
+  expect text_and_names(english, `{a|a(n)} <{y}>{x}</{y}>`, ["apple", "b"]) == "an <b>apple</b> | x"
+  expect text_and_names(english, `{a|a(n)} <{x}> element`, ["div"]) == "a(n) <div> element | -?"
 }
 
 test "markup that the template doesn't open and close is heard" {
-  expect shown(english, `{a|a(n)} <b {x}`, ["apple"]) == "a(n) <b apple | -?"
-  expect shown(english, `{a|a(n)} <b{x}apple`, [">"]) == "a(n) <b>apple | -?"
-  expect shown(english, `{a|a(n)} {x}`, ["<b>apple</b>"]) == "a(n) <b>apple</b> | x?"
-  expect shown(turkish, `{x}'{dative|(y)e}`, ["[ev](/p/6)"]) == "[ev](/p/6)'(y)e | x?"
-  expect shown(turkish, `[ev]({x}'{dative|(y)e}`, ["6"]) == "[ev](6'ya | x"
+  expect text_and_names(english, `{a|a(n)} <b {x}`, ["apple"]) == "a(n) <b apple | -?"
+  expect text_and_names(english, `{a|a(n)} <b{x}apple`, [">"]) == "a(n) <b>apple | -?"
+  expect text_and_names(english, `{a|a(n)} {x}`, ["<b>apple</b>"]) == "a(n) <b>apple</b> | x?"
+  expect text_and_names(turkish, `{x}'{dative|(y)e}`, ["[ev](/p/6)"]) == "[ev](/p/6)'(y)e | x?"
+  expect text_and_names(turkish, `[ev]({x}'{dative|(y)e}`, ["6"]) == "[ev](6'ya | x"
 }
 
 test "a choice in a tag hears that tag, and one in an address hears nothing" {
-  expect shown(english, `{a|a(n)} <a title="{a|a(n)} {y}">{x}</a>`, ["pear", "apple"])
+  expect text_and_names(english, `{a|a(n)} <a title="{a|a(n)} {y}">{x}</a>`, ["pear", "apple"])
     == `a <a title="an apple">pear</a> | x y`
-  expect shown(turkish, `[{x}]({y}{dative|(y)e})'{dative|(y)e}`, ["İzmir", "6"])
+  expect text_and_names(turkish, `[{x}]({y}{dative|(y)e})'{dative|(y)e}`, ["İzmir", "6"])
     == "[İzmir](6(y)e)'e | -? x"
 }
-
-fn dative(phrase: Str, texts: [Str]) -> Text { shown(turkish, phrase + `'{dative|(y)e}`, texts) }
 
 test "a price in pieces is heard whole" {
   expect dative(`{x}{y}`, ["$", "6"]) == "$6'a | y"
   expect dative(`{x}{y}`, ["₺", "50"]) == "₺50'ya | y"
-  expect shown(english, `{a|a(n)} {x}{y} fee`, ["$", "8"]) == "an $8 fee | x"
+  expect text_and_names(english, `{a|a(n)} {x}{y} fee`, ["$", "8"]) == "an $8 fee | x"
   expect dative(`₺<b>{x}</b>`, ["50"]) == "₺<b>50</b>'ya | x"
   expect dative(`₺{x},{y}`, ["50", "25"]) == "₺50,25'ya | y"
 }
 
 test "a number in pieces is heard whole" {
   expect dative(`{x}.000`, ["5"]) == "5.000'e | x"
-  expect shown(hungarian, `{A|A(z)} {x}00 méter`, ["1"]) == "A 100 méter | x"
-  expect shown(hungarian, `{A|A(z)} {x}00 méter`, ["5"]) == "Az 500 méter | x"
-  expect shown(english, `{a|a(n)} 1{x}-day trip`, ["8"]) == "an 18-day trip | x"
+  expect text_and_names(hungarian, `{A|A(z)} {x}00 méter`, ["1"]) == "A 100 méter | x"
+  expect text_and_names(hungarian, `{A|A(z)} {x}00 méter`, ["5"]) == "Az 500 méter | x"
+  expect text_and_names(english, `{a|a(n)} 1{x}-day trip`, ["8"]) == "an 18-day trip | x"
 }
 
 test "a time in pieces is a doubt" {
-  filled = fill(turkish, `Saat {x}:{y}'{locative|(de)}`, ["12", "00"])
+  filled = fill_xyz(turkish, `Saat {x}:{y}'{locative|(de)}`, ["12", "00"])
   expect filled.text == "Saat 12:00'(de)"
   expect filled.choices[0].reason == :doubt(:unreadable_number("12:00"))
 }
@@ -101,8 +75,8 @@ test "a time in pieces is a doubt" {
 test "a currency sign is said after a pronounced amount" {
   expect dative(`₺{x}`, ["50=elli"]) == "₺50'ya | x"
   expect dative(`{x} {y}`, ["₺", "50=elli"]) == "₺ 50'ya | y"
-  expect shown(english, `{a|a(n)} {x}{y} fee`, ["$", "5=eight"]) == "an $5 fee | x"
-  expect shown(english, `{a|a(n)} $ {x} fee`, ["5=eight"]) == "an $ 5 fee | x"
+  expect text_and_names(english, `{a|a(n)} {x}{y} fee`, ["$", "5=eight"]) == "an $5 fee | x"
+  expect text_and_names(english, `{a|a(n)} $ {x} fee`, ["5=eight"]) == "an $ 5 fee | x"
 }
 
 test "a number with a pronounced piece further in is a doubt" {
@@ -110,28 +84,28 @@ test "a number with a pronounced piece further in is a doubt" {
   expect dative(`{x} 000`, ["5=beş"]) == "5 000'(y)e | x?"
   expect dative(`{x}{y}`, ["$=dolar", "6"]) == "$6'(y)e | y?"
   expect dative(`{x}{y}`, ["1=bir", "0 (okul)"]) == "10 (okul)'(y)e | y?"
-  expect shown(english, `{a|a(n)} 1{x}`, ["8=eight"]) == "a(n) 18 | x?"
-  expect shown(english, `{a|a(n)} 1 0{x}`, ["08=oh eight"]) == "a(n) 1 008 | x?"
-  expect fill(turkish, `{x}.000'{dative|}`, ["5=beş"]).choices[0].reason
+  expect text_and_names(english, `{a|a(n)} 1{x}`, ["8=eight"]) == "a(n) 18 | x?"
+  expect text_and_names(english, `{a|a(n)} 1 0{x}`, ["08=oh eight"]) == "a(n) 1 008 | x?"
+  expect fill_xyz(turkish, `{x}.000'{dative|}`, ["5=beş"]).choices[0].reason
     == :doubt(:unreadable_number("….000"))
 }
 
 test "a pronounced piece next to the choice is heard" {
   expect dative(`{x}:{y}`, ["12", "00=on iki"]) == "12:00'ye | y"
-  expect shown(hungarian, `{A|A(z)} {x}00`, ["1=száz"]) == "A 100 | x"
+  expect text_and_names(hungarian, `{A|A(z)} {x}00`, ["1=száz"]) == "A 100 | x"
 }
 
 test "a pronounced value that doesn't touch the number makes no doubt" {
   expect dative(`{x} {y}`, ["5=beş", "6"]) == "5 6'ya | y"
   expect dative(`{x}{y}`, ["5=beş", "0 ev"]) == "50 ev'e | y"
   expect dative(`{x}₺`, ["5=beş"]) == "5₺'ya | -"
-  expect shown(english, `{a|a(n)} {x} {y}`, ["8", "SQL=sequel"]) == "an 8 SQL | x"
+  expect text_and_names(english, `{a|a(n)} {x} {y}`, ["8", "SQL=sequel"]) == "an 8 SQL | x"
 }
 
 test "an empty value is a doubt only if it's next to the choice" {
   expect dative(each(`5{x}`, `5<b>{x}</b>`), [""]).ends_with("'(y)e | x?")
-  expect shown(english, `{a|a(n)} {x}8`, [""]) == "a(n) 8 | x?"
-  expect shown(english, `{a|a(n)} ${x}`, [""]) == "a(n) $ | x?"
+  expect text_and_names(english, `{a|a(n)} {x}8`, [""]) == "a(n) 8 | x?"
+  expect text_and_names(english, `{a|a(n)} ${x}`, [""]) == "a(n) $ | x?"
   expect dative(`{x}{y}0`, ["1", ""]) == "10'a | x"
 }
 
@@ -140,7 +114,7 @@ test "a value beside a number isn't part of it" {
   expect dative(`{x}-6`, ["5"]) == "5-6'ya | -"
   expect dative(`{x} {y}`, ["50 ₺", "3"]) == "50 ₺ 3'e | y"
   expect dative(`{x} {y}`, ["50 ₺", "Nike=nayki"]) == "50 ₺ Nike'ye | y"
-  expect shown(english, `{a|a(n)} ${x}`, ["apple"]) == "an $apple | x"
+  expect text_and_names(english, `{a|a(n)} ${x}`, ["apple"]) == "an $apple | x"
 }
 
 test "a price in the template's own words doesn't swallow the next number" {
@@ -148,7 +122,7 @@ test "a price in the template's own words doesn't swallow the next number" {
 }
 
 test "a full stop after a number is an ordinal's, unless a word follows" {
-  expect fill(turkish, `{x}.'{dative|}`, ["3"]).choices[0].reason
+  expect fill_xyz(turkish, `{x}.'{dative|}`, ["3"]).choices[0].reason
     == :doubt(:unreadable_number("3."))
   expect dative(`{x}.b`, ["3"]) == "3.b'ye | -"
 }
@@ -161,8 +135,6 @@ test "a number in pieces is still heard before its value's aside" {
   expect dative(`₺{x}`, ["50 (yarı)"]) == "₺50 (yarı)'ya | x"
   expect dative(`₺{x}`, ["50 (kedi)"]) == "₺50 (kedi)'(y)e | x?"
 }
-
-fn object(phrase: Str, texts: [Str]) -> Text { shown(korean, phrase + `{object|을(를)}`, texts) }
 
 test "a suffix after the template's parentheses has to fit both words" {
   expect object(`{x}({y})`, ["김철수", "팀장"]) == "김철수(팀장)을(를) | y?"
@@ -199,25 +171,26 @@ test "parentheses are paired, and the word before a row of asides is heard too" 
 }
 
 test "a chain goes on from both words" {
-  expect shown(turkish, `{x} ({y}){plural|?}{dative|?}`, ["okul", "kapı"])
+  expect text_and_names(turkish, `{x} ({y}){plural|?}{dative|?}`, ["okul", "kapı"])
     == "okul (kapı)lara | y y"
-  expect shown(turkish, `{x} ({y})m{dative|?}`, ["kedi", "kapı"]) == "kedi (kapı)m? | y?"
+  expect text_and_names(turkish, `{x} ({y})m{dative|?}`, ["kedi", "kapı"]) == "kedi (kapı)m? | y?"
 }
 
 test "a suffix inside the parentheses hears just its own word" {
-  expect shown(turkish, `{x} ({y}{plural|?}){dative|?}`, ["ev", "kapı"]) == "ev (kapılar)? | y y?"
-  expect shown(turkish, `{x}({plural|?}){dative|?}`, ["ev"]) == "ev(ler)e | x x"
+  expect text_and_names(turkish, `{x} ({y}{plural|?}){dative|?}`, ["ev", "kapı"])
+    == "ev (kapılar)? | y y?"
+  expect text_and_names(turkish, `{x}({plural|?}){dative|?}`, ["ev"]) == "ev(ler)e | x x"
 }
 
 test "suffixes in parentheses don't multiply a word's readings" {
-  filled = fill(turkish, `{x}` + `({plural|?}){genitive|?}`.repeat(40), ["ev"])
+  filled = fill_xyz(turkish, `{x}` + `({plural|?}){genitive|?}`.repeat(40), ["ev"])
   expect filled.choices.map(chosen => chosen.heard.size).max() == 41
 }
 
 test "a neutral form in an aside doesn't hide the word before that aside" {
   pattern = `{x}({y}{dative|?}ki)({z}){dative|?}`
-  expect shown(turkish, pattern, ["okul", "MÜN", "kedi"]) == "okul(MÜN?ki)(kedi)? | y? z?"
-  expect shown(turkish, pattern, ["anne", "MÜN", "kedi"]) == "anne(MÜN?ki)(kedi)ye | y? z"
+  expect text_and_names(turkish, pattern, ["okul", "MÜN", "kedi"]) == "okul(MÜN?ki)(kedi)? | y? z?"
+  expect text_and_names(turkish, pattern, ["anne", "MÜN", "kedi"]) == "anne(MÜN?ki)(kedi)ye | y? z"
 }
 
 test "the space inside French quotation marks doesn't part a value from its letters" {
@@ -235,9 +208,10 @@ test "a quotation mark ends a number, unless it's between a currency sign and it
 }
 
 test "letters after a suffix add to its word, even if that's the template's own" {
-  expect shown(turkish, `{x} TL'{its|?}n{locative|?}`, ["5"]) == "5 TL'sinde | - -"
-  expect shown(turkish, `{x}km'{its|?}n{dative|?}`, ["5"]) == "5km'sine | - -"
-  expect shown(turkish, `{x} okul{its|?}n{accusative|?}`, ["Ankara"]) == "Ankara okulunu | - -"
+  expect text_and_names(turkish, `{x} TL'{its|?}n{locative|?}`, ["5"]) == "5 TL'sinde | - -"
+  expect text_and_names(turkish, `{x}km'{its|?}n{dative|?}`, ["5"]) == "5km'sine | - -"
+  expect text_and_names(turkish, `{x} okul{its|?}n{accusative|?}`, ["Ankara"])
+    == "Ankara okulunu | - -"
 }
 
 test "a value's own parentheses are paired" {
@@ -254,19 +228,20 @@ test "a value that's all in parentheses is an aside to the word before it" {
 }
 
 test "a < or a > in a quoted attribute doesn't end its tag" {
-  expect shown(english, `{a|a(n)} <a href="/find?price>8">{x}</a>`, ["pear"])
+  expect text_and_names(english, `{a|a(n)} <a href="/find?price>8">{x}</a>`, ["pear"])
     == `a <a href="/find?price>8">pear</a> | x`
-  expect shown(english, `{a|a(n)} <a title='Home > Shop' href="{y}">{x}</a>`, ["apple", "/p"])
-    == `an <a title='Home > Shop' href="/p">apple</a> | x`
+  expect text_and_names(english, `{a|a(n)} <a title='Home > Shop' href="{y}">{x}</a>`, [
+    "apple", "/p",
+  ]) == `an <a title='Home > Shop' href="/p">apple</a> | x`
   expect dative(`{x}<img src="/okul<8">`, ["ev"]) == `ev<img src="/okul<8">'e | x`
 }
 
 test "a new line or a new cell ends a word or a number" {
   expect dative(`<td>₺{x}</td><td>{y}`, ["50", "3"]) == "<td>₺50</td><td>3'e | y"
   expect dative(`{x} toplam<br>saat`, ["5"]) == "5 toplam<br>saat'e | -"
-  expect shown(english, `{a|a(n)} {x}<br/>{y}`, ["1", "8"]) == "a 1<br/>8 | x"
+  expect text_and_names(english, `{a|a(n)} {x}<br/>{y}`, ["1", "8"]) == "a 1<br/>8 | x"
   expect dative("₺\{x}\n\{y}", ["50", "100"]) == "₺50\n100'e | y"
-  expect shown(english, `{a|a(n)}<br>{x}`, ["8"]) == "an<br>8 | x"
+  expect text_and_names(english, `{a|a(n)}<br>{x}`, ["8"]) == "an<br>8 | x"
 }
 
 test "a currency sign is said after the amount that it belongs to" {
@@ -280,7 +255,7 @@ test "marks between a currency sign and its amount make no difference" {
   pattern = each(`₺**{x}**`, `₺“{x}”`, `**₺**{x}`, `₺[{x}](/p/6)`, `[₺](/p/6) _{x}_`, `₺ « {x} »`)
   expect dative(pattern, [each("50", "50=elli")]).ends_with("'ya | x")
   expect dative(`{x}`, [each("₺“50”", "“₺”50", "₺ « 50 »", "₺'50'")]).ends_with("'ya | x")
-  expect shown(english, `{a|a(n)} $**{x}** fee`, ["8"]) == "an $**8** fee | x"
+  expect text_and_names(english, `{a|a(n)} $**{x}** fee`, ["8"]) == "an $**8** fee | x"
 }
 
 test "a currency sign between two numbers keeps its own amount, whichever has marks" {
@@ -293,7 +268,8 @@ test "a currency sign between two numbers keeps its own amount, whichever has ma
 test "emphasis or a link beside a mark that joins digits makes no difference" {
   expect dative(`**{x}**.000`, ["5"]) == "**5**.000'e | x"
   expect dative(`[{x}](/p/6)._{y}_`, ["5", "000"]) == "[5](/p/6)._000_'e | y"
-  expect shown(turkish, `**{x}**:{y}'{locative|(de)}`, ["12", "00"]) == "**12**:00'(de) | y?"
+  expect text_and_names(turkish, `**{x}**:{y}'{locative|(de)}`, ["12", "00"])
+    == "**12**:00'(de) | y?"
 }
 
 test "emphasis or a bracket between two digits ends a number" {
@@ -309,8 +285,8 @@ test "parentheses, brackets that aren't a link's and a value's emphasis stay in 
 
 test "an exception still matches a value whose marks make no difference" {
   language = Language.parse(samples.turkish + "say ₺“5” = beşlik\nsay Le « Monde » = lö mond")
-  expect shown(language, `{x}'{dative|?}`, ["₺“5”"]) == "₺“5”'e | x"
-  expect shown(language, `{x}'{dative|?}`, ["Le « Monde »"]) == "Le « Monde »'a | x"
+  expect text_and_names(language, `{x}'{dative|?}`, ["₺“5”"]) == "₺“5”'e | x"
+  expect text_and_names(language, `{x}'{dative|?}`, ["Le « Monde »"]) == "Le « Monde »'a | x"
 }
 
 test "a range of prices ends in its currency" {
@@ -319,8 +295,8 @@ test "a range of prices ends in its currency" {
   expect dative(`₺{x}–{y}`, [each("5", "5=beş"), each("10", "10=on")]) == "₺5–10'ya | y"
   expect dative(`₺{x}-10`, [each("5", "5=beş")]) == "₺5-10'ya | x"
   expect dative(each(`₺**{x}**-**{y}**`, `₺“{x}”-“{y}”`), ["5", "10"]).ends_with("'ya | y")
-  expect shown(english, `{a|a(n)} {x} fee`, ["$8-10"]) == "an $8-10 fee | x"
-  expect shown(english, `{a|a(n)} ${x}-{y} fee`, ["8", "10=ten"]) == "an $8-10 fee | x"
+  expect text_and_names(english, `{a|a(n)} {x} fee`, ["$8-10"]) == "an $8-10 fee | x"
+  expect text_and_names(english, `{a|a(n)} ${x}-{y} fee`, ["8", "10=ten"]) == "an $8-10 fee | x"
 }
 
 test "a currency sign reaches no further than a range's second number" {
@@ -336,9 +312,9 @@ test "small letters that touch a digit are heard as they are in one value" {
   expect dative(`{x}cm`, ["6"]) == "6cm'(y)e | x?"
   expect dative(`{x}kg`, ["6"]) == "6kg'a | -"
   expect dative(`{x}.000m`, ["6"]) == "6.000m'ye | x"
-  expect shown(with_metre, `{x}m'{dative|(y)e}`, ["6"]) == "6m'ye | -"
-  expect shown(english, `{a|a(n)} x{x}`, ["86"]) == "an x86 | x"
-  expect shown(english, `{a|a(n)} h{x}`, ["1"]) == "an h1 | x"
+  expect text_and_names(with_metre, `{x}m'{dative|(y)e}`, ["6"]) == "6m'ye | -"
+  expect text_and_names(english, `{a|a(n)} x{x}`, ["86"]) == "an x86 | x"
+  expect text_and_names(english, `{a|a(n)} h{x}`, ["1"]) == "an h1 | x"
   expect object(`{x}개`, ["3"]) == "3개를 | x"
 }
 
@@ -346,35 +322,35 @@ test "marks around a number don't part it from small letters" {
   pattern = each(`“{x}”cm`, `'{x}'cm`, `‘{x}’cm`, `« {x} »cm`, `**{x}**cm`, `[{x}](/p)cm`)
   expect dative(pattern, ["6"]).ends_with("cm'(y)e | x?")
   expect dative(`{x}cm`, ["‘6’"]) == "‘6’cm'(y)e | x?"
-  expect shown(english, `{a|a(n)} x'{x}'`, ["86"]) == "an x'86' | x"
+  expect text_and_names(english, `{a|a(n)} x'{x}'`, ["86"]) == "an x'86' | x"
 }
 
 test "an exception may have both the template's letters and a value's digits" {
   exceptions = "say mp3 = empetri\nsay mp30 = empetirti\nsay 4x4 = cip\nsay 3d = tridı"
   language = Language.parse(samples.turkish + exceptions)
-  expect shown(language, `mp{x}'{dative|?}`, ["3"]) == "mp3'ye | x"
-  expect shown(language, `{x}x{y}'{locative|?}`, ["4", "4"]) == "4x4'te | y"
-  expect shown(language, `{x}d'{dative|?}`, ["3"]) == "3d'ya | x"
-  expect shown(language, `{x}x4'{locative|?}`, ["4"]) == "4x4'te | -"
-  expect shown(language, `mp3{x}'{dative|?}`, ["0"]) == "mp30'ye | x"
-  expect shown(language, `{x}{y}'{dative|?}`, ["mp", "3"]) == "mp3'e | y"
+  expect text_and_names(language, `mp{x}'{dative|?}`, ["3"]) == "mp3'ye | x"
+  expect text_and_names(language, `{x}x{y}'{locative|?}`, ["4", "4"]) == "4x4'te | y"
+  expect text_and_names(language, `{x}d'{dative|?}`, ["3"]) == "3d'ya | x"
+  expect text_and_names(language, `{x}x4'{locative|?}`, ["4"]) == "4x4'te | -"
+  expect text_and_names(language, `mp3{x}'{dative|?}`, ["0"]) == "mp30'ye | x"
+  expect text_and_names(language, `{x}{y}'{dative|?}`, ["mp", "3"]) == "mp3'e | y"
 }
 
 test "letters beyond an apostrophe, a hyphen or a colon, or beside a pronunciation, are an affix" {
-  expect shown(turkish, `{x}'m{dative|(y)e}`, ["6"]) == "6'ma | x"
+  expect text_and_names(turkish, `{x}'m{dative|(y)e}`, ["6"]) == "6'ma | x"
   pattern = each(`{x}’m`, `{x}-m`, `{x}:m`, `‘{x}’'m`, `**{x}**'m`)
-  expect shown(turkish, pattern + `{dative|(y)e}`, ["6"]).ends_with("ma | x")
-  expect shown(turkish, `5'{x}'m{dative|(y)e}`, ["000"]) == "5'000'm(y)e | x?"
-  expect shown(english, `{a|a(n)} l'‘{x}’`, ["8"]) == "a l'‘8’ | x"
+  expect text_and_names(turkish, pattern + `{dative|(y)e}`, ["6"]).ends_with("ma | x")
+  expect text_and_names(turkish, `5'{x}'m{dative|(y)e}`, ["000"]) == "5'000'm(y)e | x?"
+  expect text_and_names(english, `{a|a(n)} l'‘{x}’`, ["8"]) == "a l'‘8’ | x"
   expect dative(`{x}cm`, ["6=altı"]) == "6cm'a | x"
-  expect shown(english, `{a|a(n)} x{x}`, ["86=eighty-six"]) == "a x86 | x"
+  expect text_and_names(english, `{a|a(n)} x{x}`, ["86=eighty-six"]) == "a x86 | x"
 }
 
 test "small letters that touch a form are part of its word, even if they have an exception" {
-  expect shown(with_metre, `{x}{was|}m {too|de}`, ["hasta"]) == "hastaydım da | x x"
-  expect shown(with_metre, `{x}{was|}m, {too|de}`, ["hasta"]) == "hastaydım, da | x x"
-  expect shown(with_metre, `{x}{was|}'m {too|de}`, ["hasta"]) == "hastaydı'm da | x x"
-  expect shown(with_metre, `{x}{was|} m {too|de}`, ["hasta"]) == "hastaydı m de | x -"
+  expect text_and_names(with_metre, `{x}{was|}m {too|de}`, ["hasta"]) == "hastaydım da | x x"
+  expect text_and_names(with_metre, `{x}{was|}m, {too|de}`, ["hasta"]) == "hastaydım, da | x x"
+  expect text_and_names(with_metre, `{x}{was|}'m {too|de}`, ["hasta"]) == "hastaydı'm da | x x"
+  expect text_and_names(with_metre, `{x}{was|} m {too|de}`, ["hasta"]) == "hastaydı m de | x -"
 }
 
 test "any aside in a row may go unsaid" {
@@ -388,8 +364,6 @@ test "any aside in a row may go unsaid" {
   expect object(`{x} {y} ({z})`, ["보고서", "(1)", "3"]) == "보고서 (1) (3)을(를) | z?"
   expect object(`{x} {y}`, ["보고서", "(1) (3)"]) == "보고서 (1) (3)을(를) | y?"
 }
-
-fn article(phrase: Str, texts: [Str]) -> Text { shown(hungarian, `{a|a(z)} ` + phrase, texts) }
 
 test "a lone I, V or X before a full stop and a space may be a numeral" {
   expect article(`{x}`, ["V. kerület"]) == "a(z) V. kerület | x?"
@@ -411,47 +385,50 @@ test "any other letter or number before a full stop is said as it is elsewhere" 
 
 test "an exception comes before a lone numeral's doubt" {
   language = Language.parse(samples.hungarian + "say V. = ötödik")
-  expect shown(language, `{a|a(z)} {x}`, ["V. kerület"]) == "az V. kerület | x"
-  expect shown(language, `{a|a(z)} {x}. kerület`, ["V"]) == "az V. kerület | x"
+  expect text_and_names(language, `{a|a(z)} {x}`, ["V. kerület"]) == "az V. kerület | x"
+  expect text_and_names(language, `{a|a(z)} {x}. kerület`, ["V"]) == "az V. kerület | x"
 }
 
 test "a value that ends in a space or a hyphen doesn't take the template's letters" {
   value = each("új ", "új\n", "új\u{a0}", "Bond-", "Bond\u{2011}", "új, ", "„új ”", "új \u{2069}")
-  expect shown(hungarian, `{x}film{in|ban}`, [value]) == "{value}filmben | -"
-  expect shown(hungarian, `({x})film{in|ban}`, [value]) == "({value})filmben | -"
+  expect text_and_names(hungarian, `{x}film{in|ban}`, [value]) == "{value}filmben | -"
+  expect text_and_names(hungarian, `({x})film{in|ban}`, [value]) == "({value})filmben | -"
 }
 
 test "one that ends in its word does, and so does one with a pronunciation" {
-  expect shown(hungarian, `{x}film{in|ban}`, ["új"]) == "újfilmban | x"
-  expect shown(hungarian, `{x}film{in|ban}`, ["új =új"]) == "új filmban | x"
-  expect shown(hungarian, `{x}'film{in|ban}`, ["Yahoo!"]) == "Yahoo!'filmban | x"
+  expect text_and_names(hungarian, `{x}film{in|ban}`, ["új"]) == "újfilmban | x"
+  expect text_and_names(hungarian, `{x}film{in|ban}`, ["új =új"]) == "új filmban | x"
+  expect text_and_names(hungarian, `{x}'film{in|ban}`, ["Yahoo!"]) == "Yahoo!'filmban | x"
 }
 
 test "nor does a value that begins with one, for an article" {
-  expect shown(english, `{a|a(n)} x{x}`, ["-ray"]) == "an x-ray | -"
-  expect shown(english, `{a|a(n)} m{x}`, [" key"]) == "an m key | -"
+  expect text_and_names(english, `{a|a(n)} x{x}`, ["-ray"]) == "an x-ray | -"
+  expect text_and_names(english, `{a|a(n)} m{x}`, [" key"]) == "an m key | -"
 }
 
 test "punctuation after a template's letters leaves them in their word" {
   mark = each("!", ",", ".", "?", "…")
-  expect shown(turkish, "“\{x}m{mark}” \{too|de}", ["araba"]) == "“arabam{mark}” da | x"
-  expect shown(turkish, "**\{x}m**{mark} \{too|de}", ["araba"]) == "**arabam**{mark} da | x"
-  expect shown(turkish, `{x}m, {too|de}`, ["okulu"]) == "okulum, da | x"
-  expect shown(hungarian, `„Kedves {x}né!”-{with|val}`, ["Kovács"]) == "„Kedves Kovácsné!”-val | x"
-  expect shown(english, `{a|a(n)} …m{x}`, ["etre"]) == "a …metre | x"
+  expect text_and_names(turkish, "“\{x}m{mark}” \{too|de}", ["araba"]) == "“arabam{mark}” da | x"
+  expect text_and_names(turkish, "**\{x}m**{mark} \{too|de}", ["araba"])
+    == "**arabam**{mark} da | x"
+  expect text_and_names(turkish, `{x}m, {too|de}`, ["okulu"]) == "okulum, da | x"
+  expect text_and_names(hungarian, `„Kedves {x}né!”-{with|val}`, ["Kovács"])
+    == "„Kedves Kovácsné!”-val | x"
+  expect text_and_names(english, `{a|a(n)} …m{x}`, ["etre"]) == "a …metre | x"
 }
 
 test "nor does it hide a value, a form or the template's own word" {
   mark = each("!", ",", ".", "?", "…")
-  expect shown(turkish, "“\{x}{mark}” \{too|de}", ["araba"]) == "“araba{mark}” da | x"
-  expect shown(turkish, "\{x}\{plural|}{mark} \{too|de}", ["okul"]) == "okullar{mark} da | x x"
-  expect shown(turkish, "**\{x} km**{mark} \{too|de}", ["6"]) == "**6 km**{mark} de | -"
+  expect text_and_names(turkish, "“\{x}{mark}” \{too|de}", ["araba"]) == "“araba{mark}” da | x"
+  expect text_and_names(turkish, "\{x}\{plural|}{mark} \{too|de}", ["okul"])
+    == "okullar{mark} da | x x"
+  expect text_and_names(turkish, "**\{x} km**{mark} \{too|de}", ["6"]) == "**6 km**{mark} de | -"
 }
 
 test "a full stop that may be an ordinal's is still a doubt" {
   pattern = each(`{x}. {too|?}`, `**{x}**. {too|?}`, `“{x}.” {too|?}`)
-  expect fill(turkish, pattern, [each("3", "3=üç")]).doubts().size == 1
-  expect fill(turkish, `**3**. {too|?}`, []).doubts().size == 1
+  expect fill_xyz(turkish, pattern, [each("3", "3=üç")]).doubts().size == 1
+  expect fill_xyz(turkish, `**3**. {too|?}`, []).doubts().size == 1
 }
 
 test "a negative price keeps its currency, even with a pronunciation" {

@@ -5,10 +5,8 @@ import sim
 import endings { Heard, Language, Value }
 
 import ./drawn { chance, quotes }
+import ./helpers { english, turkish }
 import ../samples
-
-const english = Language.parse(samples.english)
-const turkish = Language.parse(samples.turkish)
 
 const emphasis: List<(Text, Text)> = [
   ("*", "*"),

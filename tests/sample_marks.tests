@@ -2,15 +2,8 @@
 
 import endings { Language, Value }
 
+import ./helpers { expect_text, hungarian, korean, turkish }
 import ../samples
-
-const hungarian = Language.parse(samples.hungarian)
-const turkish = Language.parse(samples.turkish)
-
-fn expect_text(language: Language, pattern: Str, value: Str, text: Str, doubts: Int = 0) {
-  filled = language.fill(pattern, [Value { name: "x", text: value }])
-  expect (filled.text[..], filled.doubts().size) == (text, doubts)
-}
 
 test "one Hungarian template suits numbers and words" {
   (value, text) = each(
@@ -66,7 +59,7 @@ test "a Hungarian neutral form is left as it's written" {
 }
 
 test "other rules may have no mark, or a colon" {
-  expect_text(Language.parse(samples.korean), `{x}{object|을(를)}`, "3", "3을")
+  expect_text(korean, `{x}{object|을(를)}`, "3", "3을")
   with_colon = Language.parse(samples.hungarian.replace("digits need -", "digits need :"))
   expect_text(with_colon, `{x}{in|ban}`, "5", "5:ben")
 }

@@ -5,61 +5,60 @@ import sim
 import endings { Filled, Heard, Language, Value }
 
 import ./drawn { Side, any_word, chance }
+import ./helpers { fill }
 import ../samples
 
-fn fill(rules: Str, pattern: Str, text: Str) -> Filled {
-  Language.parse(rules).fill(pattern, [Value { name: "x", text }])
-}
-
 // The text, with a ? after it if there's a doubt.
-fn shown(filled: Filled) -> Text {
+fn text_and_doubt(rules: Str, pattern: Str, text: Str) -> Text {
+  filled = fill(Language.parse(rules), pattern, text)
   filled.text + if filled.doubts().is_empty() { "" } else { "?" }
 }
 
-fn article(lines: Str, text: Str) -> Text {
-  shown(fill(samples.english + lines, `{a|a(n)} {x}`, text))
+fn article_with(lines: Str, text: Str) -> Text {
+  text_and_doubt(samples.english + lines, `{a|a(n)} {x}`, text)
 }
 
-fn dative(lines: Str, text: Str) -> Text {
-  shown(fill(samples.turkish + lines, `{x}'{dative|(y)e}`, text))
+fn dative_with(lines: Str, text: Str) -> Text {
+  text_and_doubt(samples.turkish + lines, `{x}'{dative|(y)e}`, text)
 }
 
 test "an end in capitals settles how those capitals are said" {
   text = each("MySQL", "PostgreSQL", "MYSQL", "SQL", "Mysql")
-  expect dative("say *SQL = sikuıl", text) == "{text}'a"
-  expect dative("say *OS = os", "macOS") == "macOS'a"
-  expect dative("say *MySQL = maysikuıl", "WebMySQL") == "WebMySQL'a"
-  expect dative("say *SQL = ?", "MySQL") == "MySQL'(y)e?"
+  expect dative_with("say *SQL = sikuıl", text) == "{text}'a"
+  expect dative_with("say *OS = os", "macOS") == "macOS'a"
+  expect dative_with("say *MySQL = maysikuıl", "WebMySQL") == "WebMySQL'a"
+  expect dative_with("say *SQL = ?", "MySQL") == "MySQL'(y)e?"
 }
 
 test "so does a start, after a whole word's exception" {
   text = each("SQLite", "SQLAlchemy", "SQLITE", "sqlite")
-  expect article("say SQL* = sequel", text) == "a {text}"
-  expect article("say SQL* = sequel", "SQL") == "a(n) SQL?"
+  expect article_with("say SQL* = sequel", text) == "a {text}"
+  expect article_with("say SQL* = sequel", "SQL") == "a(n) SQL?"
 }
 
 test "a start or an end in small letters doesn't" {
-  expect article("say x* = z", "XML") == "an XML"
-  expect article("say x* = z", "xylophone") == "a xylophone"
-  expect article("say sql* = sequel", "SQLite") == "an SQLite"
-  expect dative("say *os = os", "macOS") == "macOS'(y)e?"
+  expect article_with("say x* = z", "XML") == "an XML"
+  expect article_with("say x* = z", "xylophone") == "a xylophone"
+  expect article_with("say sql* = sequel", "SQLite") == "an SQLite"
+  expect dative_with("say *os = os", "macOS") == "macOS'(y)e?"
 }
 
 test "the longest start that applies still wins" {
-  expect article("say U* = yoo", "Uninstaller") == "an Uninstaller"
-  expect article("say UN* = yoo-en", "UNINSTALLER") == "a(n) UNINSTALLER?"
-  expect article("say S* = es\nsay SQL* = sequel", "SQLite") == "a SQLite"
-  expect article("say SQL* = sequel\nsay sqlite* = eskyoolite", "SQLite") == "a SQLite"
+  expect article_with("say U* = yoo", "Uninstaller") == "an Uninstaller"
+  expect article_with("say UN* = yoo-en", "UNINSTALLER") == "a(n) UNINSTALLER?"
+  expect article_with("say S* = es\nsay SQL* = sequel", "SQLite") == "a SQLite"
+  expect article_with("say SQL* = sequel\nsay sqlite* = eskyoolite", "SQLite") == "a SQLite"
 }
 
 test "capitals after small letters are still heard as a word of their own" {
-  expect shown(fill(samples.hungarian + "say *TV = tévé", `{x}-{in|ban}`, "DunaTV")) == "DunaTV-ben"
+  expect text_and_doubt(samples.hungarian + "say *TV = tévé", `{x}-{in|ban}`, "DunaTV")
+    == "DunaTV-ben"
 }
 
 test "capitals that may be a numeral are settled only if the exception has them all" {
-  expect dative("say *II = iki", "TipII") == "TipII'ye"
-  expect dative("say *II = iki", "VIII") == "VIII'(y)e?"
-  expect article("say V* = vee", "V. Smith") == "a V. Smith"
+  expect dative_with("say *II = iki", "TipII") == "TipII'ye"
+  expect dative_with("say *II = iki", "VIII") == "VIII'(y)e?"
+  expect article_with("say V* = vee", "V. Smith") == "a V. Smith"
 }
 
 const capitals: List<Text> = ["K", "S", "S", "A", "É"]
@@ -79,7 +78,7 @@ fn heard(rules: Str, stem: Str, side: Side, word: Str) -> List<Heard> {
     ("*{stem}", `{x}{after|}`)
   }
 
-  fill("{rules}say {key} = za / az", pattern, word).choices[0].heard
+  fill(Language.parse("{rules}say {key} = za / az"), pattern, word).choices[0].heard
 }
 
 test "a stem's own capitals are said just as it says, whatever the rest of the word is" (
