@@ -3,75 +3,12 @@
 
 import unicode
 
-import endings { Chosen, Filled, Heard, Language, Reason, TemplateError, Value }
+import endings { Language, TemplateError, Value }
 
 import ./drawn { quotes }
-import ./helpers { english, fill, forms, hungarian, korean, outcomes, reports, turkish }
+import ./helpers { article, dative, fill, forms, outcomes, reports, turkish }
+import ./phrases { Amount, Cut, Sample, divide, one_of, text_of }
 import ../samples
-
-// Each language with choices that tell its sounds apart. The neutral form is always a question
-// mark.
-table Sample | pattern: Str {
-  english    | `{a|?} {x}`
-  hungarian  | `{a|?} {x}`
-  korean     | `{x}{toward|?} {x}{object|?}`
-  turkish    | `{x}{accusative|?} {x}{locative|?}`
-}
-
-fn Sample.fill(self, text: Str, pronunciation: Text? = none) -> Filled {
-  @fill_around(`{x}`, [Value { name: "x", text, pronunciation }])
-}
-
-// Fills the sample's pattern, with a phrase in place of its value.
-fn Sample.fill_around(self, phrase: Str, values: [Value]) -> Filled {
-  pattern = @pattern.replace(`{x}`, phrase)
-  match self {
-    :english => english.fill(pattern, values)
-    :hungarian => hungarian.fill(pattern, values)
-    :korean => korean.fill(pattern, values)
-    :turkish => turkish.fill(pattern, values)
-  }
-}
-
-const fragments: List<Text> = [
-  "a",
-  "el",
-  "ut",
-  "hour",
-  "uni",
-  "saat",
-  "FBI",
-  "M",
-  "İ",
-  "I",
-  "책",
-  "서울",
-  "가",
-  "東",
-  "8",
-  "11",
-  "000",
-  "1",
-  "0",
-  "٣",
-  ".",
-  ",",
-  ":",
-  "-",
-  " ",
-  "'",
-  "“",
-  "”",
-  "(",
-  ")",
-  "$",
-  "%",
-  "\u{301}",
-  "\u{200d}",
-  "!",
-]
-
-fn text_of(picks: [u8]) -> Text { picks.map(pick => fragments[pick % fragments.size]).join("") }
 
 fn is_quote_or_bracket(c: Char) -> Bool {
   c is '"' | '\'' | '`' | '\u{ff02}' | '＇' | '❛'..='\u{275e}'
@@ -414,48 +351,6 @@ test "a first letter that's said by its name is heard as it is alone" (letter: u
 
   expect outcomes(fill(language, `{a|?} ` + pattern, text))
     == outcomes(fill(language, `{a|?} {x}`, capital))
-}
-
-// A number, a price or a time, which needn't be one that can be read.
-data Amount { sign: u8, lead: u16, groups: List<(u8, u8)>, ending: u8 }
-
-fn one_of(options: [Str], pick: u8) -> Text { options[pick % options.size] }
-
-fn Amount.text(self) -> Text {
-  var text = one_of(["", "", "$", "₺", "$ ", "$-", "-", "$."], @sign) + "{@lead}"
-  for (mark, digits) in @groups.first_items(3) {
-    text.add(match mark % 8 {
-      0 => one_of([" 000", "\u{202f}500"], digits)
-      else => one_of(["", ".", ",", ":", "/", "'", "\u{2069}.\u{2068}"], mark)
-        + one_of(["0", "00", "000", "5", "25", "800", "٣"], digits)
-    })
-  }
-
-  has_sign = @sign % 8 > 1
-  text + one_of(if has_sign { ["", "", "", "."] } else { ["", ".", "$", " ₺"] }, @ending)
-}
-
-// What each character does: stay in the piece before it, or begin one of these.
-type Cut = stay | words | value | tagged_words | tagged_value
-
-// Returns a phrase and its values, which together spell the text.
-fn divide(text: Str, cuts: [Cut]) -> (Text, List<Value>) {
-  var phrase = "", values = List<Value>(), is_in_value = false
-  for index, c in text.char_list() {
-    cut = if cuts.is_empty() { Cut.value } else { cuts[index % cuts.size] }
-    if cut is :tagged_words | :tagged_value { phrase.add("<i>") }
-    if cut is not :stay { is_in_value = cut is :value | :tagged_value }
-    if not is_in_value {
-      phrase.push_char(c)
-    } else if cut is :stay {
-      values[values.size - 1].text.push_char(c)
-    } else {
-      phrase.add("\{v{index}}")
-      values.push(Value { name: "v{index}", text: "{c}" })
-    }
-  }
-
-  (phrase, values)
 }
 
 test "an article doubts a lone capital just if it may be a numeral, however that's divided" (

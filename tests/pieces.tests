@@ -1,6 +1,6 @@
 // Text that's put together from several values and the template's own signs.
 
-import endings { Filled, Language, Value }
+import endings { Language }
 
 import ./helpers { article, dative, english, fill_xyz, hungarian, object, text_and_names, turkish }
 import ../samples
