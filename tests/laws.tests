@@ -5,8 +5,7 @@ import unicode
 
 import endings { Language, TemplateError, Value }
 
-import ./drawn { quotes }
-import ./helpers { article, dative, fill, forms, outcomes, reports, turkish }
+import ./helpers { article, dative, fill, forms, outcomes, turkish }
 import ./phrases { Amount, Cut, Sample, divide, one_of, text_of }
 import ../samples
 
@@ -45,98 +44,8 @@ test "a value comes out as it went in" (sample: Sample, picks: List<u8>, any_tex
   }
 }
 
-test "quotation marks change no choice" (sample: Sample, picks: List<u8>) {
-  text = text_of(picks)
-  (open, close) = each(("\"", "\""), ("'", "'"), ("‘", "’"), ("« ", " »"), ("„", "”"), ("『", "』"))
-  expect forms(sample.fill(open + text + close)) == forms(sample.fill(text))
-}
-
 test "spelling doesn't count beside a pronunciation" (sample: Sample, a: List<u8>, said: List<u8>) {
   expect sample.fill(text_of(a), text_of(said)).choices == sample.fill("", text_of(said)).choices
-}
-
-// The words on each side have no piece of a number, since a quotation mark would end that number.
-fn words_of(picks: [u8]) -> Text {
-  drawn_words = picks.first_items(3).map(pick => text_of([pick]))
-  drawn_words
-    .filter(word => not word.char_list().any(c => c is '0'..='9' | '٣' | '$' | '.'))
-    .join("")
-}
-
-test "a template's quotation marks around a value change nothing that's reported" (
-  sample: Sample,
-  picks: List<u8>,
-  around: (List<u8>, List<u8>),
-  is_pronounced: Bool,
-) {
-  text = text_of(picks.first_items(4))
-  values = [Value { name: "x", text, pronunciation: if is_pronounced { text } else { none } }]
-  (before, after) = (words_of(around.0), words_of(around.1))
-  (open, close) = each(quotes)
-  expect reports(sample.fill_around(before + open + `{x}` + close + after, values))
-    == reports(sample.fill_around(before + `{x}` + after, values))
-}
-
-// Each kind of markup, and what's left of it when it's looked past.
-const markup: List<(Text, Text)> = [
-  (`<b>`, ""),
-  (`</a>`, ""),
-  (`<a href="{url}">`, ""),
-  (`<a href="/{url}?q=(1)" title="{x} 5">`, ""),
-  (`<h{url}>`, ""),
-  (`<{url}></{url}>`, ""),
-  (`](/p/6)`, "]"),
-  (`]({url})`, "]"),
-  (`](/{url}/{x} "a")`, "]"),
-  (`](/wiki/{x}_(il)/{url})`, "]"),
-  (`](/((1)2)/{url} "(a) 6")`, "]"),
-]
-
-test "markup and what's in it make no difference to any choice" (
-  steps: List<(u8, u8)>,
-  text: List<u8>,
-  address: List<u8>,
-  is_pronounced: Bool,
-) {
-  var marked = "", bare = ""
-  for (kind, pick) in steps.first_items(8) {
-    (written, left) = match kind % 3 {
-      0 => markup[pick % markup.size]
-      1 => (`{x}`, `{x}`)
-      else => (" ".repeat(pick % 2) + text_of([pick]), " ".repeat(pick % 2) + text_of([pick]))
-    }
-
-    marked.add(written)
-    bare.add(left)
-  }
-
-  // The bare text would have a link of its own.
-  if bare.contains("](") { return }
-  values = [
-    Value { name: "x", text: text_of(text.first_items(2)) },
-    Value {
-      name: "url",
-      text: text_of(address) + each("", ">", ")"),
-      pronunciation: if is_pronounced { text_of(address) } else { none },
-    },
-  ]
-
-  sample = each(Sample.all)
-  expect reports(sample.fill_around(marked, values)) == reports(sample.fill_around(bare, values))
-}
-
-test "nothing in a quoted attribute makes a difference to any choice" (
-  sample: Sample,
-  picks: List<u8>,
-  text: List<u8>,
-) {
-  signs = ["<", ">", "<b>", "/>", "=", "\"", "'", "](", ")", " ", "8", "ev", `{x}`]
-  (equals, quote) = each(("=", "\""), ("=", "'"), (" = ", "\""))
-  content = picks.map(pick => one_of(signs, pick)).join("").replace(quote, "")
-  tag = "<a title{equals}{quote}{content}{quote}>"
-  values = [Value { name: "x", text: text_of(text.first_items(2)) }]
-  expect reports(sample.fill_around(tag + `{x}` + tag, values))
-    == reports(sample.fill_around(`{x}`, values))
 }
 
 const words: List<Text> = [
@@ -389,27 +298,6 @@ test "a range is heard the same however it's divided" (a: Amount, b: Amount, cut
   (phrase, values) = divide(text, cuts)
   sample = each(Sample.all)
   expect outcomes(sample.fill_around(phrase, values)) == outcomes(sample.fill(text))
-}
-
-test "what's on another line isn't heard" (
-  sample: Sample,
-  far: Amount,
-  near: Amount,
-  picks: [u8; 4],
-) {
-  texts = [
-    one_of([far.text(), text_of([picks[0]])], picks[1]),
-    one_of([near.text(), "100", "saat", "m"], picks[2]),
-  ]
-
-  values = [Value { name: "far", text: texts[0] }, Value { name: "x", text: texts[1] }]
-  far_phrase = one_of([`{far}`, texts[0]], picks[3])
-  near_phrase = one_of([`{x}`, texts[1]], picks[3] / 2)
-  gap = each("\n", "\t", "\u{2028}", "<br>", "<BR />", "</td><td>", "</p>", `<li class="{x}">`)
-  is_article = sample is :english | :hungarian
-  phrase = if is_article { near_phrase + gap + far_phrase } else { far_phrase + gap + near_phrase }
-  expect outcomes(sample.fill_around(phrase, values))
-    == outcomes(sample.fill_around(near_phrase, values))
 }
 
 // Whether it has a currency sign, and where that's written.

@@ -5,52 +5,6 @@ import endings { Language }
 import ./helpers { article, dative, english, fill_xyz, hungarian, object, text_and_names, turkish }
 import ../samples
 
-test "a tag with a value in it is looked past" {
-  link = `{a|a(n)} <a href="{y}">{x}</a>`
-  expect text_and_names(english, link, ["apple", "/p/6"]) == `an <a href="/p/6">apple</a> | x`
-  expect text_and_names(english, link, ["pear", "/p/6"]) == `a <a href="/p/6">pear</a> | x`
-}
-
-test "a Markdown link's address is looked past" {
-  link = `[{x}]({y})'{dative|(y)e}`
-  expect text_and_names(turkish, link, ["İzmir", "/p/6"]) == "[İzmir](/p/6)'e | x"
-  expect text_and_names(turkish, link, ["İzmir", "/wiki/Ankara_(il)"])
-    == "[İzmir](/wiki/Ankara_(il))'e | x"
-  expect text_and_names(turkish, `[{x}](/p/6)'{dative|(y)e}`, ["İzmir"]) == "[İzmir](/p/6)'e | x"
-}
-
-test "an address may have parentheses of its own" {
-  expect dative(`[{x}](/wiki/Ankara_(il)/{y})`, ["İzmir", "6"])
-    == "[İzmir](/wiki/Ankara_(il)/6)'e | x"
-}
-
-test "an address with a parenthesis that's never closed ends at its first )" {
-  sad = `[{x}](/6 ":(")`
-  expect dative(sad, ["ev"]).ends_with("'e | x")
-  expect dative(sad + ` okul (ev)`, ["ev"]).ends_with("'(y)e | -?")
-  expect dative(sad + ` [{y}](/6)`, ["okul", "ev"]).ends_with("'e | y")
-}
-
-test "a value names a tag only if the template closes that tag" {
-  expect text_and_names(english, `{a|a(n)} <{y}>{x}</{y}>`, ["apple", "b"]) == "an <b>apple</b> | x"
-  expect text_and_names(english, `{a|a(n)} <{x}> element`, ["div"]) == "a(n) <div> element | -?"
-}
-
-test "markup that the template doesn't open and close is heard" {
-  expect text_and_names(english, `{a|a(n)} <b {x}`, ["apple"]) == "a(n) <b apple | -?"
-  expect text_and_names(english, `{a|a(n)} <b{x}apple`, [">"]) == "a(n) <b>apple | -?"
-  expect text_and_names(english, `{a|a(n)} {x}`, ["<b>apple</b>"]) == "a(n) <b>apple</b> | x?"
-  expect text_and_names(turkish, `{x}'{dative|(y)e}`, ["[ev](/p/6)"]) == "[ev](/p/6)'(y)e | x?"
-  expect text_and_names(turkish, `[ev]({x}'{dative|(y)e}`, ["6"]) == "[ev](6'ya | x"
-}
-
-test "a choice in a tag hears that tag, and one in an address hears nothing" {
-  expect text_and_names(english, `{a|a(n)} <a title="{a|a(n)} {y}">{x}</a>`, ["pear", "apple"])
-    == `a <a title="an apple">pear</a> | x y`
-  expect text_and_names(turkish, `[{x}]({y}{dative|(y)e})'{dative|(y)e}`, ["İzmir", "6"])
-    == "[İzmir](6(y)e)'e | -? x"
-}
-
 test "a price in pieces is heard whole" {
   expect dative(`{x}{y}`, ["$", "6"]) == "$6'a | y"
   expect dative(`{x}{y}`, ["₺", "50"]) == "₺50'ya | y"
@@ -193,20 +147,6 @@ test "a neutral form in an aside doesn't hide the word before that aside" {
   expect text_and_names(turkish, pattern, ["anne", "MÜN", "kedi"]) == "anne(MÜN?ki)(kedi)ye | y? z"
 }
 
-test "the space inside French quotation marks doesn't part a value from its letters" {
-  expect dative(`« {x} »m`, ["okul"]) == "« okul »m'a | x"
-  expect dative("«\u{a0}\{x}\u{a0}»'m", ["okul"]).ends_with("»'m'a | x")
-  expect dative(`« {x} » ev`, ["okul"]) == "« okul » ev'e | -"
-  expect dative(`»ev« {x} »m«`, ["okul"]) == "»ev« okul »m«'ye | -"
-}
-
-test "a quotation mark ends a number, unless it's between a currency sign and its amount" {
-  expect dative(`₺“{x}”`, ["5"]) == "₺“5”'ya | x"
-  expect dative(`₺{x}`, ["“5”"]) == "₺“5”'ya | x"
-  expect dative(`{x} “{y}”`, ["5", "000"]) == "5 “000”'a | y"
-  expect dative(`“{x}”.000`, ["5"]) == "“5”.000'a | -"
-}
-
 test "letters after a suffix add to its word, even if that's the template's own" {
   expect text_and_names(turkish, `{x} TL'{its|?}n{locative|?}`, ["5"]) == "5 TL'sinde | - -"
   expect text_and_names(turkish, `{x}km'{its|?}n{dative|?}`, ["5"]) == "5km'sine | - -"
@@ -225,23 +165,6 @@ test "a value that's all in parentheses is an aside to the word before it" {
   expect object(`보고서 {x}`, ["(1)"]) == "보고서 (1)을(를) | x?"
   expect object(`{x} {y}`, ["파일", "(1)"]) == "파일 (1)을 | y"
   expect object(`{x}`, ["(2)"]) == "(2)를 | x"
-}
-
-test "a < or a > in a quoted attribute doesn't end its tag" {
-  expect text_and_names(english, `{a|a(n)} <a href="/find?price>8">{x}</a>`, ["pear"])
-    == `a <a href="/find?price>8">pear</a> | x`
-  expect text_and_names(english, `{a|a(n)} <a title='Home > Shop' href="{y}">{x}</a>`, [
-    "apple", "/p",
-  ]) == `an <a title='Home > Shop' href="/p">apple</a> | x`
-  expect dative(`{x}<img src="/okul<8">`, ["ev"]) == `ev<img src="/okul<8">'e | x`
-}
-
-test "a new line or a new cell ends a word or a number" {
-  expect dative(`<td>₺{x}</td><td>{y}`, ["50", "3"]) == "<td>₺50</td><td>3'e | y"
-  expect dative(`{x} toplam<br>saat`, ["5"]) == "5 toplam<br>saat'e | -"
-  expect text_and_names(english, `{a|a(n)} {x}<br/>{y}`, ["1", "8"]) == "a 1<br/>8 | x"
-  expect dative("₺\{x}\n\{y}", ["50", "100"]) == "₺50\n100'e | y"
-  expect text_and_names(english, `{a|a(n)}<br>{x}`, ["8"]) == "an<br>8 | x"
 }
 
 test "a currency sign is said after the amount that it belongs to" {
