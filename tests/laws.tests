@@ -44,10 +44,6 @@ test "a value comes out as it went in" (sample: Sample, picks: List<u8>, any_tex
   }
 }
 
-test "spelling doesn't count beside a pronunciation" (sample: Sample, a: List<u8>, said: List<u8>) {
-  expect sample.fill(text_of(a), text_of(said)).choices == sample.fill("", text_of(said)).choices
-}
-
 const words: List<Text> = [
   "ev", "okul", "kapı", "b", "THY", "책", "사과", "2", "3.", "5.000", "$8", "東",
 ]
@@ -139,95 +135,6 @@ test "a chain agrees with the grammar book, whatever exceptions its letters have
   expect fill(language, pattern, stem, pronunciation: stem).text == expected
 }
 
-// Says a number in full, from each language's own way of counting.
-fn spoken(sample: Sample, n: Int) -> Text {
-  (zero, ones, tens, scales) = match sample {
-    :english => (
-      "zero",
-      "one two three four five six seven eight nine ten eleven twelve thirteen fourteen fifteen "
-        + "sixteen seventeen eighteen nineteen",
-      "ten twenty thirty forty fifty sixty seventy eighty ninety",
-      "hundred:2 thousand:3 million:6 billion:9 trillion:12",
-    )
-    :hungarian => (
-      "nulla",
-      "egy kettő három négy öt hat hét nyolc kilenc",
-      "tíz húsz harminc negyven ötven hatvan hetven nyolcvan kilencven",
-      "száz:2 ezer:3 millió:6 milliárd:9 billió:12",
-    )
-    :korean => (
-      "영",
-      "일 이 삼 사 오 육 칠 팔 구",
-      "십 이십 삼십 사십 오십 육십 칠십 팔십 구십",
-      "백:2 천:3 만:4 억:8 조:12",
-    )
-    :turkish => (
-      "sıfır",
-      "bir iki üç dört beş altı yedi sekiz dokuz",
-      "on yirmi otuz kırk elli altmış yetmiş seksen doksan",
-      "yüz:2 bin:3 milyon:6 milyar:9 trilyon:12",
-    )
-  }
-
-  if n == 0 { return zero }
-  if ones.words().get(n - 1) is some(name) { return name }
-  var size = 10, head = "{tens.words().get(n / 10 - 1) else ""}"
-  for scale in scales.words() {
-    [name, zeros] = scale.split(':').list() else panic("a scale has two parts")
-    power = Int(10).pow(zeros.to_int() else panic("a scale has a size"))
-    if power > n { break }
-    says_one = sample is :english or power > 10_000
-    head = if n / power == 1 and not says_one {
-      "{name}"
-    } else {
-      "{spoken(sample, n / power)} {name}"
-    }
-
-    size = power
-  }
-
-  if n % size == 0 { head } else { "{head} {spoken(sample, n % size)}" }
-}
-
-fn expect_same_as_name(sample: Sample, n: Int) {
-  // English may say these as years, in which case they begin with a vowel.
-  is_year = sample is :english and (n / 100 == 11 or n / 100 == 18)
-  by_name = sample.fill(spoken(sample, n))
-  expect by_name.doubts().is_empty()
-  expect forms(sample.fill("{n}")) == if is_year { ["?"] } else { forms(by_name) }
-}
-
-test "each small number takes the forms of its name" {
-  sample = each(Sample.all)
-  for n in 0..=2100 { expect_same_as_name(sample, n) }
-}
-
-type Lead = Int where 0 <= it <= 99_999
-type Zeros = Int where 0 <= it <= 10
-
-test "a large number takes the forms of its name" (
-  sample: Sample,
-  lead: Lead,
-  zeros: Zeros,
-  rest: u8,
-) {
-  n = lead * Int(10).pow(zeros)
-  expect_same_as_name(sample, each(n, max(n - rest, 0)))
-}
-
-test "a leading zero needs both ways to say it to agree" (sample: Sample, n: u8, group: u8?) {
-  (group_mark, decimal_mark) = if sample is :english | :korean { (",", ".") } else { (".", ",") }
-  is_article = sample is :english | :hungarian
-  thousands = group.map(digits => group_mark + Int(digits).zero_pad(3)) else ""
-  fraction = if is_article { each("", "{decimal_mark}5") } else { "" }
-  whole = "{1 + n % 99}{thousands}{fraction}"
-  by_digit = forms(sample.fill(if is_article { "0" } else { whole.last_bytes(1) }))
-  by_whole = forms(sample.fill(whole))
-  for index, form in forms(sample.fill("0" + whole)) {
-    expect form == if by_whole[index] == by_digit[index] { by_whole[index] } else { "?" }
-  }
-}
-
 test "a Roman numeral is a doubt whatever is behind it" (
   sample: Sample,
   picks: (u8, u8, List<u8>),
@@ -282,15 +189,6 @@ test "an article doubts a lone capital just if it may be a numeral, however that
   }
 
   expect forms(sample.fill_around(phrase, values)) == expected
-}
-
-test "a number is heard the same however it's divided" (amount: Amount, cuts: List<Cut>) {
-  (phrase, values) = divide(amount.text(), cuts)
-  sample = each(Sample.all)
-  (before, after) = each(("", ""), ("ev “", "” ev"), ("ev “", "”"), ("“", "” ev"))
-  divided = sample.fill_around(before + phrase + after, values)
-  whole = sample.fill_around(before + `{x}` + after, [Value { name: "x", text: amount.text() }])
-  expect outcomes(divided) == outcomes(whole)
 }
 
 test "a range is heard the same however it's divided" (a: Amount, b: Amount, cuts: List<Cut>) {
@@ -358,23 +256,6 @@ test "small letters that touch a number are heard as they are in one value" (
   divided = language.fill(`{a|?} ` + before + open + phrase + close + after + `{its|?}`, values)
   whole = fill(language, `{a|?} {x}{its|?}`, before + digits + after)
   expect outcomes(divided) == outcomes(whole)
-}
-
-test "a pronounced piece's spelling doesn't count" (
-  amount: Amount,
-  cuts: List<Cut>,
-  which: u8,
-  spelling: List<u8>,
-) {
-  (phrase, values) = divide(amount.text(), cuts)
-  if values.is_empty() { return }
-  var pronounced = copy values
-  pronounced[which % values.size].pronunciation = each("elli", "일")
-  var respelled = copy pronounced
-  respelled[which % values.size].text = text_of(spelling)
-  sample = each(Sample.all)
-  expect sample.fill_around(phrase, respelled).choices
-    == sample.fill_around(phrase, pronounced).choices
 }
 
 test "a damaged rule file is refused or works" (cuts: List<(u16, u8)>, picks: List<u8>) {

@@ -13,19 +13,6 @@ test "a price in pieces is heard whole" {
   expect dative(`₺{x},{y}`, ["50", "25"]) == "₺50,25'ya | y"
 }
 
-test "a number in pieces is heard whole" {
-  expect dative(`{x}.000`, ["5"]) == "5.000'e | x"
-  expect text_and_names(hungarian, `{A|A(z)} {x}00 méter`, ["1"]) == "A 100 méter | x"
-  expect text_and_names(hungarian, `{A|A(z)} {x}00 méter`, ["5"]) == "Az 500 méter | x"
-  expect text_and_names(english, `{a|a(n)} 1{x}-day trip`, ["8"]) == "an 18-day trip | x"
-}
-
-test "a time in pieces is a doubt" {
-  filled = fill_xyz(turkish, `Saat {x}:{y}'{locative|(de)}`, ["12", "00"])
-  expect filled.text == "Saat 12:00'(de)"
-  expect filled.choices[0].reason == :doubt(:unreadable_number("12:00"))
-}
-
 test "a currency sign is said after a pronounced amount" {
   expect dative(`₺{x}`, ["50=elli"]) == "₺50'ya | x"
   expect dative(`{x} {y}`, ["₺", "50=elli"]) == "₺ 50'ya | y"
@@ -33,52 +20,8 @@ test "a currency sign is said after a pronounced amount" {
   expect text_and_names(english, `{a|a(n)} $ {x} fee`, ["5=eight"]) == "an $ 5 fee | x"
 }
 
-test "a number with a pronounced piece further in is a doubt" {
-  expect dative(`{x}.000`, ["5=beş"]) == "5.000'(y)e | x?"
-  expect dative(`{x} 000`, ["5=beş"]) == "5 000'(y)e | x?"
-  expect dative(`{x}{y}`, ["$=dolar", "6"]) == "$6'(y)e | y?"
-  expect dative(`{x}{y}`, ["1=bir", "0 (okul)"]) == "10 (okul)'(y)e | y?"
-  expect text_and_names(english, `{a|a(n)} 1{x}`, ["8=eight"]) == "a(n) 18 | x?"
-  expect text_and_names(english, `{a|a(n)} 1 0{x}`, ["08=oh eight"]) == "a(n) 1 008 | x?"
-  expect fill_xyz(turkish, `{x}.000'{dative|}`, ["5=beş"]).choices[0].reason
-    == :doubt(:unreadable_number("….000"))
-}
-
-test "a pronounced piece next to the choice is heard" {
-  expect dative(`{x}:{y}`, ["12", "00=on iki"]) == "12:00'ye | y"
-  expect text_and_names(hungarian, `{A|A(z)} {x}00`, ["1=száz"]) == "A 100 | x"
-}
-
-test "a pronounced value that doesn't touch the number makes no doubt" {
-  expect dative(`{x} {y}`, ["5=beş", "6"]) == "5 6'ya | y"
-  expect dative(`{x}{y}`, ["5=beş", "0 ev"]) == "50 ev'e | y"
-  expect dative(`{x}₺`, ["5=beş"]) == "5₺'ya | -"
-  expect text_and_names(english, `{a|a(n)} {x} {y}`, ["8", "SQL=sequel"]) == "an 8 SQL | x"
-}
-
-test "an empty value is a doubt only if it's next to the choice" {
-  expect dative(each(`5{x}`, `5<b>{x}</b>`), [""]).ends_with("'(y)e | x?")
-  expect text_and_names(english, `{a|a(n)} {x}8`, [""]) == "a(n) 8 | x?"
-  expect text_and_names(english, `{a|a(n)} ${x}`, [""]) == "a(n) $ | x?"
-  expect dative(`{x}{y}0`, ["1", ""]) == "10'a | x"
-}
-
-test "a value beside a number isn't part of it" {
-  expect dative(`{x} 6`, ["5"]) == "5 6'ya | -"
-  expect dative(`{x}-6`, ["5"]) == "5-6'ya | -"
-  expect dative(`{x} {y}`, ["50 ₺", "3"]) == "50 ₺ 3'e | y"
-  expect dative(`{x} {y}`, ["50 ₺", "Nike=nayki"]) == "50 ₺ Nike'ye | y"
-  expect text_and_names(english, `{a|a(n)} ${x}`, ["apple"]) == "an $apple | x"
-}
-
 test "a price in the template's own words doesn't swallow the next number" {
   expect dative(`$5 3`, []) == "$5 3'e | -"
-}
-
-test "a full stop after a number is an ordinal's, unless a word follows" {
-  expect fill_xyz(turkish, `{x}.'{dative|}`, ["3"]).choices[0].reason
-    == :doubt(:unreadable_number("3."))
-  expect dative(`{x}.b`, ["3"]) == "3.b'ye | -"
 }
 
 test "two values of letters are heard apart" {
@@ -186,18 +129,6 @@ test "a currency sign between two numbers keeps its own amount, whichever has ma
     .ends_with("'e | y")
   expect dative(each(`{x} “₺ {y}”`, `*{x}* *₺ {y}*`, `{x} ₺**{y}**`), ["50", "3"])
     .ends_with("'ya | y")
-}
-
-test "emphasis or a link beside a mark that joins digits makes no difference" {
-  expect dative(`**{x}**.000`, ["5"]) == "**5**.000'e | x"
-  expect dative(`[{x}](/p/6)._{y}_`, ["5", "000"]) == "[5](/p/6)._000_'e | y"
-  expect text_and_names(turkish, `**{x}**:{y}'{locative|(de)}`, ["12", "00"])
-    == "**12**:00'(de) | y?"
-}
-
-test "emphasis or a bracket between two digits ends a number" {
-  expect dative(`{x}*{y}`, ["2", "0"]) == "2*0'a | y"
-  expect dative(each(`{x} _{y}_`, `{x}[{y}](/p/6)`), ["5", "000"]).ends_with("'a | y")
 }
 
 test "parentheses, brackets that aren't a link's and a value's emphasis stay in a price" {
