@@ -1,12 +1,99 @@
-// Checks that a suffix hears the same words around an aside, whoever wrote the parentheses.
+// Asides in parentheses. A suffix hears the same words around one, whoever wrote the parentheses.
 
 import sim
 
-import endings { Chosen, Language, Value }
+import endings { Chosen, Value }
 
 import ./drawn { chance }
-import ./helpers { korean }
-import ../samples
+import ./helpers { dative, fill_xyz, forms, korean, object, text_and_names, turkish }
+import ./phrases { Sample }
+
+test "a suffix after the template's parentheses has to fit both words" {
+  expect object(`{x}({y})`, ["김철수", "팀장"]) == "김철수(팀장)을(를) | y?"
+  expect object(`{x}({y})`, ["파일", "1"]) == "파일(1)을 | y"
+  expect object(`{x}({y})`, ["Google=구글", "1"]) == "Google(1)을 | y"
+  expect object(`({x})`, ["2"]) == "(2)를 | x"
+}
+
+test "with no word before the parentheses, only the inside is heard" {
+  expect object(each(`“({y})`, `{x}({y})`), ["", "2"]).ends_with("(2)를 | y")
+}
+
+test "the word before the parentheses may be behind a comma or an empty value" {
+  expect object(`{x}{y}({z})`, ["김철수", "", "팀장"]) == "김철수(팀장)을(를) | z?"
+  expect object(`{x}, ({y})`, ["파일", "1"]) == "파일, (1)을 | y"
+}
+
+test "an empty aside or an empty pronunciation is a doubt" {
+  expect object(`{x}({y})`, ["파일", ""]) == "파일()을(를) | y?"
+  expect object(`{x}({y})`, ["파일=", "1"]) == "파일(1)을(를) | y?"
+}
+
+test "the words around a parenthesis may be links or numbers in pieces" {
+  expect object(`[{x}]({y})({z})`, ["파일", "/p/2", "1"]) == "[파일](/p/2)(1)을 | z"
+  expect dative(`{x}.000 ({y})`, ["5", "ev"]) == "5.000 (ev)'e | y"
+  expect dative(`{x} ({y}.000)`, ["ev", "5"]) == "ev (5.000)'e | y"
+  expect dative(`{x} (1)`, ["ev"]) == "ev (1)'e | x"
+}
+
+test "a number in pieces is still heard before its value's aside" {
+  expect dative(`₺{x}`, ["50 (yarı)"]) == "₺50 (yarı)'ya | x"
+  expect dative(`₺{x}`, ["50 (kedi)"]) == "₺50 (kedi)'(y)e | x?"
+}
+
+test "parentheses are paired, and the word before a row of asides is heard too" {
+  expect object(`{x}({y}({z}))`, ["김철수", "팀장", "1"]) == "김철수(팀장(1))을(를) | z?"
+  expect object(`{x}({y})({z})`, ["김철수", "팀장", "1"]) == "김철수(팀장)(1)을(를) | z?"
+  expect object(`{x} ({y}) {z})`, ["김철수", "2", "1"]) == "김철수 (2) 1)을 | z"
+}
+
+test "a value's own parentheses are paired" {
+  expect object(`{x}`, ["보고서 (복사본 (1))"]) == "보고서 (복사본 (1))을(를) | x?"
+  expect object(`{x}`, ["보고서 (복사본 (2) 수정)"]) == "보고서 (복사본 (2) 수정)을(를) | x?"
+  expect object(`{x}`, ["파일 (사과 (2) 수정)"]) == "파일 (사과 (2) 수정)을 | x"
+}
+
+test "a value that's all in parentheses is an aside to the word before it" {
+  expect object(`{x}{y}`, ["보고서", " (1)"]) == "보고서 (1)을(를) | y?"
+  expect object(`보고서 {x}`, ["(1)"]) == "보고서 (1)을(를) | x?"
+  expect object(`{x} {y}`, ["파일", "(1)"]) == "파일 (1)을 | y"
+  expect object(`{x}`, ["(2)"]) == "(2)를 | x"
+}
+
+test "any aside in a row may go unsaid" {
+  expect object(`{x}`, ["보고서 (1) (3)"]) == "보고서 (1) (3)을(를) | x?"
+  expect object(`{x}`, ["파일 (2) (1) (3)"]) == "파일 (2) (1) (3)을(를) | x?"
+  expect object(`{x}`, ["파일 (사과 (1)) (3)"]) == "파일 (사과 (1)) (3)을(를) | x?"
+  expect object(`{x}`, ["파일 (1) (3)"]) == "파일 (1) (3)을 | x"
+  expect object(`{x}`, ["보고서 (2) 파일 (3)"]) == "보고서 (2) 파일 (3)을 | x"
+  expect object(`{x} ({y}) ({z})`, ["보고서", "1", "3"]) == "보고서 (1) (3)을(를) | z?"
+  expect object(`{x} ({y}), ({z})`, ["보고서", "1", "3"]) == "보고서 (1), (3)을(를) | z?"
+  expect object(`{x} {y} ({z})`, ["보고서", "(1)", "3"]) == "보고서 (1) (3)을(를) | z?"
+  expect object(`{x} {y}`, ["보고서", "(1) (3)"]) == "보고서 (1) (3)을(를) | y?"
+}
+
+test "a chain goes on from both words" {
+  expect text_and_names(turkish, `{x} ({y}){plural|?}{dative|?}`, ["okul", "kapı"])
+    == "okul (kapı)lara | y y"
+  expect text_and_names(turkish, `{x} ({y})m{dative|?}`, ["kedi", "kapı"]) == "kedi (kapı)m? | y?"
+}
+
+test "a suffix inside the parentheses hears just its own word" {
+  expect text_and_names(turkish, `{x} ({y}{plural|?}){dative|?}`, ["ev", "kapı"])
+    == "ev (kapılar)? | y y?"
+  expect text_and_names(turkish, `{x}({plural|?}){dative|?}`, ["ev"]) == "ev(ler)e | x x"
+}
+
+test "suffixes in parentheses don't multiply a word's readings" {
+  filled = fill_xyz(turkish, `{x}` + `({plural|?}){genitive|?}`.repeat(40), ["ev"])
+  expect filled.choices.map(chosen => chosen.heard.size).max() == 41
+}
+
+test "a neutral form in an aside doesn't hide the word before that aside" {
+  pattern = `{x}({y}{dative|?}ki)({z}){dative|?}`
+  expect text_and_names(turkish, pattern, ["okul", "MÜN", "kedi"]) == "okul(MÜN?ki)(kedi)? | y? z?"
+  expect text_and_names(turkish, pattern, ["anne", "MÜN", "kedi"]) == "anne(MÜN?ki)(kedi)ye | y? z"
+}
 
 // The same text twice: as one value has it, and as a template that has a value for each word.
 data Phrase { text: Text = "", pattern: Text = "", values: List<Value> = [] }
@@ -117,5 +204,32 @@ test "a row of asides is heard the same if some of them are values of their own"
 
     expect suffix_after(pattern, phrase.values + values)
       == suffix_after(phrase.pattern, phrase.values)
+  }
+}
+
+const words: List<Text> = [
+  "ev", "okul", "kapı", "b", "THY", "책", "사과", "2", "3.", "5.000", "$8", "東",
+]
+
+// A word that's a value, a pronounced value or the template's own, and the values that it needs.
+fn word_of(name: Str, pick: u8, kind: u8) -> (Text, List<Value>) {
+  word = words[pick % words.size]
+  match kind % 3 {
+    0 => ("\{{name}}", [Value { name, text: word }])
+    1 => ("\{{name}}", [Value { name, text: "@", pronunciation: word }])
+    else => (word, [])
+  }
+}
+
+test "a suffix after an aside is chosen just if both words take it" (a: (u8, u8), b: (u8, u8)) {
+  (main, main_values) = word_of("x", a.0, a.1)
+  (aside, aside_values) = word_of("y", b.0, b.1)
+  values = main_values + aside_values
+  (open, close) = each(("(", ")"), (" (", ")"), ("（", "）"), (", (“", "”)"), (" <i>(그 ", ")</i>"))
+  sample = each(Sample.korean, Sample.turkish)
+  by_main = forms(sample.fill_around(main, values))
+  by_aside = forms(sample.fill_around(aside, values))
+  for index, form in forms(sample.fill_around(main + open + aside + close, values)) {
+    expect form == if by_main[index] == by_aside[index] { by_main[index] } else { "?" }
   }
 }

@@ -44,33 +44,6 @@ test "a value comes out as it went in" (sample: Sample, picks: List<u8>, any_tex
   }
 }
 
-const words: List<Text> = [
-  "ev", "okul", "kapı", "b", "THY", "책", "사과", "2", "3.", "5.000", "$8", "東",
-]
-
-// A word that's a value, a pronounced value or the template's own, and the values that it needs.
-fn word_of(name: Str, pick: u8, kind: u8) -> (Text, List<Value>) {
-  word = words[pick % words.size]
-  match kind % 3 {
-    0 => ("\{{name}}", [Value { name, text: word }])
-    1 => ("\{{name}}", [Value { name, text: "@", pronunciation: word }])
-    else => (word, [])
-  }
-}
-
-test "a suffix after an aside is chosen just if both words take it" (a: (u8, u8), b: (u8, u8)) {
-  (main, main_values) = word_of("x", a.0, a.1)
-  (aside, aside_values) = word_of("y", b.0, b.1)
-  values = main_values + aside_values
-  (open, close) = each(("(", ")"), (" (", ")"), ("（", "）"), (", (“", "”)"), (" <i>(그 ", ")</i>"))
-  sample = each(Sample.korean, Sample.turkish)
-  by_main = forms(sample.fill_around(main, values))
-  by_aside = forms(sample.fill_around(aside, values))
-  for index, form in forms(sample.fill_around(main + open + aside + close, values)) {
-    expect form == if by_main[index] == by_aside[index] { by_main[index] } else { "?" }
-  }
-}
-
 // Turkish, as a grammar book gives it.
 type Suffix = plural | accusative | dative | ablative | genitive | your | its | was
 
@@ -189,37 +162,6 @@ test "an article doubts a lone capital just if it may be a numeral, however that
   }
 
   expect forms(sample.fill_around(phrase, values)) == expected
-}
-
-test "a range is heard the same however it's divided" (a: Amount, b: Amount, cuts: List<Cut>) {
-  text = a.text() + each("-", "–") + b.text()
-  (phrase, values) = divide(text, cuts)
-  sample = each(Sample.all)
-  expect outcomes(sample.fill_around(phrase, values)) == outcomes(sample.fill(text))
-}
-
-// Whether it has a currency sign, and where that's written.
-type Priced = plain | sign_first | sign_last
-
-test "a row of amounts ends in its last one's currency, or else its digits" (
-  earlier: List<(u8, Priced, u8)>,
-  last: (u8, Priced, u8),
-) {
-  var row = List<Text>()
-  for (number, priced, pick) in earlier.first_items(2) + [last] {
-    amount = one_of(["", "", "-", "+", "−"], pick) + "{number % 100}" + one_of(["", ",5"], pick / 5)
-    space = " ".repeat(pick / 10 % 2)
-
-    // In "5 ₺ 6" the sign is the first number's, so it's only set apart at the start of a row.
-    row.push(match priced {
-      :plain => amount
-      :sign_first => if row.is_empty() { "₺{space}{amount}" } else { "₺{amount}" }
-      :sign_last => "{amount}{space}₺"
-    })
-  }
-
-  said = if last.1 is :plain { row[row.size - 1][..] } else { "lira" }
-  expect forms(Sample.turkish.fill(row.join(" "))) == forms(Sample.turkish.fill(said))
 }
 
 // Small letters only add to a word that has a value in it, so this draws exactly one number, and

@@ -1,12 +1,88 @@
-// Checks that a number keeps its currency and its digits, whatever marks are around its parts.
+// Prices and ranges of them, which end in their currency wherever its sign is written.
 
 import sim
 
 import endings { Heard, Language, Value }
 
 import ./drawn { chance, quotes }
-import ./helpers { english, turkish }
+import ./helpers { dative, english, forms, outcomes, text_and_names, turkish }
+import ./phrases { Amount, Cut, Sample, divide, one_of }
 import ../samples
+
+test "a price in pieces is heard whole" {
+  expect dative(`{x}{y}`, ["$", "6"]) == "$6'a | y"
+  expect dative(`{x}{y}`, ["₺", "50"]) == "₺50'ya | y"
+  expect text_and_names(english, `{a|a(n)} {x}{y} fee`, ["$", "8"]) == "an $8 fee | x"
+  expect dative(`₺<b>{x}</b>`, ["50"]) == "₺<b>50</b>'ya | x"
+  expect dative(`₺{x},{y}`, ["50", "25"]) == "₺50,25'ya | y"
+}
+
+test "a price in the template's own words doesn't swallow the next number" {
+  expect dative(`$5 3`, []) == "$5 3'e | -"
+}
+
+test "a currency sign is said after the amount that it belongs to" {
+  expect dative(`{x}`, ["₺-5"]) == "₺-5'ya | x"
+  expect dative(`₺{x}`, ["-5"]) == "₺-5'ya | x"
+  expect dative(`{x}`, ["₺,50"]) == "₺,50'ya | x"
+  expect dative(`{x}`, ["50 ₺ 3"]) == "50 ₺ 3'e | x"
+}
+
+test "a currency sign is said after a pronounced amount" {
+  expect dative(`₺{x}`, ["50=elli"]) == "₺50'ya | x"
+  expect dative(`{x} {y}`, ["₺", "50=elli"]) == "₺ 50'ya | y"
+  expect text_and_names(english, `{a|a(n)} {x}{y} fee`, ["$", "5=eight"]) == "an $5 fee | x"
+  expect text_and_names(english, `{a|a(n)} $ {x} fee`, ["5=eight"]) == "an $ 5 fee | x"
+}
+
+test "a negative price keeps its currency, even with a pronunciation" {
+  minus = each("-", "−")
+  expect dative("₺{minus}\{x}", [each("50", "50=elli")]) == "₺{minus}50'ya | x"
+  expect dative(`₺,{x}`, ["50=elli"]) == "₺,50'ya | x"
+}
+
+test "marks between a currency sign and its amount make no difference" {
+  pattern = each(`₺**{x}**`, `₺“{x}”`, `**₺**{x}`, `₺[{x}](/p/6)`, `[₺](/p/6) _{x}_`, `₺ « {x} »`)
+  expect dative(pattern, [each("50", "50=elli")]).ends_with("'ya | x")
+  expect dative(`{x}`, [each("₺“50”", "“₺”50", "₺ « 50 »", "₺'50'")]).ends_with("'ya | x")
+  expect text_and_names(english, `{a|a(n)} $**{x}** fee`, ["8"]) == "an $**8** fee | x"
+}
+
+test "a currency sign between two numbers keeps its own amount, whichever has marks" {
+  expect dative(each(`“{x}” ₺ {y}`, `{x} **₺** {y}`, `{x} ₺ “{y}”`), ["50", "3"])
+    .ends_with("'e | y")
+  expect dative(each(`{x} “₺ {y}”`, `*{x}* *₺ {y}*`, `{x} ₺**{y}**`), ["50", "3"])
+    .ends_with("'ya | y")
+}
+
+test "parentheses, brackets that aren't a link's and a value's emphasis stay in a price" {
+  expect dative(`₺({x})`, ["50"]) == "₺(50)'(y)e | x?"
+  expect dative(`{x}.[{y}]`, ["5", "000"]) == "5.[000]'a | y"
+  expect dative(`{x}.000`, ["**5**"]) == "**5**.000'a | -"
+}
+
+test "an exception still matches a value whose marks make no difference" {
+  language = Language.parse(samples.turkish + "say ₺“5” = beşlik\nsay Le « Monde » = lö mond")
+  expect text_and_names(language, `{x}'{dative|?}`, ["₺“5”"]) == "₺“5”'e | x"
+  expect text_and_names(language, `{x}'{dative|?}`, ["Le « Monde »"]) == "Le « Monde »'a | x"
+}
+
+test "a range of prices ends in its currency" {
+  expect dative(`{x}`, [each("₺5-10", "₺5–10", "₺5\u{2011}10", "5₺–10")]).ends_with("10'ya | x")
+  expect dative(`{x}`, ["$5-6"]) == "$5-6'a | x"
+  expect dative(`₺{x}–{y}`, [each("5", "5=beş"), each("10", "10=on")]) == "₺5–10'ya | y"
+  expect dative(`₺{x}-10`, [each("5", "5=beş")]) == "₺5-10'ya | x"
+  expect dative(each(`₺**{x}**-**{y}**`, `₺“{x}”-“{y}”`), ["5", "10"]).ends_with("'ya | y")
+  expect text_and_names(english, `{a|a(n)} {x} fee`, ["$8-10"]) == "an $8-10 fee | x"
+  expect text_and_names(english, `{a|a(n)} ${x}-{y} fee`, ["8", "10=ten"]) == "an $8-10 fee | x"
+}
+
+test "a currency sign reaches no further than a range's second number" {
+  expect dative(`{x}`, ["5-6"]) == "5-6'ya | x"
+  expect dative(`{x}`, ["₺5 milyon"]) == "₺5 milyon'a | x"
+  expect dative(`{x}`, [each("₺5 - 10", "₺5- 10", "₺5—10", "₺2-5-10")]).ends_with("10'a | x")
+  expect dative(`₺{x} – {y}`, ["5", "10=on"]) == "₺5 – 10'a | y"
+}
 
 const emphasis: List<(Text, Text)> = [
   ("*", "*"),
@@ -150,4 +226,35 @@ test "an amount ends in a currency just if it does so without its pronunciation"
       expect phrase.sounds()[1].0 == if is_price { "yı" } else { "yi" }
     }
   }
+}
+
+test "a range is heard the same however it's divided" (a: Amount, b: Amount, cuts: List<Cut>) {
+  text = a.text() + each("-", "–") + b.text()
+  (phrase, values) = divide(text, cuts)
+  sample = each(Sample.all)
+  expect outcomes(sample.fill_around(phrase, values)) == outcomes(sample.fill(text))
+}
+
+// Whether it has a currency sign, and where that's written.
+type Priced = plain | sign_first | sign_last
+
+test "a row of amounts ends in its last one's currency, or else its digits" (
+  earlier: List<(u8, Priced, u8)>,
+  last: (u8, Priced, u8),
+) {
+  var row = List<Text>()
+  for (number, priced, pick) in earlier.first_items(2) + [last] {
+    amount = one_of(["", "", "-", "+", "−"], pick) + "{number % 100}" + one_of(["", ",5"], pick / 5)
+    space = " ".repeat(pick / 10 % 2)
+
+    // In "5 ₺ 6" the sign is the first number's, so it's only set apart at the start of a row.
+    row.push(match priced {
+      :plain => amount
+      :sign_first => if row.is_empty() { "₺{space}{amount}" } else { "₺{amount}" }
+      :sign_last => "{amount}{space}₺"
+    })
+  }
+
+  said = if last.1 is :plain { row[row.size - 1][..] } else { "lira" }
+  expect forms(Sample.turkish.fill(row.join(" "))) == forms(Sample.turkish.fill(said))
 }
