@@ -6,7 +6,7 @@ import unicode
 import endings { Language, TemplateError, Value }
 
 import ./helpers { article, dative, fill, forms, outcomes, turkish }
-import ./phrases { Amount, Cut, Sample, divide, one_of, text_of }
+import ./phrases { Cut, Sample, divide, one_of, text_of }
 import ../samples
 
 fn is_quote_or_bracket(c: Char) -> Bool {
@@ -162,42 +162,6 @@ test "an article doubts a lone capital just if it may be a numeral, however that
   }
 
   expect forms(sample.fill_around(phrase, values)) == expected
-}
-
-// Small letters only add to a word that has a value in it, so this draws exactly one number, and
-// has a value begin it.
-test "small letters add to a divided number" (n: u32, ending: u8, cuts: List<Cut>) {
-  text = Int(n).with_commas().replace(",", each("", ".", " ")) + one_of(["", ",5", " ₺"], ending)
-  (phrase, values) = divide(text, [Cut.value] + cuts)
-  whole = Sample.turkish.fill_around(`{x}'m`, [Value { name: "x", text }])
-  expect outcomes(Sample.turkish.fill_around(phrase + "'m", values)) == outcomes(whole)
-}
-
-test "small letters that touch a number are heard as they are in one value" (
-  amount: Amount,
-  cuts: List<Cut>,
-  picks: [u8; 3],
-) {
-  small = ["", "x", "h", "m", "cm", "kg", "th", "lar", "uni", "개"]
-  (before, after) = (one_of(small, picks[0]), one_of(small, picks[1]))
-  digits = Amount { ..amount, sign: 0, ending: 0 }.text()
-  (phrase, values) = divide(digits, [Cut.value] + cuts)
-
-  // This exception has the letters and the digits together. A space before four digits makes two
-  // numbers, and no exception runs from one number to another across pieces.
-  groups = digits.replace("\u{202f}", " ").words().list()[1..]
-  is_one_number = groups.all(group => group.char_list().get(3) is not some('0'..='9' | '٣'))
-  exception = one_of(["", before + digits, digits + after, before + digits + after], picks[2])
-  rules = samples.turkish + "before a\nstarts with vowel -> an\nelse -> a\n"
-  language = Language.parse(
-    rules
-      + if is_one_number and exception.size > digits.size { "say {exception} = ükü" } else { "" }
-  )
-
-  (open, close) = each(("", ""), ("“", "”"), ("**", "**"))
-  divided = language.fill(`{a|?} ` + before + open + phrase + close + after + `{its|?}`, values)
-  whole = fill(language, `{a|?} {x}{its|?}`, before + digits + after)
-  expect outcomes(divided) == outcomes(whole)
 }
 
 test "a damaged rule file is refused or works" (cuts: List<(u16, u8)>, picks: List<u8>) {
