@@ -5,7 +5,8 @@ import sim
 import endings { Language, RulesError, TemplateError, TemplateProblem, Value }
 
 import ./drawn { any_word, chance }
-import ./helpers { turkish }
+import ./helpers { fill, turkish }
+import ./phrases { text_of }
 import ../samples
 
 const odd: List<Text> =
@@ -148,4 +149,32 @@ test "a refusal or a doubt says where and why" {
   doubts = turkish.fill(`{x}'{dative|(y)e}`, [Value { name: "x", text: "Linux" }]).doubts()
   expect doubts.map(doubt => "{doubt}")
     == [`dative: "(y)e" for … (spelling), in doubt, as the rules don't say how "x" sounds`]
+}
+
+test "a damaged rule file is refused or works" (cuts: List<(u16, u8)>, picks: List<u8>) {
+  var lines = samples.turkish.lines().map(line => "{line}")
+  for (line, pick) in cuts {
+    edit damaged = lines[line % lines.size]
+    damaged = damaged.first_bytes(pick / 4) + text_of([pick])
+  }
+
+  language = Language.parse(lines.join("\n")) catch e {
+    expect 1 <= e.line <= lines.size
+    return
+  }
+
+  _ = fill(language, `{x}{was|}{your|}`, text_of(picks)) catch TemplateError {
+    problem: :unknown_choice(_),
+    ..,
+  } {
+    return  // The damage renamed a choice.
+  }
+}
+
+test "any template is refused or filled" (picks: List<u8>, value: List<u8>) {
+  parts = [`{x}`, `{dative|e}`, `{plural|}`, `{`, `}`, `|`, `<`, `>`]
+  pattern = picks
+    .map(pick => if pick % 2 == 0 { "{parts[pick / 2 % 8]}" } else { text_of([pick]) })
+    .join("")
+  _ = fill(turkish, pattern, text_of(value)) catch e { expect pattern[e.at] is '{' | '}' }
 }
