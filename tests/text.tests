@@ -2,7 +2,6 @@
 
 import unicode
 
-import ./helpers { article }
 import ./phrases { Sample, text_of }
 
 fn is_quote_or_bracket(c: Char) -> Bool {
