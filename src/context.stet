@@ -4,6 +4,10 @@ import unicode
 
 import ./alphabet { is_in_word }
 import ./asides { Asides }
+import ./characters {
+  closes_aside, is_apostrophe, is_currency, is_hyphen, is_joiner, is_looked_past, is_parenthesis,
+  is_quotation_mark, is_quote_or_bracket, is_silent, opens_aside,
+}
 import ./divided
 import ./passages { Piece }
 import ./sounds { Reading, Side }
@@ -93,21 +97,21 @@ pub fn Context.pass_value(edit self, speech: Speech, value: Value, behind: [Piec
 // Returns a value without the quotation marks at this side, if a space or a hyphen ends its word.
 fn with_ended_word(text: Str, side: Side) -> Text? {
   (_, from_break) = tokens.split_run(text, side, c => {
-    not is_word_break(c) and (is_mark(c, side) or unicode.is_default_ignorable(c))
+    not is_word_break(c) and (is_looked_past(c, side) or unicode.is_default_ignorable(c))
   })
 
   if not is_word_break(try tokens.edge_char(from_break, side)) { return none }
-  tokens.split_run(text, side, c => tokens.is_quote(c) or unicode.is_default_ignorable(c)).1
+  tokens.split_run(text, side, c => is_quote_or_bracket(c) or unicode.is_default_ignorable(c)).1
 }
 
 fn is_word_break(c: Char) -> Bool { c.is_space() or is_hyphen(c) }
 
 // A value such as " (2)" has no word of its own before its parentheses.
 pub fn is_all_aside(value: Value) -> Bool {
-  (_, from_parenthesis) = tokens.split_run(value.text, :start, c => not tokens.opens_aside(c))
+  (_, from_parenthesis) = tokens.split_run(value.text, :start, c => not opens_aside(c))
   not from_parenthesis.is_empty()
     and tokens.before_asides(tokens.visible(value.text)).last() is some(main)
-    and tokens.is_made_of(main, c => tokens.is_silent(c, :end))
+    and tokens.is_made_of(main, c => is_silent(c, :end))
 }
 
 fn hear_in_place(speech: Speech, value: Value, behind: [Piece], side: Side) -> List<Reading> {
@@ -130,7 +134,7 @@ fn hear_in_place(speech: Speech, value: Value, behind: [Piece], side: Side) -> L
 // number.
 fn has_nearer_word(rest: Str, side: Side) -> Bool {
   main = if side is :end { tokens.before_asides(rest).last() else rest } else { rest }
-  not tokens.is_made_of(main, c => tokens.is_silent(c, side))
+  not tokens.is_made_of(main, c => is_silent(c, side))
 }
 
 fn hear_number(
@@ -158,22 +162,22 @@ pub fn Context.pass_words(edit self, speech: Speech, words: Str, behind: [Piece]
   while not rest.is_empty() {
     decreases rest.size
 
-    (plain, from_parenthesis) = tokens.split_run(rest, :start, c => not tokens.is_parenthesis(c))
+    (plain, from_parenthesis) = tokens.split_run(rest, :start, c => not is_parenthesis(c))
     (marks, after) =
-      tokens.split_run(from_parenthesis, :start, c => tokens.is_parenthesis(c) or is_mark(c, side))
+      tokens.split_run(from_parenthesis, :start, c => is_parenthesis(c) or is_looked_past(c, side))
     prove from_parenthesis.size <= rest.size and after.size <= from_parenthesis.size
     prove from_parenthesis.size < rest.size or from_parenthesis == rest
     prove from_parenthesis.size < rest.size
-      or (tokens.edge_char(rest, :start) is some(c) and tokens.is_parenthesis(c))
+      or (tokens.edge_char(rest, :start) is some(c) and is_parenthesis(c))
     prove after.size < rest.size
     phrase = tokens.split_at(from_phrase, :end, after.size).1
     @pass_phrase(speech, phrase, if rest.size == visible.size { behind } else { [] }, side)
     for c in marks.chars {
-      if tokens.opens_aside(c) { @open_aside() }
-      if tokens.closes_aside(c) { @close_aside() }
+      if opens_aside(c) { @open_aside() }
+      if closes_aside(c) { @close_aside() }
     }
 
-    (last_marks, _) = tokens.split_run(plain, :end, c => is_mark(c, side))
+    (last_marks, _) = tokens.split_run(plain, :end, c => is_looked_past(c, side))
     from_phrase = visible.last_bytes(last_marks.size + from_parenthesis.size)
     rest = after
   }
@@ -194,7 +198,7 @@ fn Context.close_aside(edit self) {
 // The words may finish a number that began behind them.
 fn Context.pass_phrase(edit self, speech: Speech, words: Str, behind: [Piece], side: Side) {
   number = divided.number(words, behind, side) else return @pass_plain(speech, words, behind, side)
-  ends_here = tokens.is_made_of(number.rest, c => is_mark(c, side))
+  ends_here = tokens.is_made_of(number.rest, c => is_looked_past(c, side))
 
   // The full stop in "{x}.pdf" isn't an ordinal's, and keeps the letters apart from the number.
   if side is :end and number.text.ends_with(".") and not ends_here {
@@ -210,11 +214,7 @@ fn Context.pass_phrase(edit self, speech: Speech, words: Str, behind: [Piece], s
 // word. Words that are tied to what's behind them are heard with that, as one value would be.
 fn Context.pass_plain(edit self, speech: Speech, words: Str, behind: [Piece], side: Side) {
   // A currency sign is said after its amount, so an article doesn't hear the one in "${price}".
-  unsigned = if side is :start {
-    tokens.split_run(words, :end, tokens.is_currency).1
-  } else {
-    words
-  }
+  unsigned = if side is :start { tokens.split_run(words, :end, is_currency).1 } else { words }
 
   spoken = without_joiners(unsigned, side)
   if spoken.is_empty() { return }
@@ -224,7 +224,7 @@ fn Context.pass_plain(edit self, speech: Speech, words: Str, behind: [Piece], si
   tidied = tokens.tidy(spoken)
 
   // A comma after the letters doesn't take them out of their word.
-  (_, from_letters) = tokens.split_run(tidied, side, c => is_mark(c, side))
+  (_, from_letters) = tokens.split_run(tidied, side, c => is_looked_past(c, side))
   (letters, rest) = tokens.split_run(from_letters, side, is_in_word)
   takes_letters = @value is not none or @has_form
   touches =
@@ -237,7 +237,7 @@ fn Context.pass_plain(edit self, speech: Speech, words: Str, behind: [Piece], si
 
   // Letters in parentheses of their own are a word too.
   is_aside = side is :end
-    and rest.char_list().any(tokens.opens_aside)
+    and rest.char_list().any(opens_aside)
     and not tokens.before_asides(words).is_empty()
   is_same_word = touches and is_affix and not is_aside
   if ties.tied_to(words, is_template: true, behind, side) is some(tied) {
@@ -260,9 +260,9 @@ fn Context.pass_plain(edit self, speech: Speech, words: Str, behind: [Piece], si
 // Returns words without the spaces and joiners that a choice looks past. Punctuation among those
 // stays, since it may be an exception's or an ordinal's.
 fn without_joiners(words: Str, side: Side) -> Text {
-  (marks, bare) = tokens.split_run(words, side, c => is_mark(c, side))
+  (marks, bare) = tokens.split_run(words, side, c => is_looked_past(c, side))
   (_, from_punctuation) = tokens.split_run(marks, side, c => c.is_space() or is_joiner(c, side))
-  silent = unicode.split_where(from_punctuation, c => not tokens.is_silent(c, side)).join("")
+  silent = unicode.split_where(from_punctuation, c => not is_silent(c, side)).join("")
   side.joined(bare, silent)
 }
 
@@ -272,17 +272,6 @@ fn Context.may_say_full_stop(self, marks: Str) -> Bool {
   (_, some(after)) = marks.cut_last('.') else return false
   (not @has_form and @word.first()?.source is some(:number | :pronunciation))
     or not after.char_list().any(c => {
-      c.is_space() or (tokens.is_quotation_mark(c) and not tokens.is_apostrophe(c))
+      c.is_space() or (is_quotation_mark(c) and not is_apostrophe(c))
     })
 }
-
-// What a template may put between a word and its choice: quotation marks, Markdown's emphasis, and
-// the hyphen or colon that some languages write before a suffix. Before a value, a hyphen could be
-// a minus sign.
-fn is_joiner(c: Char, side: Side) -> Bool {
-  tokens.is_quote(c) or c is '*' | '_' or (side is :end and (is_hyphen(c) or c == ':'))
-}
-
-fn is_hyphen(c: Char) -> Bool { c is '-' | '\u{2010}' | '\u{2011}' }
-
-fn is_mark(c: Char, side: Side) -> Bool { tokens.is_silent(c, side) or is_joiner(c, side) }

@@ -3,6 +3,7 @@
 
 import unicode
 
+import ./characters { is_apostrophe, is_emphasis, is_hyphen, is_quotation_mark }
 import ./filling { Chosen }
 import ./grammar { Grammar }
 import ./names { Places, value_named }
@@ -16,7 +17,9 @@ import ./touching { Attribute }
 // A language's `digits need` line.
 pub data MarkRule { mark: Text, line: Int, wording: Text }
 
-pub fn is_allowed(mark: Str) -> Bool { mark is "-" | "\u{2010}" | "\u{2011}" | "'" | "’" | ":" }
+pub fn is_allowed(mark: Str) -> Bool {
+  mark.char_list() is [c] and (is_hyphen(c) or is_apostrophe(c) or c == ':')
+}
 
 // A mark that was put at the start of a suffix.
 pub data Mark {
@@ -116,7 +119,7 @@ pub fn after_digits(
   made: Map<Int, Chosen>,
 ) -> Set<Int> {
   // Next to a single quotation mark, an apostrophe would look like a second mark.
-  is_apostrophe = tokens.starts_with(rule.mark, tokens.is_apostrophe)
+  is_apostrophe = tokens.starts_with(rule.mark, is_apostrophe)
   var found = Set<Int>()
   for Stretch { pieces, setting } in stretches {
     if setting is :address { continue }
@@ -147,7 +150,7 @@ pub fn after_digits(
 
 fn after_value(behind: Behind, text: Str) -> Behind {
   last = tokens.visible_edge(text, :end) else return behind
-  if not tokens.is_quotation_mark(last) { return after_char(last) }
+  if not is_quotation_mark(last) { return after_char(last) }
   var quotations = Quotations.new()
   after_text(behind, text, edit quotations, is_template: false)
 }
@@ -156,11 +159,11 @@ fn after_text(before: Behind, text: Str, edit quotations: Quotations, is_templat
   visible = tokens.visible(text)
   var behind = before, rest: Str = visible
   while rest.next_char() is some(c) {
-    if is_template and c is '*' | '_' { continue }
+    if is_template and is_emphasis(c) { continue }
     if not quotations.pass(c, rest) {
       behind = after_char(c)
     } else if behind is not :other {
-      behind = if tokens.is_apostrophe(c) { :single_quoted_digit } else { :digit }
+      behind = if is_apostrophe(c) { :single_quoted_digit } else { :digit }
     }
   }
 

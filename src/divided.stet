@@ -3,6 +3,7 @@
 
 import unicode
 
+import ./characters { is_currency, is_digit_separator, is_plus_or_minus, is_range_dash }
 import ./passages { Piece }
 import ./sounds { Side }
 import ./speech { Value }
@@ -75,7 +76,7 @@ fn Behind.number(self, near: Str, run: Str, side: Side) -> Number? {
 // Only a price has a dash after its first digit.
 fn is_range(number: Str) -> Bool {
   (_, from_digit) = tokens.split_run(number, :start, c => not unicode.is_digit(c))
-  from_digit.char_list().any(tokens.is_range_dash)
+  from_digit.char_list().any(is_range_dash)
 }
 
 // Reports whether a number may run from this text into the pieces behind it. It's asked first, as
@@ -99,13 +100,13 @@ pub fn sign_before(behind: [Piece]) -> Text? {
 
   // A value that only finishes a number is heard itself, unless that's a range.
   if has_digits(price.far) and not is_range(price.text) { return none }
-  price.text.char_list().first_where(tokens.is_currency).map(sign => "{sign}")
+  price.text.char_list().first_where(is_currency).map(sign => "{sign}")
 }
 
 pub fn has_digits(text: Str) -> Bool { text.char_list().any(unicode.is_digit) }
 
 pub fn has_digits_or_currency(text: Str) -> Bool {
-  not tokens.is_made_of(text, c => not unicode.is_digit(c) and not tokens.is_currency(c))
+  not tokens.is_made_of(text, c => not unicode.is_digit(c) and not is_currency(c))
 }
 
 // The text behind a piece, as far back as it might be part of a number.
@@ -154,10 +155,10 @@ fn Behind.of(pieces: [Piece], side: Side, hides: Bool = true) -> Behind {
 
 pub fn may_be_in_number(c: Char) -> Bool {
   unicode.is_digit(c)
-    or tokens.joins_digits(c)
-    or tokens.is_currency(c)
-    or tokens.is_plus_or_minus(c)
-    or tokens.is_range_dash(c)
+    or is_digit_separator(c)
+    or is_currency(c)
+    or is_plus_or_minus(c)
+    or is_range_dash(c)
     or c.is_space()
     or unicode.is_default_ignorable(c)
 }
@@ -189,10 +190,10 @@ fn number_across(left: Str, right: Str, side: Side) -> (Str, Str)? {
 fn after_number(text: Str, side: Side) -> Str? {
   claim if result is some(after) { after.size < text.size }
 
-  unsigned = after_char(text, tokens.is_currency)
+  unsigned = after_char(text, is_currency)
   digits = if unsigned is some(amount) { after_lead(amount.trim_prefix(" ")) } else { text }
   rest = try after_digits(digits)
-  after_sign = after_char(rest.trim_prefix(" "), tokens.is_currency)
+  after_sign = after_char(rest.trim_prefix(" "), is_currency)
   if side is :end
       and (if unsigned is none { after_sign } else { rest }) is some(after_price)
       and tokens.after_range_dash(after_price) is some(second) {
@@ -223,7 +224,7 @@ fn after_digits(text: Str) -> Str? {
     spec before = rest.size
     rest = tokens.split_run(rest, :start, is_digit_or_hidden).1
     prove rest.size < before
-    next = after_group_space(rest) else tokens.split_run(rest, :start, tokens.joins_digits).1
+    next = after_group_space(rest) else tokens.split_run(rest, :start, is_digit_separator).1
     if not starts_with(next, is_digit_or_hidden) { return rest }
     rest = next
   }

@@ -5,6 +5,7 @@ import unicode { is_default_ignorable }
 import ./alphabet { Alphabet }
 import ./change_lists { ChangeLists }
 import ./changing { Change }
+import ./characters { is_parenthesis, is_silent }
 import ./context { Context }
 import ./digit_marks { Mark, MarkRule }
 import ./divided
@@ -97,8 +98,7 @@ fn which_are_heard(grammar: Grammar, parts: [Placed], pieces: [Piece], side: Sid
       }
       :words(words) => {
         if side is :end and has_choice {
-          (plain, from_parenthesis) =
-            tokens.split_run(words, :start, c => not tokens.is_parenthesis(c))
+          (plain, from_parenthesis) = tokens.split_run(words, :start, c => not is_parenthesis(c))
           is_at_aside = is_at_aside or not from_parenthesis.is_empty()
           has_number = is_at_aside and divided.has_digits_or_currency(plain)
         }
@@ -123,7 +123,7 @@ fn which_are_heard(grammar: Grammar, parts: [Placed], pieces: [Piece], side: Sid
 // A value with nothing to pronounce isn't the word before an aside, so what's behind it may be.
 fn is_blank(value: Value) -> Bool {
   value.pronunciation is none
-    and tokens.is_made_of(value.text, c => tokens.is_silent(c, :end) or is_default_ignorable(c))
+    and tokens.is_made_of(value.text, c => is_silent(c, :end) or is_default_ignorable(c))
 }
 
 // Makes a passage's choices on one side of their words, keyed by their place in `parts`. Its pieces

@@ -3,6 +3,7 @@
 import unicode
 
 import ./alphabet { Alphabet, is_in_word }
+import ./characters { is_apostrophe, is_decoration_or_invisible, is_silent }
 import ./sounds { Side }
 import ./tokens
 
@@ -77,16 +78,15 @@ pub fn capitals_at(word: Str, side: Side) -> Str? {
 // to be as it was written, since only an apostrophe tells those from "l'Oreal" and "Ms".
 pub fn begins_with_name(written: Str) -> Bool {
   (run, _) = tokens.split_run(from_first_word(written), :start, c => {
-    is_in_word(c) or tokens.is_apostrophe(c) or unicode.is_default_ignorable(c)
+    is_in_word(c) or is_apostrophe(c) or unicode.is_default_ignorable(c)
   })
 
   word = tokens.visible(run)
-  (first, rest) = alphabet.split_letter(tokens.split_run(word, :end, tokens.is_apostrophe).1)
+  (first, rest) = alphabet.split_letter(tokens.split_run(word, :end, is_apostrophe).1)
   if tokens.starts_with(first, unicode.is_lower) {
     tokens.starts_with(rest, unicode.is_upper)
   } else {
-    tokens.starts_with(first, unicode.is_upper)
-      and tokens.after_char(rest, tokens.is_apostrophe) == "s"
+    tokens.starts_with(first, unicode.is_upper) and tokens.after_char(rest, is_apostrophe) == "s"
   }
 }
 
@@ -101,18 +101,14 @@ pub fn after_numeral_letter(written: Str) -> Text? {
 
 // Returns a text's first two characters, apart from quotation marks, emphasis and invisible ones.
 pub fn unmarked_start(text: Str) -> Text {
-  (_, first) = tokens.split_run(text, :start, tokens.is_mark_or_invisible)
+  (_, first) = tokens.split_run(text, :start, is_decoration_or_invisible)
   (_, second) =
-    tokens.split_run(first.trim_prefix(first.first_chars(1)), :start, tokens.is_mark_or_invisible)
+    tokens.split_run(first.trim_prefix(first.first_chars(1)), :start, is_decoration_or_invisible)
   tokens.visible(first.first_chars(1) + second.first_chars(1))
 }
 
 fn from_first_word(text: Str) -> Str {
-  tokens.split_run(
-    text,
-    :start,
-    c => tokens.is_silent(c, :start) or tokens.is_mark_or_invisible(c),
-  ).1
+  tokens.split_run(text, :start, c => is_silent(c, :start) or is_decoration_or_invisible(c)).1
 }
 
 // "VIII" may be "eight" or "the eighth", and so may the start of "VIIIth". Other numerals, such as

@@ -5,11 +5,15 @@
 import unicode
 
 import ./alphabet { is_small }
+import ./characters {
+  is_currency, is_decoration, is_decoration_or_invisible, is_digit_separator, is_markdown,
+  is_quotation_mark, is_quote_or_bracket, is_range_dash,
+}
 import ./divided
 import ./passages { Passage }
 import ./sounds { Side }
 import ./speech { Value }
-import ./tokens { is_emphasis, is_mark_or_invisible, is_quotation_mark, is_quote }
+import ./tokens
 
 pub fn take_out(edit passage: Passage) {
   if not has_inner_marks(passage) { return }
@@ -44,17 +48,17 @@ pub fn take_out(edit passage: Passage) {
   }
 }
 
-const ascii_marks = ascii_set_where(c => is_mark_or_invisible(Char(c)))
+const ascii_marks = ascii_set_where(c => is_decoration_or_invisible(Char(c)))
 
 // Most passages have no marks, or only an apostrophe before a suffix, and needn't be scanned.
 fn has_inner_marks(passage: Passage) -> Bool {
   for index, piece in passage {
     text = passages.spelling(piece) else continue
     is_at_choice = passage.get(index + 1) is some(:choice(_))
-    inner = tokens.split_run(text, :end, c => is_at_choice and is_mark_or_invisible(c)).1
+    inner = tokens.split_run(text, :end, c => is_at_choice and is_decoration_or_invisible(c)).1
     if inner.bytes.find_in(ascii_marks) is not none { return true }
     if not inner.is_ascii()
-        and not tokens.is_made_of(inner, c => Int(c) < 0x80 or not is_quote(c)) {
+        and not tokens.is_made_of(inner, c => Int(c) < 0x80 or not is_quote_or_bracket(c)) {
       return true
     }
   }
@@ -66,11 +70,11 @@ fn has_inner_marks(passage: Passage) -> Bool {
 // those, and so aren't apostrophes.
 fn single_quotes_at(passage: Passage, index: Size, side: Side) -> Int {
   some(:value(value, _)) = passage.get(index) else return 0
-  var marks: Text = tokens.split_run(value.text, side, is_mark_or_invisible).0
+  var marks: Text = tokens.split_run(value.text, side, is_decoration_or_invisible).0
   for distance in 1..passage.size {
     piece = passage.get(if side is :start { index - distance } else { index + distance }) else break
     text = passages.spelling(piece) else break
-    (more, rest) = tokens.split_run(text, side.opposite(), is_mark_or_invisible)
+    (more, rest) = tokens.split_run(text, side.opposite(), is_decoration_or_invisible)
     marks.add(more)
     next = tokens.edge_char(rest, side.opposite()) else continue
 
@@ -124,7 +128,7 @@ fn Scan.read(edit self, text: Str, piece: Size, is_template: Bool) {
     if unicode.is_default_ignorable(c) { continue }
     if unicode.is_digit(c) {
       @reach(:digit, piece)
-    } else if tokens.is_currency(c) {
+    } else if is_currency(c) {
       @reach(:sign, piece)
     } else if is_template and is_small(c) {
       @reach(:letter, piece)
@@ -132,7 +136,7 @@ fn Scan.read(edit self, text: Str, piece: Size, is_template: Bool) {
       @reach(:capital, piece)
     } else if @before_gap is :other {
       continue
-    } else if is_quotation_mark(c) or (is_template and is_emphasis(c)) {
+    } else if is_quotation_mark(c) or (is_template and is_markdown(c)) {
       @gap.push_char(c)
       @marks_in_gap.push(Mark { piece, at, c })
     } else if divided.may_be_in_number(c) {
@@ -158,7 +162,7 @@ fn Scan.reach(edit self, edge: Edge, piece: Size) {
     (:digit | :hidden, :digit | :hidden) => if @is_in_price and joins_range(@gap) {
       @idle.extend(@marks_in_gap)
     } else if joins_digits(@gap) {
-      @idle.extend(@marks_in_gap.filter(mark => is_emphasis(mark.c)))
+      @idle.extend(@marks_in_gap.filter(mark => is_markdown(mark.c)))
     }
     (:digit, :letter) => @note_seam(@piece_before_gap, :end)
     (:letter, :digit | :capital) => @note_seam(piece, :start)
@@ -180,12 +184,11 @@ fn Scan.note_seam(edit self, piece: Size, side: Side) {
 
 // Reports whether the gap would join two digits, but for its emphasis.
 fn joins_digits(gap: Str) -> Bool {
-  not tokens.is_made_of(gap, is_emphasis)
-    and tokens.is_made_of(gap, c => is_emphasis(c) or tokens.joins_digits(c))
+  not tokens.is_made_of(gap, is_markdown)
+    and tokens.is_made_of(gap, c => is_markdown(c) or is_digit_separator(c))
 }
 
 // Reports whether the gap is just a range's dash, but for its marks.
 fn joins_range(gap: Str) -> Bool {
-  gap.char_list().filter(c => not is_quotation_mark(c) and not is_emphasis(c)) is [dash]
-    and tokens.is_range_dash(dash)
+  gap.char_list().filter(c => not is_decoration(c)) is [dash] and is_range_dash(dash)
 }

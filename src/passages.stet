@@ -1,9 +1,10 @@
 // Takes the markup out of a template, which leaves what its choices can hear.
 
+import ./characters { link_end, link_start }
 import ./marks
 import ./names { Places, value_named }
 import ./speech { Value }
-import ./template { Part, Placed }
+import ./template { Placed }
 import ./tokens
 
 // A value with a pronunciation has no spelling here, so no choice can depend on that.
@@ -156,7 +157,7 @@ fn Reader.close_parenthesis(edit self) {
   if is_last or not may_have_ended {
     // Not even a choice that's inside an address hears it.
     @keep(@take_from(start).filter(piece => piece is :choice(_)), :address)
-    rewrite(edit @text, start - 1, tokens.link_end)
+    rewrite(edit @text, start - 1, link_end)
     for index in kept_before..@stretches.size { @stretches[index].setting = :address }
   }
 
@@ -228,9 +229,9 @@ fn pair_link_brackets(edit pieces: List<Piece>) {
       open.push(index)
     } else if sign == "]" {
       _ = open.pop()
-    } else if sign == tokens.link_end {
+    } else if sign == link_end {
       match open.pop() {
-        some(start) => rewrite(edit pieces, start, tokens.link_start)
+        some(start) => rewrite(edit pieces, start, link_start)
         none => rewrite(edit pieces, index, "]")
       }
     }

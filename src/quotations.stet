@@ -3,7 +3,8 @@
 import unicode
 
 import ./alphabet { is_in_word }
-import ./tokens { is_apostrophe }
+import ./characters { is_apostrophe, is_quotation_mark }
+import ./tokens
 
 // Follows the quotations in one value, or in a template's own words.
 pub type Quotations {
@@ -20,7 +21,7 @@ pub fn Quotations.pass_word(edit self) { @is_before_word = false }
 
 // Moves past a character that has `rest` after it. Reports whether it closes a quotation.
 pub fn Quotations.pass(edit self, c: Char, rest: Str) -> Bool {
-  if not tokens.is_quotation_mark(c) {
+  if not is_quotation_mark(c) {
     if @is_french_space(c, rest) { return true }
     @is_before_word = c.is_space() or unicode.category(c) is :open_punctuation
     return false

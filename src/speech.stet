@@ -3,6 +3,7 @@
 import unicode
 
 import ./alphabet { Alphabet, is_in_word }
+import ./characters { is_silent }
 import ./exceptions { Exception, Exceptions }
 import ./initials { Initials, Ways }
 import ./numbers { Numbers }
@@ -31,7 +32,7 @@ pub fn Speech.hear_value(self, value: Value, side: Side) -> List<Reading> {
 // A respelling is taken at its word, so no exception or guess applies to it.
 fn Speech.hear_respelling(self, respelling: Str, side: Side, source: Source) -> Reading {
   tidied = tokens.tidy(respelling).replace("-", "")
-  (_, audible) = tokens.split_run(tidied, side, c => tokens.is_silent(c, side))
+  (_, audible) = tokens.split_run(tidied, side, c => is_silent(c, side))
   (word, _) = tokens.split_token(audible, side)
   if word.is_empty() { return Reading { gap: :no_sound, source } }
   Reading { ..@alphabet.sound_out(@alphabet.lower(word), side), source }
@@ -69,7 +70,7 @@ fn Speech.hear_edge(self, tidied: Str, written: Str, side: Side) -> List<Reading
       }
     }
 
-    if not tokens.is_silent(edge, side) { return unknown(:unknown_sound(unicode.nfc(token))) }
+    if not is_silent(edge, side) { return unknown(:unknown_sound(unicode.nfc(token))) }
     rest = after
   }
 

@@ -3,6 +3,10 @@
 import unicode
 
 import ./alphabet { is_in_word }
+import ./characters {
+  closes_aside, is_apostrophe, is_currency, is_digit_separator, is_plus_or_minus, is_range_dash,
+  is_silent, opens_aside,
+}
 import ./sounds { Side }
 
 // Splits off this many bytes at one side. Returns them, and then the rest.
@@ -50,18 +54,13 @@ pub fn split_token(text: Str, side: Side) -> (Str, Str) {
   more: Str = if is_in_word(edge) {
     split_run(inner, side, is_in_word).0
   } else if unicode.is_digit(edge) {
-    (run, _) = split_run(inner, side, c => unicode.is_digit(c) or joins_digits(c))
-    split_run(run, side.opposite(), joins_digits).1
+    (run, _) = split_run(inner, side, c => unicode.is_digit(c) or is_digit_separator(c))
+    split_run(run, side.opposite(), is_digit_separator).1
   } else {
     ""
   }
 
   split_at(text, side, edge.utf8_size() + more.size)
-}
-
-// Digits with one of these between them can't be read apart, as the end of 1'000 isn't "zero".
-pub fn joins_digits(c: Char) -> Bool {
-  c is '.' | ',' | ':' | '/' | '\'' | '’' | '\u{66b}' | '\u{66c}'
 }
 
 pub fn split_all(text: Str) -> List<Str> {
@@ -76,41 +75,6 @@ pub fn split_all(text: Str) -> List<Str> {
 
   found
 }
-
-// Brackets count too, since Unicode files „ and 「 under them.
-pub fn is_quote(c: Char) -> Bool {
-  c is '"' | '\'' | '`' | '\u{ff02}' | '＇' | '❛'..='\u{275e}'
-    or unicode.category(c) is :initial_punctuation | :final_punctuation | :open_punctuation
-      | :close_punctuation
-}
-
-pub fn is_quotation_mark(c: Char) -> Bool {
-  is_quote(c)
-    and c is not '(' | ')' | '[' | ']' | '{' | '}' | '（' | '）' | '［' | '］' | '\u{ff5b}'
-      | '\u{ff5d}'
-    and not is_emphasis(c)
-}
-
-// A passage has these for a Markdown link's brackets, to tell them from any others.
-pub const link_start = "⟦"
-pub const link_end = "⟧"
-
-// The marks that Markdown puts around a text, which are a link's brackets too.
-pub fn is_emphasis(c: Char) -> Bool { c is '*' | '_' | '⟦' | '⟧' }
-
-pub fn is_mark_or_invisible(c: Char) -> Bool {
-  is_quotation_mark(c) or is_emphasis(c) or unicode.is_default_ignorable(c)
-}
-
-// A full stop is silent after a word, but it's spoken before one, as in ".NET".
-pub fn is_silent(c: Char, side: Side) -> Bool {
-  if c is '.' | '。' { return side is :end }
-  c.is_space() or is_quote(c) or c is ',' | '!' | '?' | '¡' | '¿' | '…' | '！' | '？'
-}
-
-pub fn opens_aside(c: Char) -> Bool { c is '(' | '（' }
-pub fn closes_aside(c: Char) -> Bool { c is ')' | '）' }
-pub fn is_parenthesis(c: Char) -> Bool { opens_aside(c) or closes_aside(c) }
 
 // Returns what comes before each aside that the text may end with, from the last one back. Those
 // are a row of asides, and any that end inside them. Asides with no word between their starts, as
@@ -173,8 +137,6 @@ pub fn tidy(text: Str) -> Text {
   if kept.has('\n') { kept.replace("\n", " ") } else { kept }
 }
 
-pub fn is_apostrophe(c: Char) -> Bool { c is '\'' | '’' }
-
 fn is_inner_apostrophe(chars: [Char], at: Size) -> Bool {
   require at < chars.size
 
@@ -195,17 +157,11 @@ fn is_group_space(chars: [Char], at: Size) -> Bool {
 
 fn is_digit_at(chars: [Char], at: Int) -> Bool { chars.get(at) is some(c) and unicode.is_digit(c) }
 
-pub fn is_currency(c: Char) -> Bool { unicode.category(c) is :currency_symbol }
-
-pub fn is_plus_or_minus(c: Char) -> Bool { c is '-' | '−' | '+' }
-
 // Passes the mark between the currency and the digits of "$-5" or "$.99".
 pub fn after_lead(amount: Str) -> Str {
   digits = after_char(amount, c => is_plus_or_minus(c) or c is '.' | ',') else return amount
   if starts_with(digits, unicode.is_digit) { digits } else { amount }
 }
-
-pub fn is_range_dash(c: Char) -> Bool { c is '-' | '\u{2010}' | '\u{2011}' | '–' }
 
 // Passes the dash before the second number of "$5-10".
 pub fn after_range_dash(text: Str) -> Str? {

@@ -2,6 +2,7 @@
 
 import unicode
 
+import ./characters { is_emphasis, link_end }
 import ./passages { Piece, Stretch }
 import ./tokens
 
@@ -42,8 +43,8 @@ fn add_runs(edit found: List<Run>, pieces: [Piece], is_tag: Bool) {
 }
 
 pub fn may_stand_between(words: Str) -> Bool {
-  words == tokens.link_end
-    or tokens.is_made_of(words, c => c is '*' | '_' or unicode.is_default_ignorable(c))
+  words == link_end
+    or tokens.is_made_of(words, c => is_emphasis(c) or unicode.is_default_ignorable(c))
 }
 
 type Stage = before_equals | after_equals | quoted(Char) | unquoted
