@@ -24,16 +24,16 @@ pub fn Alphabet.add_capital(edit self, capital: Str, small: Str) { @capitals[cap
 
 pub fn Alphabet.has(self, sound: Str) -> Bool { @sounds.has(sound) }
 
-fn is_mark(c: Char) -> Bool {
+fn is_accent(c: Char) -> Bool {
   Int(c) >= 0x300 and unicode.category(c) is :nonspacing_mark | :spacing_mark | :enclosing_mark
 }
 
-pub fn starts_with_mark(text: Str) -> Bool {
+pub fn starts_with_accent(text: Str) -> Bool {
   var rest = text
-  rest.next_char() is some(first) and is_mark(first)
+  rest.next_char() is some(first) and is_accent(first)
 }
 
-pub fn is_in_word(c: Char) -> Bool { unicode.is_letter(c) or is_mark(c) }
+pub fn is_in_word(c: Char) -> Bool { unicode.is_letter(c) or is_accent(c) }
 
 // A script with no capitals has only small letters.
 pub fn is_small(c: Char) -> Bool { is_in_word(c) and not unicode.is_upper(c) }
@@ -42,7 +42,7 @@ pub fn is_small(c: Char) -> Bool { is_in_word(c) and not unicode.is_upper(c) }
 pub fn split_letter(text: Str) -> (Str, Str) {
   var after_base = text
   _ = after_base.next_char()
-  (_, rest) = unicode.split_prefix_where(after_base, is_mark)
+  (_, rest) = unicode.split_prefix_where(after_base, is_accent)
   (text.first_bytes(text.size - rest.size), rest)
 }
 
@@ -86,7 +86,7 @@ fn Alphabet.split_sound(self, text: Str) -> (Str, Str)? {
   for size in reverse 1..min(@longest, text.size) + 1 {
     sound = text.slice(0, size) else continue
     rest = text.last_bytes(text.size - size)
-    if @has(sound) and (not starts_with_mark(rest) or @has(rest.first_chars(1))) {
+    if @has(sound) and (not starts_with_accent(rest) or @has(rest.first_chars(1))) {
       return (sound, rest)
     }
   }

@@ -89,7 +89,7 @@ fn written_like(spelling: Alphabet, word: Str, small: Str) -> Text {
     after = rest.strip_prefix(spelling.lower(unicode.nfd(letter))) else break
 
     // An accent makes a different letter.
-    if alphabet.starts_with_mark(after) { break }
+    if alphabet.starts_with_accent(after) { break }
     kept.add(letter)
     rest = after
   }

@@ -35,12 +35,12 @@ Change is Shown {
 }
 
 // The change is of this value's own text, or of the form that was chosen here. It's made unless
-// that's a value with no mark.
+// that's a value with no ~.
 pub spec fn is_of(change: Change, placed: Placed, values: [Value], choices: [Chosen]) -> Bool {
   change.at == placed.at and match placed.part {
     :words(_) => false
-    :value(name, is_marked) => change.value == name
-      and change.is_made == is_marked
+    :value(name, has_tilde) => change.value == name
+      and change.is_made == has_tilde
       and values.first_where(value => value.name == name)?.text == change.before
     :choice(_, _) => change.value is none and change.is_made and any chosen in choices {
       chosen.at == placed.at and chosen.reason is :rules(_) and chosen.form == change.before
@@ -123,7 +123,7 @@ pub fn changes(
     request = requested.get(index) else continue
     (value, before, is_made): (Text?, Str, Bool) = match part {
       :words(_) => continue
-      :value(name, is_marked) => (name, value_named(values, places, name).text, is_marked)
+      :value(name, has_tilde) => (name, value_named(values, places, name).text, has_tilde)
       :choice(_, _) => {
         chosen = made.get(index) else panic("each choice is on one side or the other")
         if chosen.reason is :doubt(_) { continue }

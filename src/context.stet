@@ -1,4 +1,4 @@
-// Follows the word that the next choice will hear, through a template's own words and marks.
+// Follows the word that the next choice will hear, through a template's own words and punctuation.
 
 import unicode
 
@@ -154,7 +154,7 @@ fn hear_number(
 }
 
 // Moves past a template's words. A suffix may go with the word on either side of a parenthesis, so
-// for a suffix they're taken a phrase at a time, each with the marks on both sides of it.
+// for a suffix they're taken a phrase at a time, each with the punctuation on both sides of it.
 pub fn Context.pass_words(edit self, speech: Speech, words: Str, behind: [Piece], side: Side) {
   visible = tokens.visible(words)
   if side is :start { return @pass_phrase(speech, visible, behind, side) }
@@ -163,7 +163,7 @@ pub fn Context.pass_words(edit self, speech: Speech, words: Str, behind: [Piece]
     decreases rest.size
 
     (plain, from_parenthesis) = tokens.split_run(rest, :start, c => not is_parenthesis(c))
-    (marks, after) =
+    (between, after) =
       tokens.split_run(from_parenthesis, :start, c => is_parenthesis(c) or is_looked_past(c, side))
     prove from_parenthesis.size <= rest.size and after.size <= from_parenthesis.size
     prove from_parenthesis.size < rest.size or from_parenthesis == rest
@@ -172,13 +172,13 @@ pub fn Context.pass_words(edit self, speech: Speech, words: Str, behind: [Piece]
     prove after.size < rest.size
     phrase = tokens.split_at(from_phrase, :end, after.size).1
     @pass_phrase(speech, phrase, if rest.size == visible.size { behind } else { [] }, side)
-    for c in marks.chars {
+    for c in between.chars {
       if opens_aside(c) { @open_aside() }
       if closes_aside(c) { @close_aside() }
     }
 
-    (last_marks, _) = tokens.split_run(plain, :end, c => is_looked_past(c, side))
-    from_phrase = visible.last_bytes(last_marks.size + from_parenthesis.size)
+    (trailing, _) = tokens.split_run(plain, :end, c => is_looked_past(c, side))
+    from_phrase = visible.last_bytes(trailing.size + from_parenthesis.size)
     rest = after
   }
 }
@@ -210,8 +210,8 @@ fn Context.pass_phrase(edit self, speech: Speech, words: Str, behind: [Piece], s
   @pass_plain(speech, number.rest, [:words(ties.with_letters(number, behind, side))], side)
 }
 
-// Marks leave the word as it is, small letters that touch it add to it, and anything else is a new
-// word. Words that are tied to what's behind them are heard with that, as one value would be.
+// Punctuation leaves the word as it is, small letters that touch it add to it, and anything else is
+// a new word. Words that are tied to what's behind them are heard with that, as one value would be.
 fn Context.pass_plain(edit self, speech: Speech, words: Str, behind: [Piece], side: Side) {
   // A currency sign is said after its amount, so an article doesn't hear the one in "${price}".
   unsigned = if side is :start { tokens.split_run(words, :end, is_currency).1 } else { words }
@@ -260,16 +260,16 @@ fn Context.pass_plain(edit self, speech: Speech, words: Str, behind: [Piece], si
 // Returns words without the spaces and joiners that a choice looks past. Punctuation among those
 // stays, since it may be an exception's or an ordinal's.
 fn without_joiners(words: Str, side: Side) -> Text {
-  (marks, bare) = tokens.split_run(words, side, c => is_looked_past(c, side))
-  (_, from_punctuation) = tokens.split_run(marks, side, c => c.is_space() or is_joiner(c, side))
+  (passed, bare) = tokens.split_run(words, side, c => is_looked_past(c, side))
+  (_, from_punctuation) = tokens.split_run(passed, side, c => c.is_space() or is_joiner(c, side))
   silent = unicode.split_where(from_punctuation, c => not is_silent(c, side)).join("")
   side.joined(bare, silent)
 }
 
-// A full stop among the marks after a word may be an ordinal's, if that may be a number. It may be
-// an abbreviation's, unless a space or a quotation mark shows that the word ends there.
-fn Context.may_say_full_stop(self, marks: Str) -> Bool {
-  (_, some(after)) = marks.cut_last('.') else return false
+// A full stop among the punctuation after a word may be an ordinal's, if that may be a number. It
+// may be an abbreviation's, unless a space or a quotation mark shows that the word ends there.
+fn Context.may_say_full_stop(self, punctuation: Str) -> Bool {
+  (_, some(after)) = punctuation.cut_last('.') else return false
   (not @has_form and @word.first()?.source is some(:number | :pronunciation))
     or not after.char_list().any(c => {
       c.is_space() or (is_quotation_mark(c) and not is_apostrophe(c))

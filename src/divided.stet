@@ -1,5 +1,5 @@
-// Puts a number back together, with its marks and its currency sign, when it's divided among values
-// and a template's words.
+// Puts a number back together, with its separators and its currency sign, when it's divided among
+// values and a template's words.
 
 import unicode
 
@@ -80,7 +80,7 @@ fn is_range(number: Str) -> Bool {
 }
 
 // Reports whether a number may run from this text into the pieces behind it. It's asked first, as
-// putting those together again for each of a long row of marks would take too long.
+// putting those together again for each of a long row of punctuation would take too long.
 fn may_reach_behind(run: Str, behind: [Piece], side: Side) -> Bool {
   has_digits_or_currency(run) or (side is :end and run.has('.') and ends_in_digit(behind))
 }
@@ -211,7 +211,8 @@ fn after_number(text: Str, side: Side) -> Str? {
   rest.trim_prefix(".")
 }
 
-// If the text begins with digits, passes them and any more that a mark or a space joins to them.
+// If the text begins with digits, passes them and any more that a separator or a space joins to
+// them.
 fn after_digits(text: Str) -> Str? {
   claim if result is some(after) { after.size < text.size }
 

@@ -277,7 +277,7 @@ fn choose(
 }
 
 // The template with each value's own text, and each choice's reported form, in its place. Only a
-// marked value or a chosen form may differ from that, and then as it's reported to. A chosen
+// value with a ~ or a chosen form may differ from that, and then as it's reported to. A chosen
 // form comes after any mark that's reported for it.
 pub spec fn written_out(
   parts: [Placed],
@@ -290,10 +290,10 @@ pub spec fn written_out(
   earlier = parts[..parts.size - 1]
   match last.part {
     :words(words) => written_out(earlier, values, choices, changes, marks) + words.bytes
-    :value(name, is_marked) => {
+    :value(name, has_tilde) => {
       value = values.first_where(each_value => each_value.name == name) else return []
       written_out(earlier, values, choices, changes, marks)
-        + if is_marked { as_changed(value.text, last.at, changes) } else { value.text.bytes }
+        + if has_tilde { as_changed(value.text, last.at, changes) } else { value.text.bytes }
     }
     :choice(_, _) => {
       chosen = choices.last() else return []
@@ -413,10 +413,10 @@ fn join(
 
     match placed.part {
       :words(words) => text.add(words)
-      :value(name, is_marked) => {
+      :value(name, has_tilde) => {
         value = value_named(values, places, name)
         text.add(
-          if is_marked and changed.get(placed.at) is some(after) { after } else { value.text }
+          if has_tilde and changed.get(placed.at) is some(after) { after } else { value.text }
         )
       }
       :choice(_, _) => {

@@ -96,11 +96,11 @@ pub const numeral_stop = ". "
 // If a text begins with an I, a V or an X, returns as much of what follows as a `numeral_stop`
 // takes.
 pub fn after_numeral_letter(written: Str) -> Text? {
-  unmarked_start(try tokens.after_char(from_first_word(written), c => c is 'I' | 'V' | 'X'))
+  undecorated_start(try tokens.after_char(from_first_word(written), c => c is 'I' | 'V' | 'X'))
 }
 
-// Returns a text's first two characters, apart from quotation marks, emphasis and invisible ones.
-pub fn unmarked_start(text: Str) -> Text {
+// Returns a text's first two characters, apart from decoration and invisible ones.
+pub fn undecorated_start(text: Str) -> Text {
   (_, first) = tokens.split_run(text, :start, is_decoration_or_invisible)
   (_, second) =
     tokens.split_run(first.trim_prefix(first.first_chars(1)), :start, is_decoration_or_invisible)

@@ -4,10 +4,10 @@ import unicode
 
 import ./sounds { Side }
 
-// How the digits after the decimal mark are said: "point one four", or "comma fourteen".
+// How the digits after the decimal separator are said: "point one four", or "comma fourteen".
 pub type Fraction = digits | whole
 
-pub data Notation { decimal_mark: Ascii, group_mark: Ascii, fraction: Fraction }
+pub data Notation { decimal_separator: Ascii, group_separator: Ascii, fraction: Fraction }
 
 pub data Numbers {
   // The respellings of each number that has a name of its own.
@@ -45,8 +45,8 @@ fn is_digits(text: Str) -> Bool {
 fn Numbers.spoken_at(self, written: Str, side: Side) -> List<Int>? {
   if is_digits(written) { return @plain_at(written, side) }
   notation = try @notation
-  (grouped, fraction) = written.cut(notation.decimal_mark)
-  whole = try without_groups(grouped, notation.group_mark)
+  (grouped, fraction) = written.cut(notation.decimal_separator)
+  whole = try without_groups(grouped, notation.group_separator)
   if fraction is some(digits) {
     if not is_digits(digits) { return none }
     if side is :end {
@@ -56,12 +56,12 @@ fn Numbers.spoken_at(self, written: Str, side: Side) -> List<Int>? {
     }
   }
 
-  // A number with marks isn't a year, but it may still be read digit by digit.
+  // A number with separators isn't a year, but it may still be read digit by digit.
   if whole.starts_with("0") { @plain_at(whole, side) } else { [try whole.to_int()] }
 }
 
-fn without_groups(grouped: Str, mark: Ascii) -> Text? {
-  groups = grouped.split(mark).list()
+fn without_groups(grouped: Str, separator: Ascii) -> Text? {
+  groups = grouped.split(separator).list()
   is_regular =
     groups.size == 1 or (groups[0].size <= 3 and groups[1..].all(group => group.size == 3))
   if is_regular and groups.all(is_digits) { groups.join("") } else { none }

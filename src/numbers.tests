@@ -1,6 +1,9 @@
 // Each number's name is its digits.
 fn numbers(named: [Int], fraction: Fraction = :digits) -> Numbers {
-  var made = Numbers { notation: Notation { decimal_mark: '.', group_mark: ',', fraction } }
+  var made = Numbers {
+    notation: Notation { decimal_separator: '.', group_separator: ',', fraction },
+  }
+
   for number in named { made.names[number] = ["{number}"] }
   made
 }

@@ -1,7 +1,7 @@
 // Takes the markup out of a template, which leaves what its choices can hear.
 
 import ./characters { link_end, link_start }
-import ./marks
+import ./decoration
 import ./names { Places, value_named }
 import ./speech { Value }
 import ./template { Placed }
@@ -32,7 +32,7 @@ pub fn audible(value: Value) -> Audible {
 // A tag that's inside a Markdown link's address is in the `address`.
 pub type Setting = text | tag | address
 
-// A passage as it's written, with all its marks. Each of its brackets is a piece of its own.
+// A passage as it's written, with all its decoration. Each of its brackets is a piece of its own.
 pub data Stretch { pieces: List<Piece>, setting: Setting }
 
 // Returns the text without its tags and link addresses. Each of those that has a choice in it, as
@@ -81,7 +81,7 @@ data Reader {
 // A tag that's still open, from `start` in the reader's text.
 data Tag {
   start: Size,
-  // The mark that will end an attribute's value, if one is being read.
+  // The quote that will end an attribute's value, if one is being read.
   quote: Text? = none,
 }
 
@@ -144,10 +144,10 @@ fn Reader.close_tag(edit self, start: Size) {
   @keep(pieces, :tag)
 }
 
-fn Tag.pass_quote(edit self, words_before: Str, mark: Str) {
+fn Tag.pass_quote(edit self, words_before: Str, quote: Str) {
   match @quote {
-    some(open) => if open == mark { @quote = none }
-    none => if words_before.trim_end().ends_with("=") { @quote = mark }
+    some(open) => if open == quote { @quote = none }
+    none => if words_before.trim_end().ends_with("=") { @quote = quote }
   }
 }
 
@@ -203,24 +203,24 @@ fn passage_of(take pieces: List<Piece>) -> Passage {
     }
   }
 
-  drop_idle_marks(edit passage)
+  drop_idle_decoration(edit passage)
   passage
 }
 
-fn drop_idle_marks(edit passage: Passage) {
+fn drop_idle_decoration(edit passage: Passage) {
   drop_french_spaces(edit passage)
-  marks.take_out(edit passage)
+  decoration.take_out(edit passage)
 }
 
 // Returns a value's text as a passage has it, which is what an exception has to match.
-pub fn without_idle_marks(text: Str) -> Text {
+pub fn without_idle_decoration(text: Str) -> Text {
   var passage: Passage = [:value(Value { name: "", text }, 0)]
-  drop_idle_marks(edit passage)
+  drop_idle_decoration(edit passage)
   [:value(value, _)] = passage else panic("the pieces stay as they were")
   value.text
 }
 
-// Marks the "[" of each link. With none, the "]" before an address is an ordinary bracket.
+// Finds the "[" of each link. With none, the "]" before an address is an ordinary bracket.
 fn pair_link_brackets(edit pieces: List<Piece>) {
   var open = List<Size>()
   for index in 0..pieces.size {
@@ -261,14 +261,14 @@ fn drop_french_spaces(edit passage: Passage) {
 }
 
 // German's point inward, as in »so«, and there a space beside one is between two words. It's none
-// if the text has no such marks.
+// if the text has no such quotation marks.
 fn has_french_quotes(text: Str) -> Bool? {
   if text.is_ascii() { return none }
   (_, from_quote) = tokens.split_run(text, :start, c => c is not '«' | '‹' | '»' | '›')
   tokens.edge_char(from_quote, :start).map(first => first is '«' | '‹')
 }
 
-// The spaces in « so » belong to the marks, so they don't part a value from letters outside those.
+// The spaces in « so » belong to the quotation, so they don't part a value from letters outside it.
 fn without_french_spaces(words: Str) -> Text {
   tokens.visible(words).replace("« ", "«").replace(" »", "»").replace("‹ ", "‹").replace(" ›", "›")
 }

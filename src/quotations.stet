@@ -8,7 +8,7 @@ import ./tokens
 
 // Follows the quotations in one value, or in a template's own words.
 pub type Quotations {
-  // The marks that may still be closed.
+  // The quotation marks that may still be closed.
   open: List<Char> = [],
   // Whether there have only been quotation marks since the last space or opening bracket.
   is_before_word: Bool = true,
@@ -40,14 +40,14 @@ pub fn Quotations.pass(edit self, c: Char, rest: Str) -> Bool {
   not is_apostrophe(c) and unicode.category(c) is not :open_punctuation | :initial_punctuation
 }
 
-// The space before the second mark of « so » belongs to that mark.
+// The space before the » of « so » belongs to that quotation mark.
 fn Quotations.is_french_space(self, c: Char, rest: Str) -> Bool {
   c.is_space()
     and ((rest.starts_with("»") and @open.has('«')) or (rest.starts_with("›") and @open.has('‹')))
     and unicode.category(c) is :space_separator
 }
 
-// These are the pairs with a mark that opens in some languages and closes in others.
+// These are the pairs with a character that opens in some languages and closes in others.
 table closes(opener: Char, c: Char) -> Bool {
   '\''              | '\''       => true
   '‘' or '‚' or '’' | '’'        => true

@@ -89,9 +89,9 @@ fn Reader.read_line(edit self, line: Str, line_number: Int) fails RulesProblem {
       if @speech.numbers.notation is not none { fail :defined_twice("decimal") }
       fraction: Fraction = if words[2] == "digits" { :digits } else { :whole }
       @speech.numbers.notation = if words[1] == "." {
-        Notation { decimal_mark: '.', group_mark: ',', fraction }
+        Notation { decimal_separator: '.', group_separator: ',', fraction }
       } else {
-        Notation { decimal_mark: ',', group_mark: '.', fraction }
+        Notation { decimal_separator: ',', group_separator: '.', fraction }
       }
     }
     ["decimal", ..] => fail :expected("`decimal`, then `.` or `,`, and then `digits` or `whole`")
@@ -153,7 +153,7 @@ fn Reader.add_change(edit self, name: Str, from: Str, take entry: Entry) fails R
 fn Reader.add_exception(edit self, words: [Str]) fails RulesProblem {
   shape = RulesProblem.expected("say TEXT = RESPELLING")
   equals = words.find_last_where(word => word == "=") else fail shape
-  key = tokens.tidy(passages.without_idle_marks(words[..equals].join(" ")))
+  key = tokens.tidy(passages.without_idle_decoration(words[..equals].join(" ")))
   if key.is_empty() { fail shape }
   exception = Exception {
     written: unicode.nfc(key),
@@ -276,9 +276,9 @@ fn Reader.form(self, written: Str, owner: Str, side: Side) -> (Text?, List<Piece
   for placed in (template.parse(form) catch _ { fail shape }) {
     match placed.part {
       :words(letters) => pieces.push(:letters(letters))
-      :value(unmarked, is_marked) => {
+      :value(bare_name, has_tilde) => {
         // A form has no values, so a ~ is just part of a name.
-        name = unicode.nfc(unmarked) + if is_marked { "~" } else { "" }
+        name = unicode.nfc(bare_name) + if has_tilde { "~" } else { "" }
         if @lists.has(name) {
           if placed.at > 0 or side is :start { fail :misplaced_list(name) }
           list = name

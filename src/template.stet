@@ -2,8 +2,8 @@
 
 pub type Part =
   | words(Text)
-  // A value that's marked, as in "{item~}", may be changed by a suffix.
-  | value(name: Text, is_marked: Bool)
+  // A value with a ~, as in "{item~}", may be changed by a suffix.
+  | value(name: Text, has_tilde: Bool)
   | choice(name: Text, neutral: Text)
 
 // `at` is where the part begins in the template, in bytes.
@@ -60,7 +60,7 @@ pub spec fn is_in_order(parts: [Placed]) -> Bool {
 pub spec fn is_well_formed(part: Part) -> Bool {
   match part {
     :words(_) => true
-    :value(name, is_marked) => is_name(name) and (is_marked or not name.ends_with("~"))
+    :value(name, has_tilde) => is_name(name) and (has_tilde or not name.ends_with("~"))
     :choice(name, neutral) => is_name(name) and not neutral.has('{') and not neutral.has('}')
   }
 }
@@ -114,8 +114,8 @@ fn read_braces(inside: Str) -> Part? {
   (name, neutral) = inside.cut('|')
   if name.is_empty() { return none }
   if neutral is some(form) { return :choice(name, form) }
-  unmarked = name.strip_suffix("~") else return :value(name, false)
-  if unmarked.is_empty() { none } else { :value(unmarked, true) }
+  bare_name = name.strip_suffix("~") else return :value(name, false)
+  if bare_name.is_empty() { none } else { :value(bare_name, true) }
 }
 
 // Returns the text up to the first brace that isn't doubled, and then the rest.

@@ -50,7 +50,7 @@ fn rest_of_stop(near: Str, behind: [Piece]) -> Text? {
   var after = copy own
   for piece in reverse behind {
     if after.size >= initials.numeral_stop.size { break }
-    after.add(initials.unmarked_start(passages.spelling(piece) else break))
+    after.add(initials.undecorated_start(passages.spelling(piece) else break))
   }
 
   if own == initials.numeral_stop or not after.starts_with(initials.numeral_stop) { return none }

@@ -1,4 +1,4 @@
-// Finds the word or the mark at one side of a text.
+// Finds the word, the number or the character at one side of a text.
 
 import unicode
 
@@ -157,7 +157,7 @@ fn is_group_space(chars: [Char], at: Size) -> Bool {
 
 fn is_digit_at(chars: [Char], at: Int) -> Bool { chars.get(at) is some(c) and unicode.is_digit(c) }
 
-// Passes the mark between the currency and the digits of "$-5" or "$.99".
+// Passes the character between the currency and the digits of "$-5" or "$.99".
 pub fn after_lead(amount: Str) -> Str {
   digits = after_char(amount, c => is_plus_or_minus(c) or c is '.' | ',') else return amount
   if starts_with(digits, unicode.is_digit) { digits } else { amount }

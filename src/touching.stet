@@ -72,7 +72,7 @@ fn Attribute.read(edit self, words: Str) {
       :before_equals => if not c.is_space() { @name.push_char(c.lower_ascii()) }
       :after_equals if c is '"' | '\'' => @stage = :quoted(c)
       :after_equals => if not c.is_space() { @stage = :unquoted }
-      :quoted(mark) => if c == mark { self = Attribute {} }
+      :quoted(quote) => if c == quote { self = Attribute {} }
       :unquoted => if c.is_space() { self = Attribute {} }
     }
   }

@@ -1,6 +1,6 @@
-// Takes out the quotation marks, emphasis and link brackets that don't part a number from its
-// currency or its other digits, or a template's letters from what they're tied to. So ₺**50** is
-// heard as ₺50 is.
+// Takes the idle decoration out of a passage. That's the quotation marks, emphasis and link
+// brackets that don't part a number from its currency or its other digits, or a template's letters
+// from what they're tied to. So ₺**50** is heard as ₺50 is.
 
 import unicode
 
@@ -16,7 +16,7 @@ import ./speech { Value }
 import ./tokens
 
 pub fn take_out(edit passage: Passage) {
-  if not has_inner_marks(passage) { return }
+  if not has_inner_decoration(passage) { return }
   var scan = Scan {}
   for index, piece in passage {
     match piece {
@@ -28,10 +28,10 @@ pub fn take_out(edit passage: Passage) {
     }
   }
 
-  for Seam { marks, piece, side } in scan.seams {
-    singles = marks.count(mark => is_single_quote(mark.c))
+  for Seam { spots, piece, side } in scan.seams {
+    singles = spots.count(spot => is_single_quote(spot.c))
     if singles == 0 or singles <= single_quotes_at(passage, piece, side.opposite()) {
-      scan.idle.extend(marks)
+      scan.idle.extend(spots)
     }
   }
 
@@ -48,15 +48,15 @@ pub fn take_out(edit passage: Passage) {
   }
 }
 
-const ascii_marks = ascii_set_where(c => is_decoration_or_invisible(Char(c)))
+const ascii_decoration = ascii_set_where(c => is_decoration_or_invisible(Char(c)))
 
-// Most passages have no marks, or only an apostrophe before a suffix, and needn't be scanned.
-fn has_inner_marks(passage: Passage) -> Bool {
+// Most passages have no decoration, or only an apostrophe before a suffix, and needn't be scanned.
+fn has_inner_decoration(passage: Passage) -> Bool {
   for index, piece in passage {
     text = passages.spelling(piece) else continue
     is_at_choice = passage.get(index + 1) is some(:choice(_))
     inner = tokens.split_run(text, :end, c => is_at_choice and is_decoration_or_invisible(c)).1
-    if inner.bytes.find_in(ascii_marks) is not none { return true }
+    if inner.bytes.find_in(ascii_decoration) is not none { return true }
     if not inner.is_ascii()
         and not tokens.is_made_of(inner, c => Int(c) < 0x80 or not is_quote_or_bracket(c)) {
       return true
@@ -70,12 +70,12 @@ fn has_inner_marks(passage: Passage) -> Bool {
 // those, and so aren't apostrophes.
 fn single_quotes_at(passage: Passage, index: Size, side: Side) -> Int {
   some(:value(value, _)) = passage.get(index) else return 0
-  var marks: Text = tokens.split_run(value.text, side, is_decoration_or_invisible).0
+  var around: Text = tokens.split_run(value.text, side, is_decoration_or_invisible).0
   for distance in 1..passage.size {
     piece = passage.get(if side is :start { index - distance } else { index + distance }) else break
     text = passages.spelling(piece) else break
     (more, rest) = tokens.split_run(text, side.opposite(), is_decoration_or_invisible)
-    marks.add(more)
+    around.add(more)
     next = tokens.edge_char(rest, side.opposite()) else continue
 
     // The one in 5'000 is a number's.
@@ -83,43 +83,44 @@ fn single_quotes_at(passage: Passage, index: Size, side: Side) -> Int {
     break
   }
 
-  marks.char_list().count(is_single_quote)
+  around.char_list().count(is_single_quote)
 }
 
 fn is_single_quote(c: Char) -> Bool { c is '\'' | '‘' | '’' | '‚' }
 
-fn without(marks: Set<Mark>, text: Str, piece: Size) -> Text {
+fn without(spots: Set<Spot>, text: Str, piece: Size) -> Text {
   var kept = ""
   for (at, c) in unicode.char_indices(text) {
-    if not marks.has(Mark { piece, at, c }) { kept.push_char(c) }
+    if not spots.has(Spot { piece, at, c }) { kept.push_char(c) }
   }
 
   kept
 }
 
 // A character of a passage, `at` bytes into one of its pieces.
-data Mark { piece: Size, at: Int, c: Char }
+data Spot { piece: Size, at: Int, c: Char }
 
 // What's at one end of a gap. `hidden` is a value with a pronunciation, which may have any digits,
 // `letter` is a small letter of the template's, and `capital` is a value's that follows one.
 type Edge = digit | hidden | sign | letter | capital | other
 
-// The marks that are all there is between a `letter` and a digit or a capital, at this side of the
-// piece that has that digit or capital.
-data Seam { marks: List<Mark>, piece: Size, side: Side }
+// The decoration that's all there is between a `letter` and a digit or a capital, at this side of
+// the piece that has that digit or capital.
+data Seam { spots: List<Spot>, piece: Size, side: Side }
 
-// Reads a passage from left to right. A gap is a run of marks, spaces and a number's punctuation.
+// Reads a passage from left to right. A gap is a run of decoration, spaces and a number's
+// punctuation.
 data Scan {
   before_gap: Edge = :other,
   piece_before_gap: Size = 0,
   // Whether there have only been digits and gaps since a currency sign.
   is_in_price: Bool = false,
   gap: Text = "",
-  marks_in_gap: List<Mark> = [],
-  // The marks before the last currency sign, if they may be around the next number's price.
-  opening: List<Mark> = [],
-  // The marks that make no difference.
-  idle: List<Mark> = [],
+  spots_in_gap: List<Spot> = [],
+  // The decoration before the last currency sign, if it may be around the next number's price.
+  opening: List<Spot> = [],
+  // The decoration that makes no difference.
+  idle: List<Spot> = [],
   seams: List<Seam> = [],
 }
 
@@ -138,7 +139,7 @@ fn Scan.read(edit self, text: Str, piece: Size, is_template: Bool) {
       continue
     } else if is_quotation_mark(c) or (is_template and is_markdown(c)) {
       @gap.push_char(c)
-      @marks_in_gap.push(Mark { piece, at, c })
+      @spots_in_gap.push(Spot { piece, at, c })
     } else if divided.may_be_in_number(c) {
       @gap.push_char(c)
     } else {
@@ -147,22 +148,22 @@ fn Scan.read(edit self, text: Str, piece: Size, is_template: Bool) {
   }
 }
 
-// Ends the gap, and decides which of its marks make no difference.
+// Ends the gap, and decides which of its decoration makes no difference.
 fn Scan.reach(edit self, edge: Edge, piece: Size) {
   // In 5 “₺ 6” the sign is the second number's, though in 5 “₺” 6 it's the first's.
   if not tokens.starts_with(@gap, c => c.is_space()) { @idle.extend(@opening) }
   @opening.clear()
   match (@before_gap, edge) {
-    (:sign, :digit | :hidden) => @idle.extend(@marks_in_gap)
+    (:sign, :digit | :hidden) => @idle.extend(@spots_in_gap)
     (:digit | :hidden, :sign) => if tokens.visible(@gap).trim_end().has(' ') {
-      @opening.extend(@marks_in_gap)
+      @opening.extend(@spots_in_gap)
     } else {
-      @idle.extend(@marks_in_gap)
+      @idle.extend(@spots_in_gap)
     }
     (:digit | :hidden, :digit | :hidden) => if @is_in_price and joins_range(@gap) {
-      @idle.extend(@marks_in_gap)
+      @idle.extend(@spots_in_gap)
     } else if joins_digits(@gap) {
-      @idle.extend(@marks_in_gap.filter(mark => is_markdown(mark.c)))
+      @idle.extend(@spots_in_gap.filter(spot => is_markdown(spot.c)))
     }
     (:digit, :letter) => @note_seam(@piece_before_gap, :end)
     (:letter, :digit | :capital) => @note_seam(piece, :start)
@@ -173,22 +174,22 @@ fn Scan.reach(edit self, edge: Edge, piece: Size) {
   @piece_before_gap = piece
   if edge is not :digit | :hidden { @is_in_price = edge is :sign }
   @gap.clear()
-  @marks_in_gap.clear()
+  @spots_in_gap.clear()
 }
 
 fn Scan.note_seam(edit self, piece: Size, side: Side) {
-  if not @gap.is_empty() and @gap.char_count() == @marks_in_gap.size {
-    @seams.push(Seam { marks: @marks_in_gap, piece, side })
+  if not @gap.is_empty() and @gap.char_count() == @spots_in_gap.size {
+    @seams.push(Seam { spots: @spots_in_gap, piece, side })
   }
 }
 
-// Reports whether the gap would join two digits, but for its emphasis.
+// Reports whether the gap would join two digits, but for its Markdown.
 fn joins_digits(gap: Str) -> Bool {
   not tokens.is_made_of(gap, is_markdown)
     and tokens.is_made_of(gap, c => is_markdown(c) or is_digit_separator(c))
 }
 
-// Reports whether the gap is just a range's dash, but for its marks.
+// Reports whether the gap is just a range's dash, but for its decoration.
 fn joins_range(gap: Str) -> Bool {
   gap.char_list().filter(c => not is_decoration(c)) is [dash] and is_range_dash(dash)
 }
