@@ -107,7 +107,7 @@ test "a word of the template's own is heard in place of the value" {
   expect filled.choices.all(chosen => chosen.value is none)
 }
 
-test "a template's mark that may be spoken is a doubt" {
+test "a template's sign that may be spoken is a doubt" {
   pattern = each(`{a|} -{x}`, `{a|} < {x}`, `{x}%{to|}`, `{x}.'{to|}`, `{x}{a|}`, `{a|}{to|} {x}`)
   expect fill(toy, pattern, "ada").choices.all(chosen => chosen.reason is :doubt(_))
 }

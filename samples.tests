@@ -85,7 +85,7 @@ test "a Roman numeral is a doubt, even if other letters touch it" {
   expect_examples(hungarian, `{a|a(z)} {x}`, "a [VÍZ]")
 }
 
-test "a leading zero may be said, even in a number with marks" {
+test "a leading zero may be said, even in a number with separators" {
   expect_examples(
     english,
     `{a|a(n)} {x} train`,

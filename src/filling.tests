@@ -33,7 +33,7 @@ fn hear_every_piece(parts: [Placed], pieces: [Piece], side: Side) -> Map<Int, (T
 }
 
 test "skipping pieces changes nothing that a choice hears" (length: u8) {
-  marks = "( ( ) ) . 1 $ - , m ev \u{200d}".words().list() + [" "]
+  own_words = "( ( ) ) . 1 $ - , m ev \u{200d}".words().list() + [" "]
   slots = `{w} {w} {x} {x} {y} {z} {dative|} {a|}`.words().list()
   values = [
     Value { name: "w", text: "" },
@@ -44,7 +44,8 @@ test "skipping pieces changes nothing that a choice hears" (length: u8) {
 
   (its_speech, its_grammar, lists, mark_rule) = with_article
   for _ in 0..20 {
-    pattern = List.filled_by(length % 12, _ => "{sim.one_of(sim.one_of([marks, slots]))}").join("")
+    pattern =
+      List.filled_by(length % 12, _ => "{sim.one_of(sim.one_of([own_words, slots]))}").join("")
     parts = template.parse(`{a|}` + pattern + sim.one_of(["", "(6)"]) + `{dative|}`)
     stretches = passages.split(parts, values.map(passages.audible), names.places_of(values))
     [pieces] = passages.as_heard(stretches) else panic("it has no markup")

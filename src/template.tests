@@ -8,7 +8,7 @@ test "a template has words, values and choices" {
   ]
 }
 
-test "a ~ marks a value, but only at the end of its name" {
+test "a ~ lets a value change, but only at the end of its name" {
   expect parse(`{x~}{~x}{x~~}{a~|~}`).map(placed => placed.part)
     == [:value("x", true), :value("~x", false), :value("x~", true), :choice("a~", "~")]
 }

@@ -98,9 +98,9 @@ test "a neutral form in an aside doesn't hide the word before that aside" {
 // The same text twice: as one value has it, and as a template that has a value for each word.
 data Phrase { text: Text = "", pattern: Text = "", values: List<Value> = [] }
 
-fn Phrase.add_marks(edit self, marks: Str) {
-  @text.add(marks)
-  @pattern.add(marks)
+fn Phrase.add_punctuation(edit self, punctuation: Str) {
+  @text.add(punctuation)
+  @pattern.add(punctuation)
 }
 
 fn Phrase.add_word(edit self) {
@@ -112,9 +112,9 @@ fn Phrase.add_word(edit self) {
 }
 
 fn Phrase.add_aside(edit self, depth: Int) {
-  @add_marks(sim.one_of(["(", " (", "（", ", (“"]))
+  @add_punctuation(sim.one_of(["(", " (", "（", ", (“"]))
   @add_words(depth)
-  @add_marks(sim.one_of([")", "）", "”) "]))
+  @add_punctuation(sim.one_of([")", "）", "”) "]))
 }
 
 // Adds one or more words and asides, which may be nested this deep.
@@ -123,7 +123,7 @@ fn Phrase.add_words(edit self, depth: Int) {
     if depth > 0 and not chance(3) {
       @add_aside(depth - 1)
     } else {
-      if step > 0 { @add_marks(" ") }
+      if step > 0 { @add_punctuation(" ") }
       @add_word()
     }
   }
@@ -160,15 +160,15 @@ test "the last aside is heard the same if it's a value of its own" (count: u8) {
 fn Phrase.add_row(edit self, depth: Int) -> List<Text> {
   if depth > 0 and chance(3) {
     _ = @add_row(depth - 1)
-    @add_marks(" ")
+    @add_punctuation(" ")
   }
 
   @add_word()
   var last_words: List<Text> = [copy @values[@values.size - 1].text]
   for _ in 0..if depth > 0 { Sim.below(5) } else { 0 } {
-    @add_marks(sim.one_of(["(", " (", "（", ", (“"]))
+    @add_punctuation(sim.one_of(["(", " (", "（", ", (“"]))
     last_words.extend(@add_row(depth - 1))
-    @add_marks(sim.one_of([")", "）", "”) "]))
+    @add_punctuation(sim.one_of([")", "）", "”) "]))
   }
 
   last_words

@@ -62,7 +62,7 @@ test "a change comes with the choice and the line behind it" {
   ]
 }
 
-test "only a marked value changes" {
+test "only a value with a ~ changes" {
   expect text_and_changes(`{x}{to|} {x~}{to|} {x~} map{to|}`, "map")
     == "mapa maba map mapa | mab? | mab"
 }

@@ -117,7 +117,7 @@ fn respelled(rules: Rules, list: Str, text: Str, is_value: Bool) -> (Text, Entry
 }
 
 // A piece of a template. A suffix doesn't touch what's behind a `wall`, and does past a `gap`.
-type Step = value(Value, is_marked: Bool) | suffix(Text) | gap(Text) | wall(Text)
+type Step = value(Value, has_tilde: Bool) | suffix(Text) | gap(Text) | wall(Text)
 
 fn any_step(name: Str) -> Step {
   match Sim.below(8) {
@@ -135,7 +135,7 @@ fn any_step(name: Str) -> Step {
 
 fn written(step: Step) -> Text {
   match step {
-    :value(value, is_marked) => `{` + value.name + if is_marked { "~}" } else { "}" }
+    :value(value, has_tilde) => `{` + value.name + if has_tilde { "~}" } else { "}" }
     :suffix(name) => "\{{name}|{if name == "one" { "" } else { "ka" }}}"
     :gap(text) | :wall(text) => text
   }
@@ -222,8 +222,9 @@ test "neither a ~ nor a change makes a difference to any choice" (count: u8) {
   unchanging = Language.parse(lines.join("\n"))
   for _ in 0..1 + count % 32 {
     steps = any_steps()
-    unmarked = steps.map(step => if step is :value(value, _) { :value(value, false) } else { step })
-    expect reports(fill_steps(language, steps)) == reports(fill_steps(unchanging, unmarked))
+    no_tildes =
+      steps.map(step => if step is :value(value, _) { :value(value, false) } else { step })
+    expect reports(fill_steps(language, steps)) == reports(fill_steps(unchanging, no_tildes))
   }
 }
 

@@ -59,11 +59,11 @@ test "a Turkish change is listed, whether or not it's made" {
     is_made: true,
   }
 
-  marked = fill(turkish, `{x~}{your|}{locative|}`, "kitap")
-  expect marked.text == "kitabınızda" and marked.changes == [change]
-  unmarked = fill(turkish, `{x}{accusative|}`, "kitap")
-  expect unmarked.text == "kitapı"
-  expect unmarked.changes == [Change { ..change, choice: "accusative", is_made: false }]
+  made = fill(turkish, `{x~}{your|}{locative|}`, "kitap")
+  expect made.text == "kitabınızda" and made.changes == [change]
+  held_back = fill(turkish, `{x}{accusative|}`, "kitap")
+  expect held_back.text == "kitapı"
+  expect held_back.changes == [Change { ..change, choice: "accusative", is_made: false }]
   expect_filled(fill(turkish, `{x}: {x~}{dative|}`, "kitap"), "kitap: kitaba", changes: 1)
 }
 

@@ -3,7 +3,7 @@
 import sim
 import unicode
 
-import endings { Change, Chosen, Filled, Language, Mark, Value }
+import endings { Change, Filled, Language, Mark, Value }
 
 import ./drawn { chance }
 import ./helpers { expect_text, fill, hidden, hungarian, reports, turkish }
@@ -27,9 +27,9 @@ test "a word changes behind an isolate" {
   expect_text(hungarian, `{x~}{in|ban}`, "⟨alma⟩", "⟨almá⟩ban")
   expect_text(hungarian, `⟨{x~}⟩{in|ban}`, "alma", "⟨almá⟩ban")
   expect_text(hungarian, `{x~}{with|val}`, "⟨CSS⟩", "⟨CSS⟩sel")
-  unmarked = fill(hungarian, `{x}{in|ban}`, hidden("⟨alma⟩"))
-  expect unmarked.text == hidden("⟨alma⟩ban")
-  expect unmarked.changes.map(change => (change.after, change.is_made))
+  held_back = fill(hungarian, `{x}{in|ban}`, hidden("⟨alma⟩"))
+  expect held_back.text == hidden("⟨alma⟩ban")
+  expect held_back.changes.map(change => (change.after, change.is_made))
     == [(hidden("⟨almá⟩"), false)]
 }
 

@@ -34,7 +34,7 @@ test "small letters that touch a digit are heard as they are in one value" {
   expect object(`{x}개`, ["3"]) == "3개를 | x"
 }
 
-test "marks around a number don't part it from small letters" {
+test "decoration around a number doesn't part it from small letters" {
   pattern = each(`“{x}”cm`, `'{x}'cm`, `‘{x}’cm`, `« {x} »cm`, `**{x}**cm`, `[{x}](/p)cm`)
   expect dative(pattern, ["6"]).ends_with("cm'(y)e | x?")
   expect dative(`{x}cm`, ["‘6’"]) == "‘6’cm'(y)e | x?"
@@ -87,10 +87,11 @@ test "nor does a value that begins with one, for an article" {
 }
 
 test "punctuation after a template's letters leaves them in their word" {
-  mark = each("!", ",", ".", "?", "…")
-  expect text_and_names(turkish, "“\{x}m{mark}” \{too|de}", ["araba"]) == "“arabam{mark}” da | x"
-  expect text_and_names(turkish, "**\{x}m**{mark} \{too|de}", ["araba"])
-    == "**arabam**{mark} da | x"
+  punctuation = each("!", ",", ".", "?", "…")
+  expect text_and_names(turkish, "“\{x}m{punctuation}” \{too|de}", ["araba"])
+    == "“arabam{punctuation}” da | x"
+  expect text_and_names(turkish, "**\{x}m**{punctuation} \{too|de}", ["araba"])
+    == "**arabam**{punctuation} da | x"
   expect text_and_names(turkish, `{x}m, {too|de}`, ["okulu"]) == "okulum, da | x"
   expect text_and_names(hungarian, `„Kedves {x}né!”-{with|val}`, ["Kovács"])
     == "„Kedves Kovácsné!”-val | x"
@@ -98,11 +99,13 @@ test "punctuation after a template's letters leaves them in their word" {
 }
 
 test "nor does it hide a value, a form or the template's own word" {
-  mark = each("!", ",", ".", "?", "…")
-  expect text_and_names(turkish, "“\{x}{mark}” \{too|de}", ["araba"]) == "“araba{mark}” da | x"
-  expect text_and_names(turkish, "\{x}\{plural|}{mark} \{too|de}", ["okul"])
-    == "okullar{mark} da | x x"
-  expect text_and_names(turkish, "**\{x} km**{mark} \{too|de}", ["6"]) == "**6 km**{mark} de | -"
+  punctuation = each("!", ",", ".", "?", "…")
+  expect text_and_names(turkish, "“\{x}{punctuation}” \{too|de}", ["araba"])
+    == "“araba{punctuation}” da | x"
+  expect text_and_names(turkish, "\{x}\{plural|}{punctuation} \{too|de}", ["okul"])
+    == "okullar{punctuation} da | x x"
+  expect text_and_names(turkish, "**\{x} km**{punctuation} \{too|de}", ["6"])
+    == "**6 km**{punctuation} de | -"
 }
 
 test "a full stop that may be an ordinal's is still a doubt" {
@@ -161,17 +164,17 @@ test "punctuation before a suffix never alters which word is heard" (count: u8) 
     pronunciation = if chance(4) { "alma" } else { none }
     values = [Value { name: "x", text: sim.one_of(words), pronunciation }]
     (before, after) = (sim.one_of(joiners), sim.one_of(joiners))
-    mark = sim.one_of([",", "!", "?", "…", "?!", "！", ".", "..."])
+    punctuation = sim.one_of([",", "!", "?", "…", "?!", "！", ".", "..."])
 
     // A full stop may be spoken if it isn't at the end, or if no letter is known to come before it.
     may_be_number = pronunciation is not none or values[0].text.to_int() is not none
-    if mark.has('.')
+    if punctuation.has('.')
         and phrase.ends_with("}")
         and (after is not " " | "”" or (may_be_number and phrase.ends_with(`{x}`))) {
       continue
     }
 
-    expect sounds(:after, phrase + before + mark + after, values)
+    expect sounds(:after, phrase + before + punctuation + after, values)
       == sounds(:after, phrase + before + after, values)
   }
 }

@@ -89,7 +89,7 @@ test "markup and what's in it make no difference to any choice" (
   address: List<u8>,
   is_pronounced: Bool,
 ) {
-  var marked = "", bare = ""
+  var with_markup = "", bare = ""
   for (kind, pick) in steps.first_items(8) {
     (written, left) = match kind % 3 {
       0 => markup[pick % markup.size]
@@ -97,7 +97,7 @@ test "markup and what's in it make no difference to any choice" (
       else => (" ".repeat(pick % 2) + text_of([pick]), " ".repeat(pick % 2) + text_of([pick]))
     }
 
-    marked.add(written)
+    with_markup.add(written)
     bare.add(left)
   }
 
@@ -113,7 +113,8 @@ test "markup and what's in it make no difference to any choice" (
   ]
 
   sample = each(Sample.all)
-  expect reports(sample.fill_around(marked, values)) == reports(sample.fill_around(bare, values))
+  expect reports(sample.fill_around(with_markup, values))
+    == reports(sample.fill_around(bare, values))
 }
 
 test "nothing in a quoted attribute makes a difference to any choice" (

@@ -39,7 +39,7 @@ test "a full stop after a number is an ordinal's, unless a word follows" {
   expect dative(`{x}.b`, ["3"]) == "3.b'ye | -"
 }
 
-test "emphasis or a link beside a mark that joins digits makes no difference" {
+test "emphasis or a link beside a separator that joins digits makes no difference" {
   expect dative(`**{x}**.000`, ["5"]) == "**5**.000'e | x"
   expect dative(`[{x}](/p/6)._{y}_`, ["5", "000"]) == "[5](/p/6)._000_'e | y"
   expect text_and_names(turkish, `**{x}**:{y}'{locative|(de)}`, ["12", "00"])
@@ -128,10 +128,15 @@ test "a large number takes the forms of its name" (
 }
 
 test "a leading zero needs both ways to say it to agree" (sample: Sample, n: u8, group: u8?) {
-  (group_mark, decimal_mark) = if sample is :english | :korean { (",", ".") } else { (".", ",") }
+  (group_separator, decimal_separator) = if sample is :english | :korean {
+    (",", ".")
+  } else {
+    (".", ",")
+  }
+
   is_article = sample is :english | :hungarian
-  thousands = group.map(digits => group_mark + Int(digits).zero_pad(3)) else ""
-  fraction = if is_article { each("", "{decimal_mark}5") } else { "" }
+  thousands = group.map(digits => group_separator + Int(digits).zero_pad(3)) else ""
+  fraction = if is_article { each("", "{decimal_separator}5") } else { "" }
   whole = "{1 + n % 99}{thousands}{fraction}"
   by_digit = forms(sample.fill(if is_article { "0" } else { whole.last_bytes(1) }))
   by_whole = forms(sample.fill(whole))

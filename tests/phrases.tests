@@ -75,10 +75,10 @@ pub data Amount { sign: u8, lead: u16, groups: List<(u8, u8)>, ending: u8 }
 
 pub fn Amount.text(self) -> Text {
   var text = one_of(["", "", "$", "₺", "$ ", "$-", "-", "$."], @sign) + "{@lead}"
-  for (mark, digits) in @groups.first_items(3) {
-    text.add(match mark % 8 {
+  for (separator, digits) in @groups.first_items(3) {
+    text.add(match separator % 8 {
       0 => one_of([" 000", "\u{202f}500"], digits)
-      else => one_of(["", ".", ",", ":", "/", "'", "\u{2069}.\u{2068}"], mark)
+      else => one_of(["", ".", ",", ":", "/", "'", "\u{2069}.\u{2068}"], separator)
         + one_of(["0", "00", "000", "5", "25", "800", "٣"], digits)
     })
   }

@@ -41,14 +41,14 @@ test "a negative price keeps its currency, even with a pronunciation" {
   expect dative(`₺,{x}`, ["50=elli"]) == "₺,50'ya | x"
 }
 
-test "marks between a currency sign and its amount make no difference" {
+test "decoration between a currency sign and its amount makes no difference" {
   pattern = each(`₺**{x}**`, `₺“{x}”`, `**₺**{x}`, `₺[{x}](/p/6)`, `[₺](/p/6) _{x}_`, `₺ « {x} »`)
   expect dative(pattern, [each("50", "50=elli")]).ends_with("'ya | x")
   expect dative(`{x}`, [each("₺“50”", "“₺”50", "₺ « 50 »", "₺'50'")]).ends_with("'ya | x")
   expect text_and_names(english, `{a|a(n)} $**{x}** fee`, ["8"]) == "an $**8** fee | x"
 }
 
-test "a currency sign between two numbers keeps its own amount, whichever has marks" {
+test "a currency sign between two numbers keeps its own amount, whichever is decorated" {
   expect dative(each(`“{x}” ₺ {y}`, `{x} **₺** {y}`, `{x} ₺ “{y}”`), ["50", "3"])
     .ends_with("'e | y")
   expect dative(each(`{x} “₺ {y}”`, `*{x}* *₺ {y}*`, `{x} ₺**{y}**`), ["50", "3"])
@@ -61,7 +61,7 @@ test "parentheses, brackets that aren't a link's and a value's emphasis stay in 
   expect dative(`{x}.000`, ["**5**"]) == "**5**.000'a | -"
 }
 
-test "an exception still matches a value whose marks make no difference" {
+test "an exception still matches a value whose decoration makes no difference" {
   language = Language.parse(samples.turkish + "say ₺“5” = beşlik\nsay Le « Monde » = lö mond")
   expect text_and_names(language, `{x}'{dative|?}`, ["₺“5”"]) == "₺“5”'e | x"
   expect text_and_names(language, `{x}'{dative|?}`, ["Le « Monde »"]) == "Le « Monde »'a | x"
@@ -108,10 +108,10 @@ fn Phrase.sounds(self) -> List<(Text, List<Heard>)> {
   (article.choices + suffix.choices).map(chosen => (chosen.form, chosen.heard))
 }
 
-// The same phrase twice, without marks and with them.
+// The same phrase twice, without decoration and with it.
 data Pair {
   bare: Phrase = Phrase {},
-  marked: Phrase = Phrase {},
+  decorated: Phrase = Phrase {},
   // A template has one language's quotation marks, since » may open or close.
   quote: (Text, Text) = ("", ""),
 }
@@ -120,7 +120,7 @@ fn Pair.new() -> Pair { Pair { quote: sim.one_of(quotes) } }
 
 fn Pair.add_words(edit self, words: Str) {
   @bare.pattern.add(words)
-  @marked.pattern.add(words)
+  @decorated.pattern.add(words)
 }
 
 // Adds a value or the template's own text, which may be emphasized, and may be quoted.
@@ -130,16 +130,16 @@ fn Pair.add(edit self, text: Str, may_quote: Bool, pronunciation: Text? = none) 
   outer = if chance(2) { sim.one_of(emphasis) } else { ("", "") }
   middle = if may_quote and chance(2) { copy @quote } else { ("", "") }
   inner = if may_quote and is_value and chance(3) { sim.one_of(quotes) } else { ("", "") }
-  @marked.pattern.add(outer.0 + middle.0)
-  @marked.add(inner.0 + text + inner.1, is_value, pronunciation)
-  @marked.pattern.add(middle.1 + outer.1)
+  @decorated.pattern.add(outer.0 + middle.0)
+  @decorated.add(inner.0 + text + inner.1, is_value, pronunciation)
+  @decorated.pattern.add(middle.1 + outer.1)
 }
 
 fn Pair.add_digits(edit self, digits: Str, may_quote: Bool) {
   @add(digits, may_quote, if chance(4) { "elli" } else { none })
 }
 
-// Adds a number in one piece, which may be quoted, or in several that are joined by marks.
+// Adds a number in one piece, which may be quoted, or in several that are joined by separators.
 fn Pair.add_amount(edit self) {
   groups = sim.one_of([0, 0, 1, 2])
   @add_digits(sim.one_of(["5", "8", "50", "100"]), may_quote: groups == 0)
@@ -151,17 +151,17 @@ fn Pair.add_amount(edit self) {
 
 fn Pair.add_sign(edit self) { @add(sim.one_of(["₺", "$"]), may_quote: true) }
 
-test "marks around a price's parts change nothing that's heard" (count: u8) {
+test "decoration around a price's parts changes nothing that's heard" (count: u8) {
   for _ in 0..1 + count % 16 {
     var pair = Pair.new()
     pair.add_sign()
     pair.add_words(sim.one_of(["", "", " "]))
     pair.add_amount()
-    expect pair.marked.sounds() == pair.bare.sounds()
+    expect pair.decorated.sounds() == pair.bare.sounds()
   }
 }
 
-test "marks don't move a currency sign from one number to the next" (count: u8) {
+test "decoration doesn't move a currency sign from one number to the next" (count: u8) {
   for _ in 0..1 + count % 16 {
     var pair = Pair.new()
     pair.add_amount()
@@ -169,7 +169,7 @@ test "marks don't move a currency sign from one number to the next" (count: u8) 
     pair.add_sign()
     pair.add_words(sim.one_of(["", " "]))
     pair.add_amount()
-    expect pair.marked.sounds() == pair.bare.sounds()
+    expect pair.decorated.sounds() == pair.bare.sounds()
   }
 }
 
@@ -177,15 +177,15 @@ test "emphasis around a number's groups changes nothing that's heard" (count: u8
   for _ in 0..1 + count % 16 {
     var pair = Pair.new()
     pair.add_amount()
-    expect pair.marked.sounds() == pair.bare.sounds()
+    expect pair.decorated.sounds() == pair.bare.sounds()
   }
 }
 
-test "marks between two digits make two numbers" {
+test "decoration between two digits makes two numbers" {
   (open, close) = each(emphasis + quotes.filter(quote => quote.0 != "'"))
   values = [Value { name: "x", text: "1" }, Value { name: "y", text: "800" }]
-  marked = Phrase { pattern: `{x}` + each("", " ") + open + `{y}` + close, values }
-  expect marked.sounds() == Phrase { pattern: `{x} ev {y}`, values }.sounds()
+  decorated = Phrase { pattern: `{x}` + each("", " ") + open + `{y}` + close, values }
+  expect decorated.sounds() == Phrase { pattern: `{x} ev {y}`, values }.sounds()
 }
 
 test "a range ends in its currency, and begins as its first price does" (count: u8) {
@@ -207,7 +207,7 @@ test "a range ends in its currency, and begins as its first price does" (count: 
     article = pair.bare.sounds()[0]
     pair.add(sim.one_of(["-", "–", "\u{2010}", "\u{2011}"]), may_quote: false)
     pair.add_amount()
-    for phrase in [pair.bare, pair.marked] { expect phrase.sounds() == [article, lira] }
+    for phrase in [pair.bare, pair.decorated] { expect phrase.sounds() == [article, lira] }
   }
 }
 
@@ -220,7 +220,7 @@ test "an amount ends in a currency just if it does so without its pronunciation"
     pair.add_words(sim.one_of(["", "", " ", "  ", "\n"]))
     pair.add(sim.one_of(["", "-", "−", "+", ",", ".", "--", "- ", "–", "/"]), may_quote: false)
     pair.add("50", may_quote: true, pronunciation: "elli")
-    for phrase in [pair.bare, pair.marked] {
+    for phrase in [pair.bare, pair.decorated] {
       spelled = phrase.values.map(value => Value { ..value, pronunciation: none })
       is_price = Phrase { ..phrase, values: spelled }.sounds()[1] == lira
       expect phrase.sounds()[1].0 == if is_price { "yı" } else { "yi" }
