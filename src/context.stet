@@ -12,6 +12,7 @@ import ./divided
 import ./passages { Piece }
 import ./sounds { Reading, Side }
 import ./speech { Speech, Value }
+import ./tidying
 import ./ties
 import ./tokens
 
@@ -221,7 +222,7 @@ fn Context.pass_plain(edit self, speech: Speech, words: Str, behind: [Piece], si
 
   alone = speech.hear(spoken, side)
   if side is :end and alone == [silence] and not @may_say_full_stop(words) { return }
-  tidied = tokens.tidy(spoken)
+  tidied = tidying.tidy(spoken)
 
   // A comma after the letters doesn't take them out of their word.
   (_, from_letters) = tokens.split_run(tidied, side, c => is_looked_past(c, side))

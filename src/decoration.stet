@@ -6,11 +6,11 @@ import unicode
 
 import ./alphabet { is_small }
 import ./characters {
-  is_currency, is_decoration, is_decoration_or_invisible, is_digit_separator, is_markdown,
-  is_quotation_mark, is_quote_or_bracket, is_range_dash,
+  is_currency, is_decoration_or_invisible, is_digit_separator, is_markdown, is_quotation_mark,
+  is_quote_or_bracket,
 }
-import ./divided
 import ./passages { Passage }
+import ./prices
 import ./sounds { Side }
 import ./speech { Value }
 import ./tokens
@@ -140,7 +140,7 @@ fn Scan.read(edit self, text: Str, piece: Size, is_template: Bool) {
     } else if is_quotation_mark(c) or (is_template and is_markdown(c)) {
       @gap.push_char(c)
       @spots_in_gap.push(Spot { piece, at, c })
-    } else if divided.may_be_in_number(c) {
+    } else if prices.may_be_in_number(c) {
       @gap.push_char(c)
     } else {
       @reach(:other, piece)
@@ -150,17 +150,16 @@ fn Scan.read(edit self, text: Str, piece: Size, is_template: Bool) {
 
 // Ends the gap, and decides which of its decoration makes no difference.
 fn Scan.reach(edit self, edge: Edge, piece: Size) {
-  // In 5 “₺ 6” the sign is the second number's, though in 5 “₺” 6 it's the first's.
-  if not tokens.starts_with(@gap, c => c.is_space()) { @idle.extend(@opening) }
+  if not prices.is_open_after_sign(@gap) { @idle.extend(@opening) }
   @opening.clear()
   match (@before_gap, edge) {
     (:sign, :digit | :hidden) => @idle.extend(@spots_in_gap)
-    (:digit | :hidden, :sign) => if tokens.visible(@gap).trim_end().has(' ') {
+    (:digit | :hidden, :sign) => if prices.opens_before_sign(@gap) {
       @opening.extend(@spots_in_gap)
     } else {
       @idle.extend(@spots_in_gap)
     }
-    (:digit | :hidden, :digit | :hidden) => if @is_in_price and joins_range(@gap) {
+    (:digit | :hidden, :digit | :hidden) => if @is_in_price and prices.is_range_gap(@gap) {
       @idle.extend(@spots_in_gap)
     } else if joins_digits(@gap) {
       @idle.extend(@spots_in_gap.filter(spot => is_markdown(spot.c)))
@@ -187,9 +186,4 @@ fn Scan.note_seam(edit self, piece: Size, side: Side) {
 fn joins_digits(gap: Str) -> Bool {
   not tokens.is_made_of(gap, is_markdown)
     and tokens.is_made_of(gap, c => is_markdown(c) or is_digit_separator(c))
-}
-
-// Reports whether the gap is just a range's dash, but for its decoration.
-fn joins_range(gap: Str) -> Bool {
-  gap.char_list().filter(c => not is_decoration(c)) is [dash] and is_range_dash(dash)
 }

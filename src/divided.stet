@@ -3,11 +3,12 @@
 
 import unicode
 
-import ./characters { is_currency, is_digit_separator, is_plus_or_minus, is_range_dash }
+import ./characters { is_currency }
 import ./passages { Piece }
+import ./prices { may_be_in_number }
 import ./sounds { Side }
 import ./speech { Value }
-import ./tokens { after_char, after_lead, starts_with }
+import ./tokens
 
 // Stands in a number for a value with a pronunciation, which may hide any digits.
 const hidden = '…'
@@ -40,7 +41,7 @@ pub fn number(near: Str, behind: [Piece], side: Side) -> Number? {
   if side is :end
       and far.pronounced is not none
       and Behind.of(behind, side, hides: false).number(near, run, side) is some(range)
-      and is_range(range.text) {
+      and prices.is_range(range.text) {
     return range
   }
 
@@ -73,12 +74,6 @@ fn Behind.number(self, near: Str, run: Str, side: Side) -> Number? {
   }
 }
 
-// Only a price has a dash after its first digit.
-fn is_range(number: Str) -> Bool {
-  (_, from_digit) = tokens.split_run(number, :start, c => not unicode.is_digit(c))
-  from_digit.char_list().any(is_range_dash)
-}
-
 // Reports whether a number may run from this text into the pieces behind it. It's asked first, as
 // putting those together again for each of a long row of punctuation would take too long.
 fn may_reach_behind(run: Str, behind: [Piece], side: Side) -> Bool {
@@ -99,7 +94,7 @@ pub fn sign_before(behind: [Piece]) -> Text? {
   price = try number(any_digit, behind, :end)
 
   // A value that only finishes a number is heard itself, unless that's a range.
-  if has_digits(price.far) and not is_range(price.text) { return none }
+  if has_digits(price.far) and not prices.is_range(price.text) { return none }
   price.text.char_list().first_where(is_currency).map(sign => "{sign}")
 }
 
@@ -153,16 +148,6 @@ fn Behind.of(pieces: [Piece], side: Side, hides: Bool = true) -> Behind {
   behind
 }
 
-pub fn may_be_in_number(c: Char) -> Bool {
-  unicode.is_digit(c)
-    or is_digit_separator(c)
-    or is_currency(c)
-    or is_plus_or_minus(c)
-    or is_range_dash(c)
-    or c.is_space()
-    or unicode.is_default_ignorable(c)
-}
-
 // If a number begins in one text and ends in the next, returns its two parts.
 fn number_across(left: Str, right: Str, side: Side) -> (Str, Str)? {
   both = left + right
@@ -190,53 +175,10 @@ fn number_across(left: Str, right: Str, side: Side) -> (Str, Str)? {
 fn after_number(text: Str, side: Side) -> Str? {
   claim if result is some(after) { after.size < text.size }
 
-  unsigned = after_char(text, is_currency)
-  digits = if unsigned is some(amount) { after_lead(amount.trim_prefix(" ")) } else { text }
-  rest = try after_digits(digits)
-  after_sign = after_char(rest.trim_prefix(" "), is_currency)
-  if side is :end
-      and (if unsigned is none { after_sign } else { rest }) is some(after_price)
-      and tokens.after_range_dash(after_price) is some(second) {
-    return (try after_digits(second)).trim_prefix(".")
-  }
+  found = try prices.read_number(text, takes_range: side is :end, is_digit_or_hidden)
 
-  // In "5 $ 6" the sign is taken to be the first number's, and in "5 $6" it's the second's.
-  if unsigned is none
-      and after_sign is some(after)
-      and not starts_with(after_lead(after), is_digit_or_hidden) {
-    return after
-  }
-
-  // It may be an ordinal.
-  rest.trim_prefix(".")
-}
-
-// If the text begins with digits, passes them and any more that a separator or a space joins to
-// them.
-fn after_digits(text: Str) -> Str? {
-  claim if result is some(after) { after.size < text.size }
-
-  if not starts_with(text, is_digit_or_hidden) { return none }
-  var rest = text
-  loop {
-    invariant rest.size <= text.size and starts_with(rest, is_digit_or_hidden)
-    decreases rest.size
-
-    spec before = rest.size
-    rest = tokens.split_run(rest, :start, is_digit_or_hidden).1
-    prove rest.size < before
-    next = after_group_space(rest) else tokens.split_run(rest, :start, is_digit_separator).1
-    if not starts_with(next, is_digit_or_hidden) { return rest }
-    rest = next
-  }
-}
-
-// Passes a space that's followed by three digits, or by fewer and then some that are hidden.
-fn after_group_space(text: Str) -> Str? {
-  group = try text.strip_prefix(" ")
-  (digits, after) = tokens.split_run(group, :start, unicode.is_digit)
-  count = digits.char_count()
-  if count == 3 or (0 < count < 3 and starts_with(after, c => c == hidden)) { group } else { none }
+  // A full stop after digits may be an ordinal's.
+  if found.ends_in_sign() { found.rest } else { found.rest.trim_prefix(".") }
 }
 
 fn is_digit_or_hidden(c: Char) -> Bool { unicode.is_digit(c) or c == hidden }

@@ -13,7 +13,7 @@ import ./rules { Citation, Condition, Piece, Rule }
 import ./sounds { Side, Sound }
 import ./speech { Speech }
 import ./template
-import ./tokens
+import ./tidying
 
 pub type RulesProblem =
   // The line isn't in this shape.
@@ -153,7 +153,7 @@ fn Reader.add_change(edit self, name: Str, from: Str, take entry: Entry) fails R
 fn Reader.add_exception(edit self, words: [Str]) fails RulesProblem {
   shape = RulesProblem.expected("say TEXT = RESPELLING")
   equals = words.find_last_where(word => word == "=") else fail shape
-  key = tokens.tidy(passages.without_idle_decoration(words[..equals].join(" ")))
+  key = tidying.tidy(passages.without_idle_decoration(words[..equals].join(" ")))
   if key.is_empty() { fail shape }
   exception = Exception {
     written: unicode.nfc(key),
@@ -201,7 +201,7 @@ fn Reader.respellings(self, words: [Str]) -> List<Text> fails RulesProblem {
     }
 
     for word in way {
-      small = @speech.alphabet.lower(tokens.tidy(word).replace("-", ""))
+      small = @speech.alphabet.lower(tidying.tidy(word).replace("-", ""))
       if @speech.alphabet.sound_out(small, :start).gap is some(:unknown_sound(letter)) {
         fail :unknown_letter(letter)
       }

@@ -8,6 +8,7 @@ import ./exceptions { Exception, Exceptions }
 import ./initials { Initials, Ways }
 import ./numbers { Numbers }
 import ./sounds { Doubt, Reading, Side, Source }
+import ./tidying
 import ./tokens
 
 // Something to insert. `pronunciation` is respelled in the language's own sounds.
@@ -31,7 +32,7 @@ pub fn Speech.hear_value(self, value: Value, side: Side) -> List<Reading> {
 
 // A respelling is taken at its word, so no exception or guess applies to it.
 fn Speech.hear_respelling(self, respelling: Str, side: Side, source: Source) -> Reading {
-  tidied = tokens.tidy(respelling).replace("-", "")
+  tidied = tidying.tidy(respelling).replace("-", "")
   (_, audible) = tokens.split_run(tidied, side, c => is_silent(c, side))
   (word, _) = tokens.split_token(audible, side)
   if word.is_empty() { return Reading { gap: :no_sound, source } }
@@ -39,7 +40,7 @@ fn Speech.hear_respelling(self, respelling: Str, side: Side, source: Source) -> 
 }
 
 pub fn Speech.hear(self, text: Str, side: Side) -> List<Reading> {
-  tidied = tokens.tidy(text)
+  tidied = tidying.tidy(text)
   var readings = @hear_edge(tidied, text, side)
 
   // A suffix after "Seoul (Korea)" may go with either word.

@@ -6,6 +6,7 @@ import ./alphabet { is_in_word, is_small }
 import ./divided
 import ./initials
 import ./passages { Piece }
+import ./prices
 import ./sounds { Side }
 import ./tokens
 
@@ -80,7 +81,7 @@ fn run_behind(pieces: [Piece], side: Side) -> Text {
   var runs = List<Str>(), nearer: Edge? = none
   for piece in reverse pieces {
     text = passages.spelling(piece) else break
-    (run, rest) = tokens.split_run(text, side, c => is_in_word(c) or divided.may_be_in_number(c))
+    (run, rest) = tokens.split_run(text, side, c => is_in_word(c) or prices.may_be_in_number(c))
     if Edge.of(run, piece is :words(_), side) is some(edge) {
       if nearer is some(other) and are_apart(edge, other) { break }
       runs.push(run)

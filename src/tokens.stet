@@ -3,10 +3,7 @@
 import unicode
 
 import ./alphabet { is_in_word }
-import ./characters {
-  closes_aside, is_apostrophe, is_currency, is_digit_separator, is_plus_or_minus, is_range_dash,
-  is_silent, opens_aside,
-}
+import ./characters { closes_aside, is_digit_separator, is_silent, opens_aside }
 import ./sounds { Side }
 
 // Splits off this many bytes at one side. Returns them, and then the rest.
@@ -99,7 +96,7 @@ pub fn before_asides(text: Str) -> List<Str> {
 }
 
 // A line break or a tab is kept apart from a space, since no number runs across one.
-fn plain_char(c: Char) -> Char {
+pub fn plain_char(c: Char) -> Char {
   if not c.is_space() { return c }
   if unicode.category(c) is :space_separator { ' ' } else { '\n' }
 }
@@ -120,80 +117,4 @@ pub fn visible(text: Str) -> Text {
   }
 
   kept
-}
-
-// Puts a text in NFD with plain spaces, and drops what mustn't split a word or a number: invisible
-// characters, an apostrophe between letters and a space between groups of digits.
-pub fn tidy(text: Str) -> Text {
-  chars = unicode.nfd(text).char_list().filter(c => not unicode.is_default_ignorable(c))
-  var kept = ""
-  for at, c in chars {
-    if not is_inner_apostrophe(chars, at) and not is_group_space(chars, at) {
-      kept.push_char(plain_char(c))
-    }
-  }
-
-  if chars.any(is_currency) { kept = with_currency_last(kept) }
-  if kept.has('\n') { kept.replace("\n", " ") } else { kept }
-}
-
-fn is_inner_apostrophe(chars: [Char], at: Size) -> Bool {
-  require at < chars.size
-
-  is_apostrophe(chars[at])
-    and 0 < at < chars.size - 1
-    and is_in_word(chars[at - 1])
-    and is_in_word(chars[at + 1])
-}
-
-fn is_group_space(chars: [Char], at: Size) -> Bool {
-  require at < chars.size
-
-  plain_char(chars[at]) == ' '
-    and is_digit_at(chars, at - 1)
-    and not is_digit_at(chars, at + 4)
-    and [1, 2, 3].all(offset => is_digit_at(chars, at + offset))
-}
-
-fn is_digit_at(chars: [Char], at: Int) -> Bool { chars.get(at) is some(c) and unicode.is_digit(c) }
-
-// Passes the character between the currency and the digits of "$-5" or "$.99".
-pub fn after_lead(amount: Str) -> Str {
-  digits = after_char(amount, c => is_plus_or_minus(c) or c is '.' | ',') else return amount
-  if starts_with(digits, unicode.is_digit) { digits } else { amount }
-}
-
-// Passes the dash before the second number of "$5-10".
-pub fn after_range_dash(text: Str) -> Str? {
-  digits = try after_char(text, is_range_dash)
-  if starts_with(digits, unicode.is_digit) { digits } else { none }
-}
-
-// A currency is said after its amount, so "$8" becomes "8$", and "$5-10" becomes "5-10$".
-fn with_currency_last(text: Str) -> Text {
-  var spoken = "", rest = text
-  while edge_char(rest, :start) is some(edge) {
-    decreases rest.size
-
-    (token, after) = split_token(rest, :start)
-    rest = after
-    if is_currency(edge) {
-      // In "5 $ 6" the sign is taken to be the first number's, and in "5 $6" it's the second's.
-      follows_number = edge_char(spoken.trim_suffix(" "), :end) is some(c) and unicode.is_digit(c)
-      amount = if follows_number { after } else { after.trim_prefix(" ") }
-      digits = after_lead(amount)
-      if follows_number and after_range_dash(amount) is some(second) {
-        rest = split_token(second, :start).1
-      } else if starts_with(digits, unicode.is_digit) {
-        rest = split_token(digits, :start).1
-        if after_range_dash(rest) is some(second) { rest = split_token(second, :start).1 }
-      }
-
-      spoken.add(amount.first_bytes(amount.size - rest.size))
-    }
-
-    spoken.add(token)
-  }
-
-  spoken
 }
