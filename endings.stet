@@ -13,9 +13,12 @@ must only panic explicitly
 
 import ./src/change_lists
 import ./src/changing
+import ./src/choosing
 import ./src/digit_marks
 import ./src/filling
 import ./src/grammar
+import ./src/joining
+import ./src/names
 import ./src/rule_file
 import ./src/rules
 import ./src/sounds
@@ -24,11 +27,11 @@ import ./src/template
 
 pub type Value = speech.Value
 
-pub type Filled = filling.Filled
-pub type Chosen = filling.Chosen
+pub type Filled = joining.Filled
+pub type Chosen = choosing.Chosen
 pub type Change = changing.Change
 pub type Mark = digit_marks.Mark
-pub type Heard = filling.Heard
+pub type Heard = choosing.Heard
 pub type Source = sounds.Source
 pub type Reason = grammar.Reason
 pub type Citation = rules.Citation
@@ -61,7 +64,7 @@ pub fn Language.parse(source: Str) -> Language fails RulesError {
 // a digit may get a hyphen, an apostrophe or a colon, which is listed in its `marks`.
 pub fn Language.fill(self, pattern: Str, values: [Value]) -> Filled fails TemplateError {
   claim if succeeds {
-    result.text.bytes == filling.written_out(
+    result.text.bytes == joining.written_out(
       template.parse(pattern),
       values,
       result.choices,
@@ -71,15 +74,15 @@ pub fn Language.fill(self, pattern: Str, values: [Value]) -> Filled fails Templa
   }
 
   claim if succeeds {
-    every chosen in result.choices { filling.follows_rules(chosen, @grammar, @speech.alphabet) }
+    every chosen in result.choices { choosing.follows_rules(chosen, @grammar, @speech.alphabet) }
   }
 
   // Each of the template's choices is reported, and one that's in doubt has its neutral form.
   claim if succeeds {
     parts = template.parse(pattern)
-    result.choices.map(chosen => chosen.at) == filling.choice_offsets(parts)
+    result.choices.map(chosen => chosen.at) == joining.choice_offsets(parts)
       and every chosen in result.choices {
-        any placed in parts { filling.answers(chosen, placed) }
+        any placed in parts { choosing.answers(chosen, placed) }
       }
   }
 
@@ -105,7 +108,7 @@ pub fn Language.fill(self, pattern: Str, values: [Value]) -> Filled fails Templa
 
   // If its braces can be read, it's only refused for a wrong name, and then at the first one.
   claim if template.parse(pattern) returns parts {
-    misnamed = parts.first_where(placed => filling.is_misnamed(placed, @grammar, values))
+    misnamed = parts.first_where(placed => names.is_misnamed(placed, @grammar, values))
     if fails error { misnamed?.at == error.at } else { misnamed is none }
   }
 

@@ -1,7 +1,7 @@
 // Changes the values and forms that a suffix touches, once every choice has been made.
 
 import ./change_lists { ChangeLists, Respelled, is_in_last_word }
-import ./filling { Chosen }
+import ./choosing { Chosen }
 import ./grammar { Grammar }
 import ./names { Places, value_named }
 import ./speech { Speech, Value }
@@ -104,7 +104,7 @@ pub fn changes(
   proved require names.describes(places, values)
 
   claim every change in result { is_in_last_word(change.before, change.after) }
-  claim if filling.all_answer(made, parts) {
+  claim if choosing.all_answer(made, parts) {
     every change in result {
       any placed in parts { is_of(change, placed, values, made.values()) }
     }

@@ -4,7 +4,7 @@
 import unicode
 
 import ./characters { is_apostrophe, is_emphasis, is_hyphen, is_quotation_mark }
-import ./filling { Chosen }
+import ./choosing { Chosen }
 import ./grammar { Grammar }
 import ./names { Places, value_named }
 import ./passages { Stretch }
@@ -67,11 +67,11 @@ pub fn marks(
     any _, chosen in made { is_of(mark, rule, grammar, chosen) }
   }
 
-  claim if filling.all_answer(made, parts) and template.is_in_order(parts) { is_in_order(result) }
+  claim if choosing.all_answer(made, parts) and template.is_in_order(parts) { is_in_order(result) }
 
   var found = List<Mark>()
   for index in 0..parts.size {
-    invariant if filling.all_answer(made, parts) and template.is_in_order(parts) {
+    invariant if choosing.all_answer(made, parts) and template.is_in_order(parts) {
       is_in_order(found) and every mark in found {
         every later in parts[index..] { mark.at < later.at }
       }

@@ -1,5 +1,7 @@
 import sim
 
+import ./filling
+import ./names
 import ./rule_file
 import ./template
 import ../samples
@@ -54,7 +56,7 @@ test "skipping pieces changes nothing that a choice hears" (length: u8) {
       expected[index] = heard
     }
 
-    reported = fill(its_speech, its_grammar, lists, mark_rule, parts, values).choices
+    reported = filling.fill(its_speech, its_grammar, lists, mark_rule, parts, values).choices
     expect reported.map(chosen => (chosen.value, chosen.heard.map(way => way.sounds)))
       == expected.keys().sorted().map(index => expected[index])
   }
