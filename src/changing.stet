@@ -7,7 +7,7 @@ import ./names { Places, value_named }
 import ./speech { Speech, Value }
 import ./template { Placed }
 import ./tokens { is_invisible }
-import ./touching { Run }
+import ./touching { Trail }
 
 // A change in spelling that a suffix asked for.
 pub data Change {
@@ -60,31 +60,26 @@ pub spec fn made_at(listed: [Change], at: Int) -> Change? {
 pub data Request { choice: Text, list: Text }
 
 // Returns what's asked of each value or form, keyed by its place in `parts`, as `made` is.
-pub fn requests(
-  grammar: Grammar,
-  parts: [Placed],
-  values: [Value],
-  places: Places,
-  made: Map<Int, Chosen>,
-  runs: [Run],
-) -> Map<Int, Request> {
+pub fn requests(grammar: Grammar, trails: [Trail], made: Map<Int, Chosen>) -> Map<Int, Request> {
   var found = Map<Int, Request>()
-  for run in runs {
+  for trail in trails {
     // The nearest value or form that can be seen, until a suffix asks to change it.
     var stem: Size? = none
-    for index in run {
-      if parts.get(index)?.part is some(:value(name, _)) {
-        if not is_invisible(value_named(values, places, name).text) { stem = index }
-        continue
-      }
+    for step in trail {
+      match step {
+        :words(_) | :choice(_, true) => stem = none
+        :value(index, text) => if not is_invisible(text) { stem = index }
+        :choice(index, false) => {
+          chosen = made.get(index) else panic("each choice is on one side or the other")
+          if stem is some(touched)
+              and grammar.list_asked(chosen.name, chosen.reason) is some(list) {
+            found[touched] = Request { choice: chosen.name, list }
+            stem = none
+          }
 
-      chosen = made.get(index) else panic("a run has only values and choices")
-      if stem is some(touched) and grammar.list_asked(chosen.name, chosen.reason) is some(list) {
-        found[touched] = Request { choice: chosen.name, list }
-        stem = none
+          if not is_invisible(chosen.form) { stem = index }
+        }
       }
-
-      if not is_invisible(chosen.form) { stem = index }
     }
   }
 

@@ -6,13 +6,10 @@ import unicode
 import ./characters { is_apostrophe, is_emphasis, is_hyphen, is_quotation_mark }
 import ./choosing { Chosen }
 import ./grammar { Grammar }
-import ./names { Places, value_named }
-import ./passages { Stretch }
 import ./quotations { Quotations }
-import ./speech { Value }
 import ./template { Placed }
 import ./tokens
-import ./touching { Attribute }
+import ./touching { Trail }
 
 // A language's `digits need` line.
 pub data MarkRule { mark: Text, line: Int, wording: Text }
@@ -111,37 +108,25 @@ pub fn texts(listed: [Mark]) -> Map<Int, Text> {
 type Behind = digit | single_quoted_digit | other
 
 // Returns the choices that are written straight after a digit, outside a link's address.
-pub fn after_digits(
-  rule: MarkRule,
-  stretches: [Stretch],
-  values: [Value],
-  places: Places,
-  made: Map<Int, Chosen>,
-) -> Set<Int> {
+pub fn after_digits(rule: MarkRule, trails: [Trail], made: Map<Int, Chosen>) -> Set<Int> {
   // Next to a single quotation mark, an apostrophe would look like a second mark.
-  is_apostrophe = tokens.starts_with(rule.mark, is_apostrophe)
+  adds_apostrophe = tokens.starts_with(rule.mark, is_apostrophe)
   var found = Set<Int>()
-  for Stretch { pieces, setting } in stretches {
-    if setting is :address { continue }
-    var behind = Behind.other, attribute = Attribute.new(), quotations = Quotations.new()
-    for piece in pieces {
-      if setting is :tag { attribute.pass(piece) }
-      match piece {
-        :words(words) => if not touching.may_stand_between(words) {
-          behind = after_text(behind, words, edit quotations, is_template: true)
-        }
-        :value(audible, _) => {
-          behind = after_value(behind, value_named(values, places, audible.name).text)
-        }
-        :choice(index) => {
-          is_due = behind is :digit or (behind is :single_quoted_digit and not is_apostrophe)
-          if is_due and not attribute.is_address() { found.add(index) }
+  for trail in trails {
+    var behind = Behind.other, quotations = Quotations.new()
+    for step in trail {
+      match step {
+        :words(words) => behind = after_text(behind, words, edit quotations, is_template: true)
+        :value(_, text) => behind = after_value(behind, text)
+        :choice(index, is_in_address) => {
+          is_due = behind is :digit or (behind is :single_quoted_digit and not adds_apostrophe)
+          if is_due and not is_in_address { found.add(index) }
           chosen = made.get(index) else panic("each choice is on one side or the other")
           if not tokens.is_invisible(chosen.form) { behind = :other }
         }
       }
 
-      if piece is not :words(_) { quotations.pass_word() }
+      if step is not :words(_) { quotations.pass_word() }
     }
   }
 

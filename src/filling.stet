@@ -74,18 +74,15 @@ pub fn fill(
   prove names.describes(places, values)
   names.check(grammar, parts, places)
   stretches = passages.split(parts, audible, places)
-  runs = touching.runs(stretches)
-
-  // Hearing uses the stretches up, and only a language with a mark needs a copy.
-  written = if mark_rule is none { [] } else { copy stretches }
+  trails = touching.trails(stretches, values, places)
   made = choose(speech, grammar, parts, passages.as_heard(stretches))
-  requests = changing.requests(grammar, parts, values, places, made, runs)
+
+  // Changes and marks go by the spelling, and no choice hears them.
+  requests = changing.requests(grammar, trails, made)
   changes = changing.changes(speech, lists, parts, values, places, made, requests)
   marks = match mark_rule {
-    some(rule) => {
-      after_digits = digit_marks.after_digits(rule, written, values, places, made)
-      digit_marks.marks(rule, grammar, parts, made, after_digits)
-    }
+    some(rule) =>
+      digit_marks.marks(rule, grammar, parts, made, digit_marks.after_digits(rule, trails, made))
     none => []
   }
 

@@ -1,48 +1,51 @@
-// Finds the values and choices that touch each other, since a suffix only changes what it touches.
+// Works out what each suffix is written next to, for both changes and marks.
 
 import unicode
 
 import ./characters { is_emphasis, link_end }
+import ./names { Places, value_named }
 import ./passages { Piece, Stretch }
+import ./speech { Value }
 import ./tokens
 
-// Two or more values and choices that touch, from left to right, by their places in the template's
-// parts.
-pub type Run = List<Size>
+// An `index` is a place in the template's parts.
+pub type Step =
+  // A value has its spelling here, even if it has a pronunciation.
+  | value(index: Size, text: Str)
+  // A choice in an `href` is written out, but it's in an address, and so touches nothing.
+  | choice(index: Size, is_in_address: Bool)
+  // The template's words, where a suffix can't touch anything through them.
+  | words(Text)
 
-// Nothing touches in a link's address, and a tag's `href` is one too.
-pub fn runs(stretches: [Stretch]) -> List<Run> {
-  var found = List<Run>()
+// A stretch from left to right, without what a suffix touches through. So steps that are next to
+// each other touch.
+pub type Trail = List<Step>
+
+// Nothing touches in a Markdown link's address, so that has no trail.
+pub fn trails(stretches: [Stretch], values: [Value], places: Places) -> List<Trail> {
+  from values, places
+
+  var found = List<Trail>()
   for Stretch { pieces, setting } in stretches {
-    if setting is not :address { add_runs(edit found, pieces, is_tag: setting is :tag) }
+    if setting is :address { continue }
+    var trail = Trail(), attribute = Attribute {}
+    for piece in pieces {
+      if setting is :tag { attribute.pass(piece) }
+      match piece {
+        :words(words) => if not may_stand_between(words) { trail.push(:words(words)) }
+        :value(audible, index) =>
+          trail.push(:value(index, value_named(values, places, audible.name).text))
+        :choice(index) => trail.push(:choice(index, attribute.is_address()))
+      }
+    }
+
+    found.push(trail)
   }
 
   found
 }
 
-fn add_runs(edit found: List<Run>, pieces: [Piece], is_tag: Bool) {
-  var previous: Size? = none, attribute = Attribute.new()
-  for piece in pieces {
-    if is_tag { attribute.pass(piece) }
-    match piece {
-      :words(words) => if not may_stand_between(words) { previous = none }
-      :value(_, index) | :choice(index) => {
-        if attribute.is_address() { continue }
-        if previous is some(left) {
-          if edit found.last() is some(run) and run.last() == left {
-            run.push(index)
-          } else {
-            found.push([left, index])
-          }
-        }
-
-        previous = index
-      }
-    }
-  }
-}
-
-pub fn may_stand_between(words: Str) -> Bool {
+fn may_stand_between(words: Str) -> Bool {
   words == link_end
     or tokens.is_made_of(words, c => is_emphasis(c) or unicode.is_default_ignorable(c))
 }
@@ -50,15 +53,11 @@ pub fn may_stand_between(words: Str) -> Bool {
 type Stage = before_equals | after_equals | quoted(Char) | unquoted
 
 // The attribute that a tag has got to. `name` also has any bare words that came before it.
-pub type Attribute { name: Text = "", stage: Stage = :before_equals }
+type Attribute { name: Text = "", stage: Stage = :before_equals }
 
-pub fn Attribute.new() -> Attribute { Attribute {} }
+fn Attribute.is_address(self) -> Bool { @stage is not :before_equals and @name.ends_with("href") }
 
-pub fn Attribute.is_address(self) -> Bool {
-  @stage is not :before_equals and @name.ends_with("href")
-}
-
-pub fn Attribute.pass(edit self, piece: Piece) {
+fn Attribute.pass(edit self, piece: Piece) {
   match piece {
     :words(words) => @read(words)
     else => if @stage is :after_equals { @stage = :unquoted }

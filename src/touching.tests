@@ -1,21 +1,26 @@
 import ./names
-import ./speech { Value }
 import ./template
 
-// Each run of a template, as the names of its values and choices.
+// Each run of two or more values and choices that touch, as their names.
 fn runs_of(pattern: Str) -> List<Text> {
   parts = template.parse(pattern)
   used = parts.filter_map(placed => if placed.part is :value(name, _) { name } else { none })
   values = Set.of(used).map(name => Value { name, text: "" })
-  found = runs(passages.split(parts, values.map(passages.audible), names.places_of(values)))
-  found.map(run => {
-    run
-      .map(index => match parts[index].part {
-        :value(name, _) | :choice(name, _) => copy name
-        :words(_) => panic("a run has no words")
-      })
-      .join("")
-  })
+  places = names.places_of(values)
+  var runs = List<Text>()
+  for trail in trails(passages.split(parts, values.map(passages.audible), places), values, places) {
+    for run in trail.split_where(step => step is :words(_) | :choice(_, true)) {
+      if run.size > 1 { runs.push(run.map(step => name_of(step, parts)).join("")) }
+    }
+  }
+
+  runs
+}
+
+fn name_of(step: Step, parts: [template.Placed]) -> Text {
+  :value(index, _) | :choice(index, _) = step else panic("a run has no words")
+  :value(name, _) | :choice(name, _) = parts[index].part else panic("a step has its part's place")
+  name
 }
 
 expect runs_of(`{x}{y}{a|}{b|} {x} {y}{a|}`) == ["xyab", "ya"]
