@@ -58,8 +58,10 @@ pub fn letters(word: Str) -> List<Str> {
 }
 
 pub fn Alphabet.lower(self, text: Str) -> Text {
-  var small = ""
-  for letter in letters(text) {
+  var small = "", rest = text
+  while not rest.is_empty() {
+    (letter, after) = split_letter(rest)
+    rest = after
     if @capitals.get(letter) is some(own) {
       small.add(own)
     } else {

@@ -7,15 +7,26 @@ import ./tokens
 // `respellings` has each way to say it, and is empty if there's no telling.
 pub data Exception { written: Text, respellings: List<Text> }
 
+// An exception for the start or the end of a word.
+pub data Stem { written: Text, small: Text, exception: Exception }
+
+// Returns a word in small letters, with the stem that it has at this side respelled.
+pub fn Stem.respell(self, word: Str, side: Side) -> Exception {
+  rest = if side is :start { word.trim_prefix(@small) } else { word.trim_suffix(@small) }
+  respellings = @exception.respellings.map(part => side.joined(rest, part))
+  Exception { ..@exception, respellings }
+}
+
+fn Stem.has_capitals(self) -> Bool { @written != @small }
+
 pub type Exceptions {
   phrases: Map<Text, Exception> = Map(),
-  // The beginnings and ends of words, in small letters.
-  stems: Map<(Side, Text), Exception> = Map(),
-  // Those of them that have capitals, as they're written.
-  capital_stems: Set<(Side, Text)> = Set(),
+  // Each stem is kept under its small letters.
+  stems: Map<(Side, Text), Stem> = Map(),
   // These keep a search from going further into a text than any entry could reach.
   most_tokens: Size = 0,
   most_letters: Size = 0,
+  most_letters_with_capitals: Size = 0,
 }
 
 pub fn Exceptions.new() -> Exceptions { Exceptions {} }
@@ -36,12 +47,15 @@ pub fn Exceptions.add_stem(
   side: Side,
   take exception: Exception,
 ) -> Bool {
-  stem = spelling.lower(written)
-  key = (side, "{stem}")
+  stem = Stem { written, small: spelling.lower(written), exception }
+  key = (side, copy stem.small)
   if @stems.has(key) { return false }
-  @stems[key] = exception
-  if stem != written { @capital_stems.add((side, "{written}")) }
-  @most_letters = max(@most_letters, alphabet.letters(stem).size)
+  @most_letters = max(@most_letters, alphabet.letters(stem.small).size)
+  if stem.has_capitals() {
+    @most_letters_with_capitals = max(@most_letters_with_capitals, alphabet.letters(written).size)
+  }
+
+  @stems[key] = stem
   true
 }
 
@@ -62,30 +76,41 @@ pub fn Exceptions.phrase_at(self, spelling: Alphabet, text: Str, side: Side) -> 
 }
 
 // Finds the longest stem at this side of a word in small letters.
-pub fn Exceptions.stem_at(self, word: Str, side: Side) -> Text? {
-  @longest_at(word, side, stem => @stems.has((side, "{stem}")))
-}
+pub fn Exceptions.stem_at(self, word: Str, side: Side) -> read Stem? {
+  from self
 
-// Finds the longest stem that's written with capitals, and that the word has in just that way.
-pub fn Exceptions.capital_stem_at(self, word: Str, side: Side) -> Text? {
-  if @capital_stems.is_empty() { return none }
-  @longest_at(word, side, stem => @capital_stems.has((side, "{stem}")))
-}
-
-fn Exceptions.longest_at(self, word: Str, side: Side, is_stem: fn(Str) -> Bool) -> Text? {
-  letters = alphabet.letters(word)
-  for count in reverse 1..min(@most_letters, letters.size) + 1 {
-    stem =
-      (if side is :start { letters.first_items(count) } else { letters.last_items(count) }).join("")
-    if is_stem(stem) { return stem }
+  for edge in reverse @edges(word, side) {
+    if @stems.get((side, "{edge}")) is some(stem) { return stem }
   }
 
   none
 }
 
-// Returns a word with the stem that it has at this side respelled. Both are in small letters.
-pub fn Exceptions.respell(self, word: Str, stem: Str, side: Side) -> Exception {
-  exception = @stems.get((side, "{stem}")) else panic("the stem was found")
-  rest = if side is :start { word.trim_prefix(stem) } else { word.trim_suffix(stem) }
-  Exception { ..exception, respellings: exception.respellings.map(part => side.joined(rest, part)) }
+// Finds the longest stem that's written with capitals, and that the word has in just that way.
+pub fn Exceptions.capital_stem_at(self, spelling: Alphabet, word: Str, side: Side) -> read Stem? {
+  from self
+
+  if @most_letters_with_capitals == 0 { return none }
+  edges = @edges(word, side)
+  for edge in reverse edges.first_items(@most_letters_with_capitals) {
+    stem = @stems.get((side, spelling.lower(edge))) else continue
+    if stem.has_capitals() and stem.written == edge { return stem }
+  }
+
+  none
+}
+
+// Returns each start or end of a word that may be a stem, from the shortest up.
+fn Exceptions.edges(self, word: Str, side: Side) -> List<Str> {
+  from word
+
+  letters = alphabet.letters(word)
+  var found = List<Str>(), rest = word
+  for count in 0..min(@most_letters, letters.size) {
+    letter = letters[if side is :start { count } else { letters.size - 1 - count }]
+    rest = tokens.split_at(rest, side, letter.size).1
+    found.push(tokens.split_at(word, side.opposite(), rest.size).1)
+  }
+
+  found
 }

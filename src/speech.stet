@@ -4,7 +4,7 @@ import unicode
 
 import ./alphabet { Alphabet, is_in_word }
 import ./characters { is_silent }
-import ./exceptions { Exception, Exceptions }
+import ./exceptions { Exception, Exceptions, Stem }
 import ./initials { Initials, Ways }
 import ./numbers { Numbers }
 import ./sounds { Doubt, Reading, Side, Source }
@@ -86,45 +86,65 @@ fn Speech.hear_exception(self, exception: Exception, side: Side) -> List<Reading
   exception.respellings.map(respelling => @hear_respelling(respelling, side, :exception))
 }
 
-// `written` is the whole text that the word is at the edge of, before it was tidied.
+// Hears a run of letters, by the first of four rules that applies. `written` is the whole text that
+// the word is at the edge of, before it was tidied.
 fn Speech.hear_letters(self, word: Str, written: Str, side: Side) -> List<Reading> {
-  // The rules say how these capitals are said, so they aren't a numeral or letters' names.
-  settled = @exceptions.capital_stem_at(word, side) else ""
-  if initials.roman_numeral_at(word, side) is some(numeral) and numeral.size > settled.size {
+  capital_stem = @exceptions.capital_stem_at(@alphabet, word, side)
+
+  // A numeral comes first, since each rule below would take it for letters and have no doubt.
+  if unsettled_numeral(word, written, capital_stem, side) is some(numeral) {
     return unknown(:unreadable_number(numeral))
   }
 
-  if side is :start
-      and settled.is_empty()
-      and initials.after_numeral_letter(written) == initials.numeral_stop {
-    return unknown(:unreadable_number(word))
-  }
+  // Next are "mRNA" and "X's", since the rules below see only the tidied word, and read it whole.
+  if side is :start and initials.begins_with_name(written) { return @hear_first_letter(word) }
 
-  if side is :start and initials.begins_with_name(written) {
-    small = @alphabet.lower(word)
-    return match @exceptions.stem_at(small, side) {
-      some(stem) => @hear_stem(small, stem, side)
-      none => @hear_letter_name(alphabet.split_letter(small).0, side)
-    }
-  }
-
+  // A stem in capitals says how those are said, so it comes before any guess about initials.
   ways = @initials.ways(@alphabet, word, side)
-  if not settled.is_empty() and not @has_longer_stem(ways, settled, side) {
-    capitals = initials.capitals_at(word, side) else ""
-    part = if capitals.size >= settled.size { capitals } else { word }
-    return @hear_stem(@alphabet.lower(part), @alphabet.lower(settled), side)
+  if capital_stem is some(stem) and not @has_longer_stem(ways, stem, side) {
+    return @hear_capital_stem(word, stem, side)
   }
 
+  // Otherwise it's a word, or initials, or may be either.
   var readings = List<Reading>()
   if ways.word is some(small) { readings.append(@hear_as_word(small, side)) }
   if ways.letter is some(letter) { readings.append(@hear_letter_name(letter, side)) }
   readings
 }
 
-fn Speech.has_longer_stem(self, ways: Ways, stem: Str, side: Side) -> Bool {
+// Returns the letters that may be a Roman numeral, unless a stem in capitals has all of them.
+fn unsettled_numeral(word: Str, written: Str, capital_stem: read Stem?, side: Side) -> Str? {
+  if initials.roman_numeral_at(word, side) is some(numeral)
+      and not (capital_stem is some(stem) and stem.written.size >= numeral.size) {
+    return numeral
+  }
+
+  is_lone_numeral = side is :start
+    and capital_stem is none
+    and initials.after_numeral_letter(written) == initials.numeral_stop
+  if is_lone_numeral { word } else { none }
+}
+
+// A stem still comes before the letter's name.
+fn Speech.hear_first_letter(self, word: Str) -> List<Reading> {
+  small = @alphabet.lower(word)
+  match @exceptions.stem_at(small, :start) {
+    some(stem) => @hear_stem(small, stem, :start)
+    none => @hear_letter_name(alphabet.split_letter(small).0, :start)
+  }
+}
+
+// Capitals after small letters, as in "DunaTV", are a word of their own if the stem is within them.
+fn Speech.hear_capital_stem(self, word: Str, stem: Stem, side: Side) -> List<Reading> {
+  capitals = initials.capitals_at(word, side) else word
+  part = if capitals.size >= stem.written.size { capitals } else { word }
+  @hear_stem(@alphabet.lower(part), stem, side)
+}
+
+fn Speech.has_longer_stem(self, ways: Ways, stem: Stem, side: Side) -> Bool {
   ways.word is some(small)
     and @exceptions.stem_at(small, side) is some(longest)
-    and longest.size > @alphabet.lower(stem).size
+    and longest.small.size > stem.small.size
 }
 
 fn Speech.hear_letter_name(self, letter: Str, side: Side) -> List<Reading> {
@@ -143,8 +163,8 @@ fn Speech.hear_as_word(self, small: Str, side: Side) -> List<Reading> {
   }
 }
 
-fn Speech.hear_stem(self, small: Str, stem: Str, side: Side) -> List<Reading> {
-  @hear_exception(@exceptions.respell(small, stem, side), side)
+fn Speech.hear_stem(self, small: Str, stem: Stem, side: Side) -> List<Reading> {
+  @hear_exception(stem.respell(small, side), side)
 }
 
 fn Speech.hear_number(self, written: Str, side: Side) -> List<Reading> {
