@@ -29,16 +29,29 @@ pub fn ChangeList.add(edit self, reach: Reach, letters: Str, take entry: Entry) 
   true
 }
 
+// What a list is applied to. A form is only the end of a word, so no entry for a whole word fits
+// it. A value may end in initials, and the last letters of "CSS" aren't a word's ending.
+pub table Subject | is_whole_word: Bool | may_be_initials: Bool {
+  value           | true                | true
+  form            | false               | false
+}
+
 // Returns the entry for a word in NFD, and the start that it leaves alone, in small letters.
-fn ChangeList.entry_for(self, speech: Speech, word: Str, is_whole: Bool) -> (Text, Entry)? {
+fn ChangeList.entry_for(self, speech: Speech, word: Str, subject: Subject) -> (Text, Entry)? {
   small = speech.alphabet.lower(word)
-  if is_whole and @entries.get((Reach.whole_word, "{small}")) is some(entry) { return ("", entry) }
+  if subject.is_whole_word and @entries.get((Reach.whole_word, "{small}")) is some(entry) {
+    return ("", entry)
+  }
+
+  found = try @longest_ending(small)
+  if subject.may_be_initials and speech.initials.are_at_end(speech.alphabet, word) { return none }
+  found
+}
+
+fn ChangeList.longest_ending(self, small: Str) -> (Text, Entry)? {
   for size in reverse 1..min(@longest, small.size) + 1 {
     start = small.slice(0, small.size - size) else continue
     entry = @entries.get((Reach.ending, "{small.last_bytes(size)}")) else continue
-
-    // The last letters of "CSS" aren't a word's ending.
-    if is_whole and speech.initials.are_at_end(speech.alphabet, word) { return none }
     return (start, entry)
   }
 
@@ -66,15 +79,14 @@ pub spec fn is_in_last_word(before: Str, after: Str) -> Bool {
   after != before and after.starts_with(before_word) and after.ends_with(after_word)
 }
 
-// Changes a text's last word. Only endings apply unless that `is_whole`, as a value's word is and a
-// suffix's form isn't. None applies to a whole word that ends in initials.
-pub fn ChangeList.respell(self, speech: Speech, text: Str, is_whole: Bool) -> Respelled? {
+// Changes a text's last word, if the list has an entry that gives it other letters.
+pub fn ChangeList.respell(self, speech: Speech, text: Str, subject: Subject) -> Respelled? {
   claim if result is some(respelled) { is_in_last_word(text, respelled.text) }
 
   (before_word, hyphenated, after_word) = split_last_word(text)
   syllables = hyphenated.split_text("{soft_hyphen}")
   word = syllables.join("")
-  (start, entry) = try @entry_for(speech, unicode.nfd(word), is_whole)
+  (start, entry) = try @entry_for(speech, unicode.nfd(word), subject)
   new_word = written_like(speech.alphabet, word, start + entry.letters)
   changed = before_word + hyphenated_like(syllables, new_word) + after_word
   if changed == text { none } else { Respelled { text: changed, entry } }

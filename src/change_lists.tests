@@ -17,9 +17,9 @@ const rules = """
   change s bank = bank
   """
 
-fn respelled(text: Str, is_whole: Bool = true) -> Text? {
+fn respelled(text: Str, subject: Subject = :value) -> Text? {
   (speech, _, lists, _) = rule_file.parse(rules)
-  lists["s"].respell(speech, text, is_whole)?.text
+  lists["s"].respell(speech, text, subject)?.text
 }
 
 test "a whole word wins, and then the longest ending" {
@@ -31,8 +31,8 @@ test "a whole word wins, and then the longest ending" {
 }
 
 test "only endings apply to a part of a word" {
-  expect respelled("hak", is_whole: false) == "hağ"
-  expect respelled("şehir", is_whole: false) is none
+  expect respelled("hak", :form) == "hağ"
+  expect respelled("şehir", :form) is none
 }
 
 test "there's no change without an entry that gives other letters" {

@@ -1,6 +1,6 @@
 // Changes the values and forms that a suffix touches, once every choice has been made.
 
-import ./change_lists { ChangeLists, Respelled, is_in_last_word }
+import ./change_lists { ChangeLists, Respelled, Subject, is_in_last_word }
 import ./choosing { Chosen }
 import ./grammar { Grammar }
 import ./names { Places, value_named }
@@ -127,8 +127,8 @@ pub fn changes(
     }
 
     list = lists.get(request.list) else panic("a rule's list is defined above it")
-    Respelled { text, entry } =
-      list.respell(speech, before, is_whole: value is not none) else continue
+    subject = if value is none { Subject.form } else { :value }
+    Respelled { text, entry } = list.respell(speech, before, subject) else continue
     found.push(Change {
       value,
       at,
