@@ -3,6 +3,7 @@
 import unicode { is_default_ignorable }
 
 import ./alphabet { Alphabet }
+import ./asides
 import ./characters { is_parenthesis, is_silent }
 import ./context { Context }
 import ./divided
@@ -105,7 +106,7 @@ fn choose_side(
           at,
           form: decision.form,
           reason: decision.reason,
-          value: context.value,
+          value: context.value(),
           heard,
         }
 
@@ -148,7 +149,7 @@ fn which_are_heard(grammar: Grammar, parts: [Placed], pieces: [Piece], side: Sid
 
         // A number in the words after a blank value is heard in place of what's behind that value.
         is_at_aside = (is_at_aside and is_blank(value) and not has_number)
-          or (heard[step] and side is :end and context.is_all_aside(value))
+          or (heard[step] and side is :end and asides.is_all_aside(value))
         is_at_choice = false
         has_number = false
       }

@@ -20,7 +20,7 @@ fn hear_every_piece(parts: [Placed], pieces: [Piece], side: Side) -> Map<Int, (T
         :choice(name, _) = parts[index].part else panic("it's a choice")
         choice = its_grammar.choices[name]
         if choice.side == side {
-          heard[index] = (context.value, context.ways().map(way => way.spelled(side)))
+          heard[index] = (context.value(), context.ways().map(way => way.spelled(side)))
           context.pass_form(
             its_grammar.decide(its_speech.alphabet, choice, context.ways(), "").word
           )

@@ -5,10 +5,11 @@ import unicode
 import ./alphabet { is_in_word }
 import ./asides { Asides }
 import ./characters {
-  closes_aside, is_apostrophe, is_currency, is_hyphen, is_joiner, is_looked_past, is_parenthesis,
-  is_quotation_mark, is_quote_or_bracket, is_silent, opens_aside,
+  closes_aside, is_apostrophe, is_currency, is_joiner, is_looked_past, is_parenthesis,
+  is_quotation_mark, is_silent, opens_aside,
 }
 import ./divided
+import ./last_word { Word, silence }
 import ./passages { Piece }
 import ./sounds { Reading, Side }
 import ./speech { Speech, Value }
@@ -16,103 +17,55 @@ import ./tidying
 import ./ties
 import ./tokens
 
-const silence = Reading { gap: :no_sound }
-
-pub type Context {
-  word: List<Reading> = [silence],
-  // The name of the value that the word is built on.
-  pub readonly value: Text? = none,
-  // Whether a choice has added to the word.
-  has_form: Bool = false,
-  // That value's text, if a space or a hyphen at its edge keeps any letters out of its word.
-  ended_value: Text? = none,
-  // How many of the readings are of the word that was written last. Any others skip an aside.
-  written: Size = 1,
-  // The value of the last word that had a sound, if one with no sound has come since.
-  value_before_silence: Text? = none,
-  asides: Asides = Asides.new(),
-  // Whether the last word that had a sound is in the asides' row yet.
-  is_in_row: Bool = true,
-  // Whether an aside has closed since the word began, so that the row has other ways to say it.
-  follows_aside: Bool = false,
-}
+pub type Context { word: Word = Word {}, asides: Asides = Asides.new() }
 
 pub fn Context.new() -> Context { Context {} }
 
+// The name of the value that the word is built on.
+pub fn Context.value(self) -> Text? { @word.value }
+
 // Returns each way to say the word, with its asides and without them.
 pub fn Context.ways(self) -> List<Reading> {
-  var ways = copy @word
-  if @follows_aside { sounds.add_new(edit ways, @asides.row()) }
+  var ways = copy @word.readings
+  @asides.add_ways(edit ways)
   ways
 }
 
-fn Context.is_silent(self) -> Bool { @word.first() == silence }
+fn Context.start_word(edit self, take readings: List<Reading>, take value: Text?) {
+  word = Word { own_count: readings.size, readings, value }
 
-// Keeps the last word that had a sound, for an aside that may follow it. Returns its value's name.
-fn Context.keep_last_word(edit self) -> Text? {
-  if not @is_in_row { @asides.add_to_row(@word.first_items(@written)) }
-  @is_in_row = true
-  if @is_silent() { @value_before_silence } else { @value }
-}
-
-// A word with a sound begins a new row.
-fn Context.set_word(edit self, take word: List<Reading>) {
+  // An aside after a word with no sound goes with the word before that.
+  if word.is_silent() { @asides.keep(@word) }
   @word = word
-  @ended_value = none
-  @follows_aside = false
-  if @is_silent() { return }
-  @asides.end_row()
-  @is_in_row = false
+  @asides.pass_word(@word)
 }
 
-fn Context.start_word(edit self, take word: List<Reading>, take value: Text?) {
-  if word.first() == silence { @value_before_silence = @keep_last_word() }
-  @written = word.size
-  @set_word(word)
-  @value = value
-  @has_form = false
+// `readings` are the word's ways with something added, or just one if that's a form in doubt.
+fn Context.grow_word(edit self, take readings: List<Reading>) {
+  @word.own_count = min(@word.own_count, readings.size)
+  @word.readings = readings
+  @asides.pass_word(@word)
 }
 
-// Moves past a choice on this side. `word` has its form added, or is one reading if it's in doubt.
-pub fn Context.pass_form(edit self, take word: List<Reading>) {
-  @written = min(@written, word.size)
-  @set_word(word)
-  @has_form = true
+// Moves past a choice on this side, given the word with its form added.
+pub fn Context.pass_form(edit self, take readings: List<Reading>) {
+  @grow_word(readings)
+  @word.edge = :form
 }
 
 // Moves past a choice that's heard from the other side, whose form is unknown here.
 pub fn Context.forget_word(edit self) {
-  self = Context { asides: replace(edit @asides, Asides.new()) }
-  @asides.end_row()
+  @word = Word {}
+  @asides.pass_unknown()
 }
 
 // Starts a word at a value. `behind` is the pieces that are further from the choice.
 pub fn Context.pass_value(edit self, speech: Speech, value: Value, behind: [Piece], side: Side) {
-  is_aside = side is :end and is_all_aside(value)
-  if is_aside { @open_aside() }
+  is_aside = side is :end and asides.is_all_aside(value)
+  if is_aside { @asides.open_after(@word) }
   @start_word(hear_in_place(speech, value, behind, side), value.name)
-  if is_aside { @close_aside() }
-  @ended_value = with_ended_word(value.text, side)
-}
-
-// Returns a value without the quotation marks at this side, if a space or a hyphen ends its word.
-fn with_ended_word(text: Str, side: Side) -> Text? {
-  (_, from_break) = tokens.split_run(text, side, c => {
-    not is_word_break(c) and (is_looked_past(c, side) or unicode.is_default_ignorable(c))
-  })
-
-  if not is_word_break(try tokens.edge_char(from_break, side)) { return none }
-  tokens.split_run(text, side, c => is_quote_or_bracket(c) or unicode.is_default_ignorable(c)).1
-}
-
-fn is_word_break(c: Char) -> Bool { c.is_space() or is_hyphen(c) }
-
-// A value such as " (2)" has no word of its own before its parentheses.
-pub fn is_all_aside(value: Value) -> Bool {
-  (_, from_parenthesis) = tokens.split_run(value.text, :start, c => not opens_aside(c))
-  not from_parenthesis.is_empty()
-    and tokens.before_asides(tokens.visible(value.text)).last() is some(main)
-    and tokens.is_made_of(main, c => is_silent(c, :end))
+  if is_aside { @asides.close_after(edit @word) }
+  @word.edge = last_word.edge_of_value(value.text, side)
 }
 
 fn hear_in_place(speech: Speech, value: Value, behind: [Piece], side: Side) -> List<Reading> {
@@ -174,26 +127,14 @@ pub fn Context.pass_words(edit self, speech: Speech, words: Str, behind: [Piece]
     phrase = tokens.split_at(from_phrase, :end, after.size).1
     @pass_phrase(speech, phrase, if rest.size == visible.size { behind } else { [] }, side)
     for c in between.chars {
-      if opens_aside(c) { @open_aside() }
-      if closes_aside(c) { @close_aside() }
+      if opens_aside(c) { @asides.open_after(@word) }
+      if closes_aside(c) { @asides.close_after(edit @word) }
     }
 
     (trailing, _) = tokens.split_run(plain, :end, c => is_looked_past(c, side))
     from_phrase = visible.last_bytes(trailing.size + from_parenthesis.size)
     rest = after
   }
-}
-
-fn Context.open_aside(edit self) {
-  value = @keep_last_word()
-  @asides.open_one(value)
-}
-
-// An aside may or may not be said, so each word of its row is another way to say what ends here.
-fn Context.close_aside(edit self) {
-  aside = @asides.close_one() else return
-  @follows_aside = true
-  if @value is none { @value = aside.value_before }
 }
 
 // The words may finish a number that began behind them.
@@ -227,13 +168,13 @@ fn Context.pass_plain(edit self, speech: Speech, words: Str, behind: [Piece], si
   // A comma after the letters doesn't take them out of their word.
   (_, from_letters) = tokens.split_run(tidied, side, c => is_looked_past(c, side))
   (letters, rest) = tokens.split_run(from_letters, side, is_in_word)
-  takes_letters = @value is not none or @has_form
+  takes_letters = @word.value is not none or @word.edge is :form
   touches =
     takes_letters and not letters.is_empty() and rest.char_list().all(c => is_joiner(c, side))
 
   // A unit such as "km" touches its number, but it has an exception, and is said as its own word.
   // No unit comes after a form.
-  is_unit = not @has_form and alone.any(way => way.source is :exception)
+  is_unit = @word.edge is not :form and alone.any(way => way.source is :exception)
   is_affix = not letters.char_list().any(unicode.is_upper) and not is_unit
 
   // Letters in parentheses of their own are a word too.
@@ -242,9 +183,9 @@ fn Context.pass_plain(edit self, speech: Speech, words: Str, behind: [Piece], si
     and not tokens.before_asides(words).is_empty()
   is_same_word = touches and is_affix and not is_aside
   if ties.tied_to(words, is_template: true, behind, side) is some(tied) {
-    value = if is_same_word { copy @value } else { none }
+    value = if is_same_word { copy @word.value } else { none }
     @start_word(speech.hear(side.joined(tied, spoken), side), value)
-  } else if is_same_word and @ended_value is some(text) {
+  } else if is_same_word and @word.edge is :ended_value(text) {
     @start_word(speech.hear(side.joined(text, letters), side), none)
   } else if is_same_word {
     var word = @ways()
@@ -252,7 +193,7 @@ fn Context.pass_plain(edit self, speech: Speech, words: Str, behind: [Piece], si
       reading.grow(speech.alphabet.sound_out_letters(letters, side))
     }
 
-    @set_word(word)
+    @grow_word(word)
   } else {
     @start_word(alone, none)
   }
@@ -271,7 +212,7 @@ fn without_joiners(words: Str, side: Side) -> Text {
 // may be an abbreviation's, unless a space or a quotation mark shows that the word ends there.
 fn Context.may_say_full_stop(self, punctuation: Str) -> Bool {
   (_, some(after)) = punctuation.cut_last('.') else return false
-  (not @has_form and @word.first()?.source is some(:number | :pronunciation))
+  (@word.edge is not :form and @word.readings.first()?.source is some(:number | :pronunciation))
     or not after.char_list().any(c => {
       c.is_space() or (is_quotation_mark(c) and not is_apostrophe(c))
     })
