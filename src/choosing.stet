@@ -1,19 +1,14 @@
 // Makes each choice in a template, from the word that it hears.
 
-import unicode { is_default_ignorable }
-
 import ./alphabet { Alphabet }
-import ./asides
-import ./characters { is_parenthesis, is_silent }
 import ./context { Context }
-import ./divided
+import ./earshot
 import ./grammar { Grammar, Reason }
 import ./meaning
 import ./passages { Passage, Piece }
 import ./sounds { Reading, Side, Source }
-import ./speech { Speech, Value }
+import ./speech { Speech }
 import ./template { Placed }
-import ./tokens
 
 // One way in which a word was taken to be said. A … in `sounds` stands for what's unknown.
 pub data Heard { sounds: Text, source: Source }
@@ -81,7 +76,7 @@ fn choose_side(
     all_follow_rules(made, grammar, speech.alphabet)
   }
 
-  is_heard = which_are_heard(grammar, parts, pieces, side)
+  is_heard = earshot.which_are_heard(pieces, side, index => side_of(grammar, parts, index) == side)
   var context = Context.new()
   for step, piece in pieces {
     match piece {
@@ -119,50 +114,6 @@ fn choose_side(
 fn side_of(grammar: Grammar, parts: [Placed], index: Size) -> Side {
   :choice(name, _) = parts.get(index)?.part else panic("a passage's choices are the template's")
   grammar.choices.get(name)?.side else panic("the names were checked")
-}
-
-// Reports whether a choice on this side may hear each piece. If not, it would be a waste to work
-// out how that piece sounds.
-fn which_are_heard(grammar: Grammar, parts: [Placed], pieces: [Piece], side: Side) -> List<Bool> {
-  claim result.size == pieces.size
-
-  var heard = List.filled(pieces.size, false)
-  var has_choice = false, is_at_choice = false, is_at_aside = false, has_number = false
-  for step, piece in reverse pieces {
-    match piece {
-      :choice(index) => {
-        is_at_choice = side_of(grammar, parts, index) == side
-        has_choice = has_choice or is_at_choice
-        has_number = false
-      }
-      :words(words) => {
-        if side is :end and has_choice {
-          (plain, from_parenthesis) = tokens.split_run(words, :start, c => not is_parenthesis(c))
-          is_at_aside = is_at_aside or not from_parenthesis.is_empty()
-          has_number = is_at_aside and divided.has_digits_or_currency(plain)
-        }
-
-        heard[step] = is_at_choice or is_at_aside
-      }
-      :value(value, _) => {
-        heard[step] = is_at_choice or is_at_aside
-
-        // A number in the words after a blank value is heard in place of what's behind that value.
-        is_at_aside = (is_at_aside and is_blank(value) and not has_number)
-          or (heard[step] and side is :end and asides.is_all_aside(value))
-        is_at_choice = false
-        has_number = false
-      }
-    }
-  }
-
-  heard
-}
-
-// A value with nothing to pronounce isn't the word before an aside, so what's behind it may be.
-fn is_blank(value: Value) -> Bool {
-  value.pronunciation is none
-    and tokens.is_made_of(value.text, c => is_silent(c, :end) or is_default_ignorable(c))
 }
 
 // The choice is one of the template's, and if it's in doubt, it has the neutral form given there.

@@ -38,10 +38,10 @@ test "skipping pieces changes nothing that a choice hears" (length: u8) {
   own_words = "( ( ) ) . 1 $ - , m ev \u{200d}".words().list() + [" "]
   slots = `{w} {w} {x} {x} {y} {z} {dative|} {a|}`.words().list()
   values = [
-    Value { name: "w", text: "" },
-    Value { name: "x", text: sim.one_of([".", " ", "“”", ".\u{200d}"]) },
-    Value { name: "y", text: sim.one_of(["okul", "6", "$", "x", "(ev)", "(ev) (6)"]) },
-    Value { name: "z", text: "5", pronunciation: sim.one_of(["beş", ""]) },
+    speech.Value { name: "w", text: "" },
+    speech.Value { name: "x", text: sim.one_of([".", " ", "“”", ".\u{200d}"]) },
+    speech.Value { name: "y", text: sim.one_of(["okul", "6", "$", "x", "(ev)", "(ev) (6)"]) },
+    speech.Value { name: "z", text: "5", pronunciation: sim.one_of(["beş", ""]) },
   ]
 
   (its_speech, its_grammar, lists, mark_rule) = with_article

@@ -1,4 +1,6 @@
 // Follows the word that the next choice will hear, through a template's own words and punctuation.
+// It's only given the pieces that src/earshot.stet finds, so a rule that hears further back has to
+// be added there too.
 
 import ./asides { Asides }
 import ./characters { closes_aside, is_looked_past, is_parenthesis, opens_aside }

@@ -29,6 +29,7 @@ pub fn trails(stretches: [Stretch], values: [Value], places: Places) -> List<Tra
   for Stretch { pieces, setting } in stretches {
     if setting is :address { continue }
     var trail = Trail(), attribute = Attribute {}
+    trail.reserve(pieces.size)
     for piece in pieces {
       if setting is :tag { attribute.pass(piece) }
       match piece {
