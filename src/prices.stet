@@ -4,7 +4,7 @@
 // kind may go on to be a range, as in "$5-10" and "5$-10". `read_number` is the one place that
 // reads this shape, for a number in one text and for one that's divided among several.
 
-import unicode
+import unicode { split_prefix_where }
 
 import ./characters {
   is_currency, is_decoration, is_digit_separator, is_plus_or_minus, is_range_dash,
@@ -88,10 +88,9 @@ fn after_digits(text: Str, is_digit: fn(Char) -> Bool) -> Str? {
     decreases rest.size
 
     spec before = rest.size
-    rest = tokens.split_run(rest, :start, is_digit).1
+    rest = split_prefix_where(rest, is_digit).1
     prove rest.size < before
-    next =
-      after_group_space(rest, is_digit) else tokens.split_run(rest, :start, is_digit_separator).1
+    next = after_group_space(rest, is_digit) else split_prefix_where(rest, is_digit_separator).1
     if not starts_with(next, is_digit) { return rest }
     rest = next
   }
@@ -100,7 +99,7 @@ fn after_digits(text: Str, is_digit: fn(Char) -> Bool) -> Str? {
 // Passes a space that's followed by three digits, or by fewer and then some that are unknown.
 fn after_group_space(text: Str, is_digit: fn(Char) -> Bool) -> Str? {
   group = try text.strip_prefix(" ")
-  (digits, after) = tokens.split_run(group, :start, unicode.is_digit)
+  (digits, after) = split_prefix_where(group, unicode.is_digit)
   count = digits.char_count()
   if count == 3 or (0 < count < 3 and starts_with(after, is_digit)) { group } else { none }
 }
@@ -111,22 +110,27 @@ pub fn with_currency_last(text: Str) -> Text {
   while not rest.is_empty() {
     decreases rest.size
 
+    (words, from_number) = split_prefix_where(rest, c => not may_begin_number(c))
+    spoken.add(words)
+    rest = from_number
     if read_number(rest, takes_range: true, unicode.is_digit) is some(number) {
-      for part in [number.before_sign, number.after_sign, number.sign] { spoken.add(part) }
+      spoken.add(number.before_sign)
+      spoken.add(number.after_sign)
+      spoken.add(number.sign)
       rest = number.rest
-    } else {
-      (token, after) = tokens.split_token(rest, :start)
-      spoken.add(token)
-      rest = after
+    } else if rest.next_char() is some(lone_sign) {
+      spoken.push_char(lone_sign)
     }
   }
 
   spoken
 }
 
+fn may_begin_number(c: Char) -> Bool { unicode.is_digit(c) or is_currency(c) }
+
 // Reports whether a number that was read is a range. Only a price has a dash after its first digit.
 pub fn is_range(number: Str) -> Bool {
-  (_, from_digit) = tokens.split_run(number, :start, c => not unicode.is_digit(c))
+  (_, from_digit) = split_prefix_where(number, c => not unicode.is_digit(c))
   from_digit.char_list().any(is_range_dash)
 }
 
