@@ -20,7 +20,7 @@ These add to README.md's.
 
 ### The word that's heard
 - Only the word at a value's edge is heard, so vowel harmony doesn't cross a space or a hyphen. In a pronunciation or a respelling, a hyphen only parts syllables.
-- Spaces and invisible characters are looked past. A sign or an emoji is unknown, unless it has an exception.
+- In a value, spaces, quotation marks, brackets, invisible characters and `, ! ? …` are looked past at either edge, and so is a full stop at its end. Any other sign or emoji is unknown, unless it has an exception.
 - A template's full stop with no letters between it and a value or a form may be spoken, and is a doubt, as in `{x}.'{dative|(y)e}`, unless a space or a quotation mark other than `'` or `’` follows. After a number or a pronounced value it's a doubt even then, since it may be an ordinal's. Punctuation that's all a template has between an article and its value is a doubt too.
 - An empty value next to a choice, or an empty or unreadable pronunciation, is a doubt. Neither the neighboring word nor the spelling stands in for it.
 - A choice whose only rule is `else` is made even if the sound is unknown. After a neutral form, the sound is unknown until a later suffix supplies enough of it.
@@ -48,7 +48,7 @@ These add to README.md's.
 - One space may stand between a currency sign and its amount, and so may the number's own minus sign or decimal separator. In "5 $ 6" the sign is the first number's, and in "5 $6" it's the second's. It's the second's in `5 “$ 6”` too, where a quotation opens just before the sign.
 
 ### Changes and marks
-- An `href` is a link's address, so nothing in it changes or gets a mark, even for a suffix that's written there. A suffix in any other attribute may do both, within that attribute.
+- A suffix in an attribute other than `href` may change a value in that attribute, or get a mark.
 - A link's opening bracket keeps a suffix from touching a value. A value or a form that has only invisible characters counts as empty.
 - An apostrophe ends the run of letters that may change, and so does an invisible character between letters, unless it's a soft hyphen. Each soft hyphen stays after as many characters as before, or else at the word's end.
 - The nearest suffix that asks for a change settles it, even if its form is empty or its list has nothing for the word. A choice that's in doubt, or whose ways disagree on the list, doesn't ask.
